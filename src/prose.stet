@@ -1,0 +1,116 @@
+// Cuts a letter into sentences, and a sentence into words.
+import unicode
+
+// Mail programs wrap lines at more bytes than this, so a shorter line was ended by its writer.
+const short_line = 45
+
+const abbreviations: Set<Text> = Set.of(
+  "apt ave blvd dr ft gov hon jr mr mrs ms mt rd rep res rev sen sr st vs".words()
+    .map(word => copy word)
+)
+
+// `key` is the word without its case, and `start..end` is where it lies in its sentence.
+pub data Word { key: Text, start: Size, end: Size }
+
+pub data Sentence { text: Text, words: List<Word> }
+
+pub fn Sentence.new(text: Str) -> Sentence {
+  var words = List<Word>(), start: Size = 0
+  for (at, char) in unicode.char_indices(text) {
+    if is_in_word(char) { continue }
+    if start < at { words.push(word_at(text, start, at)) }
+    start = at + char.utf8_size()
+  }
+
+  if start < text.size { words.push(word_at(text, start, text.size)) }
+  Sentence { text, words }
+}
+
+// Two sentences have the same key if they differ only in case, spacing and punctuation.
+pub fn Sentence.key(self) -> Text { @words.map(word => word.key[..]).join(" ") }
+
+// Returns the text of the words `from..to`, with whatever lies between them.
+pub fn Sentence.span(self, from: Int, to: Int) -> Str {
+  require 0 <= from < to <= @words.size
+
+  @text[@words[from].start..@words[to - 1].end]
+}
+
+fn word_at(text: Str, start: Size, end: Size) -> Word {
+  word = text[start..end]
+  Word { key: if word.is_ascii() { word.lower_ascii() } else { unicode.lower(word) }, start, end }
+}
+
+// Symbols outside ASCII count as words, since an emoji can be all that a writer adds.
+fn is_in_word(char: Char) -> Bool {
+  if Int(char) < 128 { return char is 'a'..='z' | 'A'..='Z' | '0'..='9' }
+  char is not '\u{a0}' | '\u{feff}' | '\u{2000}'..='\u{206f}' | '\u{3000}'..='\u{3002}'
+}
+
+// Returns the sentences of a letter that have any words.
+pub fn sentences(text: Str) -> List<Sentence> {
+  var found = split(text).map(chunk => Sentence(chunk))
+  found.retain(sentence => not sentence.words.is_empty())
+  found
+}
+
+pub spec fn joined(chunks: [Text]) -> [u8] {
+  last = chunks.last() else return []
+  joined(chunks[..chunks.size - 1]) + last.bytes
+}
+
+// Cuts a letter into its sentences and the white space between them.
+pub fn split(text: Str) -> List<Text> {
+  claim joined(result) == text.bytes
+
+  var chunks = List<Text>(), start = 0
+  while start < text.size {
+    invariant 0 <= start <= text.size and joined(chunks) == text.bytes[..start]
+
+    end = if text[start].is_space() { space_end(text, start) } else { sentence_end(text, start) }
+    chunks.push(text[start..end])
+    start = end
+  }
+
+  chunks
+}
+
+fn space_end(text: Str, start: Int) -> Int {
+  var at = start
+  while at < text.size and text[at].is_space() { at += 1 }
+  at
+}
+
+fn sentence_end(text: Str, start: Int) -> Int {
+  var at = start
+  loop {
+    token_start = at
+    while at < text.size and not text[at].is_space() { at += 1 }
+    next = space_end(text, at)
+    if next == text.size or has_full_stop(text[token_start..at]) or is_break(text, at, next) {
+      return at
+    }
+
+    at = next
+  }
+}
+
+// Whether the white space at `start..end` holds a blank line, or ends a short one.
+fn is_break(text: Str, start: Int, end: Int) -> Bool {
+  match text.bytes[start..end].count(byte => byte == '\n') {
+    0 => false
+    1 => start < short_line or text.bytes[start - short_line..start].has('\n')
+    else => true
+  }
+}
+
+// Whether the text ends as a sentence does. The dot after an initial or "Sen." doesn't count.
+pub fn has_full_stop(text: Str) -> Bool {
+  (bare, _) = unicode.split_suffix_where(text, char => char is '"' | '\'' | ')' | '”' | '’')
+  stem = bare.strip_suffix(".")
+    else return ["!", "?", "…", "。", "！", "？"].any(mark => bare.ends_with(mark))
+
+  (_, word) = unicode.split_suffix_where(stem, char => is_in_word(char) or char is '\'' | '’')
+  is_initial = word.size == 1 and word[0] is 'A'..='Z'
+  not is_initial and not abbreviations.has(word.lower_ascii())
+}

@@ -1,0 +1,28 @@
+fn texts(letter: Str) -> List<Text> { sentences(letter).map(sentence => sentence.text) }
+
+test "a sentence ends at its mark, even inside quotes" {
+  expect texts(`Vote no! Why? He said "never." I can't. Go`)
+    == ["Vote no!", "Why?", `He said "never."`, "I can't.", "Go"]
+}
+
+test "initials and abbreviations don't end a sentence" {
+  expect texts("Sen. J. Smith backs H.R. 12. It costs $1.5 million.")
+    == ["Sen. J. Smith backs H.R. 12.", "It costs $1.5 million."]
+}
+
+test "a short line or a blank one ends a sentence, and a wrapped line doesn't" {
+  wrapped = "I am writing to ask you to protect the rivers of our\r\nstate from the mine"
+  expect texts("Dear Senator,\n{wrapped}\n\nYours,\nAnn Lee\n")
+    == ["Dear Senator,", wrapped, "Yours,", "Ann Lee"]
+}
+
+test "a key ignores case, spacing and punctuation, but not symbols" {
+  expect Sentence("DON’T  close the\nCAFÉ!").key() == Sentence("Don't close the café.").key()
+  expect Sentence("Vote no 🆘").key() == "vote no 🆘"
+  expect texts(" \n--- \n").is_empty()
+}
+
+test "any text can be cut up, and nothing is lost" (text: Text) {
+  expect split(text).join("") == text
+  expect sentences(text).sum(sentence => sentence.words.size) == Sentence(text).words.size
+}
