@@ -4,10 +4,10 @@ import unicode
 // Mail programs wrap lines at more bytes than this, so a shorter line was ended by its writer.
 const short_line = 45
 
-const abbreviations: Set<Text> = Set.of(
-  "apt ave blvd dr ft gov hon jr mr mrs ms mt rd rep res rev sen sr st vs".words()
-    .map(word => copy word)
-)
+const abbreviations: Set<Text> =
+  word_set("apt ave blvd dr ft gov hon jr mr mrs ms mt rd rep res rev sen sr st vs")
+
+pub fn word_set(words: Str) -> Set<Text> { Set.of(words.words().map(word => copy word)) }
 
 // `key` is the word without its case, and `start..end` is where it lies in its sentence.
 pub data Word { key: Text, start: Size, end: Size }
@@ -54,18 +54,13 @@ pub fn sentences(text: Str) -> List<Sentence> {
   found
 }
 
-pub spec fn joined(chunks: [Text]) -> [u8] {
-  last = chunks.last() else return []
-  joined(chunks[..chunks.size - 1]) + last.bytes
-}
-
 // Cuts a letter into its sentences and the white space between them.
 pub fn split(text: Str) -> List<Text> {
-  claim joined(result) == text.bytes
+  claim result.join("") == text
 
   var chunks = List<Text>(), start = 0
   while start < text.size {
-    invariant 0 <= start <= text.size and joined(chunks) == text.bytes[..start]
+    invariant 0 <= start <= text.size and chunks.join("").bytes == text.bytes[..start]
 
     end = if text[start].is_space() { space_end(text, start) } else { sentence_end(text, start) }
     chunks.push(text[start..end])

@@ -1,0 +1,65 @@
+// Decides what a sender may put in a template's blank. Nobody reads what's there, so these rules
+// lean toward refusing, which only sends the sentence to a reader.
+import unicode
+import ./prose { Sentence }
+
+pub table Blank | label: Str {
+  name          | "[Name]"   // a person, a place or a number, such as "12 Elm St"
+  phrase        | "[words]"  // a name, or a few ordinary words, such as "retired nurse"
+}
+
+pub const max_name_words = 6
+const max_phrase_words = 3
+const max_bytes = 60
+
+// Words that make a plea or take a side.
+const telling_words: Set<Text> = prose.word_set("""
+  i me my we us our help please need sos urgent emergency dying died dead sick evicted eviction
+  homeless deported arrested suicide suicidal yes no not never cannot support oppose for against
+  """)
+
+// These are also the postal codes of Maine and the United States.
+const postal_codes: Set<Text> = prose.word_set("ME US")
+
+const name_particles: Set<Text> =
+  prose.word_set("al and bin da de del der di du la le of s van von")
+
+// Returns the narrowest kind of blank that the words `from..to` could fill.
+pub fn kind_for(sentence: Sentence, from: Int, to: Int) -> Blank? {
+  require 0 <= from < to <= sentence.words.size
+  claim if result is not none { to - from <= 6 }
+
+  text = sentence.span(from, to)
+  if to - from > max_name_words or text.size > max_bytes { return none }
+  if is_email_address(text) { return :name }
+
+  var is_name = true
+  for word in sentence.words[from..to] {
+    spelling = sentence.text[word.start..word.end]
+    if telling_words.has(word.key) and not postal_codes.has(spelling) { return none }
+    if not spelling.chars.all(is_name_char) { return none }
+    if not is_capitalized(spelling) and not name_particles.has(word.key) { is_name = false }
+  }
+
+  if is_name { return :name }
+  is_one_phrase = text.chars.all(char => is_name_char(char) or char.is_space() or char == '-')
+  if is_one_phrase and to - from <= max_phrase_words { :phrase } else { none }
+}
+
+pub table accepts(blank: Blank, filler: Blank) -> Bool {
+  :name | :phrase => false
+  _     | _       => true
+}
+
+fn is_email_address(text: Str) -> Bool {
+  text.has('@') and not text.bytes.any(byte => byte.is_space())
+}
+
+// A script without capitals gives no way to tell a name from a plea, and nor does an emoji.
+fn is_name_char(char: Char) -> Bool {
+  char.is_digit() or unicode.is_upper(char) or unicode.is_lower(char)
+}
+
+fn is_capitalized(word: Str) -> Bool {
+  word.chars.first() is some(first) and not unicode.is_lower(first)
+}

@@ -1,0 +1,20 @@
+fn kind_of(text: Str) -> Blank? {
+  sentence = Sentence(text)
+  kind_for(sentence, 0, sentence.words.size)
+}
+
+test "names, places and numbers" {
+  text = each("José de la Cruz", "12 Elm St., Apt. 4B", "Bangor, ME 04401", "ann.lee@example.org")
+  expect kind_of(text) == :name
+}
+
+test "a few ordinary words" {
+  expect kind_of(each("nurse", "ICU nurse", "part-time nurse")) == :phrase
+  expect kind_of("part-time ICU nurse") is none  // A hyphen separates words, so this has four.
+}
+
+test "a plea or a stance fits no blank" {
+  expect kind_of(each("HELP ME", "Ann Lee Evicted Friday", "Dayton.Roof fell", "NO")) is none
+  expect kind_of(each("nurse whose visa has expired", "nurse, fired", "请帮帮我", "Ann 🆘")) is none
+  expect kind_of("The Bank Took The Farm Last Week") is none
+}

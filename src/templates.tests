@@ -1,0 +1,50 @@
+const rivers: List<Line> = [
+  Line { parts: [:fixed("I am a "), :blank(:phrase), :fixed(" in "), :blank(:name), :fixed(".")] },
+  Line { parts: [:fixed("Protect our rivers.")] },
+  Line { parts: [:blank(:name)], after: 1 },
+]
+
+fn pieces_of(letter: Str) -> List<Piece> { Separator(rivers).separate(letter) }
+
+fn additions(letter: Str) -> List<Text> {
+  pieces_of(letter).filter(piece => piece is :added(_)).map(piece => piece.text(rivers))
+}
+
+test "a letter is separated into lines, fills and additions" {
+  expect pieces_of("I am a nurse in St. Paul. My well is dry. PROTECT our rivers!\n\nAnn Lee") == [
+    :copied(0, ["nurse", "St. Paul"]),
+    :spacing(" "),
+    :added("My well is dry."),
+    :spacing(" "),
+    :respelled(1, "PROTECT our rivers!"),
+    :spacing("\n\n"),
+    :copied(2, ["Ann Lee"]),
+  ]
+}
+
+test "a sentence with any word changed is the writer's own" {
+  sentence = each(
+    "Protect our rivers and my son.",
+    "Don't protect our rivers.",
+    "Protect rivers.",
+    "I am a nurse who lost her home in Dayton.",
+    "I am a nurse in Dayton without heat.",
+  )
+  expect additions(sentence) == [sentence]
+}
+
+test "a signature takes one line, in its place" {
+  expect additions("Visa Expired\nProtect our rivers.\nAnn Lee\nSon In Jail")
+    == ["Visa Expired", "Son In Jail"]
+  expect additions("Protect our rivers.\nForeclosed.") == ["Foreclosed."]
+}
+
+test "a subject isn't taken for a name" {
+  line = Line { parts: [:fixed(subject_label), :blank(:name)] }
+  expect Pattern(line).fills(Sentence("Subject: Lost Passport")) is none
+}
+
+test "any letter is rebuilt exactly" (before: Text, fill: Text, after: Text) {
+  letter = "{before} I am a {fill} in Dayton. Protect our rivers.\n{after}"
+  expect rebuild(rivers, pieces_of(letter)) == letter
+}
