@@ -1,0 +1,180 @@
+// Learns a template's lines, with their blanks, from the letters of one campaign.
+import diff
+import ./blanks { Blank }
+import ./prose { Sentence }
+import ./templates { Line, Part, Pattern }
+
+// How many different senders have to write a sentence before it counts as shared wording.
+pub type Quorum = Int where 2 <= it <= 100
+
+// These bound the work of learning. Any letter can still be separated by the template.
+const max_examples = 400
+const max_seeds = 50
+const second_opinions = 4
+const max_example_sentences = 300
+const max_blanks_in_line = 5
+
+// A line has to be in one letter of every ten.
+const rarest_share = 10
+
+// A letter, with the template lines that it uses and the sentences that no line fits yet.
+type Example { sentences: List<Sentence>, used: List<Size> = [], leftovers: List<Leftover> = [] }
+
+// `after` is the last line that the letter used before this sentence.
+type Leftover { index: Size, after: Size? }
+
+fn Example.compare(edit self, patterns: [Pattern]) {
+  @used.clear()
+  @leftovers.clear()
+  for index, sentence in @sentences {
+    match templates.find_line(patterns, sentence, @used) {
+      some((line, _)) => @used.push(line)
+      none => @leftovers.push(Leftover { index, after: @used.last() })
+    }
+  }
+}
+
+// Returns one more of the letter's sentences that the line would account for.
+fn Example.gain(self, line: Line, pattern: Pattern) -> Leftover? {
+  if line.after is some(earlier) and not @used.has(earlier) { return none }
+  @leftovers.first_where(leftover => pattern.fills(@sentences[leftover.index]) is not none)
+}
+
+// Returns the lines that the template lacks. Each letter has to be from a different sender.
+pub fn new_lines(template: [Line], letters: [Str], quorum: Quorum) -> List<Line> {
+  var patterns = template.map(line => Pattern(line)), learned = List<Line>()
+  var examples = sample(letters).map(letter => Example { sentences: prose.sentences(letter) })
+  examples.retain(example => example.sentences.size <= max_example_sentences)
+  for edit example in examples { example.compare(patterns) }
+
+  for seed in spread(examples.size, max_seeds) {
+    for index in 0..examples[seed].sentences.size {
+      leftover = examples[seed].leftovers.first_where(each => each.index == index) else continue
+      line =
+        line_for(examples[seed].sentences[index], leftover.after, examples, quorum) else continue
+      patterns.push(Pattern(line))
+      learned.push(line)
+      for edit example in examples { example.compare(patterns) }
+    }
+  }
+
+  learned
+}
+
+// Returns as many of the letters as learning looks at.
+pub fn sample(letters: [Str]) -> List<Text> {
+  spread(letters.size, max_examples).map(index => copy letters[index])
+}
+
+// Returns at most `limit` evenly spaced indexes below `size`.
+fn spread(size: Size, limit: Size) -> List<Int> {
+  count = min(size, limit)
+  List.filled_by(count, step => step * size / count)
+}
+
+// Returns the line that's behind this sentence and others like it, if enough senders share one.
+fn line_for(sentence: Sentence, after: Size?, examples: [Example], quorum: Quorum) -> Line? {
+  var proposals = propose(sentence, after, examples)
+  first_choice = try choose(proposals, examples, quorum)
+
+  // This sentence may be the odd one out, so a few of the others propose lines too.
+  pattern = Pattern(first_choice)
+  var asked = 0
+  for example in examples {
+    other = example.gain(first_choice, pattern) else continue
+    for line in propose(example.sentences[other.index], other.after, examples) {
+      proposals.push_unique(line)
+    }
+
+    asked += 1
+    if asked == second_opinions { break }
+  }
+
+  choose(proposals, examples, quorum)
+}
+
+// Returns the lines that the sentence might have come from.
+fn propose(sentence: Sentence, after: Size?, examples: [Example]) -> List<Line> {
+  var lines: List<Line> = [Line { parts: [:fixed(sentence.text)] }]
+  for partner in spread(examples.size, max_seeds) {
+    for other in examples[partner].sentences {
+      if common_line(sentence, other) is some(line) { lines.push_unique(line) }
+    }
+  }
+
+  if after is not none and blanks.kind_for(sentence, 0, sentence.words.size) == :name {
+    lines.push(Line { ..with_blanks(sentence, [(0, sentence.words.size, :name)]), after })
+  }
+
+  lines
+}
+
+fn phrase_count(line: Line) -> Int { line.parts.count(part => part == :blank(:phrase)) }
+
+// Every blank is a place where a writer's words go unread. So a looser line wins only if many more
+// senders need it, and one sender's edit never opens a blank.
+fn choose(proposals: [Line], examples: [Example], quorum: Quorum) -> Line? {
+  many = max(quorum, examples.size.ceil_div(rarest_share))
+  var best: Line? = none, best_gain = 0
+  for line in proposals.sorted_by(each => (phrase_count(each), -Pattern(each).fixed_words)) {
+    pattern = Pattern(line)
+    margin = if phrase_count(line) > 0 or pattern.is_vague() { many } else { quorum }
+    gain = examples.count(example => example.gain(line, pattern) is not none)
+    if gain < best_gain + margin { continue }
+
+    writers = examples.count(example => {
+      example.sentences.any(sentence => pattern.fills(sentence) is not none)
+    })
+
+    if writers >= many { (best, best_gain) = (line, gain) }
+  }
+
+  best
+}
+
+// Returns the line that has a blank wherever the two sentences differ, if blanks can hold that.
+fn common_line(ours: Sentence, theirs: Sentence) -> Line? {
+  if not look_alike(ours, theirs) { return none }
+  var gaps = List<(Int, Int, Blank)>(), our_start = 0, their_start = 0
+  for (our_end, their_end) in shared_words(ours, theirs) + [(ours.words.size, theirs.words.size)] {
+    if (our_start < our_end) != (their_start < their_end) { return none }
+    if our_start < our_end {
+      our_kind = try blanks.kind_for(ours, our_start, our_end)
+      their_kind = try blanks.kind_for(theirs, their_start, their_end)
+      gaps.push((our_start, our_end, if our_kind == :name { their_kind } else { our_kind }))
+    }
+
+    (our_start, their_start) = (our_end + 1, their_end + 1)
+  }
+
+  if not (1 <= gaps.size <= max_blanks_in_line) { return none }
+  line = with_blanks(ours, gaps)
+  if Pattern(line).is_vague() and phrase_count(line) > 0 { none } else { line }
+}
+
+// A quick test that spares most pairs a full comparison.
+fn look_alike(ours: Sentence, theirs: Sentence) -> Bool {
+  ours.words.first()?.key == theirs.words.first()?.key
+    or ours.words.last()?.key == theirs.words.last()?.key
+    or ours.words.count(word => theirs.words.any(other => other.key == word.key)) * 2
+      > ours.words.size
+}
+
+// Returns the positions, in each sentence, of the words that the two have in common.
+fn shared_words(ours: Sentence, theirs: Sentence) -> List<(Size, Size)> {
+  changes = diff.items(ours.words.map(word => word.key), theirs.words.map(word => word.key))
+  changes.filter_map(change => if change is :same(here, there) { (here, there) } else { none })
+}
+
+// Turns each gap, which is a range of the sentence's words, into a blank.
+fn with_blanks(sentence: Sentence, gaps: [(Int, Int, Blank)]) -> Line {
+  var parts = List<Part>(), done = 0
+  for (from, to, blank) in gaps {
+    parts.push(:fixed(sentence.text[done..sentence.words[from].start]))
+    parts.push(:blank(blank))
+    done = sentence.words[to - 1].end
+  }
+
+  parts.push(:fixed(sentence.text[done..]))
+  Line { parts }
+}

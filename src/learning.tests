@@ -1,0 +1,62 @@
+import ./samples { rivers_letter }
+
+fn learn(template: [Line], count: Size, letter: fn(Int) -> Text) -> List<Line> {
+  letters = List.filled_by(count, writer => letter(writer))
+  new_lines(template, letters.map(text => text[..]), 5)
+}
+
+fn shown(lines: [Line]) -> List<Text> { lines.map(line => line.filled([])) }
+
+test "a template has the shared sentences and their blanks, and nobody's own words" {
+  lines = learn([], each(5, 60), writer => {
+    rivers_letter(writer, if writer == 0 { "My well is dry." } else { "" })
+  })
+
+  expect shown(lines) == [
+    "Dear Senator Park,",
+    "I am a [words] who lives in [Name].",
+    "Our rivers supply the water that we drink.",
+    "Please vote for the Clean Rivers Act this spring.",
+    "Sincerely,",
+    "[Name]",
+  ]
+}
+
+test "fewer senders than the quorum teach nothing" {
+  expect learn([], each(0..5), writer => rivers_letter(writer)).is_empty()
+}
+
+test "a sentence joins a template once a tenth of the senders write it" {
+  template = learn([], 5, writer => rivers_letter(writer))
+  writers = each(9, 10)
+  lines = learn(template, 100, writer => {
+    rivers_letter(writer, if writer < writers { "Fish are dying." } else { "" })
+  })
+
+  expect shown(lines).join("") == if writers == 10 { "Fish are dying." } else { "" }
+}
+
+test "a blank is found later if the first senders all filled it alike" {
+  template = learn([], 5, _ => "I live in Dayton.")
+  lines = learn(
+    template,
+    100,
+    writer => "I live in {if writer < 6 { "Town{writer}" } else { "Dayton" }}.",
+  )
+  expect shown(template + lines) == ["I live in Dayton.", "I live in [Name]."]
+}
+
+test "one sender's edit opens no blank" {
+  lines = learn([], 20, writer => "Save the old {if writer == 0 { "farm" } else { "mill" }} today.")
+  expect shown(lines) == ["Save the old mill today."]
+}
+
+test "short pleas that begin alike aren't a line with a blank" {
+  troubles = ["scared", "broke", "hungry", "cold", "alone", "stranded"]
+  expect learn([], 6, writer => "I am {troubles[writer]}.").is_empty()
+}
+
+test "whatever the letters say, nothing is left to learn from them" (texts: List<Text>) {
+  template = learn([], 6, writer => rivers_letter(writer, texts.join(" ")))
+  expect learn(template, 6, writer => rivers_letter(writer, texts.join(" "))).is_empty()
+}
