@@ -1,0 +1,155 @@
+// Finds campaigns among unsorted letters, and says which campaign a letter belongs to.
+import ./learning { Quorum }
+import ./prose { Sentence }
+import ./templates { Line, Separator }
+
+// Shorter sentences, such as "Thank you.", are repeated by people who share no campaign.
+const min_telltale_words = 4
+
+// This much shared wording marks a campaign's letter, however much its writer adds.
+const ample_words = 25
+
+// The sentences by which a campaign is recognized: each one's key, and its number of words.
+pub data Core { sentences: Map<Text, Size> }
+
+fn Core.words(self) -> Int { @sentences.values().sum() }
+
+fn Core.key(self) -> List<Text> { @sentences.keys().sorted() }
+
+// The sentences that could tie a letter to a campaign, and the number of words in the whole letter.
+type Profile { sentences: Map<Text, Size>, words: Int }
+
+fn Profile.new(letter: Str) -> Profile {
+  var profile = Profile { sentences: Map(), words: 0 }
+  for sentence in prose.sentences(letter) {
+    words = sentence.words.size
+    profile.words += words
+    if words >= min_telltale_words { profile.sentences[sentence.key()] = words }
+  }
+
+  profile
+}
+
+// Returns how many of the core's words the letter has, or none if that's too few for it to belong.
+fn Profile.overlap(self, core: Core) -> Int? {
+  var shared = 0, missing = 0
+  for key, words in core.sentences {
+    if @sentences.has(key) { shared += words } else { missing += words }
+  }
+
+  if shared > missing and (shared >= ample_words or shared * 4 >= @words) { shared } else { none }
+}
+
+// Returns the index of the core that the letter has most of, among those that it belongs to.
+pub fn recognize(cores: [Core], letter: Str) -> Size? {
+  profile = Profile(letter)
+  var best: Size? = none, most = 0
+  for index, core in cores {
+    if profile.overlap(core) is some(shared) and shared > most { (best, most) = (index, shared) }
+  }
+
+  best
+}
+
+pub data Unsorted { sender: Text, text: Text }
+
+pub data Discovery { core: Core, template: List<Line> }
+
+// Returns the campaigns that at least a quorum of senders have joined.
+pub fn discover(letters: [Unsorted], quorum: Quorum) -> List<Discovery> {
+  var pile = Pile(letters), tried = Set<List<Text>>(), found = List<Discovery>()
+  for guess in pile.guesses(quorum) {
+    core = pile.majority_core(pile.one_each(pile.members(guess)))
+    if not tried.add(core.key()) { continue }
+
+    members = pile.members(core)
+    texts = pile.one_each(members).map(member => letters[member].text[..])
+    if texts.size < quorum { continue }
+
+    template = learning.new_lines([], texts, quorum)
+    if not is_form_letter(template, texts, quorum) { continue }
+    pile.taken.extend(members)
+    found.push(Discovery { core, template })
+  }
+
+  found
+}
+
+// Personal letters share courtesies and footers too. What sets a campaign apart is that some
+// senders add nothing, or that most add little.
+fn is_form_letter(template: [Line], letters: [Str], quorum: Quorum) -> Bool {
+  separator = Separator(template)
+  var plain = 0, mostly_shared = 0
+  for letter in letters {
+    added =
+      separator.separate(letter).sum(piece => if piece is :added(text) { text.size } else { 0 })
+    if added == 0 { plain += 1 }
+    if added * 4 <= letter.size { mostly_shared += 1 }
+  }
+
+  plain >= quorum or mostly_shared * 2 > letters.size
+}
+
+// The unsorted letters, known by their indexes.
+type Pile {
+  letters: [Unsorted],
+  profiles: List<Profile>,
+  by_sentence: Map<Text, List<Size>>,
+  taken: Set<Size> = Set(),  // those that belong to a campaign that has just been found
+}
+
+fn Pile.new(letters: [Unsorted]) -> Pile {
+  profiles = letters.map(letter => Profile(letter.text))
+  var by_sentence = Map<Text, List<Size>>()
+  for index, profile in profiles {
+    for key, _ in profile.sentences { by_sentence.get_or_insert(key, []).push(index) }
+  }
+
+  Pile { letters, profiles, by_sentence }
+}
+
+// Each letter's repeated sentences are a guess at a core. The longest come first, so that a
+// campaign isn't taken for a shorter one that it quotes.
+fn Pile.guesses(self, quorum: Quorum) -> List<Core> {
+  var repeated = Set<Text>(), guesses = Map<List<Text>, Core>()
+  for key, holders in @by_sentence {
+    if holders.size >= quorum and @one_each(holders).size >= quorum { repeated.add(key) }
+  }
+
+  for profile in @profiles {
+    var guess = Core { sentences: profile.sentences }
+    guess.sentences.retain((key, _) => repeated.has(key))
+    guesses[guess.key()] = guess
+  }
+
+  guesses.values().sorted_by(guess => -guess.words())
+}
+
+fn Pile.members(self, core: Core) -> List<Size> {
+  var nearby = Set<Size>()
+  for key, _ in core.sentences {
+    nearby.extend(@by_sentence.get(key) else panic("a core's sentences come from the pile"))
+  }
+
+  nearby.retain(index => not @taken.has(index) and @profiles[index].overlap(core) is not none)
+  nearby.keys().sorted()
+}
+
+// Keeps each sender's first letter, so that nobody makes a campaign by repeating themselves.
+fn Pile.one_each(self, members: [Size]) -> List<Size> {
+  var senders = Set<Text>()
+  members.filter(member => senders.add(@letters[member].sender))
+}
+
+fn Pile.majority_core(self, members: [Size]) -> Core {
+  var counts = Map<Text, Int>(), core = Core { sentences: Map() }
+  for member in members {
+    for key, words in @profiles[member].sentences {
+      edit count = counts.get_or_insert(key, 0)
+      count += 1
+      if count * 2 > members.size { core.sentences[key] = words }
+    }
+  }
+
+  core
+}
