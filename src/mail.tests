@@ -1,0 +1,29 @@
+fn from(address: Str, id: Str = "1") -> Envelope {
+  parse(json.encode(Incoming { from: address, body: "Hello.", id })).0
+}
+
+test "every spelling of an address is one sender" {
+  expect from(each("ann@x.org", " ANN@X.org", "Lee, Ann <ann+news@x.org>")).sender == "ann@x.org"
+  expect from("Ann <Ann+news@x.org>").address == "Ann+news@x.org"
+  expect from("+1555@x.org").sender != from("+1666@x.org").sender
+}
+
+test "a letter is the same one only if its id is" {
+  expect from("ann@x.org").fingerprint == from("ann@x.org").fingerprint
+  expect from("ann@x.org").fingerprint != from("ann@x.org", "2").fingerprint
+}
+
+test "a subject is part of the letter" {
+  expect parse(`{"from":"a@x.org","subject":"Help","body":"Hi."}`).1 == "Subject: Help\n\nHi."
+}
+
+test "what isn't a letter is refused" {
+  line = each(
+    "hello",
+    `{"from":"a@x.org"}`,
+    `{"from":"ann","body":""}`,
+    `{"from":"a@x.org\nBcc: b@x.org","body":""}`,
+    `{"from":"a@x.org","body":"","comment":"Help me."}`,
+  )
+  expect parse(line) fails Invalid { .. }
+}
