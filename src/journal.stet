@@ -1,0 +1,81 @@
+// Keeps the office on disk, as a file that the worker and staff commands take turns to add to.
+//
+// Each line is one change, which happens in full or not at all: a checksum, a space, and a JSON
+// list of events.
+import crc
+import io
+import json
+import ./office { Event, Office }
+
+const checksum_size = 8
+
+pub data Damaged { at: Size }
+
+pub Damaged is Shown {
+  fn text(self) -> LogLine { "the journal is damaged at byte {@at}" }
+}
+
+// `end` is where the last whole change ends. Without a bookmark, the next turn starts afresh.
+pub unique type Journal {
+  pub readonly office: Office = Office(),
+  end: Size = 0,
+  bookmark: io.Bookmark? = none,
+}
+
+pub fn Journal.new() -> Journal { Journal {} }
+
+// Returns the office as it's saved, and writes nothing.
+pub fn load(path: Path) -> Office {
+  file = io.open(path)
+  file.lock(shared: true)
+  var journal = Journal()
+  journal.read_on(file)
+  take journal.office
+}
+
+// Catches up with what others have saved, and then saves the events that `decide` returns. Nobody
+// else can change the office in between.
+pub fn Journal.change<E>(edit self, path: Path, decide: fn(Office) -> List<Event> fails E) {
+  var log = io.open_appender(path, @bookmark.take())
+  if log.change is :other { self = Journal() }
+  if log.change is not :same {
+    @read_on(log.file)
+    log.cut_to(@end)
+
+    // A writer may have been killed before its sync, and we're about to act on what it wrote.
+    log.sync()
+  }
+
+  events = decide(@office)
+  if not events.is_empty() {
+    record = json.encode(events)
+    for event in take events { @office.apply(event) }
+    log.add("{checksum(record)} {record}\n")
+    log.sync()
+    @end = log.size
+  }
+
+  @bookmark = log.into_bookmark()
+}
+
+fn checksum(record: [u8]) -> Text { crc.crc32c(0, record).hex(checksum_size) }
+
+// A crash can tear only the last change. So a bad line with a good one after it is damage.
+fn Journal.read_on(edit self, file: io.File) {
+  size = file.size()
+  var reader = file.reader(@end), at = @end
+  while reader.read_until('\n') is some(line) {
+    start = at
+    at += line.size + 1
+    (sum, some(record)) = line.cut(' ') else continue
+    if at > size or sum != checksum(record).bytes { continue }
+    if start != @end { fail Damaged { at: @end } }
+
+    events = json.decode_saved<List<Event>>(record) catch _ { fail Damaged { at: start } }
+    for event in take events {
+      @office.apply(event) catch _ { fail Damaged { at: start } }
+    }
+
+    @end = at
+  }
+}
