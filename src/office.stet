@@ -36,6 +36,10 @@ pub table Refusal  | message: LogLine {
   other_campaign   | "that letter belongs to another campaign"
 }
 
+pub Refusal is Shown {
+  fn text(self) -> LogLine { @message }
+}
+
 pub type Office {
   pub readonly letters: List<Letter> = [],
   pub readonly campaigns: List<Campaign> = [],

@@ -1,0 +1,76 @@
+// Takes letters from the inbox into the journal.
+import io
+import system
+import ./books
+import ./folders { Folders }
+import ./mail { Envelope }
+import ./office { Event, Office }
+
+// The other tasks get a turn after this many letters.
+const batch_size = 200
+
+pub fn empty_inbox(folders: Folders) {
+  if io.exists(folders.opened()) { take_in(folders, "opened.jsonl") }
+  for name in io.list_names(folders.inbox()) {
+    if name.starts_with(".") or not name.ends_with(".jsonl") { continue }
+    path: Path = "{folders.inbox()}/{name}"
+    if io.stat_no_follow(path)?.kind != :file or io.is_open_for_writing(path) == true { continue }
+
+    // Once the file is out of the inbox, a new one of the same name can't be removed in its place.
+    io.rename(path, folders.opened()) catch io.Error { reason: :missing, .. } { continue }
+    take_in(folders, name)
+  }
+}
+
+fn take_in(folders: Folders, name: Str) {
+  // A file is removed only after all that's in it has been saved.
+  claim before io.remove(_, _) { save_contents returned _ }
+
+  file = io.open(folders.opened()) catch io.Error { reason: :denied, .. } {
+    kept = "unreadable-{Clock.now().micros()}.jsonl"
+    io.rename_new(folders.opened(), "{folders.rejected()}/{kept}")
+    return Log.line("{name} can't be read, and is now rejected/{kept}")
+  }
+
+  save_contents(folders, name, file)
+  io.remove(folders.opened())
+}
+
+// It's safe to do this again after a crash, since a letter is only received once.
+fn save_contents(folders: Folders, name: Str, file: io.File) {
+  var batch = List<(Envelope, Text)>(), rejected = List<u8>(), line_number = 0
+  file.each_line(line => {
+    line_number += 1
+    if line.trim().is_empty() { return }
+    letter = mail.parse(line) catch e {
+      rejected.extend(concat([line, "\n"]))
+      return Log.line("{name}, line {line_number}: {system.unquoted_line(e.reason)}")
+    }
+
+    batch.push(letter)
+    if batch.size == batch_size {
+      books.change(folders, office => receipts(office, batch))
+      batch.clear()
+    }
+  })
+
+  books.change(folders, office => receipts(office, batch))
+  if not rejected.is_empty() {
+    kept = "{mail.fingerprint(rejected)}.jsonl"
+    io.save("{folders.rejected()}/{kept}", rejected)
+    Log.line("{name}: the lines that aren't letters are in rejected/{kept}")
+  }
+}
+
+fn receipts(office: Office, batch: [(Envelope, Text)]) -> List<Event> {
+  var events = List<Event>(), fresh = Set<Text>()
+  for (envelope, text) in batch {
+    if office.fingerprints.has(envelope.fingerprint) or not fresh.add(envelope.fingerprint) {
+      continue
+    }
+
+    events.push(:received(envelope, text))
+  }
+
+  events
+}
