@@ -5,6 +5,7 @@ import ./books
 import ./folders { Folders }
 import ./mail { Envelope }
 import ./office { Event, Office }
+import ./sorting { Sorter }
 
 // The other tasks get a turn after this many letters.
 const batch_size = 200
@@ -63,6 +64,7 @@ fn save_contents(folders: Folders, name: Str, file: io.File) {
 }
 
 fn receipts(office: Office, batch: [(Envelope, Text)]) -> List<Event> {
+  sorter = Sorter(office)
   var events = List<Event>(), fresh = Set<Text>()
   for (envelope, text) in batch {
     if office.fingerprints.has(envelope.fingerprint) or not fresh.add(envelope.fingerprint) {
@@ -70,6 +72,8 @@ fn receipts(office: Office, batch: [(Envelope, Text)]) -> List<Event> {
     }
 
     events.push(:received(envelope, text))
+    index = office.letters.size + fresh.size - 1
+    if sorter.filing(text) is some(filing) { events.push(:filed(index, filing)) }
   }
 
   events

@@ -43,7 +43,7 @@ fn Example.gain(self, line: Line, pattern: Pattern) -> Leftover? {
 // Returns the lines that the template lacks. Each letter has to be from a different sender.
 pub fn new_lines(template: [Line], letters: [Str], quorum: Quorum) -> List<Line> {
   var patterns = template.map(line => Pattern(line)), learned = List<Line>()
-  var examples = sample(letters).map(letter => Example { sentences: prose.sentences(letter) })
+  var examples = sample(letters.size).map(at => Example { sentences: prose.sentences(letters[at]) })
   examples.retain(example => example.sentences.size <= max_example_sentences)
   for edit example in examples { example.compare(patterns) }
 
@@ -61,10 +61,8 @@ pub fn new_lines(template: [Line], letters: [Str], quorum: Quorum) -> List<Line>
   learned
 }
 
-// Returns as many of the letters as learning looks at.
-pub fn sample(letters: [Str]) -> List<Text> {
-  spread(letters.size, max_examples).map(index => copy letters[index])
-}
+// Returns the indexes of the letters that learning looks at, out of so many.
+pub fn sample(count: Size) -> List<Int> { spread(count, max_examples) }
 
 // Returns at most `limit` evenly spaced indexes below `size`.
 fn spread(size: Size, limit: Size) -> List<Int> {

@@ -7,6 +7,9 @@ import sockets
 import tasks
 import ./folders { Folders }
 import ./journal
+import ./learning { Quorum }
+import ./office { Office }
+import ./views
 import ./worker
 
 // Finds the form letters in constituent mail, and the personal sentences hidden in them.
@@ -16,11 +19,15 @@ data Options {
 }
 
 type Command =
-  | work(Work)               // run the worker
-  | rebuild(letter: Number)  // print a letter exactly as it was sent
+  | work(Work)                  // run the worker
+  | report                      // count each campaign's senders and letters
+  | template(campaign: Number)  // print a campaign's template
+  | show(letter: Number)        // print how a letter differs from its template
+  | rebuild(letter: Number)     // print a letter exactly as it was sent
 
 data Work {
-  once: Bool,  // do the work that's waiting, and exit
+  once: Bool,          // do the work that's waiting, and exit
+  quorum: Quorum = 5,  // how many senders it takes to make wording shared
 }
 
 // Staff count letters, campaigns and lines from 1.
@@ -31,15 +38,20 @@ Options is cli.Cli { office as "-o --office FOLDER", command as "COMMAND" }
 fn run(folders: Folders, command: Command) {
   match command {
     :work(options) => work(folders, options)
+    :report => io.write_stdout(views.report(load(folders)))
+    :template(campaign) => io.write_stdout(views.template(load(folders), campaign - 1))
+    :show(letter) => io.write_stdout(views.differences(load(folders), letter - 1))
     :rebuild(letter) => {
-      office = journal.load(folders.journal())
+      office = load(folders)
       io.write_stdout(office.text(office.letter(letter - 1)))
     }
   }
 }
 
+fn load(folders: Folders) -> Office { journal.load(folders.journal()) }
+
 fn work(folders: Folders, options: Work) {
-  settings = worker.Settings { once: options.once }
+  settings = worker.Settings { once: options.once, quorum: options.quorum }
   _ = sockets.until_signal([:int, :term, :hup], 10s, () => {
     // A signal makes the worker's file calls fail. The next run picks up from any such point.
     worker.run(folders, settings) catch e {

@@ -78,3 +78,63 @@ test "a wrong command line or folder is reported" {
     expect_refusal("rebuild 1", `"office/journal": no such file or folder`)
   })
 }
+
+fn with_plea(writer: Int) -> Text {
+  rivers_letter(writer, if writer == 0 { "My well is dry." } else { "" })
+}
+
+// Returns the counts in one row of the report.
+fn counts(row: Int) -> List<Int> {
+  staff("report").lines()[row].words().list()[1..].filter_map(word => word.to_int())
+}
+
+test "earlier letters are revisited when their campaign emerges" {
+  in_office(() => {
+    _ = start_command("-o office work")
+    deliver(0, 4, with_plea)
+    wait(5s)
+    expect staff("show 1").contains("no campaign")
+
+    deliver(4, 5, with_plea)
+    wait(5s)
+    expect staff("show 1").lines()[1..].join("\n") == """
+        line 1
+        line 2 [nurse] [Dayton]
+        line 3
+        + My well is dry.
+        line 4
+        line 5
+        line 6 [Ann Lee]
+      """
+    for writer in 0..5 { expect staff("rebuild {writer + 1}") == with_plea(writer) }
+  })
+}
+
+test "earlier letters are revisited when their template grows" {
+  in_office(() => {
+    deliver(0, 5, writer => rivers_letter(writer, if writer == 0 { "Act now." } else { "" }))
+    _ = staff("work --once")
+    expect staff("show 1").contains("+ Act now.")
+
+    deliver(5, 9, writer => rivers_letter(writer, "Act now."))
+    _ = staff("work --once")
+    expect staff("template 1").contains("7. Act now.") and staff("show 1").contains("line 7\n")
+  })
+}
+
+test "a letter can't send commands to a terminal" {
+  in_office(() => {
+    deliver(0, 1, _ => "Hi\u{1b}[2J")
+    _ = staff("work --once")
+    expect staff("show 1").ends_with("+ Hi\u{fffd}[2J\n")
+  })
+}
+
+test "a sender who writes again is counted once" {
+  in_office(() => {
+    deliver(0, 5, with_plea)
+    deliver(3, 5, writer => rivers_letter(writer + 1))
+    _ = staff("work --once")
+    expect counts(1)[..2] == [5, 7]
+  })
+}

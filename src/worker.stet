@@ -5,12 +5,14 @@ import tasks
 import ./books { Books, Shelf }
 import ./folders { Folders }
 import ./intake
+import ./learning { Quorum }
+import ./sorting
 
 const poll_interval = 1s
 
-pub data Settings { once: Bool }
+pub data Settings { once: Bool, quorum: Quorum }
 
-type Job = intake
+type Job = intake | sorting
 
 // Works until it's canceled. With `once`, it does each job once, in order.
 pub fn run(folders: Folders, settings: Settings) {
@@ -32,6 +34,10 @@ pub fn run(folders: Folders, settings: Settings) {
 fn run_job(job: Job, folders: Folders, settings: Settings) {
   match job {
     :intake => repeat(settings, () => intake.empty_inbox(folders))
+    :sorting => {
+      var studied: Size = 0
+      repeat(settings, () => { studied = sorting.study(folders, settings.quorum, studied) })
+    }
   }
 }
 

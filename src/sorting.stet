@@ -1,0 +1,108 @@
+// Learns campaigns from the office's letters, and revisits earlier letters as templates emerge.
+import cores
+import ./books
+import ./discovery { Core, Unsorted }
+import ./folders { Folders }
+import ./learning { Quorum }
+import ./office { Event, Filing, Letter, Office }
+import ./templates { Separator }
+
+// The other tasks get a turn after this many letters.
+const batch_size = 200
+
+// Files letters under the campaigns that an office knows.
+pub type Sorter { cores: List<Core>, separators: List<Separator> }
+
+pub fn Sorter.new(office: Office) -> Sorter {
+  Sorter {
+    cores: office.campaigns.map(campaign => campaign.core),
+    separators: office.campaigns.map(campaign => Separator(campaign.template)),
+  }
+}
+
+// A letter that's already in a campaign stays there.
+pub fn Sorter.filing(self, text: Str, known_campaign: Size? = none) -> Filing? {
+  campaign = try (known_campaign else discovery.recognize(@cores, text))
+  separator = @separators[campaign]
+  Filing { campaign, known_lines: separator.template.size, pieces: separator.separate(text) }
+}
+
+// Learns what it can now that there are more than `studied` letters, and returns the new count.
+pub fn study(folders: Folders, quorum: Quorum, studied: Size) -> Size {
+  count = books.ask(folders, office => office.letters.size)
+  if count == studied { return count }
+
+  // An earlier run may have stopped before it filed a new campaign's letters. They would be
+  // discovered a second time.
+  if studied == 0 { revisit(folders) }
+  if find_campaigns(folders, quorum) { revisit(folders) }
+
+  var has_grown = false
+  for campaign in books.ask(folders, office => campaigns_since(office, studied)) {
+    if grow_template(folders, campaign, quorum) { has_grown = true }
+  }
+
+  if has_grown { revisit(folders) }
+  count
+}
+
+fn campaigns_since(office: Office, first_letter: Size) -> Set<Size> {
+  Set.of(office.letters[first_letter..].filter_map(letter => letter.campaign()))
+}
+
+fn find_campaigns(folders: Folders, quorum: Quorum) -> Bool {
+  pile = books.ask(folders, office => office.letters.filter_map(letter => {
+    :whole(text) = letter.content else return none
+    Unsorted { sender: letter.envelope.sender, text }
+  }))
+
+  found = cores.compute(() => discovery.discover(pile, quorum)) else fail NoAnswer {}
+  books.change(folders, _ => found.map(each => Event.discovered(each.core, each.template)))
+  not found.is_empty()
+}
+
+fn grow_template(folders: Folders, campaign: Size, quorum: Quorum) -> Bool {
+  (template, letters) = books.ask(folders, office => {
+    (office.campaigns[campaign].template, examples(office, campaign))
+  })
+
+  texts = letters.map(letter => letter[..])
+  lines = cores.compute(() => learning.new_lines(template, texts, quorum)) else fail NoAnswer {}
+  if lines.is_empty() { return false }
+  books.change(folders, _ => [:learned(campaign, lines)])
+  true
+}
+
+// Returns a sample of the campaign's letters, each from a different sender.
+fn examples(office: Office, campaign: Size) -> List<Text> {
+  var senders = Set<Text>(), firsts = List<Size>()
+  for index, letter in office.letters {
+    if letter.campaign() == campaign and senders.add(letter.envelope.sender) { firsts.push(index) }
+  }
+
+  learning.sample(firsts.size).map(at => office.text(office.letters[firsts[at]]))
+}
+
+// Separates again every letter that a new or longer template may account for.
+fn revisit(folders: Folders) {
+  (count, sorter) = books.ask(folders, office => (office.letters.size, Sorter(office)))
+  for start in 0..count by batch_size {
+    books.change(folders, office => {
+      var events = List<Event>()
+      for index in start..min(start + batch_size, count) {
+        letter = office.letters[index]
+        if not is_worth_revisiting(office, letter) { continue }
+        filing = sorter.filing(office.text(letter), letter.campaign()) else continue
+        events.push(:filed(index, filing))
+      }
+
+      events
+    })
+  }
+}
+
+fn is_worth_revisiting(office: Office, letter: Letter) -> Bool {
+  :filed(filing) = letter.content else return true
+  filing.known_lines < office.campaigns[filing.campaign].template.size
+    and filing.pieces.any(piece => piece is :added(_))
+}
