@@ -6,9 +6,9 @@ import io
 import sockets
 import tasks
 import ./folders { Folders }
-import ./journal
+import ./journal { Journal }
 import ./learning { Quorum }
-import ./office { Office }
+import ./office { Event, Office, Verdict }
 import ./views
 import ./worker
 
@@ -19,27 +19,44 @@ data Options {
 }
 
 type Command =
-  | work(Work)                  // run the worker
-  | report                      // count each campaign's senders and letters
-  | template(campaign: Number)  // print a campaign's template
-  | show(letter: Number)        // print how a letter differs from its template
-  | rebuild(letter: Number)     // print a letter exactly as it was sent
+  | work(Work)                    // run the worker
+  | report                        // count each campaign's senders and letters
+  | template(campaign: Number)    // print a campaign's template
+  | desk(reader: Text)            // print the sentences that a reader should read
+  | close(letter: Number, Close)  // record that a letter has been read
+  | show(letter: Number)          // print how a letter differs from its template
+  | rebuild(letter: Number)       // print a letter exactly as it was sent
 
 data Work {
-  once: Bool,          // do the work that's waiting, and exit
-  quorum: Quorum = 5,  // how many senders it takes to make wording shared
+  readers: Readers,       // a staff reader; repeat this for each one
+  desk_size: Number = 5,  // how many letters a reader holds at once
+  once: Bool,             // do the work that's waiting, and exit
+  quorum: Quorum = 5,     // how many senders it takes to make wording shared
 }
+
+data Close {
+  reader: Text,      // who read it
+  verdict: Verdict,  // form if the form reply will do, or personal if staff have dealt with it
+}
+
+type Readers = List<Text> where is_pool(it), "needs at least one name, and none twice"
+
+fn is_pool(names: [Text]) -> Bool { not names.is_empty() and Set.of(names).size == names.size }
 
 // Staff count letters, campaigns and lines from 1.
 type Number = Size where it >= 1
 
 Options is cli.Cli { office as "-o --office FOLDER", command as "COMMAND" }
+Work is cli.Cli { readers as "--reader NAME" }
+Close is cli.Cli { reader as "--reader NAME", verdict as "--as" }
 
 fn run(folders: Folders, command: Command) {
   match command {
     :work(options) => work(folders, options)
     :report => io.write_stdout(views.report(load(folders)))
     :template(campaign) => io.write_stdout(views.template(load(folders), campaign - 1))
+    :desk(reader) => io.write_stdout(views.desk(load(folders), reader))
+    :close(letter, close) => record(folders, :closed(letter - 1, close.reader, close.verdict))
     :show(letter) => io.write_stdout(views.differences(load(folders), letter - 1))
     :rebuild(letter) => {
       office = load(folders)
@@ -50,8 +67,21 @@ fn run(folders: Folders, command: Command) {
 
 fn load(folders: Folders) -> Office { journal.load(folders.journal()) }
 
+fn record(folders: Folders, event: Event) {
+  // Only the worker starts a journal, so that a mistyped folder doesn't become an office.
+  if not io.exists(folders.journal()) { fail io.error(folders.journal(), :missing) }
+  var saved = Journal()
+  saved.change(folders.journal(), _ => [event])
+}
+
 fn work(folders: Folders, options: Work) {
-  settings = worker.Settings { once: options.once, quorum: options.quorum }
+  settings = worker.Settings {
+    once: options.once,
+    quorum: options.quorum,
+    readers: options.readers,
+    desk_size: options.desk_size,
+  }
+
   _ = sockets.until_signal([:int, :term, :hup], 10s, () => {
     // A signal makes the worker's file calls fail. The next run picks up from any such point.
     worker.run(folders, settings) catch e {

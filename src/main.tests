@@ -14,6 +14,8 @@ fn staff(command: Str) -> Text {
   result.stdout
 }
 
+fn work_once(options: Str = "--reader ann") { _ = staff("work --once {options}") }
+
 fn expect_refusal(command: Str, message: Str) {
   expect run_command("-o office {command}")
     == CommandResult { exit_code: 1, stderr: "separator: {message}\n" }
@@ -40,7 +42,7 @@ test "a letter is taken in once, however often it's delivered" {
   in_office(() => {
     for _ in 0..2 {
       write_file("office/inbox/a.jsonl", letter_line(0, " Hi.\r\n").repeat(2))
-      _ = staff("work --once")
+      work_once()
     }
 
     expect staff("rebuild 1") == " Hi.\r\n" and files_in("inbox").is_empty()
@@ -52,7 +54,7 @@ test "lines that aren't letters are kept aside, and other files are left alone" 
   in_office(() => {
     write_file("office/inbox/a.jsonl", "oops\n\n" + letter_line(0, "Hi."))
     write_file("office/inbox/b.jsonl.part", "half")
-    result = run_command("-o office work --once")
+    result = run_command("-o office work --reader ann --once")
     expect result.exit_code == 0 and result.stderr.contains(`"a.jsonl", line 1: must be JSON`)
     expect files_in("rejected") == ["oops\n"] and files_in("inbox") == ["half"]
     expect staff("rebuild 1") == "Hi."
@@ -61,9 +63,9 @@ test "lines that aren't letters are kept aside, and other files are left alone" 
 
 test "one worker runs at a time, and takes in mail until it's stopped" {
   in_office(() => {
-    running = start_command("-o office work")
+    running = start_command("-o office work --reader ann")
     wait(2s)
-    expect_refusal("work", "another worker is running in this office")
+    expect_refusal("work --reader bo", "another worker is running in this office")
     deliver(0, 1, writer => rivers_letter(writer))
     wait(2s)
     expect staff("rebuild 1") == rivers_letter(0)
@@ -75,6 +77,8 @@ test "one worker runs at a time, and takes in mail until it's stopped" {
 test "a wrong command line or folder is reported" {
   in_office(() => {
     expect run_command("-o office rebuild 0").exit_code == 2
+    expect run_command("-o office work").exit_code == 2
+    expect run_command("-o office work --reader ann --reader ann").exit_code == 2
     expect_refusal("rebuild 1", `"office/journal": no such file or folder`)
   })
 }
@@ -90,7 +94,7 @@ fn counts(row: Int) -> List<Int> {
 
 test "earlier letters are revisited when their campaign emerges" {
   in_office(() => {
-    _ = start_command("-o office work")
+    _ = start_command("-o office work --reader ann")
     deliver(0, 4, with_plea)
     wait(5s)
     expect staff("show 1").contains("no campaign")
@@ -113,11 +117,11 @@ test "earlier letters are revisited when their campaign emerges" {
 test "earlier letters are revisited when their template grows" {
   in_office(() => {
     deliver(0, 5, writer => rivers_letter(writer, if writer == 0 { "Act now." } else { "" }))
-    _ = staff("work --once")
+    work_once()
     expect staff("show 1").contains("+ Act now.")
 
     deliver(5, 9, writer => rivers_letter(writer, "Act now."))
-    _ = staff("work --once")
+    work_once()
     expect staff("template 1").contains("7. Act now.") and staff("show 1").contains("line 7\n")
   })
 }
@@ -125,7 +129,7 @@ test "earlier letters are revisited when their template grows" {
 test "a letter can't send commands to a terminal" {
   in_office(() => {
     deliver(0, 1, _ => "Hi\u{1b}[2J")
-    _ = staff("work --once")
+    work_once()
     expect staff("show 1").ends_with("+ Hi\u{fffd}[2J\n")
   })
 }
@@ -134,7 +138,44 @@ test "a sender who writes again is counted once" {
   in_office(() => {
     deliver(0, 5, with_plea)
     deliver(3, 5, writer => rivers_letter(writer + 1))
-    _ = staff("work --once")
+    work_once()
     expect counts(1)[..2] == [5, 7]
+  })
+}
+
+fn letters_on_desk(reader: Str) -> List<Int> {
+  staff("desk {reader}")
+    .lines()
+    .filter_map(line => (try line.strip_prefix("letter ")).cut(' ').0.to_int())
+}
+
+test "plain copies leave a desk when their campaign emerges, and only additions stay" {
+  in_office(() => {
+    deliver(0, 4, with_plea)
+    work_once()
+    expect letters_on_desk("ann") == [1, 2, 3, 4]
+
+    deliver(4, 5, with_plea)
+    work_once()
+    expect staff("desk ann") == "letter 1 from w0@example.org, campaign 1\n  + My well is dry.\n"
+  })
+}
+
+test "desks are refilled as readers finish, and emptied when a reader leaves" {
+  in_office(() => {
+    deliver(0, 6, writer => "Case {writer} is stuck.")
+    work_once("--reader ann --reader bo --desk-size 2")
+    expect letters_on_desk("ann") == [1, 3] and letters_on_desk("bo") == [2, 4]
+
+    expect_refusal("close 1 --reader bo --as personal", "that letter isn't on this reader's desk")
+    expect_refusal(
+      "close 1 --reader ann --as form",
+      "that letter is in no campaign, so there's no form reply for it",
+    )
+    _ = staff("close 1 --reader ann --as personal")
+    expect_refusal("close 1 --reader ann --as personal", "that letter has already been read")
+
+    work_once("--reader bo --desk-size 4")
+    expect letters_on_desk("ann") == [] and letters_on_desk("bo") == [2, 3, 4, 5]
   })
 }

@@ -10,7 +10,18 @@ pub data Filing { campaign: Size, known_lines: Size, pieces: List<Piece> }
 
 pub type Content = whole(Text) | filed(Filing)
 
-pub data Letter { envelope: Envelope, content: Content }
+// What a reader decides: that the form reply will do, or that staff have dealt with it themselves.
+pub type Verdict = form | personal
+
+pub type Reading = unread | assigned(reader: Text) | done(reader: Text, verdict: Verdict)
+
+pub data Letter { envelope: Envelope, content: Content, reading: Reading = :unread }
+
+pub fn Letter.reader(self) -> Text? {
+  if @reading is :assigned(reader) { reader } else { none }
+}
+
+pub fn Letter.is_read(self) -> Bool { @reading is :done(_, _) }
 
 pub fn Letter.campaign(self) -> Size? {
   if @content is :filed(filing) { filing.campaign } else { none }
@@ -25,6 +36,8 @@ pub type Event =
   | discovered(Core, List<Line>)
   | learned(campaign: Size, lines: List<Line>)
   | filed(letter: Size, filing: Filing)
+  | assigned(letter: Size, reader: Text?)
+  | closed(letter: Size, reader: Text, verdict: Verdict)
 
 pub Event is Json
 
@@ -34,6 +47,9 @@ pub table Refusal  | message: LogLine {
   duplicate        | "that letter has already been received"
   inexact          | "those differences don't rebuild the letter"
   other_campaign   | "that letter belongs to another campaign"
+  already_read     | "that letter has already been read"
+  not_on_desk      | "that letter isn't on this reader's desk"
+  no_form_reply    | "that letter is in no campaign, so there's no form reply for it"
 }
 
 pub Refusal is Shown {
@@ -64,6 +80,26 @@ pub fn Office.text(self, letter: Letter) -> Text {
   }
 }
 
+// Returns the indexes of the letters that pass a test, oldest first.
+pub fn Office.letters_where(self, is_wanted: fn(Letter) -> Bool) -> List<Size> {
+  var indexes = List<Size>()
+  for index, letter in @letters {
+    if is_wanted(letter) { indexes.push(index) }
+  }
+
+  indexes
+}
+
+// Whether the writer has said anything of their own. Outside a campaign, the whole letter is that.
+pub fn Office.has_additions(self, letter: Letter) -> Bool {
+  :filed(filing) = letter.content else return true
+  filing.pieces.any(piece => piece is :added(_))
+}
+
+pub fn Office.needs_reader(self, letter: Letter) -> Bool {
+  not letter.is_read() and @has_additions(letter)
+}
+
 pub fn Office.senders(self, campaign: Size) -> Set<Text> {
   // Everyone who wrote for the campaign counts, and nobody else. A Set holds each of them once.
   claim every letter in @letters {
@@ -90,6 +126,8 @@ pub fn Office.apply(edit self, take event: Event) {
     :discovered(core, template) => @campaigns.push(Campaign { core, template })
     :learned(campaign, lines) => @learn(campaign, lines)
     :filed(letter, filing) => @file(letter, filing)
+    :assigned(letter, reader) => @assign(letter, reader)
+    :closed(letter, reader, verdict) => @close(letter, reader, verdict)
   }
 }
 
@@ -109,4 +147,17 @@ fn Office.file(edit self, index: Size, take filing: Filing) {
   rebuilt = templates.rebuild(@campaign(filing.campaign).template, filing.pieces)
   if rebuilt != @text(letter) { fail Refusal.inexact }
   @letters[index].content = :filed(filing)
+}
+
+fn Office.assign(edit self, index: Size, take reader: Text?) {
+  if @letter(index).is_read() { fail Refusal.already_read }
+  @letters[index].reading = if reader is some(name) { :assigned(name) } else { :unread }
+}
+
+fn Office.close(edit self, index: Size, take reader: Text, verdict: Verdict) {
+  letter = @letter(index)
+  if letter.is_read() { fail Refusal.already_read }
+  if letter.reader() != reader { fail Refusal.not_on_desk }
+  if verdict is :form and letter.campaign() is none { fail Refusal.no_form_reply }
+  @letters[index].reading = :done(reader, verdict)
 }

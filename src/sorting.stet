@@ -101,8 +101,10 @@ fn revisit(folders: Folders) {
   }
 }
 
+// Once a reader has judged a letter's additions, they stay as the reader saw them.
 fn is_worth_revisiting(office: Office, letter: Letter) -> Bool {
   :filed(filing) = letter.content else return true
-  filing.known_lines < office.campaigns[filing.campaign].template.size
+  not letter.is_read()
+    and filing.known_lines < office.campaigns[filing.campaign].template.size
     and filing.pieces.any(piece => piece is :added(_))
 }

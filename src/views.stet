@@ -1,7 +1,7 @@
 // Words what staff see.
 import printf
 import unicode
-import ./office { Office }
+import ./office { Letter, Office }
 
 // Puts a stranger's text on one line, with nothing in it that a terminal would obey.
 fn one_line(text: Str) -> Text { printf.replace_control_chars(unicode.words(text).join(" ")) }
@@ -46,6 +46,26 @@ pub fn differences(office: Office, index: Size) -> Text {
   }
 
   text
+}
+
+// Shows what a reader has to read. A letter that has turned out to be a plain copy is left out.
+pub fn desk(office: Office, reader: Str) -> Text {
+  var text = ""
+  for index, letter in office.letters {
+    if letter.reader() != reader or not office.needs_reader(letter) { continue }
+    text.add("{heading(office, index)}\n")
+    for addition in additions(letter) { text.add("  + {one_line(addition)}\n") }
+  }
+
+  text
+}
+
+fn additions(letter: Letter) -> List<Text> {
+  match letter.content {
+    :whole(text) => [text]
+    :filed(filing) =>
+      filing.pieces.filter_map(piece => if piece is :added(text) { text } else { none })
+  }
 }
 
 fn heading(office: Office, index: Size) -> Text {

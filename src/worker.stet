@@ -3,6 +3,7 @@ import error
 import io
 import tasks
 import ./books { Books, Shelf }
+import ./desks
 import ./folders { Folders }
 import ./intake
 import ./learning { Quorum }
@@ -10,9 +11,9 @@ import ./sorting
 
 const poll_interval = 1s
 
-pub data Settings { once: Bool, quorum: Quorum }
+pub data Settings { once: Bool, quorum: Quorum, readers: List<Text>, desk_size: Size }
 
-type Job = intake | sorting
+type Job = intake | sorting | dealing
 
 // Works until it's canceled. With `once`, it does each job once, in order.
 pub fn run(folders: Folders, settings: Settings) {
@@ -38,6 +39,12 @@ fn run_job(job: Job, folders: Folders, settings: Settings) {
       var studied: Size = 0
       repeat(settings, () => { studied = sorting.study(folders, settings.quorum, studied) })
     }
+    :dealing => repeat(settings, () => {
+      books.change(
+        folders,
+        office => desks.assignments(office, settings.readers, settings.desk_size),
+      )
+    })
   }
 }
 
