@@ -2,13 +2,14 @@
 //
 // The command line. `work` runs the worker, and staff use the other commands, while it runs or not.
 import cli
+import error
 import io
 import sockets
 import tasks
 import ./folders { Folders }
 import ./journal { Journal }
 import ./learning { Quorum }
-import ./office { Event, Office, Verdict }
+import ./office { Approval, Event, Office, Verdict }
 import ./views
 import ./worker
 
@@ -19,19 +20,25 @@ data Options {
 }
 
 type Command =
-  | work(Work)                    // run the worker
-  | report                        // count each campaign's senders and letters
-  | template(campaign: Number)    // print a campaign's template
-  | desk(reader: Text)            // print the sentences that a reader should read
-  | close(letter: Number, Close)  // record that a letter has been read
-  | show(letter: Number)          // print how a letter differs from its template
-  | rebuild(letter: Number)       // print a letter exactly as it was sent
+  | work(Work)                          // run the worker
+  | report                              // count each campaign's senders and letters
+  | template(campaign: Number)          // print a campaign's template
+  | approve(campaign: Number, Approve)  // approve a campaign's form reply, read from standard input
+  | desk(reader: Text)                  // print the sentences that a reader should read
+  | close(letter: Number, Close)        // record that a letter has been read
+  | show(letter: Number)                // print how a letter differs from its template
+  | rebuild(letter: Number)             // print a letter exactly as it was sent
 
 data Work {
   readers: Readers,       // a staff reader; repeat this for each one
   desk_size: Number = 5,  // how many letters a reader holds at once
+  pace: Interval = 1s,    // the time between two form replies
   once: Bool,             // do the work that's waiting, and exit
   quorum: Quorum = 5,     // how many senders it takes to make wording shared
+}
+
+data Approve {
+  through: Number,  // the last line of the template that you have read
 }
 
 data Close {
@@ -39,6 +46,7 @@ data Close {
   verdict: Verdict,  // form if the form reply will do, or personal if staff have dealt with it
 }
 
+type Interval = Duration where it > 0s
 type Readers = List<Text> where is_pool(it), "needs at least one name, and none twice"
 
 fn is_pool(names: [Text]) -> Bool { not names.is_empty() and Set.of(names).size == names.size }
@@ -48,6 +56,7 @@ type Number = Size where it >= 1
 
 Options is cli.Cli { office as "-o --office FOLDER", command as "COMMAND" }
 Work is cli.Cli { readers as "--reader NAME" }
+Approve is cli.Cli { through as "--through LINE" }
 Close is cli.Cli { reader as "--reader NAME", verdict as "--as" }
 
 fn run(folders: Folders, command: Command) {
@@ -55,6 +64,10 @@ fn run(folders: Folders, command: Command) {
     :work(options) => work(folders, options)
     :report => io.write_stdout(views.report(load(folders)))
     :template(campaign) => io.write_stdout(views.template(load(folders), campaign - 1))
+    :approve(campaign, options) => {
+      reply = io.read_stdin().into_text() else fail error.other("the reply isn't UTF-8")
+      record(folders, :approved(campaign - 1, Approval { reply, lines: options.through }))
+    }
     :desk(reader) => io.write_stdout(views.desk(load(folders), reader))
     :close(letter, close) => record(folders, :closed(letter - 1, close.reader, close.verdict))
     :show(letter) => io.write_stdout(views.differences(load(folders), letter - 1))
@@ -80,6 +93,7 @@ fn work(folders: Folders, options: Work) {
     quorum: options.quorum,
     readers: options.readers,
     desk_size: options.desk_size,
+    pace: options.pace,
   }
 
   _ = sockets.until_signal([:int, :term, :hup], 10s, () => {

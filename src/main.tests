@@ -1,6 +1,8 @@
 // These tests run the real main on a simulated machine.
 import json
-import server/scenarios { CommandResult, main_host, run_command, start_command, wait, write_file }
+import server/scenarios {
+  CommandResult, main_host, read_file, run_command, start_command, wait, write_file,
+}
 import ./samples { rivers_letter }
 
 with scenarios
@@ -177,5 +179,70 @@ test "desks are refilled as readers finish, and emptied when a reader leaves" {
 
     work_once("--reader bo --desk-size 4")
     expect letters_on_desk("ann") == [] and letters_on_desk("bo") == [2, 3, 4, 5]
+  })
+}
+
+fn approve(reply: Str = "Thanks.") {
+  expect run_command("-o office approve 1 --through 6", input: reply) == CommandResult {}
+}
+
+// Returns the letters whose replies are in the outbox.
+fn replied() -> List<Int> {
+  files_in("outbox").map(reply => json.parse(reply).at("letter").int()).sorted()
+}
+
+test "copies wait for an approved reply, and a letter with additions waits for its reader too" {
+  in_office(() => {
+    deliver(0, 5, with_plea)
+    deliver(4, 5, _ => rivers_letter(6))
+    work_once()
+    expect replied() == [] and counts(1) == [5, 6, 1, 5, 0, 0, 0]
+
+    approve()
+    work_once()
+    expect replied() == [2, 3, 4, 5] and counts(1) == [5, 6, 1, 0, 0, 5, 0]
+    expect read_file("office/outbox/reply-2.json")
+      == `{"to":"w1@example.org","campaign":1,"letter":2,"body":"Thanks."}` + "\n"
+
+    verdict = each("form", "personal")
+    _ = staff("close 1 --reader ann --as {verdict}")
+    work_once()
+    expect replied().has(1) == (verdict == "form") and counts(1)[2] == 0
+  })
+}
+
+test "replies keep their pace while mail comes in, and across a restart" {
+  in_office(() => {
+    deliver(0, 9, writer => rivers_letter(writer))
+    work_once()
+    approve()
+    running = start_command("-o office work --reader ann --pace 10s")
+    wait(5s)
+    for sent in 0..3 {
+      expect replied().size == sent and letters_on_desk("ann").size == sent
+      deliver(20 + sent, 21 + sent, writer => "Case {writer} is stuck.")
+      wait(10s)
+    }
+
+    running.signal(:kill)
+    _ = running.wait_for_exit(1s)
+    _ = start_command("-o office work --reader ann --pace 10s")
+    wait(9s)
+    expect replied().size == 3
+    wait(2s)
+    expect replied().size == 4
+  })
+}
+
+test "a reply that's replaced while the worker waits doesn't go out" {
+  in_office(() => {
+    deliver(0, 5, writer => rivers_letter(writer))
+    work_once()
+    approve("Wrong.")
+    _ = start_command("-o office work --reader ann --pace 4s")
+    wait(2s)
+    approve("Right.")
+    wait(30s)
+    expect replied().size == 5 and files_in("outbox").all(reply => reply.contains("Right."))
   })
 }

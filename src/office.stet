@@ -27,8 +27,19 @@ pub fn Letter.campaign(self) -> Size? {
   if @content is :filed(filing) { filing.campaign } else { none }
 }
 
+// A form reply that staff approved when they had read the template's first `lines` lines.
+pub data Approval { reply: Text, lines: Size }
+
 // A template only ever grows at its end, so the differences of earlier letters stay true.
-pub data Campaign { core: Core, template: List<Line> }
+pub data Campaign { core: Core, template: List<Line>, approval: Approval? = none }
+
+pub table Stage  | title: Str {
+  needs_reader   | "to read"
+  needs_approval | "to approve"
+  reply_due      | "to send"
+  form_replied   | "replied"
+  handled        | "handled"
+}
 
 // Every change to the office is one of these, and the journal keeps them all.
 pub type Event =
@@ -38,6 +49,8 @@ pub type Event =
   | filed(letter: Size, filing: Filing)
   | assigned(letter: Size, reader: Text?)
   | closed(letter: Size, reader: Text, verdict: Verdict)
+  | approved(campaign: Size, approval: Approval)
+  | replied(letter: Size)
 
 pub Event is Json
 
@@ -50,6 +63,9 @@ pub table Refusal  | message: LogLine {
   already_read     | "that letter has already been read"
   not_on_desk      | "that letter isn't on this reader's desk"
   no_form_reply    | "that letter is in no campaign, so there's no form reply for it"
+  no_such_line     | "the template has no line with that number"
+  blank_reply      | "the reply is blank"
+  not_due          | "that letter isn't due a form reply"
 }
 
 pub Refusal is Shown {
@@ -60,7 +76,13 @@ pub type Office {
   pub readonly letters: List<Letter> = [],
   pub readonly campaigns: List<Campaign> = [],
   pub readonly fingerprints: Set<Text> = Set(),
+  // For a campaign and a sender, the letter that their form reply answered.
+  pub readonly replies: Map<(Size, Text), Size> = Map(),
 }
+  // A form reply is never forgotten.
+  claim every method {
+    every key, letter in old @replies { @replies.get(key) == letter }
+  }
 
 pub fn Office.new() -> Office { Office {} }
 
@@ -100,6 +122,38 @@ pub fn Office.needs_reader(self, letter: Letter) -> Bool {
   not letter.is_read() and @has_additions(letter)
 }
 
+pub fn Office.stage(self, letter: Letter) -> Stage {
+  // A letter with added sentences is never closed, or due a form reply, until it has been read.
+  claim if letter.reading is not :done(_, _) and result is not :needs_reader {
+    letter.content is :filed(filing) and every piece in filing.pieces { piece is not :added(_) }
+  }
+
+  // A reply is due only if staff approved it for every line that the letter uses.
+  claim if result is :reply_due {
+    letter.content is :filed(filing)
+      and @campaigns[filing.campaign].approval is some(approval)
+      and every piece in filing.pieces {
+        if piece.line() is some(line) { line < approval.lines }
+      }
+  }
+
+  if @needs_reader(letter) { return :needs_reader }
+  if letter.reading is :done(_, :personal) { return :handled }
+  :filed(filing) = letter.content else panic("only a campaign's letter is closed as a form letter")
+  if @replies.has((filing.campaign, letter.envelope.sender)) { return :form_replied }
+
+  approval = @campaigns[filing.campaign].approval else return :needs_approval
+  has_new_line = filing.pieces.any(piece => piece.line() is some(line) and line >= approval.lines)
+  if has_new_line { :needs_approval } else { :reply_due }
+}
+
+// Whether a form reply has been recorded for this very letter.
+pub fn Office.was_replied_to(self, index: Size) -> Bool {
+  @letters.get(index) is some(letter)
+    and letter.campaign() is some(campaign)
+    and @replies.get((campaign, letter.envelope.sender)) == index
+}
+
 pub fn Office.senders(self, campaign: Size) -> Set<Text> {
   // Everyone who wrote for the campaign counts, and nobody else. A Set holds each of them once.
   claim every letter in @letters {
@@ -128,6 +182,8 @@ pub fn Office.apply(edit self, take event: Event) {
     :filed(letter, filing) => @file(letter, filing)
     :assigned(letter, reader) => @assign(letter, reader)
     :closed(letter, reader, verdict) => @close(letter, reader, verdict)
+    :approved(campaign, approval) => @approve(campaign, approval)
+    :replied(letter) => @record_reply(letter)
   }
 }
 
@@ -160,4 +216,26 @@ fn Office.close(edit self, index: Size, take reader: Text, verdict: Verdict) {
   if letter.reader() != reader { fail Refusal.not_on_desk }
   if verdict is :form and letter.campaign() is none { fail Refusal.no_form_reply }
   @letters[index].reading = :done(reader, verdict)
+}
+
+fn Office.approve(edit self, index: Size, take approval: Approval) {
+  if approval.lines > @campaign(index).template.size { fail Refusal.no_such_line }
+  if approval.reply.is_blank() { fail Refusal.blank_reply }
+  @campaigns[index].approval = approval
+}
+
+fn Office.record_reply(edit self, index: Size) {
+  claim if succeeds { old @stage(@letters[index]) is :reply_due }
+
+  // One sender gets one form reply per campaign: it's their first, and it's remembered.
+  claim if succeeds {
+    @letters[index].campaign() is some(campaign)
+      and not (old @replies).has((campaign, @letters[index].envelope.sender))
+      and @replies.has((campaign, @letters[index].envelope.sender))
+  }
+
+  letter = @letter(index)
+  campaign = letter.campaign() else fail Refusal.no_form_reply
+  if @stage(letter) is not :reply_due { fail Refusal.not_due }
+  @replies[(campaign, letter.envelope.sender)] = index
 }

@@ -1,32 +1,47 @@
 // Words what staff see.
 import printf
 import unicode
-import ./office { Letter, Office }
+import ./office { Letter, Office, Stage }
 
 // Puts a stranger's text on one line, with nothing in it that a terminal would obey.
 fn one_line(text: Str) -> Text { printf.replace_control_chars(unicode.words(text).join(" ")) }
 
+// A row for each campaign, and one for the letters that are in none.
 pub fn report(office: Office) -> Text {
-  var rows: List<List<Text>> = [["campaign", "senders", "letters", "wording"]]
+  var header: List<Text> = ["campaign", "senders", "letters"]
+  for stage in Stage.all { header.push(stage.title) }
+  var rows: List<List<Text>> = [header + ["wording"]]
   for index, campaign in office.campaigns {
-    letters = office.letters.count(letter => letter.campaign() == index)
-    wording = campaign.core.sentences.keys().max_by(key => key.size) else ""
-    rows.push([
-      "{index + 1}",
-      "{office.senders(index).size}",
-      "{letters}",
-      unicode.truncate(one_line(wording), 40),
-    ])
+    longest = campaign.core.sentences.keys().max_by(key => key.size) else ""
+    var row: List<Text> = ["{index + 1}", "{office.senders(index).size}"]
+    row.append(letter_counts(office, index))
+    row.push(unicode.truncate(one_line(longest), 28))
+    rows.push(row)
   }
 
-  unicode.format_table(rows, [:left, :right, :right, :left])
+  var unsorted: List<Text> = ["none", "-"]
+  unsorted.append(letter_counts(office, none))
+  rows.push(unsorted)
+  unicode.format_table(rows, [:left] + List.filled(header.size - 1, unicode.Align.right) + [:left])
+}
+
+// Returns the number of a campaign's letters, and then the number at each stage.
+fn letter_counts(office: Office, campaign: Size?) -> List<Text> {
+  var counts = List.filled(Stage.all.size, 0)
+  for letter in office.letters {
+    if letter.campaign() == campaign { counts[Int(office.stage(letter))] += 1 }
+  }
+
+  counts.insert(0, counts.sum())
+  counts.map(count => "{count}")
 }
 
 pub fn template(office: Office, index: Size) -> Text {
   campaign = office.campaign(index)
   var text = ""
   for at, line in campaign.template { text.add("{at + 1}. {one_line(line.filled([]))}\n") }
-  text
+  approval = campaign.approval else return text + "No reply is approved.\n"
+  text + "Approved through line {approval.lines}: {one_line(approval.reply)}\n"
 }
 
 // Shows a letter's differences: the template lines that it uses, its fills and its own sentences.

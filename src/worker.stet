@@ -7,13 +7,20 @@ import ./desks
 import ./folders { Folders }
 import ./intake
 import ./learning { Quorum }
+import ./replies
 import ./sorting
 
 const poll_interval = 1s
 
-pub data Settings { once: Bool, quorum: Quorum, readers: List<Text>, desk_size: Size }
+pub data Settings {
+  once: Bool,
+  quorum: Quorum,
+  readers: List<Text>,
+  desk_size: Size,
+  pace: Duration,
+}
 
-type Job = intake | sorting | dealing
+type Job = intake | sorting | dealing | replying
 
 // Works until it's canceled. With `once`, it does each job once, in order.
 pub fn run(folders: Folders, settings: Settings) {
@@ -39,6 +46,7 @@ fn run_job(job: Job, folders: Folders, settings: Settings) {
       var studied: Size = 0
       repeat(settings, () => { studied = sorting.study(folders, settings.quorum, studied) })
     }
+    :replying => repeat(settings, () => replies.send_due(folders, settings.pace))
     :dealing => repeat(settings, () => {
       books.change(
         folders,
