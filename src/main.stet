@@ -20,14 +20,15 @@ data Options {
 }
 
 type Command =
-  | work(Work)                          // run the worker
-  | report                              // count each campaign's senders and letters
-  | template(campaign: Number)          // print a campaign's template
+  | work(Work)  // run the worker
+  | report  // count each campaign's senders and letters
+  | template(campaign: Number)  // print a campaign's template
   | approve(campaign: Number, Approve)  // approve a campaign's form reply, read from standard input
-  | desk(reader: Text)                  // print the sentences that a reader should read
-  | close(letter: Number, Close)        // record that a letter has been read
-  | show(letter: Number)                // print how a letter differs from its template
-  | rebuild(letter: Number)             // print a letter exactly as it was sent
+  | strike(campaign: Number, line: Number, Strike)  // have a template's line read as an addition
+  | desk(reader: Text)  // print the sentences that a reader should read
+  | close(letter: Number, Close)  // record that a letter has been read
+  | show(letter: Number)  // print how a letter differs from its template
+  | rebuild(letter: Number)  // print a letter exactly as it was sent
 
 data Work {
   readers: Readers,       // a staff reader; repeat this for each one
@@ -39,6 +40,10 @@ data Work {
 
 data Approve {
   through: Number,  // the last line of the template that you have read
+}
+
+data Strike {
+  undo: Bool,  // make it shared wording again
 }
 
 data Close {
@@ -68,6 +73,9 @@ fn run(folders: Folders, command: Command) {
       reply = io.read_stdin().into_text() else fail error.other("the reply isn't UTF-8")
       record(folders, :approved(campaign - 1, Approval { reply, lines: options.through }))
     }
+    :strike(campaign, line, options) if options.undo =>
+      record(folders, :restored(campaign - 1, line - 1))
+    :strike(campaign, line, _) => record(folders, :struck(campaign - 1, line - 1))
     :desk(reader) => io.write_stdout(views.desk(load(folders), reader))
     :close(letter, close) => record(folders, :closed(letter - 1, close.reader, close.verdict))
     :show(letter) => io.write_stdout(views.differences(load(folders), letter - 1))

@@ -246,3 +246,21 @@ test "a reply that's replaced while the worker waits doesn't go out" {
     expect replied().size == 5 and files_in("outbox").all(reply => reply.contains("Right."))
   })
 }
+
+test "a struck line is read, even in letters that were closed" {
+  in_office(() => {
+    deliver(0, 5, with_plea)
+    work_once()
+    approve()
+    _ = staff("close 1 --reader ann --as form")
+    work_once()
+    expect_refusal("strike 1 7", "the template has no line with that number")
+    _ = staff("strike 1 2")
+    work_once()
+    expect letters_on_desk("ann") == [1, 2, 3, 4, 5] and staff("template 1").contains("2. (struck)")
+    expect staff("desk ann").contains("  + I am a nurse who lives in Dayton.\n  + My well is dry.")
+
+    _ = staff("strike 1 2 --undo")
+    expect letters_on_desk("ann") == [1]
+  })
+}

@@ -31,7 +31,16 @@ pub fn Letter.campaign(self) -> Size? {
 pub data Approval { reply: Text, lines: Size }
 
 // A template only ever grows at its end, so the differences of earlier letters stay true.
-pub data Campaign { core: Core, template: List<Line>, approval: Approval? = none }
+pub data Campaign {
+  core: Core,
+  template: List<Line>,
+  struck: Set<Size> = Set(),  // the lines that staff want read, however many senders write them
+  approval: Approval? = none,
+}
+
+pub fn Campaign.is_addition(self, piece: Piece) -> Bool {
+  piece is :added(_) or (piece.line() is some(line) and @struck.has(line))
+}
 
 pub table Stage  | title: Str {
   needs_reader   | "to read"
@@ -50,6 +59,8 @@ pub type Event =
   | assigned(letter: Size, reader: Text?)
   | closed(letter: Size, reader: Text, verdict: Verdict)
   | approved(campaign: Size, approval: Approval)
+  | struck(campaign: Size, line: Size)
+  | restored(campaign: Size, line: Size)
   | replied(letter: Size)
 
 pub Event is Json
@@ -115,7 +126,7 @@ pub fn Office.letters_where(self, is_wanted: fn(Letter) -> Bool) -> List<Size> {
 // Whether the writer has said anything of their own. Outside a campaign, the whole letter is that.
 pub fn Office.has_additions(self, letter: Letter) -> Bool {
   :filed(filing) = letter.content else return true
-  filing.pieces.any(piece => piece is :added(_))
+  filing.pieces.any(piece => @campaigns[filing.campaign].is_addition(piece))
 }
 
 pub fn Office.needs_reader(self, letter: Letter) -> Bool {
@@ -183,6 +194,8 @@ pub fn Office.apply(edit self, take event: Event) {
     :assigned(letter, reader) => @assign(letter, reader)
     :closed(letter, reader, verdict) => @close(letter, reader, verdict)
     :approved(campaign, approval) => @approve(campaign, approval)
+    :struck(campaign, line) => @strike(campaign, line)
+    :restored(campaign, line) => @restore(campaign, line)
     :replied(letter) => @record_reply(letter)
   }
 }
@@ -222,6 +235,23 @@ fn Office.approve(edit self, index: Size, take approval: Approval) {
   if approval.lines > @campaign(index).template.size { fail Refusal.no_such_line }
   if approval.reply.is_blank() { fail Refusal.blank_reply }
   @campaigns[index].approval = approval
+}
+
+// Every letter with this line goes back in the queue, since its reader wasn't shown the line.
+fn Office.strike(edit self, index: Size, line: Size) {
+  if line >= @campaign(index).template.size { fail Refusal.no_such_line }
+  if not @campaigns[index].struck.add(line) { return }
+  for edit letter in @letters {
+    :filed(filing) = letter.content else continue
+    if filing.campaign == index and filing.pieces.any(piece => piece.line() == line) {
+      letter.reading = :unread
+    }
+  }
+}
+
+fn Office.restore(edit self, index: Size, line: Size) {
+  if line >= @campaign(index).template.size { fail Refusal.no_such_line }
+  @campaigns[index].struck.swap_remove(line)
 }
 
 fn Office.record_reply(edit self, index: Size) {

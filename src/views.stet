@@ -39,7 +39,11 @@ fn letter_counts(office: Office, campaign: Size?) -> List<Text> {
 pub fn template(office: Office, index: Size) -> Text {
   campaign = office.campaign(index)
   var text = ""
-  for at, line in campaign.template { text.add("{at + 1}. {one_line(line.filled([]))}\n") }
+  for at, line in campaign.template {
+    mark = if campaign.struck.has(at) { "(struck) " } else { "" }
+    text.add("{at + 1}. {mark}{one_line(line.filled([]))}\n")
+  }
+
   approval = campaign.approval else return text + "No reply is approved.\n"
   text + "Approved through line {approval.lines}: {one_line(approval.reply)}\n"
 }
@@ -69,18 +73,17 @@ pub fn desk(office: Office, reader: Str) -> Text {
   for index, letter in office.letters {
     if letter.reader() != reader or not office.needs_reader(letter) { continue }
     text.add("{heading(office, index)}\n")
-    for addition in additions(letter) { text.add("  + {one_line(addition)}\n") }
+    for addition in additions(office, letter) { text.add("  + {one_line(addition)}\n") }
   }
 
   text
 }
 
-fn additions(letter: Letter) -> List<Text> {
-  match letter.content {
-    :whole(text) => [text]
-    :filed(filing) =>
-      filing.pieces.filter_map(piece => if piece is :added(text) { text } else { none })
-  }
+fn additions(office: Office, letter: Letter) -> List<Text> {
+  :filed(filing) = letter.content else return [office.text(letter)]
+  campaign = office.campaigns[filing.campaign]
+  own = filing.pieces.filter(piece => campaign.is_addition(piece))
+  own.map(piece => piece.text(campaign.template))
 }
 
 fn heading(office: Office, index: Size) -> Text {
