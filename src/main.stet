@@ -9,7 +9,7 @@ import tasks
 import ./folders { Folders }
 import ./journal { Journal }
 import ./learning { Quorum }
-import ./office { Approval, Event, Office, Verdict }
+import ./office { Approval, Event, Number, Office, Verdict }
 import ./views
 import ./worker
 
@@ -31,11 +31,11 @@ type Command =
   | rebuild(letter: Number)  // print a letter exactly as it was sent
 
 data Work {
-  readers: Readers,       // a staff reader; repeat this for each one
-  desk_size: Number = 5,  // how many letters a reader holds at once
-  pace: Interval = 1s,    // the time between two form replies
-  once: Bool,             // do the work that's waiting, and exit
-  quorum: Quorum = 5,     // how many senders it takes to make wording shared
+  readers: Readers,         // a staff reader; repeat this for each one
+  desk_size: DeskSize = 5,  // how many letters a reader holds at once
+  pace: Interval = 1s,      // the time between two form replies
+  once: Bool,               // do the work that's waiting, and exit
+  quorum: Quorum = 5,       // how many senders it takes to make wording shared
 }
 
 data Approve {
@@ -51,13 +51,11 @@ data Close {
   verdict: Verdict,  // form if the form reply will do, or personal if staff have dealt with it
 }
 
+type DeskSize = Size where it >= 1
 type Interval = Duration where it > 0s
 type Readers = List<Text> where is_pool(it), "needs at least one name, and none twice"
 
 fn is_pool(names: [Text]) -> Bool { not names.is_empty() and Set.of(names).size == names.size }
-
-// Staff count letters, campaigns and lines from 1.
-type Number = Size where it >= 1
 
 Options is cli.Cli { office as "-o --office FOLDER", command as "COMMAND" }
 Work is cli.Cli { readers as "--reader NAME" }

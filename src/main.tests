@@ -1,7 +1,9 @@
 // These tests run the real main on a simulated machine.
 import json
+import tasks
 import server/scenarios {
-  CommandResult, main_host, read_file, run_command, start_command, wait, write_file,
+  CommandResult, becomes_true, check_concurrent, main_host, read_file, run_command, start_command,
+  wait, write_file,
 }
 import ./samples { rivers_letter }
 
@@ -34,9 +36,9 @@ fn deliver(from: Int, to: Int, body: fn(Int) -> Text) {
 }
 
 // Returns what each file in one of the office's folders holds.
-fn files_in(folder: Str) -> List<Text> {
+fn files_in(folder: Str, name_start: Str = "") -> List<Text> {
   main_host().edit_disk((edit disk) => disk.files.filter_map((path, bytes) => {
-    if path.contains("office/{folder}/") { bytes.utf8_lossy() } else { none }
+    if path.contains("office/{folder}/{name_start}") { bytes.utf8_lossy() } else { none }
   }))
 }
 
@@ -188,7 +190,7 @@ fn approve(reply: Str = "Thanks.") {
 
 // Returns the letters whose replies are in the outbox.
 fn replied() -> List<Int> {
-  files_in("outbox").map(reply => json.parse(reply).at("letter").int()).sorted()
+  files_in("outbox", "reply-").map(reply => json.parse(reply).at("letter").int()).sorted()
 }
 
 test "copies wait for an approved reply, and a letter with additions waits for its reader too" {
@@ -263,4 +265,102 @@ test "a struck line is read, even in letters that were closed" {
     _ = staff("strike 1 2 --undo")
     expect letters_on_desk("ann") == [1]
   })
+}
+
+// Plays the mail system, which removes what it sends. Returns the letters that were answered.
+fn collect_outbox() -> List<Int> {
+  letters = replied()
+  main_host().run_function(() => {
+    for letter in letters {
+      io.remove("office/outbox/reply-{letter}.json") catch e { panic("{e}") }
+    }
+  })
+
+  letters
+}
+
+test "whatever fails, no letter is lost or taken in twice, and a campaign is found once" {
+  set_time_limit(120s)
+  in_office(() => {
+    deliver(0, 5, with_plea)
+    simulate(() => { _ = run_command("-o office work --once --reader ann") })
+    work_once()
+    main_host().power_loss()
+    expect counts(1) == [5, 5, 1, 4, 0, 0, 0] and staff("report").lines().size == 3
+    expect staff("rebuild 1") == with_plea(0) and letters_on_desk("ann") == [1]
+  })
+}
+
+test "whatever fails, each sender gets exactly one form reply" {
+  set_time_limit(120s)
+  in_office(() => {
+    deliver(0, 2, _ => "Save the old mill.")
+    deliver(1, 2, _ => "SAVE THE OLD MILL!")
+    work_once("--reader ann --quorum 2")
+    expect run_command("-o office approve 1 --through 1", input: "Thanks.").exit_code == 0
+
+    simulate(() => { _ = run_command("-o office work --once --reader ann") })
+    var sent = collect_outbox()
+    work_once()
+    sent.append(collect_outbox())
+    main_host().power_loss()
+    work_once()
+    sent.append(collect_outbox())
+    expect sent == [1, 2]
+  })
+}
+
+table StaffCommand  | arguments: Str {
+  close_as_form     | "close 1 --reader ann --as form"
+  close_as_personal | "close 1 --reader ann --as personal"
+  strike            | "strike 1 2"
+  report            | "report"
+}
+
+test "two staff commands at once act as if one ran after the other" {
+  set_time_limit(120s)
+  (first, second) = (each(StaffCommand.all), each(StaffCommand.all))
+  in_office(() => {
+    deliver(0, 5, with_plea)
+    work_once()
+    check_concurrent("-o office {first.arguments}", "-o office {second.arguments}", reads: [
+      "-o office report",
+    ])
+  })
+}
+
+test "readers work through every addition while mail comes in and replies go out" {
+  set_time_limit(120s)
+  in_office(() => {
+    deliver(0, 5, with_plea)
+    work_once()
+    approve()
+    simulate(only: [], () => {
+      running = start_command("-o office work --reader ann --reader bo --desk-size 1")
+      deliver(5, 8, writer => "Case {writer} is stuck.")
+      finished = tasks.map(["ann", "bo"], reader => read_for_a_while(reader))
+      expect (finished[0] + finished[1]).sorted() == [1, 6, 7, 8]
+
+      // The simulation slows each file operation, so the last replies may still be on their way.
+      expect becomes_true(1m, () => replied().size == 4)
+      running.signal(:term)
+      expect running.wait_for_exit(5s) == 0
+    })
+
+    expect replied() == [2, 3, 4, 5]
+  })
+}
+
+// Returns the letters that the reader closed.
+fn read_for_a_while(reader: Str) -> List<Int> {
+  var closed = List<Int>()
+  for _ in 0..4 {
+    wait(3s)
+    letters = letters_on_desk(reader)
+    expect letters.size <= 1
+    for letter in letters { _ = staff("close {letter} --reader {reader} --as personal") }
+    closed.append(letters)
+  }
+
+  closed
 }

@@ -5,6 +5,9 @@ import ./discovery { Core }
 import ./mail { Envelope }
 import ./templates { Line, Piece }
 
+// Staff count letters, campaigns and lines from 1.
+pub type Number = Size where it >= 1
+
 // A letter's place in a campaign. `known_lines` is how long the template was at the time.
 pub data Filing { campaign: Size, known_lines: Size, pieces: List<Piece> }
 

@@ -1,21 +1,21 @@
 // Sends approved form replies to the outbox, at a steady pace.
 //
 // The mail system removes what it sends from the outbox, so the outbox can't say what has gone. A
-// reply is saved as a draft, recorded in the journal, and only then moved there. After a crash, a
-// draft that the journal knows is moved and any other is dropped, so each reply leaves exactly
-// once.
+// reply is saved as a hidden draft, recorded in the journal, and only then given its name. After a
+// crash, a draft that the journal knows is named and any other is dropped, so each leaves once.
+import error
 import io
 import json { Json }
 import tasks
 import ./books
 import ./folders { Folders }
-import ./office { Office }
+import ./office { Number, Office }
 
-data Reply is Json { to: Text, campaign: Int, letter: Int, body: Text }
+data Reply is Json { to: Text, campaign: Number, letter: Number, body: Text }
 
 // Sends the replies that are due now, oldest first.
 pub fn send_due(folders: Folders, pace: Duration) {
-  settle_drafts(folders)
+  settle_draft(folders)
   due = books.ask(
     folders,
     office => office.letters_where(letter => office.stage(letter) is :reply_due),
@@ -25,13 +25,13 @@ pub fn send_due(folders: Folders, pace: Duration) {
 
     // Waiting comes first, so that a restart can't beat the pace.
     if tasks.sleep(pace) is not :woke { fail NoAnswer {} }
-    io.save("{folders.drafts()}/{file_name(index)}", json.encode(reply) + "\n")
+    io.save(folders.draft(), json.encode(reply) + "\n")
     books.change(folders, office => {
       // Staff may have changed their minds during the wait.
       if reply_to(office, index) == reply { [:replied(index)] } else { [] }
     })
 
-    settle_drafts(folders)
+    settle_draft(folders)
   }
 }
 
@@ -49,22 +49,12 @@ fn reply_to(office: Office, index: Size) -> Reply? {
   }
 }
 
-fn settle_drafts(folders: Folders) {
-  for name in io.list_names(folders.drafts()) {
-    draft: Path = "{folders.drafts()}/{name}"
-    if letter_of(name) is some(index)
-        and books.ask(folders, office => office.was_replied_to(index)) {
-      io.rename(draft, "{folders.outbox()}/{name}")
-    } else {
-      io.remove(draft)
-    }
+fn settle_draft(folders: Folders) {
+  draft = io.read_text(folders.draft()) catch io.Error { reason: :missing, .. } { return }
+  reply = json.try_decode<Reply>(draft) else fail error.other("outbox/.draft is damaged")
+  if books.ask(folders, office => office.was_replied_to(reply.letter - 1)) {
+    io.rename(folders.draft(), "{folders.outbox()}/reply-{reply.letter}.json")
+  } else {
+    io.remove(folders.draft())
   }
-}
-
-fn file_name(index: Size) -> Text { "reply-{index + 1}.json" }
-
-fn letter_of(name: Str) -> Size? {
-  digits = try (try name.strip_prefix("reply-")).strip_suffix(".json")
-  number = try Size.of(try digits.to_int())
-  Size.of(number - 1)
 }
