@@ -37,9 +37,8 @@ pub fn load(path: Path) -> Office {
 // else can change the office in between.
 pub fn Journal.change<E>(edit self, path: Path, decide: fn(Office) -> List<Event> fails E) {
   var log = io.open_appender(path, @bookmark.take())
-  if log.change is :other { self = Journal() }
   if log.change is not :same {
-    @read_on(log.file)
+    if log.change is :other { @read_afresh(log.file) } else { @read_on(log.file) }
     log.cut_to(@end)
 
     // A writer may have been killed before its sync, and we're about to act on what it wrote.
@@ -59,6 +58,14 @@ pub fn Journal.change<E>(edit self, path: Path, decide: fn(Office) -> List<Event
 }
 
 fn checksum(record: [u8]) -> Text { crc.crc32c(0, record).hex(checksum_size) }
+
+// Changes that were whole before and aren't now were damaged, and not torn by a crash.
+fn Journal.read_afresh(edit self, file: io.File) {
+  var fresh = Journal()
+  fresh.read_on(file)
+  if fresh.end < @end { fail Damaged { at: fresh.end } }
+  self = fresh
+}
 
 // A crash can tear only the last change. So a bad line with a good one after it is damage.
 fn Journal.read_on(edit self, file: io.File) {

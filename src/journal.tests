@@ -44,3 +44,12 @@ test "damage before the end is reported, and nothing is cut off" {
   expect journal.add(["three"]) fails Damaged { at: 0 }
   expect io.read_text("journal") == damaged
 }
+
+test "damage to the last change is reported by a writer who saw it whole" {
+  var journal = Journal()
+  journal.add(["one"])
+  damaged = io.read_text("journal").replace("one", "owe")
+  io.save("journal", damaged)
+  expect journal.add(["two"]) fails Damaged { at: 0 }
+  expect io.read_text("journal") == damaged
+}
