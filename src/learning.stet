@@ -12,6 +12,7 @@ const max_examples = 400
 const max_seeds = 50
 const second_opinions = 4
 const max_example_sentences = 300
+const max_compared_words = 200
 const max_blanks_in_line = 5
 
 // A line has to be in one letter of every ten.
@@ -132,6 +133,7 @@ fn choose(proposals: [Line], examples: [Example], quorum: Quorum) -> Line? {
 
 // Returns the line that has a blank wherever the two sentences differ, if blanks can hold that.
 fn common_line(ours: Sentence, theirs: Sentence) -> Line? {
+  if max(ours.words.size, theirs.words.size) > max_compared_words { return none }
   if not look_alike(ours, theirs) { return none }
   var gaps = List<(Int, Int, Blank)>(), our_start = 0, their_start = 0
   for (our_end, their_end) in shared_words(ours, theirs) + [(ours.words.size, theirs.words.size)] {
