@@ -1,8 +1,10 @@
 // Hands the letters that need reading to a limited pool of readers.
 import ./office { Event, Office }
 
+pub type DeskSize = Int where it >= 1
+
 // Returns the assignments that bring every desk up to date. No two readers have the same name.
-pub fn assignments(office: Office, readers: [Text], desk_size: Size) -> List<Event> {
+pub fn assignments(office: Office, readers: [Text], desk_size: DeskSize) -> List<Event> {
   unread = office.letters_where(letter => office.needs_reader(letter))
   held = unread.map(index => readers.find(try office.letters[index].reader()))
   var events = List<Event>()
@@ -16,8 +18,11 @@ pub fn assignments(office: Office, readers: [Text], desk_size: Size) -> List<Eve
 
 // Given the desk that each letter is on now, oldest letter first, returns where each should be. A
 // letter stays where it is if it can, and otherwise goes to the emptiest desk.
-fn deal(held: [Int?], desks: Size, desk_size: Size) -> List<Int?> {
+fn deal(held: [Int?], desks: Size, desk_size: DeskSize) -> List<Int?> {
   claim result.size == held.size
+  claim every place in result {
+    if place is some(desk) { 0 <= desk < desks }
+  }
 
   // No reader is handed more letters than a desk holds.
   claim every desk in 0..desks { result.count(place => place == desk) <= desk_size }

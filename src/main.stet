@@ -6,6 +6,7 @@ import error
 import io
 import sockets
 import tasks
+import ./desks { DeskSize }
 import ./folders { Folders }
 import ./journal { Journal }
 import ./learning { Quorum }
@@ -51,7 +52,6 @@ data Close {
   verdict: Verdict,  // form if the form reply will do, or personal if staff have dealt with it
 }
 
-type DeskSize = Size where it >= 1
 type Interval = Duration where it > 0s
 type Readers = List<Text> where is_pool(it), "needs at least one name, and none twice"
 

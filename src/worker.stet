@@ -16,7 +16,7 @@ pub data Settings {
   once: Bool,
   quorum: Quorum,
   readers: List<Text>,
-  desk_size: Size,
+  desk_size: desks.DeskSize,
   pace: Duration,
 }
 
