@@ -1,8 +1,10 @@
 # Notes
 
 ## Open questions
-- SPEC.md doesn't say how mail comes and goes. Letters come as JSON Lines files in an inbox folder, and replies leave as files in an outbox folder, for the office's mail system to send.
+- SPEC.md doesn't say how mail comes and goes. Letters come as JSON Lines files in an inbox folder, and replies leave as files in an outbox folder, for the office's mail system to send. If the power fails just as that system takes a reply, the file can come back under the same name, which it should skip.
 - May a letter with added sentences get the form reply too? Here it gets one only after its reader says that the form reply will do.
+- Where does a filled blank end and a plea begin? The rule below is a guess that leans toward reading. A plea that looks like a name and stands in a name's place, such as "Visa Expired" for a signature, still gets past it.
+- Two campaigns that share most of their wording are taken for one, with the lines of both, even if they take opposite sides. Staff see that in the template, and can strike a line. Should they be able to split a campaign?
 
 ## Rules that must always hold
 1. Every letter can be rebuilt exactly from its template and its differences.
@@ -11,3 +13,19 @@
 4. No reply goes out until staff approve it, and replies never go out faster than the pace.
 5. No reader is handed more letters than a desk holds, and no letter waits while a desk has room.
 6. No letter is lost, even after a crash.
+
+## Other rules
+- A sender is an email address, ignoring case and any `+tag`.
+- A letter with the same `from`, `subject`, `body` and `id` as an earlier one is the same letter, and is skipped. One with any other field is rejected.
+- A subject is the letter's first paragraph, after "Subject: ", so a plea there is found too.
+- Sentences are compared without their case, spacing and punctuation. Any other change makes a sentence an addition. Leaving one out doesn't.
+- A campaign emerges when a quorum of senders share sentences of four words or more, and either a quorum add nothing or most of the letters are three quarters shared.
+- A letter joins a campaign if it has over half of the wording that most of the first senders shared, and that makes 25 words or a quarter of the letter. It never moves to another.
+- A line joins a template when a quorum of senders write it, and they're a tenth of a sample of up to 400. Lines are only ever added, at the end.
+- A `[Name]` blank takes an email address, or up to six capitalized words or numbers. A `[words]` blank also takes up to three ordinary words. Neither takes over 60 bytes, an emoji, a script without capitals, or an English word of appeal or stance, such as "help", "my" or "not" (src/blanks.stet).
+- A letter in no campaign goes to a reader whole. It leaves the desk if it turns out to be a plain copy.
+- Letters are handed out, and replies sent, oldest first. The letters of a reader who's no longer in the pool go back in the queue.
+- A letter that's closed as `personal` gets no form reply, though its sender's plain copy does. In the report it's "handled", and "replied" counts the closed letters whose sender has had the form reply.
+- Approving again replaces the reply for those who haven't had one.
+- A damaged journal is refused. Only its last change is dropped if it is found damaged at a start, since a crash can tear that one.
+- The worker exits with 1 if the disk fails, and carries on from there when it's started again.
