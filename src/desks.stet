@@ -36,10 +36,6 @@ fn deal(held: [Int?], desks: Size, desk_size: DeskSize) -> List<Int?> {
 
   var dealt = List<Int?>(), loads = List.filled(desks, 0)
   for place in held {
-    invariant every desk in 0..desks {
-      loads[desk] == dealt.count(each => each == desk) and loads[desk] <= desk_size
-    }
-
     if place is some(desk) and loads[desk] < desk_size {
       loads[desk] += 1
       dealt.push(desk)

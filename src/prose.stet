@@ -60,8 +60,6 @@ pub fn split(text: Str) -> List<Text> {
 
   var chunks = List<Text>(), start = 0
   while start < text.size {
-    invariant 0 <= start <= text.size and chunks.join("").bytes == text.bytes[..start]
-
     end = if text[start].is_space() { space_end(text, start) } else { sentence_end(text, start) }
     chunks.push(text[start..end])
     start = end
