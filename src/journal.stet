@@ -67,22 +67,36 @@ fn Journal.read_afresh(edit self, file: io.File) {
   self = fresh
 }
 
-// A crash can tear only the last change. So a bad line with a good one after it is damage.
+// A crash can tear only the last change. So a bad line with anything after it is damage.
 fn Journal.read_on(edit self, file: io.File) {
   size = file.size()
   var reader = file.reader(@end), at = @end
   while reader.read_until('\n') is some(line) {
-    start = at
+    if at != @end { fail Damaged { at: @end } }
     at += line.size + 1
     (sum, some(record)) = line.cut(' ') else continue
-    if at > size or sum != checksum(record).bytes { continue }
-    if start != @end { fail Damaged { at: @end } }
+    if at > size or sum != checksum(record).bytes {
+      if holds_another_change(record) { fail Damaged { at: @end } }
+      continue
+    }
 
-    events = json.decode_saved<List<Event>>(record) catch _ { fail Damaged { at: start } }
+    events = json.decode_saved<List<Event>>(record) catch _ { fail Damaged { at: @end } }
     for event in take events {
-      @office.apply(event) catch _ { fail Damaged { at: start } }
+      @office.apply(event) catch _ { fail Damaged { at: @end } }
     }
 
     @end = at
   }
+}
+
+// Damage to a line's end joins two changes. A letter can't imitate the start of one, since its
+// quotes are escaped, and no letter of the alphabet follows the quote that closes it.
+fn holds_another_change(record: [u8]) -> Bool {
+  var rest = record
+  while rest.cut_bytes(` [{"`) is (_, some(after)) {
+    if after.first() is some(byte) and byte.is_letter() { return true }
+    rest = after
+  }
+
+  false
 }

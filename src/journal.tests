@@ -53,3 +53,49 @@ test "damage to the last change is reported by a writer who saw it whole" {
   expect journal.add(["two"]) fails Damaged { at: 0 }
   expect io.read_text("journal") == damaged
 }
+
+test "a journal whose lines are all damaged is refused, and not taken for a torn change" {
+  var first = Journal(), second = Journal()
+  for text in ["one", "two"] { first.add([text]) }
+  damaged = io.read_text("journal").replace("\n", "\r\n")
+  io.save("journal", damaged)
+  expect second.add(["three"]) fails Damaged { at: 0 }
+  expect load("journal") fails Damaged { at: 0 }
+  expect io.read_text("journal") == damaged
+}
+
+test "a damaged byte anywhere before the last change is refused" {
+  var first = Journal(), second = Journal()
+  first.add(["a"])
+  middle = first.end
+  first.add(["b"])
+  last = first.end
+  first.add(["c"])
+
+  var damaged = io.read("journal")
+  at = each(0..last)
+  damaged[at] = each(0, damaged[at] ^ 1)
+  io.save("journal", damaged)
+  expect second.add(["d"]) fails Damaged(damage)
+    and damage.at == if at < middle { 0 } else { middle }
+  expect io.read("journal") == damaged
+}
+
+test "a last change with a hole is dropped, even if its letters look like changes" {
+  var first = Journal(), second = Journal()
+  first.add(["a"])
+  start = first.end
+  first.add([io.read_text("journal"), "0000abcd [\{"])
+
+  var torn = io.read("journal")
+  torn[each(start..first.end)] = 0
+  io.save("journal", torn)
+  second.add(["d"])
+  expect texts_in(load("journal")) == "a d"
+}
+
+test "a change with a good checksum is still refused if it makes no sense" {
+  record = each("[\{\"exploded\":[0]}]", json.encode([Event.replied(0)]))
+  io.save("journal", "{checksum(record)} {record}\n")
+  expect load("journal") fails Damaged { at: 0 }
+}
