@@ -1,7 +1,7 @@
 // Decides what a sender may put in a template's blank. Nobody reads what's there, so these rules
 // lean toward refusing, which only sends the sentence to a reader.
 import unicode
-import ./prose { Sentence }
+import ./prose { Sentence, Word }
 
 pub table Blank | label: Str {
   name          | "[Name]"   // a person, a place or a number, such as "12 Elm St"
@@ -27,11 +27,24 @@ const name_particles: Set<Text> =
 // Returns the narrowest kind of blank that the words `from..to` could fill.
 pub fn kind_for(sentence: Sentence, from: Int, to: Int) -> Blank? {
   require 0 <= from < to <= sentence.words.size
-  claim if result is not none { to - from <= 6 }
+
+  // Whatever fits a blank is short, and has no word of appeal or stance, and no emoji.
+  claim if result is not none {
+    to - from <= 6
+      and sentence.span(from, to).size <= 60
+      and every word in sentence.words[from..to] { is_bland(sentence, word) }
+  }
+
+  // Ordinary words fit only three at a time, and never as a name.
+  claim if result == :phrase { to - from <= 3 }
+  claim if result == :name and not is_email_address(sentence.span(from, to)) {
+    every word in sentence.words[from..to] {
+      is_capitalized(sentence.text[word.start..word.end]) or name_particles.has(word.key)
+    }
+  }
 
   text = sentence.span(from, to)
   if to - from > max_name_words or text.size > max_bytes { return none }
-  if is_email_address(text) { return :name }
 
   var is_name = true
   for word in sentence.words[from..to] {
@@ -41,9 +54,15 @@ pub fn kind_for(sentence: Sentence, from: Int, to: Int) -> Blank? {
     if not is_capitalized(spelling) and not name_particles.has(word.key) { is_name = false }
   }
 
-  if is_name { return :name }
+  if is_name or is_email_address(text) { return :name }
   is_one_phrase = text.chars.all(char => is_name_char(char) or char.is_space() or char == '-')
   if is_one_phrase and to - from <= max_phrase_words { :phrase } else { none }
+}
+
+spec fn is_bland(sentence: Sentence, word: Word) -> Bool {
+  spelling = sentence.text[word.start..word.end]
+  spelling.chars.all(is_name_char)
+    and (not telling_words.has(word.key) or postal_codes.has(spelling))
 }
 
 pub table accepts(blank: Blank, filler: Blank) -> Bool {
@@ -52,7 +71,10 @@ pub table accepts(blank: Blank, filler: Blank) -> Bool {
 }
 
 fn is_email_address(text: Str) -> Bool {
-  text.has('@') and not text.bytes.any(byte => byte.is_space())
+  (_, some(domain)) = text.cut('@') else return false
+  domain.has('.')
+    and not domain.has('@')
+    and text.chars.all(char => is_name_char(char) or char is '@' | '.' | '_' | '+' | '-' | '\'')
 }
 
 // A script without capitals gives no way to tell a name from a plea, and nor does an emoji.

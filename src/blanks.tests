@@ -18,3 +18,21 @@ test "a plea or a stance fits no blank" {
   expect kind_of(each("nurse whose visa has expired", "nurse, fired", "请帮帮我", "Ann 🆘")) is none
   expect kind_of("The Bank Took The Farm Last Week") is none
 }
+
+test "an email address doesn't carry a plea into a blank" {
+  text = each(
+    "请帮帮我，我要被驱逐了，ann@x.org",
+    "🆘ann@x.org",
+    "Lost\u{a0}the\u{a0}farm\u{a0}ann@x.org",
+    "lost,the,farm,ann@x.org",
+    "roof-fell-call@5551234",
+    "help.me.evicted@x.org",
+  )
+  expect kind_of(text) is none
+}
+
+test "a blank takes up to six words and 60 bytes" {
+  expect kind_of("A B C D E F") == :name and kind_of("A B C D E F G") is none
+  expect kind_of("A".repeat(60)) == :name and kind_of("A".repeat(61)) is none
+  expect kind_of(each("o'neil+news@x.org", "zoë_lee@an-isp.org")) == :name
+}
