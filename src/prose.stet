@@ -15,15 +15,61 @@ pub data Word { key: Text, start: Size, end: Size }
 pub data Sentence { text: Text, words: List<Word> }
 
 pub fn Sentence.new(text: Str) -> Sentence {
-  var words = List<Word>(), start: Size = 0
-  for (at, char) in unicode.char_indices(text) {
-    if is_in_word(char) { continue }
-    if start < at { words.push(word_at(text, start, at)) }
-    start = at + char.utf8_size()
+  claim result.text == text
+  claim are_words_of(text, result.words)
+
+  // Only white space and punctuation lie outside the words.
+  claim every at in 0..text.size {
+    if says_something_at(text, at) { is_covered(result.words, at) }
+  }
+
+  var words = List<Word>(), start: Size = 0, at: Size = 0
+  while at < text.size {
+    invariant start <= at <= text.size and are_words_of(text, words)
+    invariant every word in words { word.end <= start }
+    invariant start == at or says_something_at(text, start)
+    invariant every earlier in 0..start {
+      if says_something_at(text, earlier) { is_covered(words, earlier) }
+    }
+
+    (char, size) = text.bytes.decode_char(at) else panic("a Str is UTF-8")
+    if not is_in_word(char) {
+      if start < at { words.push(word_at(text, start, at)) }
+      start = at + size
+    }
+
+    at += size
   }
 
   if start < text.size { words.push(word_at(text, start, text.size)) }
   Sentence { text, words }
+}
+
+// Whether a character starts here that's neither white space nor punctuation.
+pub spec fn says_something_at(text: [u8], at: Int) -> Bool {
+  (char, _) = text.decode_char(at) else return false
+  code = Int(char)
+  is_ascii_mark = code < 48 or 57 < code < 65 or 90 < code < 97 or 122 < code < 128
+  is_other_mark =
+    code == 0xa0 or code == 0xfeff or 0x2000 <= code <= 0x206f or 0x3000 <= code <= 0x3002
+  not is_ascii_mark and not is_other_mark
+}
+
+spec fn is_covered(words: [Word], at: Int) -> Bool {
+  any word in words { word.start <= at < word.end }
+}
+
+// The words are parts of the text, in order, and each key is its word in lower case.
+spec fn are_words_of(text: [u8], words: [Word]) -> Bool {
+  (every word in words {
+    word.start < word.end <= text.size
+      and says_something_at(text, word.start)
+      and is_lower_case_of(word.key, text[word.start..word.end])
+  }) and every next in 1..words.size { words[next - 1].end <= words[next].start }
+}
+
+spec fn is_lower_case_of(key: [u8], word: [u8]) -> Bool {
+  key == if word.is_ascii() { word.lower_ascii() } else { unicode.lowered(word) }
 }
 
 // Two sentences have the same key if they differ only in case, spacing and punctuation.
