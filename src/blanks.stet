@@ -59,7 +59,7 @@ pub fn kind_for(sentence: Sentence, from: Int, to: Int) -> Blank? {
   if is_one_phrase and to - from <= max_phrase_words { :phrase } else { none }
 }
 
-spec fn is_bland(sentence: Sentence, word: Word) -> Bool {
+pub spec fn is_bland(sentence: Sentence, word: Word) -> Bool {
   spelling = sentence.text[word.start..word.end]
   spelling.chars.all(is_name_char)
     and (not telling_words.has(word.key) or postal_codes.has(spelling))

@@ -12,11 +12,13 @@ pub fn word_set(words: Str) -> Set<Text> { Set.of(words.words().map(word => copy
 // `key` is the word without its case, and `start..end` is where it lies in its sentence.
 pub data Word { key: Text, start: Size, end: Size }
 
-pub data Sentence { text: Text, words: List<Word> }
+pub type Sentence { pub readonly text: Text, pub readonly words: List<Word> }
+  claim are_words_of(@text, @words)
 
 pub fn Sentence.new(text: Str) -> Sentence {
   claim result.text == text
-  claim are_words_of(text, result.words)
+  claim never panics
+  claim terminates
 
   // Only white space and punctuation lie outside the words.
   claim every at in 0..text.size {
@@ -27,6 +29,7 @@ pub fn Sentence.new(text: Str) -> Sentence {
   while at < text.size {
     invariant start <= at <= text.size and are_words_of(text, words)
     invariant every word in words { word.end <= start }
+    invariant text.is_boundary(start) and text.is_boundary(at) and words.size <= start
     invariant start == at or says_something_at(text, start)
     invariant every earlier in 0..start {
       if says_something_at(text, earlier) { is_covered(words, earlier) }
@@ -60,9 +63,11 @@ spec fn is_covered(words: [Word], at: Int) -> Bool {
 }
 
 // The words are parts of the text, in order, and each key is its word in lower case.
-spec fn are_words_of(text: [u8], words: [Word]) -> Bool {
+spec fn are_words_of(text: Str, words: [Word]) -> Bool {
   (every word in words {
     word.start < word.end <= text.size
+      and text.is_boundary(word.start)
+      and text.is_boundary(word.end)
       and says_something_at(text, word.start)
       and is_lower_case_of(word.key, text[word.start..word.end])
   }) and every next in 1..words.size { words[next - 1].end <= words[next].start }

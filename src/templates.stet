@@ -59,17 +59,26 @@ type Slot = word(Text) | blank(Blank)
 
 // A line, made ready to compare with sentences.
 pub type Pattern { slots: List<Slot>, pub readonly fixed_words: Int, after: Size? }
+  claim @fixed_words == @slots.count(slot => slot is :word(_))
 
 pub fn Pattern.new(line: Line) -> Pattern {
+  claim result.slots == slots_of(line) and result.after == line.after
+
   var slots = List<Slot>()
-  for part in line.parts {
+  for at, part in line.parts {
+    invariant slots == line.parts[..at].flat_map(each => slots_of_part(each))
+
     match part {
-      :fixed(wording) => for word in Sentence(wording).words { slots.push(:word(word.key)) }
+      :fixed(wording) => slots.append(word_slots(wording))
       :blank(blank) => slots.push(:blank(blank))
     }
   }
 
   Pattern { fixed_words: slots.count(slot => slot is :word(_)), slots, after: line.after }
+}
+
+fn word_slots(wording: Str) -> List<Slot> {
+  Sentence(wording).words.map(word => Slot.word(word.key))
 }
 
 pub fn Pattern.has_blanks(self) -> Bool { @fixed_words < @slots.size }
@@ -78,6 +87,8 @@ pub fn Pattern.is_vague(self) -> Bool { @has_blanks() and @fixed_words < min_con
 
 // Returns what the sentence has in each blank, or none if it isn't this line.
 pub fn Pattern.fills(self, sentence: Sentence) -> List<Text>? {
+  claim (result is not none) == reads_as(@slots, sentence)
+
   // A subject is often capitalized like a name, whatever it says.
   if @is_vague() and sentence.text.starts_with(subject_label) { return none }
 
@@ -87,8 +98,14 @@ pub fn Pattern.fills(self, sentence: Sentence) -> List<Text>? {
 }
 
 fn fill(slots: [Slot], sentence: Sentence, from: Int) -> List<Text>? {
+  proved require 0 <= from <= sentence.words.size
+  claim (result is not none) == fits(slots, sentence, from)
+
   var at = from
   for index, slot in slots {
+    invariant 0 <= at <= sentence.words.size
+    invariant fits(slots, sentence, from) == fits(slots[index..], sentence, at)
+
     if at == sentence.words.size { return none }
     match slot {
       :word(key) => if sentence.words[at].key == key { at += 1 } else { return none }
@@ -100,6 +117,11 @@ fn fill(slots: [Slot], sentence: Sentence, from: Int) -> List<Text>? {
 }
 
 fn fill_blank(blank: Blank, rest: [Slot], sentence: Sentence, from: Int) -> List<Text>? {
+  proved require 0 <= from < sentence.words.size
+  claim (result is not none) == any to in from + 1..=sentence.words.size {
+    may_fill(blank, sentence, from, to) and fits(rest, sentence, to)
+  }
+
   for to in from + 1..=min(from + blanks.max_name_words, sentence.words.size) {
     filler = blanks.kind_for(sentence, from, to) else continue
     if not blanks.accepts(blank, filler) { continue }
@@ -114,6 +136,14 @@ fn fill_blank(blank: Blank, rest: [Slot], sentence: Sentence, from: Int) -> List
 // Finds the first line that fits a letter's next sentence, given the lines that the letter has
 // used. A line with blanks fits only once, so that nobody can write a message a blank at a time.
 pub fn find_line(patterns: [Pattern], sentence: Sentence, used: [Size]) -> (Size, List<Text>)? {
+  claim if result is some((line, _)) {
+    line < patterns.size and applies(patterns[line], line, sentence, used)
+  }
+
+  claim every line, pattern in patterns {
+    if applies(pattern, line, sentence, used) { result is some((first, _)) and first <= line }
+  }
+
   for line, pattern in patterns {
     if pattern.after is some(earlier) and not used.has(earlier) { continue }
     if pattern.has_blanks() and used.has(line) { continue }
@@ -125,8 +155,14 @@ pub fn find_line(patterns: [Pattern], sentence: Sentence, used: [Size]) -> (Size
 
 // A template, made ready to separate many letters.
 pub type Separator { pub readonly template: List<Line>, patterns: List<Pattern> }
+  claim @patterns.size == @template.size
+  claim every at, line in @template {
+    @patterns[at].slots == slots_of(line) and @patterns[at].after == line.after
+  }
 
 pub fn Separator.new(template: [Line]) -> Separator {
+  claim result.template == template
+
   Separator { template, patterns: template.map(line => Pattern(line)) }
 }
 
@@ -137,10 +173,19 @@ pub fn Separator.separate(self, letter: Str) -> List<Piece> {
     if piece.line() is some(line) { line < @template.size }
   }
 
+  // Each piece is what it says it is. So all that the writer added is in an `:added` piece.
+  claim every at, piece in result {
+    @is_true_of(piece, Sentence(piece.text(@template)), lines_in(result[..at]))
+  }
+
   var pieces = List<Piece>(), used = List<Size>()
   chunks = prose.split(letter)
   for at, chunk in chunks {
     invariant pieces.map(piece => piece.text(@template)) == chunks[..at]
+    invariant every line: Size { used.has(line) == lines_in(pieces).has(line) }
+    invariant every earlier, piece in pieces {
+      @is_true_of(piece, Sentence(chunks[earlier]), lines_in(pieces[..earlier]))
+    }
 
     piece = @piece_for(chunk, used)
     if piece.line() is some(line) { used.push_unique(line) }
@@ -152,6 +197,7 @@ pub fn Separator.separate(self, letter: Str) -> List<Piece> {
 
 fn Separator.piece_for(self, chunk: Str, used: [Size]) -> Piece {
   claim result.text(@template) == chunk
+  claim @is_true_of(result, Sentence(chunk), used)
 
   sentence = Sentence(chunk)
   if sentence.words.is_empty() { return :spacing(chunk) }
@@ -160,5 +206,83 @@ fn Separator.piece_for(self, chunk: Str, used: [Size]) -> Piece {
     :copied(line, fills)
   } else {
     :respelled(line, chunk)
+  }
+}
+
+// A word of appeal or stance, or an emoji, is always in an addition, unless it's the line's own.
+pub proof fn no_plea_passes_as_shared(
+  separator: Separator,
+  piece: Piece,
+  sentence: Sentence,
+  used: [Size],
+) {
+  require separator.is_true_of(piece, sentence, used)
+  claim if piece is :spacing(_) { sentence.words.is_empty() }
+  claim if piece.line() is some(line) {
+    hides_no_plea(slots_of(separator.template[line]), sentence, 0)
+  }
+}
+
+// What the claims mean by a sentence that's spacing, a template's line or an addition. `used` has
+// the lines that came earlier in the letter.
+spec fn Separator.is_true_of(self, piece: Piece, sentence: Sentence, used: [Size]) -> Bool {
+  says_something = any at in 0..sentence.text.size { prose.says_something_at(sentence.text, at) }
+  match piece {
+    :spacing(_) => not says_something
+    :copied(line, _) | :respelled(line, _) =>
+      line < @patterns.size and applies(@patterns[line], line, sentence, used)
+    :added(_) => says_something
+      and every line, pattern in @patterns { not applies(pattern, line, sentence, used) }
+  }
+}
+
+spec fn lines_in(pieces: [Piece]) -> List<Size> { pieces.filter_map(piece => piece.line()) }
+
+spec fn applies(pattern: Pattern, line: Size, sentence: Sentence, used: [Size]) -> Bool {
+  reads_as(pattern.slots, sentence)
+    and (pattern.after is not some(earlier) or used.has(earlier))
+    and not (pattern.slots.any(slot => slot is :blank(_)) and used.has(line))
+}
+
+spec fn reads_as(slots: [Slot], sentence: Sentence) -> Bool {
+  fixed_words = slots.count(slot => slot is :word(_))
+  fits(slots, sentence, 0)
+    and not (fixed_words < min(3, slots.size) and sentence.text.starts_with("Subject: "))
+    and not (fixed_words == 0 and prose.has_full_stop(sentence.text))
+}
+
+// The words from `from` on are the slots' words, in order, with a fill for each blank and no more.
+spec fn fits(slots: [Slot], sentence: Sentence, from: Int) -> Bool {
+  decreases slots.size
+  claim if result { hides_no_plea(slots, sentence, from) }
+
+  if slots.size == 0 { return from == sentence.words.size }
+  if not (0 <= from < sentence.words.size) { return false }
+  match slots[0] {
+    :word(key) => sentence.words[from].key == key and fits(slots[1..], sentence, from + 1)
+    :blank(blank) => any to in from + 1..=sentence.words.size {
+      may_fill(blank, sentence, from, to) and fits(slots[1..], sentence, to)
+    }
+  }
+}
+
+spec fn hides_no_plea(slots: [Slot], sentence: Sentence, from: Int) -> Bool {
+  every at, word in sentence.words {
+    at < from or slots.has(:word(word.key)) or blanks.is_bland(sentence, word)
+  }
+}
+
+spec fn may_fill(blank: Blank, sentence: Sentence, from: Int, to: Int) -> Bool {
+  0 <= from < to <= sentence.words.size
+    and blanks.kind_for(sentence, from, to) is some(kind)
+    and (blank is :phrase or kind is :name)
+}
+
+spec fn slots_of(line: Line) -> List<Slot> { line.parts.flat_map(each => slots_of_part(each)) }
+
+spec fn slots_of_part(part: Part) -> List<Slot> {
+  match part {
+    :fixed(wording) => word_slots(wording)
+    :blank(blank) => [:blank(blank)]
   }
 }

@@ -48,3 +48,15 @@ test "any letter is rebuilt exactly" (before: Text, fill: Text, after: Text) {
   letter = "{before} I am a {fill} in Dayton. Protect our rivers.\n{after}"
   expect rebuild(rivers, pieces_of(letter)) == letter
 }
+
+test "a line with blanks fits once, so nobody writes a message a blank at a time" {
+  expect additions("I am a nurse in Dayton. I am a widow in Debt.") == ["I am a widow in Debt."]
+  expect additions("Protect our rivers. Protect our rivers.") == []
+}
+
+test "a plea is an addition wherever in a letter it's put" {
+  letter = "I am a nurse in Dayton. Protect our rivers.\nAnn Lee"
+  plea = each("help", "Help Me", "🆘", "帮帮我", "help@x.org")
+  (gap, at) = (each(" ", "\n", ". ", "-", "\u{a0}"), each(0..=letter.size))
+  expect additions("{letter[..at]}{gap}{plea}{gap}{letter[at..]}").any(text => text.contains(plea))
+}
