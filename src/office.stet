@@ -93,10 +93,49 @@ pub type Office {
   // For a campaign and a sender, the letter that their form reply answered.
   pub readonly replies: Map<(Size, Text), Size> = Map(),
 }
+  claim every letter in @letters { is_sound(@campaigns, letter) }
+  // A letter is taken for a duplicate only if the office has it.
+  claim every fingerprint in @fingerprints {
+    any letter in @letters { letter.envelope.fingerprint == fingerprint }
+  }
+  // No change loses a letter, or alters its text or its sender, or moves it out of its campaign.
+  claim every method {
+    old @letters.size <= @letters.size and every index, was in old @letters {
+      @letters[index].envelope == was.envelope
+        and text_of(@campaigns, @letters[index]) == text_of(old @campaigns, was)
+        and (was.campaign() is none or @letters[index].campaign() == was.campaign())
+    }
+  }
+  // A template only grows at its end, so a line's number always means the same line.
+  claim every method {
+    old @campaigns.size <= @campaigns.size and every index, was in old @campaigns {
+      was.template.is_prefix_of(@campaigns[index].template)
+    }
+  }
   // A form reply is never forgotten.
   claim every method {
     every key, letter in old @replies { @replies.get(key) == letter }
   }
+
+// The letter's campaign and lines exist, and it's closed as a form letter only if it has a
+// campaign.
+pub spec fn is_sound(campaigns: [Campaign], letter: Letter) -> Bool {
+  :filed(filing) = letter.content else return letter.reading is not :done(_, :form)
+  filing.campaign < campaigns.size
+    and every piece in filing.pieces { piece.is_within(campaigns[filing.campaign].template.size) }
+}
+
+// What `Office.text` returns.
+pub spec fn text_of(campaigns: [Campaign], letter: Letter) -> [u8] {
+  match letter.content {
+    :whole(text) => text.bytes
+    :filed(filing) => if filing.campaign < campaigns.size {
+      templates.text_of(campaigns[filing.campaign].template, filing.pieces)
+    } else {
+      []
+    }
+  }
+}
 
 pub fn Office.new() -> Office { Office {} }
 
@@ -110,6 +149,11 @@ pub fn Office.campaign(self, index: Size) -> read Campaign {
 
 // Returns the letter as it was sent.
 pub fn Office.text(self, letter: Letter) -> Text {
+  proved require is_sound(@campaigns, letter)
+  claim never panics
+  claim terminates
+  claim result == text_of(@campaigns, letter)
+
   match letter.content {
     :whole(text) => text
     :filed(filing) => templates.rebuild(@campaigns[filing.campaign].template, filing.pieces)
@@ -189,6 +233,12 @@ pub fn Office.senders(self, campaign: Size) -> Set<Text> {
 }
 
 pub fn Office.apply(edit self, take event: Event) {
+  // A letter that's new to the office is always taken in, just as it was sent.
+  claim if event is :received(envelope, text)
+      and not (old @fingerprints).has(envelope.fingerprint) {
+    succeeds and @letters == old @letters + [Letter { envelope, content: :whole(text) }]
+  }
+
   match take event {
     :received(envelope, text) => @receive(envelope, text)
     :discovered(core, template) => @campaigns.push(Campaign { core, template })
@@ -216,8 +266,9 @@ fn Office.learn(edit self, index: Size, take lines: List<Line>) {
 fn Office.file(edit self, index: Size, take filing: Filing) {
   letter = @letter(index)
   if letter.campaign() is some(other) and other != filing.campaign { fail Refusal.other_campaign }
-  rebuilt = templates.rebuild(@campaign(filing.campaign).template, filing.pieces)
-  if rebuilt != @text(letter) { fail Refusal.inexact }
+  template = @campaign(filing.campaign).template
+  if not filing.pieces.all(piece => piece.is_within(template.size)) { fail Refusal.no_such_line }
+  if templates.rebuild(template, filing.pieces) != @text(letter) { fail Refusal.inexact }
   @letters[index].content = :filed(filing)
 }
 

@@ -87,3 +87,15 @@ test "an approval needs a reply, and can't cover lines that aren't there yet" {
   expect office.apply(:approved(0, Approval { reply: "Thanks.", lines: 2 })) fails :no_such_line
   expect office.apply(:approved(0, Approval { reply: " \n", lines: 1 })) fails :blank_reply
 }
+
+test "differences that name a line or a campaign that isn't there are refused" {
+  var office = mill_office()
+  office.post("ann", slogan, none)
+  pieces: List<Piece> = [each(Piece.copied(1, []), Piece.respelled(1, slogan))]
+  expect office.apply(:filed(0, Filing { campaign: 0, known_lines: 1, pieces })) fails :no_such_line
+  expect office.apply(:filed(0, Filing {
+    campaign: 2,
+    known_lines: 1,
+    pieces,
+  })) fails :no_such_campaign
+}

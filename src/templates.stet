@@ -28,10 +28,18 @@ pub fn Piece.line(self) -> Size? {
   }
 }
 
+// Whether a template of so many lines has the one that this piece uses.
+pub fn Piece.is_within(self, lines: Size) -> Bool { @line() is not some(line) or line < lines }
+
 // Returns the line's text. A blank that has no fill shows its label.
 pub fn Line.filled(self, fills: [Text]) -> Text {
+  claim result == wording_of(@parts, fills)
+
   var text = "", next = 0
-  for part in @parts {
+  for at, part in @parts {
+    invariant text == wording_of(@parts[..at], fills)
+    invariant next == @parts[..at].count(each => each is :blank(_))
+
     match part {
       :fixed(wording) => text.add(wording)
       :blank(blank) => {
@@ -45,6 +53,8 @@ pub fn Line.filled(self, fills: [Text]) -> Text {
 }
 
 pub fn Piece.text(self, template: [Line]) -> Text {
+  claim if @is_within(template.size) { result == text_of_piece(template, self) }
+
   match self {
     :copied(line, fills) => template[line].filled(fills)
     :spacing(text) | :respelled(_, text) | :added(text) => text
@@ -52,7 +62,44 @@ pub fn Piece.text(self, template: [Line]) -> Text {
 }
 
 pub fn rebuild(template: [Line], pieces: [Piece]) -> Text {
+  proved require every piece in pieces { piece.is_within(template.size) }
+  claim never panics
+  claim terminates
+  claim result == text_of(template, pieces)
+
   pieces.map(piece => piece.text(template)).join("")
+}
+
+// What `rebuild` returns.
+pub spec fn text_of(template: [Line], pieces: [Piece]) -> [u8] {
+  pieces.map(piece => text_of_piece(template, piece)).join("")
+}
+
+spec fn text_of_piece(template: [Line], piece: Piece) -> [u8] {
+  match piece {
+    :copied(line, fills) => if line < template.size {
+      wording_of(template[line].parts, fills)
+    } else {
+      []
+    }
+    :spacing(text) | :respelled(_, text) | :added(text) => text.bytes
+  }
+}
+
+spec fn wording_of(parts: [Part], fills: [Text]) -> [u8] {
+  last = parts.last() else return []
+  earlier = parts[..parts.size - 1]
+  next = earlier.count(each => each is :blank(_))
+  wording_of(earlier, fills) + match last {
+    :fixed(wording) => wording.bytes
+    :blank(blank) => if next < fills.size { fills[next].bytes } else { blank.label.bytes }
+  }
+}
+
+// Lines that a template gains later change no letter.
+pub proof fn growth_keeps_text(template: [Line], longer: [Line], pieces: [Piece]) {
+  require template.is_prefix_of(longer), every piece in pieces { piece.is_within(template.size) }
+  claim text_of(longer, pieces) == text_of(template, pieces)
 }
 
 type Slot = word(Text) | blank(Blank)
@@ -168,10 +215,8 @@ pub fn Separator.new(template: [Line]) -> Separator {
 
 pub fn Separator.separate(self, letter: Str) -> List<Piece> {
   // Every letter can be rebuilt exactly from its template and its differences.
-  claim if rebuild(@template, result) returns rebuilt { rebuilt == letter }
-  claim every piece in result {
-    if piece.line() is some(line) { line < @template.size }
-  }
+  claim text_of(@template, result) == letter
+  claim every piece in result { piece.is_within(@template.size) }
 
   // Each piece is what it says it is. So all that the writer added is in an `:added` piece.
   claim every at, piece in result {
@@ -182,6 +227,7 @@ pub fn Separator.separate(self, letter: Str) -> List<Piece> {
   chunks = prose.split(letter)
   for at, chunk in chunks {
     invariant pieces.map(piece => piece.text(@template)) == chunks[..at]
+    invariant pieces.map(piece => text_of_piece(@template, piece)) == chunks[..at]
     invariant every line: Size { used.has(line) == lines_in(pieces).has(line) }
     invariant every earlier, piece in pieces {
       @is_true_of(piece, Sentence(chunks[earlier]), lines_in(pieces[..earlier]))

@@ -1,7 +1,7 @@
 // Words what staff see.
 import printf
 import unicode
-import ./office { Letter, Office, Stage }
+import ./office { Letter, Office, Stage, is_sound }
 
 // Puts a stranger's text on one line, with nothing in it that a terminal would obey.
 fn one_line(text: Str) -> Text { printf.replace_control_chars(unicode.words(text).join(" ")) }
@@ -80,6 +80,8 @@ pub fn desk(office: Office, reader: Str) -> Text {
 }
 
 fn additions(office: Office, letter: Letter) -> List<Text> {
+  proved require is_sound(office.campaigns, letter)
+
   :filed(filing) = letter.content else return [office.text(letter)]
   campaign = office.campaigns[filing.campaign]
   own = filing.pieces.filter(piece => campaign.is_addition(piece))
