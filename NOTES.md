@@ -22,10 +22,11 @@
 - A campaign emerges when a quorum of senders share sentences of four words or more, and either a quorum add nothing or most of the letters are three quarters shared.
 - A letter joins a campaign if it has over half of the wording that most of the first senders shared, and that makes 25 words or a quarter of the letter. It never moves to another.
 - A line joins a template when a quorum of senders write it, and they're a tenth of a sample of up to 400. Lines are only ever added, at the end.
-- A `[Name]` blank takes an email address, or up to six capitalized words or numbers. A `[words]` blank also takes up to three ordinary words. Neither takes over 60 bytes, an emoji, a script without capitals, or an English word of appeal or stance, such as "help", "my" or "not" (src/blanks.stet).
+- A `[Name]` blank takes an email address, or up to six capitalized words or numbers. A `[words]` blank also takes up to three ordinary words. Neither takes over 60 bytes, an emoji, a script without capitals, or an English word of appeal or stance, such as "help", "my" or "not" (src/blanks.stet). That goes for an address too, so ann@me.com is read.
 - A letter in no campaign goes to a reader whole. It leaves the desk if it turns out to be a plain copy.
 - Letters are handed out, and replies sent, oldest first. The letters of a reader who's no longer in the pool go back in the queue.
 - A letter that's closed as `personal` gets no form reply, though its sender's plain copy does. In the report it's "handled", and "replied" counts the closed letters whose sender has had the form reply.
+- Striking a line reopens the closed letters that have it, and `--undo` doesn't close them again. One that's then a plain copy gets the form reply, even if it had been closed as `personal`.
 - Approving again replaces the reply for those who haven't had one.
 - A damaged journal is refused. Only its last change is dropped if it is found damaged at a start, since a crash can tear that one.
 - The worker exits with 1 if the disk fails, and carries on from there when it's started again.

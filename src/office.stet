@@ -112,6 +112,21 @@ pub type Office {
       was.template.is_prefix_of(@campaigns[index].template)
     }
   }
+  // A closed letter gains nothing that its reader wasn't shown. Striking one of its lines reopens
+  // it.
+  claim every method {
+    every index, was in old @letters {
+      if was.is_read()
+          and was.content is :filed(filing)
+          and @letters[index].reading is not :unread {
+        @letters[index] == was and every piece in filing.pieces {
+          if is_to_read(@campaigns[filing.campaign], piece) {
+            is_to_read((old @campaigns)[filing.campaign], piece)
+          }
+        }
+      }
+    }
+  }
   // A form reply is never forgotten.
   claim every method {
     every key, letter in old @replies { @replies.get(key) == letter }
@@ -135,6 +150,23 @@ pub spec fn text_of(campaigns: [Campaign], letter: Letter) -> [u8] {
       []
     }
   }
+}
+
+// A sentence that the writer added, or a line that staff struck.
+pub spec fn is_to_read(campaign: Campaign, piece: Piece) -> Bool {
+  match piece {
+    :added(_) => true
+    :copied(line, _) | :respelled(line, _) => campaign.struck.has(line)
+    :spacing(_) => false
+  }
+}
+
+// The letter has something to read, and no reader has closed it.
+pub spec fn awaits_reader(campaigns: [Campaign], letter: Letter) -> Bool {
+  if letter.reading is :done(_, _) { return false }
+  :filed(filing) = letter.content else return true
+  filing.campaign < campaigns.size
+    and any piece in filing.pieces { is_to_read(campaigns[filing.campaign], piece) }
 }
 
 pub fn Office.new() -> Office { Office {} }
@@ -177,14 +209,23 @@ pub fn Office.has_additions(self, letter: Letter) -> Bool {
 }
 
 pub fn Office.needs_reader(self, letter: Letter) -> Bool {
+  claim if is_sound(@campaigns, letter) { result == awaits_reader(@campaigns, letter) }
+
   not letter.is_read() and @has_additions(letter)
 }
 
 pub fn Office.stage(self, letter: Letter) -> Stage {
+  proved require is_sound(@campaigns, letter)
+  claim never panics
+
   // A letter with added sentences is never closed, or due a form reply, until it has been read.
   claim if letter.reading is not :done(_, _) and result is not :needs_reader {
     letter.content is :filed(filing) and every piece in filing.pieces { piece is not :added(_) }
   }
+
+  // Nor is one with a struck line, and no other letter is sent to a reader.
+  claim (result is :needs_reader) == awaits_reader(@campaigns, letter)
+  claim (result is :handled) == (letter.reading is :done(_, :personal))
 
   // A reply is due only if staff approved it for every line that the letter uses.
   claim if result is :reply_due {
@@ -239,6 +280,29 @@ pub fn Office.apply(edit self, take event: Event) {
     succeeds and @letters == old @letters + [Letter { envelope, content: :whole(text) }]
   }
 
+  // A letter is closed only by the reader who holds it.
+  claim every index, letter in @letters {
+    if letter.reading is :done(reader, verdict) {
+      index < old @letters.size
+        and ((old @letters)[index].reading == letter.reading
+          or (event == :closed(index, reader, verdict)
+            and (old @letters)[index].reading == :assigned(reader)))
+    }
+  }
+
+  // Any line can be struck, and it stays struck until staff undo that.
+  claim if event is :struck(index, line)
+      and index < old @campaigns.size
+      and line < (old @campaigns)[index].template.size {
+    succeeds and @campaigns[index].struck.has(line)
+  }
+
+  claim every index, was in old @campaigns {
+    every line in was.struck {
+      @campaigns[index].struck.has(line) or event == :restored(index, line)
+    }
+  }
+
   match take event {
     :received(envelope, text) => @receive(envelope, text)
     :discovered(core, template) => @campaigns.push(Campaign { core, template })
@@ -266,6 +330,7 @@ fn Office.learn(edit self, index: Size, take lines: List<Line>) {
 fn Office.file(edit self, index: Size, take filing: Filing) {
   letter = @letter(index)
   if letter.campaign() is some(other) and other != filing.campaign { fail Refusal.other_campaign }
+  if letter.is_read() and letter.campaign() is not none { fail Refusal.already_read }
   template = @campaign(filing.campaign).template
   if not filing.pieces.all(piece => piece.is_within(template.size)) { fail Refusal.no_such_line }
   if templates.rebuild(template, filing.pieces) != @text(letter) { fail Refusal.inexact }

@@ -99,3 +99,37 @@ test "differences that name a line or a campaign that isn't there are refused" {
     pieces,
   })) fails :no_such_campaign
 }
+
+test "a letter's differences stay as its reader saw them" {
+  var office = mill_office()
+  office.post("ann", "{slogan} My house flooded.")
+  office.apply(:assigned(0, "kim"))
+  office.apply(:closed(0, "kim", :form))
+  office.apply(:learned(0, [line("My house flooded.")]))
+  expect office.refile(0) fails :already_read
+  expect office.apply(:assigned(0, each(none, some("kim")))) fails :already_read
+}
+
+test "a struck line holds back the form reply, however it's spelled, in its own campaign only" {
+  var office = mill_office()
+  office.post("ann", slogan)
+  office.post("bo", "SAVE the old mill!")
+  office.post("cy", slogan, 1)
+  for campaign in 0..2 { office.approve_all(campaign) }
+  office.apply(:struck(0, 0))
+  office.post("di", slogan)
+  expect office.stages() == [:needs_reader, :needs_reader, :reply_due, :needs_reader]
+  expect office.apply(:replied(each(0, 1, 3))) fails :not_due
+}
+
+test "undoing a strike doesn't close a letter again" {
+  var office = mill_office()
+  office.post("ann", slogan, none)
+  office.apply(:assigned(0, "kim"))
+  office.apply(:closed(0, "kim", :personal))
+  office.refile(0)
+  expect office.stages() == [:handled]
+  office.apply(:struck(0, 0))
+  office.apply(:restored(0, 0))
+  expect office.stages() == [:needs_approval]
+}
