@@ -364,3 +364,40 @@ fn read_for_a_while(reader: Str) -> List<Int> {
 
   closed
 }
+
+test "a line that's struck while the worker waits stops the reply" {
+  in_office(() => {
+    deliver(0, 5, writer => rivers_letter(writer))
+    work_once()
+    approve()
+    _ = start_command("-o office work --reader ann --pace 4s")
+    wait(2s)
+    _ = staff("strike 1 3")
+    wait(30s)
+    expect files_in("outbox") == [] and letters_on_desk("ann") == [1, 2, 3, 4, 5]
+  })
+}
+
+test "a worker that's stopped while it waits sends nothing early" {
+  in_office(() => {
+    deliver(0, 5, writer => rivers_letter(writer))
+    work_once()
+    approve()
+    running = start_command("-o office work --reader ann --pace 1m")
+    wait(5s)
+    running.signal(:term)
+    expect running.wait_for_exit(1s) == 0 and files_in("outbox") == []
+  })
+}
+
+test "every spelling of a sender's address shares one form reply" {
+  in_office(() => {
+    deliver(0, 5, writer => rivers_letter(writer))
+    again = letter_line(1, rivers_letter(1)).replace("w1@example", "W1+again@Example")
+    write_file("office/inbox/again.jsonl", again)
+    work_once()
+    approve()
+    work_once()
+    expect replied() == [1, 2, 3, 4, 5] and counts(1) == [5, 6, 0, 0, 0, 6, 0]
+  })
+}

@@ -127,6 +127,19 @@ pub type Office {
       }
     }
   }
+  // A form reply is recorded only for a letter that's owed one.
+  claim every method {
+    every key, index in @replies {
+      (old @replies).has(key)
+        or (index < old @letters.size and is_owed_reply(old self, (old @letters)[index]))
+    }
+  }
+  // Each reply answers a letter of that sender's in that campaign. So a sender has only one there.
+  claim every key, index in @replies {
+    index < @letters.size
+      and @letters[index].campaign() == key.0
+      and @letters[index].envelope.sender == key.1
+  }
   // A form reply is never forgotten.
   claim every method {
     every key, letter in old @replies { @replies.get(key) == letter }
@@ -167,6 +180,22 @@ pub spec fn awaits_reader(campaigns: [Campaign], letter: Letter) -> Bool {
   :filed(filing) = letter.content else return true
   filing.campaign < campaigns.size
     and any piece in filing.pieces { is_to_read(campaigns[filing.campaign], piece) }
+}
+
+// The letter is a plain copy, or its reader said that the form reply will do. Its sender hasn't had
+// this campaign's reply, and staff have approved one for every line that the letter uses.
+pub spec fn is_owed_reply(office: Office, letter: Letter) -> Bool {
+  :filed(filing) = letter.content else return false
+  campaign = office.campaigns.get(filing.campaign) else return false
+  approval = campaign.approval else return false
+  will_do = match letter.reading {
+    :done(_, verdict) => verdict is :form
+    :unread | :assigned(_) => not any piece in filing.pieces { is_to_read(campaign, piece) }
+  }
+
+  will_do
+    and not office.replies.has((filing.campaign, letter.envelope.sender))
+    and every piece in filing.pieces { piece.is_within(approval.lines) }
 }
 
 pub fn Office.new() -> Office { Office {} }
@@ -236,6 +265,13 @@ pub fn Office.stage(self, letter: Letter) -> Stage {
       }
   }
 
+  // Every letter that's owed a reply is due one, and none counts as replied to before its sender
+  // is.
+  claim (result is :reply_due) == is_owed_reply(self, letter)
+  claim if result is :form_replied {
+    letter.campaign() is some(campaign) and @replies.has((campaign, letter.envelope.sender))
+  }
+
   if @needs_reader(letter) { return :needs_reader }
   if letter.reading is :done(_, :personal) { return :handled }
   :filed(filing) = letter.content else panic("only a campaign's letter is closed as a form letter")
@@ -246,8 +282,17 @@ pub fn Office.stage(self, letter: Letter) -> Stage {
   if has_new_line { :needs_approval } else { :reply_due }
 }
 
+// Returns the letters that are due a form reply, oldest first.
+pub fn Office.due_replies(self) -> List<Size> {
+  claim result == range_list(0, @letters.size).filter(index => is_owed_reply(self, @letters[index]))
+
+  @letters_where(letter => @stage(letter) is :reply_due)
+}
+
 // Whether a form reply has been recorded for this very letter.
 pub fn Office.was_replied_to(self, index: Size) -> Bool {
+  claim result == any _, letter in @replies { letter == index }
+
   @letters.get(index) is some(letter)
     and letter.campaign() is some(campaign)
     and @replies.get((campaign, letter.envelope.sender)) == index
@@ -301,6 +346,27 @@ pub fn Office.apply(edit self, take event: Event) {
     every line in was.struck {
       @campaigns[index].struck.has(line) or event == :restored(index, line)
     }
+  }
+
+  // A reply that staff approve is the one that stands, and nothing else changes it.
+  claim if event is :approved(index, approval) and index < old @campaigns.size {
+    succeeds
+        == (approval.lines <= (old @campaigns)[index].template.size
+          and not approval.reply.is_blank())
+      and (fails or @campaigns[index].approval == approval)
+  }
+
+  claim every index, campaign in @campaigns {
+    if campaign.approval is some(approval) and event != :approved(index, approval) {
+      index < old @campaigns.size and (old @campaigns)[index].approval == approval
+    }
+  }
+
+  // A reply that's owed can always be recorded.
+  claim if event is :replied(index)
+      and index < old @letters.size
+      and is_owed_reply(old self, (old @letters)[index]) {
+    succeeds and @was_replied_to(index)
   }
 
   match take event {
