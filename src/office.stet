@@ -74,6 +74,7 @@ pub table Refusal  | message: LogLine {
   duplicate        | "that letter has already been received"
   inexact          | "those differences don't rebuild the letter"
   other_campaign   | "that letter belongs to another campaign"
+  settled          | "that letter has nothing left to read, so its differences stay as they are"
   already_read     | "that letter has already been read"
   not_on_desk      | "that letter isn't on this reader's desk"
   no_form_reply    | "that letter is in no campaign, so there's no form reply for it"
@@ -198,6 +199,13 @@ pub spec fn is_owed_reply(office: Office, letter: Letter) -> Bool {
     and every piece in filing.pieces { piece.is_within(approval.lines) }
 }
 
+pub spec fn is_on_desk(office: Office, index: Int, reader: [u8]) -> Bool {
+  letter = office.letters.get(index) else return false
+  letter.reading is :assigned(holder)
+    and holder == reader
+    and awaits_reader(office.campaigns, letter)
+}
+
 pub fn Office.new() -> Office { Office {} }
 
 pub fn Office.letter(self, index: Size) -> read Letter {
@@ -280,6 +288,13 @@ pub fn Office.stage(self, letter: Letter) -> Stage {
   approval = @campaigns[filing.campaign].approval else return :needs_approval
   has_new_line = filing.pieces.any(piece => piece.line() is some(line) and line >= approval.lines)
   if has_new_line { :needs_approval } else { :reply_due }
+}
+
+// Returns the letters that a reader sees. One that has turned out to be a plain copy is left out.
+pub fn Office.desk(self, reader: Str) -> List<Size> {
+  claim result == range_list(0, @letters.size).filter(index => is_on_desk(self, index, reader))
+
+  @letters_where(letter => letter.reader() == reader and @needs_reader(letter))
 }
 
 // Returns the letters that are due a form reply, oldest first.
@@ -369,6 +384,19 @@ pub fn Office.apply(edit self, take event: Event) {
     succeeds and @was_replied_to(index)
   }
 
+  // Nothing but an assignment puts a letter on a desk, so no other change overfills one.
+  claim every index, letter in @letters {
+    if letter.reading is :assigned(reader) and is_on_desk(self, index, reader) {
+      is_on_desk(old self, index, reader) or event == :assigned(index, reader)
+    }
+  }
+
+  // A reader can always close a letter that's on their desk.
+  claim if event is :closed(index, reader, verdict) and is_on_desk(old self, index, reader) {
+    succeeds == (verdict is :personal or (old @letters)[index].campaign() is not none)
+      and (fails or @letters[index].reading == :done(reader, verdict))
+  }
+
   match take event {
     :received(envelope, text) => @receive(envelope, text)
     :discovered(core, template) => @campaigns.push(Campaign { core, template })
@@ -396,7 +424,7 @@ fn Office.learn(edit self, index: Size, take lines: List<Line>) {
 fn Office.file(edit self, index: Size, take filing: Filing) {
   letter = @letter(index)
   if letter.campaign() is some(other) and other != filing.campaign { fail Refusal.other_campaign }
-  if letter.is_read() and letter.campaign() is not none { fail Refusal.already_read }
+  if letter.campaign() is not none and not @needs_reader(letter) { fail Refusal.settled }
   template = @campaign(filing.campaign).template
   if not filing.pieces.all(piece => piece.is_within(template.size)) { fail Refusal.no_such_line }
   if templates.rebuild(template, filing.pieces) != @text(letter) { fail Refusal.inexact }

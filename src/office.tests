@@ -106,7 +106,7 @@ test "a letter's differences stay as its reader saw them" {
   office.apply(:assigned(0, "kim"))
   office.apply(:closed(0, "kim", :form))
   office.apply(:learned(0, [line("My house flooded.")]))
-  expect office.refile(0) fails :already_read
+  expect office.refile(0) fails :settled
   expect office.apply(:assigned(0, each(none, some("kim")))) fails :already_read
 }
 

@@ -75,7 +75,7 @@ pub spec fn text_of(template: [Line], pieces: [Piece]) -> [u8] {
   pieces.map(piece => text_of_piece(template, piece)).join("")
 }
 
-spec fn text_of_piece(template: [Line], piece: Piece) -> [u8] {
+pub spec fn text_of_piece(template: [Line], piece: Piece) -> [u8] {
   match piece {
     :copied(line, fills) => if line < template.size {
       wording_of(template[line].parts, fills)

@@ -1,7 +1,8 @@
 // Words what staff see.
 import printf
 import unicode
-import ./office { Letter, Office, Stage, is_sound }
+import ./office { Letter, Office, Stage, is_sound, is_to_read }
+import ./templates { text_of_piece }
 
 // Puts a stranger's text on one line, with nothing in it that a terminal would obey.
 fn one_line(text: Str) -> Text { printf.replace_control_chars(unicode.words(text).join(" ")) }
@@ -67,13 +68,14 @@ pub fn differences(office: Office, index: Size) -> Text {
   text
 }
 
-// Shows what a reader has to read. A letter that has turned out to be a plain copy is left out.
+// Shows what a reader has to read.
 pub fn desk(office: Office, reader: Str) -> Text {
   var text = ""
-  for index, letter in office.letters {
-    if letter.reader() != reader or not office.needs_reader(letter) { continue }
+  for index in office.desk(reader) {
     text.add("{heading(office, index)}\n")
-    for addition in additions(office, letter) { text.add("  + {one_line(addition)}\n") }
+    for addition in additions(office, office.letters[index]) {
+      text.add("  + {one_line(addition)}\n")
+    }
   }
 
   text
@@ -81,6 +83,16 @@ pub fn desk(office: Office, reader: Str) -> Text {
 
 fn additions(office: Office, letter: Letter) -> List<Text> {
   proved require is_sound(office.campaigns, letter)
+
+  // A reader is given every added sentence and struck line, or all of a letter that's in no
+  // campaign.
+  claim match letter.content {
+    :whole(text) => result == [text]
+    :filed(filing) => result
+      == filing.pieces
+        .filter(piece => is_to_read(office.campaigns[filing.campaign], piece))
+        .map(piece => text_of_piece(office.campaigns[filing.campaign].template, piece))
+  }
 
   :filed(filing) = letter.content else return [office.text(letter)]
   campaign = office.campaigns[filing.campaign]
