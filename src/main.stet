@@ -6,7 +6,7 @@ import error
 import io
 import sockets
 import tasks
-import ./desks { DeskSize }
+import ./desks { DeskSize, Readers }
 import ./folders { Folders }
 import ./journal { Journal }
 import ./learning { Quorum }
@@ -53,9 +53,6 @@ data Close {
 }
 
 type Interval = Duration where it > 0s
-type Readers = List<Text> where is_pool(it), "needs at least one name, and none twice"
-
-fn is_pool(names: [Text]) -> Bool { not names.is_empty() and Set.of(names).size == names.size }
 
 Options is cli.Cli { office as "-o --office FOLDER", command as "COMMAND" }
 Work is cli.Cli { readers as "--reader NAME" }

@@ -206,6 +206,11 @@ pub spec fn is_on_desk(office: Office, index: Int, reader: [u8]) -> Bool {
     and awaits_reader(office.campaigns, letter)
 }
 
+// What `Office.desk` returns.
+pub spec fn desk_of(office: Office, reader: [u8]) -> List<Int> {
+  range_list(0, office.letters.size).filter(index => is_on_desk(office, index, reader))
+}
+
 pub fn Office.new() -> Office { Office {} }
 
 pub fn Office.letter(self, index: Size) -> read Letter {
@@ -290,9 +295,17 @@ pub fn Office.stage(self, letter: Letter) -> Stage {
   if has_new_line { :needs_approval } else { :reply_due }
 }
 
+// Returns the letters that are still to be read, oldest first.
+pub fn Office.unread(self) -> List<Size> {
+  claim result
+    == range_list(0, @letters.size).filter(index => awaits_reader(@campaigns, @letters[index]))
+
+  @letters_where(letter => @needs_reader(letter))
+}
+
 // Returns the letters that a reader sees. One that has turned out to be a plain copy is left out.
 pub fn Office.desk(self, reader: Str) -> List<Size> {
-  claim result == range_list(0, @letters.size).filter(index => is_on_desk(self, index, reader))
+  claim result == desk_of(self, reader)
 
   @letters_where(letter => letter.reader() == reader and @needs_reader(letter))
 }
@@ -395,6 +408,23 @@ pub fn Office.apply(edit self, take event: Event) {
   claim if event is :closed(index, reader, verdict) and is_on_desk(old self, index, reader) {
     succeeds == (verdict is :personal or (old @letters)[index].campaign() is not none)
       and (fails or @letters[index].reading == :done(reader, verdict))
+  }
+
+  // A letter that's still open can be assigned, and that changes nothing else.
+  claim if event is :assigned(index, reader)
+      and index < old @letters.size
+      and not (old @letters)[index].is_read() {
+    succeeds
+      and identical(@campaigns, old @campaigns)
+      and @letters.size == old @letters.size
+      and every other, was in old @letters {
+        @letters[other].content == was.content
+          and if other == index {
+            @letters[other].reader() == reader and not @letters[other].is_read()
+          } else {
+            @letters[other] == was
+          }
+      }
   }
 
   match take event {

@@ -15,7 +15,7 @@ const poll_interval = 1s
 pub data Settings {
   once: Bool,
   quorum: Quorum,
-  readers: List<Text>,
+  readers: desks.Readers,
   desk_size: desks.DeskSize,
   pace: Duration,
 }
