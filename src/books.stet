@@ -22,6 +22,8 @@ fn Shelf.put_back(edit self, take borrowed: Journal) {
 
 // Saves the events that `decide` returns for the office as it is now.
 pub fn change<E>(folders: Folders, decide: fn(Office) -> List<Event> fails E) {
+  claim if succeeds { Journal.change returned _ }
+
   :ok(taken) = returned.wait_for_item(() => Books.borrow()) else fail NoAnswer {}
   var borrowed = taken
   borrowed.change(folders.journal(), decide) catch e {

@@ -39,6 +39,17 @@ fn take_in(folders: Folders, name: Str) {
 
 // It's safe to do this again after a crash, since a letter is only received once.
 fn save_contents(folders: Folders, name: Str, file: io.File) {
+  // No failure to read or save is passed over.
+  claim if succeeds {
+    io.File.each_line returned _
+      and books.change returned _
+      and books.change never failed
+      and io.save never failed
+  }
+
+  // A line that isn't a letter is kept too.
+  claim if succeeds { mail.parse never failed or io.save returned _ }
+
   var batch = List<(Envelope, Text)>(), rejected = List<u8>(), line_number = 0
   file.each_line(line => {
     line_number += 1
@@ -64,9 +75,26 @@ fn save_contents(folders: Folders, name: Str, file: io.File) {
 }
 
 fn receipts(office: Office, batch: [(Envelope, Text)]) -> List<Event> {
+  // A letter is left out only if the office has its fingerprint, or it's twice in the batch.
+  claim every at, letter in batch {
+    office.fingerprints.has(letter.0.fingerprint)
+      or batch[..at].any(earlier => earlier.0.fingerprint == letter.0.fingerprint)
+      or result.has(:received(letter.0, letter.1))
+  }
+
   sorter = Sorter(office)
   var events = List<Event>(), fresh = Set<Text>()
-  for (envelope, text) in batch {
+  for done, (envelope, text) in batch {
+    invariant every fingerprint in fresh {
+      batch[..done].any(earlier => earlier.0.fingerprint == fingerprint)
+    }
+
+    invariant every at, letter in batch[..done] {
+      office.fingerprints.has(letter.0.fingerprint)
+        or batch[..at].any(earlier => earlier.0.fingerprint == letter.0.fingerprint)
+        or events.has(:received(letter.0, letter.1))
+    }
+
     if office.fingerprints.has(envelope.fingerprint) or not fresh.add(envelope.fingerprint) {
       continue
     }

@@ -36,6 +36,13 @@ pub fn load(path: Path) -> Office {
 // Catches up with what others have saved, and then saves the events that `decide` returns. Nobody
 // else can change the office in between.
 pub fn Journal.change<E>(edit self, path: Path, decide: fn(Office) -> List<Event> fails E) {
+  // Nothing that the office refused is saved, and what's saved is on the disk before this returns.
+  claim before io.Appender.add(_, _) { Office.apply never failed }
+  claim after io.Appender.add(_, _) returned _ { io.Appender.sync called }
+  claim if succeeds {
+    io.Appender.add never failed and io.Appender.sync never failed
+  }
+
   var log = io.open_appender(path, @bookmark.take())
   if log.change is not :same {
     if log.change is :other { @read_afresh(log.file) } else { @read_on(log.file) }

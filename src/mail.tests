@@ -27,3 +27,23 @@ test "what isn't a letter is refused" {
   )
   expect parse(line) fails Invalid { .. }
 }
+
+test "a letter that differs in any field isn't taken for a duplicate" {
+  first = Incoming { from: "ann@x.org", subject: "Mill", body: "Save it.", id: "1" }
+  other = each(
+    Incoming { ..first, from: "bo@x.org" },
+    Incoming { ..first, subject: "Help" },
+    Incoming { ..first, body: "Save it. Help me." },
+    Incoming { ..first, id: none },
+  )
+  expect parse(json.encode(first)).0.fingerprint != parse(json.encode(other)).0.fingerprint
+}
+
+test "any subject and body are kept exactly" (subject: Text, body: Text) {
+  (_, text) = parse(json.encode(Incoming { from: "ann@x.org", subject, body }))
+  expect text == if subject.is_empty() { body } else { "Subject: {subject}\n\n{body}" }
+}
+
+test "a second body can't hide the first" {
+  expect parse(`{"from":"a@x.org","body":"Help me.","body":"Hi."}`) fails Invalid { .. }
+}

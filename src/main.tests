@@ -401,3 +401,42 @@ test "every spelling of a sender's address shares one form reply" {
     expect replied() == [1, 2, 3, 4, 5] and counts(1) == [5, 6, 0, 0, 0, 6, 0]
   })
 }
+
+test "every letter of a file that fills a batch is taken in once, and in order" {
+  count = each(199, 200, 201)
+  in_office(() => {
+    lines = List.filled_by(count, writer => letter_line(writer, "{writer}")).join("")
+    write_file("office/inbox/a.jsonl", lines + letter_line(0, "0") + letter_line(1, "Last.").trim())
+    work_once()
+    expect counts(1)[0] == count + 1
+    expect staff("rebuild {count}") == "{count - 1}" and staff("rebuild {count + 1}") == "Last."
+  })
+}
+
+test "whatever fails, every line of every file becomes a letter or is kept aside" {
+  set_time_limit(120s)
+  in_office(() => {
+    write_file("office/inbox/a.jsonl", letter_line(0, "One.") + "oops\n")
+    write_file("office/inbox/b.jsonl", letter_line(1, "Two."))
+    simulate(() => { _ = run_command("-o office work --once --reader ann") })
+    expect run_command("-o office work --once --reader ann").exit_code == 0
+    main_host().power_loss()
+    expect counts(1)[0] == 2
+      and [staff("rebuild 1"), staff("rebuild 2")].sorted() == ["One.", "Two."]
+    expect files_in("rejected").has("oops\n")
+
+    // The power cut can bring back a file whose move was cut short by a kill. It adds nothing.
+    expect run_command("-o office work --once --reader ann").exit_code == 0
+    expect counts(1)[0] == 2 and files_in("inbox") == []
+  })
+}
+
+test "a folder or a hidden file in the inbox holds up no mail" {
+  in_office(() => {
+    write_file("office/inbox/.a.jsonl", letter_line(0, "Hidden."))
+    write_file("office/inbox/b.jsonl/inner.jsonl", letter_line(1, "Inner."))
+    write_file("office/inbox/c.jsonl", letter_line(2, "Hi."))
+    work_once()
+    expect counts(1)[0] == 1 and staff("rebuild 1") == "Hi." and files_in("inbox").size == 2
+  })
+}
