@@ -440,3 +440,139 @@ test "a folder or a hidden file in the inbox holds up no mail" {
     expect counts(1)[0] == 1 and staff("rebuild 1") == "Hi." and files_in("inbox").size == 2
   })
 }
+
+// A model of the whole office, written from the rules. Its campaign has two lines.
+const mill_lines: List<Text> = ["Save the old mill by the river.", "Act now."]
+
+table Kind | text: Str                                         | lines: Int | own: Str {
+  short    | "Save the old mill by the river."                 | 1          | ""
+  long     | "Save the old mill by the river. Act now."        | 2          | ""
+  pleading | "Save the old mill by the river. My well is dry." | 1          | "My well is dry."
+  personal | "My case is stuck."                               | 0          | "My case is stuck."
+}
+
+type Writer = Int where 0 <= it <= 3
+type MillLine = Int where 1 <= it <= 2
+type Reader = ann | bo
+
+type Action =
+  | write(Writer, Kind)
+  | work(is_bo_in: Bool, desk_size: MillLine)
+  | approve(through: MillLine)
+  | strike(MillLine)
+  | undo(MillLine)
+  | close(Reader, Verdict)
+
+type Actions = List<Action> where it.size <= 12
+
+data ModelLetter { writer: Int, kind: Kind, verdict: Verdict? = none }
+
+type Model {
+  letters: List<ModelLetter> = [],
+  struck: Set<Int> = Set(),
+  approved: Int = 0,
+  answered: Set<Int> = Set(),
+}
+
+fn Model.to_read(self, letter: ModelLetter) -> List<Text> {
+  var sentences = List<Text>()
+  if letter.verdict is not none { return sentences }
+  for line in 1..=letter.kind.lines {
+    if @struck.has(line) { sentences.push(mill_lines[line - 1]) }
+  }
+
+  if letter.kind.own != "" { sentences.push(letter.kind.own) }
+  sentences
+}
+
+// Returns the numbers of the letters that get a form reply now.
+fn Model.reply(edit self) -> List<Int> {
+  var numbers = List<Int>()
+  for index, letter in @letters {
+    will_do = letter.verdict != :personal and @to_read(letter).is_empty()
+    if will_do and letter.kind.lines <= @approved and @answered.add(letter.writer) {
+      numbers.push(index + 1)
+    }
+  }
+
+  numbers
+}
+
+// Every letter that's to be read is on one desk, with all that's to be read, unless they're full.
+fn Model.expect_desks(self, pool: [Reader], desk_size: Int) {
+  var held = List<Int>()
+  for reader in Reader.all {
+    numbers = letters_on_desk(reader.name)
+    expect numbers.size <= if pool.has(reader) { desk_size } else { 0 }
+    expect numbers.all(number => not held.has(number) and @to_read(@letters[number - 1]) != [])
+    expect staff("desk {reader.name}")
+        .lines()
+        .filter_map(line => line.strip_prefix("  + "))
+        .join("|")
+      == numbers.flat_map(number => @to_read(@letters[number - 1])).join("|")
+    held.append(numbers)
+  }
+
+  expect held.size == min(@letters.count(letter => @to_read(letter) != []), pool.size * desk_size)
+}
+
+fn Model.act(edit self, action: Action) {
+  match action {
+    :write(writer, kind) => {
+      id = @letters.size.zero_pad(3)
+      line = json.object().put("id", id).put("from", "w{writer}@example.org").put("body", kind.text)
+      write_file("office/inbox/{id}.jsonl", line.finish())
+      @letters.push(ModelLetter { writer, kind })
+    }
+    :work(is_bo_in, desk_size) => {
+      pool: List<Reader> = if is_bo_in { [:ann, :bo] } else { [:ann] }
+      readers = pool.map(reader => "--reader {reader.name}").join(" ")
+      work_once("{readers} --desk-size {desk_size} --quorum 100")
+      expect collect_outbox() == @reply()
+      @expect_desks(pool, desk_size)
+    }
+    :approve(through) => {
+      expect run_command("-o office approve 1 --through {through}", input: "Thanks.").exit_code == 0
+      @approved = through
+    }
+    :strike(line) => {
+      _ = staff("strike 1 {line}")
+      if not @struck.add(line) { return }
+      for edit letter in @letters {
+        if line <= letter.kind.lines { letter.verdict = none }
+      }
+    }
+    :undo(line) => {
+      _ = staff("strike 1 {line} --undo")
+      @struck.swap_remove(line)
+    }
+    :close(reader, verdict) => {
+      number = letters_on_desk(reader.name).first() else return
+      result = run_command("-o office close {number} --reader {reader.name} --as {verdict.name}")
+      is_allowed = verdict is :personal or @letters[number - 1].kind is not :personal
+      expect result.exit_code == if is_allowed { 0 } else { 1 }
+      if is_allowed { @letters[number - 1].verdict = verdict }
+    }
+  }
+}
+
+test "whatever staff do, the desks, the replies and the counts agree with a model" (
+  actions: Actions,
+) {
+  set_time_limit(120s)
+  in_office(() => {
+    var model = Model {}
+    for writer in 0..2 { model.act(:write(writer, :long)) }
+    work_once("--reader ann --quorum 2")
+
+    // The readers start with letters to close.
+    for kind in [Kind.pleading, :personal] { model.act(:write(2, kind)) }
+    model.act(:work(true, 1))
+    for action in actions { model.act(action) }
+    for action in [Action.work(true, 2), :approve(2), :work(false, 2)] { model.act(action) }
+
+    members = model.letters.filter(letter => letter.kind is not :personal)
+    expect counts(1)[..2] == [Set.of(members.map(letter => letter.writer)).size, members.size]
+    for index, letter in model.letters { expect staff("rebuild {index + 1}") == letter.kind.text }
+  })
+}
