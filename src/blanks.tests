@@ -36,3 +36,12 @@ test "a blank takes up to six words and 60 bytes" {
   expect kind_of("A".repeat(60)) == :name and kind_of("A".repeat(61)) is none
   expect kind_of(each("o'neil+news@x.org", "zoë_lee@an-isp.org")) == :name
 }
+
+test "no word of appeal or stance fits a blank, in any case" {
+  appeals = "i me my we us our help please need sos urgent emergency dying died dead sick evicted "
+    + "eviction homeless deported arrested suicide suicidal yes no not never cannot support oppose "
+    + "for against"
+  for word in appeals.words() {
+    expect kind_of(word) is none and kind_of("Ann {word[..1].upper_ascii()}{word[1..]}") is none
+  }
+}

@@ -441,6 +441,58 @@ test "a folder or a hidden file in the inbox holds up no mail" {
   })
 }
 
+test "a file is left in the inbox until its writer has closed it" {
+  in_office(() => {
+    work_once()
+    _ = start_command("-o office work --reader ann")
+    main_host().run_function(() => write_slowly() catch e { panic("{e}") })
+    wait(2s)
+    expect staff("rebuild 1") == "One." and staff("rebuild 2") == "Two."
+  })
+}
+
+fn write_slowly() {
+  file = io.open_to_write("office/inbox/a.jsonl")
+  file.add(letter_line(0, "One."))
+  _ = tasks.sleep(3s)
+  file.add(letter_line(1, "Two."))
+}
+
+test "a template grows past a closed letter, which stays as its reader saw it" {
+  in_office(() => {
+    deliver(0, 5, writer => rivers_letter(writer, if writer == 0 { "Act now." } else { "" }))
+    work_once()
+    _ = staff("close 1 --reader ann --as form")
+    deliver(5, 9, writer => rivers_letter(writer, "Act now."))
+    work_once()
+    expect staff("show 6").contains("line 7\n") and staff("show 1").contains("+ Act now.")
+  })
+}
+
+test "a sender who repeats a plea doesn't make it shared wording" {
+  in_office(() => {
+    deliver(0, 5, with_plea)
+    work_once()
+    again = List.filled_by(9, name => letter_line(0, rivers_letter(name, "My well is dry.")))
+    write_file("office/inbox/again.jsonl", again.join(""))
+    work_once("--reader ann --desk-size 9")
+    expect not staff("template 1").contains("well") and letters_on_desk("ann").size == 9
+  })
+}
+
+test "a letter stays in its campaign when it fits a later one better" {
+  in_office(() => {
+    mill = "Save the old mill by the river."
+    trains = "Riders deserve a railway that works. Fund passenger rail in the next budget."
+    deliver(0, 5, writer => if writer == 0 { "{mill} {trains}" } else { mill })
+    work_once()
+    deliver(5, 10, _ => trains)
+    deliver(10, 15, _ => "{mill} Act now.")
+    work_once()
+    expect counts(1)[..2] == [10, 10] and counts(2)[..2] == [5, 5]
+  })
+}
+
 // A model of the whole office, written from the rules. Its campaign has two lines.
 const mill_lines: List<Text> = ["Save the old mill by the river.", "Act now."]
 
