@@ -1,5 +1,6 @@
 // These tests run the real main on a simulated machine.
 import json
+import sim
 import tasks
 import server/scenarios {
   CommandResult, becomes_true, check_concurrent, main_host, read_file, run_command, start_command,
@@ -336,6 +337,8 @@ test "readers work through every addition while mail comes in and replies go out
     work_once()
     approve()
     simulate(only: [], () => {
+      // Left to itself, the simulation can hold one file call for seconds, past the deadlines here.
+      sim.set_max_delay(50ms)
       running = start_command("-o office work --reader ann --reader bo --desk-size 1")
       deliver(5, 8, writer => "Case {writer} is stuck.")
       finished = tasks.map(["ann", "bo"], reader => read_for_a_while(reader))
