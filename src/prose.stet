@@ -35,6 +35,10 @@ pub fn Sentence.new(text: Str) -> Sentence {
       if says_something_at(text, earlier) { is_covered(words, earlier) }
     }
 
+    // These spare the prover a long search.
+    prove utf8_whole(text, at)
+    prove text.is_boundary(at + utf8_width(text[at]))
+
     (char, size) = text.bytes.decode_char(at) else panic("a Str is UTF-8")
     if not is_in_word(char) {
       if start < at { words.push(word_at(text, start, at)) }
