@@ -182,16 +182,11 @@ fn deal(held: [Int?], desks: Size, desk_size: DeskSize) -> List<Int?> {
       loads[desk] == dealt.count(each => each == desk) and loads[desk] <= desk_size
     }
 
+    // Once a letter has been passed over, every desk is full, and stays so.
     invariant every earlier in 0..at {
       if dealt[earlier] is none {
         every desk in 0..desks { loads[desk] == desk_size }
       }
-    }
-
-    invariant every later in 0..dealt.size {
-      dealt[later] is none
-        or dealt[later] == held[later]
-        or (later < at and every earlier in 0..later { dealt[earlier] is not none })
     }
 
     if dealt[at] is none

@@ -89,12 +89,6 @@ fn receipts(office: Office, batch: [(Envelope, Text)]) -> List<Event> {
       batch[..done].any(earlier => earlier.0.fingerprint == fingerprint)
     }
 
-    invariant every at, letter in batch[..done] {
-      office.fingerprints.has(letter.0.fingerprint)
-        or batch[..at].any(earlier => earlier.0.fingerprint == letter.0.fingerprint)
-        or events.has(:received(letter.0, letter.1))
-    }
-
     if office.fingerprints.has(envelope.fingerprint) or not fresh.add(envelope.fingerprint) {
       continue
     }

@@ -35,9 +35,8 @@ pub fn Sentence.new(text: Str) -> Sentence {
       if says_something_at(text, earlier) { is_covered(words, earlier) }
     }
 
-    // These spare the prover a long search.
+    // This spares the prover a long search.
     prove utf8_whole(text, at)
-    prove text.is_boundary(at + utf8_width(text[at]))
 
     (char, size) = text.bytes.decode_char(at) else panic("a Str is UTF-8")
     if not is_in_word(char) {

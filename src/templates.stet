@@ -37,7 +37,6 @@ pub fn Line.filled(self, fills: [Text]) -> Text {
 
   var text = "", next = 0
   for at, part in @parts {
-    invariant text == wording_of(@parts[..at], fills)
     invariant next == @parts[..at].count(each => each is :blank(_))
 
     match part {
@@ -112,9 +111,7 @@ pub fn Pattern.new(line: Line) -> Pattern {
   claim result.slots == slots_of(line) and result.after == line.after
 
   var slots = List<Slot>()
-  for at, part in line.parts {
-    invariant slots == line.parts[..at].flat_map(each => slots_of_part(each))
-
+  for part in line.parts {
     match part {
       :fixed(wording) => slots.append(word_slots(wording))
       :blank(blank) => slots.push(:blank(blank))
@@ -150,7 +147,6 @@ fn fill(slots: [Slot], sentence: Sentence, from: Int) -> List<Text>? {
 
   var at = from
   for index, slot in slots {
-    invariant 0 <= at <= sentence.words.size
     invariant fits(slots, sentence, from) == fits(slots[index..], sentence, at)
 
     if at == sentence.words.size { return none }
