@@ -43,6 +43,9 @@ pub fn Journal.change<E>(edit self, path: Path, decide: fn(Office) -> List<Event
     io.Appender.add never failed and io.Appender.sync never failed
   }
 
+  // Events that were encoded to be saved are saved.
+  claim if succeeds { json.encode never called or io.Appender.add returned _ }
+
   var log = io.open_appender(path, @bookmark.take())
   if log.change is not :same {
     if log.change is :other { @read_afresh(log.file) } else { @read_on(log.file) }
@@ -76,6 +79,9 @@ fn Journal.read_afresh(edit self, file: io.File) {
 
 // A crash can tear only the last change. So a bad line with anything after it is damage.
 fn Journal.read_on(edit self, file: io.File) {
+  // A saved event that the office refuses is never skipped.
+  claim if succeeds { Office.apply never failed }
+
   size = file.size()
   var reader = file.reader(@end), at = @end
   while reader.read_until('\n') is some(line) {

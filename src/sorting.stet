@@ -14,6 +14,11 @@ const batch_size = 200
 pub type Sorter { cores: List<Core>, separators: List<Separator> }
 
 pub fn Sorter.new(office: Office) -> Sorter {
+  claim result.separators.size == office.campaigns.size
+  claim every index, campaign in office.campaigns {
+    result.separators[index].template == campaign.template
+  }
+
   Sorter {
     cores: office.campaigns.map(campaign => campaign.core),
     separators: office.campaigns.map(campaign => Separator(campaign.template)),
@@ -22,6 +27,11 @@ pub fn Sorter.new(office: Office) -> Sorter {
 
 // A letter that's already in a campaign stays there.
 pub fn Sorter.filing(self, text: Str, known_campaign: Size? = none) -> Filing? {
+  claim if known_campaign is some(known) { result is some(filing) and filing.campaign == known }
+
+  // The differences are just those that the campaign's separator finds, additions and all.
+  claim if result is some(filing) { filing.pieces == @separators[filing.campaign].separate(text) }
+
   campaign = try (known_campaign else discovery.recognize(@cores, text))
   separator = @separators[campaign]
   Filing { campaign, known_lines: separator.template.size, pieces: separator.separate(text) }
