@@ -5,6 +5,8 @@
 - May a letter with added sentences get the form reply too? Here it gets one only after its reader says that the form reply will do.
 - Where does a filled blank end and a plea begin? The rule below is a guess that leans toward reading. A plea that looks like a name and stands in a name's place, such as "Visa Expired" for a signature, still gets past it.
 - Two campaigns that share most of their wording are taken for one, with the lines of both, even if they take opposite sides. Staff see that in the template, and can strike a line. Should they be able to split a campaign?
+- Should `strike --undo` close again the letters that the strike reopened? Today it doesn't, so a letter that staff had answered themselves can then get the form reply too.
+- `close` doesn't say what the reader saw. If a line is struck after they print their desk, and the letter is handed back to them, they can close it without having seen that line. Should `close` have to name what was read, as `approve --through` does?
 
 ## Rules that must always hold
 1. Every letter can be rebuilt exactly from its template and its differences.
@@ -28,5 +30,5 @@
 - A letter that's closed as `personal` gets no form reply, though its sender's plain copy does. In the report it's "handled", and "replied" counts the closed letters whose sender has had the form reply.
 - Striking a line reopens the closed letters that have it, and `--undo` doesn't close them again. One that's then a plain copy gets the form reply, even if it had been closed as `personal`.
 - Approving again replaces the reply for those who haven't had one.
-- A damaged journal is refused. Only its last change is dropped if it is found damaged at a start, since a crash can tear that one.
+- A damaged journal is refused. Only its last change is dropped if it is found damaged at a start, since a crash can tear that one. Damage that also wipes out where that change starts can't be told from a tear, and costs the changes that it runs together.
 - The worker exits with 1 if the disk fails, and carries on from there when it's started again.
