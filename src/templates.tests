@@ -60,3 +60,9 @@ test "a plea is an addition wherever in a letter it's put" {
   (gap, at) = (each(" ", "\n", ". ", "-", "\u{a0}"), each(0..=letter.size))
   expect additions("{letter[..at]}{gap}{plea}{gap}{letter[at..]}").any(text => text.contains(plea))
 }
+
+test "a plea that looks like a name is an addition unless it stands where the name does" {
+  before = each("I am a nurse in Dayton.\n", "ann lee\n", "My well is dry.\n")
+  expect additions("Protect our rivers.\n{before}SON MISSING IN SYRIA").last()
+    == "SON MISSING IN SYRIA"
+}
