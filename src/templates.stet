@@ -219,6 +219,13 @@ pub fn Separator.separate(self, letter: Str) -> List<Piece> {
     @is_true_of(piece, Sentence(piece.text(@template)), lines_in(result[..at]))
   }
 
+  // Nothing is taken for a signature unless it stands in the signature's place.
+  claim every at, piece in result {
+    if piece.line() is some(line) and @template[line].after is some(earlier) {
+      last_line(result[..at]) == earlier
+    }
+  }
+
   var pieces = List<Piece>(), used = List<Size>()
   chunks = prose.split(letter)
   for at, chunk in chunks {
@@ -279,6 +286,12 @@ spec fn Separator.is_true_of(self, piece: Piece, sentence: Sentence, used: [Size
 }
 
 spec fn lines_in(pieces: [Piece]) -> List<Size> { pieces.filter_map(piece => piece.line()) }
+
+// The line of the last sentence, which is none if that's an addition.
+spec fn last_line(pieces: [Piece]) -> Size? {
+  last = try pieces.last()
+  if last is :spacing(_) { last_line(pieces[..pieces.size - 1]) } else { last.line() }
+}
 
 spec fn applies(pattern: Pattern, line: Size, sentence: Sentence, used: [Size]) -> Bool {
   reads_as(pattern.slots, sentence)
