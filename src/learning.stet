@@ -21,17 +21,21 @@ const rarest_share = 10
 // A letter, with the template lines that it uses and the sentences that no line fits yet.
 type Example { sentences: List<Sentence>, used: List<Size> = [], leftovers: List<Leftover> = [] }
 
-// `after` is the last line that the letter used before this sentence.
+// `after` is the line of the sentence before this one, if that has a line.
 type Leftover { index: Size, after: Size? }
 
 fn Example.compare(edit self, patterns: [Pattern]) {
   @used.clear()
   @leftovers.clear()
+  var previous: Size? = none
   for index, sentence in @sentences {
-    match templates.find_line(patterns, sentence, @used) {
-      some((line, _)) => @used.push(line)
-      none => @leftovers.push(Leftover { index, after: @used.last() })
+    found = templates.find_line(patterns, sentence, @used, previous).map(((line, _)) => line)
+    match found {
+      some(line) => @used.push(line)
+      none => @leftovers.push(Leftover { index, after: previous })
     }
+
+    previous = found
   }
 }
 

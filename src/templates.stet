@@ -11,7 +11,7 @@ const min_context_words = 3
 pub type Part = fixed(Text) | blank(Blank)
 
 // One sentence of a template. A line that's all blank, such as a signature, would fit too much, so
-// it only applies once the letter has used the line at the index `after`.
+// it only applies to the sentence that comes straight after the line at the index `after`.
 pub data Line { parts: List<Part>, after: Size? = none }
 
 // A letter's differences are a list of these, in order. `line` is an index into the template.
@@ -177,18 +177,26 @@ fn fill_blank(blank: Blank, rest: [Slot], sentence: Sentence, from: Int) -> List
 }
 
 // Finds the first line that fits a letter's next sentence, given the lines that the letter has
-// used. A line with blanks fits only once, so that nobody can write a message a blank at a time.
-pub fn find_line(patterns: [Pattern], sentence: Sentence, used: [Size]) -> (Size, List<Text>)? {
+// used, and the line of its previous sentence. A line with blanks fits only once, so that nobody
+// can write a message a blank at a time.
+pub fn find_line(
+  patterns: [Pattern],
+  sentence: Sentence,
+  used: [Size],
+  previous: Size?,
+) -> (Size, List<Text>)? {
   claim if result is some((line, _)) {
-    line < patterns.size and applies(patterns[line], line, sentence, used)
+    line < patterns.size and applies(patterns[line], line, sentence, used, previous)
   }
 
   claim every line, pattern in patterns {
-    if applies(pattern, line, sentence, used) { result is some((first, _)) and first <= line }
+    if applies(pattern, line, sentence, used, previous) {
+      result is some((first, _)) and first <= line
+    }
   }
 
   for line, pattern in patterns {
-    if pattern.after is some(earlier) and not used.has(earlier) { continue }
+    if pattern.after is not none and pattern.after != previous { continue }
     if pattern.has_blanks() and used.has(line) { continue }
     if pattern.fills(sentence) is some(fills) { return (line, fills) }
   }
@@ -216,7 +224,12 @@ pub fn Separator.separate(self, letter: Str) -> List<Piece> {
 
   // Each piece is what it says it is. So all that the writer added is in an `:added` piece.
   claim every at, piece in result {
-    @is_true_of(piece, Sentence(piece.text(@template)), lines_in(result[..at]))
+    @is_true_of(
+      piece,
+      Sentence(piece.text(@template)),
+      lines_in(result[..at]),
+      last_line(result[..at]),
+    )
   }
 
   // Nothing is taken for a signature unless it stands in the signature's place.
@@ -226,17 +239,24 @@ pub fn Separator.separate(self, letter: Str) -> List<Piece> {
     }
   }
 
-  var pieces = List<Piece>(), used = List<Size>()
+  var pieces = List<Piece>(), used = List<Size>(), previous: Size? = none
   chunks = prose.split(letter)
   for at, chunk in chunks {
     invariant pieces.map(piece => piece.text(@template)) == chunks[..at]
     invariant pieces.map(piece => text_of_piece(@template, piece)) == chunks[..at]
     invariant every line: Size { used.has(line) == lines_in(pieces).has(line) }
+    invariant previous == last_line(pieces)
     invariant every earlier, piece in pieces {
-      @is_true_of(piece, Sentence(chunks[earlier]), lines_in(pieces[..earlier]))
+      @is_true_of(
+        piece,
+        Sentence(chunks[earlier]),
+        lines_in(pieces[..earlier]),
+        last_line(pieces[..earlier]),
+      )
     }
 
-    piece = @piece_for(chunk, used)
+    piece = @piece_for(chunk, used, previous)
+    if piece is not :spacing(_) { previous = piece.line() }
     if piece.line() is some(line) { used.push_unique(line) }
     pieces.push(piece)
   }
@@ -244,13 +264,13 @@ pub fn Separator.separate(self, letter: Str) -> List<Piece> {
   pieces
 }
 
-fn Separator.piece_for(self, chunk: Str, used: [Size]) -> Piece {
+fn Separator.piece_for(self, chunk: Str, used: [Size], previous: Size?) -> Piece {
   claim result.text(@template) == chunk
-  claim @is_true_of(result, Sentence(chunk), used)
+  claim @is_true_of(result, Sentence(chunk), used, previous)
 
   sentence = Sentence(chunk)
   if sentence.words.is_empty() { return :spacing(chunk) }
-  (line, fills) = find_line(@patterns, sentence, used) else return :added(chunk)
+  (line, fills) = find_line(@patterns, sentence, used, previous) else return :added(chunk)
   if @template[line].filled(fills) == chunk {
     :copied(line, fills)
   } else {
@@ -264,8 +284,9 @@ pub proof fn no_plea_passes_as_shared(
   piece: Piece,
   sentence: Sentence,
   used: [Size],
+  previous: Size?,
 ) {
-  require separator.is_true_of(piece, sentence, used)
+  require separator.is_true_of(piece, sentence, used, previous)
   claim if piece is :spacing(_) { sentence.words.is_empty() }
   claim if piece.line() is some(line) {
     hides_no_plea(slots_of(separator.template[line]), sentence, 0)
@@ -273,15 +294,21 @@ pub proof fn no_plea_passes_as_shared(
 }
 
 // What the claims mean by a sentence that's spacing, a template's line or an addition. `used` has
-// the lines that came earlier in the letter.
-spec fn Separator.is_true_of(self, piece: Piece, sentence: Sentence, used: [Size]) -> Bool {
+// the lines that came earlier in the letter, and `previous` is the last sentence's.
+spec fn Separator.is_true_of(
+  self,
+  piece: Piece,
+  sentence: Sentence,
+  used: [Size],
+  previous: Size?,
+) -> Bool {
   says_something = any at in 0..sentence.text.size { prose.says_something_at(sentence.text, at) }
   match piece {
     :spacing(_) => not says_something
     :copied(line, _) | :respelled(line, _) =>
-      line < @patterns.size and applies(@patterns[line], line, sentence, used)
+      line < @patterns.size and applies(@patterns[line], line, sentence, used, previous)
     :added(_) => says_something
-      and every line, pattern in @patterns { not applies(pattern, line, sentence, used) }
+      and every line, pattern in @patterns { not applies(pattern, line, sentence, used, previous) }
   }
 }
 
@@ -293,9 +320,15 @@ spec fn last_line(pieces: [Piece]) -> Size? {
   if last is :spacing(_) { last_line(pieces[..pieces.size - 1]) } else { last.line() }
 }
 
-spec fn applies(pattern: Pattern, line: Size, sentence: Sentence, used: [Size]) -> Bool {
+spec fn applies(
+  pattern: Pattern,
+  line: Size,
+  sentence: Sentence,
+  used: [Size],
+  previous: Size?,
+) -> Bool {
   reads_as(pattern.slots, sentence)
-    and (pattern.after is not some(earlier) or used.has(earlier))
+    and (pattern.after is none or pattern.after == previous)
     and not (pattern.slots.any(slot => slot is :blank(_)) and used.has(line))
 }
 
