@@ -60,3 +60,12 @@ test "whatever the letters say, nothing is left to learn from them" (texts: List
   template = learn([], 6, writer => rivers_letter(writer, texts.join(" ")))
   expect learn(template, 6, writer => rivers_letter(writer, texts.join(" "))).is_empty()
 }
+
+test "names at the head of the letters open no blank for one writer's plea at the foot" {
+  plea = each("Son Missing In Syria", "Foreclosed.")
+  lines = learn([], 6, writer => {
+    if writer == 0 { "Save the old mill.\n{plea}" } else { "Name{writer}\nSave the old mill." }
+  })
+
+  expect shown(lines) == ["Save the old mill."]
+}
