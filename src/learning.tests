@@ -69,3 +69,39 @@ test "names at the head of the letters open no blank for one writer's plea at th
 
   expect shown(lines) == ["Save the old mill."]
 }
+
+// The kinds of sentence that learning has to tell apart. Each stands on a line of its own.
+type Saying = slogan | farewell | name | name_with_stop | town | own
+
+fn Saying.by(self, writer: Int) -> Text {
+  match self {
+    :slogan => "Save the old mill."
+    :farewell => "Sincerely,"
+    :name => "Name{writer}"
+    :name_with_stop => "Name{writer}."
+    :town => "I live in Town{writer}."
+    :own => "My case is {"very ".repeat(writer)}late."
+  }
+}
+
+type Layout = List<Saying> where it.size <= 5
+type Few = Int where 0 <= it <= 5
+
+test "every line that's learned is one that a quorum of the letters use" (
+  usual: Layout,
+  odd: Layout,
+  odd_writers: Few,
+) {
+  letters = List.filled_by(10, writer => {
+    layout = if writer < odd_writers { odd } else { usual }
+    layout.map(saying => saying.by(writer)).join("\n")
+  })
+
+  template = learn([], 10, writer => letters[writer])
+  separator = templates.Separator(template)
+  for line in 0..template.size {
+    expect letters.count(text => separator.separate(text).any(piece => piece.line() == line)) >= 5
+  }
+
+  expect learn(template, 10, writer => letters[writer]).is_empty()
+}
