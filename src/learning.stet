@@ -18,20 +18,19 @@ const max_blanks_in_line = 5
 // A line has to be in one letter of every ten.
 const rarest_share = 10
 
-// A letter, with the template lines that it uses and the sentences that no line fits yet.
-type Example { sentences: List<Sentence>, used: List<Size> = [], leftovers: List<Leftover> = [] }
+// A letter, with the sentences that no line fits yet.
+type Example { sentences: List<Sentence>, leftovers: List<Leftover> = [] }
 
 // `after` is the line of the sentence before this one, if that has a line.
 type Leftover { index: Size, after: Size? }
 
 fn Example.compare(edit self, patterns: [Pattern]) {
-  @used.clear()
   @leftovers.clear()
-  var previous: Size? = none
+  var used = List<Size>(), previous: Size? = none
   for index, sentence in @sentences {
-    found = templates.find_line(patterns, sentence, @used, previous).map(((line, _)) => line)
+    found = templates.find_line(patterns, sentence, used, previous).map(((line, _)) => line)
     match found {
-      some(line) => @used.push(line)
+      some(line) => used.push(line)
       none => @leftovers.push(Leftover { index, after: previous })
     }
 
@@ -40,9 +39,10 @@ fn Example.compare(edit self, patterns: [Pattern]) {
 }
 
 // Returns one more of the letter's sentences that the line would account for.
-fn Example.gain(self, line: Line, pattern: Pattern) -> Leftover? {
-  if line.after is some(earlier) and not @used.has(earlier) { return none }
-  @leftovers.first_where(leftover => pattern.fills(@sentences[leftover.index]) is not none)
+fn Example.gain(self, pattern: Pattern) -> Leftover? {
+  @leftovers.first_where(leftover => {
+    pattern.may_follow(leftover.after) and pattern.fills(@sentences[leftover.index]) is not none
+  })
 }
 
 // Returns the lines that the template lacks. Each letter has to be from a different sender.
@@ -84,7 +84,7 @@ fn line_for(sentence: Sentence, after: Size?, examples: [Example], quorum: Quoru
   pattern = Pattern(first_choice)
   var asked = 0
   for example in examples {
-    other = example.gain(first_choice, pattern) else continue
+    other = example.gain(pattern) else continue
     for line in propose(example.sentences[other.index], other.after, examples) {
       proposals.push_unique(line)
     }
@@ -122,7 +122,7 @@ fn choose(proposals: [Line], examples: [Example], quorum: Quorum) -> Line? {
   for line in proposals.sorted_by(each => (phrase_count(each), -Pattern(each).fixed_words)) {
     pattern = Pattern(line)
     margin = if phrase_count(line) > 0 or pattern.is_vague() { many } else { quorum }
-    gain = examples.count(example => example.gain(line, pattern) is not none)
+    gain = examples.count(example => example.gain(pattern) is not none)
     if gain < best_gain + margin { continue }
 
     writers = examples.count(example => {

@@ -129,6 +129,9 @@ pub fn Pattern.has_blanks(self) -> Bool { @fixed_words < @slots.size }
 
 pub fn Pattern.is_vague(self) -> Bool { @has_blanks() and @fixed_words < min_context_words }
 
+// Whether the line may come next, given the line of the letter's previous sentence.
+pub fn Pattern.may_follow(self, previous: Size?) -> Bool { @after is none or @after == previous }
+
 // Returns what the sentence has in each blank, or none if it isn't this line.
 pub fn Pattern.fills(self, sentence: Sentence) -> List<Text>? {
   claim (result is not none) == reads_as(@slots, sentence)
@@ -196,7 +199,7 @@ pub fn find_line(
   }
 
   for line, pattern in patterns {
-    if pattern.after is not none and pattern.after != previous { continue }
+    if not pattern.may_follow(previous) { continue }
     if pattern.has_blanks() and used.has(line) { continue }
     if pattern.fills(sentence) is some(fills) { return (line, fills) }
   }
