@@ -45,3 +45,7 @@ test "no word of appeal or stance fits a blank, in any case" {
     expect kind_of(word) is none and kind_of("Ann {word[..1].upper_ascii()}{word[1..]}") is none
   }
 }
+
+test "a plea in capitals isn't an address" {
+  expect kind_of(each("Ann Lee CALL ME", "SAVE US", "CALL ME 555 1234")) is none
+}
