@@ -43,7 +43,18 @@ test "no word of appeal or stance fits a blank, in any case" {
     + "for against"
   for word in appeals.words() {
     expect kind_of(word) is none and kind_of("Ann {word[..1].upper_ascii()}{word[1..]}") is none
+
+    for start in ["CALL ", "Ann Lee, Call\n", "12 Elm St SAVE-"] {
+      for end in ["", " NOW", " 911", " 5551234", ", Ann"] {
+        expect kind_of("{start}{word.upper_ascii()}{end}") is none
+      }
+    }
   }
+}
+
+test "a postal code fits wherever an address has one" {
+  text = each("ME", "Bangor, ME", "BANGOR ME 04401-1234", "Dayton, OH 45402 US", "Dayton, OH, US")
+  expect kind_of(text) == :name and kind_of("US citizen") == :phrase
 }
 
 test "a plea in capitals isn't an address" {
