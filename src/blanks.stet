@@ -47,9 +47,14 @@ pub fn kind_for(sentence: Sentence, from: Int, to: Int) -> Blank? {
   if to - from > max_name_words or text.size > max_bytes { return none }
 
   var is_name = true
-  for word in sentence.words[from..to] {
+  words = sentence.words[from..to]
+  for at, word in words {
     spelling = sentence.text[word.start..word.end]
-    if telling_words.has(word.key) and not postal_codes.has(spelling) { return none }
+    if telling_words.has(word.key)
+        and not (postal_codes.has(spelling) and is_in_address(sentence.text, words, at)) {
+      return none
+    }
+
     if not spelling.chars.all(is_name_char) { return none }
     if not is_capitalized(spelling) and not name_particles.has(word.key) { is_name = false }
   }
@@ -69,6 +74,17 @@ pub table accepts(blank: Blank, filler: Blank) -> Bool {
   :name | :phrase => false
   _     | _       => true
 }
+
+// Whether a fill's word stands as the ME of "Bangor, ME" or "Bangor ME 04401", and not of "CALL
+// ME".
+fn is_in_address(text: Str, words: [Word], at: Size) -> Bool {
+  before = words.get(at - 1) else return true
+  is_zip_code(before)
+    or text[before.end..words[at].start].has(',')
+    or (words.get(at + 1) is some(after) and is_zip_code(after))
+}
+
+fn is_zip_code(word: Word) -> Bool { word.key.size == 5 and word.key.parse_digits(10) is not none }
 
 fn is_email_address(text: Str) -> Bool {
   (_, some(domain)) = text.cut('@') else return false
