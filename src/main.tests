@@ -631,3 +631,15 @@ test "whatever staff do, the desks, the replies and the counts agree with a mode
     for index, letter in model.letters { expect staff("rebuild {index + 1}") == letter.kind.text }
   })
 }
+
+test "a reader can't close a letter past a line that was struck after they printed their desk" {
+  in_office(() => {
+    deliver(0, 5, with_plea)
+    work_once()
+    expect not staff("desk ann").contains("I am a nurse")
+    _ = staff("strike 1 2")
+    work_once()
+    expect run_command("-o office close 1 --reader ann --as form").exit_code == 1
+    expect letters_on_desk("ann").has(1)
+  })
+}
