@@ -643,3 +643,46 @@ test "a reader can't close a letter past a line that was struck after they print
     expect letters_on_desk("ann").has(1)
   })
 }
+
+type Meanwhile = strike(MillLine) | undo(MillLine) | print_desk
+type Meanwhiles = List<Meanwhile> where it.size <= 5
+
+// Returns the part of a reader's desk that's about the oldest letter.
+fn top_of_desk(reader: Str) -> Text { staff("desk {reader}").cut_text("\nletter ").0 }
+
+// Tries to close the letter in a printout, and returns the exit code.
+fn close_from(printout: Str, reader: Str, verdict: Verdict) -> Int {
+  number = printout.words().list()[1]
+  run_command("-o office close {number} --reader {reader} --as {verdict.name}").exit_code
+}
+
+test "a letter can be closed exactly when its reader's printout has all that's to be read" (
+  steps: Meanwhiles,
+  verdict: Verdict,
+) {
+  set_time_limit(120s)
+  in_office(() => {
+    deliver(0, 3, writer => Kind.long.text + if writer == 0 { " My well is dry." } else { "" })
+    work_once("--reader ann --quorum 2")
+    var printout = top_of_desk("ann"), struck = Set<Int>()
+    for step in steps {
+      match step {
+        :strike(line) => {
+          _ = staff("strike 1 {line}")
+          struck.add(line)
+        }
+        :undo(line) => {
+          _ = staff("strike 1 {line} --undo")
+          struck.swap_remove(line)
+        }
+        :print_desk => printout = top_of_desk("ann")
+      }
+
+      work_once()
+    }
+
+    has_seen_all = struck.all(line => printout.contains(mill_lines[line - 1]))
+    expect close_from(printout, "ann", verdict) == if has_seen_all { 0 } else { 1 }
+    expect letters_on_desk("ann").has(1) == not has_seen_all
+  })
+}
