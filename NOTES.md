@@ -6,7 +6,6 @@
 - Where does a filled blank end and a plea begin? The rule below is a guess that leans toward reading. A plea that looks like a name and stands in a name's place, such as "Visa Expired" for a signature, still gets past it.
 - Two campaigns that share most of their wording are taken for one, with the lines of both, even if they take opposite sides. Staff see that in the template, and can strike a line. Should they be able to split a campaign?
 - Should `strike --undo` close again the letters that the strike reopened? Today it doesn't, so a letter that staff had answered themselves can then get the form reply too.
-- `close` doesn't say what the reader saw. If a line is struck after they print their desk, and the letter is handed back to them, they can close it without having seen that line. Should `close` have to name what was read, as `approve --through` does?
 
 ## Rules that must always hold
 1. Every letter can be rebuilt exactly from its template and its differences.

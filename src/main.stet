@@ -48,8 +48,9 @@ data Strike {
 }
 
 data Close {
-  reader: Text,      // who read it
-  verdict: Verdict,  // form if the form reply will do, or personal if staff have dealt with it
+  reader: Text,          // who read it
+  verdict: Verdict,      // form if the form reply will do, or personal if staff have dealt with it
+  struck: List<Number>,  // a struck line that you read in it, as your desk says
 }
 
 type Interval = Duration where it > 0s
@@ -57,7 +58,10 @@ type Interval = Duration where it > 0s
 Options is cli.Cli { office as "-o --office FOLDER", command as "COMMAND" }
 Work is cli.Cli { readers as "--reader NAME" }
 Approve is cli.Cli { through as "--through LINE" }
-Close is cli.Cli { reader as "--reader NAME", verdict as "--as" }
+
+Close is cli.Cli {
+  reader as "--reader NAME", verdict as "--as", struck as "--struck LINE"
+}
 
 fn run(folders: Folders, command: Command) {
   match command {
@@ -72,7 +76,7 @@ fn run(folders: Folders, command: Command) {
       record(folders, :restored(campaign - 1, line - 1))
     :strike(campaign, line, _) => record(folders, :struck(campaign - 1, line - 1))
     :desk(reader) => io.write_stdout(views.desk(load(folders), reader))
-    :close(letter, close) => record(folders, :closed(letter - 1, close.reader, close.verdict))
+    :close(letter, options) => close(folders, letter - 1, options)
     :show(letter) => io.write_stdout(views.differences(load(folders), letter - 1))
     :rebuild(letter) => {
       office = load(folders)
@@ -83,11 +87,20 @@ fn run(folders: Folders, command: Command) {
 
 fn load(folders: Folders) -> Office { journal.load(folders.journal()) }
 
-fn record(folders: Folders, event: Event) {
+fn close(folders: Folders, index: Size, options: Close) {
+  record_with(folders, office => {
+    office.require_seen(index, options.struck.map(line => line - 1))
+    :closed(index, options.reader, options.verdict)
+  })
+}
+
+fn record(folders: Folders, event: Event) { record_with(folders, _ => event) }
+
+fn record_with<E>(folders: Folders, decide: fn(Office) -> Event fails E) {
   // Only the worker starts a journal, so that a mistyped folder doesn't become an office.
   if not io.exists(folders.journal()) { fail io.error(folders.journal(), :missing) }
   var saved = Journal()
-  saved.change(folders.journal(), _ => [event])
+  saved.change(folders.journal(), office => [decide(office)])
 }
 
 fn work(folders: Folders, options: Work) {

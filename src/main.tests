@@ -603,9 +603,9 @@ fn Model.act(edit self, action: Action) {
     }
     :close(reader, verdict) => {
       number = letters_on_desk(reader.name).first() else return
-      result = run_command("-o office close {number} --reader {reader.name} --as {verdict.name}")
       is_allowed = verdict is :personal or @letters[number - 1].kind is not :personal
-      expect result.exit_code == if is_allowed { 0 } else { 1 }
+      expect close_from(top_of_desk(reader.name), reader.name, verdict)
+        == if is_allowed { 0 } else { 1 }
       if is_allowed { @letters[number - 1].verdict = verdict }
     }
   }
@@ -639,8 +639,12 @@ test "a reader can't close a letter past a line that was struck after they print
     expect not staff("desk ann").contains("I am a nurse")
     _ = staff("strike 1 2")
     work_once()
-    expect run_command("-o office close 1 --reader ann --as form").exit_code == 1
-    expect letters_on_desk("ann").has(1)
+    expect_refusal(
+      "close 1 --reader ann --as form",
+      "that letter has a struck line that --struck doesn't name, so print your desk again",
+    )
+    expect top_of_desk("ann").ends_with("  + My well is dry.\n  Close it with --struck 2")
+    _ = staff("close 1 --reader ann --as form --struck 2")
   })
 }
 
@@ -653,7 +657,8 @@ fn top_of_desk(reader: Str) -> Text { staff("desk {reader}").cut_text("\nletter 
 // Tries to close the letter in a printout, and returns the exit code.
 fn close_from(printout: Str, reader: Str, verdict: Verdict) -> Int {
   number = printout.words().list()[1]
-  run_command("-o office close {number} --reader {reader} --as {verdict.name}").exit_code
+  options = printout.cut_text("  Close it with").1?.trim() else ""
+  run_command("-o office close {number} --reader {reader} --as {verdict.name} {options}").exit_code
 }
 
 test "a letter can be closed exactly when its reader's printout has all that's to be read" (

@@ -77,6 +77,7 @@ pub table Refusal  | message: LogLine {
   settled          | "that letter has nothing left to read, so its differences stay as they are"
   already_read     | "that letter has already been read"
   not_on_desk      | "that letter isn't on this reader's desk"
+  unseen_line      | "that letter has a struck line that --struck doesn't name, so print your desk again"
   no_form_reply    | "that letter is in no campaign, so there's no form reply for it"
   no_such_line     | "the template has no line with that number"
   blank_reply      | "the reply is blank"
@@ -248,6 +249,27 @@ pub fn Office.letters_where(self, is_wanted: fn(Letter) -> Bool) -> List<Size> {
 pub fn Office.has_additions(self, letter: Letter) -> Bool {
   :filed(filing) = letter.content else return true
   filing.pieces.any(piece => @campaigns[filing.campaign].is_addition(piece))
+}
+
+// Returns the struck lines that the letter has.
+pub fn Office.struck_lines(self, letter: Letter) -> Set<Size> {
+  :filed(filing) = letter.content else return Set()
+  lines = filing.pieces.filter_map(piece => piece.line())
+  Set.of(lines.filter(line => @campaigns[filing.campaign].struck.has(line)))
+}
+
+// A line can be struck after a reader has printed their desk, so they name the ones that they saw.
+pub fn Office.require_seen(self, index: Size, seen: [Size]) {
+  // Apart from its additions, the letter has nothing to read that the reader didn't see.
+  claim succeeds
+    == (index < @letters.size
+      and (@letters[index].content is not :filed(filing) or every piece in filing.pieces {
+        if piece.line() is some(line) and is_to_read(@campaigns[filing.campaign], piece) {
+          seen.has(line)
+        }
+      }))
+
+  if not @struck_lines(@letter(index)).all(line => seen.has(line)) { fail Refusal.unseen_line }
 }
 
 pub fn Office.needs_reader(self, letter: Letter) -> Bool {

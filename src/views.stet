@@ -76,6 +76,9 @@ pub fn desk(office: Office, reader: Str) -> Text {
     for addition in additions(office, office.letters[index]) {
       text.add("  + {one_line(addition)}\n")
     }
+
+    options = office.struck_lines(office.letters[index]).map(line => "--struck {line + 1}")
+    if not options.is_empty() { text.add("  Close it with {options.join(" ")}\n") }
   }
 
   text
