@@ -691,3 +691,17 @@ test "a letter can be closed exactly when its reader's printout has all that's t
     expect letters_on_desk("ann").has(1) == not has_seen_all
   })
 }
+
+test "an address with an accent is one sender, however the accent is encoded" {
+  in_office(() => {
+    deliver(0, 5, writer => rivers_letter(writer))
+    lines = ["w@bücher.example", "w@xn--bcher-kva.example", "w@bu\u{308}cher.example"].map(
+      address => letter_line(1, rivers_letter(1)).replace("w1@example.org", address)
+    )
+    write_file("office/inbox/accents.jsonl", lines.join(""))
+    work_once()
+    approve()
+    work_once()
+    expect replied() == [1, 2, 3, 4, 5, 6] and counts(1)[..2] == [6, 8]
+  })
+}
