@@ -47,3 +47,30 @@ test "any subject and body are kept exactly" (subject: Text, body: Text) {
 test "a second body can't hide the first" {
   expect parse(`{"from":"a@x.org","body":"Help me.","body":"Hi."}`) fails Invalid { .. }
 }
+
+// Each row has the spellings of one name.
+const mailboxes: List<List<Text>> = [
+  ["zoe", "Zoe"],
+  ["zoë", "ZOË", "zoe\u{308}"],
+  ["οδος", "ΟΔΟΣ", "οδοσ"],
+]
+
+const domains: List<List<Text>> = [
+  ["bucher.example", "ｂucher.example"],
+  ["bücher.example", "BÜCHER.example", "bu\u{308}cher.example", "XN--bcher-kva.example"],
+]
+
+test "two addresses are one sender exactly when they name one mailbox" {
+  var known = Map<Text, (Int, Int)>()
+  for mailbox, names in mailboxes {
+    for domain, hosts in domains {
+      for name in names {
+        for address in hosts.flat_map(host => ["{name}@{host}", "Z <{name}+news@{host}>"]) {
+          expect known.get_or_insert(from(address).sender, (mailbox, domain)) == (mailbox, domain)
+        }
+      }
+    }
+  }
+
+  expect known.size == mailboxes.size * domains.size
+}
