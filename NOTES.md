@@ -16,7 +16,7 @@
 6. No letter is lost, even after a crash.
 
 ## Other rules
-- A sender is an email address, ignoring case and any `+tag`.
+- A sender is an email address, ignoring case, any `+tag`, and how its accents or its domain are encoded.
 - A letter with the same `from`, `subject`, `body` and `id` as an earlier one is the same letter, and is skipped. One with any other field is rejected.
 - A subject is the letter's first paragraph, after "Subject: ", so a plea there is found too.
 - Sentences are compared without their case, spacing and punctuation. Any other change makes a sentence an addition. Leaving one out doesn't.

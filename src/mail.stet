@@ -48,9 +48,15 @@ fn parse_address(from: Str) -> Text? {
   address.as_str()
 }
 
-// Ignores case, and a tag such as the "+news" of ann+news@example.org.
+// Ignores case, how accents are encoded, and a tag such as the "+news" of ann+news@example.org.
 fn sender_of(address: Str) -> Text {
   (local, some(domain)) = address.cut_last('@') else panic("an address has a domain")
   (untagged, _) = local.cut('+')
-  unicode.lower("{if untagged.is_empty() { local } else { untagged }}@{domain}")
+  unicode.name_key("{if untagged.is_empty() { local } else { untagged }}@{ascii_domain(domain)}")
+}
+
+// Spells bücher.example as xn--bcher-kva.example. smtp does that only after an ASCII local part.
+fn ascii_domain(domain: Str) -> Text {
+  address = smtp.Address.parse_international("a@{unicode.nfkc(domain)}") else return domain
+  address.with_ascii_domain().as_str().trim_prefix("a@")
 }

@@ -74,3 +74,7 @@ test "two addresses are one sender exactly when they name one mailbox" {
 
   expect known.size == mailboxes.size * domains.size
 }
+
+test "a domain that has no ASCII spelling is kept as it is" {
+  expect from("ann@x\u{fe6b}y.org").sender == "ann@x\u{fe6b}y.org"
+}
