@@ -705,3 +705,14 @@ test "an address with an accent is one sender, however the accent is encoded" {
     expect replied() == [1, 2, 3, 4, 5, 6] and counts(1)[..2] == [6, 8]
   })
 }
+
+test "copies with a no-break space between their sentences are the same campaign" {
+  in_office(() => {
+    letter = "Save the old mill by the river. Our town has little else left."
+    deliver(0, 5, _ => letter)
+    work_once()
+    deliver(0, 5, _ => letter.replace(". ", ".\u{a0} "))
+    work_once()
+    expect staff("report").lines().size == 3 and counts(1)[..3] == [5, 10, 0]
+  })
+}
