@@ -26,3 +26,33 @@ test "any text can be cut up, and nothing is lost" (text: Text) {
   expect split(text).join("") == text
   expect sentences(text).sum(sentence => sentence.words.size) == Sentence(text).words.size
 }
+
+table Space   | text: Str {
+  plain       | " "
+  tab         | "\t"
+  no_break    | "\u{a0}"
+  thin        | "\u{2009}"
+  narrow      | "\u{202f}"
+  ideographic | "\u{3000}"
+}
+
+table Token    | text: Str {
+  word         | "mill"
+  stop         | "river."
+  quoted       | "“Why?”"
+  abbreviation | "Sen."
+  paragraph    | "\n\n"
+}
+
+type Spaced = List<(Token, Space, Space)> where it.size <= 5
+
+test "the kind and amount of space between words changes no sentence" (tokens: Spaced) {
+  plain = tokens.map(((token, _, _)) => token.text).join(" ")
+  spaced = tokens.map(((token, first, second)) => token.text + first.text + second.text).join("")
+  expect sentences(spaced).map(each => each.key()) == sentences(plain).map(each => each.key())
+}
+
+test "a line that holds only a space is blank" {
+  long = "I am writing to ask you to protect the rivers of our state"
+  expect texts("{long}\n{each(Space.all).text}\nAnn Lee") == [long, "Ann Lee"]
+}
