@@ -114,7 +114,8 @@ pub fn split(text: Str) -> List<Text> {
 
   var chunks = List<Text>(), start = 0
   while start < text.size {
-    end = if text[start].is_space() { space_end(text, start) } else { sentence_end(text, start) }
+    spaces = space_end(text, start)
+    end = if spaces > start { spaces } else { sentence_end(text, start) }
     chunks.push(text[start..end])
     start = end
   }
@@ -123,16 +124,21 @@ pub fn split(text: Str) -> List<Text> {
 }
 
 fn space_end(text: Str, start: Int) -> Int {
-  var at = start
-  while at < text.size and text[at].is_space() { at += 1 }
-  at
+  start + unicode.split_prefix_where(text[start..], is_space).0.size
 }
+
+fn token_end(text: Str, start: Int) -> Int {
+  start + unicode.split_prefix_where(text[start..], char => not is_space(char)).0.size
+}
+
+// Two rare spaces count as words, and would be additions if they were cut out by themselves.
+fn is_space(char: Char) -> Bool { char.is_space() and not is_in_word(char) }
 
 fn sentence_end(text: Str, start: Int) -> Int {
   var at = start
   loop {
     token_start = at
-    while at < text.size and not text[at].is_space() { at += 1 }
+    at = token_end(text, at)
     next = space_end(text, at)
     if next == text.size or has_full_stop(text[token_start..at]) or is_break(text, at, next) {
       return at
