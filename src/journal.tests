@@ -99,3 +99,11 @@ test "a change with a good checksum is still refused if it makes no sense" {
   io.save("journal", "{checksum(record)} {record}\n")
   expect load("journal") fails Damaged { at: 0 }
 }
+
+test "letters aren't wiped out because the journal lost its last newline" {
+  var first = Journal(), second = Journal()
+  first.add(["My well is dry."])
+  io.save("journal", io.read("journal").trim_end())
+  second.add(["b"])
+  expect Fs.files.any((_, bytes) => bytes.contains("My well is dry."))
+}
