@@ -46,6 +46,9 @@ pub fn Journal.change<E>(edit self, path: Path, decide: fn(Office) -> List<Event
   // Events that were encoded to be saved are saved.
   claim if succeeds { json.encode never called or io.Appender.add returned _ }
 
+  // Nothing is cut from the journal until it has been saved elsewhere.
+  claim before io.Appender.cut_to(appender, size) { size == appender.size or io.save returned _ }
+
   var log = io.open_appender(path, @bookmark.take())
   if log.change is not :same {
     if log.change is :other { @read_afresh(log.file) } else { @read_on(log.file) }

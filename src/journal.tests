@@ -107,3 +107,15 @@ test "letters aren't wiped out because the journal lost its last newline" {
   second.add(["b"])
   expect Fs.files.any((_, bytes) => bytes.contains("My well is dry."))
 }
+
+test "whatever the journal ends with, a start destroys none of it" (ending: List<u8>) {
+  var first = Journal(), second = Journal()
+  first.add(["a"])
+  whole = io.read("journal")
+  io.save("journal", concat([whole, ending]))
+  second.change("journal", _ => []) catch Damaged(_) {}
+
+  others =
+    Fs.files.filter_map((path, bytes) => if path.ends_with("journal") { none } else { bytes })
+  expect io.read("journal") + others.join("") == concat([whole, ending])
+}
