@@ -30,5 +30,5 @@
 - A letter that's closed as `personal` gets no form reply, though its sender's plain copy does. In the report it's "handled", and "replied" counts the closed letters whose sender has had the form reply.
 - Striking a line reopens the closed letters that have it, and `--undo` doesn't close them again. One that's then a plain copy gets the form reply, even if it had been closed as `personal`.
 - Approving again replaces the reply for those who haven't had one.
-- A damaged journal is refused. Only its last change is dropped if it is found damaged at a start, since a crash can tear that one. Damage that also wipes out where that change starts can't be told from a tear, and costs the changes that it runs together.
+- A damaged journal is refused. Only its last change is moved to rejected/, and logged, if it is found damaged at a start, since a crash can tear that one. If it wasn't a crash, someone has to deliver its letters again, and a reply that it recorded goes out again. Damage that also wipes out where that change starts can't be told from a tear, and the changes that it runs together are moved too.
 - The worker exits with 1 if the disk fails, and carries on from there when it's started again.

@@ -29,7 +29,7 @@ A worker for an office that gets floods of campaign mail. It learns each campaig
 |-|-|
 | `inbox/*.jsonl` | A letter on each line, with `from`, `body`, and optionally `subject` and `id`. Write the file under another name, and then rename it. |
 | `outbox/reply-*.json` | Replies, with `to`, `campaign`, `letter` and `body`, for your mail system to send and remove. It must leave hidden files alone. |
-| `rejected/` | Lines that aren't letters, which someone should look at. The worker logs why. |
+| `rejected/` | Lines that aren't letters, which someone should look at. The worker logs why. `torn-*` is a last change to the journal that wasn't whole, which is harmless after a crash. |
 | `journal` | Every letter and decision. Each command reads all of it, which takes under a second for 100,000 letters. |
 
 ## What's proved, and what isn't
@@ -42,7 +42,7 @@ A worker for an office that gets floods of campaign mail. It learns each campaig
 | **Counting.** A campaign's senders are exactly those with a letter in it, each once. | Matching two spellings of an address, finding each campaign only once, and the report's other counts. |
 | **Replies.** A letter is due a form reply exactly when it's a plain copy or was closed as `form`, staff have approved every line that it uses, and its sender hasn't had that campaign's reply. Only such a reply is recorded, and it's never forgotten. It's addressed to that letter's writer, in the approved words. Each is drafted only after a whole `--pace` of waiting. | That the worker goes on to send all that are due, that it checks a draft against the journal rightly, and that each reaches the outbox once, through crashes. |
 | **Desks.** Once a round's assignments are made, no desk is over its size, nobody outside the pool has a letter to read, and no letter waits while a desk has room. No other change adds a letter to a desk. | That the worker keeps running those rounds, and printing a desk. Between rounds, a letter can wait beside a desk that has just been cleared. |
-| **Keeping mail.** A letter in a batch is left out only if the office or the batch already has its fingerprint. An inbox file is removed only if no read or save of it failed, and the journal is synced after each change is added. | That every line gets into a batch, that different letters have different fingerprints, and that the journal reads back what was saved. |
+| **Keeping mail.** A letter in a batch is left out only if the office or the batch already has its fingerprint. An inbox file is removed only if no read or save of it failed, and the journal is synced after each change is added. Its end is cut off only after a save has succeeded. | That every line gets into a batch, that different letters have different fingerprints, that the journal reads back what was saved, and that the end that's saved is the one that's cut. |
 
 The proofs assume that memory doesn't run out, and that cutting a letter into sentences and matching them comes to an end without a panic.
 

@@ -26,7 +26,7 @@ pub fn change<E>(folders: Folders, decide: fn(Office) -> List<Event> fails E) {
 
   :ok(taken) = returned.wait_for_item(() => Books.borrow()) else fail NoAnswer {}
   var borrowed = taken
-  borrowed.change(folders.journal(), decide) catch e {
+  borrowed.change(folders, decide) catch e {
     Books.put_back(borrowed)
     fail e
   }

@@ -5,6 +5,7 @@
 import crc
 import io
 import json
+import ./folders { Folders }
 import ./office { Event, Office }
 
 const checksum_size = 8
@@ -35,7 +36,7 @@ pub fn load(path: Path) -> Office {
 
 // Catches up with what others have saved, and then saves the events that `decide` returns. Nobody
 // else can change the office in between.
-pub fn Journal.change<E>(edit self, path: Path, decide: fn(Office) -> List<Event> fails E) {
+pub fn Journal.change<E>(edit self, folders: Folders, decide: fn(Office) -> List<Event> fails E) {
   // Nothing that the office refused is saved, and what's saved is on the disk before this returns.
   claim before io.Appender.add(_, _) { Office.apply never failed }
   claim after io.Appender.add(_, _) returned _ { io.Appender.sync called }
@@ -49,9 +50,10 @@ pub fn Journal.change<E>(edit self, path: Path, decide: fn(Office) -> List<Event
   // Nothing is cut from the journal until it has been saved elsewhere.
   claim before io.Appender.cut_to(appender, size) { size == appender.size or io.save returned _ }
 
-  var log = io.open_appender(path, @bookmark.take())
+  var log = io.open_appender(folders.journal(), @bookmark.take())
   if log.change is not :same {
     if log.change is :other { @read_afresh(log.file) } else { @read_on(log.file) }
+    if log.size != @end { keep_torn_end(folders, log.file, @end, log.size) }
     log.cut_to(@end)
 
     // A writer may have been killed before its sync, and we're about to act on what it wrote.
@@ -68,6 +70,16 @@ pub fn Journal.change<E>(edit self, path: Path, decide: fn(Office) -> List<Event
   }
 
   @bookmark = log.into_bookmark()
+}
+
+// A last change that was damaged looks just like one that a crash tore, and may hold the only copy
+// of its letters.
+fn keep_torn_end(folders: Folders, file: io.File, start: Size, end: Size) {
+  torn = file.read_exact(start, end - start) else fail Damaged { at: start }
+  kept = "torn-{start}-{checksum(torn)}"
+  io.make_folders(folders.rejected())
+  io.save("{folders.rejected()}/{kept}", torn)
+  Log.line("the journal's last change isn't whole, and is now in rejected/{kept}")
 }
 
 fn checksum(record: [u8]) -> Text { crc.crc32c(0, record).hex(checksum_size) }

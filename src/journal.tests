@@ -7,7 +7,9 @@ fn letter(text: Str) -> Event {
   :received(Envelope { address: "a@x.org", sender: "a@x.org", fingerprint: text }, text)
 }
 
-fn Journal.add(edit self, texts: [Str]) { @change("journal", _ => texts.map(text => letter(text))) }
+fn Journal.add(edit self, texts: [Str]) {
+  @change(Folders { top: "." }, _ => texts.map(text => letter(text)))
+}
 
 fn texts_in(office: Office) -> Text { office.letters.map(each => office.text(each)).join(" ") }
 
@@ -113,7 +115,7 @@ test "whatever the journal ends with, a start destroys none of it" (ending: List
   first.add(["a"])
   whole = io.read("journal")
   io.save("journal", concat([whole, ending]))
-  second.change("journal", _ => []) catch Damaged(_) {}
+  second.change(Folders { top: "." }, _ => []) catch Damaged(_) {}
 
   others =
     Fs.files.filter_map((path, bytes) => if path.ends_with("journal") { none } else { bytes })

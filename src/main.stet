@@ -100,7 +100,7 @@ fn record_with<E>(folders: Folders, decide: fn(Office) -> Event fails E) {
   // Only the worker starts a journal, so that a mistyped folder doesn't become an office.
   if not io.exists(folders.journal()) { fail io.error(folders.journal(), :missing) }
   var saved = Journal()
-  saved.change(folders.journal(), office => [decide(office)])
+  saved.change(folders, office => [decide(office)])
 }
 
 fn work(folders: Folders, options: Work) {

@@ -3,8 +3,8 @@ import json
 import sim
 import tasks
 import server/scenarios {
-  CommandResult, becomes_true, check_concurrent, main_host, read_file, run_command, start_command,
-  wait, write_file,
+  CommandResult, becomes_true, check_concurrent, main_host, read_file, read_file_bytes, run_command,
+  start_command, wait, write_file,
 }
 import ./samples { rivers_letter }
 
@@ -280,12 +280,29 @@ fn collect_outbox() -> List<Int> {
   letters
 }
 
+// Runs the worker after a crash. It says nothing, unless the crash tore the journal's last change.
+fn recover() {
+  journal = read_file_bytes("office/journal") else []
+  result = run_command("-o office work --once --reader ann")
+  expect result.exit_code == 0
+  if result.stderr == "" {
+    expect journal.is_empty() or journal.ends_with("\n")
+    return
+  }
+
+  (message, some(kept)) = result.stderr.trim().cut_text("rejected/") else panic("{result.stderr}")
+  expect message == "the journal's last change isn't whole, and is now in "
+  expect read_file_bytes("office/rejected/{kept}") is some(torn)
+    and not torn.is_empty()
+    and journal.ends_with(torn)
+}
+
 test "whatever fails, no letter is lost or taken in twice, and a campaign is found once" {
   set_time_limit(120s)
   in_office(() => {
     deliver(0, 5, with_plea)
     simulate(() => { _ = run_command("-o office work --once --reader ann") })
-    work_once()
+    recover()
     main_host().power_loss()
     expect counts(1) == [5, 5, 1, 4, 0, 0, 0] and staff("report").lines().size == 3
     expect staff("rebuild 1") == with_plea(0) and letters_on_desk("ann") == [1]
@@ -302,7 +319,7 @@ test "whatever fails, each sender gets exactly one form reply" {
 
     simulate(() => { _ = run_command("-o office work --once --reader ann") })
     var sent = collect_outbox()
-    work_once()
+    recover()
     sent.append(collect_outbox())
     main_host().power_loss()
     work_once()

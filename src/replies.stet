@@ -23,21 +23,28 @@ pub fn send_due(folders: Folders, pace: Duration) {
 
 fn send(folders: Folders, index: Size, pace: Duration) {
   // A reply is drafted only after a whole wait, and a wait lets out only one.
-  claim before io.save(_, _, _) { Timer.sleep(pace) returned :woke }
-  claim before settle_draft(_) { io.save returned _ and books.change returned _ }
-  claim io.save.calls.size <= 1 and settle_draft.calls.size <= 1
+  claim before save_draft(_, _) { Timer.sleep(pace) returned :woke }
+  claim before settle_draft(_) { save_draft returned _ and books.change returned _ }
+  claim save_draft.calls.size <= 1 and settle_draft.calls.size <= 1
+  claim never uses files except [save_draft, settle_draft, books.ask, books.change]
 
   reply = books.ask(folders, office => reply_to(office, index)) else return
 
   // Waiting comes first, so that a restart can't beat the pace.
   if Timer.sleep(pace) is not :woke { fail NoAnswer {} }
-  io.save(folders.draft(), json.encode(reply) + "\n")
+  save_draft(folders, reply)
   books.change(folders, office => {
     // Staff may have changed their minds during the wait.
     if reply_to(office, index) == reply { [:replied(index)] } else { [] }
   })
 
   settle_draft(folders)
+}
+
+fn save_draft(folders: Folders, reply: Reply) {
+  claim io.save.calls.size <= 1 and (fails or io.save returned _)
+
+  io.save(folders.draft(), json.encode(reply) + "\n")
 }
 
 // Returns the form reply that the letter is due, if any.
