@@ -733,3 +733,13 @@ test "copies with a no-break space between their sentences are the same campaign
     expect staff("report").lines().size == 3 and counts(1)[..3] == [5, 10, 0]
   })
 }
+
+test "a file of letters in another encoding is kept as it came" {
+  in_office(() => {
+    // A line of Punjabi in UTF-16, where every letter has a byte that looks like a line feed.
+    utf16: List<u8> = [0xff, 0xfe, 0x05, 0x0a, 0x1c, 0x0a, 0x20, 0x0a, 0x0d, 0x00, 0x0a, 0x00]
+    write_file("office/inbox/a.jsonl", utf16)
+    expect run_command("-o office work --reader ann --once").exit_code == 0
+    expect files_in("rejected") == [utf16.utf8_lossy()] and files_in("inbox") == []
+  })
+}
