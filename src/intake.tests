@@ -18,3 +18,14 @@ test "a file that can't be read is kept aside, and holds up no other" {
     (path, bytes) => path.contains("rejected/unreadable-") and bytes == "private".bytes
   )
 }
+
+test "a file that has no letter in it is kept byte for byte" (start: List<u8>, end: List<u8>) {
+  folders = Folders { top: "office" }
+  folders.create()
+  contents = concat([start, "x", each("", "\r\n", "\n \n"), end])
+  io.save("office/inbox/a.jsonl", contents)
+  with Books = Shelf() { empty_inbox(folders) }
+
+  [kept] = io.list_names(folders.rejected()) else panic("one file should have been kept")
+  expect io.read("{folders.rejected()}/{kept}") == contents
+}
