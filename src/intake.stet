@@ -51,6 +51,7 @@ fn save_contents(folders: Folders, name: Str, file: io.File) {
   claim if succeeds { mail.parse never failed or io.save returned _ }
 
   var batch = List<(Envelope, Text)>(), rejected = List<u8>(), line_number = 0
+  var has_letters = false
   file.each_line(line => {
     line_number += 1
     if line.trim().is_empty() { return }
@@ -59,6 +60,7 @@ fn save_contents(folders: Folders, name: Str, file: io.File) {
       return Log.line("{name}, line {line_number}: {system.unquoted_line(e.reason)}")
     }
 
+    has_letters = true
     batch.push(letter)
     if batch.size == batch_size {
       books.change(folders, office => receipts(office, batch))
@@ -68,6 +70,8 @@ fn save_contents(folders: Folders, name: Str, file: io.File) {
 
   books.change(folders, office => receipts(office, batch))
   if not rejected.is_empty() {
+    // It may be compressed, or in UTF-16, and then what look like its lines don't add up to it.
+    if not has_letters { rejected = file.read_all() }
     kept = "{mail.fingerprint(rejected)}.jsonl"
     io.save("{folders.rejected()}/{kept}", rejected)
     Log.line("{name}: the lines that aren't letters are in rejected/{kept}")
