@@ -1,0 +1,52 @@
+#!/usr/bin/env python3
+"""Checks that ordinary mail in awkward shapes doesn't stall the built program, $PROGRAM."""
+import itertools
+import json
+import os
+import random
+import resource
+import subprocess
+
+# Each case takes a few seconds at most, and minutes if its work grows as the square of its size.
+CPU_SECONDS = 30
+
+rng = random.Random(1)
+WORDS = ["".join(rng.choices("abcdefghijklmnopqrstuvwxyz", k=rng.randint(3, 8))) for _ in range(3000)]
+RUNNING_WEIGHTS = list(itertools.accumulate(1 / rank for rank in range(1, len(WORDS) + 1)))
+
+
+def sentence(shortest=6, longest=16):
+    words = rng.choices(WORDS, cum_weights=RUNNING_WEIGHTS, k=rng.randint(shortest, longest) - 1)
+    return " ".join([rng.choice(["I", "We", "The", "My"])] + words) + "."
+
+
+def sentences(count, *lengths):
+    return [sentence(*lengths) for _ in range(count)]
+
+
+def limit_cpu():
+    resource.setrlimit(resource.RLIMIT_CPU, (CPU_SECONDS, CPU_SECONDS))
+
+
+def check(name, letters, campaigns):
+    """Sorts the letters, each a list of sentences, and expects campaigns of these sizes."""
+    os.makedirs(f"{name}/inbox")
+    with open(f"{name}/inbox/mail.jsonl", "w") as inbox:
+        for number, letter in enumerate(letters):
+            print(json.dumps({"from": f"w{number}@example.org", "body": " ".join(letter)}), file=inbox)
+
+    command = [os.environ["PROGRAM"], "--office", name]
+    subprocess.run(command + ["work", "--once", "--reader", "ann"], check=True, preexec_fn=limit_cpu)
+    rows = subprocess.check_output(command + ["report"], text=True).splitlines()[1:-1]
+    assert [int(row.split()[2]) for row in rows] == campaigns, (name, rows)
+
+
+COURTESIES = sentences(200, 4, 8)
+
+
+def personal(footer):
+    return sentences(rng.randint(6, 12)) + rng.sample(COURTESIES, 2) + footer
+
+
+footer = sentences(1, 30, 30)
+check("footer", [personal(footer) for _ in range(16_000)], [])
