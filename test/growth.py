@@ -48,5 +48,12 @@ def personal(footer):
     return sentences(rng.randint(6, 12)) + rng.sample(COURTESIES, 2) + footer
 
 
-footer = sentences(1, 30, 30)
-check("footer", [personal(footer) for _ in range(16_000)], [])
+# Whatever all the letters share, a small campaign among them is still found, and nothing else is.
+for count, words in [(1, 12), (1, 20), (1, 30), (3, 10)]:
+    footer = sentences(count, words, words)
+    letters = [personal(footer) for _ in range(16_000)] + [sentences(8) + footer] * 20
+    check(f"footer-{count}-{words}", letters, [20])
+
+# One campaign, whose letters all repeat a different mix of sentences.
+form = sentences(10)
+check("courtesies", [form + rng.sample(COURTESIES, 2) for _ in range(16_000)], [16_000])
