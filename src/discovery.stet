@@ -16,6 +16,16 @@ fn Core.words(self) -> Int { @sentences.values().sum() }
 
 fn Core.key(self) -> List<Text> { @sentences.keys().sorted() }
 
+// Whether the sentences that the two have in common make over half of each.
+fn Core.mostly_agrees(self, other: Core) -> Bool {
+  var shared = 0
+  for key, words in @sentences {
+    if other.sentences.has(key) { shared += words }
+  }
+
+  shared * 2 > max(@words(), other.words())
+}
+
 // The sentences that could tie a letter to a campaign, and the number of words in the whole letter.
 type Profile { sentences: Map<Text, Size>, words: Int }
 
@@ -57,22 +67,37 @@ pub data Discovery { core: Core, template: List<Line> }
 
 // Returns the campaigns that at least a quorum of senders have joined.
 pub fn discover(letters: [Unsorted], quorum: Quorum) -> List<Discovery> {
-  var pile = Pile(letters), tried = Set<List<Text>>(), found = List<Discovery>()
-  for guess in pile.guesses(quorum) {
-    core = pile.majority_core(pile.one_each(pile.members(guess)))
-    if not tried.add(core.key()) { continue }
+  var pile = Pile(letters), ruled_out = Set<Size>(), found = List<Discovery>()
+  guesses = pile.guesses(quorum)
 
-    members = pile.members(core)
-    texts = pile.one_each(members).map(member => letters[member].text[..])
-    if texts.size < quorum { continue }
-
-    template = learning.new_lines([], texts, quorum)
-    if not is_form_letter(template, texts, quorum) { continue }
-    pile.taken.extend(members)
-    found.push(Discovery { core, template })
+  // The longest come first, so that a campaign isn't taken for a shorter one that it quotes.
+  for index in List.filled_by(guesses.size, at => at).sorted_by(at => -guesses[at].words()) {
+    if ruled_out.has(index) { continue }
+    guess = guesses[index]
+    match pile.try_guess(guess, quorum) {
+      some(campaign) => found.push(campaign)
+      // Guesses that mostly agree gather much the same letters. Trying them all would compare each
+      // letter that has some footer with every other.
+      none => ruled_out.extend(pile.nearby(guess).filter(at => guess.mostly_agrees(guesses[at])))
+    }
   }
 
   found
+}
+
+// Returns the campaign that the guess leads to, if any, and takes its letters off the pile.
+fn Pile.try_guess(edit self, guess: Core, quorum: Quorum) -> Discovery? {
+  core = @majority_core(@one_each(@members(guess)))
+  if not @tried.add(core.key()) { return none }
+
+  members = @members(core)
+  texts = @one_each(members).map(member => @letters[member].text[..])
+  if texts.size < quorum { return none }
+
+  template = learning.new_lines([], texts, quorum)
+  if not is_form_letter(template, texts, quorum) { return none }
+  @taken.extend(members)
+  Discovery { core, template }
 }
 
 // Personal letters share courtesies and footers too. What sets a campaign apart is that some
@@ -95,7 +120,8 @@ type Pile {
   letters: [Unsorted],
   profiles: List<Profile>,
   by_sentence: Map<Text, List<Size>>,
-  taken: Set<Size> = Set(),  // those that belong to a campaign that has just been found
+  taken: Set<Size> = Set(),        // those that belong to a campaign that has just been found
+  tried: Set<List<Text>> = Set(),  // the keys of the cores that have been tried
 }
 
 fn Pile.new(letters: [Unsorted]) -> Pile {
@@ -108,31 +134,41 @@ fn Pile.new(letters: [Unsorted]) -> Pile {
   Pile { letters, profiles, by_sentence }
 }
 
-// Each letter's repeated sentences are a guess at a core. The longest come first, so that a
-// campaign isn't taken for a shorter one that it quotes.
+// Returns each letter's repeated sentences, which are a guess at a core.
 fn Pile.guesses(self, quorum: Quorum) -> List<Core> {
-  var repeated = Set<Text>(), guesses = Map<List<Text>, Core>()
+  var repeated = Set<Text>()
   for key, holders in @by_sentence {
     if holders.size >= quorum and @one_each(holders).size >= quorum { repeated.add(key) }
   }
 
-  for profile in @profiles {
+  @profiles.map(profile => {
     var guess = Core { sentences: profile.sentences }
     guess.sentences.retain((key, _) => repeated.has(key))
-    guesses[guess.key()] = guess
+    guess
+  })
+}
+
+fn Pile.holders(self, key: Str) -> [Size] {
+  @by_sentence.get(key) else panic("a core's sentences come from the pile")
+}
+
+// Returns the letters that might have over half of the core. Each of those has a sentence from its
+// rarer half, so there's no need to look at everyone who has the commonest.
+fn Pile.nearby(self, core: Core) -> List<Size> {
+  var nearby = Set<Size>(), missing = 0
+  words = core.words()
+  for entry in core.sentences.entry_list().sorted_by(each => @holders(each.key).size) {
+    if missing * 2 >= words { break }
+    nearby.extend(@holders(entry.key))
+    missing += entry.value
   }
 
-  guesses.values().sorted_by(guess => -guess.words())
+  nearby.keys().sorted()
 }
 
 fn Pile.members(self, core: Core) -> List<Size> {
-  var nearby = Set<Size>()
-  for key, _ in core.sentences {
-    nearby.extend(@by_sentence.get(key) else panic("a core's sentences come from the pile"))
-  }
-
-  nearby.retain(index => not @taken.has(index) and @profiles[index].overlap(core) is not none)
-  nearby.keys().sorted()
+  @nearby(core)
+    .filter(index => not @taken.has(index) and @profiles[index].overlap(core) is not none)
 }
 
 // Keeps each sender's first letter, so that nobody makes a campaign by repeating themselves.
