@@ -57,3 +57,5 @@ for count, words in [(1, 12), (1, 20), (1, 30), (3, 10)]:
 # One campaign, whose letters all repeat a different mix of sentences.
 form = sentences(10)
 check("courtesies", [form + rng.sample(COURTESIES, 2) for _ in range(16_000)], [16_000])
+
+check("essays", [form] * 5 + [form + sentences(280) for _ in range(50)], [55])
