@@ -1,14 +1,14 @@
 #!/usr/bin/env python3
-"""Checks that ordinary mail in awkward shapes doesn't stall the built program, $PROGRAM."""
+"""Checks that ordinary mail in awkward shapes doesn't stall the built program, $PROGRAM.
+
+Each case needs a fifth of its CPU time or less, unless its work grows as the square of its size.
+"""
 import itertools
 import json
 import os
 import random
 import resource
 import subprocess
-
-# Each case takes a few seconds at most, and minutes if its work grows as the square of its size.
-CPU_SECONDS = 30
 
 rng = random.Random(1)
 WORDS = ["".join(rng.choices("abcdefghijklmnopqrstuvwxyz", k=rng.randint(3, 8))) for _ in range(3000)]
@@ -24,16 +24,15 @@ def sentences(count, *lengths):
     return [sentence(*lengths) for _ in range(count)]
 
 
-def limit_cpu():
-    resource.setrlimit(resource.RLIMIT_CPU, (CPU_SECONDS, CPU_SECONDS))
-
-
-def check(name, letters, campaigns):
+def check(name, letters, campaigns, cpu_seconds=30):
     """Sorts the letters, each a list of sentences, and expects campaigns of these sizes."""
     os.makedirs(f"{name}/inbox")
     with open(f"{name}/inbox/mail.jsonl", "w") as inbox:
         for number, letter in enumerate(letters):
             print(json.dumps({"from": f"w{number}@example.org", "body": " ".join(letter)}), file=inbox)
+
+    def limit_cpu():
+        resource.setrlimit(resource.RLIMIT_CPU, (cpu_seconds, cpu_seconds))
 
     command = [os.environ["PROGRAM"], "--office", name]
     subprocess.run(command + ["work", "--once", "--reader", "ann"], check=True, preexec_fn=limit_cpu)
@@ -58,4 +57,7 @@ for count, words in [(1, 12), (1, 20), (1, 30), (3, 10)]:
 form = sentences(10)
 check("courtesies", [form + rng.sample(COURTESIES, 2) for _ in range(16_000)], [16_000])
 
-check("essays", [form] * 5 + [form + sentences(280) for _ in range(50)], [55])
+# Writers who add as much as learning will look at, in sentences of every length.
+for writers, words in [(50, 12), (100, 3), (50, 40), (10, 190)]:
+    letters = [form] * 10 + [form + sentences(280, words, words) for _ in range(writers)]
+    check(f"essays-{writers}-{words}", letters, [10 + writers], cpu_seconds=60)
