@@ -10,6 +10,7 @@ pub type Quorum = Int where 2 <= it <= 100
 // These bound the work of learning. Any letter can still be separated by the template.
 const max_examples = 400
 const max_seeds = 50
+const max_seed_words = 25_000
 const second_opinions = 4
 const max_example_sentences = 300
 const max_compared_words = 200
@@ -52,11 +53,12 @@ pub fn new_lines(template: [Line], letters: [Str], quorum: Quorum) -> List<Line>
   examples.retain(example => example.sentences.size <= max_example_sentences)
   for edit example in examples { example.compare(patterns) }
 
-  for seed in spread(examples.size, max_seeds) {
+  seeds = seeds_among(examples)
+  for seed in seeds {
     for index in 0..examples[seed].sentences.size {
       leftover = examples[seed].leftovers.first_where(each => each.index == index) else continue
-      line =
-        line_for(examples[seed].sentences[index], leftover.after, examples, quorum) else continue
+      line = line_for(examples[seed].sentences[index], leftover.after, examples, seeds, quorum)
+        else continue
       patterns.push(Pattern(line))
       learned.push(line)
       for edit example in examples { example.compare(patterns) }
@@ -69,6 +71,22 @@ pub fn new_lines(template: [Line], letters: [Str], quorum: Quorum) -> List<Line>
 // Returns the indexes of the letters that learning looks at, out of so many.
 pub fn sample(count: Size) -> List<Int> { spread(count, max_examples) }
 
+// Returns the indexes of the examples that propose lines. Each of their sentences is compared with
+// all the others, so there are fewer of them if they're long.
+fn seeds_among(examples: [Example]) -> List<Int> {
+  // Comparing even a short sentence costs about as much as ten words do.
+  sizes = examples.map(example => {
+    example.sentences.sum(sentence => sentence.words.size.clamp(10, max_compared_words))
+  })
+
+  for count in reverse 2..=max_seeds {
+    seeds = spread(examples.size, count)
+    if seeds.sum(seed => sizes[seed]) <= max_seed_words { return seeds }
+  }
+
+  spread(examples.size, 1)
+}
+
 // Returns at most `limit` evenly spaced indexes below `size`.
 fn spread(size: Size, limit: Size) -> List<Int> {
   count = min(size, limit)
@@ -76,8 +94,14 @@ fn spread(size: Size, limit: Size) -> List<Int> {
 }
 
 // Returns the line that's behind this sentence and others like it, if enough senders share one.
-fn line_for(sentence: Sentence, after: Size?, examples: [Example], quorum: Quorum) -> Line? {
-  var proposals = propose(sentence, after, examples)
+fn line_for(
+  sentence: Sentence,
+  after: Size?,
+  examples: [Example],
+  seeds: [Int],
+  quorum: Quorum,
+) -> Line? {
+  var proposals = propose(sentence, after, examples, seeds)
   first_choice = try choose(proposals, examples, quorum)
 
   // This sentence may be the odd one out, so a few of the others propose lines too.
@@ -85,7 +109,7 @@ fn line_for(sentence: Sentence, after: Size?, examples: [Example], quorum: Quoru
   var asked = 0
   for example in examples {
     other = example.gain(pattern) else continue
-    for line in propose(example.sentences[other.index], other.after, examples) {
+    for line in propose(example.sentences[other.index], other.after, examples, seeds) {
       proposals.push_unique(line)
     }
 
@@ -97,9 +121,9 @@ fn line_for(sentence: Sentence, after: Size?, examples: [Example], quorum: Quoru
 }
 
 // Returns the lines that the sentence might have come from.
-fn propose(sentence: Sentence, after: Size?, examples: [Example]) -> List<Line> {
+fn propose(sentence: Sentence, after: Size?, examples: [Example], seeds: [Int]) -> List<Line> {
   var lines: List<Line> = [Line { parts: [:fixed(sentence.text)] }]
-  for partner in spread(examples.size, max_seeds) {
+  for partner in seeds {
     for other in examples[partner].sentences {
       if common_line(sentence, other) is some(line) { lines.push_unique(line) }
     }

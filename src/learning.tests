@@ -105,3 +105,10 @@ test "every line that's learned is one that a quorum of the letters use" (
 
   expect learn(template, 10, writer => letters[writer]).is_empty()
 }
+
+test "a campaign of long letters is still learned, blanks and all" {
+  body =
+    List.filled_by(60, point => "Point {point} is {"so ".repeat(point % 7 + 20)}clear.").join(" ")
+  lines = learn([], 20, writer => "{body} Save the mill in Town{writer} now.")
+  expect shown(lines).last() == "Save the mill in [Name] now."
+}

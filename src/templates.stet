@@ -169,9 +169,10 @@ fn fill_blank(blank: Blank, rest: [Slot], sentence: Sentence, from: Int) -> List
   }
 
   for to in from + 1..=min(from + blanks.max_name_words, sentence.words.size) {
+    // This comes first since it usually fails at once, and judging a fill is slow.
+    var fills = fill(rest, sentence, to) else continue
     filler = blanks.kind_for(sentence, from, to) else continue
     if not blanks.accepts(blank, filler) { continue }
-    var fills = fill(rest, sentence, to) else continue
     fills.insert(0, sentence.span(from, to))
     return fills
   }
