@@ -121,3 +121,16 @@ test "whatever the journal ends with, a start destroys none of it" (ending: List
     Fs.files.filter_map((path, bytes) => if path.ends_with("journal") { none } else { bytes })
   expect io.read("journal") + others.join("") == concat([whole, ending])
 }
+
+test "a change whose sync failed, and that couldn't be cut off, isn't taken for saved" {
+  var first = Journal(), second = Journal()
+  first.add(["a"])
+  Disk.failing_syncs = 1
+  Disk.truncate_and_reopen.answer_next(:failed(:other))
+  expect first.add(["b"]) fails io.Error { .. }
+  Disk.lose_added_bytes()
+
+  second.add(["c"])
+  Disk.restart(0)
+  expect texts_in(load("journal")) == "a b c"
+}
