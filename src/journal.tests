@@ -134,3 +134,16 @@ test "a change whose sync failed, and that couldn't be cut off, isn't taken for 
   Disk.restart(0)
   expect texts_in(load("journal")) == "a b c"
 }
+
+test "whichever two disk calls fail, what the next writer goes on from survives a power cut" {
+  var first = Journal(), second = Journal()
+  first.add(["a"])
+  Disk.failing_changes = [each(0..8), each(0..4)]
+  first.add(["b"]) catch io.Error(_) {}
+  Disk.failing_changes = []
+  Disk.lose_added_bytes()
+
+  second.add(each([], ["c"]))
+  Disk.restart(0)
+  expect texts_in(load("journal")) == texts_in(second.office)
+}
