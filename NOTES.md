@@ -31,4 +31,4 @@
 - Striking a line reopens the closed letters that have it, and `--undo` doesn't close them again. One that's then a plain copy gets the form reply, even if it had been closed as `personal`.
 - Approving again replaces the reply for those who haven't had one.
 - A damaged journal is refused. Only its last change is moved to rejected/, and logged, if it is found damaged at a start, since a crash can tear that one. If it wasn't a crash, someone has to deliver its letters again, and a reply that it recorded goes out again. Damage that also wipes out where that change starts can't be told from a tear, and the changes that it runs together are moved too.
-- The worker exits with 1 if the disk fails, and carries on from there when it's started again.
+- The worker exits with 1 if the disk fails, and carries on from there when it's started again. If a change to the journal failed or was killed partway, the next writer first copies the journal, and needs room for that.

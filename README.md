@@ -30,7 +30,7 @@ A worker for an office that gets floods of campaign mail. It learns each campaig
 | `inbox/*.jsonl` | A letter on each line, with `from`, `body`, and optionally `subject` and `id`. Write the file under another name, and then rename it. |
 | `outbox/reply-*.json` | Replies, with `to`, `campaign`, `letter` and `body`, for your mail system to send and remove. It must leave hidden files alone. |
 | `rejected/` | Lines that aren't letters, or the whole of a file that has none, which someone should look at. The worker logs why. `torn-*` is a last change to the journal that wasn't whole, which is harmless after a crash. |
-| `journal` | Every letter and decision. Each command reads all of it, which takes under a second for 100,000 letters. |
+| `journal` | Every letter and decision. Each command reads all of it, which takes under a second for 100,000 letters. Whoever changes it has to be able to write `journal.lock` too. |
 
 ## What's proved, and what isn't
 

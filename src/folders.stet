@@ -4,6 +4,7 @@ import io
 pub data Folders { top: Path }
 
 pub fn Folders.journal(self) -> Path { "{@top}/journal" }
+pub fn Folders.journal_lock(self) -> Path { "{@top}/journal.lock" }
 pub fn Folders.worker_lock(self) -> Path { "{@top}/worker.lock" }
 pub fn Folders.inbox(self) -> Path { "{@top}/inbox" }
 pub fn Folders.outbox(self) -> Path { "{@top}/outbox" }

@@ -44,11 +44,11 @@ fn save_contents(folders: Folders, name: Str, file: io.File) {
     io.File.each_line returned _
       and books.change returned _
       and books.change never failed
-      and io.save never failed
+      and keep_rejected never failed
   }
 
   // A line that isn't a letter is kept too.
-  claim if succeeds { mail.parse never failed or io.save returned _ }
+  claim if succeeds { mail.parse never failed or keep_rejected returned _ }
 
   var batch = List<(Envelope, Text)>(), rejected = List<u8>(), line_number = 0
   var has_letters = false
@@ -72,10 +72,16 @@ fn save_contents(folders: Folders, name: Str, file: io.File) {
   if not rejected.is_empty() {
     // It may be compressed, or in UTF-16, and then what look like its lines don't add up to it.
     if not has_letters { rejected = file.read_all() }
-    kept = "{mail.fingerprint(rejected)}.jsonl"
-    io.save("{folders.rejected()}/{kept}", rejected)
-    Log.line("{name}: the lines that aren't letters are in rejected/{kept}")
+    keep_rejected(folders, name, rejected)
   }
+}
+
+fn keep_rejected(folders: Folders, name: Str, rejected: [u8]) {
+  claim if succeeds { io.save(data: rejected) returned _ }
+
+  kept = "{mail.fingerprint(rejected)}.jsonl"
+  io.save("{folders.rejected()}/{kept}", rejected)
+  Log.line("{name}: the lines that aren't letters are in rejected/{kept}")
 }
 
 fn receipts(office: Office, batch: [(Envelope, Text)]) -> List<Event> {

@@ -48,15 +48,16 @@ pub fn Journal.change<E>(edit self, folders: Folders, decide: fn(Office) -> List
   claim if succeeds { json.encode never called or io.Appender.add returned _ }
 
   // Nothing is cut from the journal until it has been saved elsewhere.
-  claim before io.Appender.cut_to(appender, size) { size == appender.size or io.save returned _ }
+  claim before io.Appender.cut_to(appender, size) {
+    size == appender.size or keep_torn_end returned _
+  }
 
+  turn = take_turn(folders)
   var log = io.open_appender(folders.journal(), @bookmark.take())
   if log.change is not :same {
     if log.change is :other { @read_afresh(log.file) } else { @read_on(log.file) }
     if log.size != @end { keep_torn_end(folders, log.file, @end, log.size) }
     log.cut_to(@end)
-
-    // A writer may have been killed before its sync, and we're about to act on what it wrote.
     log.sync()
   }
 
@@ -64,17 +65,36 @@ pub fn Journal.change<E>(edit self, folders: Folders, decide: fn(Office) -> List
   if not events.is_empty() {
     record = json.encode(events)
     for event in take events { @office.apply(event) }
+    turn.resize(1)
     log.add("{checksum(record)} {record}\n")
     log.sync()
+    turn.resize(0)
     @end = log.size
   }
 
   @bookmark = log.into_bookmark()
 }
 
+// Waits for other writers, and returns the lock file, which is empty unless a change is on its way
+// to the disk. That mark needs no sync, since after a power cut whatever reads back is on the disk.
+fn take_turn(folders: Folders) -> io.File {
+  turn = io.open_to_write(folders.journal_lock(), durable: false)
+  turn.lock()
+
+  // The last writer's sync may have failed. Its bytes then read back, but only a copy saves them.
+  if turn.size() > 0 {
+    if io.exists(folders.journal()) { io.save(folders.journal(), io.read(folders.journal())) }
+    turn.resize(0)
+  }
+
+  turn
+}
+
 // A last change that was damaged looks just like one that a crash tore, and may hold the only copy
 // of its letters.
 fn keep_torn_end(folders: Folders, file: io.File, start: Size, end: Size) {
+  claim if succeeds { io.save returned _ }
+
   torn = file.read_exact(start, end - start) else fail Damaged { at: start }
   kept = "torn-{start}-{checksum(torn)}"
   io.make_folders(folders.rejected())
