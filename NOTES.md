@@ -3,8 +3,12 @@
 ## Open questions
 - SPEC.md doesn't say how mail comes and goes. Letters come as JSON Lines files in an inbox folder, and replies leave as files in an outbox folder, for the office's mail system to send. If the power fails just as that system takes a reply, the file can come back under the same name, which it should skip.
 - May a letter with added sentences get the form reply too? Here it gets one only after its reader says that the form reply will do.
-- Where does a filled blank end and a plea begin? The rule below is a guess that leans toward reading. A plea that looks like a name and stands in a name's place, such as "Visa Expired" for a signature, still gets past it.
-- Two campaigns that share most of their wording are taken for one, with the lines of both, even if they take opposite sides. Staff see that in the template, and can strike a line. Should they be able to split a campaign?
+- Where does a filled blank end and a plea begin? The rule below is a guess that leans toward reading. A plea that looks like a name and stands in a name's place, such as "Visa Expired" or "SON IN JAIL CALL 555 1234" for a signature, still gets past it. Should readers skim every fill that isn't the sender's own name?
+- Two campaigns that share most of their wording are taken for one, with the lines of both, even if they take opposite sides. Staff can strike a line, but may see only "I urge you to [words] the Act", where some wrote "pass" and some "reject". Should they be able to split a campaign?
+- One campaign is taken for several if over half of its words are in sentences that groups of senders write differently: a short letter that names their town, or copies wrapped at under 45 columns. Its count is split, and someone who sends two versions gets two replies. A town can't be told from a bill's name, so should staff be able to merge campaigns?
+- If a web form's footer is longer than a campaign's own wording, personal letters with that footer can join the campaign. They're read, but they count among its senders. Should staff be able to name wording that marks no campaign?
+- A name that opens a letter with no subject is never learned as a blank, so every such copy goes to a reader. Learning it would spare them, but hide a plea in that place. Which is better?
+- The name in `"from": "Ann Lee <ann@example.org>"` isn't kept or shown, and of two addresses only the last is. Should it be part of the letter, as the subject is?
 - Should `strike --undo` close again the letters that the strike reopened? Today it doesn't, so a letter that staff had answered themselves can then get the form reply too.
 
 ## Rules that must always hold
@@ -26,9 +30,9 @@
 - A `[Name]` blank takes an email address, or up to six capitalized words or numbers. A `[words]` blank also takes up to three ordinary words. Neither takes over 60 bytes, an emoji, a script without capitals, or an English word of appeal or stance, such as "help", "my" or "not" (src/blanks.stet). That goes for an address too, so ann@me.com is read. ME and US pass as postal codes only at the start of a fill, after a comma, or beside a five-digit ZIP code.
 - A line that's all blank, such as a signature, fits only the sentence straight after the line that it was learned after. So a name that opens a letter, or follows an addition, is an addition too.
 - A letter in no campaign goes to a reader whole. It leaves the desk if it turns out to be a plain copy.
-- Letters are handed out, and replies sent, oldest first. The letters of a reader who's no longer in the pool go back in the queue.
+- Letters are handed out, and replies sent, oldest first, but a reply that falls due waits for all that were due already. The letters of a reader who's no longer in the pool go back in the queue.
 - A letter that's closed as `personal` gets no form reply, though its sender's plain copy does. In the report it's "handled", and "replied" counts the closed letters whose sender has had the form reply.
 - Striking a line reopens the closed letters that have it, and `--undo` doesn't close them again. One that's then a plain copy gets the form reply, even if it had been closed as `personal`.
 - Approving again replaces the reply for those who haven't had one.
 - A damaged journal is refused. Only its last change is moved to rejected/, and logged, if it is found damaged at a start, since a crash can tear that one. If it wasn't a crash, someone has to deliver its letters again, and a reply that it recorded goes out again. Damage that also wipes out where that change starts can't be told from a tear, and the changes that it runs together are moved too.
-- The worker exits with 1 if the disk fails, and carries on from there when it's started again. If a change to the journal failed or was killed partway, the next writer first copies the journal, and needs room for that.
+- The worker exits with 0 when a signal stops it, even if `--once` has work left. It exits with 1 if the disk fails, and carries on from there when it's started again. If a change to the journal failed or was killed partway, the next writer first copies the journal, and needs room for that.

@@ -37,17 +37,17 @@ A worker for an office that gets floods of campaign mail. It learns each campaig
 | Proved | Where the proof stops, and tests take over |
 |-|-|
 | **Rebuilding.** The differences found for any letter rebuild it exactly. Every letter in the office can be rebuilt, and no later change loses it, alters its text or sender, or moves it to another campaign. | Reading a letter from its JSON line, and printing it. |
-| **Additions.** A sentence is spacing only if it's all white space and punctuation. It's a template's line only if it has that line's words in order, and nothing else but a fill in each blank. Any other sentence is an addition. A fill has at most six words and 60 bytes, and none of the listed words of appeal, apart from the postal codes ME and US. | Which lines a template learns, which campaign a letter joins, and where sentences end. Also the list of words, where ME and US are postal codes, which characters a name may have, what looks like an email address, and that an ordinary name does fit a blank. |
+| **Additions.** A sentence is spacing only if it's all white space and punctuation. It's a template's line only if it has that line's words in order, and nothing else but a fill in each blank. Any other sentence is an addition. A line that's tied to another, as a signature is, is taken only straight after it. A fill has at most six words and 60 bytes, and none of the listed words of appeal, apart from the postal codes ME and US. | Which lines a template learns, which campaign a letter joins, where sentences end, and that the worker files a letter with the differences that were found. Also the list of words, where ME and US are postal codes, which characters a name may have, what looks like an email address, and that an ordinary name does fit a blank. |
 | **Reading.** A letter waits for a reader exactly when it has an addition or a struck line, or is in no campaign, and hasn't been closed. It's due no form reply meanwhile. Only the reader who holds it can close it, and striking one of its lines reopens it. The check on `--struck` passes exactly when it names all of the letter's struck lines. The sentences picked for its reader are all of those. | Printing them, and that `close` makes the check on struck lines. Nothing checks that `--reader` is who's typing, or that they looked at their desk before closing. |
 | **Counting.** A campaign's senders are exactly those with a letter in it, each once. | Matching two spellings of an address, finding each campaign only once, and the report's other counts. |
 | **Replies.** A letter is due a form reply exactly when it's a plain copy or was closed as `form`, staff have approved every line that it uses, and its sender hasn't had that campaign's reply. Only such a reply is recorded, and it's never forgotten. It's addressed to that letter's writer, in the approved words. Each is drafted only after a whole `--pace` of waiting. | That the worker goes on to send all that are due, that it checks a draft against the journal rightly, and that each reaches the outbox once, through crashes. |
 | **Desks.** Once a round's assignments are made, no desk is over its size, nobody outside the pool has a letter to read, and no letter waits while a desk has room. No other change adds a letter to a desk. | That the worker keeps running those rounds, and printing a desk. Between rounds, a letter can wait beside a desk that has just been cleared. |
-| **Keeping mail.** A letter in a batch is left out only if the office or the batch already has its fingerprint. An inbox file is removed only if no read or save of it failed, and the journal is synced after each change is added. Its end is cut off only after a save has succeeded. | That every line gets into a batch, that different letters have different fingerprints, that the journal reads back what was saved, and that the end that's saved is the one that's cut. |
+| **Keeping mail.** A letter in a batch is left out only if the office or the batch already has its fingerprint. An inbox file is removed only if no read or save of it failed, and the journal is synced after each change is added. Its end is cut off only after a save has succeeded. | That every line gets into a batch, that different letters have different fingerprints, that the journal reads back what was saved, that the end that's saved is the one that's cut, and recovery from a failed sync. |
 
 The proofs assume that memory doesn't run out, and that cutting a letter into sentences and matching them comes to an end without a panic.
 
 Checked at run time: whenever a letter is filed, or its filing is read from the journal, its differences have to rebuild it. Each change in the journal has to match its checksum, and a pool can't have the same reader twice.
 
-The tests also run the whole program against a model of the rules, with commands that run at once, and through simulated kills, power cuts and disk failures. test/flood.py runs 10,000 letters through the built program.
+The tests also run the whole program against a model of the rules, with commands that run at once, and through simulated kills, power cuts and disk failures. test/flood.py runs 10,000 letters through the built program, and test/growth.py checks that shared footers and long letters don't stall it.
 
 A few words that fit a blank, such as a name or a job, are taken for a fill and aren't read. NOTES.md has the rules.
