@@ -743,3 +743,20 @@ test "a file of letters in another encoding is kept as it came" {
     expect files_in("rejected") == [utf16.utf8_lossy()] and files_in("inbox") == []
   })
 }
+
+const rivers_form =
+  "Our rivers supply the water that we drink. Please vote for the Clean Rivers Act this spring."
+
+test "a letter is handled again when the strike that reopened it is undone" {
+  in_office(() => {
+    deliver(0, 5, writer => rivers_form + if writer == 2 { " My visa has expired." } else { "" })
+    work_once("--reader kim")
+    _ = staff("close 3 --reader kim --as personal")
+    _ = staff("strike 1 1")
+    work_once("--reader kim")
+    expect letters_on_desk("kim") == [1, 2, 3, 4, 5]
+
+    _ = staff("strike 1 1 --undo")
+    expect counts(1) == [5, 5, 0, 4, 0, 0, 1] and staff("desk kim") == ""
+  })
+}
