@@ -537,7 +537,16 @@ type Action =
 
 type Actions = List<Action> where it.size <= 12
 
-data ModelLetter { writer: Int, kind: Kind, verdict: Verdict? = none }
+data ModelLetter {
+  writer: Int,
+  kind: Kind,
+  closed_as: Verdict? = none,
+  strikes: Set<Int> = Set(),  // those that touched it since it was last closed, and aren't undone
+}
+
+fn ModelLetter.verdict(self) -> Verdict? {
+  if @strikes.is_empty() { @closed_as } else { none }
+}
 
 type Model {
   letters: List<ModelLetter> = [],
@@ -548,7 +557,7 @@ type Model {
 
 fn Model.to_read(self, letter: ModelLetter) -> List<Text> {
   var sentences = List<Text>()
-  if letter.verdict is not none { return sentences }
+  if letter.verdict() is not none { return sentences }
   for line in 1..=letter.kind.lines {
     if @struck.has(line) { sentences.push(mill_lines[line - 1]) }
   }
@@ -561,7 +570,7 @@ fn Model.to_read(self, letter: ModelLetter) -> List<Text> {
 fn Model.reply(edit self) -> List<Int> {
   var numbers = List<Int>()
   for index, letter in @letters {
-    will_do = letter.verdict != :personal and @to_read(letter).is_empty()
+    will_do = letter.verdict() != :personal and @to_read(letter).is_empty()
     if will_do and letter.kind.lines <= @approved and @answered.add(letter.writer) {
       numbers.push(index + 1)
     }
@@ -611,19 +620,22 @@ fn Model.act(edit self, action: Action) {
       _ = staff("strike 1 {line}")
       if not @struck.add(line) { return }
       for edit letter in @letters {
-        if line <= letter.kind.lines { letter.verdict = none }
+        if line <= letter.kind.lines { letter.strikes.add(line) }
       }
     }
     :undo(line) => {
       _ = staff("strike 1 {line} --undo")
       @struck.swap_remove(line)
+      for edit letter in @letters { letter.strikes.swap_remove(line) }
     }
     :close(reader, verdict) => {
       number = letters_on_desk(reader.name).first() else return
       is_allowed = verdict is :personal or @letters[number - 1].kind is not :personal
       expect close_from(top_of_desk(reader.name), reader.name, verdict)
         == if is_allowed { 0 } else { 1 }
-      if is_allowed { @letters[number - 1].verdict = verdict }
+      if not is_allowed { return }
+      @letters[number - 1].closed_as = verdict
+      @letters[number - 1].strikes.clear()
     }
   }
 }
@@ -646,6 +658,40 @@ test "whatever staff do, the desks, the replies and the counts agree with a mode
     members = model.letters.filter(letter => letter.kind is not :personal)
     expect counts(1)[..2] == [Set.of(members.map(letter => letter.writer)).size, members.size]
     for index, letter in model.letters { expect staff("rebuild {index + 1}") == letter.kind.text }
+  })
+}
+
+type Rethink = strike(MillLine) | undo(MillLine) | close(Verdict)
+type Rethinks = List<Rethink> where it.size <= 8
+
+test "a closing stands exactly when every strike on its letter since then is undone" (
+  first: Verdict,
+  steps: Rethinks,
+  last_undone: MillLine,
+) {
+  set_time_limit(120s)
+  in_office(() => {
+    var model = Model {}
+    for writer in 0..2 { model.act(:write(writer, :long)) }
+    work_once("--reader ann --quorum 2")
+    model.act(:write(2, :pleading))
+    for action in [Action.work(false, 2), :close(:ann, first)] { model.act(action) }
+
+    slip: List<Rethink> = [:strike(1)]
+    for step in slip + steps + [:undo(last_undone % 2 + 1), :undo(last_undone)] {
+      model.act(match step {
+        :strike(line) => :strike(line)
+        :undo(line) => :undo(line)
+        :close(verdict) => :close(:ann, verdict)
+      })
+
+      [_, _, to_read, _, _, _, handled] = counts(1) else panic("a row has seven counts")
+      expect to_read == model.letters.count(letter => model.to_read(letter) != [])
+      expect handled == model.letters.count(letter => letter.verdict() == :personal)
+      model.act(:work(false, 2))
+    }
+
+    for action in [Action.approve(2), :work(false, 2)] { model.act(action) }
   })
 }
 
