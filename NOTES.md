@@ -9,7 +9,6 @@
 - If a web form's footer is longer than a campaign's own wording, personal letters with that footer can join the campaign. They're read, but they count among its senders. Should staff be able to name wording that marks no campaign?
 - A name that opens a letter with no subject is never learned as a blank, so every such copy goes to a reader. Learning it would spare them, but hide a plea in that place. Which is better?
 - The name in `"from": "Ann Lee <ann@example.org>"` isn't kept or shown, and of two addresses only the last is. Should it be part of the letter, as the subject is?
-- Should `strike --undo` close again the letters that the strike reopened? Today it doesn't, so a letter that staff had answered themselves can then get the form reply too.
 
 ## Rules that must always hold
 1. Every letter can be rebuilt exactly from its template and its differences.
@@ -18,6 +17,9 @@
 4. No reply goes out until staff approve it, and replies never go out faster than the pace.
 5. No reader is handed more letters than a desk holds, and no letter waits while a desk has room.
 6. No letter is lost, even after a crash.
+7. Striking a line and undoing it at once leaves every closed letter as it was.
+8. No undo closes a letter that still has a struck line that its reader wasn't shown.
+9. An office that an earlier build wrote still opens, with the same report and desks.
 
 ## Other rules
 - A sender is an email address, ignoring case, any `+tag`, and how its accents or its domain are encoded.
@@ -32,7 +34,9 @@
 - A letter in no campaign goes to a reader whole. It leaves the desk if it turns out to be a plain copy.
 - Letters are handed out, and replies sent, oldest first, but a reply that falls due waits for all that were due already. The letters of a reader who's no longer in the pool go back in the queue.
 - A letter that's closed as `personal` gets no form reply, though its sender's plain copy does. In the report it's "handled", and "replied" counts the closed letters whose sender has had the form reply.
-- Striking a line reopens the closed letters that have it, and `--undo` doesn't close them again. One that's then a plain copy gets the form reply, even if it had been closed as `personal`.
+- Striking a line reopens the closed letters that have it. Once every strike that touched a letter since it was last closed is undone, in any order, that closing stands again, with its verdict, and the letter leaves any desk.
+- A reopened letter is revisited like any open one. If that finds another struck line in it, that strike has to be undone too. If it finds a new addition, only a reader can close the letter.
+- An undo that an earlier build recorded (`restored` in the journal) closes no letter. It still counts as undone, so striking that line and undoing it now brings those closings back.
 - Approving again replaces the reply for those who haven't had one.
 - A damaged journal is refused. Only its last change is moved to rejected/, and logged, if it is found damaged at a start, since a crash can tear that one. If it wasn't a crash, someone has to deliver its letters again, and a reply that it recorded goes out again. Damage that also wipes out where that change starts can't be told from a tear, and the changes that it runs together are moved too.
 - The worker exits with 0 when a signal stops it, even if `--once` has work left. It exits with 1 if the disk fails, and carries on from there when it's started again. If a change to the journal failed or was killed partway, the next writer first copies the journal, and needs room for that.

@@ -73,7 +73,7 @@ fn run(folders: Folders, command: Command) {
       record(folders, :approved(campaign - 1, Approval { reply, lines: options.through }))
     }
     :strike(campaign, line, options) if options.undo =>
-      record(folders, :restored(campaign - 1, line - 1))
+      record(folders, :unstruck(campaign - 1, line - 1))
     :strike(campaign, line, _) => record(folders, :struck(campaign - 1, line - 1))
     :desk(reader) => io.write_stdout(views.desk(load(folders), reader))
     :close(letter, options) => close(folders, letter - 1, options)

@@ -264,7 +264,7 @@ test "a struck line is read, even in letters that were closed" {
     expect staff("desk ann").contains("  + I am a nurse who lives in Dayton.\n  + My well is dry.")
 
     _ = staff("strike 1 2 --undo")
-    expect letters_on_desk("ann") == [1]
+    expect letters_on_desk("ann") == []
   })
 }
 
@@ -802,6 +802,27 @@ test "a letter is handled again when the strike that reopened it is undone" {
     work_once("--reader kim")
     expect letters_on_desk("kim") == [1, 2, 3, 4, 5]
 
+    _ = staff("strike 1 1 --undo")
+    expect counts(1) == [5, 5, 0, 4, 0, 0, 1] and staff("desk kim") == ""
+  })
+}
+
+// An earlier build wrote this. Kim closed letter 3, and then line 1 was struck, and that was
+// undone.
+const older_journal: [u8] = embed "../test/older.journal"
+
+test "an undo in an older journal still leaves its letters open" {
+  in_office(() => {
+    write_file("office/journal", older_journal)
+    expect counts(1) == [5, 5, 1, 4, 0, 0, 0]
+    expect staff("desk kim") == "letter 3 from p3@x.org, campaign 1\n  + My visa has expired.\n"
+  })
+}
+
+test "a strike in an older journal can be undone, closing and all" {
+  in_office(() => {
+    write_file("office/journal", older_journal.trim_end().cut_last('\n').0 + "\n".bytes)
+    expect letters_on_desk("kim") == [1, 2, 3, 4, 5]
     _ = staff("strike 1 1 --undo")
     expect counts(1) == [5, 5, 0, 4, 0, 0, 1] and staff("desk kim") == ""
   })

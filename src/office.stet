@@ -18,7 +18,15 @@ pub type Verdict = form | personal
 
 pub type Reading = unread | assigned(reader: Text) | done(reader: Text, verdict: Verdict)
 
-pub data Letter { envelope: Envelope, content: Content, reading: Reading = :unread }
+// A closing that has been set aside until the lines in `strikes` are no longer struck.
+pub data Reopened { reader: Text, verdict: Verdict, strikes: Set<Size> = Set() }
+
+pub data Letter {
+  envelope: Envelope,
+  content: Content,
+  reading: Reading = :unread,
+  reopened: Reopened? = none,
+}
 
 pub fn Letter.reader(self) -> Text? {
   if @reading is :assigned(reader) { reader } else { none }
@@ -63,7 +71,8 @@ pub type Event =
   | closed(letter: Size, reader: Text, verdict: Verdict)
   | approved(campaign: Size, approval: Approval)
   | struck(campaign: Size, line: Size)
-  | restored(campaign: Size, line: Size)
+  | unstruck(campaign: Size, line: Size)
+  | restored(campaign: Size, line: Size)  // an undo in an older journal, which closes no letter
   | replied(letter: Size)
 
 pub Event is Json
@@ -96,6 +105,10 @@ pub type Office {
   pub readonly replies: Map<(Size, Text), Size> = Map(),
 }
   claim every letter in @letters { is_sound(@campaigns, letter) }
+  // Only an open letter in a campaign has a closing set aside.
+  claim every letter in @letters {
+    letter.reopened is none or (not letter.is_read() and letter.content is :filed(_))
+  }
   // A letter is taken for a duplicate only if the office has it.
   claim every fingerprint in @fingerprints {
     any letter in @letters { letter.envelope.fingerprint == fingerprint }
@@ -174,6 +187,51 @@ pub spec fn is_to_read(campaign: Campaign, piece: Piece) -> Bool {
     :copied(line, _) | :respelled(line, _) => campaign.struck.has(line)
     :spacing(_) => false
   }
+}
+
+// The letter has this piece to read, and its last closing covers that, even if it's set aside.
+spec fn is_signed_off(campaigns: [Campaign], letter: Letter, piece: Piece) -> Bool {
+  :filed(filing) = letter.content else return false
+  campaign = campaigns.get(filing.campaign) else return false
+  if not (filing.pieces.has(piece) and is_to_read(campaign, piece)) { return false }
+  reopened = letter.reopened else return letter.reading is :done(_, _)
+  piece.line() is not some(line) or not reopened.strikes.has(line)
+}
+
+// Whoever closed a letter that was in no campaign saw all of it.
+spec fn signs_off_no_more(before: [Campaign], was: Letter, after: [Campaign], now: Letter) -> Bool {
+  if was.content is :whole(_) and was.is_read() { return true }
+  :filed(filing) = now.content else return true
+  every piece in filing.pieces {
+    if is_signed_off(after, now, piece) { is_signed_off(before, was, piece) }
+  }
+}
+
+spec fn has_line(letter: Letter, campaign: Size, line: Size) -> Bool {
+  letter.content is :filed(filing)
+    and filing.campaign == campaign
+    and any piece in filing.pieces { piece.line() == line }
+}
+
+// `reopened` is the letter's last closing, if it has one, and waits on one more line.
+spec fn is_set_aside_for(line: Size, letter: Letter, reopened: Reopened?) -> Bool {
+  now = reopened else return not letter.is_read() and letter.reopened is none
+  was = letter.reopened
+    else return letter.reading == :done(now.reader, now.verdict)
+      and every other: Size { now.strikes.has(other) == (other == line) }
+
+  (now.reader, now.verdict) == (was.reader, was.verdict) and every other: Size {
+    now.strikes.has(other) == (other == line or was.strikes.has(other))
+  }
+}
+
+// The event undoes the only strike that's left of those that set the letter's closing aside.
+spec fn is_last_undo(event: Event, letter: Letter) -> Bool {
+  event is :unstruck(campaign, line)
+    and letter.campaign() == campaign
+    and letter.reopened is some(reopened)
+    and reopened.strikes.has(line)
+    and every other in reopened.strikes { other == line }
 }
 
 // The letter has something to read, and no reader has closed it.
@@ -375,14 +433,29 @@ pub fn Office.apply(edit self, take event: Event) {
     succeeds and @letters == old @letters + [Letter { envelope, content: :whole(text) }]
   }
 
-  // A letter is closed only by the reader who holds it.
+  // A letter is closed only by the reader who holds it, or by the undo that brings a closing back.
   claim every index, letter in @letters {
     if letter.reading is :done(reader, verdict) {
       index < old @letters.size
         and ((old @letters)[index].reading == letter.reading
           or (event == :closed(index, reader, verdict)
-            and (old @letters)[index].reading == :assigned(reader)))
+            and (old @letters)[index].reading == :assigned(reader))
+          or is_last_undo(event, (old @letters)[index]))
     }
+  }
+
+  // That undo always brings it back, with its reader and its verdict.
+  claim every index, was in old @letters {
+    if succeeds and is_last_undo(event, was) and was.reopened is some(closing) {
+      @letters[index].reading == :done(closing.reader, closing.verdict)
+    }
+  }
+
+  // A closing never comes to cover an addition or a struck line that it didn't cover when it was
+  // made. So no undo closes a letter past one.
+  claim every index, was in old @letters {
+    (event is :closed(closed, _, _) and closed == index)
+      or signs_off_no_more(old @campaigns, was, @campaigns, @letters[index])
   }
 
   // Any line can be struck, and it stays struck until staff undo that.
@@ -394,7 +467,9 @@ pub fn Office.apply(edit self, take event: Event) {
 
   claim every index, was in old @campaigns {
     every line in was.struck {
-      @campaigns[index].struck.has(line) or event == :restored(index, line)
+      @campaigns[index].struck.has(line)
+        or event == :unstruck(index, line)
+        or event == :restored(index, line)
     }
   }
 
@@ -458,9 +533,28 @@ pub fn Office.apply(edit self, take event: Event) {
     :closed(letter, reader, verdict) => @close(letter, reader, verdict)
     :approved(campaign, approval) => @approve(campaign, approval)
     :struck(campaign, line) => @strike(campaign, line)
-    :restored(campaign, line) => @restore(campaign, line)
+    :unstruck(campaign, line) => @unstrike(campaign, line, closes_letters: true)
+    :restored(campaign, line) => @unstrike(campaign, line, closes_letters: false)
     :replied(letter) => @record_reply(letter)
   }
+}
+
+// Returns the office after staff strike a line and undo that at once.
+pub fn after_slip(office: Office, campaign: Size, line: Size) -> Office {
+  claim succeeds
+    == (campaign < office.campaigns.size and line < office.campaigns[campaign].template.size)
+
+  // Every closed letter is as it was.
+  claim if succeeds {
+    every index, was in office.letters {
+      if was.is_read() { result.letters[index] == was }
+    }
+  }
+
+  var after = copy office
+  after.apply(:struck(campaign, line))
+  after.apply(:unstruck(campaign, line))
+  after
 }
 
 fn Office.receive(edit self, take envelope: Envelope, take text: Text) {
@@ -474,13 +568,43 @@ fn Office.learn(edit self, index: Size, take lines: List<Line>) {
 }
 
 fn Office.file(edit self, index: Size, take filing: Filing) {
+  claim every at, was in old @letters {
+    signs_off_no_more(old @campaigns, was, @campaigns, @letters[at])
+  }
+
   letter = @letter(index)
   if letter.campaign() is some(other) and other != filing.campaign { fail Refusal.other_campaign }
   if letter.campaign() is not none and not @needs_reader(letter) { fail Refusal.settled }
   template = @campaign(filing.campaign).template
   if not filing.pieces.all(piece => piece.is_within(template.size)) { fail Refusal.no_such_line }
   if templates.rebuild(template, filing.pieces) != @text(letter) { fail Refusal.inexact }
+  @letters[index].reopened = reopened_after(@campaigns[filing.campaign], letter, filing.pieces)
   @letters[index].content = :filed(filing)
+}
+
+// A reopened letter can be separated again, and its closing doesn't cover what that turns up.
+fn reopened_after(campaign: Campaign, letter: Letter, pieces: [Piece]) -> Reopened? {
+  claim if result is some(now) {
+    letter.reopened is some(was)
+      and letter.content is :filed(earlier)
+      and (every line in was.strikes { now.strikes.has(line) })
+      and every piece in pieces {
+        earlier.pieces.has(piece)
+          or not is_to_read(campaign, piece)
+          or (piece.line() is some(line) and now.strikes.has(line))
+      }
+  }
+
+  var reopened = copy try letter.reopened
+  :filed(earlier) = letter.content else return none
+  known = Set.of(earlier.pieces)
+  for piece in pieces {
+    if known.has(piece) or not campaign.is_addition(piece) { continue }
+    line = piece.line() else return none  // No undo would account for a new addition.
+    reopened.strikes.add(line)
+  }
+
+  reopened
 }
 
 fn Office.assign(edit self, index: Size, take reader: Text?) {
@@ -494,6 +618,7 @@ fn Office.close(edit self, index: Size, take reader: Text, verdict: Verdict) {
   if letter.reader() != reader { fail Refusal.not_on_desk }
   if verdict is :form and letter.campaign() is none { fail Refusal.no_form_reply }
   @letters[index].reading = :done(reader, verdict)
+  @letters[index].reopened = none
 }
 
 fn Office.approve(edit self, index: Size, take approval: Approval) {
@@ -504,19 +629,65 @@ fn Office.approve(edit self, index: Size, take approval: Approval) {
 
 // Every letter with this line goes back in the queue, since its reader wasn't shown the line.
 fn Office.strike(edit self, index: Size, line: Size) {
+  claim every at, was in old @letters {
+    signs_off_no_more(old @campaigns, was, @campaigns, @letters[at])
+  }
+
+  // The closing of a letter with this line is set aside until this strike is undone too.
+  claim @letters.size == old @letters.size and every at, was in old @letters {
+    if succeeds and not (old @campaigns)[index].struck.has(line) and has_line(was, index, line) {
+      @letters[at].reading is :unread and is_set_aside_for(line, was, @letters[at].reopened)
+    } else {
+      identical(@letters[at], was)
+    }
+  }
+
   if line >= @campaign(index).template.size { fail Refusal.no_such_line }
   if not @campaigns[index].struck.add(line) { return }
   for edit letter in @letters {
     :filed(filing) = letter.content else continue
     if filing.campaign == index and filing.pieces.any(piece => piece.line() == line) {
+      if letter.reading is :done(reader, verdict) { letter.reopened = Reopened { reader, verdict } }
+      if edit letter.reopened is some(reopened) { reopened.strikes.add(line) }
       letter.reading = :unread
     }
   }
 }
 
-fn Office.restore(edit self, index: Size, line: Size) {
+// A letter's closing stands again when the last of the strikes that set it aside is undone.
+fn Office.unstrike(edit self, index: Size, line: Size, closes_letters: Bool) {
+  claim every at, was in old @letters {
+    signs_off_no_more(old @campaigns, was, @campaigns, @letters[at])
+  }
+
+  claim @letters.size == old @letters.size and every at, was in old @letters {
+    if succeeds and was.campaign() == index and was.reopened is some(closing) {
+      if closes_letters and is_last_undo(:unstruck(index, line), was) {
+        @letters[at].reading == :done(closing.reader, closing.verdict)
+          and @letters[at].reopened is none
+      } else {
+        @letters[at].reading == was.reading
+          and @letters[at].reopened is some(now)
+          and (now.reader, now.verdict) == (closing.reader, closing.verdict)
+          and every other: Size {
+            now.strikes.has(other) == (closing.strikes.has(other) and other != line)
+          }
+      }
+    } else {
+      identical(@letters[at], was)
+    }
+  }
+
   if line >= @campaign(index).template.size { fail Refusal.no_such_line }
   @campaigns[index].struck.swap_remove(line)
+  for edit letter in @letters {
+    if letter.campaign() != index { continue }
+    edit reopened = letter.reopened else continue
+    if reopened.strikes.swap_remove(line) and reopened.strikes.is_empty() and closes_letters {
+      letter.reading = :done(reopened.reader, reopened.verdict)
+      letter.reopened = none
+    }
+  }
 }
 
 fn Office.record_reply(edit self, index: Size) {

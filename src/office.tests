@@ -122,7 +122,7 @@ test "a struck line holds back the form reply, however it's spelled, in its own 
   expect office.apply(:replied(each(0, 1, 3))) fails :not_due
 }
 
-test "undoing a strike doesn't close a letter again" {
+test "undoing a strike closes a letter again, unless the undo is from an older journal" {
   var office = mill_office()
   office.post("ann", slogan, none)
   office.apply(:assigned(0, "kim"))
@@ -130,6 +130,56 @@ test "undoing a strike doesn't close a letter again" {
   office.refile(0)
   expect office.stages() == [:handled]
   office.apply(:struck(0, 0))
-  office.apply(:restored(0, 0))
-  expect office.stages() == [:needs_approval]
+  (undo, stage) = each((Event.unstruck(0, 0), Stage.handled), (:restored(0, 0), :needs_approval))
+  office.apply(undo)
+  expect office.stages() == [stage]
+
+  // The line isn't struck now, so there's nothing more to undo.
+  office.apply(:unstruck(0, 0))
+  expect office.stages() == [stage]
+}
+
+// Kim has closed Ann's letter, which has both of the template's lines and a plea.
+fn closed_office() -> Office {
+  var office = mill_office()
+  office.apply(:learned(0, [line("Act now.")]))
+  office.post("ann", "{slogan} Act now. My house flooded.")
+  office.apply(:assigned(0, "kim"))
+  office.apply(:closed(0, "kim", :personal))
+  office
+}
+
+test "a strike that an older journal undid doesn't keep a letter open" {
+  var office = closed_office()
+  for event in [Event.struck(0, 0), :struck(0, 1), :restored(0, 0)] { office.apply(event) }
+  office.apply(:unstruck(0, 1))
+  expect office.letters == closed_office().letters
+}
+
+test "an undo in another campaign closes nothing" {
+  var office = closed_office()
+  for event in [Event.struck(0, 0), :struck(1, 0), :unstruck(1, 0)] { office.apply(event) }
+  expect office.stages() == [:needs_reader]
+}
+
+test "a reopened letter that's found to have another struck line waits for that undo too" {
+  var office = closed_office()
+  office.apply(:learned(0, [line("My house flooded.")]))
+  for number in [2, 0] { office.apply(:struck(0, number)) }
+  office.refile(0)
+
+  first = each(0, 2)
+  office.apply(:unstruck(0, first))
+  expect office.stages() == [:needs_reader]
+  office.apply(:unstruck(0, 2 - first))
+  expect office.stages() == [:handled]
+}
+
+test "no undo closes a letter that's found to have another addition" {
+  var office = closed_office()
+  office.apply(:struck(0, 0))
+  pieces: List<Piece> = [:copied(0, []), :spacing(" "), :added("Act now. My house flooded.")]
+  office.apply(:filed(0, Filing { campaign: 0, known_lines: 2, pieces }))
+  office.apply(:unstruck(0, 0))
+  expect office.stages() == [:needs_reader]
 }
