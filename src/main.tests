@@ -827,3 +827,24 @@ test "a strike in an older journal can be undone, closing and all" {
     expect counts(1) == [5, 5, 0, 4, 0, 0, 1] and staff("desk kim") == ""
   })
 }
+
+test "a name that opens a letter isn't read, but a plea there or a name elsewhere is" {
+  in_office(() => {
+    names = ["Ann Lee", "Bo Diaz", "Cy Wu", "Di Fox", "Ed Kim", "Flo Hall"]
+    deliver(0, 6, writer => "{names[writer]}\n\n{rivers_form}")
+    deliver(6, 7, _ => "Gus Young\n\n{rivers_form}\n\nVisa Expired")
+    deliver(7, 8, _ => "Help Me\n\n{rivers_form}")
+    deliver(8, 9, _ => "{rivers_form}\n\nSon In Jail")
+    work_once("--reader kim")
+    expect staff("desk kim") == """
+      letter 7 from w6@example.org, campaign 1
+        + Visa Expired
+      letter 8 from w7@example.org, campaign 1
+        + Help Me
+      letter 9 from w8@example.org, campaign 1
+        + Son In Jail
+
+      """
+    expect staff("template 1").starts_with("1. [Name]\n")
+  })
+}
