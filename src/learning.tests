@@ -112,3 +112,37 @@ test "a campaign of long letters is still learned, blanks and all" {
   lines = learn([], 20, writer => "{body} Save the mill in Town{writer} now.")
   expect shown(lines).last() == "Save the mill in [Name] now."
 }
+
+// Returns a letter of these sentences, with one more put in at the index `at`.
+fn letter_with(sentences: [Text], at: Int, extra: Str) -> Text {
+  var all = copy sentences
+  all.insert(at, extra)
+  all.join("\n")
+}
+
+test "wherever the senders put their names, a name is a fill there and an addition elsewhere" {
+  form: List<Text> = ["Dear Senator,", "Save the old mill.", "Sincerely,"]
+  (usual, odd, margin) = (each(0..=3), each(0..=3), each("", "\n\n", "* * *\n"))
+  separator = templates.Separator(learn([], 6, writer => letter_with(form, usual, "Name{writer}")))
+
+  pieces = separator.separate(margin + letter_with(form, odd, "Visa Expired"))
+  expect pieces.has(:added("Visa Expired")) == (odd != usual)
+  expect pieces.count(piece => piece is :added(_)) == if odd == usual { 0 } else { 1 }
+
+  // An addition before it takes it out of its place.
+  late = separator.separate(letter_with(form, usual, "My well is dry.\nVisa Expired"))
+  expect late.has(:added("Visa Expired"))
+}
+
+test "wherever the senders put their names, it takes a quorum and a tenth of them to open a blank" {
+  (at, (count, enough), short_by) = (each(0..=1), each((10, 5), (100, 10)), each(0, 1))
+  lines = learn([], count, writer => {
+    letter_with(
+      ["Save the old mill."],
+      at,
+      if writer < enough - short_by { "Name{writer}" } else { "" },
+    )
+  })
+
+  expect shown(lines).has("[Name]") == (short_by == 0)
+}
