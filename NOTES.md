@@ -7,7 +7,6 @@
 - Two campaigns that share most of their wording are taken for one, with the lines of both, even if they take opposite sides. Staff can strike a line, but may see only "I urge you to [words] the Act", where some wrote "pass" and some "reject". Should they be able to split a campaign?
 - One campaign is taken for several if over half of its words are in sentences that groups of senders write differently: a short letter that names their town, or copies wrapped at under 45 columns. Its count is split, and someone who sends two versions gets two replies. A town can't be told from a bill's name, so should staff be able to merge campaigns?
 - If a web form's footer is longer than a campaign's own wording, personal letters with that footer can join the campaign. They're read, but they count among its senders. Should staff be able to name wording that marks no campaign?
-- A name that opens a letter with no subject is never learned as a blank, so every such copy goes to a reader. Learning it would spare them, but hide a plea in that place. Which is better?
 - The name in `"from": "Ann Lee <ann@example.org>"` isn't kept or shown, and of two addresses only the last is. Should it be part of the letter, as the subject is?
 
 ## Rules that must always hold
@@ -30,7 +29,7 @@
 - A letter joins a campaign if it has over half of the wording that most of the first senders shared, and that makes 25 words or a quarter of the letter. It never moves to another.
 - A line joins a template when a quorum of senders write it, and they're a tenth of a sample of up to 400. It also has to be in one of the 50 of those letters that propose lines, or fewer if they average over 500 words. A letter of over 300 sentences teaches nothing. Lines are only ever added, at the end.
 - A `[Name]` blank takes an email address, or up to six capitalized words or numbers. A `[words]` blank also takes up to three ordinary words. Neither takes over 60 bytes, an emoji, a script without capitals, or an English word of appeal or stance, such as "help", "my" or "not" (src/blanks.stet). That goes for an address too, so ann@me.com is read. ME and US pass as postal codes only at the start of a fill, after a comma, or beside a five-digit ZIP code.
-- A line that's all blank, such as a signature, fits only the sentence straight after the line that it was learned after. So a name that opens a letter, or follows an addition, is an addition too.
+- A line that's all blank, such as a signature, fits only the sentence straight after the line that it was learned after. A name that opens letters is learned on the same terms, and fits only a letter's first sentence, and never a subject. A name anywhere else, or after an addition, is an addition too. Greetings that differ and look like names, such as "Dear Sir," and "Hello,", can be learned as such a line.
 - A letter in no campaign goes to a reader whole. It leaves the desk if it turns out to be a plain copy.
 - Letters are handed out, and replies sent, oldest first, but a reply that falls due waits for all that were due already. The letters of a reader who's no longer in the pool go back in the queue.
 - A letter that's closed as `personal` gets no form reply, though its sender's plain copy does. In the report it's "handled", and "replied" counts the closed letters whose sender has had the form reply.

@@ -2,7 +2,7 @@
 import diff
 import ./blanks { Blank }
 import ./prose { Sentence }
-import ./templates { Line, Part, Pattern }
+import ./templates { Line, Part, Pattern, Place }
 
 // How many different senders have to write a sentence before it counts as shared wording.
 pub type Quorum = Int where 2 <= it <= 100
@@ -22,27 +22,26 @@ const rarest_share = 10
 // A letter, with the sentences that no line fits yet.
 type Example { sentences: List<Sentence>, leftovers: List<Leftover> = [] }
 
-// `after` is the line of the sentence before this one, if that has a line.
-type Leftover { index: Size, after: Size? }
+type Leftover { index: Size, place: Place }
 
 fn Example.compare(edit self, patterns: [Pattern]) {
   @leftovers.clear()
-  var used = List<Size>(), previous: Size? = none
+  var used = List<Size>(), place = Place.opening
   for index, sentence in @sentences {
-    found = templates.find_line(patterns, sentence, used, previous).map(((line, _)) => line)
+    found = templates.find_line(patterns, sentence, used, place).map(((line, _)) => line)
     match found {
       some(line) => used.push(line)
-      none => @leftovers.push(Leftover { index, after: previous })
+      none => @leftovers.push(Leftover { index, place })
     }
 
-    previous = found
+    place = templates.place_after(found)
   }
 }
 
 // Returns one more of the letter's sentences that the line would account for.
 fn Example.gain(self, pattern: Pattern) -> Leftover? {
   @leftovers.first_where(leftover => {
-    pattern.may_follow(leftover.after) and pattern.fills(@sentences[leftover.index]) is not none
+    pattern.may_stand(leftover.place) and pattern.fills(@sentences[leftover.index]) is not none
   })
 }
 
@@ -57,7 +56,7 @@ pub fn new_lines(template: [Line], letters: [Str], quorum: Quorum) -> List<Line>
   for seed in seeds {
     for index in 0..examples[seed].sentences.size {
       leftover = examples[seed].leftovers.first_where(each => each.index == index) else continue
-      line = line_for(examples[seed].sentences[index], leftover.after, examples, seeds, quorum)
+      line = line_for(examples[seed].sentences[index], leftover.place, examples, seeds, quorum)
         else continue
       patterns.push(Pattern(line))
       learned.push(line)
@@ -96,12 +95,12 @@ fn spread(size: Size, limit: Size) -> List<Int> {
 // Returns the line that's behind this sentence and others like it, if enough senders share one.
 fn line_for(
   sentence: Sentence,
-  after: Size?,
+  place: Place,
   examples: [Example],
   seeds: [Int],
   quorum: Quorum,
 ) -> Line? {
-  var proposals = propose(sentence, after, examples, seeds)
+  var proposals = propose(sentence, place, examples, seeds)
   first_choice = try choose(proposals, examples, quorum)
 
   // This sentence may be the odd one out, so a few of the others propose lines too.
@@ -109,7 +108,7 @@ fn line_for(
   var asked = 0
   for example in examples {
     other = example.gain(pattern) else continue
-    for line in propose(example.sentences[other.index], other.after, examples, seeds) {
+    for line in propose(example.sentences[other.index], other.place, examples, seeds) {
       proposals.push_unique(line)
     }
 
@@ -121,7 +120,7 @@ fn line_for(
 }
 
 // Returns the lines that the sentence might have come from.
-fn propose(sentence: Sentence, after: Size?, examples: [Example], seeds: [Int]) -> List<Line> {
+fn propose(sentence: Sentence, place: Place, examples: [Example], seeds: [Int]) -> List<Line> {
   var lines: List<Line> = [Line { parts: [:fixed(sentence.text)] }]
   for partner in seeds {
     for other in examples[partner].sentences {
@@ -129,8 +128,13 @@ fn propose(sentence: Sentence, after: Size?, examples: [Example], seeds: [Int]) 
     }
   }
 
-  if after is not none and blanks.kind_for(sentence, 0, sentence.words.size) == :name {
-    lines.push(Line { ..with_blanks(sentence, [(0, sentence.words.size, :name)]), after })
+  if blanks.kind_for(sentence, 0, sentence.words.size) == :name {
+    name = with_blanks(sentence, [(0, sentence.words.size, :name)])
+    match place {
+      :opening => lines.push(Line { ..name, is_opening: true })
+      :after_line(line) => lines.push(Line { ..name, after: line })
+      :after_addition => {}
+    }
   }
 
   lines

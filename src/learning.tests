@@ -67,7 +67,19 @@ test "names at the head of the letters open no blank for one writer's plea at th
     if writer == 0 { "Save the old mill.\n{plea}" } else { "Name{writer}\nSave the old mill." }
   })
 
-  expect shown(lines) == ["Save the old mill."]
+  expect shown(lines) == ["Save the old mill.", "[Name]"]
+  expect templates.Separator(lines).separate("Save the old mill.\n{plea}").has(:added(plea))
+}
+
+test "a subject is never taken for an opening name" {
+  subject = each("Subject: Lost Passport", "Subject: Lost Passport\n\nVisa Expired")
+  lines = learn([], 12, writer => {
+    "{if writer < 6 { "Name{writer}" } else { "Subject: Case{writer}" }}\n\nSave the old mill."
+  })
+
+  expect shown(lines) == ["[Name]", "Save the old mill."]
+  pieces = templates.Separator(lines).separate("{subject}\n\nSave the old mill.")
+  expect pieces.filter_map(piece => piece.line()) == [1]
 }
 
 // The kinds of sentence that learning has to tell apart. Each stands on a line of its own.

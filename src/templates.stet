@@ -11,8 +11,17 @@ const min_context_words = 3
 pub type Part = fixed(Text) | blank(Blank)
 
 // One sentence of a template. A line that's all blank, such as a signature, would fit too much, so
-// it only applies to the sentence that comes straight after the line at the index `after`.
-pub data Line { parts: List<Part>, after: Size? = none }
+// it only applies to the sentence that comes straight after the line at the index `after`, or with
+// `is_opening` to a letter's first sentence.
+pub data Line { parts: List<Part>, after: Size? = none, is_opening: Bool = false }
+
+// Where a sentence stands in its letter.
+pub type Place = opening | after_line(Size) | after_addition
+
+// Returns the place that follows a sentence, given that sentence's line.
+pub fn place_after(line: Size?) -> Place {
+  if line is some(index) { :after_line(index) } else { :after_addition }
+}
 
 // A letter's differences are a list of these, in order. `line` is an index into the template.
 pub type Piece =
@@ -104,11 +113,17 @@ pub proof fn growth_keeps_text(template: [Line], longer: [Line], pieces: [Piece]
 type Slot = word(Text) | blank(Blank)
 
 // A line, made ready to compare with sentences.
-pub type Pattern { slots: List<Slot>, pub readonly fixed_words: Int, after: Size? }
+pub type Pattern {
+  slots: List<Slot>,
+  pub readonly fixed_words: Int,
+  after: Size?,
+  is_opening: Bool,
+}
   claim @fixed_words == @slots.count(slot => slot is :word(_))
 
 pub fn Pattern.new(line: Line) -> Pattern {
-  claim result.slots == slots_of(line) and result.after == line.after
+  claim result.slots == slots_of(line)
+  claim result.after == line.after and result.is_opening == line.is_opening
 
   var slots = List<Slot>()
   for part in line.parts {
@@ -118,7 +133,12 @@ pub fn Pattern.new(line: Line) -> Pattern {
     }
   }
 
-  Pattern { fixed_words: slots.count(slot => slot is :word(_)), slots, after: line.after }
+  Pattern {
+    fixed_words: slots.count(slot => slot is :word(_)),
+    slots,
+    after: line.after,
+    is_opening: line.is_opening,
+  }
 }
 
 fn word_slots(wording: Str) -> List<Slot> {
@@ -129,8 +149,10 @@ pub fn Pattern.has_blanks(self) -> Bool { @fixed_words < @slots.size }
 
 pub fn Pattern.is_vague(self) -> Bool { @has_blanks() and @fixed_words < min_context_words }
 
-// Whether the line may come next, given the line of the letter's previous sentence.
-pub fn Pattern.may_follow(self, previous: Size?) -> Bool { @after is none or @after == previous }
+pub fn Pattern.may_stand(self, place: Place) -> Bool {
+  if @is_opening and place is not :opening { return false }
+  @after is not some(line) or place == :after_line(line)
+}
 
 // Returns what the sentence has in each blank, or none if it isn't this line.
 pub fn Pattern.fills(self, sentence: Sentence) -> List<Text>? {
@@ -181,26 +203,26 @@ fn fill_blank(blank: Blank, rest: [Slot], sentence: Sentence, from: Int) -> List
 }
 
 // Finds the first line that fits a letter's next sentence, given the lines that the letter has
-// used, and the line of its previous sentence. A line with blanks fits only once, so that nobody
-// can write a message a blank at a time.
+// used, and the sentence's place. A line with blanks fits only once, so that nobody can write a
+// message a blank at a time.
 pub fn find_line(
   patterns: [Pattern],
   sentence: Sentence,
   used: [Size],
-  previous: Size?,
+  place: Place,
 ) -> (Size, List<Text>)? {
   claim if result is some((line, _)) {
-    line < patterns.size and applies(patterns[line], line, sentence, used, previous)
+    line < patterns.size and applies(patterns[line], line, sentence, used, place)
   }
 
   claim every line, pattern in patterns {
-    if applies(pattern, line, sentence, used, previous) {
+    if applies(pattern, line, sentence, used, place) {
       result is some((first, _)) and first <= line
     }
   }
 
   for line, pattern in patterns {
-    if not pattern.may_follow(previous) { continue }
+    if not pattern.may_stand(place) { continue }
     if pattern.has_blanks() and used.has(line) { continue }
     if pattern.fills(sentence) is some(fills) { return (line, fills) }
   }
@@ -212,7 +234,9 @@ pub fn find_line(
 pub type Separator { pub readonly template: List<Line>, patterns: List<Pattern> }
   claim @patterns.size == @template.size
   claim every at, line in @template {
-    @patterns[at].slots == slots_of(line) and @patterns[at].after == line.after
+    @patterns[at].slots == slots_of(line)
+      and @patterns[at].after == line.after
+      and @patterns[at].is_opening == line.is_opening
   }
 
 pub fn Separator.new(template: [Line]) -> Separator {
@@ -232,35 +256,42 @@ pub fn Separator.separate(self, letter: Str) -> List<Piece> {
       piece,
       Sentence(piece.text(@template)),
       lines_in(result[..at]),
-      last_line(result[..at]),
+      next_place(result[..at]),
     )
   }
 
   // Nothing is taken for a signature unless it stands in the signature's place.
   claim every at, piece in result {
     if piece.line() is some(line) and @template[line].after is some(earlier) {
-      last_line(result[..at]) == earlier
+      next_place(result[..at]) == :after_line(earlier)
     }
   }
 
-  var pieces = List<Piece>(), used = List<Size>(), previous: Size? = none
+  // Nothing is taken for an opening name unless it's the letter's first sentence.
+  claim every at, piece in result {
+    if piece.line() is some(line) and @template[line].is_opening {
+      every earlier in result[..at] { earlier is :spacing(_) }
+    }
+  }
+
+  var pieces = List<Piece>(), used = List<Size>(), place = Place.opening
   chunks = prose.split(letter)
   for at, chunk in chunks {
     invariant pieces.map(piece => piece.text(@template)) == chunks[..at]
     invariant pieces.map(piece => text_of_piece(@template, piece)) == chunks[..at]
     invariant every line: Size { used.has(line) == lines_in(pieces).has(line) }
-    invariant previous == last_line(pieces)
+    invariant place == next_place(pieces)
     invariant every earlier, piece in pieces {
       @is_true_of(
         piece,
         Sentence(chunks[earlier]),
         lines_in(pieces[..earlier]),
-        last_line(pieces[..earlier]),
+        next_place(pieces[..earlier]),
       )
     }
 
-    piece = @piece_for(chunk, used, previous)
-    if piece is not :spacing(_) { previous = piece.line() }
+    piece = @piece_for(chunk, used, place)
+    if piece is not :spacing(_) { place = place_after(piece.line()) }
     if piece.line() is some(line) { used.push_unique(line) }
     pieces.push(piece)
   }
@@ -268,13 +299,13 @@ pub fn Separator.separate(self, letter: Str) -> List<Piece> {
   pieces
 }
 
-fn Separator.piece_for(self, chunk: Str, used: [Size], previous: Size?) -> Piece {
+fn Separator.piece_for(self, chunk: Str, used: [Size], place: Place) -> Piece {
   claim result.text(@template) == chunk
-  claim @is_true_of(result, Sentence(chunk), used, previous)
+  claim @is_true_of(result, Sentence(chunk), used, place)
 
   sentence = Sentence(chunk)
   if sentence.words.is_empty() { return :spacing(chunk) }
-  (line, fills) = find_line(@patterns, sentence, used, previous) else return :added(chunk)
+  (line, fills) = find_line(@patterns, sentence, used, place) else return :added(chunk)
   if @template[line].filled(fills) == chunk {
     :copied(line, fills)
   } else {
@@ -288,9 +319,9 @@ pub proof fn no_plea_passes_as_shared(
   piece: Piece,
   sentence: Sentence,
   used: [Size],
-  previous: Size?,
+  place: Place,
 ) {
-  require separator.is_true_of(piece, sentence, used, previous)
+  require separator.is_true_of(piece, sentence, used, place)
   claim if piece is :spacing(_) { sentence.words.is_empty() }
   claim if piece.line() is some(line) {
     hides_no_plea(slots_of(separator.template[line]), sentence, 0)
@@ -298,30 +329,36 @@ pub proof fn no_plea_passes_as_shared(
 }
 
 // What the claims mean by a sentence that's spacing, a template's line or an addition. `used` has
-// the lines that came earlier in the letter, and `previous` is the last sentence's.
+// the lines that came earlier in the letter.
 spec fn Separator.is_true_of(
   self,
   piece: Piece,
   sentence: Sentence,
   used: [Size],
-  previous: Size?,
+  place: Place,
 ) -> Bool {
   says_something = any at in 0..sentence.text.size { prose.says_something_at(sentence.text, at) }
   match piece {
     :spacing(_) => not says_something
     :copied(line, _) | :respelled(line, _) =>
-      line < @patterns.size and applies(@patterns[line], line, sentence, used, previous)
+      line < @patterns.size and applies(@patterns[line], line, sentence, used, place)
     :added(_) => says_something
-      and every line, pattern in @patterns { not applies(pattern, line, sentence, used, previous) }
+      and every line, pattern in @patterns { not applies(pattern, line, sentence, used, place) }
   }
 }
 
 spec fn lines_in(pieces: [Piece]) -> List<Size> { pieces.filter_map(piece => piece.line()) }
 
-// The line of the last sentence, which is none if that's an addition.
-spec fn last_line(pieces: [Piece]) -> Size? {
-  last = try pieces.last()
-  if last is :spacing(_) { last_line(pieces[..pieces.size - 1]) } else { last.line() }
+// The place of the sentence that comes after these pieces.
+spec fn next_place(pieces: [Piece]) -> Place {
+  claim (result is :opening) == every piece in pieces { piece is :spacing(_) }
+
+  last = pieces.last() else return :opening
+  match last {
+    :spacing(_) => next_place(pieces[..pieces.size - 1])
+    :copied(line, _) | :respelled(line, _) => :after_line(line)
+    :added(_) => :after_addition
+  }
 }
 
 spec fn applies(
@@ -329,10 +366,11 @@ spec fn applies(
   line: Size,
   sentence: Sentence,
   used: [Size],
-  previous: Size?,
+  place: Place,
 ) -> Bool {
   reads_as(pattern.slots, sentence)
-    and (pattern.after is none or pattern.after == previous)
+    and (pattern.after is not some(earlier) or place == :after_line(earlier))
+    and (not pattern.is_opening or place is :opening)
     and not (pattern.slots.any(slot => slot is :blank(_)) and used.has(line))
 }
 
