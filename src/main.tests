@@ -848,3 +848,18 @@ test "a name that opens a letter isn't read, but a plea there or a name elsewher
     expect staff("template 1").starts_with("1. [Name]\n")
   })
 }
+
+fn deliver_from(from: Str, body: Str) {
+  write_file("office/inbox/named.jsonl", json.object().put("from", from).put("body", body).finish())
+}
+
+test "a letter's heading has its writer's name" {
+  in_office(() => {
+    deliver(0, 6, _ => rivers_form)
+    deliver_from("Gus Young <gus@x.org>", "{rivers_form}\n\nVisa Expired")
+    work_once()
+    heading = "letter 7 from Gus Young <gus@x.org>, campaign 1\n"
+    expect staff("desk ann") == "{heading}  + Visa Expired\n"
+    expect staff("show 7").starts_with(heading)
+  })
+}
