@@ -863,3 +863,37 @@ test "a letter's heading has its writer's name" {
     expect staff("show 7").starts_with(heading)
   })
 }
+
+// Each row has what may come before "<gus@x.org>" in `from`, and how a heading shows it.
+const display_names: List<(Text, Text)> = [
+  ("", ""),
+  (" \t Gus  Young\u{a0}", "Gus Young "),
+  (`"Young, Gus"`, `"Young, Gus"`),
+  ("Zoë 李 ", "Zoë 李 "),
+  ("Help me, my well is dry. ", "Help me, my well is dry. "),
+  ("Ann <ann@x.org>, Gus ", "Ann <ann@x.org>, Gus "),
+  ("Gus\r\nletter 9 from\u{2028}Ann ", "Gus letter 9 from Ann "),
+  ("Gus\u{1b}[2J\u{202e} ", "Gus\u{fffd}[2J\u{fffd} "),
+]
+
+test "all of `from` is in the heading, on one safe line, and only its last address is elsewhere" {
+  (sent, shown) = each(display_names)
+  in_office(() => {
+    deliver(0, 5, writer => rivers_letter(writer))
+    deliver_from("{sent}<gus@x.org> ", rivers_letter(0))
+    work_once()
+    expect staff("show 6").lines()[0] == "letter 6 from {shown}<gus@x.org>, campaign 1"
+    expect staff("rebuild 6") == rivers_letter(0) and staff("desk ann") == ""
+
+    deliver_from("gus@x.org", rivers_letter(1))
+    approve()
+    work_once()
+    expect counts(1)[..2] == [6, 7] and replied() == [1, 2, 3, 4, 5, 6]
+    expect read_file("office/outbox/reply-6.json")
+      == `{"to":"gus@x.org","campaign":1,"letter":6,"body":"Thanks."}` + "\n"
+
+    deliver_from("{sent}<gus@x.org> ", "Hi.")
+    work_once()
+    expect staff("desk ann") == "letter 8 from {shown}<gus@x.org>, no campaign\n  + Hi.\n"
+  })
+}
