@@ -7,7 +7,6 @@
 - Two campaigns that share most of their wording are taken for one, with the lines of both, even if they take opposite sides. Staff can strike a line, but may see only "I urge you to [words] the Act", where some wrote "pass" and some "reject". Should they be able to split a campaign?
 - One campaign is taken for several if over half of its words are in sentences that groups of senders write differently: a short letter that names their town, or copies wrapped at under 45 columns. Its count is split, and someone who sends two versions gets two replies. A town can't be told from a bill's name, so should staff be able to merge campaigns?
 - If a web form's footer is longer than a campaign's own wording, personal letters with that footer can join the campaign. They're read, but they count among its senders. Should staff be able to name wording that marks no campaign?
-- The name in `"from": "Ann Lee <ann@example.org>"` isn't kept or shown, and of two addresses only the last is. Should it be part of the letter, as the subject is?
 
 ## Rules that must always hold
 1. Every letter can be rebuilt exactly from its template and its differences.
@@ -22,6 +21,7 @@
 
 ## Other rules
 - A sender is an email address, ignoring case, any `+tag`, and how its accents or its domain are encoded.
+- A letter's heading in `desk` and `show` gives `from` as it was sent, trimmed and made safe on one line. It's no part of the letter's text, and no addition. The sender, and a reply's `to`, are its last address. A letter that an earlier build received shows just that address.
 - A letter with the same `from`, `subject`, `body` and `id` as an earlier one is the same letter, and is skipped. One with any other field is rejected.
 - A subject is the letter's first paragraph, after "Subject: ", so a plea there is found too.
 - Sentences are compared without their case, spacing and punctuation. Any other change makes a sentence an addition. Leaving one out doesn't.

@@ -10,9 +10,10 @@ import ./templates
 data Incoming is Json { from: Text, body: Text, subject: Text? = none, id: Text? = none }
 
 pub data Envelope is Json {
-  address: Text,      // where a reply goes
-  sender: Text,       // the same for every spelling of that address
-  fingerprint: Text,  // the same if this very letter is delivered again
+  address: Text,       // where a reply goes
+  sender: Text,        // the same for every spelling of that address
+  fingerprint: Text,   // the same if this very letter is delivered again
+  from: Text? = none,  // as it was sent, name and all, which older journals don't have
 }
 
 pub data Invalid { reason: Text }
@@ -33,6 +34,7 @@ pub fn parse(line: [u8]) -> (Envelope, Text) {
       address,
       sender: sender_of(address),
       fingerprint: fingerprint(json.encode(incoming)),
+      from: incoming.from,
     },
     text,
   )

@@ -106,5 +106,6 @@ fn additions(office: Office, letter: Letter) -> List<Text> {
 fn heading(office: Office, index: Size) -> Text {
   letter = office.letters[index]
   campaign = letter.campaign().map(at => "campaign {at + 1}") else "no campaign"
-  "letter {index + 1} from {one_line(letter.envelope.address)}, {campaign}"
+  writer = letter.envelope.from else letter.envelope.address
+  "letter {index + 1} from {one_line(writer)}, {campaign}"
 }
