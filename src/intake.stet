@@ -6,6 +6,7 @@ import ./folders { Folders }
 import ./mail { Envelope }
 import ./office { Event, Office }
 import ./sorting { Sorter }
+import ./templates { Separator }
 
 // The other tasks get a turn after this many letters.
 const batch_size = 200
@@ -90,6 +91,16 @@ fn receipts(office: Office, batch: [(Envelope, Text)]) -> List<Event> {
     office.fingerprints.has(letter.0.fingerprint)
       or batch[..at].any(earlier => earlier.0.fingerprint == letter.0.fingerprint)
       or result.has(:received(letter.0, letter.1))
+  }
+
+  // A letter is filed with just the differences that its campaign's separator finds in it.
+  claim every at, event in result {
+    if event is :filed(_, filing) {
+      at > 0
+        and result[at - 1] is :received(_, text)
+        and filing.campaign < office.campaigns.size
+        and filing.pieces == Separator(office.campaigns[filing.campaign].template).separate(text)
+    }
   }
 
   sorter = Sorter(office)

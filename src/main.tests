@@ -897,3 +897,42 @@ test "all of `from` is in the heading, on one safe line, and only its last addre
     expect staff("desk ann") == "letter 8 from {shown}<gus@x.org>, no campaign\n  + Hi.\n"
   })
 }
+
+const factories = "Factories upstream have dumped waste for thirty years."
+
+test "a plea is still read after its letter is revisited" {
+  in_office(() => {
+    deliver(0, 5, _ => rivers_form)
+    work_once("--reader kim")
+    deliver(
+      5,
+      10,
+      writer => "{rivers_form} {factories}{if writer == 7 { " My well is dry." } else { "" }}",
+    )
+    work_once("--reader kim")
+    expect staff("template 1").contains("3. {factories}")
+    expect staff("desk kim") == "letter 8 from w7@example.org, campaign 1\n  + My well is dry.\n"
+  })
+}
+
+test "a desk has just a writer's own sentences, however often their letter is revisited" {
+  set_time_limit(120s)
+  (arrival, plea_at) = (each(0..4), each(0..=3))
+  shared: List<Text> = [rivers_form, factories, "Act now."]
+  var sentences = copy shared
+  sentences.insert(plea_at, "My well is dry.")
+
+  // Each wave of senders but the last teaches the office one more part of the letter.
+  in_office(() => {
+    for wave in 0..4 {
+      if wave == arrival { deliver(99, 100, _ => sentences.join(" ")) }
+      work_once()
+      deliver(wave * 5, wave * 5 + 5, _ => shared.first_items(wave + 1).join(" "))
+      work_once()
+      if wave < arrival { continue }
+
+      own = sentences.filter(sentence => not shared.first_items(wave + 1).has(sentence))
+      expect staff("desk ann").lines()[1..].join("\n") == own.map(each => "  + {each}").join("\n")
+    }
+  })
+}

@@ -17,6 +17,7 @@ pub fn Sorter.new(office: Office) -> Sorter {
   claim result.separators.size == office.campaigns.size
   claim every index, campaign in office.campaigns {
     result.separators[index].template == campaign.template
+      and result.separators[index] == Separator(campaign.template)
   }
 
   Sorter {
@@ -98,6 +99,14 @@ fn revisit(folders: Folders) {
   (count, sorter) = books.ask(folders, office => (office.letters.size, Sorter(office)))
   for start in 0..count by batch_size {
     books.change(folders, office => {
+      // A letter is filed again with just the differences that the separator finds in it.
+      claim every event in result {
+        event is :filed(index, filing)
+          and index < office.letters.size
+          and filing.pieces
+            == sorter.separators[filing.campaign].separate(office.text(office.letters[index]))
+      }
+
       var events = List<Event>()
       for index in start..min(start + batch_size, count) {
         letter = office.letters[index]
