@@ -41,7 +41,7 @@ A worker for an office that gets floods of campaign mail. It learns each campaig
 | **Reading.** A letter waits for a reader exactly when it has an addition or a struck line, or is in no campaign, and hasn't been closed. It's due no form reply meanwhile. Only the reader who holds it can close it, apart from an undo, and striking one of its lines reopens it. The check on `--struck` passes exactly when it names all of the letter's struck lines. The sentences picked for its reader are all of those. | Printing them, and that `close` makes the check on struck lines. Nothing checks that `--reader` is who's typing, or that they looked at their desk before closing. |
 | **Undoing.** Striking a line and undoing it at once leaves every closed letter as it was. A strike sets a letter's closing aside, and undoing the last such strike brings it back, with its reader and verdict. No undo closes a letter past an addition or a struck line that it didn't have to read when it was closed, unless its reader had the whole letter. | That a closing stays set aside, and isn't forgotten, while its letter is handed out or revisited, and that an older journal gives the same report and desks. |
 | **Counting.** A campaign's senders are exactly those with a letter in it, each once. | Matching two spellings of an address, finding each campaign only once, and the report's other counts. |
-| **Replies.** A letter is due a form reply exactly when it's a plain copy or was closed as `form`, staff have approved every line that it uses, and its sender hasn't had that campaign's reply. Only such a reply is recorded, and it's never forgotten. It's addressed to that letter's writer, in the approved words. Each is drafted only after a whole `--pace` of waiting. | That the worker goes on to send all that are due, that it checks a draft against the journal rightly, and that each reaches the outbox once, through crashes. |
+| **Replies.** A letter is due a form reply exactly when it's a plain copy or was closed as `form`, staff have approved every line that it uses, and its sender hasn't had that campaign's reply. Only such a reply is recorded, and it's never forgotten. It's addressed to that letter's writer, in the approved words. Each is drafted only after a whole `--pace` of waiting. The check on a draft passes exactly when the office has a reply recorded for that very letter, and no draft leaves until that check has passed. | That the worker goes on to send all that are due, that the draft that's checked is the one that leaves, and that each reaches the outbox once, through crashes. |
 | **Desks.** Once a round's assignments are made, no desk is over its size, nobody outside the pool has a letter to read, and no letter waits while a desk has room. No other change adds a letter to a desk. | That the worker keeps running those rounds, and printing a desk. Between rounds, a letter can wait beside a desk that has just been cleared. |
 | **Keeping mail.** A letter in a batch is left out only if the office or the batch already has its fingerprint. An inbox file is removed only if no read or save of it failed, and the journal is synced after each change is added. Its end is cut off only after a save has succeeded. | That every line gets into a batch, that different letters have different fingerprints, that the journal reads back what was saved, that the end that's saved is the one that's cut, and recovery from a failed sync. |
 

@@ -936,3 +936,60 @@ test "a desk has just a writer's own sentences, however often their letter is re
     }
   })
 }
+
+// What the journal says of replies when a crash leaves a draft for letter 6.
+type Recorded = no_reply | other_senders | same_sender | later_letter | own_reply
+
+test "after a crash, a draft leaves exactly when its own reply was recorded" {
+  recorded = each(Recorded.all)
+  writer = if recorded is :same_sender { 0 } else { 5 }
+  in_office(() => {
+    deliver(0, 5, _ => rivers_form)
+    work_once()
+    if recorded is not :no_reply {
+      expect run_command("-o office approve 1 --through 2", input: "Thanks.").exit_code == 0
+    }
+
+    // A letter that waits for its reader is passed over for its sender's next one.
+    deliver(
+      writer,
+      writer + 1,
+      _ => rivers_form + if recorded is :own_reply { "" } else { " Help." },
+    )
+    work_once()
+    if recorded is :later_letter { deliver(5, 6, _ => rivers_form) }
+    work_once()
+    expect collect_outbox() == match recorded {
+      :no_reply => []
+      :other_senders | :same_sender => [1, 2, 3, 4, 5]
+      :later_letter => [1, 2, 3, 4, 5, 7]
+      :own_reply => [1, 2, 3, 4, 5, 6]
+    }
+
+    draft = "\{\"to\":\"w{writer}@example.org\",\"campaign\":1,\"letter\":6,\"body\":\"Thanks.\"}\n"
+    write_file("office/outbox/.draft", draft)
+    if each(true, false) { _ = staff("strike 1 1") }
+    work_once()
+    expect files_in("outbox") == if recorded is :own_reply { [draft] } else { [] }
+  })
+}
+
+test "an unrecorded draft is dropped if its letter has a struck line, though other replies have gone" {
+  in_office(() => {
+    deliver(0, 5, _ => rivers_form)
+    work_once()
+    expect run_command("-o office approve 1 --through 2", input: "Thank you.").exit_code == 0
+    work_once()
+    expect collect_outbox() == [1, 2, 3, 4, 5]
+
+    _ = staff("strike 1 1")
+    deliver(5, 6, _ => rivers_form)
+    work_once()
+    write_file(
+      "office/outbox/.draft",
+      `{"to":"w5@example.org","campaign":1,"letter":6,"body":"Thank you."}`,
+    )
+    work_once()
+    expect files_in("outbox") == []
+  })
+}

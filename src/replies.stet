@@ -86,5 +86,12 @@ fn settle_draft(folders: Folders) {
 }
 
 fn is_recorded(folders: Folders, reply: Reply) -> Bool {
+  // The answer is the office's, about this very letter.
+  claim if succeeds {
+    last Office.was_replied_to(_, index) returned answer
+      and index == reply.letter - 1
+      and answer == result
+  }
+
   books.ask(folders, office => office.was_replied_to(reply.letter - 1))
 }
