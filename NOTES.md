@@ -1,9 +1,6 @@
 # Notes
 
 ## Open questions
-- SPEC.md doesn't say how mail comes and goes. Letters come as JSON Lines files in an inbox folder, and replies leave as files in an outbox folder, for the office's mail system to send. If the power fails just as that system takes a reply, the file can come back under the same name, which it should skip.
-- May a letter with added sentences get the form reply too? Here it gets one only after its reader says that the form reply will do.
-- Where does a filled blank end and a plea begin? The rule below is a guess that leans toward reading. A plea that looks like a name and stands in a name's place, such as "Visa Expired" or "SON IN JAIL CALL 555 1234" for a signature, still gets past it. Should readers skim every fill that isn't the sender's own name?
 - Two campaigns that share most of their wording are taken for one, with the lines of both, even if they take opposite sides. Staff can strike a line, but may see only "I urge you to [words] the Act", where some wrote "pass" and some "reject". Should they be able to split a campaign?
 - One campaign is taken for several if over half of its words are in sentences that groups of senders write differently: a short letter that names their town, or copies wrapped at under 45 columns. Its count is split, and someone who sends two versions gets two replies. A town can't be told from a bill's name, so should staff be able to merge campaigns?
 - If a web form's footer is longer than a campaign's own wording, personal letters with that footer can join the campaign. They're read, but they count among its senders. Should staff be able to name wording that marks no campaign?
@@ -20,6 +17,7 @@
 9. An office that an earlier build wrote still opens, with the same report and desks.
 
 ## Other rules
+- Letters come as JSON Lines files in an inbox folder, and replies leave as files in an outbox folder, for the office's mail system to send. If the power fails just as that system takes a reply, the file can come back under the same name, which it should skip.
 - A sender is an email address, ignoring case, any `+tag`, and how its accents or its domain are encoded.
 - A letter's heading in `desk` and `show` gives `from` as it was sent, trimmed and made safe on one line. It's no part of the letter's text, and no addition. The sender, and a reply's `to`, are its last address. A letter that an earlier build received shows just that address.
 - A letter with the same `from`, `subject`, `body` and `id` as an earlier one is the same letter, and is skipped. One with any other field is rejected.
@@ -28,10 +26,12 @@
 - A campaign emerges when a quorum of senders share sentences of four words or more, and either a quorum add nothing or most of the letters are three quarters shared.
 - A letter joins a campaign if it has over half of the wording that most of the first senders shared, and that makes 25 words or a quarter of the letter. It never moves to another.
 - A line joins a template when a quorum of senders write it, and they're a tenth of a sample of up to 400. It also has to be in one of the 50 of those letters that propose lines, or fewer if they average over 500 words. A letter of over 300 sentences teaches nothing. Lines are only ever added, at the end.
+- Whether words are a fill or a plea is a guess that leans toward reading. Readers don't skim fills.
 - A `[Name]` blank takes an email address, or up to six capitalized words or numbers. A `[words]` blank also takes up to three ordinary words. Neither takes over 60 bytes, an emoji, a script without capitals, or an English word of appeal or stance, such as "help", "my" or "not" (src/blanks.stet). That goes for an address too, so ann@me.com is read. ME and US pass as postal codes only at the start of a fill, after a comma, or beside a five-digit ZIP code.
 - A line that's all blank, such as a signature, fits only the sentence straight after the line that it was learned after. A name that opens letters is learned on the same terms, and fits only a letter's first sentence, and never a subject. A name anywhere else, or after an addition, is an addition too. Greetings that differ and look like names, such as "Dear Sir," and "Hello,", can be learned as such a line.
 - A letter in no campaign goes to a reader whole. It leaves the desk if it turns out to be a plain copy.
 - Letters are handed out, and replies sent, oldest first, but a reply that falls due waits for all that were due already. The letters of a reader who's no longer in the pool go back in the queue.
+- A letter with additions gets the form reply only when its reader says that the form reply will do.
 - A letter that's closed as `personal` gets no form reply, though its sender's plain copy does. In the report it's "handled", and "replied" counts the closed letters whose sender has had the form reply.
 - Striking a line reopens the closed letters that have it. Once every strike that touched a letter since it was last closed is undone, in any order, that closing stands again, with its verdict, and the letter leaves any desk.
 - A reopened letter is revisited like any open one. If that finds another struck line in it, that strike has to be undone too. If it finds a new addition, only a reader can close the letter.

@@ -51,4 +51,4 @@ Checked at run time: whenever a letter is filed, or its filing is read from the 
 
 The tests also run the whole program against a model of the rules, with commands that run at once, and through simulated kills, power cuts and disk failures. test/flood.py runs 10,000 letters through the built program, and test/growth.py checks that shared footers and long letters don't stall it.
 
-A few words that fit a blank, such as a name or a job, are taken for a fill and aren't read. NOTES.md has the rules.
+A few words that fit a blank, such as a name or a job, are taken for a fill and aren't read. That's a guess, and it has a limit: a plea that looks like a name and stands in a name's place, such as "Visa Expired" where the other senders sign or open with their names, reaches no reader. NOTES.md has the rules.
