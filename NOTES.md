@@ -1,6 +1,7 @@
 # Notes
 
 ## Open questions
+- A letter that an earlier build's undo left open stays open. Should it for good? Here a new strike and undo of one of its lines closes it again, since every strike since its closing is then undone.
 - Two campaigns that share most of their wording are taken for one, with the lines of both, even if they take opposite sides. Staff can strike a line, but may see only "I urge you to [words] the Act", where some wrote "pass" and some "reject". Should they be able to split a campaign?
 - One campaign is taken for several if over half of its words are in sentences that groups of senders write differently: a short letter that names their town, or copies wrapped at under 45 columns. Its count is split, and someone who sends two versions gets two replies. A town can't be told from a bill's name, so should staff be able to merge campaigns?
 - If a web form's footer is longer than a campaign's own wording, personal letters with that footer can join the campaign. They're read, but they count among its senders. Should staff be able to name wording that marks no campaign?
@@ -35,7 +36,7 @@
 - A letter that's closed as `personal` gets no form reply, though its sender's plain copy does. In the report it's "handled", and "replied" counts the closed letters whose sender has had the form reply.
 - Striking a line reopens the closed letters that have it. Once every strike that touched a letter since it was last closed is undone, in any order, that closing stands again, with its verdict, and the letter leaves any desk.
 - A reopened letter is revisited like any open one. If that finds another struck line in it, that strike has to be undone too. If it finds a new addition, only a reader can close the letter.
-- An undo that an earlier build recorded (`restored` in the journal) closes no letter. It still counts as undone, so striking that line and undoing it now brings those closings back.
+- An undo that an earlier build recorded (`restored` in the journal) closes no letter. Its strike still counts as undone.
 - Approving again replaces the reply for those who haven't had one.
 - A damaged journal is refused. Only its last change is moved to rejected/, and logged, if it is found damaged at a start, since a crash can tear that one. If it wasn't a crash, someone has to deliver its letters again, and a reply that it recorded goes out again. Damage that also wipes out where that change starts can't be told from a tear, and the changes that it runs together are moved too.
 - The worker exits with 0 when a signal stops it, even if `--once` has work left. It exits with 1 if the disk fails, and carries on from there when it's started again. If a change to the journal failed or was killed partway, the next writer first copies the journal, and needs room for that.

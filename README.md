@@ -39,7 +39,7 @@ A worker for an office that gets floods of campaign mail. It learns each campaig
 | **Rebuilding.** The differences found for any letter rebuild it exactly. Every letter in the office can be rebuilt, and no later change loses it, alters its text or sender, or moves it to another campaign. | Reading a letter from its JSON line, and printing it. |
 | **Additions.** A sentence is spacing only if it's all white space and punctuation. It's a template's line only if it has that line's words in order, and nothing else but a fill in each blank. Any other sentence is an addition. A line that's tied to another, as a signature is, is taken only straight after it, and an opening name only as the first sentence. The worker files a letter with just the differences that were found, as it comes in and when it's revisited. A fill has at most six words and 60 bytes, and none of the listed words of appeal, apart from the postal codes ME and US. | Which lines a template learns, which campaign a letter joins, which letters are revisited, and where sentences end. Also the list of words, where ME and US are postal codes, which characters a name may have, what looks like an email address, and that an ordinary name does fit a blank. |
 | **Reading.** A letter waits for a reader exactly when it has an addition or a struck line, or is in no campaign, and hasn't been closed. It's due no form reply meanwhile. Only the reader who holds it can close it, apart from an undo, and striking one of its lines reopens it. The check on `--struck` passes exactly when it names all of the letter's struck lines. The sentences picked for its reader are all of those. | Printing them, and that `close` makes the check on struck lines. Nothing checks that `--reader` is who's typing, or that they looked at their desk before closing. |
-| **Undoing.** Striking a line and undoing it at once leaves every closed letter as it was. A strike sets a letter's closing aside, and undoing the last such strike brings it back, with its reader and verdict. No undo closes a letter past an addition or a struck line that it didn't have to read when it was closed, unless its reader had the whole letter. | That a closing stays set aside, and isn't forgotten, while its letter is handed out or revisited, and that an older journal gives the same report and desks. |
+| **Undoing.** Striking a line and undoing it at once leaves every closed letter as it was. A strike sets a letter's closing aside, and undoing the last such strike brings it back, with its reader and verdict. No undo closes a letter past an addition or a struck line that it didn't have to read when it was closed, unless its reader had the whole letter. | That `--undo` records such an undo, that a closing stays set aside, and isn't forgotten, while its letter is handed out or revisited, and that an older journal gives the same report and desks. |
 | **Counting.** A campaign's senders are exactly those with a letter in it, each once. | Matching two spellings of an address, finding each campaign only once, and the report's other counts. |
 | **Replies.** A letter is due a form reply exactly when it's a plain copy or was closed as `form`, staff have approved every line that it uses, and its sender hasn't had that campaign's reply. Only such a reply is recorded, and it's never forgotten. It's addressed to that letter's writer, in the approved words. Each is drafted only after a whole `--pace` of waiting. The check on a draft passes exactly when the office has a reply recorded for that very letter, and no draft leaves until that check has passed. | That the worker goes on to send all that are due, that the draft that's checked is the one that leaves, and that each reaches the outbox once, through crashes. |
 | **Desks.** Once a round's assignments are made, no desk is over its size, nobody outside the pool has a letter to read, and no letter waits while a desk has room. No other change adds a letter to a desk. | That the worker keeps running those rounds, and printing a desk. Between rounds, a letter can wait beside a desk that has just been cleared. |
