@@ -1,10 +1,7 @@
 # Notes
 
 ## Open questions
-- A letter that an earlier build's undo left open stays open. Should it for good? Here a new strike and undo of one of its lines closes it again, since every strike since its closing is then undone.
-- Two campaigns that share most of their wording are taken for one, with the lines of both, even if they take opposite sides. Staff can strike a line, but may see only "I urge you to [words] the Act", where some wrote "pass" and some "reject". Should they be able to split a campaign?
-- One campaign is taken for several if over half of its words are in sentences that groups of senders write differently: a short letter that names their town, or copies wrapped at under 45 columns. Its count is split, and someone who sends two versions gets two replies. A town can't be told from a bill's name, so should staff be able to merge campaigns?
-- If a web form's footer is longer than a campaign's own wording, personal letters with that footer can join the campaign. They're read, but they count among its senders. Should staff be able to name wording that marks no campaign?
+- A split or merge hides nothing, but the worker's learning afterward can take a sentence off a desk. A plea that a quorum wrote may be a tenth of the smaller campaign, and become a line there, and a moved letter's addition may be a line of the kept campaign. Should those letters stay with their readers? Here they're revisited as usual, and staff can strike the line.
 
 ## Rules that must always hold
 1. Every letter can be rebuilt exactly from its template and its differences.
@@ -16,6 +13,10 @@
 7. Striking a line and undoing it at once leaves every closed letter as it was.
 8. No undo closes a letter that still has a struck line that its reader wasn't shown.
 9. An office that an earlier build wrote still opens, with the same report and desks.
+10. Through any splits and merges, no letter is answered twice, and no campaign sends a sender a second form reply.
+11. A split or merge closes no letter, and hides nothing that a reader still had to read.
+12. Splitting and merging back at once leaves the report and desks as they were.
+13. A split or merge happens whole or not at all, even in a crash. Nothing else moves a letter between campaigns.
 
 ## Other rules
 - Letters come as JSON Lines files in an inbox folder, and replies leave as files in an outbox folder, for the office's mail system to send. If the power fails just as that system takes a reply, the file can come back under the same name, which it should skip.
@@ -25,7 +26,7 @@
 - A subject is the letter's first paragraph, after "Subject: ", so a plea there is found too.
 - Sentences are compared without their case, spacing and punctuation. Any other change makes a sentence an addition. Leaving one out doesn't.
 - A campaign emerges when a quorum of senders share sentences of four words or more, and either a quorum add nothing or most of the letters are three quarters shared.
-- A letter joins a campaign if it has over half of the wording that most of the first senders shared, and that makes 25 words or a quarter of the letter. It never moves to another.
+- A letter joins a campaign if it has over half of the wording that most of the first senders shared, and that makes 25 words or a quarter of the letter. It then follows the splits and merges that staff have made, in the order that they made them.
 - A line joins a template when a quorum of senders write it, and they're a tenth of a sample of up to 400. It also has to be in one of the 50 of those letters that propose lines, or fewer if they average over 500 words. A letter of over 300 sentences teaches nothing. Lines are only ever added, at the end.
 - Whether words are a fill or a plea is a guess that leans toward reading. Readers don't skim fills.
 - A `[Name]` blank takes an email address, or up to six capitalized words or numbers. A `[words]` blank also takes up to three ordinary words. Neither takes over 60 bytes, an emoji, a script without capitals, or an English word of appeal or stance, such as "help", "my" or "not" (src/blanks.stet). That goes for an address too, so ann@me.com is read. ME and US pass as postal codes only at the start of a fill, after a comma, or beside a five-digit ZIP code.
@@ -36,7 +37,16 @@
 - A letter that's closed as `personal` gets no form reply, though its sender's plain copy does. In the report it's "handled", and "replied" counts the closed letters whose sender has had the form reply.
 - Striking a line reopens the closed letters that have it. Once every strike that touched a letter since it was last closed is undone, in any order, that closing stands again, with its verdict, and the letter leaves any desk.
 - A reopened letter is revisited like any open one. If that finds another struck line in it, that strike has to be undone too. If it finds a new addition, only a reader can close the letter.
-- An undo that an earlier build recorded (`restored` in the journal) closes no letter. Its strike still counts as undone.
+- An undo that an earlier build recorded (`restored` in the journal) closes no letter. Its strike still counts as undone, so a new strike and undo of one of the letter's lines closes it again.
+- A split moves the letters that have the phrase's whole words in a row, anywhere in the text that `rebuild` prints, even across sentences. Words are compared as in sentences. The new campaign takes the next number, and has the same lines and strikes, no approval, and the phrase as its wording.
+- A merge moves every letter. The kept campaign keeps its wording and approval, and gains the lines that it lacks, at the end and in order. A line that was struck in either is struck, and for a letter to which that's new it's a strike like any other.
+- In a merge, two lines are the same if they have the same words and kinds of blank, and are tied to the same place. So a signature after another line is another line. A line with blanks fits a letter once, so one that the merged template has twice is needed twice.
+- Otherwise a moved letter keeps its number, additions, desk and closing, even one that's set aside. The worker then learns and revisits as it does when it starts.
+- A merge can put a struck line behind one whose blanks fit the same sentence. Such a sentence is still read, in later letters too, and a letter isn't revisited if that would hide one of its struck lines.
+- A merged campaign leaves the report, and its number is never reused. A command that names it is refused, and names the campaign that it's now part of, through any later merges.
+- A split or merge is refused for an unknown campaign, a merge into itself, or a phrase that has no words or is in none or all of the campaign's letters.
+- A campaign owes a sender no form reply once it, or one merged into it, has held a letter of theirs that a form reply answered. Their plain copies there count as "replied".
+- `template` marks a line `(unused)` if `show` lists it for none of the campaign's letters.
 - Approving again replaces the reply for those who haven't had one.
 - A damaged journal is refused. Only its last change is moved to rejected/, and logged, if it is found damaged at a start, since a crash can tear that one. If it wasn't a crash, someone has to deliver its letters again, and a reply that it recorded goes out again. Damage that also wipes out where that change starts can't be told from a tear, and the changes that it runs together are moved too.
 - The worker exits with 0 when a signal stops it, even if `--once` has work left. It exits with 1 if the disk fails, and carries on from there when it's started again. If a change to the journal failed or was killed partway, the next writer first copies the journal, and needs room for that.
