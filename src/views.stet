@@ -39,14 +39,27 @@ fn letter_counts(office: Office, campaign: Size?) -> List<Text> {
 
 pub fn template(office: Office, index: Size) -> Text {
   campaign = office.campaign(index)
+  used = used_lines(office, index)
   var text = ""
   for at, line in campaign.template {
-    mark = if campaign.struck.has(at) { "(struck) " } else { "" }
-    text.add("{at + 1}. {mark}{one_line(line.filled([]))}\n")
+    struck = if campaign.struck.has(at) { "(struck) " } else { "" }
+    unused = if used.has(at) { "" } else { "(unused) " }
+    text.add("{at + 1}. {struck}{unused}{one_line(line.filled([]))}\n")
   }
 
   approval = campaign.approval else return text + "No reply is approved.\n"
   text + "Approved through line {approval.lines}: {one_line(approval.reply)}\n"
+}
+
+fn used_lines(office: Office, campaign: Size) -> Set<Size> {
+  var lines = Set<Size>()
+  for letter in office.letters {
+    if letter.content is :filed(filing) and filing.campaign == campaign {
+      lines.extend(filing.pieces.filter_map(piece => piece.line()))
+    }
+  }
+
+  lines
 }
 
 // Shows a letter's differences: the template lines that it uses, its fills and its own sentences.
