@@ -10,7 +10,9 @@ import ./desks { DeskSize, Readers }
 import ./folders { Folders }
 import ./journal { Journal }
 import ./learning { Quorum }
+import ./moves { Phrase }
 import ./office { Approval, Event, Number, Office, Verdict }
+import ./regrouping { Plan }
 import ./views
 import ./worker
 
@@ -26,6 +28,7 @@ type Command =
   | template(campaign: Number)  // print a campaign's template
   | approve(campaign: Number, Approve)  // approve a campaign's form reply, read from standard input
   | strike(campaign: Number, line: Number, Strike)  // have a template's line read as an addition
+  | split(campaign: Number, Split)  // move the letters that have a phrase to a new campaign
   | desk(reader: Text)  // print the sentences that a reader should read
   | close(letter: Number, Close)  // record that a letter has been read
   | show(letter: Number)  // print how a letter differs from its template
@@ -47,6 +50,10 @@ data Strike {
   undo: Bool,  // make it shared wording again
 }
 
+data Split {
+  phrase: Text,  // words that stand in a row in each letter that should move
+}
+
 data Close {
   reader: Text,          // who read it
   verdict: Verdict,      // form if the form reply will do, or personal if staff have dealt with it
@@ -58,6 +65,7 @@ type Interval = Duration where it > 0s
 Options is cli.Cli { office as "-o --office FOLDER", command as "COMMAND" }
 Work is cli.Cli { readers as "--reader NAME" }
 Approve is cli.Cli { through as "--through LINE" }
+Split is cli.Cli { phrase as "--on PHRASE" }
 
 Close is cli.Cli {
   reader as "--reader NAME", verdict as "--as", struck as "--struck LINE"
@@ -75,6 +83,8 @@ fn run(folders: Folders, command: Command) {
     :strike(campaign, line, options) if options.undo =>
       record(folders, :unstruck(campaign - 1, line - 1))
     :strike(campaign, line, _) => record(folders, :struck(campaign - 1, line - 1))
+    :split(campaign, options) =>
+      regroup(folders, office => regrouping.split(office, campaign - 1, Phrase(options.phrase)))
     :desk(reader) => io.write_stdout(views.desk(load(folders), reader))
     :close(letter, options) => close(folders, letter - 1, options)
     :show(letter) => io.write_stdout(views.differences(load(folders), letter - 1))
@@ -90,17 +100,28 @@ fn load(folders: Folders) -> Office { journal.load(folders.journal()) }
 fn close(folders: Folders, index: Size, options: Close) {
   record_with(folders, office => {
     office.require_seen(index, options.struck.map(line => line - 1))
-    :closed(index, options.reader, options.verdict)
+    [:closed(index, options.reader, options.verdict)]
   })
 }
 
-fn record(folders: Folders, event: Event) { record_with(folders, _ => event) }
+fn regroup<E>(folders: Folders, decide: fn(Office) -> Plan fails E) {
+  var outcome = ""
+  record_with(folders, office => {
+    plan = decide(office)
+    outcome = "letters moved to campaign {plan.to + 1}: {plan.count}\n"
+    plan.events
+  })
 
-fn record_with<E>(folders: Folders, decide: fn(Office) -> Event fails E) {
+  io.write_stdout(outcome)
+}
+
+fn record(folders: Folders, event: Event) { record_with(folders, _ => [event]) }
+
+fn record_with<E>(folders: Folders, decide: fn(Office) -> List<Event> fails E) {
   // Only the worker starts a journal, so that a mistyped folder doesn't become an office.
   if not io.exists(folders.journal()) { fail io.error(folders.journal(), :missing) }
   var saved = Journal()
-  saved.change(folders, office => [decide(office)])
+  saved.change(folders, decide)
 }
 
 fn work(folders: Folders, options: Work) {

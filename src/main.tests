@@ -993,3 +993,71 @@ test "an unrecorded draft is dropped if its letter has a struck line, though oth
     expect files_in("outbox") == []
   })
 }
+
+const rivers_facts = "Our rivers supply the water that we drink. "
+  + "Factories upstream have dumped waste into them for thirty years."
+
+fn vote(side: Str) -> Text {
+  "{rivers_facts} Please vote {side} the Clean Rivers Act this spring."
+}
+
+fn approve_through(campaign: Int, line: Int, reply: Str = "Thanks.") {
+  expect run_command("-o office approve {campaign} --through {line}", input: reply)
+    == CommandResult {}
+}
+
+// Writers 0 to 4 are for the bill and 5 to 9 are against it, and they're taken for one campaign.
+fn deliver_both_sides() {
+  deliver(0, 10, writer => vote(if writer < 5 { "for" } else { "against" }))
+  work_once()
+}
+
+test "a split gives the letters with the phrase a campaign and a reply of their own" {
+  in_office(() => {
+    deliver_both_sides()
+    approve_through(1, 4)
+    expect staff("split 1 --on 'Vote,  AGAINST'") == "letters moved to campaign 2: 5\n"
+    expect staff("report").lines()[2].ends_with("  vote against")
+    work_once()
+    expect collect_outbox() == [1, 2, 3, 4, 5] and counts(2) == [5, 5, 0, 5, 0, 0, 0]
+
+    approve_through(2, 4, "Sorry.")
+    work_once()
+    expect replied() == [6, 7, 8, 9, 10] and staff("rebuild 6") == vote("against")
+    expect read_file("office/outbox/reply-6.json")
+      == `{"to":"w5@example.org","campaign":2,"letter":6,"body":"Sorry."}` + "\n"
+  })
+}
+
+table BadSplit | arguments: Str          | message: Str {
+  unknown      | "2 --on against"        | "there's no campaign with that number"
+  empty        | "1 --on ''"             | "the phrase has no words"
+  wordless     | "1 --on '… ?!'"         | "the phrase has no words"
+  in_none      | "1 --on 'vote again'"   | "none of the campaign's letters has that phrase"
+  in_all       | "1 --on 'clean rivers'" | "all of the campaign's letters have that phrase"
+}
+
+test "a split that's refused changes nothing" {
+  bad = each(BadSplit.all)
+  in_office(() => {
+    deliver(10, 11, _ => "Let me vote again.")
+    deliver_both_sides()
+    journal = read_file("office/journal")
+    expect_refusal("split {bad.arguments}", bad.message)
+    expect read_file("office/journal") == journal
+  })
+}
+
+test "a draft that was recorded before a crash still leaves after its letter has moved" {
+  in_office(() => {
+    deliver_both_sides()
+    approve_through(1, 4)
+    work_once()
+    draft = read_file("office/outbox/reply-10.json") else panic("letter 10 was answered")
+    _ = collect_outbox()
+    write_file("office/outbox/.draft", draft)
+    _ = staff("split 1 --on against")
+    work_once()
+    expect files_in("outbox") == [draft]
+  })
+}

@@ -3,6 +3,7 @@
 import json { Json }
 import ./discovery { Core }
 import ./mail { Envelope }
+import ./moves { Move, Phrase }
 import ./templates { Line, Piece }
 
 // Staff count letters, campaigns and lines from 1.
@@ -47,6 +48,7 @@ pub data Campaign {
   template: List<Line>,
   struck: Set<Size> = Set(),  // the lines that staff want read, however many senders write them
   approval: Approval? = none,
+  phrase: Phrase? = none,  // what it was split off on, in which case its core is empty
 }
 
 pub fn Campaign.is_addition(self, piece: Piece) -> Bool {
@@ -74,6 +76,7 @@ pub type Event =
   | unstruck(campaign: Size, line: Size)
   | restored(campaign: Size, line: Size)  // an undo in an older journal, which closes no letter
   | replied(letter: Size)
+  | split(campaign: Size, phrase: Phrase, letters: Set<Size>)
 
 pub Event is Json
 
@@ -91,6 +94,9 @@ pub table Refusal  | message: LogLine {
   no_such_line     | "the template has no line with that number"
   blank_reply      | "the reply is blank"
   not_due          | "that letter isn't due a form reply"
+  no_words         | "the phrase has no words"
+  in_no_letter     | "none of the campaign's letters has that phrase"
+  in_every_letter  | "all of the campaign's letters have that phrase"
 }
 
 pub Refusal is Shown {
@@ -101,8 +107,11 @@ pub type Office {
   pub readonly letters: List<Letter> = [],
   pub readonly campaigns: List<Campaign> = [],
   pub readonly fingerprints: Set<Text> = Set(),
-  // For a campaign and a sender, the letter that their form reply answered.
+  pub readonly answered: Set<Size> = Set(),  // the letters that a form reply answered
+  // For a campaign and a sender, the first answered letter of theirs that it held. It owes them no
+  // other reply, even if that letter has moved on.
   pub readonly replies: Map<(Size, Text), Size> = Map(),
+  pub readonly moves: List<Move> = [],
 }
   claim every letter in @letters { is_sound(@campaigns, letter) }
   // Only an open letter in a campaign has a closing set aside.
@@ -399,11 +408,9 @@ pub fn Office.due_replies(self) -> List<Size> {
 
 // Whether a form reply has been recorded for this very letter.
 pub fn Office.was_replied_to(self, index: Size) -> Bool {
-  claim result == any _, letter in @replies { letter == index }
+  claim result == @answered.has(index)
 
-  @letters.get(index) is some(letter)
-    and letter.campaign() is some(campaign)
-    and @replies.get((campaign, letter.envelope.sender)) == index
+  @answered.has(index)
 }
 
 pub fn Office.senders(self, campaign: Size) -> Set<Text> {
@@ -536,6 +543,7 @@ pub fn Office.apply(edit self, take event: Event) {
     :unstruck(campaign, line) => @unstrike(campaign, line, closes_letters: true)
     :restored(campaign, line) => @unstrike(campaign, line, closes_letters: false)
     :replied(letter) => @record_reply(letter)
+    :split(campaign, phrase, letters) => @split(campaign, phrase, letters)
   }
 }
 
@@ -704,4 +712,21 @@ fn Office.record_reply(edit self, index: Size) {
   campaign = letter.campaign() else fail Refusal.no_form_reply
   if @stage(letter) is not :reply_due { fail Refusal.not_due }
   @replies[(campaign, letter.envelope.sender)] = index
+  @answered.add(index)
+}
+
+// Moves those of the campaign's letters that are in `moving` to a new campaign.
+fn Office.split(edit self, from: Size, take phrase: Phrase, moving: Set<Size>) {
+  parent = @campaign(from)
+  to = @campaigns.size
+  @campaigns.push(Campaign { ..parent, core: Core { sentences: Map() }, approval: none, phrase })
+  @moves.push(:split(from, to, phrase))
+  for index, edit letter in @letters {
+    if edit letter.content is :filed(filing) and filing.campaign == from and moving.has(index) {
+      filing.campaign = to
+      if @answered.has(index) {
+        _ = @replies.get_or_insert((to, letter.envelope.sender), index)
+      }
+    }
+  }
 }

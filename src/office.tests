@@ -183,3 +183,29 @@ test "no undo closes a letter that's found to have another addition" {
   office.apply(:unstruck(0, 0))
   expect office.stages() == [:needs_reader]
 }
+
+fn Office.split_off(edit self, letters: [Size], campaign: Size = 0) {
+  @apply(:split(campaign, Phrase("any"), Set.of(letters)))
+}
+
+test "someone on both sides is owed the new campaign's reply only if their answered letter stayed" {
+  var office = mill_office()
+  for sender in ["ann", "ann", "bo", "bo", "bo"] { office.post(sender, slogan) }
+  office.approve_all()
+  for index in [0, 2] { office.apply(:replied(index)) }
+  office.split_off([1, 2, 3])
+  office.approve_all(2)
+  expect office.due_replies() == [1]
+  expect office.stages().count(stage => stage is :form_replied) == 4
+}
+
+test "a letter that's split off keeps its desk and its closing, even one that's set aside" {
+  var office = closed_office()
+  office.apply(:struck(0, 1))
+  office.apply(:assigned(0, "lee"))
+  office.split_off([0])
+  office.apply(:unstruck(0, 1))
+  expect office.desk("lee") == [0]
+  office.apply(:unstruck(2, 1))
+  expect office.stages() == [:handled]
+}

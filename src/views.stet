@@ -1,7 +1,7 @@
 // Words what staff see.
 import printf
 import unicode
-import ./office { Letter, Office, Stage, is_sound, is_to_read }
+import ./office { Campaign, Letter, Office, Stage, is_sound, is_to_read }
 import ./templates { text_of_piece }
 
 // Puts a stranger's text on one line, with nothing in it that a terminal would obey.
@@ -13,10 +13,9 @@ pub fn report(office: Office) -> Text {
   for stage in Stage.all { header.push(stage.title) }
   var rows: List<List<Text>> = [header + ["wording"]]
   for index, campaign in office.campaigns {
-    longest = campaign.core.sentences.keys().max_by(key => key.size) else ""
     var row: List<Text> = ["{index + 1}", "{office.senders(index).size}"]
     row.append(letter_counts(office, index))
-    row.push(unicode.truncate(one_line(longest), 28))
+    row.push(unicode.truncate(one_line(wording(campaign)), 28))
     rows.push(row)
   }
 
@@ -24,6 +23,11 @@ pub fn report(office: Office) -> Text {
   unsorted.append(letter_counts(office, none))
   rows.push(unsorted)
   unicode.format_table(rows, [:left] + List.filled(header.size - 1, unicode.Align.right) + [:left])
+}
+
+fn wording(campaign: Campaign) -> Text {
+  if campaign.phrase is some(phrase) { return phrase.words.join(" ") }
+  campaign.core.sentences.keys().max_by(key => key.size) else ""
 }
 
 // Returns the number of a campaign's letters, and then the number at each stage.
