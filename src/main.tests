@@ -1061,3 +1061,60 @@ test "a draft that was recorded before a crash still leaves after its letter has
     expect files_in("outbox") == [draft]
   })
 }
+
+test "later letters follow a split, and nobody is answered twice" {
+  in_office(() => {
+    deliver_both_sides()
+    approve_through(1, 4)
+    work_once()
+    expect collect_outbox().size == 10
+
+    deliver(0, 1, _ => vote("against"))
+    deliver(5, 6, _ => vote("for"))
+    deliver(10, 11, _ => vote("for"))
+    deliver(11, 12, _ => vote("against").replace("vote ", "VOTE,  ") + " My well is dry.")
+    deliver(6, 7, _ => vote("against") + " ")
+    expect staff("split 1 --on 'Vote against'") == "letters moved to campaign 2: 5\n"
+    work_once()
+    expect collect_outbox() == [14]
+    expect staff("report") == """
+      campaign  senders  letters  to read  to approve  to send  replied  handled  wording
+      1               7        7        0           0        0        7        0  factories upstream have dum…
+      2               7        8        1           1        0        6        0  vote against
+      none            -        0        0           0        0        0        0
+
+      """
+    expect staff("template 2") == """
+      1. Our rivers supply the water that we drink.
+      2. Factories upstream have dumped waste into them for thirty years.
+      3. (unused) Please vote for the Clean Rivers Act this spring.
+      4. Please vote against the Clean Rivers Act this spring.
+      No reply is approved.
+
+      """
+
+    // Writer 0's answered letter stayed behind, and the others' came along.
+    approve_through(2, 4)
+    work_once()
+    expect collect_outbox() == [11]
+  })
+}
+
+// Two of the 21 writers add a sentence, which is under a tenth of them.
+fn deliver_small_side() {
+  deliver(0, 21, writer => Kind.short.text + if writer < 2 { " Act now." } else { "" })
+  work_once("--reader ann --quorum 2")
+}
+
+test "a running worker learns from a new campaign's own letters, without new mail" {
+  in_office(() => {
+    deliver_small_side()
+    _ = start_command("-o office work --reader ann --quorum 2")
+    wait(3s)
+    expect letters_on_desk("ann") == [1, 2]
+    _ = staff("split 1 --on 'act now'")
+    wait(3s)
+    expect staff("template 2").contains("2. Act now.") and not staff("template 1").contains("Act")
+    expect letters_on_desk("ann") == []
+  })
+}

@@ -18,3 +18,17 @@ pub fn Phrase.is_in(self, letter: Sentence) -> Bool {
 }
 
 pub type Move = | split(from: Size, to: Size, phrase: Phrase)
+
+// Returns where a letter would be now, had it been in this campaign before any of the moves.
+pub fn follow(moves: [Move], campaign: Size, text: Str) -> Size {
+  if moves.is_empty() { return campaign }
+  letter = Sentence(text)
+  var now = campaign
+  for move in moves {
+    match move {
+      :split(from, to, phrase) => if now == from and phrase.is_in(letter) { now = to }
+    }
+  }
+
+  now
+}

@@ -9,3 +9,13 @@ test "a phrase needs its whole words, in a row" {
   phrase = each("vote again", "ote no", "vote the bill", "against vote", "open now", "{letter} Bye")
   expect not Phrase(phrase).is_in(Sentence(letter))
 }
+
+test "a letter follows each split of the campaign that it's in by then" {
+  moves: List<Move> = [
+    :split(0, 1, Phrase("a")),
+    :split(0, 2, Phrase("b")),
+    :split(1, 3, Phrase("c")),
+  ]
+  expect ["c", "b a", "b c", "a b c"].map(text => follow(moves, 0, text)) == [0, 1, 2, 3]
+  expect follow(moves, 4, "a b c") == 4
+}

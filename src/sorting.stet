@@ -4,6 +4,7 @@ import ./books
 import ./discovery { Core, Unsorted }
 import ./folders { Folders }
 import ./learning { Quorum }
+import ./moves { Move }
 import ./office { Event, Filing, Letter, Office }
 import ./templates { Separator }
 
@@ -11,7 +12,7 @@ import ./templates { Separator }
 const batch_size = 200
 
 // Files letters under the campaigns that an office knows.
-pub type Sorter { cores: List<Core>, separators: List<Separator> }
+pub type Sorter { cores: List<Core>, separators: List<Separator>, moves: List<Move> }
 
 pub fn Sorter.new(office: Office) -> Sorter {
   claim result.separators.size == office.campaigns.size
@@ -23,6 +24,7 @@ pub fn Sorter.new(office: Office) -> Sorter {
   Sorter {
     cores: office.campaigns.map(campaign => campaign.core),
     separators: office.campaigns.map(campaign => Separator(campaign.template)),
+    moves: office.moves,
   }
 }
 
@@ -33,15 +35,29 @@ pub fn Sorter.filing(self, text: Str, known_campaign: Size? = none) -> Filing? {
   // The differences are just those that the campaign's separator finds, additions and all.
   claim if result is some(filing) { filing.pieces == @separators[filing.campaign].separate(text) }
 
-  campaign = try (known_campaign else discovery.recognize(@cores, text))
+  campaign = try (known_campaign else @campaign_for(text))
   separator = @separators[campaign]
   Filing { campaign, known_lines: separator.template.size, pieces: separator.separate(text) }
 }
 
-// Learns what it can now that there are more than `studied` letters, and returns the new count.
-pub fn study(folders: Folders, quorum: Quorum, studied: Size) -> Size {
-  count = books.ask(folders, office => office.letters.size)
-  if count == studied { return count }
+fn Sorter.campaign_for(self, text: Str) -> Size? {
+  moves.follow(@moves, try discovery.recognize(@cores, text), text)
+}
+
+// How many of the office's letters and moves have been learned from.
+pub data Progress { letters: Size = 0, moves: Size = 0 }
+
+// Learns what it can from all that's new since `before`, and returns how far that is.
+pub fn study(folders: Folders, quorum: Quorum, before: Progress) -> Progress {
+  now = books.ask(folders, office => Progress {
+    letters: office.letters.size,
+    moves: office.moves.size,
+  })
+
+  if now == before { return now }
+
+  // After a split or merge, old letters have something new to teach.
+  studied = if now.moves == before.moves { before.letters } else { 0 }
 
   // An earlier run may have stopped before it filed a new campaign's letters. They would be
   // discovered a second time.
@@ -54,7 +70,7 @@ pub fn study(folders: Folders, quorum: Quorum, studied: Size) -> Size {
   }
 
   if has_grown { revisit(folders) }
-  count
+  now
 }
 
 fn campaigns_since(office: Office, first_letter: Size) -> Set<Size> {
@@ -73,14 +89,19 @@ fn find_campaigns(folders: Folders, quorum: Quorum) -> Bool {
 }
 
 fn grow_template(folders: Folders, campaign: Size, quorum: Quorum) -> Bool {
-  (template, letters) = books.ask(folders, office => {
-    (office.campaigns[campaign].template, examples(office, campaign))
+  (template, letters, move_count) = books.ask(folders, office => {
+    (office.campaigns[campaign].template, examples(office, campaign), office.moves.size)
   })
 
   texts = letters.map(letter => letter[..])
   lines = cores.compute(() => learning.new_lines(template, texts, quorum)) else fail NoAnswer {}
   if lines.is_empty() { return false }
-  books.change(folders, _ => [:learned(campaign, lines)])
+
+  // If staff have split or merged meanwhile, the next round learns from the right letters.
+  books.change(folders, office => {
+    if office.moves.size == move_count { [:learned(campaign, lines)] } else { [] }
+  })
+
   true
 }
 
@@ -96,28 +117,33 @@ fn examples(office: Office, campaign: Size) -> List<Text> {
 
 // Separates again every letter that a new or longer template may account for.
 fn revisit(folders: Folders) {
-  (count, sorter) = books.ask(folders, office => (office.letters.size, Sorter(office)))
+  count = books.ask(folders, office => office.letters.size)
   for start in 0..count by batch_size {
-    books.change(folders, office => {
-      // A letter is filed again with just the differences that the separator finds in it.
-      claim every event in result {
-        event is :filed(index, filing)
-          and index < office.letters.size
-          and filing.pieces
-            == sorter.separators[filing.campaign].separate(office.text(office.letters[index]))
-      }
-
-      var events = List<Event>()
-      for index in start..min(start + batch_size, count) {
-        letter = office.letters[index]
-        if not is_worth_revisiting(office, letter) { continue }
-        filing = sorter.filing(office.text(letter), letter.campaign()) else continue
-        events.push(:filed(index, filing))
-      }
-
-      events
-    })
+    books.change(folders, office => refilings(office, start, min(start + batch_size, count)))
   }
+}
+
+fn refilings(office: Office, start: Size, end: Size) -> List<Event> {
+  // A letter is filed again with just the differences that its campaign's separator finds in it.
+  claim every event in result {
+    event is :filed(index, filing)
+      and index < office.letters.size
+      and filing.campaign < office.campaigns.size
+      and filing.pieces == Separator(office.campaigns[filing.campaign].template)
+        .separate(office.text(office.letters[index]))
+  }
+
+  // Staff can split or merge between two batches, so each has a sorter of its own.
+  sorter = Sorter(office)
+  var events = List<Event>()
+  for index in start..end {
+    letter = office.letters[index]
+    if not is_worth_revisiting(office, letter) { continue }
+    filing = sorter.filing(office.text(letter), letter.campaign()) else continue
+    events.push(:filed(index, filing))
+  }
+
+  events
 }
 
 // Once a reader has judged a letter's additions, they stay as the reader saw them.

@@ -43,7 +43,7 @@ fn run_job(job: Job, folders: Folders, settings: Settings) {
   match job {
     :intake => repeat(settings, () => intake.empty_inbox(folders))
     :sorting => {
-      var studied: Size = 0
+      var studied = sorting.Progress {}
       repeat(settings, () => { studied = sorting.study(folders, settings.quorum, studied) })
     }
     :replying => repeat(settings, () => replies.send_due(folders, settings.pace))
