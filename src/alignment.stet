@@ -1,0 +1,50 @@
+// Carries one template's lines, and the pieces that use them, over to another template.
+import ./templates { Line, Pattern, Piece }
+
+// `targets` has the index that each line takes, once the other template has `gained` at its end.
+pub data Alignment { targets: List<Size> = [], gained: List<Line> = [] }
+
+pub fn align(lines: [Line], kept: [Line]) -> Alignment {
+  patterns = kept.map(line => Pattern(line))
+  var alignment = Alignment {}
+  for line in lines {
+    // A line is only ever tied to an earlier one.
+    carried = Line { ..line, after: line.after.map(earlier => alignment.targets[earlier]) }
+    if find_twin(patterns, Pattern(carried), alignment.targets) is some(twin) {
+      alignment.targets.push(twin)
+    } else {
+      alignment.targets.push(kept.size + alignment.gained.size)
+      alignment.gained.push(carried)
+    }
+  }
+
+  alignment
+}
+
+// A line with blanks fits a letter only once, so a template may need it twice. Each copy has its
+// own twin.
+fn find_twin(patterns: [Pattern], pattern: Pattern, taken: [Size]) -> Size? {
+  for index, other in patterns {
+    if other == pattern and not taken.has(index) { return index }
+  }
+
+  none
+}
+
+// Returns the piece that has the same text in the template `to`, which may spell its line
+// otherwise.
+pub fn carry_piece(piece: Piece, from: [Line], to: [Line], targets: [Size]) -> Piece {
+  line = piece.line() else return piece
+  target = targets[line]
+  if from[line].parts == to[target].parts {
+    return if piece is :copied(_, fills) {
+      :copied(target, fills)
+    } else {
+      :respelled(target, piece.text(from))
+    }
+  }
+
+  text = piece.text(from)
+  fills: List<Text> = if piece is :copied(_, own) { own } else { [] }
+  if to[target].filled(fills) == text { :copied(target, fills) } else { :respelled(target, text) }
+}
