@@ -29,6 +29,7 @@ type Command =
   | approve(campaign: Number, Approve)  // approve a campaign's form reply, read from standard input
   | strike(campaign: Number, line: Number, Strike)  // have a template's line read as an addition
   | split(campaign: Number, Split)  // move the letters that have a phrase to a new campaign
+  | merge(campaign: Number, Merge)  // move all of a campaign's letters to another
   | desk(reader: Text)  // print the sentences that a reader should read
   | close(letter: Number, Close)  // record that a letter has been read
   | show(letter: Number)  // print how a letter differs from its template
@@ -54,6 +55,10 @@ data Split {
   phrase: Text,  // words that stand in a row in each letter that should move
 }
 
+data Merge {
+  kept: Number,  // the campaign that takes them
+}
+
 data Close {
   reader: Text,          // who read it
   verdict: Verdict,      // form if the form reply will do, or personal if staff have dealt with it
@@ -66,6 +71,7 @@ Options is cli.Cli { office as "-o --office FOLDER", command as "COMMAND" }
 Work is cli.Cli { readers as "--reader NAME" }
 Approve is cli.Cli { through as "--through LINE" }
 Split is cli.Cli { phrase as "--on PHRASE" }
+Merge is cli.Cli { kept as "--into KEPT" }
 
 Close is cli.Cli {
   reader as "--reader NAME", verdict as "--as", struck as "--struck LINE"
@@ -85,6 +91,8 @@ fn run(folders: Folders, command: Command) {
     :strike(campaign, line, _) => record(folders, :struck(campaign - 1, line - 1))
     :split(campaign, options) =>
       regroup(folders, office => regrouping.split(office, campaign - 1, Phrase(options.phrase)))
+    :merge(campaign, options) =>
+      regroup(folders, office => regrouping.merge(office, campaign - 1, options.kept - 1))
     :desk(reader) => io.write_stdout(views.desk(load(folders), reader))
     :close(letter, options) => close(folders, letter - 1, options)
     :show(letter) => io.write_stdout(views.differences(load(folders), letter - 1))

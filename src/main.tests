@@ -1118,3 +1118,105 @@ test "a running worker learns from a new campaign's own letters, without new mai
     expect letters_on_desk("ann") == []
   })
 }
+
+const pension = "My pension has stopped."
+
+fn night_train(town: Str) -> Text {
+  "I ride the night train from {town} to work every single week. Please keep it running."
+}
+
+// Campaigns 1 and 2 have six letters each, and the last three of each have the pension line. Writer
+// 0 is in both.
+fn deliver_two_towns() {
+  deliver(0, 6, writer => night_train("Dayton") + if writer < 3 { "" } else { " {pension}" })
+  work_once("--reader ann --quorum 3")
+  deliver(0, 1, _ => night_train("Akron"))
+  deliver(6, 11, writer => night_train("Akron") + if writer < 8 { "" } else { " {pension}" })
+  work_once("--reader ann --quorum 3")
+}
+
+test "a merge brings letters, lines and strikes, and the kept campaign's reply stands" {
+  in_office(() => {
+    deliver_two_towns()
+    approve_through(1, 3)
+    _ = staff("strike 2 3")
+    work_once()
+    expect collect_outbox() == [1, 2, 3, 4, 5, 6]
+    _ = staff("close 10 --reader ann --as personal --struck 3")
+
+    expect staff("merge 2 --into 1") == "letters moved to campaign 1: 6\n"
+    expect letters_on_desk("ann") == [11, 12] and staff("rebuild 7") == night_train("Akron")
+    expect staff("report") == """
+      campaign  senders  letters  to read  to approve  to send  replied  handled  wording
+      1              11       12        5           2        0        4        1  i ride the night train from…
+      none            -        0        0           0        0        0        0
+
+      """
+    expect staff("template 1") == """
+      1. I ride the night train from Dayton to work every single week.
+      2. Please keep it running.
+      3. (struck) My pension has stopped.
+      4. I ride the night train from Akron to work every single week.
+      Approved through line 3: Thanks.
+
+      """
+
+    // A later letter follows, and writer 0 has had the reply already.
+    deliver(11, 12, _ => night_train("Akron"))
+    approve_through(1, 4)
+    work_once()
+    expect collect_outbox() == [8, 9, 13] and staff("report").lines().size == 3
+  })
+}
+
+test "a command that names a merged campaign is told where it is now, and changes nothing" {
+  command = each(
+    "template 2",
+    "approve 2 --through 1",
+    "strike 2 1",
+    "strike 2 1 --undo",
+    "split 2 --on pension",
+    "merge 2 --into 3",
+    "merge 3 --into 2",
+  )
+  in_office(() => {
+    deliver_two_towns()
+    _ = staff("merge 2 --into 1")
+    expect staff("split 1 --on akron") == "letters moved to campaign 3: 6\n"
+    expect_refusal(command, "campaign 2 was merged into campaign 1")
+
+    _ = staff("merge 1 --into 3")
+    journal = read_file("office/journal")
+    expect_refusal(command, "campaign 2 was merged into campaign 3")
+    expect read_file("office/journal") == journal
+  })
+}
+
+test "a merge that's refused changes nothing" {
+  in_office(() => {
+    deliver_two_towns()
+    _ = staff("strike 1 1")
+    journal = read_file("office/journal")
+    expect_refusal("merge 1 --into 1", "a campaign can't be merged into itself")
+    expect_refusal("merge 1 --into 3", "there's no campaign with that number")
+    expect_refusal("merge 3 --into 1", "there's no campaign with that number")
+    expect read_file("office/journal") == journal
+  })
+}
+
+test "a running worker revisits merged letters, without new mail" {
+  in_office(() => {
+    deliver_two_towns()
+    deliver(
+      20,
+      21,
+      _ => "{night_train("Akron")} I ride the night train from Dayton to work every single week.",
+    )
+    _ = start_command("-o office work --reader ann")
+    wait(3s)
+    expect staff("desk ann").starts_with("letter 13 from w20@example.org, campaign 1\n")
+    _ = staff("merge 1 --into 2")
+    wait(3s)
+    expect staff("desk ann") == ""
+  })
+}

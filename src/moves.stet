@@ -17,7 +17,7 @@ pub fn Phrase.is_in(self, letter: Sentence) -> Bool {
   false
 }
 
-pub type Move = | split(from: Size, to: Size, phrase: Phrase)
+pub type Move = split(from: Size, to: Size, phrase: Phrase) | merge(from: Size, to: Size)
 
 // Returns where a letter would be now, had it been in this campaign before any of the moves.
 pub fn follow(moves: [Move], campaign: Size, text: Str) -> Size {
@@ -27,6 +27,7 @@ pub fn follow(moves: [Move], campaign: Size, text: Str) -> Size {
   for move in moves {
     match move {
       :split(from, to, phrase) => if now == from and phrase.is_in(letter) { now = to }
+      :merge(from, to) => if now == from { now = to }
     }
   }
 

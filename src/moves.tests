@@ -19,3 +19,8 @@ test "a letter follows each split of the campaign that it's in by then" {
   expect ["c", "b a", "b c", "a b c"].map(text => follow(moves, 0, text)) == [0, 1, 2, 3]
   expect follow(moves, 4, "a b c") == 4
 }
+
+test "a letter follows a split of the kept campaign only if that came after the merge" {
+  (split, merge) = (Move.split(0, 2, Phrase("a")), Move.merge(1, 0))
+  expect follow([split, merge], 1, "a") == 0 and follow([merge, split], 1, "a") == 2
+}

@@ -1,6 +1,7 @@
 // All that the office knows, and the rules for changing it. Letters and campaigns are known here by
 // their indexes, which are one less than the numbers that staff see.
 import json { Json }
+import ./alignment
 import ./discovery { Core }
 import ./mail { Envelope }
 import ./moves { Move, Phrase }
@@ -48,7 +49,8 @@ pub data Campaign {
   template: List<Line>,
   struck: Set<Size> = Set(),  // the lines that staff want read, however many senders write them
   approval: Approval? = none,
-  phrase: Phrase? = none,  // what it was split off on, in which case its core is empty
+  phrase: Phrase? = none,     // what it was split off on, in which case its core is empty
+  merged_into: Size? = none,  // where it went. Its core still recognizes letters for that campaign
 }
 
 pub fn Campaign.is_addition(self, piece: Piece) -> Bool {
@@ -77,6 +79,7 @@ pub type Event =
   | restored(campaign: Size, line: Size)  // an undo in an older journal, which closes no letter
   | replied(letter: Size)
   | split(campaign: Size, phrase: Phrase, letters: Set<Size>)
+  | merged(campaign: Size, kept: Size, targets: List<Size>)  // with each line's index in `kept`
 
 pub Event is Json
 
@@ -97,10 +100,20 @@ pub table Refusal  | message: LogLine {
   no_words         | "the phrase has no words"
   in_no_letter     | "none of the campaign's letters has that phrase"
   in_every_letter  | "all of the campaign's letters have that phrase"
+  same_campaign    | "a campaign can't be merged into itself"
+  other_strikes    | "a line is struck in only one of those campaigns"
 }
 
 pub Refusal is Shown {
   fn text(self) -> LogLine { @message }
+}
+
+pub data Merged { campaign: Size, kept: Size }
+
+pub Merged is Shown {
+  fn text(self) -> LogLine {
+    "campaign {@campaign + 1} was merged into campaign {@kept + 1}"
+  }
 }
 
 pub type Office {
@@ -286,7 +299,9 @@ pub fn Office.letter(self, index: Size) -> read Letter {
 }
 
 pub fn Office.campaign(self, index: Size) -> read Campaign {
-  @campaigns.get(index) else fail Refusal.no_such_campaign
+  campaign = @campaigns.get(index) else fail Refusal.no_such_campaign
+  if campaign.merged_into is some(kept) { fail Merged { campaign: index, kept } }
+  campaign
 }
 
 // Returns the letter as it was sent.
@@ -544,6 +559,7 @@ pub fn Office.apply(edit self, take event: Event) {
     :restored(campaign, line) => @unstrike(campaign, line, closes_letters: false)
     :replied(letter) => @record_reply(letter)
     :split(campaign, phrase, letters) => @split(campaign, phrase, letters)
+    :merged(campaign, kept, targets) => @merge(campaign, kept, targets)
   }
 }
 
@@ -729,4 +745,43 @@ fn Office.split(edit self, from: Size, take phrase: Phrase, moving: Set<Size>) {
       }
     }
   }
+}
+
+// The kept campaign has to have every line already, and the two have to agree on which are struck.
+// So a letter has just as much to read afterward.
+fn Office.merge(edit self, from: Size, to: Size, targets: [Size]) {
+  (merged, kept) = (@campaign(from), @campaign(to))
+  if from == to { fail Refusal.same_campaign }
+  if targets.size != merged.template.size { fail Refusal.no_such_line }
+  for line, target in targets {
+    if target >= kept.template.size { fail Refusal.no_such_line }
+    if merged.struck.has(line) != kept.struck.has(target) { fail Refusal.other_strikes }
+  }
+
+  // A letter has been compared with the kept template only as far as the two begin alike.
+  var alike: Size = 0
+  while targets.get(alike) == alike { alike += 1 }
+
+  (source, template) = (@campaigns[from].template, @campaigns[to].template)
+  for edit letter in @letters {
+    if edit letter.content is :filed(filing) and filing.campaign == from {
+      filing.campaign = to
+      filing.known_lines = min(filing.known_lines, alike)
+      filing.pieces =
+        filing.pieces.map(piece => alignment.carry_piece(piece, source, template, targets))
+      if edit letter.reopened is some(reopened) {
+        reopened.strikes = Set.of(reopened.strikes.map(line => targets[line]))
+      }
+    }
+  }
+
+  for (campaign, sender), index in copy @replies {
+    if campaign == from { _ = @replies.get_or_insert((to, sender), index) }
+  }
+
+  for index, edit campaign in @campaigns {
+    if index == from or campaign.merged_into == from { campaign.merged_into = to }
+  }
+
+  @moves.push(:merge(from, to))
 }

@@ -1,3 +1,4 @@
+import ./regrouping
 import ./templates { Separator }
 
 const slogan = "Save the old mill."
@@ -208,4 +209,50 @@ test "a letter that's split off keeps its desk and its closing, even one that's 
   expect office.desk("lee") == [0]
   office.apply(:unstruck(2, 1))
   expect office.stages() == [:handled]
+}
+
+fn Office.merge_into(edit self, from: Size, to: Size) {
+  for event in regrouping.merge(self, from, to).events { @apply(event) }
+}
+
+test "a strike that a merge brings to a letter reopens it, until that's undone" {
+  var office = closed_office()
+  office.apply(:discovered(Core { sentences: Map() }, [line("ACT NOW!")]))
+  office.apply(:struck(2, 0))
+  (from, to, struck) = each((0, 2, 0), (2, 0, 1))
+  office.merge_into(from, to)
+  expect office.stages() == [:needs_reader]
+  office.apply(:unstruck(to, struck))
+  expect office.stages() == [:handled]
+}
+
+test "a closing that's set aside waits for the same line under its new number" {
+  var office = closed_office()
+  office.apply(:discovered(Core { sentences: Map() }, [line("Act now.")]))
+  office.apply(:struck(0, 1))
+  office.apply(:assigned(0, "lee"))
+  office.merge_into(0, 2)
+  office.apply(:unstruck(2, 1))
+  expect office.desk("lee") == [0]
+  office.apply(:unstruck(2, 0))
+  expect office.stages() == [:handled]
+}
+
+test "the kept campaign owes no reply to someone whose answered letter the merged one once held" {
+  var office = mill_office()
+  office.post("ann", slogan)
+  office.post("ann", slogan, 1)
+  for campaign in 0..2 { office.approve_all(campaign) }
+  office.apply(:replied(0))
+  office.split_off([0])
+  expect office.due_replies() == [1]
+  office.merge_into(0, 1)
+  expect office.stages() == [:form_replied, :form_replied]
+}
+
+test "a merge that would lose a line or a strike is refused" {
+  var office = mill_office()
+  expect office.apply(:merged(0, 1, each(List<Size>(), [1], [0, 0]))) fails Refusal.no_such_line
+  office.apply(:struck(each(0, 1), 0))
+  expect office.apply(:merged(0, 1, [0])) fails Refusal.other_strikes
 }

@@ -1,4 +1,5 @@
 // Works out the events that split or merge campaigns. The journal saves them as one change.
+import ./alignment
 import ./moves { Phrase }
 import ./office { Event, Office, Refusal }
 import ./prose { Sentence }
@@ -18,4 +19,18 @@ pub fn split(office: Office, campaign: Size, phrase: Phrase) -> Plan {
     to: office.campaigns.size,
     count: moving.size,
   }
+}
+
+// The new lines and strikes are ordinary events, so they act just as they always do.
+pub fn merge(office: Office, from: Size, to: Size) -> Plan {
+  (merged, kept) = (office.campaign(from), office.campaign(to))
+  lines = alignment.align(merged.template, kept.template)
+  var events: List<Event> = [:learned(to, lines.gained)]
+  for line, target in lines.targets {
+    if merged.struck.has(line) { events.push(:struck(to, target)) }
+    if kept.struck.has(target) { events.push(:struck(from, line)) }
+  }
+
+  events.push(:merged(from, to, lines.targets))
+  Plan { events, to, count: office.letters.count(letter => letter.campaign() == from) }
 }

@@ -13,6 +13,7 @@ pub fn report(office: Office) -> Text {
   for stage in Stage.all { header.push(stage.title) }
   var rows: List<List<Text>> = [header + ["wording"]]
   for index, campaign in office.campaigns {
+    if campaign.merged_into is not none { continue }
     var row: List<Text> = ["{index + 1}", "{office.senders(index).size}"]
     row.append(letter_counts(office, index))
     row.push(unicode.truncate(one_line(wording(campaign)), 28))
