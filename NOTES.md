@@ -42,7 +42,7 @@
 - A merge moves every letter. The kept campaign keeps its wording and approval, and gains the lines that it lacks, at the end and in order. A line that was struck in either is struck, and for a letter to which that's new it's a strike like any other.
 - In a merge, two lines are the same if they have the same words and kinds of blank, and are tied to the same place. So a signature after another line is another line. A line with blanks fits a letter once, so one that the merged template has twice is needed twice.
 - Otherwise a moved letter keeps its number, additions, desk and closing, even one that's set aside. The worker then learns and revisits as it does when it starts.
-- A merge can put a struck line behind one whose blanks fit the same sentence. Such a sentence is still read, in later letters too, and a letter isn't revisited if that would hide one of its struck lines.
+- A merge can put a struck line behind one whose blanks fit the same sentence. Such a sentence is still read in later letters, unless the struck line is a signature or an opening name. A letter isn't revisited if that would hide one of its struck lines.
 - A merged campaign leaves the report, and its number is never reused. A command that names it is refused, and names the campaign that it's now part of, through any later merges.
 - A split or merge is refused for an unknown campaign, a merge into itself, or a phrase that has no words or is in none or all of the campaign's letters.
 - A campaign owes a sender no form reply once it, or one merged into it, has held a letter of theirs that a form reply answered. Their plain copies there count as "replied".

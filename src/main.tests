@@ -1220,3 +1220,41 @@ test "a running worker revisits merged letters, without new mail" {
     expect staff("desk ann") == ""
   })
 }
+
+// Campaign 1 has a blank for the sender's job, and campaign 2 has one job that fits it.
+fn deliver_two_jobs() {
+  jobs = ["nurse", "farmer", "cook", "baker", "pilot"]
+  deliver(0, 5, writer => "{night_train("Dayton")} I am a {jobs[writer]}.")
+  work_once()
+  deliver(5, 10, _ => "{night_train("Akron")} I am a hostage.")
+  work_once()
+  expect staff("template 1").contains("3. I am a [words].")
+}
+
+test "a struck line is still read after a merge, though the kept template has a blank that fits it" {
+  in_office(() => {
+    deliver_two_jobs()
+    _ = staff("strike 2 3")
+    deliver(10, 11, _ => "{night_train("Akron")} I am a hostage. Help.")
+    work_once()
+    _ = staff("merge 2 --into 1")
+    deliver(11, 12, _ => "{night_train("Akron")} I am a hostage.")
+    deliver(12, 13, _ => "{night_train("Akron")} I am a nurse.")
+    work_once("--reader ann --desk-size 9")
+    expect letters_on_desk("ann") == [6, 7, 8, 9, 10, 11, 12]
+    expect staff("desk ann").count("  + I am a hostage.\n") == 7
+  })
+}
+
+test "a merged letter isn't revisited if the kept template would hide its struck line" {
+  in_office(() => {
+    deliver_two_jobs()
+    _ = staff("strike 1 3")
+    deliver(10, 11, _ => "{night_train("Dayton")} I am a hostage. Help.")
+    work_once()
+    _ = staff("merge 1 --into 2")
+    work_once("--reader ann --desk-size 9")
+    expect staff("desk ann")
+      .ends_with("  + I am a hostage.\n  + Help.\n  Close it with --struck 5\n")
+  })
+}

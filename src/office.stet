@@ -51,6 +51,12 @@ pub data Campaign {
   approval: Approval? = none,
   phrase: Phrase? = none,     // what it was split off on, in which case its core is empty
   merged_into: Size? = none,  // where it went. Its core still recognizes letters for that campaign
+  is_mixed: Bool = false,     // whether a merge has put any of its lines in another order
+}
+
+// In a mixed template, a struck line can stand behind one whose blanks fit the same sentence.
+pub fn Campaign.may_be_covered(self) -> Set<Size> {
+  if @is_mixed { @struck } else { Set() }
 }
 
 pub fn Campaign.is_addition(self, piece: Piece) -> Bool {
@@ -761,6 +767,7 @@ fn Office.merge(edit self, from: Size, to: Size, targets: [Size]) {
   // A letter has been compared with the kept template only as far as the two begin alike.
   var alike: Size = 0
   while targets.get(alike) == alike { alike += 1 }
+  if alike < targets.size or merged.is_mixed { @campaigns[to].is_mixed = true }
 
   (source, template) = (@campaigns[from].template, @campaigns[to].template)
   for edit letter in @letters {

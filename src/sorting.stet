@@ -6,13 +6,18 @@ import ./folders { Folders }
 import ./learning { Quorum }
 import ./moves { Move }
 import ./office { Event, Filing, Letter, Office }
-import ./templates { Separator }
+import ./templates { Piece, Separator }
 
 // The other tasks get a turn after this many letters.
 const batch_size = 200
 
 // Files letters under the campaigns that an office knows.
-pub type Sorter { cores: List<Core>, separators: List<Separator>, moves: List<Move> }
+pub type Sorter {
+  cores: List<Core>,
+  separators: List<Separator>,
+  covered: List<Set<Size>>,
+  moves: List<Move>,
+}
 
 pub fn Sorter.new(office: Office) -> Sorter {
   claim result.separators.size == office.campaigns.size
@@ -24,6 +29,7 @@ pub fn Sorter.new(office: Office) -> Sorter {
   Sorter {
     cores: office.campaigns.map(campaign => campaign.core),
     separators: office.campaigns.map(campaign => Separator(campaign.template)),
+    covered: office.campaigns.map(campaign => campaign.may_be_covered()),
     moves: office.moves,
   }
 }
@@ -37,7 +43,12 @@ pub fn Sorter.filing(self, text: Str, known_campaign: Size? = none) -> Filing? {
 
   campaign = try (known_campaign else @campaign_for(text))
   separator = @separators[campaign]
-  Filing { campaign, known_lines: separator.template.size, pieces: separator.separate(text) }
+  var pieces = separator.separate(text)
+  if not @covered[campaign].is_empty() {
+    pieces = pieces.map(piece => separator.uncover(piece, @covered[campaign]))
+  }
+
+  Filing { campaign, known_lines: separator.template.size, pieces }
 }
 
 fn Sorter.campaign_for(self, text: Str) -> Size? {
@@ -140,7 +151,7 @@ fn refilings(office: Office, start: Size, end: Size) -> List<Event> {
     letter = office.letters[index]
     if not is_worth_revisiting(office, letter) { continue }
     filing = sorter.filing(office.text(letter), letter.campaign()) else continue
-    events.push(:filed(index, filing))
+    if keeps_struck_lines(office, letter, filing.pieces) { events.push(:filed(index, filing)) }
   }
 
   events
@@ -152,4 +163,15 @@ fn is_worth_revisiting(office: Office, letter: Letter) -> Bool {
   not letter.is_read()
     and filing.known_lines < office.campaigns[filing.campaign].template.size
     and filing.pieces.any(piece => piece is :added(_))
+}
+
+// After a merge, one of the kept campaign's own lines may fit a sentence that has to be read.
+fn keeps_struck_lines(office: Office, letter: Letter, pieces: [Piece]) -> Bool {
+  :filed(filing) = letter.content else return true
+  struck = office.campaigns[filing.campaign].struck
+  if struck.is_empty() { return true }
+  found = Set.of(pieces)
+  filing.pieces.all(
+    piece => piece.line() is not some(line) or not struck.has(line) or found.has(piece)
+  )
 }

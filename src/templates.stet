@@ -306,11 +306,31 @@ fn Separator.piece_for(self, chunk: Str, used: [Size], place: Place) -> Piece {
   sentence = Sentence(chunk)
   if sentence.words.is_empty() { return :spacing(chunk) }
   (line, fills) = find_line(@patterns, sentence, used, place) else return :added(chunk)
+  @piece_of(line, fills, chunk)
+}
+
+fn Separator.piece_of(self, line: Size, take fills: List<Text>, chunk: Str) -> Piece {
   if @template[line].filled(fills) == chunk {
     :copied(line, fills)
   } else {
     :respelled(line, chunk)
   }
+}
+
+// If a sentence was taken for a line with blanks, but is also one of `lines`, returns it as that.
+pub fn Separator.uncover(self, take piece: Piece, lines: Set<Size>) -> Piece {
+  taken_for = piece.line() else return piece
+  if lines.has(taken_for) or not @patterns[taken_for].has_blanks() { return piece }
+  sentence = Sentence(piece.text(@template))
+  for line in lines {
+    // A line that's tied to a place, as a signature is, would fit too much.
+    if @patterns[line].may_stand(:after_addition)
+        and @patterns[line].fills(sentence) is some(fills) {
+      return @piece_of(line, fills, sentence.text)
+    }
+  }
+
+  piece
 }
 
 // A word of appeal or stance, or an emoji, is always in an addition, unless it's the line's own.

@@ -66,3 +66,16 @@ test "a plea that looks like a name is an addition unless it stands where the na
   expect additions("Protect our rivers.\n{before}SON MISSING IN SYRIA").last()
     == "SON MISSING IN SYRIA"
 }
+
+test "only a sentence that filled a blank is uncovered, and never as a signature" {
+  lines: List<Line> = rivers + [
+    Line { parts: [:fixed("I am a widow in Debt.")] },
+    Line { parts: [:fixed("Protect our "), :blank(:phrase), :fixed(".")] },
+    Line { parts: [:blank(:name)], is_opening: true },
+  ]
+
+  separator = Separator(lines)
+  pieces = separator.separate("I am a widow in Debt. Protect our rivers.\nAnn Lee")
+  expect pieces.filter_map(piece => piece.line()) == [0, 1, 2]
+  expect pieces.filter_map(piece => separator.uncover(piece, Set.of([5, 4, 3])).line()) == [3, 1, 2]
+}
