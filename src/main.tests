@@ -3,8 +3,8 @@ import json
 import sim
 import tasks
 import server/scenarios {
-  CommandResult, becomes_true, check_concurrent, main_host, read_file, read_file_bytes, run_command,
-  start_command, wait, write_file,
+  CommandResult, becomes_true, check_all_or_nothing, check_concurrent, main_host, read_file,
+  read_file_bytes, run_command, start_command, wait, write_file,
 }
 import ./office { Stage }
 import ./samples { rivers_letter }
@@ -1574,5 +1574,63 @@ test "through any splits and merges, the report, the desk and the replies agree 
     model.act(:work)
     model.expect_report_and_desk()
     for index, member in model.members { expect staff("rebuild {index + 1}") == member.text() }
+  })
+}
+
+table Correction | arguments: Str {
+  split          | "split 2 --on pension"
+  merge          | "merge 2 --into 1"
+  merge_back     | "merge 1 --into 2"
+}
+
+test "whatever fails, a split or merge happens whole or not at all" {
+  set_time_limit(120s)
+  correction = each(Correction.split, :merge)
+  in_office(() => {
+    deliver_two_towns()
+    _ = staff("strike 2 3")
+    check_all_or_nothing("-o office {correction.arguments}", reads: [
+      "-o office report",
+      "-o office template 1",
+    ])
+  })
+}
+
+test "two splits or merges at once act as if one ran after the other" {
+  set_time_limit(120s)
+  (first, second) = (each(Correction.all), each(Correction.all))
+  in_office(() => {
+    deliver_two_towns()
+    check_concurrent("-o office {first.arguments}", "-o office {second.arguments}", reads: [
+      "-o office report",
+    ])
+  })
+}
+
+test "a split or merge can come at any point in the worker's round" {
+  set_time_limit(120s)
+  correction = each(Correction.split, :merge)
+  in_office(() => {
+    deliver_two_towns()
+
+    // These teach each campaign a signature, which is tied to a line by its number.
+    names = ["Ann Lee", "Bo Diaz", "Cy Wu"]
+    deliver(20, 23, writer => "{night_train("Dayton")} Act now.\n\n{names[writer % 3]}")
+    deliver(23, 26, writer => "{night_train("Akron")} {pension} Act now.\n\n{names[writer % 3]}")
+    operation = each(1..=350)
+    (_, moved) = sim.pause_at_file_operation(
+      operation,
+      500ms,  // If the worker has the journal, the command waits this long for its turn.
+      () => work_once("--reader ann --quorum 3"),
+      _ => staff(correction.arguments),
+    )
+
+    if operation == 350 { expect moved is none }  // So no operation was left out.
+    if moved is none { return }
+    work_once("--reader ann --quorum 3")
+    expect letters_on_desk("ann") == []
+    expect staff("template 1").count("Act now.") == 1 and staff("template 1").count("[Name]") == 1
+    expect staff("report").lines()[1..].filter_map(row => row.words().list()[2].to_int())
+      == if correction is :merge { [18, 0] } else { [9, 3, 6, 0] }
   })
 }
