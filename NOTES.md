@@ -48,5 +48,5 @@
 - A campaign owes a sender no form reply once it, or one merged into it, has held a letter of theirs that a form reply answered. Their plain copies there count as "replied".
 - `template` marks a line `(unused)` if `show` lists it for none of the campaign's letters.
 - Approving again replaces the reply for those who haven't had one.
-- A damaged journal is refused. Only its last change is moved to rejected/, and logged, if it is found damaged at a start, since a crash can tear that one. If it wasn't a crash, someone has to deliver its letters again, and a reply that it recorded goes out again. Damage that also wipes out where that change starts can't be told from a tear, and the changes that it runs together are moved too.
+- A damaged journal is refused, and a running worker also refuses one that lacks a change that it has seen. Only its last change is moved to rejected/, and logged, if it is found damaged at a start, since a crash can tear that one. If it wasn't a crash, someone has to deliver its letters again, and a reply that it recorded goes out again. Damage that also wipes out where that change starts can't be told from a tear, and the changes that it runs together are moved too.
 - The worker exits with 0 when a signal stops it, even if `--once` has work left. It exits with 1 if the disk fails, and carries on from there when it's started again. If a change to the journal failed or was killed partway, the next writer first copies the journal, and needs room for that.

@@ -20,6 +20,7 @@ pub Damaged is Shown {
 pub unique type Journal {
   pub readonly office: Office = Office(),
   end: Size = 0,
+  checksums: Text = "",  // those of the changes before `end`, in order
   bookmark: io.Bookmark? = none,
 }
 
@@ -66,10 +67,12 @@ pub fn Journal.change<E>(edit self, folders: Folders, decide: fn(Office) -> List
     record = json.encode(events)
     for event in take events { @office.apply(event) }
     turn.resize(1)
-    log.add("{checksum(record)} {record}\n")
+    sum = checksum(record)
+    log.add("{sum} {record}\n")
     log.sync()
     turn.resize(0)
     @end = log.size
+    @checksums.add(sum)
   }
 
   @bookmark = log.into_bookmark()
@@ -108,7 +111,7 @@ fn checksum(record: [u8]) -> Text { crc.crc32c(0, record).hex(checksum_size) }
 fn Journal.read_afresh(edit self, file: io.File) {
   var fresh = Journal()
   fresh.read_on(file)
-  if fresh.end < @end { fail Damaged { at: fresh.end } }
+  if not fresh.checksums.starts_with(@checksums) { fail Damaged { at: min(fresh.end, @end) } }
   self = fresh
 }
 
@@ -134,6 +137,7 @@ fn Journal.read_on(edit self, file: io.File) {
     }
 
     @end = at
+    @checksums.add(sum.utf8_lossy())
   }
 }
 

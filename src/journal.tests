@@ -56,6 +56,14 @@ test "damage to the last change is reported by a writer who saw it whole" {
   expect io.read_text("journal") == damaged
 }
 
+test "a longer journal that lacks a writer's letters is refused by that writer" {
+  var first = Journal(), second = Journal()
+  first.add(["a", "b"])
+  io.remove("journal")
+  second.add(["c".repeat(200)])
+  expect first.add(["d"]) fails Damaged { .. }
+}
+
 test "a journal whose lines are all damaged is refused, and not taken for a torn change" {
   var first = Journal(), second = Journal()
   for text in ["one", "two"] { first.add([text]) }
