@@ -99,7 +99,9 @@ fn receipts(office: Office, batch: [(Envelope, Text)]) -> List<Event> {
       at > 0
         and result[at - 1] is :received(_, text)
         and filing.campaign < office.campaigns.size
-        and filing.pieces == Separator(office.campaigns[filing.campaign].template).separate(text)
+        and filing.pieces
+          == Separator(office.campaigns[filing.campaign].template)
+            .separate_favoring(text, office.campaigns[filing.campaign].may_be_covered())
     }
   }
 
@@ -116,7 +118,7 @@ fn receipts(office: Office, batch: [(Envelope, Text)]) -> List<Event> {
 
     events.push(:received(envelope, text))
     index = office.letters.size + fresh.size - 1
-    if sorter.filing(text) is some(filing) { events.push(:filed(index, filing)) }
+    if sorter.filing(office, text) is some(filing) { events.push(:filed(index, filing)) }
   }
 
   events

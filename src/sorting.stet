@@ -4,20 +4,15 @@ import ./books
 import ./discovery { Core, Unsorted }
 import ./folders { Folders }
 import ./learning { Quorum }
-import ./moves { Move }
+import ./moves
 import ./office { Event, Filing, Letter, Office }
 import ./templates { Piece, Separator }
 
 // The other tasks get a turn after this many letters.
 const batch_size = 200
 
-// Files letters under the campaigns that an office knows.
-pub type Sorter {
-  cores: List<Core>,
-  separators: List<Separator>,
-  covered: List<Set<Size>>,
-  moves: List<Move>,
-}
+// Files letters under the campaigns that an office knew after so many moves.
+pub type Sorter { cores: List<Core>, separators: List<Separator>, moves: Size }
 
 pub fn Sorter.new(office: Office) -> Sorter {
   claim result.separators.size == office.campaigns.size
@@ -29,30 +24,30 @@ pub fn Sorter.new(office: Office) -> Sorter {
   Sorter {
     cores: office.campaigns.map(campaign => campaign.core),
     separators: office.campaigns.map(campaign => Separator(campaign.template)),
-    covered: office.campaigns.map(campaign => campaign.may_be_covered()),
-    moves: office.moves,
+    moves: office.moves.size,
   }
 }
 
 // A letter that's already in a campaign stays there.
-pub fn Sorter.filing(self, text: Str, known_campaign: Size? = none) -> Filing? {
+pub fn Sorter.filing(self, office: Office, text: Str, known_campaign: Size? = none) -> Filing? {
   claim if known_campaign is some(known) { result is some(filing) and filing.campaign == known }
 
   // The differences are just those that the campaign's separator finds, additions and all.
-  claim if result is some(filing) { filing.pieces == @separators[filing.campaign].separate(text) }
-
-  campaign = try (known_campaign else @campaign_for(text))
-  separator = @separators[campaign]
-  var pieces = separator.separate(text)
-  if not @covered[campaign].is_empty() {
-    pieces = pieces.map(piece => separator.uncover(piece, @covered[campaign]))
+  claim if result is some(filing) {
+    filing.pieces == @separators[filing.campaign].separate_favoring(
+      text,
+      office.campaigns[filing.campaign].may_be_covered(),
+    )
   }
 
+  campaign = try (known_campaign else @campaign_for(office, text))
+  separator = @separators[campaign]
+  pieces = separator.separate_favoring(text, office.campaigns[campaign].may_be_covered())
   Filing { campaign, known_lines: separator.template.size, pieces }
 }
 
-fn Sorter.campaign_for(self, text: Str) -> Size? {
-  moves.follow(@moves, try discovery.recognize(@cores, text), text)
+fn Sorter.campaign_for(self, office: Office, text: Str) -> Size? {
+  moves.follow(office.moves, try discovery.recognize(@cores, text), text)
 }
 
 // How many of the office's letters and moves have been learned from.
@@ -129,28 +124,31 @@ fn examples(office: Office, campaign: Size) -> List<Text> {
 // Separates again every letter that a new or longer template may account for.
 fn revisit(folders: Folders) {
   count = books.ask(folders, office => office.letters.size)
+  var sorter = books.ask(folders, office => Sorter(office))
   for start in 0..count by batch_size {
-    books.change(folders, office => refilings(office, start, min(start + batch_size, count)))
+    books.change(folders, office => {
+      if sorter.moves != office.moves.size { sorter = Sorter(office) }
+      refilings(office, sorter, start, min(start + batch_size, count))
+    })
   }
 }
 
-fn refilings(office: Office, start: Size, end: Size) -> List<Event> {
-  // A letter is filed again with just the differences that its campaign's separator finds in it.
+fn refilings(office: Office, sorter: Sorter, start: Size, end: Size) -> List<Event> {
+  // A letter is filed again with just the differences that the separator finds in it.
   claim every event in result {
     event is :filed(index, filing)
       and index < office.letters.size
-      and filing.campaign < office.campaigns.size
-      and filing.pieces == Separator(office.campaigns[filing.campaign].template)
-        .separate(office.text(office.letters[index]))
+      and filing.pieces == sorter.separators[filing.campaign].separate_favoring(
+        office.text(office.letters[index]),
+        office.campaigns[filing.campaign].may_be_covered(),
+      )
   }
 
-  // Staff can split or merge between two batches, so each has a sorter of its own.
-  sorter = Sorter(office)
   var events = List<Event>()
   for index in start..end {
     letter = office.letters[index]
     if not is_worth_revisiting(office, letter) { continue }
-    filing = sorter.filing(office.text(letter), letter.campaign()) else continue
+    filing = sorter.filing(office, office.text(letter), letter.campaign()) else continue
     if keeps_struck_lines(office, letter, filing.pieces) { events.push(:filed(index, filing)) }
   }
 

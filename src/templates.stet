@@ -317,8 +317,13 @@ fn Separator.piece_of(self, line: Size, take fills: List<Text>, chunk: Str) -> P
   }
 }
 
-// If a sentence was taken for a line with blanks, but is also one of `lines`, returns it as that.
-pub fn Separator.uncover(self, take piece: Piece, lines: Set<Size>) -> Piece {
+// The same as `separate`, but a sentence that's one of `lines` is never left in another's blanks.
+pub fn Separator.separate_favoring(self, letter: Str, lines: Set<Size>) -> List<Piece> {
+  pieces = @separate(letter)
+  if lines.is_empty() { pieces } else { pieces.map(piece => @uncover(piece, lines)) }
+}
+
+fn Separator.uncover(self, take piece: Piece, lines: Set<Size>) -> Piece {
   taken_for = piece.line() else return piece
   if lines.has(taken_for) or not @patterns[taken_for].has_blanks() { return piece }
   sentence = Sentence(piece.text(@template))
