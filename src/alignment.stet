@@ -1,5 +1,5 @@
 // Carries one template's lines, and the pieces that use them, over to another template.
-import ./templates { Line, Pattern, Piece }
+import ./templates { Line, Pattern, Piece, text_of_piece }
 
 // `targets` has the index that each line takes, once the other template has `gained` at its end.
 pub data Alignment { targets: List<Size> = [], gained: List<Line> = [] }
@@ -34,6 +34,13 @@ fn find_twin(patterns: [Pattern], pattern: Pattern, taken: [Size]) -> Size? {
 // Returns the piece that has the same text in the template `to`, which may spell its line
 // otherwise.
 pub fn carry_piece(piece: Piece, from: [Line], to: [Line], targets: [Size]) -> Piece {
+  claim match piece.line() {
+    some(line) => result.line() == targets[line]
+    none => result == piece
+  }
+
+  claim text_of_piece(to, result) == text_of_piece(from, piece)
+
   line = piece.line() else return piece
   target = targets[line]
   if from[line].parts == to[target].parts {

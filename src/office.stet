@@ -133,6 +133,10 @@ pub type Office {
   pub readonly moves: List<Move> = [],
 }
   claim every letter in @letters { is_sound(@campaigns, letter) }
+  // No letter is left in a campaign that was merged, where the report wouldn't show it.
+  claim every letter in @letters {
+    if letter.campaign() is some(index) { is_live(@campaigns, index) }
+  }
   // Only an open letter in a campaign has a closing set aside.
   claim every letter in @letters {
     letter.reopened is none or (not letter.is_read() and letter.content is :filed(_))
@@ -141,12 +145,21 @@ pub type Office {
   claim every fingerprint in @fingerprints {
     any letter in @letters { letter.envelope.fingerprint == fingerprint }
   }
-  // No change loses a letter, or alters its text or its sender, or moves it out of its campaign.
+  // No change loses a letter, or alters its text or its sender.
   claim every method {
     old @letters.size <= @letters.size and every index, was in old @letters {
       @letters[index].envelope == was.envelope
         and text_of(@campaigns, @letters[index]) == text_of(old @campaigns, was)
-        and (was.campaign() is none or @letters[index].campaign() == was.campaign())
+    }
+  }
+  // Only a split or merge moves a letter out of its campaign, and the letter is otherwise as it
+  // was.
+  claim every method {
+    every index, was in old @letters {
+      if has_moved(was, @letters[index]) {
+        old @moves.size < @moves.size
+          and is_carried_over(old @campaigns, was, @campaigns, @letters[index])
+      }
     }
   }
   // A template only grows at its end, so a line's number always means the same line.
@@ -161,7 +174,8 @@ pub type Office {
     every index, was in old @letters {
       if was.is_read()
           and was.content is :filed(filing)
-          and @letters[index].reading is not :unread {
+          and @letters[index].reading is not :unread
+          and not has_moved(was, @letters[index]) {
         @letters[index] == was and every piece in filing.pieces {
           if is_to_read(@campaigns[filing.campaign], piece) {
             is_to_read((old @campaigns)[filing.campaign], piece)
@@ -172,21 +186,69 @@ pub type Office {
   }
   // A form reply is recorded only for a letter that's owed one.
   claim every method {
-    every key, index in @replies {
-      (old @replies).has(key)
+    every index in @answered {
+      (old @answered).has(index)
         or (index < old @letters.size and is_owed_reply(old self, (old @letters)[index]))
     }
   }
-  // Each reply answers a letter of that sender's in that campaign. So a sender has only one there.
-  claim every key, index in @replies {
+  // Wherever an answered letter goes, its sender is owed no reply there.
+  claim every index in @answered {
     index < @letters.size
-      and @letters[index].campaign() == key.0
-      and @letters[index].envelope.sender == key.1
+      and @letters[index].campaign() is some(campaign)
+      and @replies.has((campaign, @letters[index].envelope.sender))
+  }
+  // A sender goes without a campaign's reply only for a letter of theirs that was answered.
+  claim every key, index in @replies {
+    index < @letters.size and @answered.has(index) and @letters[index].envelope.sender == key.1
+  }
+  // That letter was in the campaign, or in one that was merged into it.
+  claim every method {
+    every key, index in @replies {
+      (old @replies).has(key)
+        or @letters[index].campaign() == key.0
+        or any from, merged in @campaigns {
+          merged.merged_into == key.0 and (old @replies).has((from, key.1))
+        }
+    }
   }
   // A form reply is never forgotten.
   claim every method {
-    every key, letter in old @replies { @replies.get(key) == letter }
+    (every key, letter in old @replies { @replies.get(key) == letter })
+      and every index in old @answered { @answered.has(index) }
   }
+
+// The campaign exists, and hasn't been merged into another.
+pub spec fn is_live(campaigns: [Campaign], index: Int) -> Bool {
+  0 <= index < campaigns.size and campaigns[index].merged_into is none
+}
+
+spec fn has_moved(was: Letter, now: Letter) -> Bool {
+  was.campaign() is not none and now.campaign() != was.campaign()
+}
+
+// The letter has the same desk and closing, and sentence for sentence the same to read. A closing
+// that's set aside still waits on each sentence that it did.
+spec fn is_carried_over(before: [Campaign], was: Letter, after: [Campaign], now: Letter) -> Bool {
+  :filed(earlier) = was.content else return false
+  :filed(later) = now.content else return false
+  from = before.get(earlier.campaign) else return false
+  to = after.get(later.campaign) else return false
+  now.reading == was.reading
+    and now.reopened?.reader == was.reopened?.reader
+    and now.reopened?.verdict == was.reopened?.verdict
+    and later.pieces.size == earlier.pieces.size
+    and every at, piece in earlier.pieces {
+      (piece.line() is not none or later.pieces[at] == piece)
+        and templates.text_of_piece(to.template, later.pieces[at])
+          == templates.text_of_piece(from.template, piece)
+        and is_to_read(to, later.pieces[at]) == is_to_read(from, piece)
+        and (waits_on(now, later.pieces[at]) or not waits_on(was, piece))
+    }
+}
+
+spec fn waits_on(letter: Letter, piece: Piece) -> Bool {
+  letter.reopened is some(reopened) and piece.line() is some(line) and reopened.strikes.has(line)
+}
 
 // The letter's campaign and lines exist, and it's closed as a form letter only if it has a
 // campaign.
@@ -480,15 +542,29 @@ pub fn Office.apply(edit self, take event: Event) {
   }
 
   // A closing never comes to cover an addition or a struck line that it didn't cover when it was
-  // made. So no undo closes a letter past one.
+  // made. So no undo closes a letter past one. `is_carried_over` says that of a letter that moves.
   claim every index, was in old @letters {
     (event is :closed(closed, _, _) and closed == index)
+      or has_moved(was, @letters[index])
       or signs_off_no_more(old @campaigns, was, @campaigns, @letters[index])
+  }
+
+  // A split moves just the letters that it names, a merge moves them all, and nothing else moves
+  // any.
+  claim every index, was in old @letters {
+    if was.campaign() is some(from) {
+      @letters[index].campaign() == match event {
+        :split(campaign, _, moving) if succeeds and campaign == from and moving.has(index) =>
+          old @campaigns.size
+        :merged(campaign, kept, _) if succeeds and campaign == from => kept
+        else => from
+      }
+    }
   }
 
   // Any line can be struck, and it stays struck until staff undo that.
   claim if event is :struck(index, line)
-      and index < old @campaigns.size
+      and is_live(old @campaigns, index)
       and line < (old @campaigns)[index].template.size {
     succeeds and @campaigns[index].struck.has(line)
   }
@@ -502,7 +578,7 @@ pub fn Office.apply(edit self, take event: Event) {
   }
 
   // A reply that staff approve is the one that stands, and nothing else changes it.
-  claim if event is :approved(index, approval) and index < old @campaigns.size {
+  claim if event is :approved(index, approval) and is_live(old @campaigns, index) {
     succeeds
         == (approval.lines <= (old @campaigns)[index].template.size
           and not approval.reply.is_blank())
@@ -520,6 +596,23 @@ pub fn Office.apply(edit self, take event: Event) {
       and index < old @letters.size
       and is_owed_reply(old self, (old @letters)[index]) {
     succeeds and @was_replied_to(index)
+  }
+
+  // A letter counts as answered only if its own reply was recorded.
+  claim every index in @answered { (old @answered).has(index) or event == :replied(index) }
+
+  // No letter is answered twice, and no campaign sends a sender a second form reply.
+  claim if event is :replied(index) and succeeds {
+    not (old @answered).has(index)
+      and @letters[index].campaign() is some(campaign)
+      and not (old @replies).has((campaign, @letters[index].envelope.sender))
+  }
+
+  // Nor does the kept campaign owe one to anyone whom the merged one didn't.
+  claim if event is :merged(from, kept, _) and succeeds {
+    every key, _ in old @replies {
+      if key.0 == from { @replies.has((kept, key.1)) }
+    }
   }
 
   // Nothing but an assignment puts a letter on a desk, so no other change overfills one.
@@ -572,7 +665,7 @@ pub fn Office.apply(edit self, take event: Event) {
 // Returns the office after staff strike a line and undo that at once.
 pub fn after_slip(office: Office, campaign: Size, line: Size) -> Office {
   claim succeeds
-    == (campaign < office.campaigns.size and line < office.campaigns[campaign].template.size)
+    == (is_live(office.campaigns, campaign) and line < office.campaigns[campaign].template.size)
 
   // Every closed letter is as it was.
   claim if succeeds {
@@ -758,37 +851,120 @@ fn Office.split(edit self, from: Size, take phrase: Phrase, moving: Set<Size>) {
 fn Office.merge(edit self, from: Size, to: Size, targets: [Size]) {
   (merged, kept) = (@campaign(from), @campaign(to))
   if from == to { fail Refusal.same_campaign }
+  require_lined_up(merged, kept, targets)
+
+  // A letter has been compared with the kept template only as far as the two begin alike.
+  var alike: Size = 0
+  while targets.get(alike) == alike { alike += 1 }
+  is_mixed = alike < targets.size or merged.is_mixed
+
+  carry_letters(edit @letters, @campaigns, from, to, targets, alike)
+  inherit_replies(edit @replies, from, to)
+  retire(edit @campaigns, from, to)
+  if is_mixed { @campaigns[to].is_mixed = true }
+  @moves.push(:merge(from, to))
+}
+
+fn require_lined_up(merged: Campaign, kept: Campaign, targets: [Size]) {
+  claim succeeds == lines_up(merged, kept, targets)
+
   if targets.size != merged.template.size { fail Refusal.no_such_line }
   for line, target in targets {
     if target >= kept.template.size { fail Refusal.no_such_line }
     if merged.struck.has(line) != kept.struck.has(target) { fail Refusal.other_strikes }
   }
+}
 
-  // A letter has been compared with the kept template only as far as the two begin alike.
-  var alike: Size = 0
-  while targets.get(alike) == alike { alike += 1 }
-  if alike < targets.size or merged.is_mixed { @campaigns[to].is_mixed = true }
-
-  (source, template) = (@campaigns[from].template, @campaigns[to].template)
-  for edit letter in @letters {
-    if edit letter.content is :filed(filing) and filing.campaign == from {
-      filing.campaign = to
-      filing.known_lines = min(filing.known_lines, alike)
-      filing.pieces =
-        filing.pieces.map(piece => alignment.carry_piece(piece, source, template, targets))
-      if edit letter.reopened is some(reopened) {
-        reopened.strikes = Set.of(reopened.strikes.map(line => targets[line]))
-      }
+fn carry_letters(
+  edit letters: List<Letter>,
+  campaigns: [Campaign],
+  from: Size,
+  to: Size,
+  targets: [Size],
+  alike: Size,
+) {
+  proved require from < campaigns.size
+    and to < campaigns.size
+    and lines_up(campaigns[from], campaigns[to], targets)
+  proved require every letter in letters { is_sound(campaigns, letter) }
+  claim letters.size == old letters.size and every index, was in old letters {
+    if was.campaign() == from {
+      is_sound(campaigns, letters[index])
+        and letters[index].campaign() == to
+        and letters[index].envelope == was.envelope
+        and is_carried_over(campaigns, was, campaigns, letters[index])
+        and text_of(campaigns, letters[index]) == text_of(campaigns, was)
+    } else {
+      identical(letters[index], was)
     }
   }
 
-  for (campaign, sender), index in copy @replies {
-    if campaign == from { _ = @replies.get_or_insert((to, sender), index) }
+  for edit letter in letters {
+    if letter.campaign() == from { letter.carry_over(campaigns, to, targets, alike) }
+  }
+}
+
+fn inherit_replies(edit replies: Map<(Size, Text), Size>, from: Size, to: Size) {
+  claim every key, index in old replies {
+    replies.get(key) == index and (key.0 != from or replies.has((to, key.1)))
   }
 
-  for index, edit campaign in @campaigns {
+  claim every key, index in replies {
+    (old replies).get(key) == index or (key.0 == to and (old replies).get((from, key.1)) == index)
+  }
+
+  earlier = copy replies
+  for (campaign, sender), index in earlier {
+    invariant every key, letter in old replies {
+      replies.get(key) == letter and (key.0 != from or _rest.has(key) or replies.has((to, key.1)))
+    }
+
+    if campaign == from { _ = replies.get_or_insert((to, sender), index) }
+  }
+}
+
+fn retire(edit campaigns: List<Campaign>, from: Size, to: Size) {
+  claim campaigns.size == old campaigns.size and every index, was in old campaigns {
+    identical(
+      campaigns[index],
+      if index == from or was.merged_into == from {
+        Campaign { ..was, merged_into: to }
+      } else {
+        was
+      },
+    )
+  }
+
+  for index, edit campaign in campaigns {
     if index == from or campaign.merged_into == from { campaign.merged_into = to }
   }
+}
 
-  @moves.push(:merge(from, to))
+fn Letter.carry_over(edit self, campaigns: [Campaign], to: Size, targets: [Size], alike: Size) {
+  proved require is_sound(campaigns, self)
+    and @campaign() is some(from)
+    and to < campaigns.size
+    and lines_up(campaigns[from], campaigns[to], targets)
+  claim is_sound(campaigns, self) and @campaign() == to and @envelope == old @envelope
+  claim is_carried_over(campaigns, old self, campaigns, self)
+  claim text_of(campaigns, self) == text_of(campaigns, old self)
+
+  :filed(filing) = edit @content else panic("a letter in a campaign has been filed")
+  (source, template) = (campaigns[filing.campaign].template, campaigns[to].template)
+  filing = Filing {
+    campaign: to,
+    known_lines: min(filing.known_lines, alike),
+    pieces: filing.pieces.map(piece => alignment.carry_piece(piece, source, template, targets)),
+  }
+
+  if edit @reopened is some(reopened) {
+    reopened.strikes = Set.of(reopened.strikes.map(line => targets[line]))
+  }
+}
+
+// Each of the merged campaign's lines has a target in the kept one, which is struck just if it is.
+spec fn lines_up(merged: Campaign, kept: Campaign, targets: [Size]) -> Bool {
+  targets.size == merged.template.size and every line, target in targets {
+    target < kept.template.size and merged.struck.has(line) == kept.struck.has(target)
+  }
 }
