@@ -10,11 +10,21 @@ pub fn Phrase.new(text: Str) -> Phrase {
 
 // Whether the words stand in a row in a letter, which is taken as one long sentence.
 pub fn Phrase.is_in(self, letter: Sentence) -> Bool {
-  for start in 0..=letter.words.size - @words.size {
+  claim result == has_phrase(letter, self)
+
+  for start in 0..letter.words.size - @words.size + 1 {
     if every at, word in @words { letter.words[start + at].key == word } { return true }
   }
 
   false
+}
+
+pub spec fn has_phrase(letter: Sentence, phrase: Phrase) -> Bool {
+  opaque
+  any start in 0..=letter.words.size {
+    start + phrase.words.size <= letter.words.size
+      and every at, word in phrase.words { letter.words[start + at].key == word }
+  }
 }
 
 pub type Move = split(from: Size, to: Size, phrase: Phrase) | merge(from: Size, to: Size)

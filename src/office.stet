@@ -324,6 +324,33 @@ spec fn is_last_undo(event: Event, letter: Letter) -> Bool {
     and every other in reopened.strikes { other == line }
 }
 
+// A split or merge is made of these events.
+pub spec fn is_regrouping(event: Event) -> Bool {
+  event is :split(_, _, _) | :merged(_, _, _) | :learned(_, _) | :struck(_, _)
+}
+
+// No letter has been closed, and each still has every sentence to read that it had.
+pub spec fn hides_nothing(before: Office, after: Office) -> Bool {
+  after.letters.size == before.letters.size and every index, was in before.letters {
+    (was.is_read() or not after.letters[index].is_read())
+      and shows_as_much(before.campaigns, was, after.campaigns, after.letters[index])
+  }
+}
+
+spec fn shows_as_much(before: [Campaign], was: Letter, after: [Campaign], now: Letter) -> Bool {
+  :filed(earlier) = was.content else return now.content == was.content
+  :filed(later) = now.content else return false
+  from = before.get(earlier.campaign) else return false
+  to = after.get(later.campaign) else return false
+  later.pieces.size == earlier.pieces.size and every at, piece in earlier.pieces {
+    if is_to_read(from, piece) {
+      is_to_read(to, later.pieces[at])
+        and templates.text_of_piece(to.template, later.pieces[at])
+          == templates.text_of_piece(from.template, piece)
+    }
+  }
+}
+
 // The letter has something to read, and no reader has closed it.
 pub spec fn awaits_reader(campaigns: [Campaign], letter: Letter) -> Bool {
   if letter.reading is :done(_, _) { return false }
@@ -561,6 +588,9 @@ pub fn Office.apply(edit self, take event: Event) {
       }
     }
   }
+
+  // A split or merge closes no letter, and hides nothing that a reader still had to read.
+  claim if is_regrouping(event) { hides_nothing(old self, self) }
 
   // Any line can be struck, and it stays struck until staff undo that.
   claim if event is :struck(index, line)

@@ -5,7 +5,7 @@ import ./discovery { Core, Unsorted }
 import ./folders { Folders }
 import ./learning { Quorum }
 import ./moves
-import ./office { Event, Filing, Letter, Office }
+import ./office { Event, Filing, Letter, Office, is_to_read }
 import ./templates { Piece, Separator }
 
 // The other tasks get a turn after this many letters.
@@ -142,6 +142,19 @@ fn refilings(office: Office, sorter: Sorter, start: Size, end: Size) -> List<Eve
         office.text(office.letters[index]),
         office.campaigns[filing.campaign].may_be_covered(),
       )
+  }
+
+  // No struck line is lost on the way.
+  claim every event in result {
+    if event is :filed(index, filing)
+        and index < office.letters.size
+        and office.letters[index].content is :filed(earlier) {
+      every piece in earlier.pieces {
+        if piece is not :added(_) and is_to_read(office.campaigns[earlier.campaign], piece) {
+          filing.pieces.has(piece)
+        }
+      }
+    }
   }
 
   var events = List<Event>()

@@ -319,11 +319,20 @@ fn Separator.piece_of(self, line: Size, take fills: List<Text>, chunk: Str) -> P
 
 // The same as `separate`, but a sentence that's one of `lines` is never left in another's blanks.
 pub fn Separator.separate_favoring(self, letter: Str, lines: Set<Size>) -> List<Piece> {
+  claim if lines.is_empty() { result == @separate(letter) }
+
+  // A piece differs only where one line gives way to one of `lines`, whose words it has.
+  claim result.size == @separate(letter).size and every at, piece in @separate(letter) {
+    result[at] == piece or @is_uncovered(piece, result[at], lines)
+  }
+
   pieces = @separate(letter)
   if lines.is_empty() { pieces } else { pieces.map(piece => @uncover(piece, lines)) }
 }
 
 fn Separator.uncover(self, take piece: Piece, lines: Set<Size>) -> Piece {
+  claim result == piece or @is_uncovered(piece, result, lines)
+
   taken_for = piece.line() else return piece
   if lines.has(taken_for) or not @patterns[taken_for].has_blanks() { return piece }
   sentence = Sentence(piece.text(@template))
@@ -336,6 +345,16 @@ fn Separator.uncover(self, take piece: Piece, lines: Set<Size>) -> Piece {
   }
 
   piece
+}
+
+spec fn Separator.is_uncovered(self, was: Piece, now: Piece, lines: Set<Size>) -> Bool {
+  was.line() is some(earlier)
+    and earlier < @template.size
+    and now.line() is some(line)
+    and lines.has(line)
+    and line < @template.size
+    and text_of_piece(@template, now) == text_of_piece(@template, was)
+    and applies(@patterns[line], line, Sentence(was.text(@template)), [], :after_addition)
 }
 
 // A word of appeal or stance, or an emoji, is always in an addition, unless it's the line's own.
