@@ -1577,6 +1577,19 @@ test "through any splits and merges, the report, the desk and the replies agree 
   })
 }
 
+test "splitting and merging back leaves the report and the desk as they were" {
+  (campaign, saying) = (each(1, 2), each(Saying.act, :vote, :plea))
+  in_office(() => {
+    var model = busy_groups()
+    for step in [Regrouping.strike(0, 1), :work, :strike(1, 1)] { model.act(step) }
+    views: List<Text> = ["report", "desk ann", "template {campaign}"]
+    before = views.map(view => staff(view))
+    _ = staff("split {campaign} --on '{saying.phrase}'")
+    _ = staff("merge 3 --into {campaign}")
+    expect views.map(view => staff(view)) == before
+  })
+}
+
 table Correction | arguments: Str {
   split          | "split 2 --on pension"
   merge          | "merge 2 --into 1"

@@ -137,6 +137,10 @@ pub type Office {
   claim every letter in @letters {
     if letter.campaign() is some(index) { is_live(@campaigns, index) }
   }
+  // So a new campaign starts with nothing merged into it, and no replies.
+  claim (every campaign in @campaigns {
+    campaign.merged_into is not some(kept) or kept < @campaigns.size
+  }) and every key, _ in @replies { key.0 < @campaigns.size }
   // Only an open letter in a campaign has a closing set aside.
   claim every letter in @letters {
     letter.reopened is none or (not letter.is_read() and letter.content is :filed(_))
@@ -322,6 +326,70 @@ spec fn is_last_undo(event: Event, letter: Letter) -> Bool {
     and letter.reopened is some(reopened)
     and reopened.strikes.has(line)
     and every other in reopened.strikes { other == line }
+}
+
+// The one new campaign has the same lines and strikes, no approval, and only replies that came
+// along.
+pub spec fn is_split(before: Office, after: Office, from: Size) -> Bool {
+  to = before.campaigns.size
+  from < to
+    and after.campaigns.size == to + 1
+    and (every index, was in before.campaigns { identical(after.campaigns[index], was) })
+    and after.campaigns[to].template == before.campaigns[from].template
+    and after.campaigns[to].struck == before.campaigns[from].struck
+    and after.campaigns[to].approval is none
+    and moves_only(before, after, from, to)
+    and every index, was in before.letters {
+      identical(pieces_of(after.letters[index]), pieces_of(was))
+    }
+}
+
+// Every campaign keeps its wording, lines, strikes and approval, and the letters' lines are
+// renumbered.
+pub spec fn is_merge(before: Office, after: Office, from: Size, to: Size, targets: [Size]) -> Bool {
+  after.campaigns.size == before.campaigns.size
+    and (every index, was in before.campaigns {
+      identical(after.campaigns[index], Campaign {
+        ..was,
+        merged_into: if index == from or was.merged_into == from { to } else { was.merged_into },
+        is_mixed: after.campaigns[index].is_mixed,
+      })
+    })
+    and moves_only(before, after, from, to)
+    and every index, was in before.letters {
+      was.campaign() != from
+        or (after.letters[index].campaign() == to
+          and is_renumbered(was, after.letters[index], targets))
+    }
+}
+
+// Letters and replies go only from the one campaign to the other, and no other letter changes.
+spec fn moves_only(before: Office, after: Office, from: Size, to: Int) -> Bool {
+  after.letters.size == before.letters.size
+    and (every index, was in before.letters {
+      identical(after.letters[index], was)
+        or (was.campaign() == from
+          and after.letters[index].campaign() == to
+          and after.letters[index].envelope == was.envelope
+          and after.letters[index].reading == was.reading)
+    })
+    and (every key, _ in before.replies { after.replies.has(key) })
+    and every key, _ in after.replies {
+      before.replies.has(key) or (key.0 == to and before.replies.has((from, key.1)))
+    }
+}
+
+pub spec fn pieces_of(letter: Letter) -> [Piece] {
+  if letter.content is :filed(filing) { filing.pieces } else { [] }
+}
+
+spec fn is_renumbered(was: Letter, now: Letter, targets: [Size]) -> Bool {
+  pieces_of(now).size == pieces_of(was).size and every at, piece in pieces_of(was) {
+    match piece.line() {
+      some(line) => line < targets.size and pieces_of(now)[at].line() == targets[line]
+      none => pieces_of(now)[at] == piece
+    }
+  }
 }
 
 // A split or merge is made of these events.
@@ -587,6 +655,11 @@ pub fn Office.apply(edit self, take event: Event) {
         else => from
       }
     }
+  }
+
+  claim if event is :split(from, _, _) and succeeds { is_split(old self, self, from) }
+  claim if event is :merged(from, kept, targets) and succeeds {
+    is_merge(old self, self, from, kept, targets)
   }
 
   // A split or merge closes no letter, and hides nothing that a reader still had to read.
@@ -862,6 +935,8 @@ fn Office.record_reply(edit self, index: Size) {
 
 // Moves those of the campaign's letters that are in `moving` to a new campaign.
 fn Office.split(edit self, from: Size, take phrase: Phrase, moving: Set<Size>) {
+  claim if succeeds { is_split(old self, self, from) }
+
   parent = @campaign(from)
   to = @campaigns.size
   @campaigns.push(Campaign { ..parent, core: Core { sentences: Map() }, approval: none, phrase })
@@ -879,6 +954,8 @@ fn Office.split(edit self, from: Size, take phrase: Phrase, moving: Set<Size>) {
 // The kept campaign has to have every line already, and the two have to agree on which are struck.
 // So a letter has just as much to read afterward.
 fn Office.merge(edit self, from: Size, to: Size, targets: [Size]) {
+  claim if succeeds { is_merge(old self, self, from, to, targets) }
+
   (merged, kept) = (@campaign(from), @campaign(to))
   if from == to { fail Refusal.same_campaign }
   require_lined_up(merged, kept, targets)
@@ -923,6 +1000,7 @@ fn carry_letters(
         and letters[index].campaign() == to
         and letters[index].envelope == was.envelope
         and is_carried_over(campaigns, was, campaigns, letters[index])
+        and is_renumbered(was, letters[index], targets)
         and text_of(campaigns, letters[index]) == text_of(campaigns, was)
     } else {
       identical(letters[index], was)
@@ -977,6 +1055,7 @@ fn Letter.carry_over(edit self, campaigns: [Campaign], to: Size, targets: [Size]
     and lines_up(campaigns[from], campaigns[to], targets)
   claim is_sound(campaigns, self) and @campaign() == to and @envelope == old @envelope
   claim is_carried_over(campaigns, old self, campaigns, self)
+    and is_renumbered(old self, self, targets)
   claim text_of(campaigns, self) == text_of(campaigns, old self)
 
   :filed(filing) = edit @content else panic("a letter in a campaign has been filed")

@@ -1,7 +1,10 @@
 // Works out the events that split or merge campaigns. The journal saves them as one change.
 import ./alignment
 import ./moves { Phrase, has_phrase }
-import ./office { Event, Letter, Office, Refusal, hides_nothing, is_live, is_regrouping, is_sound }
+import ./office {
+  Campaign, Event, Letter, Office, Refusal, is_merge, is_split, pieces_of, hides_nothing, is_live,
+  is_regrouping, is_sound,
+}
 import ./prose { Sentence }
 
 // `count` letters move to the campaign at the index `to`.
@@ -66,12 +69,22 @@ pub fn merge(office: Office, from: Size, to: Size) -> Plan {
     every event in result.events { is_regrouping(event) }
   }
 
+  // Where the two have the same lines and strikes, the letters just move.
+  claim if succeeds
+      and office.campaigns[from].template == office.campaigns[to].template
+      and office.campaigns[from].struck == office.campaigns[to].struck {
+    result.events is [:merged(source, target, targets)]
+      and (source, target) == (from, to)
+      and every line, other in targets { other == line }
+  }
+
   (merged, kept) = (office.campaign(from), office.campaign(to))
   lines = alignment.align(merged.template, kept.template)
-  var events: List<Event> = [:learned(to, lines.gained)]
+  var events = List<Event>()
+  if not lines.gained.is_empty() { events.push(:learned(to, lines.gained)) }
   for line, target in lines.targets {
-    if merged.struck.has(line) { events.push(:struck(to, target)) }
-    if kept.struck.has(target) { events.push(:struck(from, line)) }
+    if merged.struck.has(line) == kept.struck.has(target) { continue }
+    events.push(if merged.struck.has(line) { :struck(to, target) } else { :struck(from, line) })
   }
 
   events.push(:merged(from, to, lines.targets))
@@ -103,4 +116,85 @@ pub fn after_merge(office: Office, from: Size, to: Size) -> Office {
   claim if succeeds { hides_nothing(office, result) }
 
   after_plan(office, merge(office, from, to))
+}
+
+// Returns the office after staff split a campaign and merge it back at once. The claims on `split`
+// and `merge` say that each is then one event.
+pub fn after_round_trip(office: Office, campaign: Size, phrase: Phrase) -> Office {
+  // The report has the same rows.
+  claim if succeeds {
+    result.campaigns.size == office.campaigns.size + 1
+      and not is_live(result.campaigns, office.campaigns.size)
+      and every index, was in office.campaigns {
+        identical(Campaign { ..result.campaigns[index], is_mixed: was.is_mixed }, was)
+      }
+  }
+
+  // Every letter is as it was, and so is whether its sender has had the reply.
+  claim if succeeds {
+    result.letters.size == office.letters.size and every index, was in office.letters {
+      is_back(office, was, result, result.letters[index])
+        and result.stage(result.letters[index]) == office.stage(was)
+    }
+  }
+
+  var after = copy office
+  after.apply(split(office, campaign, phrase).events[0])
+  spec parted = after
+  plan = merge(after, office.campaigns.size, campaign)
+  after.apply(plan.events[0])
+  prove every index, was in office.letters {
+    is_back(office, was, after, after.letters[index])
+      and after.stage(after.letters[index]) == office.stage(was)
+  } by {
+    if plan.events[0] is :merged(_, _, targets) {
+      comes_back(office, parted, after, campaign, targets, index)
+    }
+
+    same_stage(office, was, after, after.letters[index])
+  }
+
+  after
+}
+
+// The letter has the same place, desk and closing, the same lines and additions, and the same
+// reply.
+spec fn is_back(before: Office, was: Letter, after: Office, now: Letter) -> Bool {
+  now.envelope == was.envelope
+    and now.reading == was.reading
+    and now.campaign() == was.campaign()
+    and pieces_of(now).size == pieces_of(was).size
+    and (every at, piece in pieces_of(was) {
+      pieces_of(now)[at].line() == piece.line()
+        and (pieces_of(now)[at] is :added(_)) == (piece is :added(_))
+    })
+    and (was.campaign() is not some(home)
+      or (home < before.campaigns.size
+        and home < after.campaigns.size
+        and after.campaigns[home].struck == before.campaigns[home].struck
+        and after.campaigns[home].approval == before.campaigns[home].approval
+        and after.replies.has((home, was.envelope.sender))
+          == before.replies.has((home, was.envelope.sender))))
+}
+
+proof fn comes_back(
+  before: Office,
+  parted: Office,
+  after: Office,
+  from: Size,
+  targets: [Size],
+  index: Int,
+) {
+  require is_split(before, parted, from),
+    is_merge(parted, after, before.campaigns.size, from, targets)
+  require every line, target in targets { target == line }
+  require 0 <= index < before.letters.size
+  claim is_back(before, before.letters[index], after, after.letters[index])
+}
+
+proof fn same_stage(before: Office, was: Letter, after: Office, now: Letter) {
+  require is_sound(before.campaigns, was),
+    is_sound(after.campaigns, now),
+    is_back(before, was, after, now)
+  claim after.stage(now) == before.stage(was)
 }

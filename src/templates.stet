@@ -110,7 +110,7 @@ pub proof fn growth_keeps_text(template: [Line], longer: [Line], pieces: [Piece]
   claim text_of(longer, pieces) == text_of(template, pieces)
 }
 
-type Slot = word(Text) | blank(Blank)
+pub type Slot = word(Text) | blank(Blank)
 
 // A line, made ready to compare with sentences.
 pub type Pattern {
@@ -452,7 +452,7 @@ spec fn may_fill(blank: Blank, sentence: Sentence, from: Int, to: Int) -> Bool {
     and (blank is :phrase or kind is :name)
 }
 
-spec fn slots_of(line: Line) -> List<Slot> { line.parts.flat_map(each => slots_of_part(each)) }
+pub spec fn slots_of(line: Line) -> List<Slot> { line.parts.flat_map(each => slots_of_part(each)) }
 
 spec fn slots_of_part(part: Part) -> List<Slot> {
   match part {
