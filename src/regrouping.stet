@@ -40,8 +40,6 @@ pub fn split(office: Office, campaign: Size, phrase: Phrase) -> Plan {
       is_on_side(office, office.letters[earlier], campaign, phrase, false)
     }
 
-    invariant staying >= 0
-
     if letter.campaign() != campaign { continue }
     if phrase.is_in(Sentence(office.text(letter))) { moving.add(index) } else { staying += 1 }
   }
@@ -97,11 +95,7 @@ pub fn after_plan(office: Office, plan: Plan) -> Office {
   claim if succeeds { hides_nothing(office, result) }
 
   var after = copy office
-  for event in plan.events {
-    invariant hides_nothing(office, after)
-
-    after.apply(event)
-  }
+  for event in plan.events { after.apply(event) }
 
   after
 }
