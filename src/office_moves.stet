@@ -1,0 +1,266 @@
+// How the office moves letters in a split or a merge, and the terms for the claims about that.
+part of office
+
+// Moves those of the campaign's letters that are in `moving` to a new campaign.
+fn Office.split(edit self, from: Size, take phrase: Phrase, moving: Set<Size>) {
+  claim if succeeds { is_split(old self, self, from) }
+
+  parent = @campaign(from)
+  to = @campaigns.size
+  @campaigns.push(Campaign { ..parent, core: Core { sentences: Map() }, approval: none, phrase })
+  @moves.push(:split(from, to, phrase))
+  for index, edit letter in @letters {
+    if edit letter.content is :filed(filing) and filing.campaign == from and moving.has(index) {
+      filing.campaign = to
+      if @answered.has(index) {
+        _ = @replies.get_or_insert((to, letter.envelope.sender), index)
+      }
+    }
+  }
+}
+
+// The kept campaign has to have every line already, and the two have to agree on which are struck.
+// So a letter has just as much to read afterward.
+fn Office.merge(edit self, from: Size, to: Size, targets: [Size]) {
+  claim if succeeds { is_merge(old self, self, from, to, targets) }
+
+  (merged, kept) = (@campaign(from), @campaign(to))
+  if from == to { fail Refusal.same_campaign }
+  require_lined_up(merged, kept, targets)
+
+  // A letter has been compared with the kept template only as far as the two begin alike.
+  var alike: Size = 0
+  while targets.get(alike) == alike { alike += 1 }
+  is_mixed = alike < targets.size or merged.is_mixed
+
+  carry_letters(edit @letters, @campaigns, from, to, targets, alike)
+  inherit_replies(edit @replies, from, to)
+  retire(edit @campaigns, from, to)
+  if is_mixed { @campaigns[to].is_mixed = true }
+  @moves.push(:merge(from, to))
+}
+
+fn require_lined_up(merged: Campaign, kept: Campaign, targets: [Size]) {
+  claim succeeds == lines_up(merged, kept, targets)
+
+  if targets.size != merged.template.size { fail Refusal.no_such_line }
+  for line, target in targets {
+    if target >= kept.template.size { fail Refusal.no_such_line }
+    if merged.struck.has(line) != kept.struck.has(target) { fail Refusal.other_strikes }
+  }
+}
+
+fn carry_letters(
+  edit letters: List<Letter>,
+  campaigns: [Campaign],
+  from: Size,
+  to: Size,
+  targets: [Size],
+  alike: Size,
+) {
+  proved require from < campaigns.size
+    and to < campaigns.size
+    and lines_up(campaigns[from], campaigns[to], targets)
+  proved require every letter in letters { is_sound(campaigns, letter) }
+  claim letters.size == old letters.size and every index, was in old letters {
+    if was.campaign() == from {
+      is_sound(campaigns, letters[index])
+        and letters[index].campaign() == to
+        and letters[index].envelope == was.envelope
+        and is_carried_over(campaigns, was, campaigns, letters[index])
+        and is_renumbered(was, letters[index], targets)
+        and text_of(campaigns, letters[index]) == text_of(campaigns, was)
+    } else {
+      identical(letters[index], was)
+    }
+  }
+
+  for edit letter in letters {
+    if letter.campaign() == from { letter.carry_over(campaigns, to, targets, alike) }
+  }
+}
+
+fn inherit_replies(edit replies: Map<(Size, Text), Size>, from: Size, to: Size) {
+  claim every key, index in old replies {
+    replies.get(key) == index and (key.0 != from or replies.has((to, key.1)))
+  }
+
+  claim every key, index in replies {
+    (old replies).get(key) == index or (key.0 == to and (old replies).get((from, key.1)) == index)
+  }
+
+  earlier = copy replies
+  for (campaign, sender), index in earlier {
+    invariant every key, letter in old replies {
+      replies.get(key) == letter and (key.0 != from or _rest.has(key) or replies.has((to, key.1)))
+    }
+
+    if campaign == from { _ = replies.get_or_insert((to, sender), index) }
+  }
+}
+
+fn retire(edit campaigns: List<Campaign>, from: Size, to: Size) {
+  claim campaigns.size == old campaigns.size and every index, was in old campaigns {
+    identical(
+      campaigns[index],
+      if index == from or was.merged_into == from {
+        Campaign { ..was, merged_into: to }
+      } else {
+        was
+      },
+    )
+  }
+
+  for index, edit campaign in campaigns {
+    if index == from or campaign.merged_into == from { campaign.merged_into = to }
+  }
+}
+
+fn Letter.carry_over(edit self, campaigns: [Campaign], to: Size, targets: [Size], alike: Size) {
+  proved require is_sound(campaigns, self)
+    and @campaign() is some(from)
+    and to < campaigns.size
+    and lines_up(campaigns[from], campaigns[to], targets)
+  claim is_sound(campaigns, self) and @campaign() == to and @envelope == old @envelope
+  claim is_carried_over(campaigns, old self, campaigns, self)
+    and is_renumbered(old self, self, targets)
+  claim text_of(campaigns, self) == text_of(campaigns, old self)
+
+  :filed(filing) = edit @content else panic("a letter in a campaign has been filed")
+  (source, template) = (campaigns[filing.campaign].template, campaigns[to].template)
+  filing = Filing {
+    campaign: to,
+    known_lines: min(filing.known_lines, alike),
+    pieces: filing.pieces.map(piece => alignment.carry_piece(piece, source, template, targets)),
+  }
+
+  if edit @reopened is some(reopened) {
+    reopened.strikes = Set.of(reopened.strikes.map(line => targets[line]))
+  }
+}
+
+// Each of the merged campaign's lines has a target in the kept one, which is struck just if it is.
+spec fn lines_up(merged: Campaign, kept: Campaign, targets: [Size]) -> Bool {
+  targets.size == merged.template.size and every line, target in targets {
+    target < kept.template.size and merged.struck.has(line) == kept.struck.has(target)
+  }
+}
+
+spec fn has_moved(was: Letter, now: Letter) -> Bool {
+  was.campaign() is not none and now.campaign() != was.campaign()
+}
+
+// The letter has the same desk and closing, and sentence for sentence the same to read. A closing
+// that's set aside still waits on each sentence that it did.
+spec fn is_carried_over(before: [Campaign], was: Letter, after: [Campaign], now: Letter) -> Bool {
+  :filed(earlier) = was.content else return false
+  :filed(later) = now.content else return false
+  from = before.get(earlier.campaign) else return false
+  to = after.get(later.campaign) else return false
+  now.reading == was.reading
+    and now.reopened?.reader == was.reopened?.reader
+    and now.reopened?.verdict == was.reopened?.verdict
+    and later.pieces.size == earlier.pieces.size
+    and every at, piece in earlier.pieces {
+      (piece.line() is not none or later.pieces[at] == piece)
+        and templates.text_of_piece(to.template, later.pieces[at])
+          == templates.text_of_piece(from.template, piece)
+        and is_to_read(to, later.pieces[at]) == is_to_read(from, piece)
+        and (waits_on(now, later.pieces[at]) or not waits_on(was, piece))
+    }
+}
+
+spec fn waits_on(letter: Letter, piece: Piece) -> Bool {
+  letter.reopened is some(reopened) and piece.line() is some(line) and reopened.strikes.has(line)
+}
+
+// The one new campaign has the same lines and strikes, no approval, and only replies that came
+// along.
+pub spec fn is_split(before: Office, after: Office, from: Size) -> Bool {
+  to = before.campaigns.size
+  from < to
+    and after.campaigns.size == to + 1
+    and (every index, was in before.campaigns { identical(after.campaigns[index], was) })
+    and after.campaigns[to].template == before.campaigns[from].template
+    and after.campaigns[to].struck == before.campaigns[from].struck
+    and after.campaigns[to].approval is none
+    and moves_only(before, after, from, to)
+    and every index, was in before.letters {
+      identical(pieces_of(after.letters[index]), pieces_of(was))
+    }
+}
+
+// Every campaign keeps its wording, lines, strikes and approval, and the letters' lines are
+// renumbered.
+pub spec fn is_merge(before: Office, after: Office, from: Size, to: Size, targets: [Size]) -> Bool {
+  after.campaigns.size == before.campaigns.size
+    and (every index, was in before.campaigns {
+      identical(after.campaigns[index], Campaign {
+        ..was,
+        merged_into: if index == from or was.merged_into == from { to } else { was.merged_into },
+        is_mixed: after.campaigns[index].is_mixed,
+      })
+    })
+    and moves_only(before, after, from, to)
+    and every index, was in before.letters {
+      was.campaign() != from
+        or (after.letters[index].campaign() == to
+          and is_renumbered(was, after.letters[index], targets))
+    }
+}
+
+// Letters and replies go only from the one campaign to the other, and no other letter changes.
+spec fn moves_only(before: Office, after: Office, from: Size, to: Int) -> Bool {
+  after.letters.size == before.letters.size
+    and (every index, was in before.letters {
+      identical(after.letters[index], was)
+        or (was.campaign() == from
+          and after.letters[index].campaign() == to
+          and after.letters[index].envelope == was.envelope
+          and after.letters[index].reading == was.reading)
+    })
+    and (every key, _ in before.replies { after.replies.has(key) })
+    and every key, _ in after.replies {
+      before.replies.has(key) or (key.0 == to and before.replies.has((from, key.1)))
+    }
+}
+
+pub spec fn pieces_of(letter: Letter) -> [Piece] {
+  if letter.content is :filed(filing) { filing.pieces } else { [] }
+}
+
+spec fn is_renumbered(was: Letter, now: Letter, targets: [Size]) -> Bool {
+  pieces_of(now).size == pieces_of(was).size and every at, piece in pieces_of(was) {
+    match piece.line() {
+      some(line) => line < targets.size and pieces_of(now)[at].line() == targets[line]
+      none => pieces_of(now)[at] == piece
+    }
+  }
+}
+
+// A split or merge is made of these events.
+pub spec fn is_regrouping(event: Event) -> Bool {
+  event is :split(_, _, _) | :merged(_, _, _) | :learned(_, _) | :struck(_, _)
+}
+
+// No letter has been closed, and each still has every sentence to read that it had.
+pub spec fn hides_nothing(before: Office, after: Office) -> Bool {
+  after.letters.size == before.letters.size and every index, was in before.letters {
+    (was.is_read() or not after.letters[index].is_read())
+      and shows_as_much(before.campaigns, was, after.campaigns, after.letters[index])
+  }
+}
+
+spec fn shows_as_much(before: [Campaign], was: Letter, after: [Campaign], now: Letter) -> Bool {
+  :filed(earlier) = was.content else return now.content == was.content
+  :filed(later) = now.content else return false
+  from = before.get(earlier.campaign) else return false
+  to = after.get(later.campaign) else return false
+  later.pieces.size == earlier.pieces.size and every at, piece in earlier.pieces {
+    if is_to_read(from, piece) {
+      is_to_read(to, later.pieces[at])
+        and templates.text_of_piece(to.template, later.pieces[at])
+          == templates.text_of_piece(from.template, piece)
+    }
+  }
+}
