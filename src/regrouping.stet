@@ -67,6 +67,13 @@ pub fn merge(office: Office, from: Size, to: Size) -> Plan {
     every event in result.events { is_regrouping(event) }
   }
 
+  // The kept template gains the lines that it lacks, and the letters' lines go to their twins.
+  claim if succeeds {
+    lines = alignment.align(office.campaigns[from].template, office.campaigns[to].template)
+    (lines.gained.is_empty() or result.events.first() == :learned(to, lines.gained))
+      and result.events.last() == :merged(from, to, lines.targets)
+  }
+
   // Where the two have the same lines and strikes, the letters just move.
   claim if succeeds
       and office.campaigns[from].template == office.campaigns[to].template

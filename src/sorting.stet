@@ -127,45 +127,41 @@ fn revisit(folders: Folders) {
   var sorter = books.ask(folders, office => Sorter(office))
   for start in 0..count by batch_size {
     books.change(folders, office => {
-      if sorter.moves != office.moves.size { sorter = Sorter(office) }
-      refilings(office, sorter, start, min(start + batch_size, count))
-    })
-  }
-}
+      // A letter is filed again with just the differences that the separator finds in it.
+      claim every event in result {
+        event is :filed(index, filing)
+          and index < office.letters.size
+          and filing.pieces == sorter.separators[filing.campaign].separate_favoring(
+            office.text(office.letters[index]),
+            office.campaigns[filing.campaign].may_be_covered(),
+          )
+      }
 
-fn refilings(office: Office, sorter: Sorter, start: Size, end: Size) -> List<Event> {
-  // A letter is filed again with just the differences that the separator finds in it.
-  claim every event in result {
-    event is :filed(index, filing)
-      and index < office.letters.size
-      and filing.pieces == sorter.separators[filing.campaign].separate_favoring(
-        office.text(office.letters[index]),
-        office.campaigns[filing.campaign].may_be_covered(),
-      )
-  }
-
-  // No struck line is lost on the way.
-  claim every event in result {
-    if event is :filed(index, filing)
-        and index < office.letters.size
-        and office.letters[index].content is :filed(earlier) {
-      every piece in earlier.pieces {
-        if piece is not :added(_) and is_to_read(office.campaigns[earlier.campaign], piece) {
-          filing.pieces.has(piece)
+      // No struck line is lost on the way.
+      claim every event in result {
+        if event is :filed(index, filing)
+            and index < office.letters.size
+            and office.letters[index].content is :filed(earlier) {
+          every piece in earlier.pieces {
+            if piece is not :added(_) and is_to_read(office.campaigns[earlier.campaign], piece) {
+              filing.pieces.has(piece)
+            }
+          }
         }
       }
-    }
-  }
 
-  var events = List<Event>()
-  for index in start..end {
-    letter = office.letters[index]
-    if not is_worth_revisiting(office, letter) { continue }
-    filing = sorter.filing(office, office.text(letter), letter.campaign()) else continue
-    if keeps_struck_lines(office, letter, filing.pieces) { events.push(:filed(index, filing)) }
-  }
+      if sorter.moves != office.moves.size { sorter = Sorter(office) }
+      var events = List<Event>()
+      for index in start..min(start + batch_size, count) {
+        letter = office.letters[index]
+        if not is_worth_revisiting(office, letter) { continue }
+        filing = sorter.filing(office, office.text(letter), letter.campaign()) else continue
+        if keeps_struck_lines(office, letter, filing.pieces) { events.push(:filed(index, filing)) }
+      }
 
-  events
+      events
+    })
+  }
 }
 
 // Once a reader has judged a letter's additions, they stay as the reader saw them.
