@@ -21,6 +21,8 @@ A worker for an office that gets floods of campaign mail. It learns each campaig
 - `work` takes a `--reader` for each reader, `--desk-size` (5 letters each), `--pace` (at least 1s between replies) and `--quorum` (5 senders make wording shared).
 - `--through` is the last template line that you've read. A template can grow, and letters with a newer line wait until you approve again.
 - If a line is really a plea that many people wrote, `strike CAMPAIGN LINE` sends every letter that has it to the readers. `--undo` takes that back, and the letters that it reopened are closed as they were. To close a letter with a struck line, a reader adds `--struck LINE` as their desk says, so that nobody closes one past a line that they haven't seen.
+- If two sides of a bill, or unrelated campaigns under one long footer, are taken for one campaign, `split CAMPAIGN --on PHRASE` moves the letters that have the phrase to a new campaign, which needs its own reply. `template` marks the lines that none of a campaign's letters has as `(unused)`, so you can see what each side wrote. A phrase has a limit: it also catches a writer who only quotes it, as in "Don't listen to those who say vote against".
+- If one campaign is taken for several, such as one for each town, `merge CAMPAIGN --into KEPT` moves all of its letters, with their lines and strikes. KEPT keeps its reply, and letters with lines that are new to it wait until you approve again. Later letters follow both commands, and merging straight back takes a split back.
 - The exit code is 1 for a refusal or a failure, and 2 for a wrong command line.
 
 ## The office's folder
@@ -36,12 +38,13 @@ A worker for an office that gets floods of campaign mail. It learns each campaig
 
 | Proved | Where the proof stops, and tests take over |
 |-|-|
-| **Rebuilding.** The differences found for any letter rebuild it exactly. Every letter in the office can be rebuilt, and no later change loses it, alters its text or sender, or moves it to another campaign. | Reading a letter from its JSON line, and printing it. |
+| **Rebuilding.** The differences found for any letter rebuild it exactly. Every letter in the office can be rebuilt, and no later change loses it or alters its text or sender. Only a split or merge moves it to another campaign. | Reading a letter from its JSON line, and printing it. |
 | **Additions.** A sentence is spacing only if it's all white space and punctuation. It's a template's line only if it has that line's words in order, and nothing else but a fill in each blank. Any other sentence is an addition. A line that's tied to another, as a signature is, is taken only straight after it, and an opening name only as the first sentence. The worker files a letter with just the differences that were found, as it comes in and when it's revisited. A fill has at most six words and 60 bytes, and none of the listed words of appeal, apart from the postal codes ME and US. | Which lines a template learns, which campaign a letter joins, which letters are revisited, and where sentences end. Also the list of words, where ME and US are postal codes, which characters a name may have, what looks like an email address, and that an ordinary name does fit a blank. |
 | **Reading.** A letter waits for a reader exactly when it has an addition or a struck line, or is in no campaign, and hasn't been closed. It's due no form reply meanwhile. Only the reader who holds it can close it, apart from an undo, and striking one of its lines reopens it. The check on `--struck` passes exactly when it names all of the letter's struck lines. The sentences picked for its reader are all of those. | Printing them, and that `close` makes the check on struck lines. Nothing checks that `--reader` is who's typing, or that they looked at their desk before closing. |
 | **Undoing.** Striking a line and undoing it at once leaves every closed letter as it was. A strike sets a letter's closing aside, and undoing the last such strike brings it back, with its reader and verdict. No undo closes a letter past an addition or a struck line that it didn't have to read when it was closed, unless its reader had the whole letter. | That `--undo` records such an undo, that a closing stays set aside, and isn't forgotten, while its letter is handed out or revisited, and that an older journal gives the same report and desks. |
 | **Counting.** A campaign's senders are exactly those with a letter in it, each once. | Matching two spellings of an address, finding each campaign only once, and the report's other counts. |
-| **Replies.** A letter is due a form reply exactly when it's a plain copy or was closed as `form`, staff have approved every line that it uses, and its sender hasn't had that campaign's reply. Only such a reply is recorded, and it's never forgotten. It's addressed to that letter's writer, in the approved words. Each is drafted only after a whole `--pace` of waiting. The check on a draft passes exactly when the office has a reply recorded for that very letter, and no draft leaves until that check has passed. | That the worker goes on to send all that are due, that the draft that's checked is the one that leaves, and that each reaches the outbox once, through crashes. |
+| **Replies.** A letter is due a form reply exactly when it's a plain copy or was closed as `form`, staff have approved every line that it uses, and its sender doesn't already count as replied to in that campaign. Only such a reply is recorded, and it's never forgotten. Through any splits and merges, no letter is answered twice, and no campaign answers a sender twice. A sender counts as replied to exactly where their answered letter has been, and in any campaign that such a one was merged into. It's addressed to that letter's writer, in the approved words. Each is drafted only after a whole `--pace` of waiting. The check on a draft passes exactly when the office has a reply recorded for that very letter, and no draft leaves until that check has passed. | That the worker goes on to send all that are due, that the draft that's checked is the one that leaves, and that each reaches the outbox once, through crashes. |
+| **Splitting and merging.** A split moves exactly the campaign's letters that have the phrase's words in a row, and is refused if that's none or all. The new campaign has the same lines and strikes, and no approval. A merge moves every letter, and the kept campaign keeps its wording and approval. Each line is matched to one with the same words and blanks. The move leaves a letter's desk, closing and additions as they were. Neither command closes a letter, or hides an addition or a struck line, and no revisit drops a struck line. If a split is merged back at once, every letter has the same campaign, desk and stage as before. | That the commands save those changes whole, the count that they print, that a merge goes through when it should, and that it adds no line or strike that it needn't. Also that later letters follow, that their struck lines are read when a kept line's blanks fit too, that the worker learns again, and that an undo after a move closes the letter. |
 | **Desks.** Once a round's assignments are made, no desk is over its size, nobody outside the pool has a letter to read, and no letter waits while a desk has room. No other change adds a letter to a desk. | That the worker keeps running those rounds, and printing a desk. Between rounds, a letter can wait beside a desk that has just been cleared. |
 | **Keeping mail.** A letter in a batch is left out only if the office or the batch already has its fingerprint. An inbox file is removed only if no read or save of it failed, and the journal is synced after each change is added. Its end is cut off only after a save has succeeded. | That every line gets into a batch, that different letters have different fingerprints, that the journal reads back what was saved, that the end that's saved is the one that's cut, and recovery from a failed sync. |
 
@@ -49,6 +52,6 @@ The proofs assume that memory doesn't run out, and that cutting a letter into se
 
 Checked at run time: whenever a letter is filed, or its filing is read from the journal, its differences have to rebuild it. Each change in the journal has to match its checksum, and a pool can't have the same reader twice.
 
-The tests also run the whole program against a model of the rules, with commands that run at once, and through simulated kills, power cuts and disk failures. test/flood.py runs 10,000 letters through the built program, and test/growth.py checks that shared footers and long letters don't stall it.
+The tests also run the whole program against models of the rules, with commands that run at once, and through simulated kills, power cuts and disk failures. test/flood.py runs 10,000 letters through the built program, test/regroup.py splits and merges 100,000, in about a second for each command, and test/growth.py checks that shared footers and long letters don't stall it.
 
 A few words that fit a blank, such as a name or a job, are taken for a fill and aren't read. That's a guess, and it has a limit: a plea that looks like a name and stands in a name's place, such as "Visa Expired" where the other senders sign or open with their names, reaches no reader. NOTES.md has the rules.
