@@ -4,6 +4,9 @@ part of office
 // Moves those of the campaign's letters that are in `moving` to a new campaign.
 fn Office.split(edit self, from: Size, take phrase: Phrase, moving: Set<Size>) {
   claim if succeeds { is_split(old self, self, from) }
+  claim every at, was in old @letters {
+    has_moved(was, @letters[at]) or signs_off_no_more(old @campaigns, was, @campaigns, @letters[at])
+  }
 
   parent = @campaign(from)
   to = @campaigns.size
@@ -23,6 +26,9 @@ fn Office.split(edit self, from: Size, take phrase: Phrase, moving: Set<Size>) {
 // So a letter has just as much to read afterward.
 fn Office.merge(edit self, from: Size, to: Size, targets: [Size]) {
   claim if succeeds { is_merge(old self, self, from, to, targets) }
+  claim every at, was in old @letters {
+    has_moved(was, @letters[at]) or signs_off_no_more(old @campaigns, was, @campaigns, @letters[at])
+  }
 
   (merged, kept) = (@campaign(from), @campaign(to))
   if from == to { fail Refusal.same_campaign }
