@@ -1,7 +1,7 @@
 # Notes
 
 ## Open questions
-- A split or merge hides nothing, but the worker's learning afterward can take a sentence off a desk. A plea that a quorum wrote may be a tenth of the smaller campaign, and become a line there, and a moved letter's addition may be a line of the kept campaign. Should those letters stay with their readers? Here they're revisited as usual, and staff can strike the line.
+None.
 
 ## Rules that must always hold
 1. Every letter can be rebuilt exactly from its template and its differences.
@@ -41,7 +41,7 @@
 - A split moves the letters that have the phrase's whole words in a row, anywhere in the text that `rebuild` prints, even across sentences. Words are compared as in sentences. The new campaign takes the next number, and has the same lines and strikes, no approval, and the phrase as its wording.
 - A merge moves every letter. The kept campaign keeps its wording and approval, and gains the lines that it lacks, at the end and in order. A line that was struck in either is struck, and for a letter to which that's new it's a strike like any other.
 - In a merge, two lines are the same if they have the same words and kinds of blank, and are tied to the same place. So a signature after another line is another line. A line with blanks fits a letter once, so one that the merged template has twice is needed twice.
-- Otherwise a moved letter keeps its number, additions, desk and closing, even one that's set aside. The worker then learns and revisits as it does when it starts.
+- Otherwise a moved letter keeps its number, additions, desk and closing, even one that's set aside. The worker then learns and revisits as it does when it starts, even if that takes a sentence off a desk.
 - A merge can put a struck line behind one whose blanks fit the same sentence. Such a sentence is still read in later letters, unless the struck line is a signature or an opening name. A letter isn't revisited if that would hide one of its struck lines.
 - A merged campaign leaves the report, and its number is never reused. A command that names it is refused, and names the campaign that it's now part of, through any later merges.
 - A split or merge is refused for an unknown campaign, a merge into itself, or a phrase that has no words or is in none or all of the campaign's letters.

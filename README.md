@@ -23,6 +23,7 @@ A worker for an office that gets floods of campaign mail. It learns each campaig
 - If a line is really a plea that many people wrote, `strike CAMPAIGN LINE` sends every letter that has it to the readers. `--undo` takes that back, and the letters that it reopened are closed as they were. To close a letter with a struck line, a reader adds `--struck LINE` as their desk says, so that nobody closes one past a line that they haven't seen.
 - If two sides of a bill, or unrelated campaigns under one long footer, are taken for one campaign, `split CAMPAIGN --on PHRASE` moves the letters that have the phrase to a new campaign, which needs its own reply. `template` marks the lines that none of a campaign's letters has as `(unused)`, so you can see what each side wrote. A phrase has a limit: it also catches a writer who only quotes it, as in "Don't listen to those who say vote against".
 - If one campaign is taken for several, such as one for each town, `merge CAMPAIGN --into KEPT` moves all of its letters, with their lines and strikes. KEPT keeps its reply, and letters with lines that are new to it wait until you approve again. Later letters follow both commands, and merging straight back takes a split back.
+- After a split or merge, let the worker run, and then look at `template` and `strike` any plea that has become a line. The worker learns and revisits as usual, so a plea that a quorum wrote can become a line of a smaller campaign, and a moved letter's addition can match a line of the kept one. Nobody reads it until it's struck.
 - The exit code is 1 for a refusal or a failure, and 2 for a wrong command line.
 
 ## The office's folder
