@@ -1,7 +1,7 @@
 # Notes
 
 ## Open questions
-None.
+- What if a letter is passed to a colleague whose desk is full? Rule 5 lets it neither overfill that desk nor wait while another has room. Here it takes the place of the colleague's newest letter that wasn't passed to them, which is handed out again, though they may have begun to read it. If all of theirs were passed to them, it waits for their next free place. Meanwhile it goes to any desk that would otherwise have room, even that of the reader who passed it.
 
 ## Rules that must always hold
 1. Every letter can be rebuilt exactly from its template and its differences.
@@ -17,6 +17,9 @@ None.
 11. A split or merge closes no letter, and hides nothing that a reader still had to read.
 12. Splitting and merging back at once leaves the report and desks as they were.
 13. A split or merge happens whole or not at all, even in a crash. Nothing else moves a letter between campaigns.
+14. Passing a letter doesn't close it, and changes nothing of what has to be read in it.
+15. A letter is never on two desks.
+16. A pass that was accepted isn't forgotten, even after a crash.
 
 ## Other rules
 - Letters come as JSON Lines files in an inbox folder, and replies leave as files in an outbox folder, for the office's mail system to send. If the power fails just as that system takes a reply, the file can come back under the same name, which it should skip.
@@ -33,6 +36,9 @@ None.
 - A line that's all blank, such as a signature, fits only the sentence straight after the line that it was learned after. A name that opens letters is learned on the same terms, and fits only a letter's first sentence, and never a subject. A name anywhere else, or after an addition, is an addition too. Greetings that differ and look like names, such as "Dear Sir," and "Hello,", can be learned as such a line.
 - A letter in no campaign goes to a reader whole. It leaves the desk if it turns out to be a plain copy.
 - Letters are handed out, and replies sent, oldest first, but a reply that falls due waits for all that were due already. The letters of a reader who's no longer in the pool go back in the queue.
+- A passed letter leaves its reader's desk at once, and the worker's next round puts it on the colleague's, ahead of the queue. Of those that wait for the same colleague, the oldest goes first. One that's on another desk meanwhile has no "Passed on by" line, and that reader can close it or pass it on.
+- A pass is over once the letter is closed or passed again, or leaves the colleague's desk, as it does when one of its lines is struck. A strike, split or merge before it gets there doesn't end the pass. The worker drops a pass for good if the colleague isn't in its pool, or the letter has nothing left to read.
+- `pass` refuses a closed letter as `close` does, with "already been read". It needs no `--struck`. Names are compared exactly.
 - A letter with additions gets the form reply only when its reader says that the form reply will do.
 - A letter that's closed as `personal` gets no form reply, though its sender's plain copy does. In the report it's "handled", and "replied" counts the closed letters whose sender has had the form reply.
 - Striking a line reopens the closed letters that have it. Once every strike that touched a letter since it was last closed is undone, in any order, that closing stands again, with its verdict, and the letter leaves any desk.
@@ -41,7 +47,7 @@ None.
 - A split moves the letters that have the phrase's whole words in a row, anywhere in the text that `rebuild` prints, even across sentences. Words are compared as in sentences. The new campaign takes the next number, and has the same lines and strikes, no approval, and the phrase as its wording.
 - A merge moves every letter. The kept campaign keeps its wording and approval, and gains the lines that it lacks, at the end and in order. A line that was struck in either is struck, and for a letter to which that's new it's a strike like any other.
 - In a merge, two lines are the same if they have the same words and kinds of blank, and are tied to the same place. So a signature after another line is another line. A line with blanks fits a letter once, so one that the merged template has twice is needed twice.
-- Otherwise a moved letter keeps its number, additions, desk and closing, even one that's set aside. The worker then learns and revisits as it does when it starts, even if that takes a sentence off a desk.
+- Otherwise a moved letter keeps its number, additions, desk, pass and closing, even one that's set aside. The worker then learns and revisits as it does when it starts, even if that takes a sentence off a desk.
 - A merge can put a struck line behind one whose blanks fit the same sentence. Such a sentence is still read in later letters, unless the struck line is a signature or an opening name. A letter isn't revisited if that would hide one of its struck lines.
 - A merged campaign leaves the report, and its number is never reused. A command that names it is refused, and names the campaign that it's now part of, through any later merges.
 - A split or merge is refused for an unknown campaign, a merge into itself, or a phrase that has no words or is in none or all of the campaign's letters.
