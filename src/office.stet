@@ -25,15 +25,30 @@ pub type Reading = unread | assigned(reader: Text) | done(reader: Text, verdict:
 // A closing that has been set aside until the lines in `strikes` are no longer struck.
 pub data Reopened { reader: Text, verdict: Verdict, strikes: Set<Size> = Set() }
 
+// A reader's wish that a colleague read a letter. It lasts until the letter leaves that colleague.
+pub data Pass { reader: Text, colleague: Text }
+
 pub data Letter {
   envelope: Envelope,
   content: Content,
   reading: Reading = :unread,
   reopened: Reopened? = none,
+  pass: Pass? = none,
 }
 
 pub fn Letter.reader(self) -> Text? {
   if @reading is :assigned(reader) { reader } else { none }
+}
+
+// Returns who passed the letter to the reader who has it now.
+pub fn Letter.passed_by(self) -> Text? {
+  if @pass is some(pass) and @reader() == pass.colleague { pass.reader } else { none }
+}
+
+// Puts the letter on a desk, or in the queue.
+fn Letter.hand_to(edit self, take reader: Text?) {
+  if @passed_by() is not none and reader != @reader() { @pass = none }
+  @reading = if reader is some(name) { :assigned(name) } else { :unread }
 }
 
 pub fn Letter.is_read(self) -> Bool { @reading is :done(_, _) }
@@ -88,6 +103,7 @@ pub type Event =
   | replied(letter: Size)
   | split(campaign: Size, phrase: Phrase, letters: Set<Size>)
   | merged(campaign: Size, kept: Size, targets: List<Size>)  // with each line's index in `kept`
+  | passed(letter: Size, pass: Pass)
 
 pub Event is Json
 
@@ -100,6 +116,7 @@ pub table Refusal  | message: LogLine {
   settled          | "that letter has nothing left to read, so its differences stay as they are"
   already_read     | "that letter has already been read"
   not_on_desk      | "that letter isn't on this reader's desk"
+  same_reader      | "a reader can't pass a letter to themselves"
   unseen_line      | "that letter has a struck line that --struck doesn't name, so print your desk again"
   no_form_reply    | "that letter is in no campaign, so there's no form reply for it"
   no_such_line     | "the template has no line with that number"
@@ -645,6 +662,7 @@ pub fn Office.apply(edit self, take event: Event) {
     :replied(letter) => @record_reply(letter)
     :split(campaign, phrase, letters) => @split(campaign, phrase, letters)
     :merged(campaign, kept, targets) => @merge(campaign, kept, targets)
+    :passed(letter, pass) => @pass_on(letter, pass)
   }
 }
 
@@ -718,7 +736,17 @@ fn reopened_after(campaign: Campaign, letter: Letter, pieces: [Piece]) -> Reopen
 
 fn Office.assign(edit self, index: Size, take reader: Text?) {
   if @letter(index).is_read() { fail Refusal.already_read }
-  @letters[index].reading = if reader is some(name) { :assigned(name) } else { :unread }
+  @letters[index].hand_to(reader)
+}
+
+// Only the worker knows the pool and how much a desk holds, so the letter waits for its next round.
+fn Office.pass_on(edit self, index: Size, take pass: Pass) {
+  letter = @letter(index)
+  if letter.is_read() { fail Refusal.already_read }
+  if letter.reader() != pass.reader or not @needs_reader(letter) { fail Refusal.not_on_desk }
+  if pass.colleague == pass.reader { fail Refusal.same_reader }
+  @letters[index].reading = :unread
+  @letters[index].pass = pass
 }
 
 fn Office.close(edit self, index: Size, take reader: Text, verdict: Verdict) {
@@ -728,6 +756,7 @@ fn Office.close(edit self, index: Size, take reader: Text, verdict: Verdict) {
   if verdict is :form and letter.campaign() is none { fail Refusal.no_form_reply }
   @letters[index].reading = :done(reader, verdict)
   @letters[index].reopened = none
+  @letters[index].pass = none
 }
 
 fn Office.approve(edit self, index: Size, take approval: Approval) {
@@ -758,7 +787,7 @@ fn Office.strike(edit self, index: Size, line: Size) {
     if filing.campaign == index and filing.pieces.any(piece => piece.line() == line) {
       if letter.reading is :done(reader, verdict) { letter.reopened = Reopened { reader, verdict } }
       if edit letter.reopened is some(reopened) { reopened.strikes.add(line) }
-      letter.reading = :unread
+      letter.hand_to(none)
     }
   }
 }
@@ -795,6 +824,7 @@ fn Office.unstrike(edit self, index: Size, line: Size, closes_letters: Bool) {
     if reopened.strikes.swap_remove(line) and reopened.strikes.is_empty() and closes_letters {
       letter.reading = :done(reopened.reader, reopened.verdict)
       letter.reopened = none
+      letter.pass = none
     }
   }
 }
