@@ -30,7 +30,8 @@ pub fn assignments(office: Office, readers: Readers, desk_size: DeskSize) -> Lis
 
   unread = office.unread()
   held = unread.map(index => readers.find(try office.letters[index].reader()))
-  plan = deal(held, readers.size, desk_size)
+  passed_to = unread.map(index => readers.find(try office.letters[index].pass?.colleague))
+  plan = deal(held, passed_to, readers.size, desk_size)
   prove every later in 0..unread.size {
     every earlier in 0..later { unread[earlier] < unread[later] }
   }
@@ -142,9 +143,11 @@ proof fn count_among(
   claim indexes.filter(both).size == indexes.filter(first).count(second)
 }
 
-// Given the desk that each letter is on now, oldest letter first, returns where each should be. A
-// letter stays where it is if it can, and otherwise goes to the emptiest desk.
-fn deal(held: [Int?], desks: Size, desk_size: DeskSize) -> List<Int?> {
+// Given the desk that each letter is on now and the one that it was passed to, oldest letter first,
+// returns where each should be. Passed letters have the first call on a desk. Any other stays where
+// it is if it can, and otherwise goes to the emptiest desk.
+fn deal(held: [Int?], passed_to: [Int?], desks: Size, desk_size: DeskSize) -> List<Int?> {
+  require passed_to.size == held.size
   claim result.size == held.size
   claim every place in result {
     if place is some(desk) { 0 <= desk < desks }
@@ -160,51 +163,89 @@ fn deal(held: [Int?], desks: Size, desk_size: DeskSize) -> List<Int?> {
     }
   }
 
-  // No letter is handed out ahead of an older one that waits.
+  // No letter is handed out ahead of an older one that waits, unless it goes where it was passed,
+  // or the older one waits for a colleague.
   claim every later in 0..result.size {
     every earlier in 0..later {
-      result[earlier] is not none or result[later] is none or result[later] == held[later]
+      result[earlier] is not none
+        or result[later] is none
+        or result[later] == held[later]
+        or result[later] == passed_to[later]
+        or (passed_to[earlier] is not none and passed_to[later] is none)
     }
   }
 
-  var dealt = List<Int?>(), loads = List.filled(desks, 0)
-  for place in held {
-    if place is some(desk) and loads[desk] < desk_size {
-      loads[desk] += 1
-      dealt.push(desk)
-    } else {
-      dealt.push(none)
-    }
+  var plan = Plan { places: List.filled(held.size, none), loads: List.filled(desks, 0), desk_size }
+  plan.grant(List.filled_by(held.size, at => if held[at] == passed_to[at] {
+    held[at]
+  } else {
+    none
+  }))
+
+  plan.grant(passed_to)
+  plan.grant(held)
+
+  // A passed letter that didn't fit waits for its colleague, unless that would leave a desk with
+  // room.
+  plan.fill(at => passed_to[at] is none)
+  plan.fill(_ => true)
+  plan.places
+}
+
+// The desk that each letter has been given so far, and how many letters each desk has.
+type Plan { places: List<Int?>, loads: List<Int>, desk_size: DeskSize }
+  claim every desk, load in @loads {
+    load == @places.count(place => place == desk) and load <= @desk_size
+  }
+  claim every place in @places {
+    if place is some(desk) { 0 <= desk < @loads.size }
   }
 
-  for at in 0..dealt.size {
-    invariant every desk in 0..desks {
-      loads[desk] == dealt.count(each => each == desk) and loads[desk] <= desk_size
-    }
+// Gives each letter that has no desk yet the one that it wishes for, while that has room.
+fn Plan.grant(edit self, wishes: [Int?]) {
+  for at, wish in wishes {
+    if @places[at] is none and wish is some(desk) { @offer(at, desk) }
+  }
+}
 
-    // Once a letter has been passed over, every desk is full, and stays so.
-    invariant every earlier in 0..at {
-      if dealt[earlier] is none {
-        every desk in 0..desks { loads[desk] == desk_size }
-      }
-    }
-
-    if dealt[at] is none
-        and loads.find_min_by(load => load) is some(desk)
-        and loads[desk] < desk_size {
-      loads[desk] += 1
-      dealt[at] = desk
+// Gives each letter that has no desk yet, and may go to any, the emptiest.
+fn Plan.fill(edit self, may_go: fn(Int) -> Bool) {
+  for at in 0..@places.size {
+    if @places[at] is none and may_go(at) and @loads.find_min_by(load => load) is some(desk) {
+      @offer(at, desk)
     }
   }
+}
 
-  dealt
+fn Plan.offer(edit self, at: Size, desk: Int) {
+  require @places[at] is none
+
+  if @loads[desk] < @desk_size {
+    @loads[desk] += 1
+    @places[at] = desk
+  }
 }
 
 test "the oldest letters are spread over the desks" {
-  expect deal([none, none, none, none, none], 2, 2) == [0, 1, 0, 1, none]
+  expect deal([none; 5], [none; 5], 2, 2) == [0, 1, 0, 1, none]
 }
 
 test "a letter stays on its desk, unless the desk has shrunk" {
-  expect deal([none, 1, 0], 2, 1) == [none, 1, 0]
-  expect deal([0, 0, 0], 2, 1) == [0, 1, none]
+  expect deal([none, 1, 0], [none; 3], 2, 1) == [none, 1, 0]
+  expect deal([0, 0, 0], [none; 3], 2, 1) == [0, 1, none]
+}
+
+test "a passed letter goes to its colleague, ahead of older ones and past an emptier desk" {
+  expect deal([none, none, none], [none, none, 0], 2, 1) == [1, none, 0]
+  expect deal([1, none], [none, 1], 2, 2) == [1, 1]
+}
+
+test "on a full desk, a passed letter takes the place of the newest that wasn't passed" {
+  expect deal([1, 1, 1, none], [none, none, 1, 1], 2, 3) == [1, 0, 1, 1]
+}
+
+test "a letter waits for a desk that's full of passed letters, unless another would have room" {
+  expect deal([none, 1, none], [1, 1, none], 2, 1) == [none, 1, 0]
+  expect deal([none, 1], [1, 1], 2, 1) == [0, 1]
+  expect deal([0, none], [1, none], 2, 1) == [1, 0]
 }
