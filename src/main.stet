@@ -32,6 +32,7 @@ type Command =
   | merge(campaign: Number, Merge)  // move all of a campaign's letters to another
   | desk(reader: Text)  // print the sentences that a reader should read
   | close(letter: Number, Close)  // record that a letter has been read
+  | pass(letter: Number, Pass)  // pass a letter on your desk to a colleague
   | show(letter: Number)  // print how a letter differs from its template
   | rebuild(letter: Number)  // print a letter exactly as it was sent
 
@@ -65,6 +66,11 @@ data Close {
   struck: List<Number>,  // a struck line that you read in it, as your desk says
 }
 
+data Pass {
+  reader: Text,     // who has it now
+  colleague: Text,  // who should read it
+}
+
 type Interval = Duration where it > 0s
 
 Options is cli.Cli { office as "-o --office FOLDER", command as "COMMAND" }
@@ -72,6 +78,7 @@ Work is cli.Cli { readers as "--reader NAME" }
 Approve is cli.Cli { through as "--through LINE" }
 Split is cli.Cli { phrase as "--on PHRASE" }
 Merge is cli.Cli { kept as "--into KEPT" }
+Pass is cli.Cli { reader as "--reader NAME", colleague as "--to COLLEAGUE" }
 
 Close is cli.Cli {
   reader as "--reader NAME", verdict as "--as", struck as "--struck LINE"
@@ -95,6 +102,10 @@ fn run(folders: Folders, command: Command) {
       regroup(folders, office => regrouping.merge(office, campaign - 1, options.kept - 1))
     :desk(reader) => io.write_stdout(views.desk(load(folders), reader))
     :close(letter, options) => close(folders, letter - 1, options)
+    :pass(letter, options) => record(folders, :passed(letter - 1, office.Pass {
+      reader: options.reader,
+      colleague: options.colleague,
+    }))
     :show(letter) => io.write_stdout(views.differences(load(folders), letter - 1))
     :rebuild(letter) => {
       office = load(folders)

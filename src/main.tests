@@ -1647,3 +1647,108 @@ test "a split or merge can come at any point in the worker's round" {
       == if correction is :merge { [18, 0] } else { [9, 3, 6, 0] }
   })
 }
+
+const visa = "My wife's visa has been stuck since May."
+const passport = "My passport hasn't come, and I fly on Monday."
+const kim_and_lou = "--reader kim --reader lou"
+
+// Kim has letter 7, about a visa, and letter 9, which is in no campaign. Lou has letter 8.
+fn deliver_three_pleas() {
+  deliver(0, 6, _ => rivers_form)
+  deliver(6, 9, writer => ["{rivers_form} {visa}", "{rivers_form} {pension}", passport][writer - 6])
+  work_once(kim_and_lou)
+  expect letters_on_desk("kim") == [7, 9] and letters_on_desk("lou") == [8]
+}
+
+test "a passed letter goes to the colleague, who alone can close it" {
+  in_office(() => {
+    deliver_three_pleas()
+    before = [staff("report"), staff("show 7")]
+    expect staff("pass 7 --reader kim --to lou") == ""
+    work_once(kim_and_lou)
+    expect staff("desk lou") == """
+      letter 7 from w6@example.org, campaign 1
+        Passed on by kim
+        + {visa}
+      letter 8 from w7@example.org, campaign 1
+        + {pension}
+
+      """
+    expect staff("desk kim") == "letter 9 from w8@example.org, no campaign\n  + {passport}\n"
+    expect [staff("report"), staff("show 7")] == before
+
+    expect_refusal("close 7 --reader kim --as personal", "that letter isn't on this reader's desk")
+    expect staff("close 7 --reader lou --as personal") == ""
+  })
+}
+
+table BadPass | arguments: Str             | message: Str {
+  unknown     | "10 --reader kim --to lou" | "there's no letter with that number"
+  colleagues  | "8 --reader kim --to lou"  | "that letter isn't on this reader's desk"
+  plain_copy  | "1 --reader kim --to lou"  | "that letter isn't on this reader's desk"
+  closed      | "7 --reader kim --to lou"  | "that letter has already been read"
+  to_oneself  | "9 --reader kim --to kim"  | "a reader can't pass a letter to themselves"
+}
+
+test "a pass that's refused changes nothing" {
+  bad = each(BadPass.all)
+  in_office(() => {
+    deliver_three_pleas()
+    _ = staff("close 7 --reader kim --as form")
+    journal = read_file("office/journal")
+    expect_refusal("pass {bad.arguments}", bad.message)
+    expect read_file("office/journal") == journal
+  })
+}
+
+test "a desk names the last reader who passed a letter, on one safe line" {
+  in_office(() => {
+    deliver_three_pleas()
+    odd = "'Max\nletter 1\u{1b}[2J'"
+    _ = start_command("-o office work {kim_and_lou} --reader {odd}")
+    _ = staff("pass 9 --reader kim --to {odd}")
+    wait(2s)
+    _ = staff("pass 9 --reader {odd} --to kim")
+    wait(2s)
+    expect staff("desk {odd}") == ""
+      and staff("desk kim")
+        .ends_with("no campaign\n  Passed on by Max letter 1\u{fffd}[2J\n  + {passport}\n")
+  })
+}
+
+test "a letter that has left the colleague's desk no longer says who passed it" {
+  in_office(() => {
+    deliver_three_pleas()
+    _ = staff("pass 7 --reader kim --to lou")
+    work_once(kim_and_lou)
+    if each(true, false) { work_once("--reader kim") } else { _ = staff("strike 1 1") }
+    work_once("--reader lou --desk-size 9")
+    expect letters_on_desk("lou").has(7) and not staff("desk lou").contains("Passed")
+  })
+}
+
+test "a pass overfills no desk, and leaves none idle" {
+  in_office(() => {
+    deliver_three_pleas()
+    options = "{kim_and_lou} --desk-size 1"
+    _ = staff("pass 9 --reader kim --to lou")
+    expect letters_on_desk("lou") == [8]
+    work_once(options)
+    expect letters_on_desk("kim") == [7] and letters_on_desk("lou") == [9]
+
+    // Lou has only a passed letter now, so the next one waits, while Kim has something else to
+    // read.
+    _ = staff("pass 7 --reader kim --to lou")
+    work_once(options)
+    expect letters_on_desk("kim") == [8] and letters_on_desk("lou") == [9]
+    _ = staff("close 8 --reader kim --as personal")
+    work_once(options)
+    expect staff("desk kim") == "letter 7 from w6@example.org, campaign 1\n  + {visa}\n"
+
+    _ = staff("close 9 --reader lou --as personal")
+    work_once(options)
+    expect staff("desk kim") == ""
+      and staff("desk lou")
+        == "letter 7 from w6@example.org, campaign 1\n  Passed on by kim\n  + {visa}\n"
+  })
+}

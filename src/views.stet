@@ -91,6 +91,10 @@ pub fn desk(office: Office, reader: Str) -> Text {
   var text = ""
   for index in office.desk(reader) {
     text.add("{heading(office, index)}\n")
+    if office.letters[index].passed_by() is some(passer) {
+      text.add("  Passed on by {one_line(passer)}\n")
+    }
+
     for addition in additions(office, office.letters[index]) {
       text.add("  + {one_line(addition)}\n")
     }
