@@ -10,8 +10,22 @@ fn is_pool(names: [Text]) -> Bool {
   }
 }
 
+// Returns what the worker saves in one round.
+pub fn round(office: Office, readers: Readers, desk_size: DeskSize) -> List<Event> {
+  lapses = lapsed_passes(office, readers).map(index => Event.lapsed(index))
+  assignments(office, readers, desk_size) + lapses
+}
+
+// Returns the letters that were passed to nobody in the pool, or have nothing left to read.
+fn lapsed_passes(office: Office, readers: Readers) -> List<Size> {
+  office.letters_where(letter => {
+    pass = letter.pass else return false
+    not readers.has(pass.colleague) or not office.needs_reader(letter)
+  })
+}
+
 // Returns the assignments that bring every desk up to date.
-pub fn assignments(office: Office, readers: Readers, desk_size: DeskSize) -> List<Event> {
+fn assignments(office: Office, readers: Readers, desk_size: DeskSize) -> List<Event> {
   claim every event in result {
     event is :assigned(index, _)
       and index < office.letters.size

@@ -1752,3 +1752,32 @@ test "a pass overfills no desk, and leaves none idle" {
         == "letter 7 from w6@example.org, campaign 1\n  Passed on by kim\n  + {visa}\n"
   })
 }
+
+test "a letter that's passed to nobody in the pool is handed out as usual, and stays there" {
+  in_office(() => {
+    deliver_three_pleas()
+    before = staff("desk kim")
+    colleague = each("luo", "Lou", "''")
+    _ = staff("pass 7 --reader kim --to {colleague}")
+    for pool in [kim_and_lou, "{kim_and_lou} --reader {colleague}"] {
+      work_once(pool)
+      expect staff("desk kim") == before and staff("desk {colleague}") == ""
+    }
+  })
+}
+
+test "a pass is over if its letter has nothing left to read when the worker comes to it" {
+  in_office(() => {
+    deliver_three_pleas()
+    _ = staff("strike 1 1")
+    work_once(kim_and_lou)
+    before = staff("desk kim")
+    _ = staff("pass 2 --reader kim --to lou")
+    for command in ["strike 1 1 --undo", "strike 1 1"] {
+      _ = staff(command)
+      work_once(kim_and_lou)
+    }
+
+    expect staff("desk kim") == before and not staff("desk lou").contains("Passed")
+  })
+}

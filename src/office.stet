@@ -104,6 +104,7 @@ pub type Event =
   | split(campaign: Size, phrase: Phrase, letters: Set<Size>)
   | merged(campaign: Size, kept: Size, targets: List<Size>)  // with each line's index in `kept`
   | passed(letter: Size, pass: Pass)
+  | lapsed(letter: Size)  // its pass can't be carried out
 
 pub Event is Json
 
@@ -663,6 +664,7 @@ pub fn Office.apply(edit self, take event: Event) {
     :split(campaign, phrase, letters) => @split(campaign, phrase, letters)
     :merged(campaign, kept, targets) => @merge(campaign, kept, targets)
     :passed(letter, pass) => @pass_on(letter, pass)
+    :lapsed(letter) => @drop_pass(letter)
   }
 }
 
@@ -747,6 +749,11 @@ fn Office.pass_on(edit self, index: Size, take pass: Pass) {
   if pass.colleague == pass.reader { fail Refusal.same_reader }
   @letters[index].reading = :unread
   @letters[index].pass = pass
+}
+
+fn Office.drop_pass(edit self, index: Size) {
+  edit letter = @letters.get(index) else fail Refusal.no_such_letter
+  letter.pass = none
 }
 
 fn Office.close(edit self, index: Size, take reader: Text, verdict: Verdict) {

@@ -48,10 +48,7 @@ fn run_job(job: Job, folders: Folders, settings: Settings) {
     }
     :replying => repeat(settings, () => replies.send_due(folders, settings.pace))
     :dealing => repeat(settings, () => {
-      books.change(
-        folders,
-        office => desks.assignments(office, settings.readers, settings.desk_size),
-      )
+      books.change(folders, office => desks.round(office, settings.readers, settings.desk_size))
     })
   }
 }
