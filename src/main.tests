@@ -1781,3 +1781,64 @@ test "a pass is over if its letter has nothing left to read when the worker come
     expect staff("desk kim") == before and not staff("desk lou").contains("Passed")
   })
 }
+
+test "whatever fails, a pass happens whole or not at all, and lasts if it was accepted" {
+  set_time_limit(120s)
+  in_office(() => {
+    deliver_three_pleas()
+    check_all_or_nothing("-o office pass 7 --reader kim --to lou", reads: ["-o office desk kim"])
+  })
+}
+
+test "whatever fails in the worker, a passed letter ends on the colleague's desk alone" {
+  set_time_limit(120s)
+  in_office(() => {
+    deliver_three_pleas()
+    _ = staff("pass 9 --reader kim --to lou")
+    _ = staff("pass 7 --reader kim --to luo")
+    main_host().power_loss()
+    command = "-o office work --once {kim_and_lou} --desk-size 1"
+    simulate(() => { _ = run_command(command) })
+    expect not letters_on_desk("kim").any(letter => letters_on_desk("lou").has(letter))
+
+    expect run_command(command).exit_code == 0
+    main_host().power_loss()
+    expect letters_on_desk("kim") == [7]
+      and staff("desk lou")
+        == "letter 9 from w8@example.org, no campaign\n  Passed on by kim\n  + {passport}\n"
+  })
+}
+
+test "a pass and another command at once act as if one ran after the other" {
+  set_time_limit(120s)
+  pass = "-o office pass 7 --reader kim --to lou"
+  other = each("pass 7 --reader kim --to max", "close 7 --reader kim --as form", "strike 1 1")
+  (first, second) = each((pass, "-o office {other}"), ("-o office {other}", pass))
+  in_office(() => {
+    deliver_three_pleas()
+    check_concurrent(first, second, reads: ["-o office report", "-o office desk kim"])
+  })
+}
+
+test "readers who swap letters at once, while the worker runs, each get the other's" {
+  set_time_limit(120s)
+  desk_size = each(2, 3)
+  in_office(() => {
+    deliver_three_pleas()
+    simulate(only: [], () => {
+      sim.set_max_delay(50ms)
+      running = start_command("-o office work {kim_and_lou} --desk-size {desk_size}")
+      passes = ["7 --reader kim --to lou", "9 --reader kim --to lou", "8 --reader lou --to kim"]
+      codes = tasks.map(passes, arguments => run_command("-o office pass {arguments}").exit_code)
+      expect becomes_true(1m, () => ["kim", "lou"].map(letters_on_desk) == [[8], [7, 9]])
+      running.signal(:term)
+      expect running.wait_for_exit(5s) == 0
+
+      // On the smaller desk, Kim's two letters can take the place of Lou's before Lou passes it.
+      was_displaced = desk_size == 2 and not staff("desk kim").contains("Passed on by lou")
+      expect codes == [0, 0, if was_displaced { 1 } else { 0 }]
+      expect staff("desk kim").contains("Passed on by lou") != was_displaced
+      expect staff("desk lou").count("Passed on by kim") == 2
+    })
+  })
+}
