@@ -528,6 +528,10 @@ type Writer = Int where 0 <= it <= 3
 type MillLine = Int where 1 <= it <= 2
 type Reader = ann | bo
 
+fn Reader.other(self) -> Reader {
+  if self is :ann { :bo } else { :ann }
+}
+
 type Action =
   | write(Writer, Kind)
   | work(is_bo_in: Bool, desk_size: MillLine)
@@ -535,6 +539,7 @@ type Action =
   | strike(MillLine)
   | undo(MillLine)
   | close(Reader, Verdict)
+  | pass(Reader, is_newest: Bool)
 
 type Actions = List<Action> where it.size <= 12
 
@@ -543,6 +548,8 @@ data ModelLetter {
   kind: Kind,
   closed_as: Verdict? = none,
   strikes: Set<Int> = Set(),  // those that touched it since it was last closed, and aren't undone
+  passed_to: Reader? = none,
+  has_arrived: Bool = false,  // whether that pass has brought it to their desk
 }
 
 fn ModelLetter.verdict(self) -> Verdict? {
@@ -598,6 +605,37 @@ fn Model.expect_desks(self, pool: [Reader], desk_size: Int) {
   expect held.size == min(@letters.count(letter => @to_read(letter) != []), pool.size * desk_size)
 }
 
+// A reader has the letters that were passed to them, as far as they fit, and just those say so.
+fn Model.expect_passes(edit self, pool: [Reader], desk_size: Int) {
+  for reader in Reader.all {
+    var due = List<Int>()
+    for index in 0..@letters.size {
+      if @letters[index].passed_to != reader { continue }
+      if pool.has(reader) and @to_read(@letters[index]) != [] {
+        due.push(index)
+      } else {
+        @letters[index].passed_to = none
+      }
+    }
+
+    due.sort_by(index => not @letters[index].has_arrived)
+    for at, index in due {
+      if at < desk_size {
+        @letters[index].has_arrived = true
+      } else if @letters[index].has_arrived {
+        @letters[index].passed_to = none
+      }
+    }
+
+    lines = staff("desk {reader.name}").lines().map(line => copy line)
+    marked = List.filled_by(lines.size, at => at).filter(at => lines[at].contains("Passed"))
+    expect marked.map(at => lines[at - 1].cut_text(" from").0 + lines[at])
+      == due.first_items(desk_size)
+        .sorted()
+        .map(index => "letter {index + 1}  Passed on by {reader.other().name}")
+  }
+}
+
 fn Model.act(edit self, action: Action) {
   match action {
     :write(writer, kind) => {
@@ -612,6 +650,7 @@ fn Model.act(edit self, action: Action) {
       work_once("{readers} --desk-size {desk_size} --quorum 100")
       expect collect_outbox() == @reply()
       @expect_desks(pool, desk_size)
+      @expect_passes(pool, desk_size)
     }
     :approve(through) => {
       expect run_command("-o office approve 1 --through {through}", input: "Thanks.").exit_code == 0
@@ -621,13 +660,18 @@ fn Model.act(edit self, action: Action) {
       _ = staff("strike 1 {line}")
       if not @struck.add(line) { return }
       for edit letter in @letters {
-        if line <= letter.kind.lines { letter.strikes.add(line) }
+        if line > letter.kind.lines { continue }
+        letter.strikes.add(line)
+        if letter.has_arrived { letter.passed_to = none }
       }
     }
     :undo(line) => {
       _ = staff("strike 1 {line} --undo")
       @struck.swap_remove(line)
-      for edit letter in @letters { letter.strikes.swap_remove(line) }
+      for edit letter in @letters {
+        letter.strikes.swap_remove(line)
+        if letter.verdict() is not none { letter.passed_to = none }
+      }
     }
     :close(reader, verdict) => {
       number = letters_on_desk(reader.name).first() else return
@@ -637,6 +681,15 @@ fn Model.act(edit self, action: Action) {
       if not is_allowed { return }
       @letters[number - 1].closed_as = verdict
       @letters[number - 1].strikes.clear()
+      @letters[number - 1].passed_to = none
+    }
+    :pass(reader, is_newest) => {
+      numbers = letters_on_desk(reader.name)
+      number = (if is_newest { numbers.last() } else { numbers.first() }) else return
+      expect staff("pass {number} --reader {reader.name} --to {reader.other().name}") == ""
+      expect not letters_on_desk(reader.name).has(number)
+      @letters[number - 1].passed_to = reader.other()
+      @letters[number - 1].has_arrived = false
     }
   }
 }
@@ -659,6 +712,33 @@ test "whatever staff do, the desks, the replies and the counts agree with a mode
     members = model.letters.filter(letter => letter.kind is not :personal)
     expect counts(1)[..2] == [Set.of(members.map(letter => letter.writer)).size, members.size]
     for index, letter in model.letters { expect staff("rebuild {index + 1}") == letter.kind.text }
+  })
+}
+
+// A pass, and what else happens before the worker's next round.
+data Turn { reader: Reader, is_newest: Bool, meanwhile: Action?, desk_size: MillLine }
+type Turns = List<Turn> where it.size <= 6
+
+test "in an office that passes letters all the time, the desks agree with the model" (
+  turns: Turns,
+) {
+  set_time_limit(120s)
+  in_office(() => {
+    var model = Model {}
+    for writer in 0..2 { model.act(:write(writer, :long)) }
+    work_once("--reader ann --quorum 2")
+    for kind in [Kind.pleading, :personal, :pleading, :pleading] { model.act(:write(2, kind)) }
+    model.act(:work(true, 2))
+    for turn in turns {
+      model.act(:pass(turn.reader, turn.is_newest))
+      if turn.meanwhile is some(action) { model.act(action) }
+      model.act(:work(true, turn.desk_size))
+    }
+
+    // Passes that were waiting for room still go through.
+    for reader in Reader.all {
+      for action in [Action.close(reader, :personal), :work(true, 2)] { model.act(action) }
+    }
   })
 }
 
