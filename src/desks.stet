@@ -1,5 +1,5 @@
 // Hands the letters that need reading to a limited pool of readers.
-import ./office { Event, Office, awaits_reader, desk_of, is_on_desk }
+import ./office { Event, Letter, Office, awaits_reader, desk_of, has_arrived, is_on_desk }
 
 pub type DeskSize = Int where it >= 1
 pub type Readers = List<Text> where is_pool(it), "needs at least one name, and none twice"
@@ -18,18 +18,30 @@ pub fn round(office: Office, readers: Readers, desk_size: DeskSize) -> List<Even
 
 // Returns the letters that were passed to nobody in the pool, or have nothing left to read.
 fn lapsed_passes(office: Office, readers: Readers) -> List<Size> {
+  claim every index in result { index < office.letters.size }
+  claim every index, letter in office.letters {
+    result.has(index) == (letter.pass is not none and not can_arrive(office, readers, letter))
+  }
+
   office.letters_where(letter => {
     pass = letter.pass else return false
     not readers.has(pass.colleague) or not office.needs_reader(letter)
   })
 }
 
+spec fn can_arrive(office: Office, readers: [Text], letter: Letter) -> Bool {
+  letter.pass is some(pass)
+    and readers.has(pass.colleague)
+    and awaits_reader(office.campaigns, letter)
+}
+
 // Returns the assignments that bring every desk up to date.
 fn assignments(office: Office, readers: Readers, desk_size: DeskSize) -> List<Event> {
   claim every event in result {
-    event is :assigned(index, _)
+    event is :assigned(index, reader)
       and index < office.letters.size
       and not office.letters[index].is_read()
+      and holder_after(office, result, index) == reader
   }
 
   claim every reader in readers { load_after(office, result, reader) <= desk_size }
@@ -39,6 +51,20 @@ fn assignments(office: Office, readers: Readers, desk_size: DeskSize) -> List<Ev
         some(reader) => readers.has(reader)
         none => every reader in readers { load_after(office, result, reader) == desk_size }
       }
+    }
+  }
+
+  claim every index, letter in office.letters {
+    if can_arrive(office, readers, letter)
+        and letter.pass is some(pass)
+        and holder_after(office, result, index) != pass.colleague {
+      load_after(office, result, pass.colleague) == desk_size
+        and every other, rival in office.letters {
+          if awaits_reader(office.campaigns, rival)
+              and holder_after(office, result, other) == pass.colleague {
+            rival.pass?.colleague == pass.colleague
+          }
+        }
     }
   }
 
@@ -53,9 +79,11 @@ fn assignments(office: Office, readers: Readers, desk_size: DeskSize) -> List<Ev
   var events = List<Event>()
   for at, desk in plan {
     invariant every event in events {
-      event is :assigned(index, _)
+      event is :assigned(index, reader)
         and index < office.letters.size
         and not office.letters[index].is_read()
+        and holder_after(office, events, index) == reader
+        and (at == unread.size or index < unread[at])
     }
 
     invariant every other, index in unread {
@@ -78,6 +106,23 @@ fn assignments(office: Office, readers: Readers, desk_size: DeskSize) -> List<Ev
       == plan.count(place => place == desk)
   }
 
+  prove every at, index in unread {
+    holder_after(office, events, index) == name_of(readers, plan[at])
+      and (passed_to[at] is not none) == can_arrive(office, readers, office.letters[index])
+      and (passed_to[at] is none
+        or name_of(readers, passed_to[at]) == office.letters[index].pass?.colleague)
+  }
+
+  prove every at, _ in unread {
+    if passed_to[at] is some(desk) and plan[at] != desk {
+      every rival in unread {
+        if holder_after(office, events, rival) == readers[desk] {
+          office.letters[rival].pass?.colleague == readers[desk]
+        }
+      }
+    }
+  }
+
   events
 }
 
@@ -96,7 +141,7 @@ spec fn load_after(office: Office, events: [Event], reader: Text) -> Int {
     .count(index => holder_after(office, events, index) == reader)
 }
 
-// The worker saves the assignments, and so gets this office. These are the desks that readers see.
+// The worker saves a round, and so gets this office. These are the desks that readers see.
 pub fn after_dealing(office: Office, readers: Readers, desk_size: DeskSize) -> Office {
   // No reader has more letters than a desk holds.
   claim succeeds and every reader in readers { desk_of(result, reader).size <= desk_size }
@@ -118,15 +163,47 @@ pub fn after_dealing(office: Office, readers: Readers, desk_size: DeskSize) -> O
     }
   }
 
-  events = assignments(office, readers, desk_size)
+  // A passed letter is on the colleague's desk and says who passed it, unless that desk is full of
+  // letters that were passed to them.
+  claim succeeds and every index, letter in office.letters {
+    if can_arrive(office, readers, letter) and letter.pass is some(pass) {
+      if is_on_desk(result, index, pass.colleague) {
+        result.letters[index].passed_by() == pass.reader
+      } else {
+        desk_of(result, pass.colleague).size == desk_size and every other, rival in office.letters {
+          if is_on_desk(result, other, pass.colleague) { rival.pass?.colleague == pass.colleague }
+        }
+      }
+    }
+  }
+
+  // A pass that has yet to be carried out is kept if it still can be, and otherwise dropped.
+  claim succeeds and every index, letter in office.letters {
+    if not has_arrived(letter) {
+      result.letters[index].pass
+        == if can_arrive(office, readers, letter) { letter.pass } else { none }
+    }
+  }
+
+  spec events = assignments(office, readers, desk_size)
+  spec lapsed = lapsed_passes(office, readers)
   var dealt = copy office
-  for at, event in events {
+  for at, event in round(office, readers, desk_size) {
     invariant identical(dealt.campaigns, office.campaigns)
       and dealt.letters.size == office.letters.size
     invariant every index, letter in office.letters {
       dealt.letters[index].content == letter.content
         and dealt.letters[index].is_read() == letter.is_read()
-        and dealt.letters[index].reader() == holder_after(office, events[..at], index)
+        and dealt.letters[index].reader()
+          == holder_after(office, events[..min(at, events.size)], index)
+    }
+
+    invariant every index, letter in office.letters {
+      if lapsed[..max(at - events.size, 0)].has(index) {
+        dealt.letters[index].pass is none
+      } else {
+        keeps_pass(letter, dealt.letters[index], holder_after(office, events, index))
+      }
     }
 
     dealt.apply(event)
@@ -145,6 +222,13 @@ pub fn after_dealing(office: Office, readers: Readers, desk_size: DeskSize) -> O
   }
 
   dealt
+}
+
+// Partway through a round that gives a letter to `holder`, it has its pass unless it's leaving the
+// colleague.
+spec fn keeps_pass(was: Letter, now: Letter, holder: Text?) -> Bool {
+  (now.reader() == was.reader() or now.reader() == holder)
+    and (now.pass == was.pass or (now.pass is none and has_arrived(was) and holder != was.reader()))
 }
 
 proof fn count_among(
@@ -189,6 +273,14 @@ fn deal(held: [Int?], passed_to: [Int?], desks: Size, desk_size: DeskSize) -> Li
     }
   }
 
+  // A passed letter gets its desk, unless that's full of letters that were passed there.
+  claim every at, wish in passed_to {
+    if wish is some(desk) and result[at] != desk {
+      result.count(place => place == desk) == desk_size
+        and every other, place in result { place != desk or passed_to[other] == desk }
+    }
+  }
+
   var plan = Plan { places: List.filled(held.size, none), loads: List.filled(desks, 0), desk_size }
   plan.grant(List.filled_by(held.size, at => if held[at] == passed_to[at] {
     held[at]
@@ -217,6 +309,15 @@ type Plan { places: List<Int?>, loads: List<Int>, desk_size: DeskSize }
 
 // Gives each letter that has no desk yet the one that it wishes for, while that has room.
 fn Plan.grant(edit self, wishes: [Int?]) {
+  require wishes.size == @places.size
+  claim adds_to(old self, self)
+  claim every at, wish in wishes {
+    (@places[at] == (old @places)[at] or @places[at] == wish)
+      and (@places[at] is not none
+        or wish is not some(desk)
+        or (0 <= desk < @loads.size and @loads[desk] == @desk_size))
+  }
+
   for at, wish in wishes {
     if @places[at] is none and wish is some(desk) { @offer(at, desk) }
   }
@@ -224,11 +325,37 @@ fn Plan.grant(edit self, wishes: [Int?]) {
 
 // Gives each letter that has no desk yet, and may go to any, the emptiest.
 fn Plan.fill(edit self, may_go: fn(Int) -> Bool) {
+  claim adds_to(old self, self)
+  claim every at, place in @places { may_go(at) or place == (old @places)[at] }
+
+  // Once a letter has been passed over, every desk is full, and stays so.
+  claim every at, place in @places {
+    if place is none and may_go(at) {
+      (every load in @loads { load == @desk_size })
+        and every later in at..@places.size { @places[later] == (old @places)[later] }
+    }
+  }
+
   for at in 0..@places.size {
     if @places[at] is none and may_go(at) and @loads.find_min_by(load => load) is some(desk) {
       @offer(at, desk)
     }
   }
+}
+
+// No letter has lost its desk, and no desk that was full has been given one.
+spec fn adds_to(before: Plan, after: Plan) -> Bool {
+  after.desk_size == before.desk_size
+    and after.loads.size == before.loads.size
+    and after.places.size == before.places.size
+    and (every desk, load in before.loads { load <= after.loads[desk] })
+    and every at, place in before.places {
+      after.places[at] == place
+        or (place is none
+          and after.places[at] is some(desk)
+          and 0 <= desk < before.loads.size
+          and before.loads[desk] < before.desk_size)
+    }
 }
 
 fn Plan.offer(edit self, at: Size, desk: Int) {

@@ -42,6 +42,8 @@ pub fn Letter.reader(self) -> Text? {
 
 // Returns who passed the letter to the reader who has it now.
 pub fn Letter.passed_by(self) -> Text? {
+  claim result == if has_arrived(self) { @pass?.reader } else { none }
+
   if @pass is some(pass) and @reader() == pass.colleague { pass.reader } else { none }
 }
 
@@ -165,6 +167,8 @@ pub type Office {
   claim every letter in @letters {
     letter.reopened is none or (not letter.is_read() and letter.content is :filed(_))
   }
+  // A closed letter is on its way to nobody.
+  claim every letter in @letters { letter.pass is none or not letter.is_read() }
   // A letter is taken for a duplicate only if the office has it.
   claim every fingerprint in @fingerprints {
     any letter in @letters { letter.envelope.fingerprint == fingerprint }
@@ -349,6 +353,38 @@ pub spec fn is_on_desk(office: Office, index: Int, reader: [u8]) -> Bool {
   letter.reading is :assigned(holder)
     and holder == reader
     and awaits_reader(office.campaigns, letter)
+}
+
+// The letter is with the colleague whom it was passed to.
+pub spec fn has_arrived(letter: Letter) -> Bool {
+  letter.pass is some(pass) and letter.reading is :assigned(holder) and holder == pass.colleague
+}
+
+spec fn is_pass_over(was: Letter, now: Letter) -> Bool {
+  now.is_read() or (has_arrived(was) and now.reading != was.reading)
+}
+
+// The letter has that pass and place, and nothing else about any letter or campaign has changed.
+spec fn changes_only(
+  before: Office,
+  after: Office,
+  index: Int,
+  reading: Reading,
+  pass: Pass?,
+) -> Bool {
+  identical(after.campaigns, before.campaigns)
+    and after.letters.size == before.letters.size
+    and every other, was in before.letters {
+      identical(
+        after.letters[other],
+        if other == index { Letter { ..was, reading, pass } } else { was },
+      )
+    }
+}
+
+// A letter is never on two desks.
+pub proof fn desks_are_apart(office: Office, reader: Str, other: Str, index: Size) {
+  claim if office.desk(reader).has(index) and office.desk(other).has(index) { reader == other }
 }
 
 // What `Office.desk` returns.
@@ -649,6 +685,31 @@ pub fn Office.apply(edit self, take event: Event) {
       }
   }
 
+  // A reader can pass just the letters on their desk, to anyone else. The letter leaves that desk,
+  // and is still open, with the same to read. A pass that's refused changes nothing.
+  claim if event is :passed(index, pass) {
+    succeeds == (is_on_desk(old self, index, pass.reader) and pass.colleague != pass.reader)
+      and if succeeds {
+        changes_only(old self, self, index, :unread, pass)
+          and awaits_reader(@campaigns, @letters[index])
+      } else {
+        identical(self, old self)
+      }
+  }
+
+  claim if event is :lapsed(index) and index < old @letters.size {
+    succeeds and changes_only(old self, self, index, (old @letters)[index].reading, none)
+  }
+
+  // A pass lasts until it lapses, or the letter is passed again, is closed or leaves the colleague.
+  claim every index, was in old @letters {
+    @letters[index].pass == match event {
+      :passed(letter, pass) if succeeds and letter == index => some(pass)
+      :lapsed(letter) if letter == index => none
+      else => if is_pass_over(was, @letters[index]) { none } else { was.pass }
+    }
+  }
+
   match take event {
     :received(envelope, text) => @receive(envelope, text)
     :discovered(core, template) => @campaigns.push(Campaign { core, template })
@@ -781,7 +842,9 @@ fn Office.strike(edit self, index: Size, line: Size) {
   // The closing of a letter with this line is set aside until this strike is undone too.
   claim @letters.size == old @letters.size and every at, was in old @letters {
     if succeeds and not (old @campaigns)[index].struck.has(line) and has_line(was, index, line) {
-      @letters[at].reading is :unread and is_set_aside_for(line, was, @letters[at].reopened)
+      @letters[at].reading is :unread
+        and is_set_aside_for(line, was, @letters[at].reopened)
+        and @letters[at].pass == if has_arrived(was) { none } else { was.pass }
     } else {
       identical(@letters[at], was)
     }
@@ -810,8 +873,10 @@ fn Office.unstrike(edit self, index: Size, line: Size, closes_letters: Bool) {
       if closes_letters and is_last_undo(:unstruck(index, line), was) {
         @letters[at].reading == :done(closing.reader, closing.verdict)
           and @letters[at].reopened is none
+          and @letters[at].pass is none
       } else {
         @letters[at].reading == was.reading
+          and @letters[at].pass == was.pass
           and @letters[at].reopened is some(now)
           and (now.reader, now.verdict) == (closing.reader, closing.verdict)
           and every other: Size {

@@ -156,14 +156,15 @@ spec fn has_moved(was: Letter, now: Letter) -> Bool {
   was.campaign() is not none and now.campaign() != was.campaign()
 }
 
-// The letter has the same desk and closing, and sentence for sentence the same to read. A closing
-// that's set aside still waits on each sentence that it did.
+// The letter has the same desk, pass and closing, and sentence for sentence the same to read. A
+// closing that's set aside still waits on each sentence that it did.
 spec fn is_carried_over(before: [Campaign], was: Letter, after: [Campaign], now: Letter) -> Bool {
   :filed(earlier) = was.content else return false
   :filed(later) = now.content else return false
   from = before.get(earlier.campaign) else return false
   to = after.get(later.campaign) else return false
   now.reading == was.reading
+    and now.pass == was.pass
     and now.reopened?.reader == was.reopened?.reader
     and now.reopened?.verdict == was.reopened?.verdict
     and later.pieces.size == earlier.pieces.size
@@ -223,7 +224,8 @@ spec fn moves_only(before: Office, after: Office, from: Size, to: Int) -> Bool {
         or (was.campaign() == from
           and after.letters[index].campaign() == to
           and after.letters[index].envelope == was.envelope
-          and after.letters[index].reading == was.reading)
+          and after.letters[index].reading == was.reading
+          and after.letters[index].pass == was.pass)
     })
     and (every key, _ in before.replies { after.replies.has(key) })
     and every key, _ in after.replies {

@@ -158,11 +158,12 @@ pub fn after_round_trip(office: Office, campaign: Size, phrase: Phrase) -> Offic
   after
 }
 
-// The letter has the same place, desk and closing, the same lines and additions, and the same
+// The letter has the same place, desk, pass and closing, the same lines and additions, and the same
 // reply.
 spec fn is_back(before: Office, was: Letter, after: Office, now: Letter) -> Bool {
   now.envelope == was.envelope
     and now.reading == was.reading
+    and now.pass == was.pass
     and now.campaign() == was.campaign()
     and pieces_of(now).size == pieces_of(was).size
     and (every at, piece in pieces_of(was) {
