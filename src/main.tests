@@ -1914,11 +1914,18 @@ test "readers who swap letters at once, while the worker runs, each get the othe
       running.signal(:term)
       expect running.wait_for_exit(5s) == 0
 
-      // On the smaller desk, Kim's two letters can take the place of Lou's before Lou passes it.
-      was_displaced = desk_size == 2 and not staff("desk kim").contains("Passed on by lou")
-      expect codes == [0, 0, if was_displaced { 1 } else { 0 }]
-      expect staff("desk kim").contains("Passed on by lou") != was_displaced
-      expect staff("desk lou").count("Passed on by kim") == 2
+      // On the smaller desks, the other passes can push letter 8 or 9 across before its own pass
+      // comes. That one is then refused, and its letter names nobody.
+      refused = codes.find(1)
+      expect codes == match refused {
+        some(1) if desk_size == 2 => [0, 1, 0]
+        some(2) if desk_size == 2 => [0, 0, 1]
+        else => [0, 0, 0]
+      }
+
+      expect staff("desk lou").contains("campaign 1\n  Passed on by kim\n")
+      expect staff("desk lou").contains("no campaign\n  Passed on by kim\n") == (refused != 1)
+      expect staff("desk kim").contains("Passed on by lou") == (refused != 2)
     })
   })
 }
