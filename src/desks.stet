@@ -281,13 +281,9 @@ fn deal(held: [Int?], passed_to: [Int?], desks: Size, desk_size: DeskSize) -> Li
     }
   }
 
+  arrived = List.filled_by(held.size, at => if held[at] == passed_to[at] { held[at] } else { none })
   var plan = Plan { places: List.filled(held.size, none), loads: List.filled(desks, 0), desk_size }
-  plan.grant(List.filled_by(held.size, at => if held[at] == passed_to[at] {
-    held[at]
-  } else {
-    none
-  }))
-
+  plan.grant(arrived)
   plan.grant(passed_to)
   plan.grant(held)
 
