@@ -1,5 +1,8 @@
 #!/usr/bin/env python3
-"""Splits and merges 100,000 letters with the built program, $PROGRAM, while its worker runs."""
+"""Splits and merges 100,000 letters with the built program, $PROGRAM, while its worker runs.
+
+Then a reader passes one of them on.
+"""
 import json
 import os
 import random
@@ -70,3 +73,9 @@ run(*WORK, "--once")
 assert run("report").splitlines()[1].split()[:4] == ["1", str(SIZE + 5), str(SIZE + 5), str(SIZE // 100)]
 for index in [0, 1, 2, 99, SIZE - 1]:
     assert run("rebuild", str(index + 6)) == bodies[index]
+
+heading, *to_read = run("desk", "ann").split("\nletter ")[0].splitlines()
+assert regroup("pass", heading.split()[1], "--reader", "ann", "--to", "bo") == ""
+run(*WORK, "--reader", "bo", "--once")
+assert run("desk", "bo").startswith("\n".join([heading, "  Passed on by ann", *to_read, "letter "]))
+assert heading not in run("desk", "ann")
