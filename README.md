@@ -20,6 +20,7 @@ A worker for an office that gets floods of campaign mail. It learns each campaig
 
 - `work` takes a `--reader` for each reader, `--desk-size` (5 letters each), `--pace` (at least 1s between replies) and `--quorum` (5 senders make wording shared).
 - `--through` is the last template line that you've read. A template can grow, and letters with a newer line wait until you approve again.
+- `pass LETTER --reader NAME --to COLLEAGUE` takes a letter off your desk, and the worker's next round puts it on the colleague's, marked `Passed on by NAME`. If they aren't in the worker's pool, it's handed out as usual, perhaps back to you. If their desk is full, their newest letter that wasn't passed to them is handed out again to make room. If they have only passed letters, yours waits for their next free place, and meanwhile goes to any desk that would otherwise have room.
 - If a line is really a plea that many people wrote, `strike CAMPAIGN LINE` sends every letter that has it to the readers. `--undo` takes that back, and the letters that it reopened are closed as they were. To close a letter with a struck line, a reader adds `--struck LINE` as their desk says, so that nobody closes one past a line that they haven't seen.
 - If two sides of a bill, or unrelated campaigns under one long footer, are taken for one campaign, `split CAMPAIGN --on PHRASE` moves the letters that have the phrase to a new campaign, which needs its own reply. `template` marks the lines that none of a campaign's letters has as `(unused)`, so you can see what each side wrote. A phrase has a limit: it also catches a writer who only quotes it, as in "Don't listen to those who say vote against".
 - If one campaign is taken for several, such as one for each town, `merge CAMPAIGN --into KEPT` moves all of its letters, with their lines and strikes. KEPT keeps its reply, and letters with lines that are new to it wait until you approve again. Later letters follow both commands, and merging straight back takes a split back.
@@ -45,14 +46,15 @@ A worker for an office that gets floods of campaign mail. It learns each campaig
 | **Undoing.** Striking a line and undoing it at once leaves every closed letter as it was. A strike sets a letter's closing aside, and undoing the last such strike brings it back, with its reader and verdict. No undo closes a letter past an addition or a struck line that it didn't have to read when it was closed, unless its reader had the whole letter. | That `--undo` records such an undo, that a closing stays set aside, and isn't forgotten, while its letter is handed out or revisited, and that an older journal gives the same report and desks. |
 | **Counting.** A campaign's senders are exactly those with a letter in it, each once. | Matching two spellings of an address, finding each campaign only once, and the report's other counts. |
 | **Replies.** A letter is due a form reply exactly when it's a plain copy or was closed as `form`, staff have approved every line that it uses, and its sender doesn't already count as replied to in that campaign. Only such a reply is recorded, and it's never forgotten. Through any splits and merges, no letter is answered twice, and no campaign answers a sender twice. A sender counts as replied to exactly where their answered letter has been, and in any campaign that such a one was merged into. It's addressed to that letter's writer, in the approved words. Each is drafted only after a whole `--pace` of waiting. The check on a draft passes exactly when the office has a reply recorded for that very letter, and no draft leaves until that check has passed. | That the worker goes on to send all that are due, that the draft that's checked is the one that leaves, and that each reaches the outbox once, through crashes. |
-| **Splitting and merging.** A split moves exactly the campaign's letters that have the phrase's words in a row, and is refused if that's none or all. The new campaign has the same lines and strikes, and no approval. A merge moves every letter, and the kept campaign keeps its wording and approval. Each line is matched to one with the same words and blanks. The move leaves a letter's desk, closing and additions as they were. Neither command closes a letter, or hides an addition or a struck line, and no revisit drops a struck line. If a split is merged back at once, every letter has the same campaign, desk and stage as before. | That the commands save those changes whole, the count that they print, that a merge goes through when it should, and that it adds no line or strike that it needn't. Also that later letters follow, that their struck lines are read when a kept line's blanks fit too, that the worker learns again, and that an undo after a move closes the letter. |
+| **Splitting and merging.** A split moves exactly the campaign's letters that have the phrase's words in a row, and is refused if that's none or all. The new campaign has the same lines and strikes, and no approval. A merge moves every letter, and the kept campaign keeps its wording and approval. Each line is matched to one with the same words and blanks. The move leaves a letter's desk, pass, closing and additions as they were. Neither command closes a letter, or hides an addition or a struck line, and no revisit drops a struck line. If a split is merged back at once, every letter has the same campaign, desk and stage as before. | That the commands save those changes whole, the count that they print, that a merge goes through when it should, and that it adds no line or strike that it needn't. Also that later letters follow, that their struck lines are read when a kept line's blanks fit too, that the worker learns again, and that an undo after a move closes the letter. |
 | **Desks.** Once a round's assignments are made, no desk is over its size, nobody outside the pool has a letter to read, and no letter waits while a desk has room. No other change adds a letter to a desk. | That the worker keeps running those rounds, and printing a desk. Between rounds, a letter can wait beside a desk that has just been cleared. |
+| **Passing.** A reader can pass exactly the letters on their desk, to anyone else, and a refusal changes nothing. The letter leaves that desk and stays open, with the same to read, and no other letter changes. No letter is on two desks. After a round, a passed letter with something to read is with the colleague, marked with who passed it, unless they're outside the pool or their desk is full of letters that were passed to them. A pass ends only when its letter is closed, is passed again or leaves the colleague, or when it's dropped. A round drops a waiting pass exactly if the colleague is outside the pool or nothing is left to read. | That the command saves the pass, that it lasts through crashes, and printing the line. Also which letter makes room on a full desk, and the order in which passed letters get there. |
 | **Keeping mail.** A letter in a batch is left out only if the office or the batch already has its fingerprint. An inbox file is removed only if no read or save of it failed, and the journal is synced after each change is added. Its end is cut off only after a save has succeeded. | That every line gets into a batch, that different letters have different fingerprints, that the journal reads back what was saved, that the end that's saved is the one that's cut, and recovery from a failed sync. |
 
 The proofs assume that memory doesn't run out, and that cutting a letter into sentences and matching them comes to an end without a panic.
 
 Checked at run time: whenever a letter is filed, or its filing is read from the journal, its differences have to rebuild it. Each change in the journal has to match its checksum, and a pool can't have the same reader twice.
 
-The tests also run the whole program against models of the rules, with commands that run at once, and through simulated kills, power cuts and disk failures. test/flood.py runs 10,000 letters through the built program, test/regroup.py splits and merges 100,000, in about a second for each command, and test/growth.py checks that shared footers and long letters don't stall it.
+The tests also run the whole program against models of the rules, with commands that run at once, and through simulated kills, power cuts and disk failures. test/flood.py runs 10,000 letters through the built program, test/regroup.py splits and merges 100,000 and passes one on, in about a second for each command, and test/growth.py checks that shared footers and long letters don't stall it.
 
 A few words that fit a blank, such as a name or a job, are taken for a fill and aren't read. That's a guess, and it has a limit: a plea that looks like a name and stands in a name's place, such as "Visa Expired" where the other senders sign or open with their names, reaches no reader. NOTES.md has the rules.
