@@ -38,18 +38,63 @@ A worker for an office that gets floods of campaign mail. It learns each campaig
 
 ## What's proved, and what isn't
 
-| Proved | Where the proof stops, and tests take over |
-|-|-|
-| **Rebuilding.** The differences found for any letter rebuild it exactly. Every letter in the office can be rebuilt, and no later change loses it or alters its text or sender. Only a split or merge moves it to another campaign. | Reading a letter from its JSON line, and printing it. |
-| **Additions.** A sentence is spacing only if it's all white space and punctuation. It's a template's line only if it has that line's words in order, and nothing else but a fill in each blank. Any other sentence is an addition. A line that's tied to another, as a signature is, is taken only straight after it, and an opening name only as the first sentence. The worker files a letter with just the differences that were found, as it comes in and when it's revisited. A fill has at most six words and 60 bytes, and none of the listed words of appeal, apart from the postal codes ME and US. | Which lines a template learns, which campaign a letter joins, which letters are revisited, and where sentences end. Also the list of words, where ME and US are postal codes, which characters a name may have, what looks like an email address, and that an ordinary name does fit a blank. |
-| **Reading.** A letter waits for a reader exactly when it has an addition or a struck line, or is in no campaign, and hasn't been closed. It's due no form reply meanwhile. Only the reader who holds it can close it, apart from an undo, and striking one of its lines reopens it. The check on `--struck` passes exactly when it names all of the letter's struck lines. The sentences picked for its reader are all of those. | Printing them, and that `close` makes the check on struck lines. Nothing checks that `--reader` is who's typing, or that they looked at their desk before closing. |
-| **Undoing.** Striking a line and undoing it at once leaves every closed letter as it was. A strike sets a letter's closing aside, and undoing the last such strike brings it back, with its reader and verdict. No undo closes a letter past an addition or a struck line that it didn't have to read when it was closed, unless its reader had the whole letter. | That `--undo` records such an undo, that a closing stays set aside, and isn't forgotten, while its letter is handed out or revisited, and that an older journal gives the same report and desks. |
-| **Counting.** A campaign's senders are exactly those with a letter in it, each once. | Matching two spellings of an address, finding each campaign only once, and the report's other counts. |
-| **Replies.** A letter is due a form reply exactly when it's a plain copy or was closed as `form`, staff have approved every line that it uses, and its sender doesn't already count as replied to in that campaign. Only such a reply is recorded, and it's never forgotten. Through any splits and merges, no letter is answered twice, and no campaign answers a sender twice. A sender counts as replied to exactly where their answered letter has been, and in any campaign that such a one was merged into. It's addressed to that letter's writer, in the approved words. Each is drafted only after a whole `--pace` of waiting. The check on a draft passes exactly when the office has a reply recorded for that very letter, and no draft leaves until that check has passed. | That the worker goes on to send all that are due, that the draft that's checked is the one that leaves, and that each reaches the outbox once, through crashes. |
-| **Splitting and merging.** A split moves exactly the campaign's letters that have the phrase's words in a row, and is refused if that's none or all. The new campaign has the same lines and strikes, and no approval. A merge moves every letter, and the kept campaign keeps its wording and approval. Each line is matched to one with the same words and blanks. The move leaves a letter's desk, pass, closing and additions as they were. Neither command closes a letter, or hides an addition or a struck line, and no revisit drops a struck line. If a split is merged back at once, every letter has the same campaign, desk and stage as before. | That the commands save those changes whole, the count that they print, that a merge goes through when it should, and that it adds no line or strike that it needn't. Also that later letters follow, that their struck lines are read when a kept line's blanks fit too, that the worker learns again, and that an undo after a move closes the letter. |
-| **Desks.** Once a round's assignments are made, no desk is over its size, nobody outside the pool has a letter to read, and no letter waits while a desk has room. No other change adds a letter to a desk. | That the worker keeps running those rounds, and printing a desk. Between rounds, a letter can wait beside a desk that has just been cleared. |
-| **Passing.** A reader can pass exactly the letters on their desk, to anyone else, and a refusal changes nothing. The letter leaves that desk and stays open, with the same to read, and no other letter changes. No letter is on two desks. After a round, a passed letter with something to read is with the colleague, marked with who passed it, unless they're outside the pool or their desk is full of letters that were passed to them. A pass ends only when its letter is closed, is passed again or leaves the colleague, or when it's dropped. A round drops a waiting pass exactly if the colleague is outside the pool or nothing is left to read. | That the command saves the pass, that it lasts through crashes, and printing the line. Also which letter makes room on a full desk, and the order in which passed letters get there. |
-| **Keeping mail.** A letter in a batch is left out only if the office or the batch already has its fingerprint. An inbox file is removed only if no read or save of it failed, and the journal is synced after each change is added. Its end is cut off only after a save has succeeded. | That every line gets into a batch, that different letters have different fingerprints, that the journal reads back what was saved, that the end that's saved is the one that's cut, and recovery from a failed sync. |
+Most of the proofs are about the office's records, and the rules for changing them. What lies around those is only tested: reading a letter from its JSON line, that each command and the running worker call the right rule with your options, that a change is saved whole and reads back after a crash, and all printing. REVIEWS.md lists the known bugs.
+
+**Rebuilding**
+- Proved: every letter can be rebuilt exactly from its template and its differences. No later change loses a letter, or alters its text or sender.
+
+**Additions**
+- Proved: a sentence counts as a template's line only if it has that line's words in order, and nothing else but a fill in each blank. Any other sentence with words is an addition, both when the letter comes in and when it's revisited.
+- Proved: a fill has at most six words and 60 bytes, and none of the listed words of appeal, apart from ME and US.
+- Proved: a signature counts only straight after the line that it's tied to, and an opening name only as the first sentence.
+- Only tested: where sentences end, which lines a template learns, which campaign a letter joins, and which letters are revisited. So are the list of words, and what passes for a name, an email address or the postal codes ME and US.
+
+**Reading**
+- Proved: an open letter waits for a reader exactly when it has an addition or a struck line, or is in no campaign. Its reader is given all of that to read, and it's due no form reply meanwhile.
+- Proved: only the reader who was handed a letter can close it, apart from an undo. Striking one of its lines reopens it.
+- Proved: the check on `--struck` passes exactly when it names all of the letter's struck lines.
+- Not proved, and not always true: that a strike catches every letter with that sentence. It catches those for which `show` lists the line. If the sentence was taken for another line's fill, as "I am a cancer patient." can be for "I am a [words].", it goes unread (bug 1 in REVIEWS.md).
+- Nothing checks that `--reader` is who's typing, or that they looked at their desk before closing.
+
+**Undoing a strike**
+- Proved: striking a line and undoing it at once leaves every closed letter as it was. An open letter with that line still goes back in the queue.
+- Proved: undoing the last of the strikes that reopened a letter closes it again, with the same reader and verdict, if the office still has that closing. No undo closes a letter past an addition or a struck line that its reader wasn't given.
+- Only tested: that the office keeps the closing while the letter is handed out or revisited, and that an older journal gives the same report and desks.
+
+**Counting**
+- Proved: a campaign's senders are exactly those with a letter in it, each counted once.
+- Only tested: that two spellings of an address are one sender, that each campaign is found, and found once, and the report's other counts. A campaign under a long footer can be missed (bug 3 in REVIEWS.md).
+
+**Replies**
+- Proved: a letter is due a form reply exactly when it's a plain copy or was closed as `form`, staff have approved every line that it uses, and its sender doesn't yet count as replied to in that campaign. The reply is addressed to its writer, in the approved words.
+- Proved: a sender counts as replied to in the campaign that answered their letter, in any that the letter has moved to since, and in any that one of those was merged into. They count nowhere else.
+- Proved: the office records only replies that are due. Through any splits and merges, it records no second reply to a letter, or from a campaign to a sender.
+- Proved: each reply is drafted only after a whole `--pace` of waiting, and leaves only after a check that the office has recorded it.
+- Only tested: that every reply that's due is sent, that the draft that's checked is the one that leaves, and that each reaches the outbox once, through crashes.
+
+**Splitting and merging**
+- Proved: only a split or merge moves a letter to another campaign.
+- Proved: a split moves exactly the campaign's letters that have the phrase's words in a row, and is refused if that's none or all. The new campaign has the same lines and strikes, and no approval.
+- Proved: a merge moves every letter, and matches each line to one with the same words and blanks. The kept campaign keeps its wording and approval.
+- Proved: a moved letter keeps its desk, pass, closing and additions. But a merge first strikes any line that's struck in only one of the two campaigns, and that reopens letters and takes them off desks, as any strike does.
+- Proved: neither command closes a letter, or hides an addition or a struck line. The worker's revisit afterward keeps every struck line too, but it can turn an addition into a line or a fill, which nobody reads.
+- Proved: if a split is merged back at once, every letter has the same campaign, desk and stage as before.
+- Only tested: that a merge goes through when it should, and adds no line or strike that it needn't. Also that later letters follow a split or merge and have their struck lines read, that the worker learns again, and that an undo still closes a moved letter.
+
+**Desks**
+- Proved: after each of the worker's rounds, no desk is over its size, nobody outside the pool has a letter to read, and no letter waits while a desk has room. Nothing else adds a letter to a desk, so one that's just been cleared waits for the next round.
+- Proved: no letter is on two desks.
+
+**Passing**
+- Proved: a reader can pass exactly the letters on their desk, to anyone else, and a refusal changes nothing. The letter leaves that desk and stays open, with the same to read.
+- Proved: after the next round, it's with the colleague, marked with who passed it. There are two exceptions. The pass is dropped if the colleague is outside the pool, or nothing is left to read. It waits if their desk is full of passed letters, and meanwhile the letter can go to any reader, even the one who passed it.
+- Proved: otherwise a pass lasts until the letter is closed, is passed again or leaves the colleague's desk. Striking one of its lines takes it off that desk, and an undo doesn't bring the pass back.
+- Only tested: that nothing takes it off that desk without cause, which letter makes room on a full desk, and the order in which passed letters arrive.
+
+**Keeping mail**
+- Proved: a letter is skipped as a repeat only if an earlier one has the same fingerprint, which is a hash of its fields.
+- Proved: an inbox file is removed only if nothing failed while it was read and saved. Each change to the journal is synced to the disk, and a torn end is cut off only after the step that copies it to rejected/ has succeeded.
+- Only tested: that every line of a file is taken in, that different letters have different fingerprints, that the copy holds the right bytes, and recovery from a failed sync.
 
 The proofs assume that memory doesn't run out, and that cutting a letter into sentences and matching them comes to an end without a panic.
 
