@@ -66,3 +66,63 @@ README.md or NOTES.md allows each of these. I saw each happen, and each could hu
 9. **Damage to the journal's last change can send a reply twice, or drop its letters.** The next writer logs it and keeps the bytes in rejected/. Until then, `report` leaves that change out with no warning.
 
 One more isn't written down: a symbolic link in the inbox, or a file named `*.JSONL`, stays there unread, and nothing is logged.
+
+## 2027-01-09, at 79582c3
+
+A second review of the same code, which looks where the first didn't. Its numbers follow on from the first's, and FORM and `work` are as above.
+
+Tried on the built program: senders who write twice; wrapped text; Chinese; address blocks and lists of co-signers; one campaign quoting another; 5,000 letters of odd characters; odd file names; each of the office's folders and its journal as a link; the journal and a reply fed to the inbox; writes that fail partway through a file of mail; and 99 merges of 100,000 letters under a running worker. Nothing panicked, and I saw no letter lost. There are three more bugs, all in finding campaigns and their lines.
+
+### Bug 4: wording isn't learned from people who have written before
+
+1. Deliver FORM from 200 senders. Run `work`.
+2. Deliver `FORM The vote is now set for Tuesday.` from the same 200, as when a group asks its members to write again. Run `work`.
+3. Deliver `FORM My disability check stopped in March.` from someone else. Run `work`.
+
+**Right answer:** the new sentence becomes line 3, and only the plea is left to read. NOTES.md says that a line joins when a quorum of senders write it and they're a tenth of the sample, and here 200 of 201 did. That's what happens if step 2 comes from 200 other senders.
+
+**What it did:** the template kept two lines, and `report` had 201 letters to read. Kim's desk filled with `+ The vote is now set for Tuesday.`, and the plea waited behind all 200 copies. Running `work` again changed nothing. Splitting on the new sentence, running `work` and merging back does clear them.
+
+A whole campaign can be missed in the same way. Twenty senders each wrote FORM with 20 words of their own, and then each sent plain FORM. A quorum had added nothing, but there was no campaign, and all 40 letters were to read.
+
+### Bug 5: wrapping a letter's lines makes a second campaign, and a sender gets two replies
+
+Deliver this from w0@x.org to w4@x.org:
+
+    Please vote for the Clean Rivers Act this spring.
+
+    The report at https://rivers.example.org/reports/2027/state-of-our-water.pdf shows that half of our rivers are unsafe.
+
+Then deliver the same words from w4@x.org to w8@x.org, with the last paragraph wrapped at 72 columns, as a mail program does it:
+
+    The report at
+    https://rivers.example.org/reports/2027/state-of-our-water.pdf shows
+    that half of our rivers are unsafe.
+
+Run `work`, approve each campaign in the report, and run `work` again.
+
+**Right answer:** one campaign, with nine senders and nine replies. The letters differ only in spacing, which NOTES.md says isn't compared, and one sender counts once and gets one reply.
+
+**What it did:** `report` had two campaigns of five senders each, and w4@x.org got two form replies. With just one wrapped copy, that letter was in no campaign and went to a reader whole. A longer letter that was wrapped at 40 columns also became a second campaign.
+
+### Bug 6: a form letter in Chinese isn't found
+
+Deliver this from 100 senders, and run `work`. It's much the same as FORM.
+
+    我们的河流为我们提供饮用水，我们必须保护它们。请在今年春天投票支持清洁河流法案。
+
+**Right answer:** one campaign, whose 100 plain copies wait for a reply. NOTES.md says that one emerges when a quorum share sentences of four words or more and add nothing, and it makes no exception for a script without spaces.
+
+**What it did:** `report` had no campaign, and all 100 identical letters were to read. A greeting and a closing made no difference.
+
+### For the owner to decide
+
+README.md or NOTES.md allows each of these. I saw each happen, and each could hurt someone.
+
+10. **A campaign gets the reply of an opposing one that quoted it.** Twenty people wrote `FORM That is what the lobbyists say, and they are wrong.`, and staff approved a reply. Then 100 wrote plain FORM. They were counted with their opponents and sent that reply, with no reader or new approval, since leaving out a sentence is no difference.
+11. **A blank can hold the writer's side.** With `I urge you to [words] the Clean Rivers Act.` learned from "pass", "back" and "sponsor", letters with "kill", "reject" and "vote down" got the supporters' reply unread. A mix of "pass" and "reject" makes the same line, so `template` doesn't show that there are two sides. NOTES.md says that a blank takes no word of stance, but the list lacks these.
+12. **A desk can show the wrong sentence of two.** With `I am a [words].` as a line, `I am a rape victim. FORM I am a nurse.` reaches the desk as just `+ I am a nurse.` Its reader would close it as `form`.
+13. **Personal mail counts toward a campaign that shares its footer.** After 50 copies of FORM under a web form's 38-word footer, 1,000 unrelated letters came with that footer. They all still wait for a reader, but `report` gave the campaign 1,050 senders.
+14. **A petition with a blank in every sentence is never found.** 224 letters of `I, NAME of TOWN, urge you to vote for the Clean Rivers Act this spring.` were all to read.
+15. **A plea that's sent again is dropped.** If it has the same words and no `id`, nobody sees it and nothing is logged, even after the first was closed.
+16. **A reader can close a letter that has left their desk.** Letter 1 turned out to be a plain copy, and `desk` and `pass` both had it off Kim's desk. `close 1 --reader kim --as personal` still worked, so a mistyped number leaves its writer with no reply, and no command takes that back.
