@@ -1929,3 +1929,61 @@ test "readers who swap letters at once, while the worker runs, each get the othe
     })
   })
 }
+
+const patient = "I am a cancer patient."
+
+// Line 1 is "I am a [words].", and line 4 is the patient's sentence. Letters 1 to 6 have only jobs,
+// letter 7 has that sentence and no job, and letters 8 to 12 have both.
+fn deliver_patients() {
+  jobs = ["nurse", "farmer", "teacher", "plumber", "student", "driver"]
+  deliver(0, 6, writer => "I am a {jobs[writer]}. {rivers_form}")
+  work_once()
+  deliver(6, 7, _ => "{rivers_form} {patient}")
+  deliver(7, 12, writer => "I am a {jobs[writer - 7]}. {rivers_form} {patient}")
+  work_once()
+}
+
+test "a struck sentence counts as its line, though it fits an earlier line's blank" {
+  in_office(() => {
+    deliver_patients()
+    approve_through(1, 4)
+    _ = staff("strike 1 4")
+    deliver(12, 13, _ => "{rivers_form} {patient}")
+    deliver(13, 14, _ => "I am a flood victim. {rivers_form} I am a nurse.")
+    deliver(14, 15, _ => "I am a cook. {rivers_form}")
+    work_once("--reader ann --desk-size 7")
+    expect replied() == [1, 2, 3, 4, 5, 6, 15]
+    expect staff("desk ann")
+      == List
+        .filled_by(7, step => {
+          "letter {step + 7} from w{step + 6}@example.org, campaign 1\n"
+            + "  + {patient}\n  Close it with --struck 4\n"
+        })
+        .join("")
+    expect staff("show 7").ends_with("  line 3\n  line 4\n")
+
+    _ = staff("strike 1 4 --undo")
+    expect staff("desk ann") == "" and staff("show 7").ends_with("  line 1 [cancer patient]\n")
+  })
+}
+
+// An earlier build wrote this, with the same template and line 4 struck. It overlooked that
+// sentence in letter 5, which it answered, in letter 6, which Kim closed as a form letter, and in
+// letter 7, which is on Kim's desk.
+const hidden_pleas_journal: [u8] = embed "../test/hidden_pleas.journal"
+
+test "a struck sentence that an earlier build overlooked is to be read as soon as its office opens" {
+  in_office(() => {
+    write_file("office/journal", hidden_pleas_journal)
+    if each(true, false) { approve_through(1, 4) }
+    expect counts(1) == [8, 8, 5, 0, 0, 2, 1] and letters_on_desk("kim") == [4, 7, 8]
+    expect staff("desk kim").contains("  + {patient}\n  + Call me.\n  Close it with --struck 4\n")
+    expect run_command("-o office close 7 --reader kim --as form").exit_code == 1
+
+    work_once("--reader kim")
+    expect letters_on_desk("kim") == [4, 5, 6, 7, 8] and replied() == []
+
+    _ = staff("strike 1 4 --undo")
+    expect counts(1) == [8, 8, 2, 0, 1, 4, 1] and letters_on_desk("kim") == [7, 8]
+  })
+}
