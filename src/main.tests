@@ -1968,8 +1968,8 @@ test "a struck sentence counts as its line, though it fits an earlier line's bla
 }
 
 // An earlier build wrote this, with the same template and line 4 struck. It overlooked that
-// sentence in letter 5, which it answered, in letter 6, which Kim closed as a form letter, and in
-// letter 7, which is on Kim's desk.
+// sentence in letter 5, which it answered, in letter 6, which it answered once Kim had closed it,
+// and in letter 7, which is on Kim's desk.
 const hidden_pleas_journal: [u8] = embed "../test/hidden_pleas.journal"
 
 test "a struck sentence that an earlier build overlooked is to be read as soon as its office opens" {
@@ -1985,5 +1985,178 @@ test "a struck sentence that an earlier build overlooked is to be read as soon a
 
     _ = staff("strike 1 4 --undo")
     expect counts(1) == [8, 8, 2, 0, 1, 4, 1] and letters_on_desk("kim") == [7, 8]
+  })
+}
+
+// Sentences that can fit several lines. Each row has the lines that one fits, as `template` words
+// them. Only a signature is in the place for "[Name]".
+table Remark | text: Str                       | fits: Str {
+  job        | "I am a cook."                  | "I am a [words]."
+  patient    | "I AM a cancer patient!"        | "I am a [words].|I am a cancer patient."
+  hostage    | "I am a hostage."               | "I am a [words].|I am a hostage."
+  name       | "Sincerely,\nGus Young"         | "[Name]"
+  alias      | "Sincerely,\nConcerned Citizen" | "[Name]|Concerned Citizen"
+  unsigned   | "Concerned Citizen"             | "Concerned Citizen"
+}
+
+fn Remark.sentence(self) -> Text { @text.lines().last() else panic("a remark isn't empty") }
+
+const strikable: List<Text> = [
+  "I am a [words].",
+  "I am a cancer patient.",
+  "I am a hostage.",
+  "[Name]",
+  "Concerned Citizen",
+]
+
+type StrikableLine = Int where 0 <= it <= 4
+
+type Scrutiny =
+  | write(is_akron: Bool, Remark, pleads: Bool)
+  | strike(is_akron: Bool, StrikableLine)
+  | undo(is_akron: Bool, StrikableLine)
+  | close(Remark)
+  | merge(into_akron: Bool)
+  | work
+
+type Scrutinies = List<Scrutiny> where it.size <= 12
+
+data Watched {
+  number: Int,
+  is_akron: Bool,
+  remark: Remark,
+  pleads: Bool,
+  was_shown: Bool = false,  // whether a reader has closed it with its remark before them
+  was_closed: Bool = false,
+}
+
+// Follows some letters through strikes and a merge. It doesn't know what they're filed under.
+type Watch {
+  letters: List<Watched> = [],
+  count: Int,
+  kept: Int? = none,
+  struck: Set<(Int, Text)> = Set(),
+}
+
+fn Watch.campaign(self, is_akron: Bool) -> Int {
+  @kept else if is_akron { 2 } else { 1 }
+}
+
+fn line_number(template: Str, wording: Str) -> Int? {
+  template.lines().find_where(line => line.ends_with(" {wording}")).map(at => at + 1)
+}
+
+// Returns the part of a desk that's about one letter.
+fn desk_entry(desk: Str, number: Int) -> Text? {
+  entry = try desk.cut_text("letter {number} from").1
+  "letter {number} from{entry.cut_text("\nletter ").0}\n"
+}
+
+fn Watch.work(self) {
+  work_once("--reader ann --desk-size 99 --quorum 100")
+  (sent, desk) = (collect_outbox(), staff("desk ann"))
+  for is_akron in [false, true] {
+    campaign = @campaign(is_akron)
+    template = staff("template {campaign}")
+    for letter in @letters.filter(each => each.is_akron == is_akron) {
+      lines = letter.remark.fits.split('|').filter(line => line_number(template, line) is not none)
+      struck = lines.filter(line => @struck.has((campaign, line)))
+      entry = desk_entry(desk, letter.number)
+      if not struck.is_empty() and not letter.was_shown {
+        printout = entry else ""
+        expect printout.contains("  + {letter.remark.sentence()}\n") and not sent.has(letter.number)
+        options = printout.cut_text("Close it with").1 else ""
+        expect Set.of(options.words().filter_map(word => word.to_int()))
+          == Set.of(struck.filter_map(line => line_number(template, line)))
+      }
+
+      // No line that it doesn't fit, or that's no longer struck, keeps a letter on the desk.
+      is_plain = not letter.pleads and not lines.is_empty()
+      if struck.is_empty() and (letter.was_closed or is_plain) { expect entry is none }
+    }
+  }
+}
+
+fn Watch.act(edit self, step: Scrutiny) {
+  match step {
+    :write(is_akron, remark, pleads) => {
+      body = "{night_train(if is_akron { "Akron" } else { "Dayton" })}\n\n{remark.text}"
+      deliver(@count, @count + 1, _ => body + if pleads { "\n\nHelp." } else { "" })
+      @count += 1
+      @letters.push(Watched { number: @count, is_akron, remark, pleads })
+    }
+    :strike(is_akron, line) | :undo(is_akron, line) => {
+      campaign = @campaign(is_akron)
+      number = line_number(staff("template {campaign}"), strikable[line]) else return
+      _ = staff("strike {campaign} {number} {if step is :undo(_, _) { "--undo" } else { "" }}")
+      @struck.swap_remove((campaign, strikable[line]))
+      if step is :strike(_, _) { @struck.add((campaign, strikable[line])) }
+    }
+    :close(remark) => {
+      desk = staff("desk ann")
+      for edit letter in @letters {
+        if letter.remark != remark { continue }
+        printout = desk_entry(desk, letter.number) else continue
+        expect close_from(printout, "ann", :form) == 0
+        letter.was_closed = true
+        if printout.contains(remark.sentence()) { letter.was_shown = true }
+      }
+    }
+    :merge(into_akron) => {
+      if @kept is not none { return }
+      kept = @campaign(into_akron)
+      _ = staff("merge {3 - kept} --into {kept}")
+      @kept = kept
+      @struck = Set.of(@struck.map(((_, line)) => (kept, line)))
+    }
+    :work => @work()
+  }
+}
+
+// Dayton's campaign has the lines with blanks and the patient's. Akron's has the other two.
+fn watched_office() -> Watch {
+  var watch = Watch { count: 0 }
+  for letter in [
+    "{night_train("Dayton")} I am a JOB.\n\nSincerely,\nNAME",
+    "{night_train("Dayton")} I am a JOB. {patient}",
+    "{night_train("Akron")} I am a hostage.\n\nSincerely,\nConcerned Citizen",
+  ] {
+    deliver(watch.count, watch.count + 2, writer => {
+      letter.replace("JOB", ["nurse", "farmer"][writer % 2]).replace("NAME", "Name{writer}")
+    })
+
+    work_once("--reader ann --quorum 2")
+    watch.count += 2
+  }
+
+  watch
+}
+
+test "whatever else a sentence fits, its letter has no reply until a struck line in it is read" (
+  closes_first: Bool,
+  first_strike: (Bool, StrikableLine),
+  steps: Scrutinies,
+) {
+  set_time_limit(120s)
+  in_office(() => {
+    var watch = watched_office()
+    for remark in Remark.all {
+      for is_akron in [false, true] { watch.act(:write(is_akron, remark, closes_first)) }
+    }
+
+    watch.work()
+    if closes_first {
+      for remark in Remark.all { watch.act(:close(remark)) }
+    }
+
+    for campaign in 1..=2 {
+      approve_through(campaign, staff("template {campaign}").lines().size - 1)
+    }
+
+    (is_akron, line) = first_strike
+    watch.act(:strike(is_akron, line))
+    for step in steps + [Scrutiny.work, :merge(is_akron), :work] { watch.act(step) }
+    for struck in 0..strikable.size { watch.act(:undo(false, struck)) }
+    watch.work()
   })
 }
