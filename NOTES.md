@@ -1,7 +1,7 @@
 # Notes
 
 ## Open questions
-- What if a letter is passed to a colleague whose desk is full? Rule 5 lets it neither overfill that desk nor wait while another has room. Here it takes the place of the colleague's newest letter that wasn't passed to them, which is handed out again, though they may have begun to read it. If all of theirs were passed to them, it waits for their next free place. Meanwhile it goes to any desk that would otherwise have room, even that of the reader who passed it.
+None.
 
 ## Rules that must always hold
 1. Every letter can be rebuilt exactly from its template and its differences.
@@ -12,7 +12,7 @@
 6. No letter is lost, even after a crash.
 7. Striking a line and undoing it at once leaves every closed letter as it was.
 8. No undo closes a letter that still has a struck line that its reader wasn't shown.
-9. An office that an earlier build wrote still opens, with the same report and desks.
+9. An office that an earlier build wrote still opens, with the same report and desks, except as rule 17 requires.
 10. Through any splits and merges, no letter is answered twice, and no campaign sends a sender a second form reply.
 11. A split or merge closes no letter, and hides nothing that a reader still had to read.
 12. Splitting and merging back at once leaves the report and desks as they were.
@@ -20,6 +20,7 @@
 14. Passing a letter doesn't close it, and changes nothing of what has to be read in it.
 15. A letter is never on two desks.
 16. A pass that was accepted isn't forgotten, even after a crash.
+17. A letter with a sentence that fits a struck line gets no form reply until a reader has been shown that sentence.
 
 ## Other rules
 - Letters come as JSON Lines files in an inbox folder, and replies leave as files in an outbox folder, for the office's mail system to send. If the power fails just as that system takes a reply, the file can come back under the same name, which it should skip.
@@ -41,6 +42,8 @@
 - `pass` refuses a closed letter as `close` does, with "already been read". It needs no `--struck`. Names are compared exactly.
 - A letter with additions gets the form reply only when its reader says that the form reply will do.
 - A letter that's closed as `personal` gets no form reply, though its sender's plain copy does. In the report it's "handled", and "replied" counts the closed letters whose sender has had the form reply.
+- While a line is struck, a sentence that fits it counts as that line, whatever else it fits: on a desk, for `--struck`, in `show`, and for the approval that its letter needs. It can count as several. A struck signature or opening name fits only in its place. An addition that a reader has closed stays an addition.
+- If a merge or an earlier build left such a sentence under another line, its letter is to be read as soon as any command opens the office. It's reopened as by that strike, unless its reader was given the sentence, and it keeps its desk if it's on one.
 - Striking a line reopens the closed letters that have it. Once every strike that touched a letter since it was last closed is undone, in any order, that closing stands again, with its verdict, and the letter leaves any desk.
 - A reopened letter is revisited like any open one. If that finds another struck line in it, that strike has to be undone too. If it finds a new addition, only a reader can close the letter.
 - An undo that an earlier build recorded (`restored` in the journal) closes no letter. Its strike still counts as undone, so a new strike and undo of one of the letter's lines closes it again.
@@ -48,7 +51,7 @@
 - A merge moves every letter. The kept campaign keeps its wording and approval, and gains the lines that it lacks, at the end and in order. A line that was struck in either is struck, and for a letter to which that's new it's a strike like any other.
 - In a merge, two lines are the same if they have the same words and kinds of blank, and are tied to the same place. So a signature after another line is another line. A line with blanks fits a letter once, so one that the merged template has twice is needed twice.
 - Otherwise a moved letter keeps its number, additions, desk, pass and closing, even one that's set aside. The worker then learns and revisits as it does when it starts, even if that takes a sentence off a desk.
-- A merge can put a struck line behind one whose blanks fit the same sentence. Such a sentence is still read in later letters, unless the struck line is a signature or an opening name. A letter isn't revisited if that would hide one of its struck lines.
+- A letter isn't revisited if that would hide one of its struck lines.
 - A merged campaign leaves the report, and its number is never reused. A command that names it is refused, and names the campaign that it's now part of, through any later merges.
 - A split or merge is refused for an unknown campaign, a merge into itself, or a phrase that has no words or is in none or all of the campaign's letters.
 - A campaign owes a sender no form reply once it, or one merged into it, has held a letter of theirs that a form reply answered. Their plain copies there count as "replied".

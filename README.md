@@ -21,7 +21,7 @@ A worker for an office that gets floods of campaign mail. It learns each campaig
 - `work` takes a `--reader` for each reader, `--desk-size` (5 letters each), `--pace` (at least 1s between replies) and `--quorum` (5 senders make wording shared).
 - `--through` is the last template line that you've read. A template can grow, and letters with a newer line wait until you approve again.
 - `pass LETTER --reader NAME --to COLLEAGUE` takes a letter off your desk, and the worker's next round puts it on the colleague's, marked `Passed on by NAME`. If they aren't in the worker's pool, it's handed out as usual, perhaps back to you. If their desk is full, their newest letter that wasn't passed to them is handed out again to make room. If they have only passed letters, yours waits for their next free place, and meanwhile goes to any desk that would otherwise have room.
-- If a line is really a plea that many people wrote, `strike CAMPAIGN LINE` sends every letter that has it to the readers. `--undo` takes that back, and the letters that it reopened are closed as they were. To close a letter with a struck line, a reader adds `--struck LINE` as their desk says, so that nobody closes one past a line that they haven't seen.
+- If a line is really a plea that many people wrote, `strike CAMPAIGN LINE` sends every letter with a sentence that fits it to the readers, even if that sentence also fits another line. `--undo` takes that back, and the letters that it reopened are closed as they were. To close a letter with a struck line, a reader adds `--struck LINE` as their desk says, so that nobody closes one past a line that they haven't seen.
 - If two sides of a bill, or unrelated campaigns under one long footer, are taken for one campaign, `split CAMPAIGN --on PHRASE` moves the letters that have the phrase to a new campaign, which needs its own reply. `template` marks the lines that none of a campaign's letters has as `(unused)`, so you can see what each side wrote. A phrase has a limit: it also catches a writer who only quotes it, as in "Don't listen to those who say vote against".
 - If one campaign is taken for several, such as one for each town, `merge CAMPAIGN --into KEPT` moves all of its letters, with their lines and strikes. KEPT keeps its reply, and letters with lines that are new to it wait until you approve again. Later letters follow both commands, and merging straight back takes a split back.
 - After a split or merge, let the worker run, and then look at `template` and `strike` any plea that has become a line. The worker learns and revisits as usual, so a plea that a quorum wrote can become a line of a smaller campaign, and a moved letter's addition can match a line of the kept one. Nobody reads it until it's struck.
@@ -53,13 +53,14 @@ Most of the proofs are about the office's records, and the rules for changing th
 - Proved: an open letter waits for a reader exactly when it has an addition or a struck line, or is in no campaign. Its reader is given all of that to read, and it's due no form reply meanwhile.
 - Proved: only the reader who was handed a letter can close it, apart from an undo. Striking one of its lines reopens it.
 - Proved: the check on `--struck` passes exactly when it names all of the letter's struck lines.
-- Not proved, and not always true: that a strike catches every letter with that sentence. It catches those for which `show` lists the line. If the sentence was taken for another line's fill, as "I am a cancer patient." can be for "I am a [words].", it goes unread (bug 1 in REVIEWS.md).
+- Proved: the search for a struck line finds exactly the sentences that fit it where they stand, though they're filed under another line. That goes for the letters that are there at the strike, and those that come in or are revisited later. A letter "has" the line once such a sentence is recorded.
+- Only tested: that the search is also made after a merge and in an older office, before anything is printed or decided.
 - Nothing checks that `--reader` is who's typing, or that they looked at their desk before closing.
 
 **Undoing a strike**
-- Proved: striking a line and undoing it at once leaves every closed letter as it was. An open letter with that line still goes back in the queue.
+- Proved: striking a line and undoing it at once leaves every closed letter as it was, apart from a note of which sentences fit the line. An open letter with that line still goes back in the queue.
 - Proved: undoing the last of the strikes that reopened a letter closes it again, with the same reader and verdict, if the office still has that closing. No undo closes a letter past an addition or a struck line that its reader wasn't given.
-- Only tested: that the office keeps the closing while the letter is handed out or revisited, and that an older journal gives the same report and desks.
+- Only tested: that the office keeps the closing while the letter is handed out or revisited, and that an older journal gives the same report and desks, apart from the pleas that it hid.
 
 **Counting**
 - Proved: a campaign's senders are exactly those with a letter in it, each counted once.
@@ -76,9 +77,9 @@ Most of the proofs are about the office's records, and the rules for changing th
 - Proved: only a split or merge moves a letter to another campaign.
 - Proved: a split moves exactly the campaign's letters that have the phrase's words in a row, and is refused if that's none or all. The new campaign has the same lines and strikes, and no approval.
 - Proved: a merge moves every letter, and matches each line to one with the same words and blanks. The kept campaign keeps its wording and approval.
-- Proved: a moved letter keeps its desk, pass, closing and additions. But a merge first strikes any line that's struck in only one of the two campaigns, and that reopens letters and takes them off desks, as any strike does.
+- Proved: a moved letter keeps its desk, pass, closing and additions. But a merge first strikes any line that's struck in only one of the two campaigns, and that reopens letters and takes them off desks, as any strike does. The search afterward can reopen more.
 - Proved: neither command closes a letter, or hides an addition or a struck line. The worker's revisit afterward keeps every struck line too, but it can turn an addition into a line or a fill, which nobody reads.
-- Proved: if a split is merged back at once, every letter has the same campaign, desk and stage as before.
+- Proved: if a split is merged back at once, every letter has the same campaign, desk and stage as before. That the search afterward finds nothing new is only tested.
 - Only tested: that a merge goes through when it should, and adds no line or strike that it needn't. Also that later letters follow a split or merge and have their struck lines read, that the worker learns again, and that an undo still closes a moved letter.
 
 **Desks**

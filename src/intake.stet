@@ -99,9 +99,9 @@ fn receipts(office: Office, batch: [(Envelope, Text)]) -> List<Event> {
       at > 0
         and result[at - 1] is :received(_, text)
         and filing.campaign < office.campaigns.size
-        and filing.pieces
-          == Separator(office.campaigns[filing.campaign].template)
-            .separate_favoring(text, office.campaigns[filing.campaign].may_be_covered())
+        and filing.pieces == Separator(office.campaigns[filing.campaign].template).separate(text)
+        and filing.overlaps == Separator(office.campaigns[filing.campaign].template)
+          .overlaps(filing.pieces, office.campaigns[filing.campaign].struck)
     }
   }
 

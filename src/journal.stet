@@ -7,6 +7,7 @@ import io
 import json
 import ./folders { Folders }
 import ./office { Event, Office }
+import ./strikes
 
 const checksum_size = 8
 
@@ -32,6 +33,7 @@ pub fn load(path: Path) -> Office {
   file.lock(shared: true)
   var journal = Journal()
   journal.read_on(file)
+  _ = strikes.catch_up(edit journal.office)
   take journal.office
 }
 
@@ -62,10 +64,13 @@ pub fn Journal.change<E>(edit self, folders: Folders, decide: fn(Office) -> List
     log.sync()
   }
 
-  events = decide(@office)
+  // Nothing is decided about an office that may have overlooked a struck sentence.
+  var events = strikes.catch_up(edit @office)
+  applied = events.size
+  events.append(decide(@office))
   if not events.is_empty() {
     record = json.encode(events)
-    for event in take events { @office.apply(event) }
+    for event in take events.split_off(applied) { @office.apply(event) }
     turn.resize(1)
     sum = checksum(record)
     log.add("{sum} {record}\n")

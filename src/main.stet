@@ -13,6 +13,7 @@ import ./learning { Quorum }
 import ./moves { Phrase }
 import ./office { Approval, Event, Number, Office, Verdict }
 import ./regrouping { Plan }
+import ./strikes
 import ./views
 import ./worker
 
@@ -95,7 +96,8 @@ fn run(folders: Folders, command: Command) {
     }
     :strike(campaign, line, options) if options.undo =>
       record(folders, :unstruck(campaign - 1, line - 1))
-    :strike(campaign, line, _) => record(folders, :struck(campaign - 1, line - 1))
+    :strike(campaign, line, _) =>
+      record_with(folders, office => strikes.strike(office, campaign - 1, line - 1))
     :split(campaign, options) =>
       regroup(folders, office => regrouping.split(office, campaign - 1, Phrase(options.phrase)))
     :merge(campaign, options) =>

@@ -1327,16 +1327,34 @@ test "a struck line is still read after a merge, though the kept template has a 
   })
 }
 
-test "a merged letter isn't revisited if the kept template would hide its struck line" {
+test "a struck line with a blank is still read after a merge, though a kept line fits it too" {
   in_office(() => {
     deliver_two_jobs()
     _ = staff("strike 1 3")
     deliver(10, 11, _ => "{night_train("Dayton")} I am a hostage. Help.")
     work_once()
     _ = staff("merge 1 --into 2")
-    work_once("--reader ann --desk-size 9")
+    work_once("--reader ann --desk-size 11")
+    expect staff("desk ann").count("  Close it with --struck 5\n") == 11
     expect staff("desk ann")
       .ends_with("  + I am a hostage.\n  + Help.\n  Close it with --struck 5\n")
+  })
+}
+
+test "a merged letter isn't revisited if the kept template would hide its struck line" {
+  in_office(() => {
+    jobs = ["nurse", "farmer", "cook", "baker", "pilot"]
+    deliver(0, 5, writer => "{night_train("Dayton")} I am a {jobs[writer]}.\nName{writer}")
+    work_once()
+    deliver(5, 10, _ => "{night_train("Akron")} I am a hostage.")
+    deliver(10, 11, _ => "Help. {night_train("Dayton")} I am a hostage.\nGus Young")
+    work_once()
+
+    // The signature is tied to the line with the blank, which the kept campaign's line comes
+    // before.
+    for command in ["strike 1 4", "merge 1 --into 2"] { _ = staff(command) }
+    work_once("--reader ann --desk-size 9")
+    expect staff("desk ann").ends_with("  + Help.\n  + Gus Young\n  Close it with --struck 6\n")
   })
 }
 

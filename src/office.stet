@@ -7,13 +7,22 @@ import ./alignment
 import ./discovery { Core }
 import ./mail { Envelope }
 import ./moves { Move, Phrase }
-import ./templates { Line, Piece }
+import ./templates { Line, Overlap, Piece }
 
 // Staff count letters, campaigns and lines from 1.
 pub type Number = Size where it >= 1
 
 // A letter's place in a campaign. `known_lines` is how long the template was at the time.
-pub data Filing { campaign: Size, known_lines: Size, pieces: List<Piece> }
+pub data Filing {
+  campaign: Size,
+  known_lines: Size,
+  pieces: List<Piece>,
+  overlaps: List<Overlap> = [],  // each counts while its line is struck, and only those are sought
+}
+
+fn Filing.has_line(self, line: Size) -> Bool {
+  @pieces.any(piece => piece.line() == line) or @overlaps.any(overlap => overlap.line == line)
+}
 
 pub type Content = whole(Text) | filed(Filing)
 
@@ -53,6 +62,12 @@ fn Letter.hand_to(edit self, take reader: Text?) {
   @reading = if reader is some(name) { :assigned(name) } else { :unread }
 }
 
+// Sets the letter's closing aside, if it has one, until this line's strike is undone too.
+fn Letter.set_aside(edit self, line: Size) {
+  if @reading is :done(reader, verdict) { @reopened = Reopened { reader, verdict } }
+  if edit @reopened is some(reopened) { reopened.strikes.add(line) }
+}
+
 pub fn Letter.is_read(self) -> Bool { @reading is :done(_, _) }
 
 pub fn Letter.campaign(self) -> Size? {
@@ -70,12 +85,6 @@ pub data Campaign {
   approval: Approval? = none,
   phrase: Phrase? = none,     // what it was split off on, in which case its core is empty
   merged_into: Size? = none,  // where it went. Its core still recognizes letters for that campaign
-  is_mixed: Bool = false,     // whether a merge has put any of its lines in another order
-}
-
-// In a mixed template, a struck line can stand behind one whose blanks fit the same sentence.
-pub fn Campaign.may_be_covered(self) -> Set<Size> {
-  if @is_mixed { @struck } else { Set() }
 }
 
 pub fn Campaign.is_addition(self, piece: Piece) -> Bool {
@@ -107,6 +116,8 @@ pub type Event =
   | merged(campaign: Size, kept: Size, targets: List<Size>)  // with each line's index in `kept`
   | passed(letter: Size, pass: Pass)
   | lapsed(letter: Size)  // its pass can't be carried out
+  | overlapped(letter: Size, overlap: Overlap)
+  | searched(campaign: Size)  // its letters' overlaps with its struck lines have all been found
 
 pub Event is Json
 
@@ -153,6 +164,8 @@ pub type Office {
   // other reply, even if that letter has moved on.
   pub readonly replies: Map<(Size, Text), Size> = Map(),
   pub readonly moves: List<Move> = [],
+  // The campaigns whose letters may have overlaps with a struck line that haven't been found.
+  pub readonly unsearched: Set<Size> = Set(),
 }
   claim every letter in @letters { is_sound(@campaigns, letter) }
   // No letter is left in a campaign that was merged, where the report wouldn't show it.
@@ -204,11 +217,13 @@ pub type Office {
           and was.content is :filed(filing)
           and @letters[index].reading is not :unread
           and not has_moved(was, @letters[index]) {
-        @letters[index] == was and every piece in filing.pieces {
-          if is_to_read(@campaigns[filing.campaign], piece) {
-            is_to_read((old @campaigns)[filing.campaign], piece)
+        differs_only_in_overlaps(was, @letters[index])
+          and @letters[index].content is :filed(now)
+          and every at in 0..filing.pieces.size {
+            if is_to_read_at(@campaigns[filing.campaign], now, at) {
+              is_to_read_at((old @campaigns)[filing.campaign], filing, at)
+            }
           }
-        }
       }
     }
   }
@@ -255,7 +270,10 @@ pub spec fn is_live(campaigns: [Campaign], index: Int) -> Bool {
 pub spec fn is_sound(campaigns: [Campaign], letter: Letter) -> Bool {
   :filed(filing) = letter.content else return letter.reading is not :done(_, :form)
   filing.campaign < campaigns.size
-    and every piece in filing.pieces { piece.is_within(campaigns[filing.campaign].template.size) }
+    and (every piece in filing.pieces { piece.is_within(campaigns[filing.campaign].template.size) })
+    and every overlap in filing.overlaps {
+      overlap.at < filing.pieces.size and overlap.line < campaigns[filing.campaign].template.size
+    }
 }
 
 // What `Office.text` returns.
@@ -279,6 +297,25 @@ pub spec fn is_to_read(campaign: Campaign, piece: Piece) -> Bool {
   }
 }
 
+// The sentence at this index is one of those, or fits a struck line.
+pub spec fn is_to_read_at(campaign: Campaign, filing: Filing, at: Int) -> Bool {
+  piece = filing.pieces.get(at) else return false
+  is_to_read(campaign, piece)
+    or any overlap in filing.overlaps { overlap.at == at and campaign.struck.has(overlap.line) }
+}
+
+spec fn has_any_to_read(campaign: Campaign, filing: Filing) -> Bool {
+  (any piece in filing.pieces { is_to_read(campaign, piece) })
+    or any overlap in filing.overlaps { campaign.struck.has(overlap.line) }
+}
+
+pub spec fn differs_only_in_overlaps(was: Letter, now: Letter) -> Bool {
+  :filed(earlier) = was.content else return now == was
+  :filed(later) = now.content else return false
+  Letter { ..now, content: was.content } == was
+    and Filing { ..later, overlaps: earlier.overlaps } == earlier
+}
+
 // The letter has this piece to read, and its last closing covers that, even if it's set aside.
 spec fn is_signed_off(campaigns: [Campaign], letter: Letter, piece: Piece) -> Bool {
   :filed(filing) = letter.content else return false
@@ -288,19 +325,44 @@ spec fn is_signed_off(campaigns: [Campaign], letter: Letter, piece: Piece) -> Bo
   piece.line() is not some(line) or not reopened.strikes.has(line)
 }
 
+// The same, of a piece that has this overlap with a struck line.
+spec fn is_overlap_signed_off(
+  campaigns: [Campaign],
+  letter: Letter,
+  piece: Piece,
+  overlap: Overlap,
+) -> Bool {
+  :filed(filing) = letter.content else return false
+  campaign = campaigns.get(filing.campaign) else return false
+  filing.overlaps.has(overlap)
+    and filing.pieces.get(overlap.at) == piece
+    and campaign.struck.has(overlap.line)
+    and match letter.reopened {
+      some(reopened) => not reopened.strikes.has(overlap.line)
+      none => letter.reading is :done(_, _)
+    }
+}
+
 // Whoever closed a letter that was in no campaign saw all of it.
 spec fn signs_off_no_more(before: [Campaign], was: Letter, after: [Campaign], now: Letter) -> Bool {
   if was.content is :whole(_) and was.is_read() { return true }
   :filed(filing) = now.content else return true
-  every piece in filing.pieces {
+  (every piece in filing.pieces {
     if is_signed_off(after, now, piece) { is_signed_off(before, was, piece) }
-  }
+  })
+    and every overlap in filing.overlaps {
+      if filing.pieces.get(overlap.at) is some(piece)
+          and is_overlap_signed_off(after, now, piece, overlap) {
+        is_overlap_signed_off(before, was, piece, overlap) or is_signed_off(before, was, piece)
+      }
+    }
 }
 
 spec fn has_line(letter: Letter, campaign: Size, line: Size) -> Bool {
   letter.content is :filed(filing)
     and filing.campaign == campaign
-    and any piece in filing.pieces { piece.line() == line }
+    and ((any piece in filing.pieces { piece.line() == line })
+      or any overlap in filing.overlaps { overlap.line == line })
 }
 
 // `reopened` is the letter's last closing, if it has one, and waits on one more line.
@@ -328,8 +390,7 @@ spec fn is_last_undo(event: Event, letter: Letter) -> Bool {
 pub spec fn awaits_reader(campaigns: [Campaign], letter: Letter) -> Bool {
   if letter.reading is :done(_, _) { return false }
   :filed(filing) = letter.content else return true
-  filing.campaign < campaigns.size
-    and any piece in filing.pieces { is_to_read(campaigns[filing.campaign], piece) }
+  filing.campaign < campaigns.size and has_any_to_read(campaigns[filing.campaign], filing)
 }
 
 // The letter is a plain copy, or its reader said that the form reply will do. Its sender hasn't had
@@ -340,12 +401,15 @@ pub spec fn is_owed_reply(office: Office, letter: Letter) -> Bool {
   approval = campaign.approval else return false
   will_do = match letter.reading {
     :done(_, verdict) => verdict is :form
-    :unread | :assigned(_) => not any piece in filing.pieces { is_to_read(campaign, piece) }
+    :unread | :assigned(_) => not has_any_to_read(campaign, filing)
   }
 
   will_do
     and not office.replies.has((filing.campaign, letter.envelope.sender))
-    and every piece in filing.pieces { piece.is_within(approval.lines) }
+    and (every piece in filing.pieces { piece.is_within(approval.lines) })
+    and every overlap in filing.overlaps {
+      if campaign.struck.has(overlap.line) { overlap.line < approval.lines }
+    }
 }
 
 pub spec fn is_on_desk(office: Office, index: Int, reader: [u8]) -> Bool {
@@ -430,13 +494,20 @@ pub fn Office.letters_where(self, is_wanted: fn(Letter) -> Bool) -> List<Size> {
 // Whether the writer has said anything of their own. Outside a campaign, the whole letter is that.
 pub fn Office.has_additions(self, letter: Letter) -> Bool {
   :filed(filing) = letter.content else return true
-  filing.pieces.any(piece => @campaigns[filing.campaign].is_addition(piece))
+  campaign = @campaigns[filing.campaign]
+  filing.overlaps.any(overlap => campaign.struck.has(overlap.line))
+    or filing.pieces.any(piece => campaign.is_addition(piece))
 }
 
-// Returns the struck lines that the letter has.
+// Returns the struck lines that the letter has, in the order of its sentences.
 pub fn Office.struck_lines(self, letter: Letter) -> Set<Size> {
   :filed(filing) = letter.content else return Set()
-  lines = filing.pieces.filter_map(piece => piece.line())
+  var places = filing.overlaps.map(overlap => (overlap.at, overlap.line))
+  for at, piece in filing.pieces {
+    if piece.line() is some(line) { places.push((at, line)) }
+  }
+
+  lines = places.sorted().map(((_, line)) => line)
   Set.of(lines.filter(line => @campaigns[filing.campaign].struck.has(line)))
 }
 
@@ -445,13 +516,15 @@ pub fn Office.require_seen(self, index: Size, seen: [Size]) {
   // Apart from its additions, the letter has nothing to read that the reader didn't see.
   claim succeeds
     == (index < @letters.size
-      and (@letters[index].content is not :filed(filing) or every piece in filing.pieces {
-        if piece.line() is some(line) and is_to_read(@campaigns[filing.campaign], piece) {
-          seen.has(line)
-        }
-      }))
+      and (@letters[index].content is not :filed(filing)
+        or every line in @campaigns[filing.campaign].struck {
+          if has_line(@letters[index], filing.campaign, line) { seen.has(line) }
+        }))
 
-  if not @struck_lines(@letter(index)).all(line => seen.has(line)) { fail Refusal.unseen_line }
+  :filed(filing) = @letter(index).content else return
+  if @campaigns[filing.campaign].struck.any(line => filing.has_line(line) and not seen.has(line)) {
+    fail Refusal.unseen_line
+  }
 }
 
 pub fn Office.needs_reader(self, letter: Letter) -> Bool {
@@ -495,7 +568,9 @@ pub fn Office.stage(self, letter: Letter) -> Stage {
   if @replies.has((filing.campaign, letter.envelope.sender)) { return :form_replied }
 
   approval = @campaigns[filing.campaign].approval else return :needs_approval
+  struck = @campaigns[filing.campaign].struck
   has_new_line = filing.pieces.any(piece => piece.line() is some(line) and line >= approval.lines)
+    or filing.overlaps.any(each => each.line >= approval.lines and struck.has(each.line))
   if has_new_line { :needs_approval } else { :reply_due }
 }
 
@@ -601,6 +676,23 @@ pub fn Office.apply(edit self, take event: Event) {
 
   // A split or merge closes no letter, and hides nothing that a reader still had to read.
   claim if is_regrouping(event) { hides_nothing(old self, self) }
+
+  // An overlap is recorded as it was found.
+  claim if event is :overlapped(index, overlap) and succeeds {
+    overlaps_of(@letters[index]) == overlaps_of((old @letters)[index]) + [overlap]
+  }
+
+  // One with a line that isn't struck changes nothing else.
+  claim if event is :overlapped(index, overlap)
+      and (old @letters).get(index)?.content is some(:filed(filing))
+      and overlap.at < filing.pieces.size
+      and overlap.line < (old @campaigns)[filing.campaign].template.size
+      and not (old @campaigns)[filing.campaign].struck.has(overlap.line) {
+    succeeds
+      and identical(@campaigns, old @campaigns)
+      and @letters.size == old @letters.size
+      and every other, was in old @letters { differs_only_in_overlaps(was, @letters[other]) }
+  }
 
   // Any line can be struck, and it stays struck until staff undo that.
   claim if event is :struck(index, line)
@@ -726,6 +818,8 @@ pub fn Office.apply(edit self, take event: Event) {
     :merged(campaign, kept, targets) => @merge(campaign, kept, targets)
     :passed(letter, pass) => @pass_on(letter, pass)
     :lapsed(letter) => @drop_pass(letter)
+    :overlapped(letter, overlap) => @add_overlap(letter, overlap)
+    :searched(campaign) => @unsearched.swap_remove(campaign)
   }
 }
 
@@ -743,6 +837,7 @@ pub fn after_slip(office: Office, campaign: Size, line: Size) -> Office {
 
   var after = copy office
   after.apply(:struck(campaign, line))
+  after.apply(:searched(campaign))
   after.apply(:unstruck(campaign, line))
   after
 }
@@ -767,31 +862,74 @@ fn Office.file(edit self, index: Size, take filing: Filing) {
   if letter.campaign() is not none and not @needs_reader(letter) { fail Refusal.settled }
   template = @campaign(filing.campaign).template
   if not filing.pieces.all(piece => piece.is_within(template.size)) { fail Refusal.no_such_line }
+  if not filing.overlaps.all(overlap => is_in_range(overlap, filing, template)) {
+    fail Refusal.no_such_line
+  }
+
   if templates.rebuild(template, filing.pieces) != @text(letter) { fail Refusal.inexact }
-  @letters[index].reopened = reopened_after(@campaigns[filing.campaign], letter, filing.pieces)
+  @letters[index].reopened = reopened_after(@campaigns[filing.campaign], letter, filing)
   @letters[index].content = :filed(filing)
 }
 
+fn is_in_range(overlap: Overlap, filing: Filing, template: [Line]) -> Bool {
+  overlap.at < filing.pieces.size and overlap.line < template.size
+}
+
+// If the line is struck already, the letter is to be read, unless whoever closed it was given that
+// sentence. It keeps its desk if it's on one.
+fn Office.add_overlap(edit self, index: Size, overlap: Overlap) {
+  claim every at, was in old @letters {
+    signs_off_no_more(old @campaigns, was, @campaigns, @letters[at])
+  }
+
+  was_to_read = @needs_reader(@letter(index))
+  edit letter = @letters[index]
+  :filed(filing) = edit letter.content else fail Refusal.no_such_campaign
+  campaign = @campaigns[filing.campaign]
+  if not is_in_range(overlap, filing, campaign.template) { fail Refusal.no_such_line }
+  filing.overlaps.push(overlap)
+  was_given = campaign.is_addition(filing.pieces[overlap.at])
+  if not campaign.struck.has(overlap.line) or (letter.is_read() and was_given) { return }
+  letter.set_aside(overlap.line)
+  if not was_to_read { letter.hand_to(none) }
+}
+
 // A reopened letter can be separated again, and its closing doesn't cover what that turns up.
-fn reopened_after(campaign: Campaign, letter: Letter, pieces: [Piece]) -> Reopened? {
+fn reopened_after(campaign: Campaign, letter: Letter, filing: Filing) -> Reopened? {
   claim if result is some(now) {
     letter.reopened is some(was)
       and letter.content is :filed(earlier)
       and (every line in was.strikes { now.strikes.has(line) })
-      and every piece in pieces {
+      and every piece in filing.pieces {
         earlier.pieces.has(piece)
           or not is_to_read(campaign, piece)
           or (piece.line() is some(line) and now.strikes.has(line))
       }
   }
 
+  claim if result is some(now) and letter.content is :filed(earlier) {
+    every overlap in filing.overlaps {
+      (earlier.overlaps.has(overlap)
+          and earlier.pieces.get(overlap.at) == filing.pieces.get(overlap.at))
+        or not campaign.struck.has(overlap.line)
+        or now.strikes.has(overlap.line)
+    }
+  }
+
   var reopened = copy try letter.reopened
   :filed(earlier) = letter.content else return none
   known = Set.of(earlier.pieces)
-  for piece in pieces {
+  for piece in filing.pieces {
     if known.has(piece) or not campaign.is_addition(piece) { continue }
     line = piece.line() else return none  // No undo would account for a new addition.
     reopened.strikes.add(line)
+  }
+
+  known_overlaps = Set.of(earlier.overlaps)
+  for overlap in filing.overlaps {
+    is_known = known_overlaps.has(overlap)
+      and earlier.pieces.get(overlap.at) == filing.pieces.get(overlap.at)
+    if not is_known and campaign.struck.has(overlap.line) { reopened.strikes.add(overlap.line) }
   }
 
   reopened
@@ -852,11 +990,11 @@ fn Office.strike(edit self, index: Size, line: Size) {
 
   if line >= @campaign(index).template.size { fail Refusal.no_such_line }
   if not @campaigns[index].struck.add(line) { return }
+  @unsearched.add(index)
   for edit letter in @letters {
     :filed(filing) = letter.content else continue
-    if filing.campaign == index and filing.pieces.any(piece => piece.line() == line) {
-      if letter.reading is :done(reader, verdict) { letter.reopened = Reopened { reader, verdict } }
-      if edit letter.reopened is some(reopened) { reopened.strikes.add(line) }
+    if filing.campaign == index and filing.has_line(line) {
+      letter.set_aside(line)
       letter.hand_to(none)
     }
   }

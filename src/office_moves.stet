@@ -12,6 +12,7 @@ fn Office.split(edit self, from: Size, take phrase: Phrase, moving: Set<Size>) {
   to = @campaigns.size
   @campaigns.push(Campaign { ..parent, core: Core { sentences: Map() }, approval: none, phrase })
   @moves.push(:split(from, to, phrase))
+  if @unsearched.has(from) { @unsearched.add(to) }
   for index, edit letter in @letters {
     if edit letter.content is :filed(filing) and filing.campaign == from and moving.has(index) {
       filing.campaign = to
@@ -37,12 +38,11 @@ fn Office.merge(edit self, from: Size, to: Size, targets: [Size]) {
   // A letter has been compared with the kept template only as far as the two begin alike.
   var alike: Size = 0
   while targets.get(alike) == alike { alike += 1 }
-  is_mixed = alike < targets.size or merged.is_mixed
 
   carry_letters(edit @letters, @campaigns, from, to, targets, alike)
   inherit_replies(edit @replies, from, to)
   retire(edit @campaigns, from, to)
-  if is_mixed { @campaigns[to].is_mixed = true }
+  @unsearched.add(to)
   @moves.push(:merge(from, to))
 }
 
@@ -138,6 +138,7 @@ fn Letter.carry_over(edit self, campaigns: [Campaign], to: Size, targets: [Size]
     campaign: to,
     known_lines: min(filing.known_lines, alike),
     pieces: filing.pieces.map(piece => alignment.carry_piece(piece, source, template, targets)),
+    overlaps: filing.overlaps.map(overlap => Overlap { ..overlap, line: targets[overlap.line] }),
   }
 
   if edit @reopened is some(reopened) {
@@ -167,18 +168,24 @@ spec fn is_carried_over(before: [Campaign], was: Letter, after: [Campaign], now:
     and now.pass == was.pass
     and now.reopened?.reader == was.reopened?.reader
     and now.reopened?.verdict == was.reopened?.verdict
+    and later.overlaps.size == earlier.overlaps.size
+    and (every at, overlap in earlier.overlaps {
+      later.overlaps[at].at == overlap.at
+        and to.struck.has(later.overlaps[at].line) == from.struck.has(overlap.line)
+        and (waits_on(now, later.overlaps[at].line) or not waits_on(was, overlap.line))
+    })
     and later.pieces.size == earlier.pieces.size
     and every at, piece in earlier.pieces {
       (piece.line() is not none or later.pieces[at] == piece)
         and templates.text_of_piece(to.template, later.pieces[at])
           == templates.text_of_piece(from.template, piece)
         and is_to_read(to, later.pieces[at]) == is_to_read(from, piece)
-        and (waits_on(now, later.pieces[at]) or not waits_on(was, piece))
+        and (waits_on(now, later.pieces[at].line()) or not waits_on(was, piece.line()))
     }
 }
 
-spec fn waits_on(letter: Letter, piece: Piece) -> Bool {
-  letter.reopened is some(reopened) and piece.line() is some(line) and reopened.strikes.has(line)
+spec fn waits_on(letter: Letter, line: Size?) -> Bool {
+  letter.reopened is some(reopened) and line is some(struck) and reopened.strikes.has(struck)
 }
 
 // The one new campaign has the same lines and strikes, no approval, and only replies that came
@@ -194,6 +201,7 @@ pub spec fn is_split(before: Office, after: Office, from: Size) -> Bool {
     and moves_only(before, after, from, to)
     and every index, was in before.letters {
       identical(pieces_of(after.letters[index]), pieces_of(was))
+        and overlaps_of(after.letters[index]) == overlaps_of(was)
     }
 }
 
@@ -205,7 +213,6 @@ pub spec fn is_merge(before: Office, after: Office, from: Size, to: Size, target
       identical(after.campaigns[index], Campaign {
         ..was,
         merged_into: if index == from or was.merged_into == from { to } else { was.merged_into },
-        is_mixed: after.campaigns[index].is_mixed,
       })
     })
     and moves_only(before, after, from, to)
@@ -237,18 +244,29 @@ pub spec fn pieces_of(letter: Letter) -> [Piece] {
   if letter.content is :filed(filing) { filing.pieces } else { [] }
 }
 
-spec fn is_renumbered(was: Letter, now: Letter, targets: [Size]) -> Bool {
-  pieces_of(now).size == pieces_of(was).size and every at, piece in pieces_of(was) {
-    match piece.line() {
-      some(line) => line < targets.size and pieces_of(now)[at].line() == targets[line]
-      none => pieces_of(now)[at] == piece
-    }
-  }
+pub spec fn overlaps_of(letter: Letter) -> [Overlap] {
+  if letter.content is :filed(filing) { filing.overlaps } else { [] }
 }
 
-// A split or merge is made of these events.
+spec fn is_renumbered(was: Letter, now: Letter, targets: [Size]) -> Bool {
+  overlaps_of(now).size == overlaps_of(was).size
+    and (every at, overlap in overlaps_of(was) {
+      overlap.line < targets.size
+        and overlaps_of(now)[at] == Overlap { ..overlap, line: targets[overlap.line] }
+    })
+    and pieces_of(now).size == pieces_of(was).size
+    and every at, piece in pieces_of(was) {
+      match piece.line() {
+        some(line) => line < targets.size and pieces_of(now)[at].line() == targets[line]
+        none => pieces_of(now)[at] == piece
+      }
+    }
+}
+
+// A split or merge is made of these events, with the search that follows it.
 pub spec fn is_regrouping(event: Event) -> Bool {
   event is :split(_, _, _) | :merged(_, _, _) | :learned(_, _) | :struck(_, _)
+    or event is :overlapped(_, _) | :searched(_)
 }
 
 // No letter has been closed, and each still has every sentence to read that it had.
@@ -265,8 +283,8 @@ spec fn shows_as_much(before: [Campaign], was: Letter, after: [Campaign], now: L
   from = before.get(earlier.campaign) else return false
   to = after.get(later.campaign) else return false
   later.pieces.size == earlier.pieces.size and every at, piece in earlier.pieces {
-    if is_to_read(from, piece) {
-      is_to_read(to, later.pieces[at])
+    if is_to_read_at(from, earlier, at) {
+      is_to_read_at(to, later, at)
         and templates.text_of_piece(to.template, later.pieces[at])
           == templates.text_of_piece(from.template, piece)
     }

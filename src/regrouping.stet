@@ -3,7 +3,7 @@ import ./alignment
 import ./moves { Phrase, has_phrase }
 import ./office {
   Campaign, Event, Letter, Office, Refusal, is_merge, is_split, pieces_of, hides_nothing, is_live,
-  is_regrouping, is_sound,
+  is_regrouping, is_sound, overlaps_of,
 }
 import ./prose { Sentence }
 
@@ -126,9 +126,7 @@ pub fn after_round_trip(office: Office, campaign: Size, phrase: Phrase) -> Offic
   claim if succeeds {
     result.campaigns.size == office.campaigns.size + 1
       and not is_live(result.campaigns, office.campaigns.size)
-      and every index, was in office.campaigns {
-        identical(Campaign { ..result.campaigns[index], is_mixed: was.is_mixed }, was)
-      }
+      and every index, was in office.campaigns { identical(result.campaigns[index], was) }
   }
 
   // Every letter is as it was, and so is whether its sender has had the reply.
@@ -165,6 +163,7 @@ spec fn is_back(before: Office, was: Letter, after: Office, now: Letter) -> Bool
     and now.reading == was.reading
     and now.pass == was.pass
     and now.campaign() == was.campaign()
+    and overlaps_of(now) == overlaps_of(was)
     and pieces_of(now).size == pieces_of(was).size
     and (every at, piece in pieces_of(was) {
       pieces_of(now)[at].line() == piece.line()

@@ -5,8 +5,8 @@ import ./discovery { Core, Unsorted }
 import ./folders { Folders }
 import ./learning { Quorum }
 import ./moves
-import ./office { Event, Filing, Letter, Office, is_to_read }
-import ./templates { Piece, Separator }
+import ./office { Campaign, Event, Filing, Letter, Office }
+import ./templates { Overlap, Separator }
 
 // The other tasks get a turn after this many letters.
 const batch_size = 200
@@ -34,16 +34,18 @@ pub fn Sorter.filing(self, office: Office, text: Str, known_campaign: Size? = no
 
   // The differences are just those that the campaign's separator finds, additions and all.
   claim if result is some(filing) {
-    filing.pieces == @separators[filing.campaign].separate_favoring(
-      text,
-      office.campaigns[filing.campaign].may_be_covered(),
-    )
+    filing.pieces == @separators[filing.campaign].separate(text)
+      and filing.overlaps == @separators[filing.campaign].overlaps(
+        filing.pieces,
+        office.campaigns[filing.campaign].struck,
+      )
   }
 
   campaign = try (known_campaign else @campaign_for(office, text))
   separator = @separators[campaign]
-  pieces = separator.separate_favoring(text, office.campaigns[campaign].may_be_covered())
-  Filing { campaign, known_lines: separator.template.size, pieces }
+  pieces = separator.separate(text)
+  overlaps = separator.overlaps(pieces, office.campaigns[campaign].struck)
+  Filing { campaign, known_lines: separator.template.size, pieces, overlaps }
 }
 
 fn Sorter.campaign_for(self, office: Office, text: Str) -> Size? {
@@ -131,9 +133,11 @@ fn revisit(folders: Folders) {
       claim every event in result {
         event is :filed(index, filing)
           and index < office.letters.size
-          and filing.pieces == sorter.separators[filing.campaign].separate_favoring(
-            office.text(office.letters[index]),
-            office.campaigns[filing.campaign].may_be_covered(),
+          and filing.pieces
+            == sorter.separators[filing.campaign].separate(office.text(office.letters[index]))
+          and filing.overlaps == sorter.separators[filing.campaign].overlaps(
+            filing.pieces,
+            office.campaigns[filing.campaign].struck,
           )
       }
 
@@ -142,11 +146,8 @@ fn revisit(folders: Folders) {
         if event is :filed(index, filing)
             and index < office.letters.size
             and office.letters[index].content is :filed(earlier) {
-          every piece in earlier.pieces {
-            if piece is not :added(_) and is_to_read(office.campaigns[earlier.campaign], piece) {
-              filing.pieces.has(piece)
-            }
-          }
+          campaign = office.campaigns[earlier.campaign]
+          struck_sentences(campaign, filing).has_all(struck_sentences(campaign, earlier))
         }
       }
 
@@ -156,7 +157,7 @@ fn revisit(folders: Folders) {
         letter = office.letters[index]
         if not is_worth_revisiting(office, letter) { continue }
         filing = sorter.filing(office, office.text(letter), letter.campaign()) else continue
-        if keeps_struck_lines(office, letter, filing.pieces) { events.push(:filed(index, filing)) }
+        if keeps_struck_lines(office, letter, filing) { events.push(:filed(index, filing)) }
       }
 
       events
@@ -172,13 +173,49 @@ fn is_worth_revisiting(office: Office, letter: Letter) -> Bool {
     and filing.pieces.any(piece => piece is :added(_))
 }
 
-// After a merge, one of the kept campaign's own lines may fit a sentence that has to be read.
-fn keeps_struck_lines(office: Office, letter: Letter, pieces: [Piece]) -> Bool {
-  :filed(filing) = letter.content else return true
-  struck = office.campaigns[filing.campaign].struck
-  if struck.is_empty() { return true }
-  found = Set.of(pieces)
-  filing.pieces.all(
-    piece => piece.line() is not some(line) or not struck.has(line) or found.has(piece)
-  )
+// A sentence may no longer fit its struck line, as when a signature loses its place in a merge.
+fn keeps_struck_lines(office: Office, letter: Letter, filing: Filing) -> Bool {
+  :filed(earlier) = letter.content else return true
+  campaign = office.campaigns[earlier.campaign]
+  struck_sentences(campaign, filing).has_all(struck_sentences(campaign, earlier))
+}
+
+// Returns each struck line that a letter has, with the sentence that counts as that line.
+fn struck_sentences(campaign: Campaign, filing: Filing) -> Set<(Size, Text)> {
+  claim every piece in filing.pieces {
+    if piece.line() is some(line) and campaign.struck.has(line) {
+      result.has((line, piece.text(campaign.template)))
+    }
+  }
+
+  claim every overlap in filing.overlaps {
+    if campaign.struck.has(overlap.line) {
+      result.has((overlap.line, filing.pieces[overlap.at].text(campaign.template)))
+    }
+  }
+
+  claim every (line, text) in result {
+    any at, piece in filing.pieces {
+      counts_as(filing, at, line) and piece.text(campaign.template) == text
+    }
+  }
+
+  var found = Set<(Size, Text)>()
+  for piece in filing.pieces {
+    if piece.line() is some(line) and campaign.struck.has(line) {
+      found.add((line, piece.text(campaign.template)))
+    }
+  }
+
+  for overlap in filing.overlaps {
+    if campaign.struck.has(overlap.line) {
+      found.add((overlap.line, filing.pieces[overlap.at].text(campaign.template)))
+    }
+  }
+
+  found
+}
+
+spec fn counts_as(filing: Filing, at: Size, line: Size) -> Bool {
+  filing.pieces.get(at)?.line() == line or filing.overlaps.has(Overlap { at, line })
 }

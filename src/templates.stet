@@ -40,6 +40,9 @@ pub fn Piece.line(self) -> Size? {
 // Whether a template of so many lines has the one that this piece uses.
 pub fn Piece.is_within(self, lines: Size) -> Bool { @line() is not some(line) or line < lines }
 
+// The piece at the index `at` is filed under one line, and also fits `line`.
+pub data Overlap { at: Size, line: Size }
+
 // Returns the line's text. A blank that has no fill shows its label.
 pub fn Line.filled(self, fills: [Text]) -> Text {
   claim result == wording_of(@parts, fills)
@@ -164,6 +167,10 @@ pub fn Pattern.fills(self, sentence: Sentence) -> List<Text>? {
   // A signature has no full stop, unlike a plea of one word.
   if @fixed_words == 0 and prose.has_full_stop(sentence.text) { return none }
   fill(@slots, sentence, 0)
+}
+
+fn Pattern.fits_at(self, sentence: Sentence, place: Place) -> Bool {
+  @may_stand(place) and @fills(sentence) is not none
 }
 
 fn fill(slots: [Slot], sentence: Sentence, from: Int) -> List<Text>? {
@@ -306,55 +313,64 @@ fn Separator.piece_for(self, chunk: Str, used: [Size], place: Place) -> Piece {
   sentence = Sentence(chunk)
   if sentence.words.is_empty() { return :spacing(chunk) }
   (line, fills) = find_line(@patterns, sentence, used, place) else return :added(chunk)
-  @piece_of(line, fills, chunk)
+  piece_of(@template, line, fills, chunk)
 }
 
-fn Separator.piece_of(self, line: Size, take fills: List<Text>, chunk: Str) -> Piece {
-  if @template[line].filled(fills) == chunk {
-    :copied(line, fills)
-  } else {
-    :respelled(line, chunk)
+fn piece_of(template: [Line], line: Size, take fills: List<Text>, text: Str) -> Piece {
+  if template[line].filled(fills) == text { :copied(line, fills) } else { :respelled(line, text) }
+}
+
+// Returns the piece as it would be under another line that it fits.
+pub fn Piece.under(self, template: [Line], line: Size) -> Piece {
+  text = @text(template)
+  fills = Pattern(template[line]).fills(Sentence(text)) else return :respelled(line, text)
+  piece_of(template, line, fills, text)
+}
+
+// Returns each piece that fits one of these lines where it stands, though it's filed under another.
+pub fn Separator.overlaps(self, pieces: [Piece], lines: Set<Size>) -> List<Overlap> {
+  claim every overlap in result {
+    lines.has(overlap.line) and @is_overlap(pieces, overlap.at, overlap.line)
   }
-}
 
-// The same as `separate`, but a sentence that's one of `lines` is never left in another's blanks.
-pub fn Separator.separate_favoring(self, letter: Str, lines: Set<Size>) -> List<Piece> {
-  claim if lines.is_empty() { result == @separate(letter) }
-
-  // A piece differs only where one line gives way to one of `lines`, whose words it has.
-  claim result.size == @separate(letter).size and every at, piece in @separate(letter) {
-    result[at] == piece or @is_uncovered(piece, result[at], lines)
-  }
-
-  pieces = @separate(letter)
-  if lines.is_empty() { pieces } else { pieces.map(piece => @uncover(piece, lines)) }
-}
-
-fn Separator.uncover(self, take piece: Piece, lines: Set<Size>) -> Piece {
-  claim result == piece or @is_uncovered(piece, result, lines)
-
-  taken_for = piece.line() else return piece
-  if lines.has(taken_for) or not @patterns[taken_for].has_blanks() { return piece }
-  sentence = Sentence(piece.text(@template))
-  for line in lines {
-    // A line that's tied to a place, as a signature is, would fit too much.
-    if @patterns[line].may_stand(:after_addition)
-        and @patterns[line].fills(sentence) is some(fills) {
-      return @piece_of(line, fills, sentence.text)
+  claim every at in 0..pieces.size {
+    every line in lines {
+      if @is_overlap(pieces, at, line) { result.has(Overlap { at, line }) }
     }
   }
 
-  piece
+  var found = List<Overlap>(), place = Place.opening
+  if lines.is_empty() { return found }
+  for at, piece in pieces {
+    invariant place == next_place(pieces[..at])
+
+    if piece.line() is some(own) {
+      sentence = Sentence(piece.text(@template))
+      for line in lines {
+        if line != own and @patterns[line].fits_at(sentence, place) {
+          found.push(Overlap { at, line })
+        }
+      }
+    }
+
+    if piece is not :spacing(_) { place = place_after(piece.line()) }
+  }
+
+  found
 }
 
-spec fn Separator.is_uncovered(self, was: Piece, now: Piece, lines: Set<Size>) -> Bool {
-  was.line() is some(earlier)
-    and earlier < @template.size
-    and now.line() is some(line)
-    and lines.has(line)
-    and line < @template.size
-    and text_of_piece(@template, now) == text_of_piece(@template, was)
-    and applies(@patterns[line], line, Sentence(was.text(@template)), [], :after_addition)
+pub spec fn Separator.is_overlap(self, pieces: [Piece], at: Int, line: Size) -> Bool {
+  piece = pieces.get(at) else return false
+  piece.line() is some(own)
+    and own != line
+    and line < @patterns.size
+    and applies(
+      @patterns[line],
+      line,
+      Sentence(piece.text(@template)),
+      [],
+      next_place(pieces[..at]),
+    )
 }
 
 // A word of appeal or stance, or an emoji, is always in an addition, unless it's the line's own.

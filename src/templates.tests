@@ -67,15 +67,19 @@ test "a plea that looks like a name is an addition unless it stands where the na
     == "SON MISSING IN SYRIA"
 }
 
-test "only a sentence that filled a blank is uncovered, and never as a signature" {
-  lines: List<Line> = rivers + [
-    Line { parts: [:fixed("I am a widow in Debt.")] },
-    Line { parts: [:fixed("Protect our "), :blank(:phrase), :fixed(".")] },
-    Line { parts: [:blank(:name)], is_opening: true },
-  ]
+test "a sentence overlaps with each other line that it fits, and a name only in its place" {
+  separator = Separator(
+    rivers + [
+      Line { parts: [:fixed("I am a widow in Debt.")] },
+      Line { parts: [:fixed("Protect our "), :blank(:phrase), :fixed(".")] },
+      Line { parts: [:blank(:name)], is_opening: true },
+      Line { parts: [:fixed("Ann Lee")] },
+    ]
+  )
 
-  separator = Separator(lines)
-  pieces = separator.separate("I am a widow in Debt. Protect our rivers.\nAnn Lee")
-  expect pieces.filter_map(piece => piece.line()) == [0, 1, 2]
-  expect pieces.filter_map(piece => separator.uncover(piece, Set.of([5, 4, 3])).line()) == [3, 1, 2]
+  pieces = separator.separate("I am a widow in Debt. Protect our rivers.\nAnn Lee\nAnn Lee")
+  expect pieces.filter_map(piece => piece.line()) == [0, 1, 2, 6]
+  expect separator.overlaps(pieces, Set.of([0, 1, 2, 3, 4, 5, 6])).map(each => (each.at, each.line))
+    == [(0, 3), (2, 4), (4, 6)]
+  expect pieces[2].under(separator.template, 4) == :copied(4, ["rivers"])
 }

@@ -1,7 +1,7 @@
 // Words what staff see.
 import printf
 import unicode
-import ./office { Campaign, Letter, Office, Stage, is_sound, is_to_read }
+import ./office { Campaign, Filing, Letter, Office, Stage, is_sound, is_to_read, is_to_read_at }
 import ./templates { text_of_piece }
 
 // Puts a stranger's text on one line, with nothing in it that a terminal would obey.
@@ -60,7 +60,26 @@ fn used_lines(office: Office, campaign: Size) -> Set<Size> {
   var lines = Set<Size>()
   for letter in office.letters {
     if letter.content is :filed(filing) and filing.campaign == campaign {
-      lines.extend(filing.pieces.filter_map(piece => piece.line()))
+      covered = covered_lines(office.campaigns[campaign], filing)
+      for at, piece in filing.pieces {
+        if (covered.get(at) else piece.line()) is some(line) { lines.add(line) }
+      }
+    }
+  }
+
+  lines
+}
+
+// Returns, by their indexes, the pieces that count as a struck line in place of their own.
+fn covered_lines(campaign: Campaign, filing: Filing) -> Map<Size, Size> {
+  claim every at, piece in filing.pieces {
+    (is_to_read(campaign, piece) or result.has(at)) == is_to_read_at(campaign, filing, at)
+  }
+
+  var lines = Map<Size, Size>()
+  for overlap in filing.overlaps {
+    if campaign.struck.has(overlap.line) and not campaign.is_addition(filing.pieces[overlap.at]) {
+      lines[overlap.at] = overlap.line
     }
   }
 
@@ -72,8 +91,10 @@ pub fn differences(office: Office, index: Size) -> Text {
   letter = office.letter(index)
   var text = "{heading(office, index)}\n"
   :filed(filing) = letter.content else return text + "  + {one_line(office.text(letter))}\n"
-  for piece in filing.pieces {
-    match piece {
+  campaign = office.campaigns[filing.campaign]
+  covered = covered_lines(campaign, filing)
+  for at, piece in filing.pieces {
+    match covered.get(at).map(line => piece.under(campaign.template, line)) else piece {
       :spacing(_) => {}
       :copied(line, fills) => {
         text.add("  line {line + 1}{fills.map(fill => " [{one_line(fill)}]").join("")}\n")
@@ -114,15 +135,27 @@ fn additions(office: Office, letter: Letter) -> List<Text> {
   claim match letter.content {
     :whole(text) => result == [text]
     :filed(filing) => result
-      == filing.pieces
-        .filter(piece => is_to_read(office.campaigns[filing.campaign], piece))
-        .map(piece => text_of_piece(office.campaigns[filing.campaign].template, piece))
+      == range_list(0, filing.pieces.size)
+        .filter(at => is_to_read_at(office.campaigns[filing.campaign], filing, at))
+        .map(at => text_of_piece(office.campaigns[filing.campaign].template, filing.pieces[at]))
   }
 
   :filed(filing) = letter.content else return [office.text(letter)]
   campaign = office.campaigns[filing.campaign]
-  own = filing.pieces.filter(piece => campaign.is_addition(piece))
-  own.map(piece => piece.text(campaign.template))
+  covered = covered_lines(campaign, filing)
+  var sentences = List<Text>()
+  for at, piece in filing.pieces {
+    invariant sentences
+      == range_list(0, at)
+        .filter(earlier => is_to_read_at(campaign, filing, earlier))
+        .map(earlier => text_of_piece(campaign.template, filing.pieces[earlier]))
+
+    if campaign.is_addition(piece) or covered.has(at) {
+      sentences.push(piece.text(campaign.template))
+    }
+  }
+
+  sentences
 }
 
 fn heading(office: Office, index: Size) -> Text {
