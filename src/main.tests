@@ -2178,3 +2178,27 @@ test "whatever else a sentence fits, its letter has no reply until a struck line
     watch.work()
   })
 }
+
+test "when an addition fits a blank that the letter has filled, the desk shows both sentences" {
+  in_office(() => {
+    deliver_patients()
+    deliver(12, 13, _ => "I am a flood victim. {rivers_form} I am a nurse.")
+    deliver(13, 14, _ => "I am a nurse. {rivers_form} My well is dry.")
+    work_once()
+    expect staff("desk ann") == """
+      letter 13 from w12@example.org, campaign 1
+        + I am a flood victim.
+        + I am a nurse.
+      letter 14 from w13@example.org, campaign 1
+        + My well is dry.
+
+      """
+  })
+}
+
+test "a desk in an older office shows both sentences too" {
+  in_office(() => {
+    write_file("office/journal", hidden_pleas_journal)
+    expect staff("desk kim").ends_with("  + I am a flood victim.\n  + I am a cook.\n")
+  })
+}
