@@ -1,7 +1,7 @@
 # Notes
 
 ## Open questions
-None.
+- Should a desk show a signature when the next line looks like a name too? Under `Sincerely,`, `Visa Expired` and then `Ann Lee` shows only `+ Ann Lee`. Rule 18 isn't applied there, since a name's line fits only in its place.
 
 ## Rules that must always hold
 1. Every letter can be rebuilt exactly from its template and its differences.
@@ -12,7 +12,7 @@ None.
 6. No letter is lost, even after a crash.
 7. Striking a line and undoing it at once leaves every closed letter as it was.
 8. No undo closes a letter that still has a struck line that its reader wasn't shown.
-9. An office that an earlier build wrote still opens, with the same report and desks, except as rule 17 requires.
+9. An office that an earlier build wrote still opens, with the same report and desks, except as rules 17 and 18 require.
 10. Through any splits and merges, no letter is answered twice, and no campaign sends a sender a second form reply.
 11. A split or merge closes no letter, and hides nothing that a reader still had to read.
 12. Splitting and merging back at once leaves the report and desks as they were.
@@ -21,6 +21,7 @@ None.
 15. A letter is never on two desks.
 16. A pass that was accepted isn't forgotten, even after a crash.
 17. A letter with a sentence that fits a struck line gets no form reply until a reader has been shown that sentence.
+18. Where two sentences could be the writer's addition, the reader is shown both.
 
 ## Other rules
 - Letters come as JSON Lines files in an inbox folder, and replies leave as files in an outbox folder, for the office's mail system to send. If the power fails just as that system takes a reply, the file can come back under the same name, which it should skip.
@@ -34,6 +35,7 @@ None.
 - A line joins a template when a quorum of senders write it, and they're a tenth of a sample of up to 400. It also has to be in one of the 50 of those letters that propose lines, or fewer if they average over 500 words. A letter of over 300 sentences teaches nothing. Lines are only ever added, at the end.
 - Whether words are a fill or a plea is a guess that leans toward reading. Readers don't skim fills.
 - A `[Name]` blank takes an email address, or up to six capitalized words or numbers. A `[words]` blank also takes up to three ordinary words. Neither takes over 60 bytes, an emoji, a script without capitals, or an English word of appeal or stance, such as "help", "my" or "not" (src/blanks.stet). That goes for an address too, so ann@me.com is read. ME and US pass as postal codes only at the start of a fill, after a comma, or beside a five-digit ZIP code.
+- If an addition would also fit a line with blanks that its letter uses, the desk shows that line's sentence too, in the letter's order, and treats it as an addition in turn. `show` still lists it as the line. A letter that an earlier build closed isn't reopened for this.
 - A line that's all blank, such as a signature, fits only the sentence straight after the line that it was learned after. A name that opens letters is learned on the same terms, and fits only a letter's first sentence, and never a subject. A name anywhere else, or after an addition, is an addition too. Greetings that differ and look like names, such as "Dear Sir," and "Hello,", can be learned as such a line.
 - A letter in no campaign goes to a reader whole. It leaves the desk if it turns out to be a plain copy.
 - Letters are handed out, and replies sent, oldest first, but a reply that falls due waits for all that were due already. The letters of a reader who's no longer in the pool go back in the queue.

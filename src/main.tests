@@ -2202,3 +2202,14 @@ test "a desk in an older office shows both sentences too" {
     expect staff("desk kim").ends_with("  + I am a flood victim.\n  + I am a cook.\n")
   })
 }
+
+test "a signature is shown beside an addition only if that stands in a signature's place too" {
+  in_office(() => {
+    deliver(0, 5, writer => rivers_letter(writer))
+    deliver(5, 6, _ => "Sincerely,\nVisa Expired\n{rivers_letter(0)}")
+    deliver(6, 7, _ => "Visa Expired\n{rivers_letter(0)}")
+    work_once()
+    expect desk_entry(staff("desk ann"), 6)?.ends_with("1\n  + Visa Expired\n  + Ann Lee\n") == true
+    expect staff("desk ann").ends_with("campaign 1\n  + Visa Expired\n")
+  })
+}

@@ -40,7 +40,7 @@ pub fn Piece.line(self) -> Size? {
 // Whether a template of so many lines has the one that this piece uses.
 pub fn Piece.is_within(self, lines: Size) -> Bool { @line() is not some(line) or line < lines }
 
-// The piece at the index `at` is filed under one line, and also fits `line`.
+// The piece at the index `at` fits `line`, and isn't filed under it.
 pub data Overlap { at: Size, line: Size }
 
 // Returns the line's text. A blank that has no fill shows its label.
@@ -330,6 +330,25 @@ pub fn Piece.under(self, template: [Line], line: Size) -> Piece {
 // Returns each piece that fits one of these lines where it stands, though it's filed under another.
 pub fn Separator.overlaps(self, pieces: [Piece], lines: Set<Size>) -> List<Overlap> {
   claim every overlap in result {
+    lines.has(overlap.line)
+      and @is_overlap(pieces, overlap.at, overlap.line)
+      and pieces[overlap.at] is not :added(_)
+  }
+
+  claim every at, piece in pieces {
+    every line in lines {
+      if piece is not :added(_) and @is_overlap(pieces, at, line) {
+        result.has(Overlap { at, line })
+      }
+    }
+  }
+
+  @all_overlaps(pieces, lines).filter(overlap => pieces[overlap.at] is not :added(_))
+}
+
+// The same, but for additions too.
+fn Separator.all_overlaps(self, pieces: [Piece], lines: Set<Size>) -> List<Overlap> {
+  claim every overlap in result {
     lines.has(overlap.line) and @is_overlap(pieces, overlap.at, overlap.line)
   }
 
@@ -344,25 +363,24 @@ pub fn Separator.overlaps(self, pieces: [Piece], lines: Set<Size>) -> List<Overl
   for at, piece in pieces {
     invariant place == next_place(pieces[..at])
 
-    if piece.line() is some(own) {
-      sentence = Sentence(piece.text(@template))
-      for line in lines {
-        if line != own and @patterns[line].fits_at(sentence, place) {
-          found.push(Overlap { at, line })
-        }
+    if piece is :spacing(_) { continue }
+    sentence = Sentence(piece.text(@template))
+    for line in lines {
+      if piece.line() != line and @patterns[line].fits_at(sentence, place) {
+        found.push(Overlap { at, line })
       }
     }
 
-    if piece is not :spacing(_) { place = place_after(piece.line()) }
+    place = place_after(piece.line())
   }
 
   found
 }
 
-pub spec fn Separator.is_overlap(self, pieces: [Piece], at: Int, line: Size) -> Bool {
+spec fn Separator.is_overlap(self, pieces: [Piece], at: Int, line: Size) -> Bool {
   piece = pieces.get(at) else return false
-  piece.line() is some(own)
-    and own != line
+  piece is not :spacing(_)
+    and piece.line() != line
     and line < @patterns.size
     and applies(
       @patterns[line],
@@ -371,6 +389,62 @@ pub spec fn Separator.is_overlap(self, pieces: [Piece], at: Int, line: Size) -> 
       [],
       next_place(pieces[..at]),
     )
+}
+
+// Returns the lines with blanks whose sentences could be the writer's own, since another sentence
+// that could be would fill them just as well.
+pub fn Separator.doubtful_lines(self, pieces: [Piece]) -> Set<Size> {
+  claim every at, piece in pieces {
+    every filed in pieces {
+      if piece.may_be_own(result)
+          and filed.line() is some(line)
+          and @is_overlap(pieces, at, line)
+          and @patterns[line].has_blanks() {
+        result.has(line)
+      }
+    }
+  }
+
+  var filled = Set<Size>()
+  for piece in pieces {
+    if piece.line() is some(line) and @patterns[line].has_blanks() { filled.add(line) }
+  }
+
+  overlaps = @all_overlaps(pieces, filled)
+  lines = spread_doubt(pieces, overlaps)
+  prove every at, piece in pieces {
+    every line in filled {
+      if overlaps.has(Overlap { at, line }) and piece.may_be_own(lines) { lines.has(line) }
+    }
+  }
+
+  prove every piece in pieces {
+    if piece.line() is some(line) and line < @patterns.size and @patterns[line].has_blanks() {
+      filled.has(line)
+    }
+  }
+
+  lines
+}
+
+fn spread_doubt(pieces: [Piece], overlaps: [Overlap]) -> Set<Size> {
+  claim every overlap in overlaps {
+    if pieces.get(overlap.at) is some(piece) and piece.may_be_own(result) {
+      result.has(overlap.line)
+    }
+  }
+
+  var lines = Set<Size>()
+  loop {
+    next = overlaps.first_where(
+      each => not lines.has(each.line) and pieces[each.at].may_be_own(lines)
+    ) else return lines
+    lines.add(next.line)
+  }
+}
+
+pub fn Piece.may_be_own(self, doubtful_lines: Set<Size>) -> Bool {
+  self is :added(_) or (@line() is some(line) and doubtful_lines.has(line))
 }
 
 // A word of appeal or stance, or an emoji, is always in an addition, unless it's the line's own.

@@ -2,7 +2,7 @@
 import printf
 import unicode
 import ./office { Campaign, Filing, Letter, Office, Stage, is_sound, is_to_read, is_to_read_at }
-import ./templates { text_of_piece }
+import ./templates { Separator, text_of_piece }
 
 // Puts a stranger's text on one line, with nothing in it that a terminal would obey.
 fn one_line(text: Str) -> Text { printf.replace_control_chars(unicode.words(text).join(" ")) }
@@ -130,27 +130,37 @@ pub fn desk(office: Office, reader: Str) -> Text {
 fn additions(office: Office, letter: Letter) -> List<Text> {
   proved require is_sound(office.campaigns, letter)
 
-  // A reader is given every added sentence and struck line, or all of a letter that's in no
-  // campaign.
+  // A reader is given every sentence that could be the writer's own and every struck line, or all
+  // of a letter that's in no campaign.
   claim match letter.content {
     :whole(text) => result == [text]
-    :filed(filing) => result
-      == range_list(0, filing.pieces.size)
-        .filter(at => is_to_read_at(office.campaigns[filing.campaign], filing, at))
-        .map(at => text_of_piece(office.campaigns[filing.campaign].template, filing.pieces[at]))
+    :filed(filing) => {
+      campaign = office.campaigns[filing.campaign]
+      doubtful = Separator(campaign.template).doubtful_lines(filing.pieces)
+      result
+        == range_list(0, filing.pieces.size)
+          .filter(
+            at => is_to_read_at(campaign, filing, at) or filing.pieces[at].may_be_own(doubtful)
+          )
+          .map(at => text_of_piece(campaign.template, filing.pieces[at]))
+    }
   }
 
   :filed(filing) = letter.content else return [office.text(letter)]
   campaign = office.campaigns[filing.campaign]
   covered = covered_lines(campaign, filing)
+  doubtful = Separator(campaign.template).doubtful_lines(filing.pieces)
   var sentences = List<Text>()
   for at, piece in filing.pieces {
     invariant sentences
       == range_list(0, at)
-        .filter(earlier => is_to_read_at(campaign, filing, earlier))
+        .filter(
+          earlier => is_to_read_at(campaign, filing, earlier)
+            or filing.pieces[earlier].may_be_own(doubtful)
+        )
         .map(earlier => text_of_piece(campaign.template, filing.pieces[earlier]))
 
-    if campaign.is_addition(piece) or covered.has(at) {
+    if campaign.is_addition(piece) or covered.has(at) or piece.may_be_own(doubtful) {
       sentences.push(piece.text(campaign.template))
     }
   }
