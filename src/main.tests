@@ -2213,3 +2213,28 @@ test "a signature is shown beside an addition only if that stands in a signature
     expect staff("desk ann").ends_with("campaign 1\n  + Visa Expired\n")
   })
 }
+
+const report_link = "https://rivers.example.org/reports/2027/state-of-our-water.pdf"
+
+// `gap` is a line feed in a copy that's wrapped at 72 columns.
+fn with_link(gap: Str) -> Text {
+  "Please vote for the Clean Rivers Act this spring.\n\n"
+    + "The report at{gap}{report_link} shows{gap}that half of our rivers are unsafe."
+}
+
+test "copies that are wrapped around a long link are the same campaign" {
+  in_office(() => {
+    deliver(0, 5, _ => with_link(" "))
+    if each(true, false) { work_once() }
+    wrapped = each(1, 5)
+    gap = each("\n", "\r\n")
+    deliver(4, 4 + wrapped, _ => with_link(gap))
+    work_once()
+    expect staff("report").lines().size == 3
+    expect counts(1) == [4 + wrapped, 5 + wrapped, 0, 5 + wrapped, 0, 0, 0]
+
+    approve_through(1, 2)
+    work_once()
+    expect replied().size == 4 + wrapped
+  })
+}
