@@ -30,6 +30,7 @@
 - A letter with the same `from`, `subject`, `body` and `id` as an earlier one is the same letter, and is skipped. One with any other field is rejected.
 - A subject is the letter's first paragraph, after "Subject: ", so a plea there is found too.
 - Sentences are compared without their case, spacing and punctuation. Any other change makes a sentence an addition. Leaving one out doesn't.
+- An earlier build may have learned a sentence in two parts, where it was wrapped before a link. That campaign still takes such letters. Their whole sentence is an addition until it's learned as a new line, which needs its own approval or strike.
 - A campaign emerges when a quorum of senders share sentences of four words or more, and either a quorum add nothing or most of the letters are three quarters shared.
 - A letter joins a campaign if it has over half of the wording that most of the first senders shared, and that makes 25 words or a quarter of the letter. It then follows the splits and merges that staff have made, in the order that they made them.
 - A line joins a template when a quorum of senders write it, and they're a tenth of a sample of up to 400. It also has to be in one of the 50 of those letters that propose lines, or fewer if they average over 500 words. A letter of over 300 sentences teaches nothing. Lines are only ever added, at the end.

@@ -2238,3 +2238,15 @@ test "copies that are wrapped around a long link are the same campaign" {
     expect replied().size == 4 + wrapped
   })
 }
+
+// An earlier build wrote this, and learned three lines from two copies that were wrapped.
+const wrapped_journal: [u8] = embed "../test/wrapped.journal"
+
+test "a campaign that an earlier build learned from wrapped copies still takes them" {
+  in_office(() => {
+    write_file("office/journal", wrapped_journal)
+    deliver(0, 5, _ => with_link("\n"))
+    work_once()
+    expect staff("report").lines().size == 3 and counts(1) == [7, 7, 0, 7, 0, 0, 0]
+  })
+}

@@ -1,8 +1,11 @@
 // Cuts a letter into sentences, and a sentence into words.
 import unicode
+import ./blanks
 
-// Mail programs wrap lines at more bytes than this, so a shorter line was ended by its writer.
+// Mail programs wrap lines at about `wrap_columns`. So a line of under `short_line` bytes was ended
+// by its writer, unless a long link comes next.
 const short_line = 45
+const wrap_columns = 72
 
 const abbreviations: Set<Text> =
   word_set("apt ave blvd dr ft gov hon jr mr mrs ms mt rd rep res rev sen sr st vs")
@@ -140,7 +143,9 @@ fn sentence_end(text: Str, start: Int) -> Int {
     token_start = at
     at = token_end(text, at)
     next = space_end(text, at)
-    if next == text.size or has_full_stop(text[token_start..at]) or is_break(text, at, next) {
+    if next == text.size
+        or has_full_stop(text[token_start..at])
+        or is_break(text, start, at, next) {
       return at
     }
 
@@ -148,13 +153,45 @@ fn sentence_end(text: Str, start: Int) -> Int {
   }
 }
 
-// Whether the white space at `start..end` holds a blank line, or ends a short one.
-fn is_break(text: Str, start: Int, end: Int) -> Bool {
+// Whether the white space at `start..end` holds a blank line, or ends a short one that wasn't
+// wrapped. The sentence so far begins at `sentence`.
+fn is_break(text: Str, sentence: Int, start: Int, end: Int) -> Bool {
   match text.bytes[start..end].count(byte => byte == '\n') {
     0 => false
-    1 => start < short_line or text.bytes[start - short_line..start].has('\n')
+    1 => {
+      (_, rest) = text[..start].cut_last('\n')
+      line = rest else text[..start]
+      line.size < short_line
+        and (not was_wrapped(line, text[end..token_end(text, end)])
+          or is_greeting_or_name(text, sentence, start))
+    }
     else => true
   }
+}
+
+// Whether the next word is a link or an address that wouldn't have fitted on the line.
+fn was_wrapped(line: Str, next: Str) -> Bool {
+  next.is_ascii()
+    and may_have_link(next)
+    and line.char_count() + 1 + next.char_count() > wrap_columns
+}
+
+pub fn may_have_link(text: Str) -> Bool { text.has('/') or text.has('@') }
+
+// A lone word such as "See" passes for a name only under a farewell, which ends in a comma.
+fn is_greeting_or_name(text: Str, start: Int, end: Int) -> Bool {
+  if end - start >= short_line { return false }
+  if text[start..end].ends_with(",") { return true }
+  line = Sentence(text[start..end])
+  fewest_words = if text[..start].trim_end().ends_with(",") { 1 } else { 2 }
+  line.words.size >= fewest_words and blanks.kind_for(line, 0, line.words.size) == :name
+}
+
+// Returns the text with a blank line after each short one, even one that was wrapped.
+pub fn with_short_lines_ended(text: Str) -> Text {
+  text.split('\n')
+    .map(line => if line.trim_end().size < short_line { "{line}\n" } else { copy line })
+    .join("\n")
 }
 
 // Whether the text ends as a sentence does. The dot after an initial or "Sen." doesn't count.
