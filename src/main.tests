@@ -2250,3 +2250,39 @@ test "a campaign that an earlier build learned from wrapped copies still takes t
     expect staff("report").lines().size == 3 and counts(1) == [7, 7, 0, 7, 0, 0, 0]
   })
 }
+
+const tuesday = "The vote is now set for Tuesday."
+
+test "a sentence is learned from senders who have written before, but not from one who repeats it" {
+  in_office(() => {
+    deliver(0, 6, _ => rivers_form)
+    work_once()
+    deliver(0, 6, _ => "{rivers_form} {tuesday}")
+    deliver(6, 7, _ => "{rivers_form} {pension}")
+    again = List.filled_by(5, spaces => letter_line(7, "{rivers_form} {visa}{" ".repeat(spaces)}"))
+    write_file("office/inbox/again.jsonl", again.join(""))
+    work_once("--reader ann --desk-size 99")
+    expect letters_on_desk("ann") == [13, 14, 15, 16, 17, 18]
+    expect staff("template 1").ends_with("\n3. {tuesday}\nNo reply is approved.\n")
+  })
+}
+
+test "senders who add their own words, and then send plain copies, make a campaign" {
+  in_office(() => {
+    deliver(0, 5, writer => "{rivers_form} My case has been {"very ".repeat(writer + 9)}slow.")
+    work_once()
+    deliver(0, 5, _ => rivers_form)
+    work_once()
+    expect counts(1) == [5, 10, 5, 5, 0, 0, 0]
+  })
+}
+
+test "two subjects that strictly alternate are both learned" {
+  count = each(100, 200, 1000)
+  subjects = ["Fund our libraries", "Books matter here"]
+  in_office(() => {
+    deliver(0, count, writer => "Subject: {subjects[writer % 2]}\n\n{rivers_form}")
+    work_once()
+    expect counts(1) == [count, count, 0, count, 0, 0, 0]
+  })
+}
