@@ -41,3 +41,68 @@ test "a campaign that quotes a shorter one stays apart from it" {
   cores = discover(pile, 5).map(found => found.core)
   expect recognize(cores, rivers_letter(0)) == 0 and recognize(cores, slogan) == 1
 }
+
+const form = "Children learn to read in public libraries. Keep their grants in the next budget."
+
+const extras: List<Text> = [
+  "Fund them now.",
+  "Books matter here.",
+  "Our branch may close.",
+  "Reading changes lives.",
+  "Do the right thing.",
+  "Every town needs one.",
+  "Time is short.",
+  "Stand up for readers.",
+  "They cost so little.",
+  "Voters will remember.",
+]
+
+// Nothing like this is in anyone else's letter, or in the writer's other letters.
+fn own_words(writer: Int, letter: Int) -> Text {
+  "My case {writer} needs help, and my file {letter} has been stuck in my county since my last call."
+}
+
+fn is_plain_in(found: [Discovery], letter: Str) -> Bool {
+  index = recognize(found.map(each => each.core), letter) else return false
+  not Separator(found[index].template).separate(letter).any(piece => piece is :added(_))
+}
+
+type Hundreds = Int where 1 <= it <= 12
+type Turns = Int where 2 <= it <= 10
+
+test "however many letters there are, each of a few wordings that come in turn is learned" (
+  hundreds: Hundreds,
+  wordings: Turns,
+) {
+  set_time_limit(120s)
+  found = discover(pile_of(hundreds * 100, writer => "{form} {extras[writer % wordings]}"), 5)
+  expect found.size == 1 and extras[..wordings].all(extra => is_plain_in(found, "{form} {extra}"))
+}
+
+type Senders = Int where 1 <= it <= 70
+type Times = Int where 1 <= it <= 6
+
+test "a sentence is learned just if a quorum and a tenth of the senders have it in any letter" (
+  senders: Senders,
+  sharers: Senders,
+  letters_each: Times,
+  repeats: Times,
+) {
+  set_time_limit(120s)
+  shared = "{form} {extras[0]}"
+  own = List.filled_by(
+    letters_each,
+    turn => pile_of(senders, writer => "{form} {own_words(writer, turn)}"),
+  )
+  copies = List.filled_by(
+    repeats,
+    spaces => pile_of(min(sharers, senders), _ => shared + " ".repeat(spaces)),
+  )
+
+  // Everyone sends a plain copy in the end.
+  waves = if each(true, false) { copies + own } else { own + copies }
+  pile = waves.join([]) + pile_of(senders, _ => form)
+  found = discover(pile, 5)
+  expect found.size == if senders >= 5 { 1 } else { 0 }
+  expect is_plain_in(found, shared) == (min(sharers, senders) >= 5 and sharers * 10 >= senders)
+}
