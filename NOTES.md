@@ -22,6 +22,7 @@
 16. A pass that was accepted isn't forgotten, even after a crash.
 17. A letter with a sentence that fits a struck line gets no form reply until a reader has been shown that sentence.
 18. Where two sentences could be the writer's addition, the reader is shown both.
+19. Nobody makes a line or a campaign by writing again and again.
 
 ## Other rules
 - Letters come as JSON Lines files in an inbox folder, and replies leave as files in an outbox folder, for the office's mail system to send. If the power fails just as that system takes a reply, the file can come back under the same name, which it should skip.
@@ -31,9 +32,9 @@
 - A subject is the letter's first paragraph, after "Subject: ", so a plea there is found too.
 - Sentences are compared without their case, spacing and punctuation. Any other change makes a sentence an addition. Leaving one out doesn't.
 - An earlier build may have learned a sentence in two parts, where it was wrapped before a link. That campaign still takes such letters. Their whole sentence is an addition until it's learned as a new line, which needs its own approval or strike.
-- A campaign emerges when a quorum of senders share sentences of four words or more, and either a quorum add nothing or most of the letters are three quarters shared.
+- A campaign emerges when a quorum of senders share sentences of four words or more, and either a quorum have a letter that adds nothing, or most have one that's three quarters shared.
 - A letter joins a campaign if it has over half of the wording that most of the first senders shared, and that makes 25 words or a quarter of the letter. It then follows the splits and merges that staff have made, in the order that they made them.
-- A line joins a template when a quorum of senders write it, and they're a tenth of a sample of up to 400. It also has to be in one of the 50 of those letters that propose lines, or fewer if they average over 500 words. A letter of over 300 sentences teaches nothing. Lines are only ever added, at the end.
+- A line joins a template when a quorum of senders write it, in any of their letters, and they're a tenth of a sample of up to 400 senders. A line with blanks also has to show in the 50 of their letters that propose such lines, or fewer if they average over 500 words. A letter of over 300 sentences teaches nothing. Lines are only ever added, at the end.
 - Whether words are a fill or a plea is a guess that leans toward reading. Readers don't skim fills.
 - A `[Name]` blank takes an email address, or up to six capitalized words or numbers. A `[words]` blank also takes up to three ordinary words. Neither takes over 60 bytes, an emoji, a script without capitals, or an English word of appeal or stance, such as "help", "my" or "not" (src/blanks.stet). That goes for an address too, so ann@me.com is read. ME and US pass as postal codes only at the start of a fill, after a comma, or beside a five-digit ZIP code.
 - If an addition would also fit a line with blanks that its letter uses, the desk shows that line's sentence too, in the letter's order, and treats it as an addition in turn. `show` still lists it as the line. A letter that an earlier build closed isn't reopened for this.

@@ -99,9 +99,10 @@ fn Pile.try_guess(edit self, guess: Core, quorum: Quorum) -> Discovery? {
   if not @tried.add(core.key()) { return none }
 
   members = @members(core)
-  texts = @one_each(members).map(member => @letters[member].text[..])
-  if texts.size < quorum { return none }
+  senders = members.group_by(member => @letters[member].sender).values()
+  if senders.size < quorum { return none }
 
+  texts = senders.map(letters => letters.map(member => @letters[member].text))
   template = learning.new_lines([], texts, quorum)
   if not is_form_letter(template, texts, quorum) { return none }
   @taken.extend(members)
@@ -109,18 +110,21 @@ fn Pile.try_guess(edit self, guess: Core, quorum: Quorum) -> Discovery? {
 }
 
 // Personal letters share courtesies and footers too. What sets a campaign apart is that some
-// senders add nothing, or that most add little.
-fn is_form_letter(template: [Line], letters: [Str], quorum: Quorum) -> Bool {
+// senders add nothing, or that most add little, in any of their letters.
+fn is_form_letter(template: [Line], senders: [List<Text>], quorum: Quorum) -> Bool {
   separator = Separator(template)
   var plain = 0, mostly_shared = 0
-  for letter in letters {
-    added =
-      separator.separate(letter).sum(piece => if piece is :added(text) { text.size } else { 0 })
-    if added == 0 { plain += 1 }
-    if added * 4 <= letter.size { mostly_shared += 1 }
+  for letters in senders {
+    sizes = letters.map(letter => (added_size(separator, letter), letter.size))
+    if sizes.any(((added, _)) => added == 0) { plain += 1 }
+    if sizes.any(((added, whole)) => added * 4 <= whole) { mostly_shared += 1 }
   }
 
-  plain >= quorum or mostly_shared * 2 > letters.size
+  plain >= quorum or mostly_shared * 2 > senders.size
+}
+
+fn added_size(separator: Separator, letter: Str) -> Int {
+  separator.separate(letter).sum(piece => if piece is :added(text) { text.size } else { 0 })
 }
 
 // The unsorted letters, known by their indexes.

@@ -1,5 +1,6 @@
 // Learns a template's lines, with their blanks, from the letters of one campaign.
 import diff
+import random
 import ./blanks { Blank }
 import ./prose { Sentence }
 import ./templates { Line, Part, Pattern, Place }
@@ -8,7 +9,7 @@ import ./templates { Line, Part, Pattern, Place }
 pub type Quorum = Int where 2 <= it <= 100
 
 // These bound the work of learning. Any letter can still be separated by the template.
-const max_examples = 400
+const max_senders = 400
 const max_seeds = 50
 const max_seed_words = 25_000
 const second_opinions = 4
@@ -16,11 +17,11 @@ const max_example_sentences = 300
 const max_compared_words = 200
 const max_blanks_in_line = 5
 
-// A line has to be in one letter of every ten.
+// One sender of every ten has to write a line.
 const rarest_share = 10
 
 // A letter, with the sentences that no line fits yet.
-type Example { sentences: List<Sentence>, leftovers: List<Leftover> = [] }
+type Example { sender: Size, sentences: List<Sentence>, leftovers: List<Leftover> = [] }
 
 type Leftover { index: Size, place: Place }
 
@@ -45,85 +46,160 @@ fn Example.gain(self, pattern: Pattern) -> Leftover? {
   })
 }
 
-// Returns the lines that the template lacks. Each letter has to be from a different sender.
-pub fn new_lines(template: [Line], letters: [Str], quorum: Quorum) -> List<Line> {
-  var patterns = template.map(line => Pattern(line)), learned = List<Line>()
-  var examples = sample(letters.size).map(at => Example { sentences: prose.sentences(letters[at]) })
-  examples.retain(example => example.sentences.size <= max_example_sentences)
-  for edit example in examples { example.compare(patterns) }
+// The letters of a sample of senders. Any of them can show that wording is shared.
+type Sample {
+  examples: List<Example>,  // each sender's are together
+  seeds: List<Size>,        // the examples that propose lines with blanks
+  common: Set<Text>,        // the keys of the sentences that `many` senders have
+  quorum: Quorum,
+  many: Int,  // how many senders are both a quorum and a tenth
+}
 
-  seeds = seeds_among(examples)
-  for seed in seeds {
-    for index in 0..examples[seed].sentences.size {
-      leftover = examples[seed].leftovers.first_where(each => each.index == index) else continue
-      line = line_for(examples[seed].sentences[index], leftover.place, examples, seeds, quorum)
-        else continue
-      patterns.push(Pattern(line))
+fn Sample.new(senders: [List<Text>], quorum: Quorum) -> Sample {
+  var examples = List<Example>()
+  for sender in sample(senders.size) {
+    for letter in Set.of(senders[sender]) {
+      sentences = prose.sentences(letter)
+      if sentences.size <= max_example_sentences { examples.push(Example { sender, sentences }) }
+    }
+  }
+
+  groups = indexes_below(examples.size).group_by(at => examples[at].sender).values()
+  many = max(quorum, groups.size.ceil_div(rarest_share))
+  var counts = Map<Text, Int>()
+  for group in groups {
+    keys = group.flat_map(at => examples[at].sentences.map(sentence => sentence.key()))
+    for key in Set.of(keys) { counts.increment(key) }
+  }
+
+  counts.retain((_, count) => count >= many)
+  Sample {
+    seeds: seeds_among(examples, groups),
+    examples,
+    common: Set.of(counts.keys()),
+    quorum,
+    many,
+  }
+}
+
+// A sender counts once, however many of their letters pass the test.
+fn Sample.count_senders(self, test: fn(Example) -> Bool) -> Int {
+  var count = 0, last: Size? = none
+  for example in @examples {
+    if example.sender != last and test(example) { (count, last) = (count + 1, example.sender) }
+  }
+
+  count
+}
+
+// Returns the lines that the template lacks, given each sender's letters.
+pub fn new_lines(template: [Line], senders: [List<Text>], quorum: Quorum) -> List<Line> {
+  var patterns = template.map(line => Pattern(line)), learned = List<Line>()
+  var letters = Sample(senders, quorum)
+  for edit example in letters.examples { example.compare(patterns) }
+
+  // Every sentence of a seed is tried, and then the common ones that no seed happened to have.
+  var untried = copy letters.common
+  for turn, at in letters.seeds + indexes_below(letters.examples.size) {
+    for index in 0..letters.examples[at].sentences.size {
+      leftover =
+        letters.examples[at].leftovers.first_where(each => each.index == index) else continue
+      sentence = letters.examples[at].sentences[index]
+      if turn >= letters.seeds.size and not untried.swap_remove(sentence.key()) { continue }
+      line = letters.line_for(sentence, leftover.place) else continue
+      pattern = Pattern(line)
+      patterns.push(pattern)
       learned.push(line)
-      for edit example in examples { example.compare(patterns) }
+      for edit example in letters.examples {
+        if example.gain(pattern) is not none { example.compare(patterns) }
+      }
     }
   }
 
   learned
 }
 
-// Returns the indexes of the letters that learning looks at, out of so many.
-pub fn sample(count: Size) -> List<Int> { spread(count, max_examples) }
+// Returns the indexes of the senders that learning looks at, out of so many. They come in runs of
+// ten, so that each of up to ten wordings that come in turn has its tenth.
+pub fn sample(count: Size) -> List<Size> { spread(count, max_senders, run: rarest_share) }
 
-// Returns the indexes of the examples that propose lines. Each of their sentences is compared with
-// all the others, so there are fewer of them if they're long.
-fn seeds_among(examples: [Example]) -> List<Int> {
+// Returns the indexes of the examples that propose lines, given each sender's. Each of their
+// sentences is compared with all the others, so there are fewer of them if they're long.
+fn seeds_among(examples: [Example], groups: [List<Size>]) -> List<Size> {
   // Comparing even a short sentence costs about as much as ten words do.
   sizes = examples.map(example => {
     example.sentences.sum(sentence => sentence.words.size.clamp(10, max_compared_words))
   })
 
   for count in reverse 2..=max_seeds {
-    seeds = spread(examples.size, count)
+    seeds = one_each_in_turn(groups, count)
     if seeds.sum(seed => sizes[seed]) <= max_seed_words { return seeds }
   }
 
-  spread(examples.size, 1)
+  one_each_in_turn(groups, 1)
 }
 
-// Returns at most `limit` evenly spaced indexes below `size`.
-fn spread(size: Size, limit: Size) -> List<Int> {
-  count = min(size, limit)
-  List.filled_by(count, step => step * size / count)
+// Picks up to `count` letters, and no sender's second until all have one. Some senders start with
+// their first letter, and others with a later one.
+fn one_each_in_turn(groups: [List<Size>], count: Size) -> List<Size> {
+  senders = spread(groups.size, count, run: 1)
+  var picked = List<Size>()
+  for round in 0..count {
+    for at, sender in senders {
+      letters = groups[sender]
+      if round < letters.size and picked.size < count {
+        picked.push(letters[(at + round) % letters.size])
+      }
+    }
+  }
+
+  picked
+}
+
+fn indexes_below(size: Size) -> List<Size> { List.filled_by(size, at => at) }
+
+// Returns at most `limit` indexes below `size`, as a run of neighbors from each stretch of them. It
+// starts with 0. Even steps could fall in with a pattern in the mail, so the others are uneven.
+fn spread(size: Size, limit: Size, run: Size) -> List<Size> {
+  if size <= limit { return indexes_below(size) }
+  stretches = limit / run
+  var indexes = List<Size>(), rng = random.new(0)
+  for stretch in 0..stretches {
+    (start, end) = (stretch * size / stretches, (stretch + 1) * size / stretches)
+    first = if stretch == 0 { 0 } else { start + rng.below(end - start - run + 1) }
+    for index in first..first + run { indexes.push(index) }
+  }
+
+  indexes
 }
 
 // Returns the line that's behind this sentence and others like it, if enough senders share one.
-fn line_for(
-  sentence: Sentence,
-  place: Place,
-  examples: [Example],
-  seeds: [Int],
-  quorum: Quorum,
-) -> Line? {
-  var proposals = propose(sentence, place, examples, seeds)
-  first_choice = try choose(proposals, examples, quorum)
+fn Sample.line_for(self, sentence: Sentence, place: Place) -> Line? {
+  var proposals = @propose(sentence, place)
+  first_choice = try @choose(proposals)
 
-  // This sentence may be the odd one out, so a few of the others propose lines too.
+  // This sentence may be the odd one out, so a few other senders propose lines too.
   pattern = Pattern(first_choice)
-  var asked = 0
-  for example in examples {
+  var asked = Set<Size>()
+  for example in @examples {
     other = example.gain(pattern) else continue
-    for line in propose(example.sentences[other.index], other.place, examples, seeds) {
+    if not asked.add(example.sender) { continue }
+    for line in @propose(example.sentences[other.index], other.place) {
       proposals.push_unique(line)
     }
 
-    asked += 1
-    if asked == second_opinions { break }
+    if asked.size == second_opinions { break }
   }
 
-  choose(proposals, examples, quorum)
+  @choose(proposals)
 }
 
 // Returns the lines that the sentence might have come from.
-fn propose(sentence: Sentence, place: Place, examples: [Example], seeds: [Int]) -> List<Line> {
-  var lines: List<Line> = [Line { parts: [:fixed(sentence.text)] }]
-  for partner in seeds {
-    for other in examples[partner].sentences {
+fn Sample.propose(self, sentence: Sentence, place: Place) -> List<Line> {
+  var lines = List<Line>()
+  if @common.has(sentence.key()) { lines.push(Line { parts: [:fixed(sentence.text)] }) }
+  for partner in @seeds {
+    for other in @examples[partner].sentences {
       if common_line(sentence, other) is some(line) { lines.push_unique(line) }
     }
   }
@@ -144,20 +220,19 @@ fn phrase_count(line: Line) -> Int { line.parts.count(part => part == :blank(:ph
 
 // Every blank is a place where a writer's words go unread. So a looser line wins only if many more
 // senders need it, and one sender's edit never opens a blank.
-fn choose(proposals: [Line], examples: [Example], quorum: Quorum) -> Line? {
-  many = max(quorum, examples.size.ceil_div(rarest_share))
+fn Sample.choose(self, proposals: [Line]) -> Line? {
   var best: Line? = none, best_gain = 0
   for line in proposals.sorted_by(each => (phrase_count(each), -Pattern(each).fixed_words)) {
     pattern = Pattern(line)
-    margin = if phrase_count(line) > 0 or pattern.is_vague() { many } else { quorum }
-    gain = examples.count(example => example.gain(pattern) is not none)
+    margin = if phrase_count(line) > 0 or pattern.is_vague() { @many } else { @quorum }
+    gain = @count_senders(example => example.gain(pattern) is not none)
     if gain < best_gain + margin { continue }
 
-    writers = examples.count(example => {
+    writers = @count_senders(example => {
       example.sentences.any(sentence => pattern.fills(sentence) is not none)
     })
 
-    if writers >= many { (best, best_gain) = (line, gain) }
+    if writers >= @many { (best, best_gain) = (line, gain) }
   }
 
   best

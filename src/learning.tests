@@ -1,8 +1,7 @@
 import ./samples { rivers_letter }
 
 fn learn(template: [Line], count: Size, letter: fn(Int) -> Text) -> List<Line> {
-  letters = List.filled_by(count, writer => letter(writer))
-  new_lines(template, letters.map(text => text[..]), 5)
+  new_lines(template, List.filled_by(count, writer => List.filled(1, letter(writer))), 5)
 }
 
 fn shown(lines: [Line]) -> List<Text> { lines.map(line => line.filled([])) }
@@ -157,4 +156,40 @@ test "wherever the senders put their names, it takes a quorum and a tenth of the
   })
 
   expect shown(lines).has("[Name]") == (short_by == 0)
+}
+
+test "a sender who writes many edits opens no blank, even ahead of everyone else" {
+  edits: List<Text> =
+    ["farm", "barn", "school", "church", "bridge", "road"].map(word => "Save the old {word} today.")
+  plain: List<Text> = ["Save the old mill today."]
+  expect shown(new_lines([], List.filled(1, edits) + List.filled(6, plain), 5)) == plain
+}
+
+test "a line with a blank is learned from any of its senders' letters" {
+  (count, at) = (each(5, 30, 500), each(0..3))
+  senders = List.filled_by(count, writer => {
+    var letters: List<Text> = ["Save the old mill.", "Save the old mill. Act now."]
+    letters.insert(at, "Save the old mill. I live in Town{writer}.")
+    letters
+  })
+
+  expect shown(new_lines([], senders, 5)).sorted()
+    == ["Act now.", "I live in [Name].", "Save the old mill."]
+}
+
+test "lines with blanks that come in turn are all learned" {
+  (count, wordings) = (each(100, 200, 1000), each(2..=5))
+  starts = ["I live in", "We both farm near", "My home is", "Greetings to you from", "I vote at"]
+  lines = learn([], count, writer => "{starts[writer % wordings]} Town{writer}.")
+  expect shown(lines).sorted() == starts[..wordings].map(start => "{start} [Name].").sorted()
+}
+
+test "one sender's flood of letters keeps no line from being learned" {
+  flood = List.filled_by(
+    500,
+    number => "Save the old mill. Help me {"now ".repeat(number % 50)}with {number}.",
+  )
+  others = List.filled_by(5, writer => List.filled(1, "Save the old mill. I live in Town{writer}."))
+  expect shown(new_lines([], List.filled(1, flood) + others, 5))
+    == ["Save the old mill.", "I live in [Name]."]
 }

@@ -97,12 +97,11 @@ fn find_campaigns(folders: Folders, quorum: Quorum) -> Bool {
 }
 
 fn grow_template(folders: Folders, campaign: Size, quorum: Quorum) -> Bool {
-  (template, letters, move_count) = books.ask(folders, office => {
+  (template, senders, move_count) = books.ask(folders, office => {
     (office.campaigns[campaign].template, examples(office, campaign), office.moves.size)
   })
 
-  texts = letters.map(letter => letter[..])
-  lines = cores.compute(() => learning.new_lines(template, texts, quorum)) else fail NoAnswer {}
+  lines = cores.compute(() => learning.new_lines(template, senders, quorum)) else fail NoAnswer {}
   if lines.is_empty() { return false }
 
   // If staff have split or merged meanwhile, the next round learns from the right letters.
@@ -113,14 +112,14 @@ fn grow_template(folders: Folders, campaign: Size, quorum: Quorum) -> Bool {
   true
 }
 
-// Returns a sample of the campaign's letters, each from a different sender.
-fn examples(office: Office, campaign: Size) -> List<Text> {
-  var senders = Set<Text>(), firsts = List<Size>()
-  for index, letter in office.letters {
-    if letter.campaign() == campaign and senders.add(letter.envelope.sender) { firsts.push(index) }
-  }
-
-  learning.sample(firsts.size).map(at => office.text(office.letters[firsts[at]]))
+// Returns the campaign's letters from each of a sample of its senders.
+fn examples(office: Office, campaign: Size) -> List<List<Text>> {
+  senders = office
+    .letters_where(letter => letter.campaign() == campaign)
+    .group_by(index => office.letters[index].envelope.sender)
+    .values()
+  learning.sample(senders.size)
+    .map(at => senders[at].map(index => office.text(office.letters[index])))
 }
 
 // Separates again every letter that a new or longer template may account for.
