@@ -46,4 +46,20 @@ def unlike(wordings):
     return [sentence() for _ in range(wordings)]
 
 
-check([unlike(12) for _ in range(10)])
+def alike(wordings):
+    """Returns wordings that differ in a few words, so that blanks could account for some."""
+    words = sentence().split()
+    return [" ".join(rng.choice(WORDS) if rng.random() < 0.15 else word for word in words[:-1]) + " now."
+            for _ in range(wordings)]
+
+
+# Few wordings make campaigns by chance, more make guesses that nearly do, and many make none.
+for wordings in [2, 3, 4, 5, 6, 8, 12, 25, 50, 300, 2000]:
+    check([unlike(wordings) for _ in range(10)])
+
+for wordings in [4, 12, 50]:
+    check([alike(wordings) for _ in range(10)])
+
+# Each sentence may have its own number of wordings.
+for _ in range(4):
+    check([unlike(rng.choice([1, 2, 3, 5, 12, 50])) for _ in range(10)])
