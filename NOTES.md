@@ -33,8 +33,9 @@
 - Sentences are compared without their case, spacing and punctuation. Any other change makes a sentence an addition. Leaving one out doesn't.
 - An earlier build may have learned a sentence in two parts, where it was wrapped before a link. That campaign still takes such letters. Their whole sentence is an addition until it's learned as a new line, which needs its own approval or strike.
 - A campaign emerges when a quorum of senders share sentences of four words or more, and either a quorum have a letter that adds nothing, or most have one that's three quarters shared.
+- Each letter's repeated sentences are a guess at a campaign. Once half of a guess's wording has been in three that came to nothing, it's tried only if a quorum of senders make that very guess. So reworded mail can make several campaigns, or none.
 - A letter joins a campaign if it has over half of the wording that most of the first senders shared, and that makes 25 words or a quarter of the letter. It then follows the splits and merges that staff have made, in the order that they made them.
-- A line joins a template when a quorum of senders write it, in any of their letters, and they're a tenth of a sample of up to 400 senders. A line with blanks also has to show in the 50 of their letters that propose such lines, or fewer if they average over 500 words. A letter of over 300 sentences teaches nothing. Lines are only ever added, at the end.
+- A line joins a template when a quorum of senders write it, in any of their letters, and they're a tenth of a sample of up to 400 senders. 50 of their letters propose lines, or fewer if they average over 500 words. Besides those, up to 100 sentences that enough of them have word for word are learned at a time. A letter of over 300 sentences teaches nothing. Lines are only ever added, at the end.
 - Whether words are a fill or a plea is a guess that leans toward reading. Readers don't skim fills.
 - A `[Name]` blank takes an email address, or up to six capitalized words or numbers. A `[words]` blank also takes up to three ordinary words. Neither takes over 60 bytes, an emoji, a script without capitals, or an English word of appeal or stance, such as "help", "my" or "not" (src/blanks.stet). That goes for an address too, so ann@me.com is read. ME and US pass as postal codes only at the start of a fill, after a comma, or beside a five-digit ZIP code.
 - If an addition would also fit a line with blanks that its letter uses, the desk shows that line's sentence too, in the letter's order, and treats it as an addition in turn. `show` still lists it as the line. A letter that an earlier build closed isn't reopened for this.

@@ -102,7 +102,7 @@ The proofs assume that memory doesn't run out, and that cutting a letter into se
 
 Checked at run time: whenever a letter is filed, or its filing is read from the journal, its differences have to rebuild it. Each change in the journal has to match its checksum, and a pool can't have the same reader twice.
 
-The tests also run the whole program against models of the rules, with commands that run at once, and through simulated kills, power cuts and disk failures. test/flood.py runs 10,000 letters through the built program, test/regroup.py splits and merges 100,000 and passes one on, in about a second for each command, and test/growth.py checks that shared footers and long letters don't stall it.
+The tests also run the whole program against models of the rules, with commands that run at once, and through simulated kills, power cuts and disk failures. test/flood.py runs 10,000 letters through the built program, test/regroup.py splits and merges 100,000 and passes one on, in about a second for each command, test/growth.py checks that shared footers and long letters don't stall it, and test/reworded.py sorts 10,000 letters whose senders pick each sentence's wording, in one to five seconds.
 
 A line of under 45 bytes ends a sentence, unless the next word is a link or an email address that wouldn't have fitted on it in 72 columns. That's a guess too, and it leaves greetings and signatures alone: a short sentence so far still ends there if it ends in a comma or looks like a name. So a wrapped copy can still differ from the others if it was wrapped at under 72 columns, if its link was cut in two, or if the sentence before its link is just "However," or "Senate Report". Those words then go to a reader, or enough such copies make a second campaign, for `merge`.
 

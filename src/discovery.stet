@@ -9,6 +9,9 @@ const min_telltale_words = 4
 // This much shared wording marks a campaign's letter, however much its writer adds.
 const ample_words = 25
 
+// A sentence that has been in so many guesses that came to nothing is no reason for another.
+const max_failures = 3
+
 // The sentences by which a campaign is recognized: each one's key, and its number of words.
 pub data Core { sentences: Map<Text, Size> }
 
@@ -24,6 +27,16 @@ fn Core.mostly_agrees(self, other: Core) -> Bool {
   }
 
   shared * 2 > max(@words(), other.words())
+}
+
+// Whether half of its wording has been in too many guesses that came to nothing.
+fn Core.is_stale(self, failures: Map<Text, Int>) -> Bool {
+  var stale = 0
+  for key, words in @sentences {
+    if failures.get(key) is some(count) and count >= max_failures { stale += words }
+  }
+
+  stale * 2 >= @words()
 }
 
 // The sentences that could tie a letter to a campaign, and the number of words in the whole letter.
@@ -76,17 +89,26 @@ pub data Discovery { core: Core, template: List<Line> }
 // Returns the campaigns that at least a quorum of senders have joined.
 pub fn discover(letters: [Unsorted], quorum: Quorum) -> List<Discovery> {
   var pile = Pile(letters), ruled_out = Set<Size>(), found = List<Discovery>()
+  var failures = Map<Text, Int>()
   guesses = pile.guesses(quorum)
+  popular = pile.popular(guesses, quorum)
 
   // The longest come first, so that a campaign isn't taken for a shorter one that it quotes.
-  for index in List.filled_by(guesses.size, at => at).sorted_by(at => -guesses[at].words()) {
-    if ruled_out.has(index) { continue }
+  for index in pile.indexes().sorted_by(at => -guesses[at].words()) {
+    if ruled_out.has(index) or pile.taken.has(index) { continue }
     guess = guesses[index]
+
+    // Where senders mix a few wordings of each sentence, every letter is a new guess.
+    if guess.is_stale(failures) and not popular.has(index) { continue }
     match pile.try_guess(guess, quorum) {
       some(campaign) => found.push(campaign)
-      // Guesses that mostly agree gather much the same letters. Trying them all would compare each
-      // letter that has some footer with every other.
-      none => ruled_out.extend(pile.nearby(guess).filter(at => guess.mostly_agrees(guesses[at])))
+      none => {
+        for key, _ in guess.sentences { failures.increment(key) }
+
+        // Guesses that mostly agree gather much the same letters. Trying them all would compare
+        // each letter that has some footer with every other.
+        ruled_out.extend(pile.nearby(guess).filter(at => guess.mostly_agrees(guesses[at])))
+      }
     }
   }
 
@@ -159,6 +181,18 @@ fn Pile.guesses(self, quorum: Quorum) -> List<Core> {
     guess
   })
 }
+
+// Returns the letters whose very guess a quorum of senders make.
+fn Pile.popular(self, guesses: [Core], quorum: Quorum) -> Set<Size> {
+  var popular = Set<Size>()
+  for key, letters in @indexes().group_by(index => guesses[index].key()) {
+    if not key.is_empty() and @one_each(letters).size >= quorum { popular.extend(letters) }
+  }
+
+  popular
+}
+
+fn Pile.indexes(self) -> List<Size> { List.filled_by(@letters.size, at => at) }
 
 fn Pile.holders(self, key: Str) -> [Size] {
   @by_sentence.get(key) else panic("a core's sentences come from the pile")

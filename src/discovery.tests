@@ -1,3 +1,4 @@
+import random
 import ./samples { rivers_letter, trains_letter }
 
 fn pile_of(count: Size, letter: fn(Int) -> Text) -> List<Unsorted> {
@@ -105,4 +106,17 @@ test "a sentence is learned just if a quorum and a tenth of the senders have it 
   found = discover(pile, 5)
   expect found.size == if senders >= 5 { 1 } else { 0 }
   expect is_plain_in(found, shared) == (min(sharers, senders) >= 5 and sharers * 10 >= senders)
+}
+
+test "copies are found among reworded letters, even if they use the same wordings" {
+  var rng = random.new(1)
+  reworded = List.filled_by(300, _ => {
+    List
+      .filled_by(10, point => "Point {point} is for {"us and ".repeat(rng.below(20) + 1)}me.")
+      .join(" ")
+  })
+
+  copies = List.filled_by(10, point => "Point {point} is for us and me.").join(" ")
+  pile = pile_of(305, writer => reworded.get(writer) else copies)
+  expect is_plain_in(discover(pile, 5), copies)
 }

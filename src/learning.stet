@@ -12,6 +12,7 @@ pub type Quorum = Int where 2 <= it <= 100
 const max_senders = 400
 const max_seeds = 50
 const max_seed_words = 25_000
+const max_unseeded_sentences = 100
 const second_opinions = 4
 const max_example_sentences = 300
 const max_compared_words = 200
@@ -46,16 +47,20 @@ fn Example.gain(self, pattern: Pattern) -> Leftover? {
   })
 }
 
-// The letters of a sample of senders. Any of them can show that wording is shared.
+// The letters of a sample of senders, and what they have taught so far.
 type Sample {
-  examples: List<Example>,  // each sender's are together
-  seeds: List<Size>,        // the examples that propose lines with blanks
-  common: Set<Text>,        // the keys of the sentences that `many` senders have
+  examples: List<Example>,   // each sender's are together
+  seeds: List<Size>,         // the examples that propose lines
+  partners: List<Sentence>,  // their sentences, each once
+  common: Set<Text>,         // the keys of the sentences that `many` senders have
   quorum: Quorum,
-  many: Int,  // how many senders are both a quorum and a tenth
+  many: Int,  // a quorum, and a tenth of the senders
+  patterns: List<Pattern>,
+  learned: List<Line> = [],
+  failed: Set<(Text, Place)> = Set(),  // what has been tried since the last line was learned
 }
 
-fn Sample.new(senders: [List<Text>], quorum: Quorum) -> Sample {
+fn Sample.new(template: [Line], senders: [List<Text>], quorum: Quorum) -> Sample {
   var examples = List<Example>()
   for sender in sample(senders.size) {
     for letter in Set.of(senders[sender]) {
@@ -63,6 +68,9 @@ fn Sample.new(senders: [List<Text>], quorum: Quorum) -> Sample {
       if sentences.size <= max_example_sentences { examples.push(Example { sender, sentences }) }
     }
   }
+
+  patterns = template.map(line => Pattern(line))
+  for edit example in examples { example.compare(patterns) }
 
   groups = indexes_below(examples.size).group_by(at => examples[at].sender).values()
   many = max(quorum, groups.size.ceil_div(rarest_share))
@@ -73,13 +81,10 @@ fn Sample.new(senders: [List<Text>], quorum: Quorum) -> Sample {
   }
 
   counts.retain((_, count) => count >= many)
-  Sample {
-    seeds: seeds_among(examples, groups),
-    examples,
-    common: Set.of(counts.keys()),
-    quorum,
-    many,
-  }
+  seeds = seeds_among(examples, groups)
+  var texts = Set<Text>()
+  partners = seeds.flat_map(seed => examples[seed].sentences.filter(each => texts.add(each.text)))
+  Sample { seeds, partners, examples, common: Set.of(counts.keys()), quorum, many, patterns }
 }
 
 // A sender counts once, however many of their letters pass the test.
@@ -94,29 +99,44 @@ fn Sample.count_senders(self, test: fn(Example) -> Bool) -> Int {
 
 // Returns the lines that the template lacks, given each sender's letters.
 pub fn new_lines(template: [Line], senders: [List<Text>], quorum: Quorum) -> List<Line> {
-  var patterns = template.map(line => Pattern(line)), learned = List<Line>()
-  var letters = Sample(senders, quorum)
-  for edit example in letters.examples { example.compare(patterns) }
+  var letters = Sample(template, senders, quorum)
+  for seed in copy letters.seeds {
+    for index in 0..letters.examples[seed].sentences.size { letters.learn_from(seed, index) }
+  }
 
-  // Every sentence of a seed is tried, and then the common ones that no seed happened to have.
-  var untried = copy letters.common
-  for turn, at in letters.seeds + indexes_below(letters.examples.size) {
-    for index in 0..letters.examples[at].sentences.size {
-      leftover =
-        letters.examples[at].leftovers.first_where(each => each.index == index) else continue
-      sentence = letters.examples[at].sentences[index]
-      if turn >= letters.seeds.size and not untried.swap_remove(sentence.key()) { continue }
-      line = letters.line_for(sentence, leftover.place) else continue
-      pattern = Pattern(line)
-      patterns.push(pattern)
-      learned.push(line)
-      for edit example in letters.examples {
-        if example.gain(pattern) is not none { example.compare(patterns) }
+  for (at, index) in letters.unseeded() { letters.learn_from(at, index) }
+
+  take letters.learned
+}
+
+// Learns the line that's behind one of an example's sentences, if there's a new one.
+fn Sample.learn_from(edit self, at: Size, index: Size) {
+  place = @examples[at].leftovers.first_where(each => each.index == index)?.place else return
+  if not @failed.add((@examples[at].sentences[index].text, place)) { return }
+  line = @line_for(@examples[at].sentences[index], place) else return
+  pattern = Pattern(line)
+  @patterns.push(pattern)
+  @learned.push(line)
+  @failed.clear()
+  for edit example in @examples {
+    if example.gain(pattern) is not none { example.compare(@patterns) }
+  }
+}
+
+// Returns where to find the common sentences that are left over, since no seed happened to have
+// them.
+fn Sample.unseeded(self) -> List<(Size, Size)> {
+  var found = Map<Text, (Size, Size)>()
+  for at, example in @examples {
+    for leftover in example.leftovers {
+      key = example.sentences[leftover.index].key()
+      if @common.has(key) and found.size < max_unseeded_sentences {
+        _ = found.get_or_insert(key, (at, leftover.index))
       }
     }
   }
 
-  learned
+  found.values()
 }
 
 // Returns the indexes of the senders that learning looks at, out of so many. They come in runs of
@@ -198,10 +218,8 @@ fn Sample.line_for(self, sentence: Sentence, place: Place) -> Line? {
 fn Sample.propose(self, sentence: Sentence, place: Place) -> List<Line> {
   var lines = List<Line>()
   if @common.has(sentence.key()) { lines.push(Line { parts: [:fixed(sentence.text)] }) }
-  for partner in @seeds {
-    for other in @examples[partner].sentences {
-      if common_line(sentence, other) is some(line) { lines.push_unique(line) }
-    }
+  for partner in @partners {
+    if common_line(sentence, partner) is some(line) { lines.push_unique(line) }
   }
 
   if blanks.kind_for(sentence, 0, sentence.words.size) == :name {
@@ -241,7 +259,7 @@ fn Sample.choose(self, proposals: [Line]) -> Line? {
 // Returns the line that has a blank wherever the two sentences differ, if blanks can hold that.
 fn common_line(ours: Sentence, theirs: Sentence) -> Line? {
   if max(ours.words.size, theirs.words.size) > max_compared_words { return none }
-  if not look_alike(ours, theirs) { return none }
+  if differs_at_length(ours, theirs) or not look_alike(ours, theirs) { return none }
   var gaps = List<(Int, Int, Blank)>(), our_start = 0, their_start = 0
   for (our_end, their_end) in shared_words(ours, theirs) + [(ours.words.size, theirs.words.size)] {
     if (our_start < our_end) != (their_start < their_end) { return none }
@@ -259,7 +277,18 @@ fn common_line(ours: Sentence, theirs: Sentence) -> Line? {
   if Pattern(line).is_vague() and phrase_count(line) > 0 { none } else { line }
 }
 
-// A quick test that spares most pairs a full comparison.
+// Whether more of our words in a row are missing from theirs than any blank could hold.
+fn differs_at_length(ours: Sentence, theirs: Sentence) -> Bool {
+  var run = 0
+  for word in ours.words {
+    run = if theirs.words.any(other => other.key == word.key) { 0 } else { run + 1 }
+    if run > blanks.max_name_words { return true }
+  }
+
+  false
+}
+
+// Like that, this is a quick test that spares most pairs a full comparison.
 fn look_alike(ours: Sentence, theirs: Sentence) -> Bool {
   ours.words.first()?.key == theirs.words.first()?.key
     or ours.words.last()?.key == theirs.words.last()?.key
@@ -269,7 +298,7 @@ fn look_alike(ours: Sentence, theirs: Sentence) -> Bool {
 
 // Returns the positions, in each sentence, of the words that the two have in common.
 fn shared_words(ours: Sentence, theirs: Sentence) -> List<(Size, Size)> {
-  changes = diff.items(ours.words.map(word => word.key), theirs.words.map(word => word.key))
+  changes = diff.items(ours.words.map(word => word.key[..]), theirs.words.map(word => word.key[..]))
   changes.filter_map(change => if change is :same(here, there) { (here, there) } else { none })
 }
 

@@ -1,7 +1,7 @@
 #!/usr/bin/env python3
 """Checks that the built program, $PROGRAM, soon sorts letters whose senders pick their wordings.
 
-Each case needs a fifth of its CPU time or less. An argument sets the number of letters.
+Each case needs a third of its CPU time or less. An argument sets the number of letters.
 """
 import json
 import os
