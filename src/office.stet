@@ -91,6 +91,12 @@ pub fn Campaign.is_addition(self, piece: Piece) -> Bool {
   piece is :added(_) or (piece.line() is some(line) and @struck.has(line))
 }
 
+// The newest overlaps come first, so that recording a long letter's many overlaps stays quick.
+fn Campaign.has_additions(self, filing: Filing) -> Bool {
+  filing.overlaps.find_last_where(overlap => @struck.has(overlap.line)) is not none
+    or filing.pieces.any(piece => @is_addition(piece))
+}
+
 pub table Stage  | title: Str {
   needs_reader   | "to read"
   needs_approval | "to approve"
@@ -494,9 +500,7 @@ pub fn Office.letters_where(self, is_wanted: fn(Letter) -> Bool) -> List<Size> {
 // Whether the writer has said anything of their own. Outside a campaign, the whole letter is that.
 pub fn Office.has_additions(self, letter: Letter) -> Bool {
   :filed(filing) = letter.content else return true
-  campaign = @campaigns[filing.campaign]
-  filing.overlaps.any(overlap => campaign.struck.has(overlap.line))
-    or filing.pieces.any(piece => campaign.is_addition(piece))
+  @campaigns[filing.campaign].has_additions(filing)
 }
 
 // Returns the struck lines that the letter has, in the order of its sentences.
@@ -882,16 +886,17 @@ fn Office.add_overlap(edit self, index: Size, overlap: Overlap) {
     signs_off_no_more(old @campaigns, was, @campaigns, @letters[at])
   }
 
-  was_to_read = @needs_reader(@letter(index))
-  edit letter = @letters[index]
+  edit letter = @letters.get(index) else fail Refusal.no_such_letter
   :filed(filing) = edit letter.content else fail Refusal.no_such_campaign
   campaign = @campaigns[filing.campaign]
   if not is_in_range(overlap, filing, campaign.template) { fail Refusal.no_such_line }
-  filing.overlaps.push(overlap)
+  is_struck = campaign.struck.has(overlap.line)
   was_given = campaign.is_addition(filing.pieces[overlap.at])
-  if not campaign.struck.has(overlap.line) or (letter.is_read() and was_given) { return }
+  was_plain = is_struck and not campaign.has_additions(filing)
+  filing.overlaps.push(overlap)
+  if not is_struck or (letter.is_read() and was_given) { return }
   letter.set_aside(overlap.line)
-  if not was_to_read { letter.hand_to(none) }
+  if was_plain or letter.is_read() { letter.hand_to(none) }
 }
 
 // A reopened letter can be separated again, and its closing doesn't cover what that turns up.
