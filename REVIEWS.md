@@ -1,5 +1,7 @@
 # Reviews
 
+Bugs 3 and 6 are open. Bugs 1, 2, 4 and 5 and gap 12 have been mended, and the owner has kept what gaps 1 and 2 describe.
+
 ## 2027-01-09, at aa8aeb4
 
 Tried on the built program: odd addresses, files and options; files cut short or reached through links; a torn journal; signals; 100,000 letters in 300 campaigns; form letters of up to 280 sentences; footers, talking points and reworded campaigns; passes against strikes, merges and full desks; and a minute of two staff passing, closing, striking, splitting and merging while mail came in and the worker was killed again and again. That run lost no letter and sent no reply twice. There are three bugs, and none is in `pass`.

@@ -8,6 +8,10 @@ import ./templates { Overlap, Separator }
 // Returns the events that strike a line. The search comes first, so that the strike does the same
 // to every letter with a sentence that fits.
 pub fn strike(office: Office, campaign: Size, line: Size) -> List<Event> {
+  claim if succeeds and not office.campaigns[campaign].struck.has(line) {
+    result[..result.size - 2] == search(office, campaign, Set.of([line]))
+  }
+
   claim if succeeds {
     result.last_items(2) == [Event.struck(campaign, line), :searched(campaign)]
   }
