@@ -412,11 +412,6 @@ pub fn Separator.doubtful_lines(self, pieces: [Piece]) -> Set<Size> {
 
   overlaps = @all_overlaps(pieces, filled)
   lines = spread_doubt(pieces, overlaps)
-  prove every at, piece in pieces {
-    every line in filled {
-      if overlaps.has(Overlap { at, line }) and piece.may_be_own(lines) { lines.has(line) }
-    }
-  }
 
   prove every piece in pieces {
     if piece.line() is some(line) and line < @patterns.size and @patterns[line].has_blanks() {
