@@ -54,8 +54,8 @@ Most of the proofs are about the office's records, and the rules for changing th
 - Proved: if an addition fits a line with blanks that the letter uses, the reader is also given that line's sentence, in the letter's order, and so on for any line that this one fits. That no other fill is shown is only tested.
 - Proved: only the reader who was handed a letter can close it, apart from an undo. Striking one of its lines reopens it.
 - Proved: the check on `--struck` passes exactly when it names all of the letter's struck lines.
-- Proved: the search for a struck line finds exactly the sentences that fit it where they stand, though they're filed under another line. That goes for the letters that are there at the strike, and those that come in or are revisited later. A letter "has" the line once such a sentence is recorded.
-- Only tested: that the search is also made after a merge and in an older office, before anything is printed or decided.
+- Proved: the search for a struck line finds every sentence that fits it where it stands, though it's filed under another line. That goes for the letters that are there at the strike, and those that come in or are revisited later. A letter "has" the line once such a sentence is recorded.
+- Only tested: that a strike catches no other sentence, and that the search is also made after a merge and in an older office, before anything is printed or decided.
 - Nothing checks that `--reader` is who's typing, or that they looked at their desk before closing.
 
 **Undoing a strike**
