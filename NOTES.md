@@ -1,28 +1,18 @@
 # Notes
 
-## Open questions
-- Should a desk show a signature when the next line looks like a name too? Under `Sincerely,`, `Visa Expired` and then `Ann Lee` shows only `+ Ann Lee`. Rule 18 isn't applied there, since a name's line fits only in its place.
-
 ## Rules that must always hold
 1. Every letter can be rebuilt exactly from its template and its differences.
-2. A letter with added sentences is never closed by a form reply alone.
-3. One sender counts once in a campaign, and gets one form reply from it, even after a crash.
-4. No reply goes out until staff approve it, and replies never go out faster than the pace.
-5. No reader is handed more letters than a desk holds, and no letter waits while a desk has room.
-6. No letter is lost, even after a crash.
-7. Striking a line and undoing it at once leaves every closed letter as it was.
-8. No undo closes a letter that still has a struck line that its reader wasn't shown.
-9. An office that an earlier build wrote still opens, with the same report and desks, except as rules 17 and 18 require.
-10. Through any splits and merges, no letter is answered twice, and no campaign sends a sender a second form reply.
-11. A split or merge closes no letter, and hides nothing that a reader still had to read.
-12. Splitting and merging back at once leaves the report and desks as they were.
-13. A split or merge happens whole or not at all, even in a crash. Nothing else moves a letter between campaigns.
-14. Passing a letter doesn't close it, and changes nothing of what has to be read in it.
-15. A letter is never on two desks.
-16. A pass that was accepted isn't forgotten, even after a crash.
-17. A letter with a sentence that fits a struck line gets no form reply until a reader has been shown that sentence.
-18. Where two sentences could be the writer's addition, the reader is shown both.
-19. Nobody makes a line or a campaign by writing again and again.
+2. No letter is lost, and no pass that was accepted is forgotten, even after a crash.
+3. A letter with added sentences is never closed by a form reply alone. Where two sentences could be the writer's addition, the reader is shown both.
+4. A letter with a sentence that fits a struck line gets no form reply, and no undo closes it, until a reader has been shown that sentence.
+5. One sender counts once in a campaign, and gets one form reply from it, and no letter is answered twice. That holds through any crashes, splits and merges.
+6. No reply goes out until staff approve it, and replies never go out faster than the pace.
+7. No reader is handed more letters than a desk holds, no letter is on two desks, and no letter waits while a desk has room.
+8. A split, a merge or a pass closes no letter, and hides nothing that a reader still had to read. A pass adds nothing to read either.
+9. A split or merge happens whole or not at all, even in a crash. Nothing else moves a letter between campaigns.
+10. Striking a line and undoing it at once leaves every closed letter as it was. Splitting and merging back at once leaves the report and desks as they were.
+11. Nobody makes a line or a campaign by writing again and again.
+12. An office that an earlier build wrote still opens, with the same report and desks, except as rules 3 and 4 require.
 
 ## Other rules
 - Letters come as JSON Lines files in an inbox folder, and replies leave as files in an outbox folder, for the office's mail system to send. If the power fails just as that system takes a reply, the file can come back under the same name, which it should skip.

@@ -106,4 +106,4 @@ The tests also run the whole program against models of the rules, with commands 
 
 A line of under 45 bytes ends a sentence, unless the next word is a link or an email address that wouldn't have fitted on it in 72 columns. That's a guess too, and it leaves greetings and signatures alone: a short sentence so far still ends there if it ends in a comma or looks like a name. So a wrapped copy can still differ from the others if it was wrapped at under 72 columns, if its link was cut in two, or if the sentence before its link is just "However," or "Senate Report". Those words then go to a reader, or enough such copies make a second campaign, for `merge`.
 
-A few words that fit a blank, such as a name or a job, are taken for a fill and aren't read. That's a guess, and it has a limit: a plea that looks like a name and stands in a name's place, such as "Visa Expired" where the other senders sign or open with their names, reaches no reader. NOTES.md has the rules.
+A few words that fit a blank, such as a name or a job, are taken for a fill and aren't read. That's a guess, and it has a limit: a plea that looks like a name and stands in a name's place, such as "Visa Expired" where the other senders sign or open with their names, reaches no reader. Under "Sincerely,", "Visa Expired" and then "Ann Lee" shows the reader only "Ann Lee". NOTES.md has the rules.
