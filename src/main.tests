@@ -2286,3 +2286,68 @@ test "two subjects that strictly alternate are both learned" {
     expect counts(1) == [count, count, 0, count, 0, 0, 0]
   })
 }
+
+fn signed_letter(job: Str, name: Str) -> Text {
+  "Dear Senator Park,\n\nI am a {job}. {rivers_form}\n\nSincerely,\n{name}"
+}
+
+test "a file with a stray field and a loosely typed letter is sorted, shown and approved" {
+  in_office(() => {
+    dated = `{"from": "gus@x.org", "body": "Hi.", "date": "2027-01-04"}` + "\n"
+    signers = [
+      ("nurse", "Ann Lee"),
+      ("farmer", "Bo Diaz"),
+      ("teacher", "Cy Wu"),
+      ("plumber", "Di Fox"),
+      ("student", ""),
+    ]
+
+    var lines = List<Text>()
+    for writer, (job, name) in signers { lines.push(letter_line(writer, signed_letter(job, name))) }
+    lines.insert(2, dated)
+    write_file("office/inbox/a.jsonl", lines.join(""))
+    loose =
+      "Dear Senator Park,\n\nI am a retired cook.  Our rivers supply the water that we drink. "
+        + "My well is dry. PLEASE vote for the Clean Rivers Act this spring!\n\nSincerely,\nFlo Ray\n"
+    deliver_from("Flo Ray <Flo+news@x.org>", loose)
+    result = run_command("-o office work --reader kim --once")
+    expect (result.exit_code, result.stdout) == (0, "") and result.stderr.contains("rejected")
+    expect files_in("rejected") == [dated] and staff("rebuild 6") == loose
+    expect staff("show 6") == """
+      letter 6 from Flo Ray <Flo+news@x.org>, campaign 1
+        line 1
+        line 2 [retired cook]
+        line 3
+        + My well is dry.
+        line 4 as: PLEASE vote for the Clean Rivers Act this spring!
+        line 5
+        line 6 [Flo Ray]
+
+      """
+
+    // Only the letter without a signature does without line 6.
+    approve_through(1, 5, "Thank you for writing.\n")
+    expect staff("report") == """
+      campaign  senders  letters  to read  to approve  to send  replied  handled  wording
+      1               6        6        1           4        1        0        0  please vote for the clean r…
+      none            -        0        0           0        0        0        0
+
+      """
+  })
+}
+
+// Line 4 is struck, and letter 7, on Kim's desk, has a sentence that fits it and is filed under
+// line 1. Letters 1 to 6 have had the reply.
+const struck_journal: [u8] = embed "../test/struck.journal"
+
+test "a saved overlap with a struck line still has to be named to close its letter" {
+  in_office(() => {
+    write_file("office/journal", struck_journal)
+    expect_refusal(
+      "close 7 --reader kim --as form",
+      "that letter has a struck line that --struck doesn't name, so print your desk again",
+    )
+    expect staff("close 7 --reader kim --as form --struck 4") == ""
+    expect counts(1) == [12, 12, 5, 0, 1, 6, 0]
+  })
+}
