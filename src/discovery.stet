@@ -54,7 +54,7 @@ fn Profile.new(letter: Str) -> Profile {
 }
 
 // Returns how many of the core's words the letter has, or none if that's too few for it to belong.
-fn Profile.overlap(self, core: Core) -> Int? {
+fn Profile.words_from(self, core: Core) -> Int? {
   var shared = 0, missing = 0
   for key, words in core.sentences {
     if @sentences.has(key) { shared += words } else { missing += words }
@@ -76,7 +76,7 @@ pub fn recognize(cores: [Core], letter: Str) -> Size? {
 fn best_core(cores: [Core], profile: Profile) -> Size? {
   var best: Size? = none, most = 0
   for index, core in cores {
-    if profile.overlap(core) is some(shared) and shared > most { (best, most) = (index, shared) }
+    if profile.words_from(core) is some(shared) and shared > most { (best, most) = (index, shared) }
   }
 
   best
@@ -214,7 +214,7 @@ fn Pile.nearby(self, core: Core) -> List<Size> {
 
 fn Pile.members(self, core: Core) -> List<Size> {
   @nearby(core)
-    .filter(index => not @taken.has(index) and @profiles[index].overlap(core) is not none)
+    .filter(index => not @taken.has(index) and @profiles[index].words_from(core) is not none)
 }
 
 // Keeps each sender's first letter, so that nobody makes a campaign by repeating themselves.

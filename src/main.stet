@@ -7,11 +7,12 @@ import io
 import sockets
 import tasks
 import ./desks { DeskSize, Readers }
+import ./filings { Approval }
 import ./folders { Folders }
 import ./journal { Journal }
 import ./learning { Quorum }
 import ./moves { Phrase }
-import ./office { Approval, Event, Number, Office, Verdict }
+import ./office { Event, Number, Office, Verdict }
 import ./regrouping { Plan }
 import ./strikes
 import ./views

@@ -5,24 +5,13 @@ part office_moves
 import json { Json }
 import ./alignment
 import ./discovery { Core }
+import ./filings { Approval, Campaign, Filing, has_any_to_read, is_to_read, is_to_read_at }
 import ./mail { Envelope }
 import ./moves { Move, Phrase }
 import ./templates { Line, Overlap, Piece }
 
 // Staff count letters, campaigns and lines from 1.
 pub type Number = Size where it >= 1
-
-// A letter's place in a campaign. `known_lines` is how long the template was at the time.
-pub data Filing {
-  campaign: Size,
-  known_lines: Size,
-  pieces: List<Piece>,
-  overlaps: List<Overlap> = [],  // each counts while its line is struck, and only those are sought
-}
-
-fn Filing.has_line(self, line: Size) -> Bool {
-  @pieces.any(piece => piece.line() == line) or @overlaps.any(overlap => overlap.line == line)
-}
 
 pub type Content = whole(Text) | filed(Filing)
 
@@ -72,29 +61,6 @@ pub fn Letter.is_read(self) -> Bool { @reading is :done(_, _) }
 
 pub fn Letter.campaign(self) -> Size? {
   if @content is :filed(filing) { filing.campaign } else { none }
-}
-
-// A form reply that staff approved when they had read the template's first `lines` lines.
-pub data Approval { reply: Text, lines: Size }
-
-// A template only ever grows at its end, so the differences of earlier letters stay true.
-pub data Campaign {
-  core: Core,
-  template: List<Line>,
-  struck: Set<Size> = Set(),  // the lines that staff want read, however many senders write them
-  approval: Approval? = none,
-  phrase: Phrase? = none,     // what it was split off on, in which case its core is empty
-  merged_into: Size? = none,  // where it went. Its core still recognizes letters for that campaign
-}
-
-pub fn Campaign.is_addition(self, piece: Piece) -> Bool {
-  piece is :added(_) or (piece.line() is some(line) and @struck.has(line))
-}
-
-// The newest overlaps come first, so that recording a long letter's many overlaps stays quick.
-fn Campaign.has_additions(self, filing: Filing) -> Bool {
-  filing.overlaps.find_last_where(overlap => @struck.has(overlap.line)) is not none
-    or filing.pieces.any(piece => @is_addition(piece))
 }
 
 pub table Stage  | title: Str {
@@ -294,27 +260,6 @@ pub spec fn text_of(campaigns: [Campaign], letter: Letter) -> [u8] {
   }
 }
 
-// A sentence that the writer added, or a line that staff struck.
-pub spec fn is_to_read(campaign: Campaign, piece: Piece) -> Bool {
-  match piece {
-    :added(_) => true
-    :copied(line, _) | :respelled(line, _) => campaign.struck.has(line)
-    :spacing(_) => false
-  }
-}
-
-// The sentence at this index is one of those, or fits a struck line.
-pub spec fn is_to_read_at(campaign: Campaign, filing: Filing, at: Int) -> Bool {
-  piece = filing.pieces.get(at) else return false
-  is_to_read(campaign, piece)
-    or any overlap in filing.overlaps { overlap.at == at and campaign.struck.has(overlap.line) }
-}
-
-spec fn has_any_to_read(campaign: Campaign, filing: Filing) -> Bool {
-  (any piece in filing.pieces { is_to_read(campaign, piece) })
-    or any overlap in filing.overlaps { campaign.struck.has(overlap.line) }
-}
-
 pub spec fn differs_only_in_overlaps(was: Letter, now: Letter) -> Bool {
   :filed(earlier) = was.content else return now == was
   :filed(later) = now.content else return false
@@ -497,10 +442,10 @@ pub fn Office.letters_where(self, is_wanted: fn(Letter) -> Bool) -> List<Size> {
   indexes
 }
 
-// Whether the writer has said anything of their own. Outside a campaign, the whole letter is that.
-pub fn Office.has_additions(self, letter: Letter) -> Bool {
+// Whether the letter has an addition or a struck line. Outside a campaign, all of it is to be read.
+pub fn Office.has_anything_to_read(self, letter: Letter) -> Bool {
   :filed(filing) = letter.content else return true
-  @campaigns[filing.campaign].has_additions(filing)
+  @campaigns[filing.campaign].has_anything_to_read(filing)
 }
 
 // Returns the struck lines that the letter has, in the order of its sentences.
@@ -534,7 +479,7 @@ pub fn Office.require_seen(self, index: Size, seen: [Size]) {
 pub fn Office.needs_reader(self, letter: Letter) -> Bool {
   claim if is_sound(@campaigns, letter) { result == awaits_reader(@campaigns, letter) }
 
-  not letter.is_read() and @has_additions(letter)
+  not letter.is_read() and @has_anything_to_read(letter)
 }
 
 pub fn Office.stage(self, letter: Letter) -> Stage {
@@ -891,8 +836,8 @@ fn Office.add_overlap(edit self, index: Size, overlap: Overlap) {
   campaign = @campaigns[filing.campaign]
   if not is_in_range(overlap, filing, campaign.template) { fail Refusal.no_such_line }
   is_struck = campaign.struck.has(overlap.line)
-  was_given = campaign.is_addition(filing.pieces[overlap.at])
-  was_plain = is_struck and not campaign.has_additions(filing)
+  was_given = campaign.is_added_or_struck(filing.pieces[overlap.at])
+  was_plain = is_struck and not campaign.has_anything_to_read(filing)
   filing.overlaps.push(overlap)
   if not is_struck or (letter.is_read() and was_given) { return }
   letter.set_aside(overlap.line)
@@ -925,7 +870,7 @@ fn reopened_after(campaign: Campaign, letter: Letter, filing: Filing) -> Reopene
   :filed(earlier) = letter.content else return none
   known = Set.of(earlier.pieces)
   for piece in filing.pieces {
-    if known.has(piece) or not campaign.is_addition(piece) { continue }
+    if known.has(piece) or not campaign.is_added_or_struck(piece) { continue }
     line = piece.line() else return none  // No undo would account for a new addition.
     reopened.strikes.add(line)
   }

@@ -2,7 +2,7 @@
 import ./alignment
 import ./moves { Phrase, has_phrase }
 import ./office {
-  Campaign, Event, Letter, Office, Refusal, is_merge, is_split, pieces_of, hides_nothing, is_live,
+  Event, Letter, Office, Refusal, is_merge, is_split, pieces_of, hides_nothing, is_live,
   is_regrouping, is_sound, overlaps_of,
 }
 import ./prose { Sentence }

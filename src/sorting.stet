@@ -2,10 +2,11 @@
 import cores
 import ./books
 import ./discovery { Core, Unsorted }
+import ./filings { Campaign, Filing }
 import ./folders { Folders }
 import ./learning { Quorum }
 import ./moves
-import ./office { Campaign, Event, Filing, Letter, Office }
+import ./office { Event, Letter, Office }
 import ./templates { Overlap, Separator }
 
 // The other tasks get a turn after this many letters.

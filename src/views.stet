@@ -1,7 +1,8 @@
 // Words what staff see.
 import printf
 import unicode
-import ./office { Campaign, Filing, Letter, Office, Stage, is_sound, is_to_read, is_to_read_at }
+import ./filings { Campaign, Filing, is_to_read, is_to_read_at }
+import ./office { Letter, Office, Stage, is_sound }
 import ./templates { Separator, text_of_piece }
 
 // Puts a stranger's text on one line, with nothing in it that a terminal would obey.
@@ -78,7 +79,8 @@ fn covered_lines(campaign: Campaign, filing: Filing) -> Map<Size, Size> {
 
   var lines = Map<Size, Size>()
   for overlap in filing.overlaps {
-    if campaign.struck.has(overlap.line) and not campaign.is_addition(filing.pieces[overlap.at]) {
+    if campaign.struck.has(overlap.line)
+        and not campaign.is_added_or_struck(filing.pieces[overlap.at]) {
       lines[overlap.at] = overlap.line
     }
   }
@@ -160,7 +162,7 @@ fn additions(office: Office, letter: Letter) -> List<Text> {
         )
         .map(earlier => text_of_piece(campaign.template, filing.pieces[earlier]))
 
-    if campaign.is_addition(piece) or covered.has(at) or piece.may_be_own(doubtful) {
+    if campaign.is_added_or_struck(piece) or covered.has(at) or piece.may_be_own(doubtful) {
       sentences.push(piece.text(campaign.template))
     }
   }

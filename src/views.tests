@@ -1,6 +1,5 @@
 import ./discovery { Core }
 import ./mail { Envelope }
-import ./office { Filing }
 import ./templates { Line, Piece, Separator }
 
 test "a line is unused if none of its own campaign's letters has it, however it's spelled" {
