@@ -448,16 +448,9 @@ pub fn Office.has_anything_to_read(self, letter: Letter) -> Bool {
   @campaigns[filing.campaign].has_anything_to_read(filing)
 }
 
-// Returns the struck lines that the letter has, in the order of its sentences.
 pub fn Office.struck_lines(self, letter: Letter) -> Set<Size> {
   :filed(filing) = letter.content else return Set()
-  var places = filing.overlaps.map(overlap => (overlap.at, overlap.line))
-  for at, piece in filing.pieces {
-    if piece.line() is some(line) { places.push((at, line)) }
-  }
-
-  lines = places.sorted().map(((_, line)) => line)
-  Set.of(lines.filter(line => @campaigns[filing.campaign].struck.has(line)))
+  @campaigns[filing.campaign].struck_lines(filing)
 }
 
 // A line can be struck after a reader has printed their desk, so they name the ones that they saw.
@@ -471,7 +464,8 @@ pub fn Office.require_seen(self, index: Size, seen: [Size]) {
         }))
 
   :filed(filing) = @letter(index).content else return
-  if @campaigns[filing.campaign].struck.any(line => filing.has_line(line) and not seen.has(line)) {
+  campaign = @campaigns[filing.campaign]
+  if campaign.has_line_where(filing, line => campaign.struck.has(line) and not seen.has(line)) {
     fail Refusal.unseen_line
   }
 }
@@ -516,10 +510,9 @@ pub fn Office.stage(self, letter: Letter) -> Stage {
   :filed(filing) = letter.content else panic("only a campaign's letter is closed as a form letter")
   if @replies.has((filing.campaign, letter.envelope.sender)) { return :form_replied }
 
-  approval = @campaigns[filing.campaign].approval else return :needs_approval
-  struck = @campaigns[filing.campaign].struck
-  has_new_line = filing.pieces.any(piece => piece.line() is some(line) and line >= approval.lines)
-    or filing.overlaps.any(each => each.line >= approval.lines and struck.has(each.line))
+  campaign = @campaigns[filing.campaign]
+  approval = campaign.approval else return :needs_approval
+  has_new_line = campaign.has_line_where(filing, line => line >= approval.lines)
   if has_new_line { :needs_approval } else { :reply_due }
 }
 
@@ -868,20 +861,10 @@ fn reopened_after(campaign: Campaign, letter: Letter, filing: Filing) -> Reopene
 
   var reopened = copy try letter.reopened
   :filed(earlier) = letter.content else return none
-  known = Set.of(earlier.pieces)
-  for piece in filing.pieces {
-    if known.has(piece) or not campaign.is_added_or_struck(piece) { continue }
-    line = piece.line() else return none  // No undo would account for a new addition.
-    reopened.strikes.add(line)
-  }
 
-  known_overlaps = Set.of(earlier.overlaps)
-  for overlap in filing.overlaps {
-    is_known = known_overlaps.has(overlap)
-      and earlier.pieces.get(overlap.at) == filing.pieces.get(overlap.at)
-    if not is_known and campaign.struck.has(overlap.line) { reopened.strikes.add(overlap.line) }
-  }
-
+  // No undo would account for a new addition.
+  gained = campaign.struck_lines_gained(earlier, filing) else return none
+  reopened.strikes.add_all(gained)
   reopened
 }
 
@@ -943,7 +926,7 @@ fn Office.strike(edit self, index: Size, line: Size) {
   @unsearched.add(index)
   for edit letter in @letters {
     :filed(filing) = letter.content else continue
-    if filing.campaign == index and filing.has_line(line) {
+    if filing.campaign == index and @campaigns[index].has_line_where(filing, each => each == line) {
       letter.set_aside(line)
       letter.hand_to(none)
     }

@@ -2,12 +2,12 @@
 import cores
 import ./books
 import ./discovery { Core, Unsorted }
-import ./filings { Campaign, Filing }
+import ./filings { Campaign, Filing, counts_as }
 import ./folders { Folders }
 import ./learning { Quorum }
 import ./moves
 import ./office { Event, Letter, Office }
-import ./templates { Overlap, Separator }
+import ./templates { Separator }
 
 // The other tasks get a turn after this many letters.
 const batch_size = 200
@@ -147,7 +147,7 @@ fn revisit(folders: Folders) {
             and index < office.letters.size
             and office.letters[index].content is :filed(earlier) {
           campaign = office.campaigns[earlier.campaign]
-          struck_sentences(campaign, filing).has_all(struck_sentences(campaign, earlier))
+          struck_texts(campaign, filing).has_all(struck_texts(campaign, earlier))
         }
       }
 
@@ -170,18 +170,18 @@ fn is_worth_revisiting(office: Office, letter: Letter) -> Bool {
   :filed(filing) = letter.content else return true
   not letter.is_read()
     and filing.known_lines < office.campaigns[filing.campaign].template.size
-    and filing.pieces.any(piece => piece is :added(_))
+    and filing.has_additions()
 }
 
 // A sentence may no longer fit its struck line, as when a signature loses its place in a merge.
 fn keeps_struck_lines(office: Office, letter: Letter, filing: Filing) -> Bool {
   :filed(earlier) = letter.content else return true
   campaign = office.campaigns[earlier.campaign]
-  struck_sentences(campaign, filing).has_all(struck_sentences(campaign, earlier))
+  struck_texts(campaign, filing).has_all(struck_texts(campaign, earlier))
 }
 
 // Returns each struck line that a letter has, with the sentence that counts as that line.
-fn struck_sentences(campaign: Campaign, filing: Filing) -> Set<(Size, Text)> {
+fn struck_texts(campaign: Campaign, filing: Filing) -> Set<(Size, Text)> {
   claim every piece in filing.pieces {
     if piece.line() is some(line) and campaign.struck.has(line) {
       result.has((line, piece.text(campaign.template)))
@@ -201,21 +201,9 @@ fn struck_sentences(campaign: Campaign, filing: Filing) -> Set<(Size, Text)> {
   }
 
   var found = Set<(Size, Text)>()
-  for piece in filing.pieces {
-    if piece.line() is some(line) and campaign.struck.has(line) {
-      found.add((line, piece.text(campaign.template)))
-    }
-  }
-
-  for overlap in filing.overlaps {
-    if campaign.struck.has(overlap.line) {
-      found.add((overlap.line, filing.pieces[overlap.at].text(campaign.template)))
-    }
+  for sentence in campaign.struck_sentences(filing) {
+    found.add((sentence.line, filing.pieces[sentence.at].text(campaign.template)))
   }
 
   found
-}
-
-spec fn counts_as(filing: Filing, at: Size, line: Size) -> Bool {
-  filing.pieces.get(at)?.line() == line or filing.overlaps.has(Overlap { at, line })
 }

@@ -1,7 +1,7 @@
 // Words what staff see.
 import printf
 import unicode
-import ./filings { Campaign, Filing, is_to_read, is_to_read_at }
+import ./filings { Campaign, is_to_read_at }
 import ./office { Letter, Office, Stage, is_sound }
 import ./templates { Separator, text_of_piece }
 
@@ -61,27 +61,10 @@ fn used_lines(office: Office, campaign: Size) -> Set<Size> {
   var lines = Set<Size>()
   for letter in office.letters {
     if letter.content is :filed(filing) and filing.campaign == campaign {
-      covered = covered_lines(office.campaigns[campaign], filing)
+      relisted = office.campaigns[campaign].relisted_sentences(filing)
       for at, piece in filing.pieces {
-        if (covered.get(at) else piece.line()) is some(line) { lines.add(line) }
+        if (relisted.get(at) else piece.line()) is some(line) { lines.add(line) }
       }
-    }
-  }
-
-  lines
-}
-
-// Returns, by their indexes, the pieces that count as a struck line in place of their own.
-fn covered_lines(campaign: Campaign, filing: Filing) -> Map<Size, Size> {
-  claim every at, piece in filing.pieces {
-    (is_to_read(campaign, piece) or result.has(at)) == is_to_read_at(campaign, filing, at)
-  }
-
-  var lines = Map<Size, Size>()
-  for overlap in filing.overlaps {
-    if campaign.struck.has(overlap.line)
-        and not campaign.is_added_or_struck(filing.pieces[overlap.at]) {
-      lines[overlap.at] = overlap.line
     }
   }
 
@@ -94,9 +77,9 @@ pub fn differences(office: Office, index: Size) -> Text {
   var text = "{heading(office, index)}\n"
   :filed(filing) = letter.content else return text + "  + {one_line(office.text(letter))}\n"
   campaign = office.campaigns[filing.campaign]
-  covered = covered_lines(campaign, filing)
+  relisted = campaign.relisted_sentences(filing)
   for at, piece in filing.pieces {
-    match covered.get(at).map(line => piece.under(campaign.template, line)) else piece {
+    match relisted.get(at).map(line => piece.under(campaign.template, line)) else piece {
       :spacing(_) => {}
       :copied(line, fills) => {
         text.add("  line {line + 1}{fills.map(fill => " [{one_line(fill)}]").join("")}\n")
@@ -150,7 +133,7 @@ fn additions(office: Office, letter: Letter) -> List<Text> {
 
   :filed(filing) = letter.content else return [office.text(letter)]
   campaign = office.campaigns[filing.campaign]
-  covered = covered_lines(campaign, filing)
+  relisted = campaign.relisted_sentences(filing)
   doubtful = Separator(campaign.template).doubtful_lines(filing.pieces)
   var sentences = List<Text>()
   for at, piece in filing.pieces {
@@ -162,7 +145,7 @@ fn additions(office: Office, letter: Letter) -> List<Text> {
         )
         .map(earlier => text_of_piece(campaign.template, filing.pieces[earlier]))
 
-    if campaign.is_added_or_struck(piece) or covered.has(at) or piece.may_be_own(doubtful) {
+    if campaign.is_added_or_struck(piece) or relisted.has(at) or piece.may_be_own(doubtful) {
       sentences.push(piece.text(campaign.template))
     }
   }

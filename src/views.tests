@@ -1,4 +1,5 @@
 import ./discovery { Core }
+import ./filings { Filing }
 import ./mail { Envelope }
 import ./templates { Line, Piece, Separator }
 
