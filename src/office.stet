@@ -8,7 +8,7 @@ import ./discovery { Core }
 import ./filings { Approval, Campaign, Filing, has_any_to_read, is_to_read, is_to_read_at }
 import ./mail { Envelope }
 import ./moves { Move, Phrase }
-import ./templates { Line, Overlap, Piece }
+import ./templates { Line, Overlap, Piece, Separator }
 
 // Staff count letters, campaigns and lines from 1.
 pub type Number = Size where it >= 1
@@ -451,6 +451,54 @@ pub fn Office.has_anything_to_read(self, letter: Letter) -> Bool {
 pub fn Office.struck_lines(self, letter: Letter) -> Set<Size> {
   :filed(filing) = letter.content else return Set()
   @campaigns[filing.campaign].struck_lines(filing)
+}
+
+// Returns what the letter's reader has to read, in the letter's order.
+pub fn Office.sentences_to_read(self, letter: Letter) -> List<Text> {
+  proved require is_sound(@campaigns, letter)
+
+  // A reader is given every sentence that could be the writer's own and every struck line, or all
+  // of a letter that's in no campaign.
+  claim match letter.content {
+    :whole(text) => result == [text]
+    :filed(filing) => {
+      campaign = @campaigns[filing.campaign]
+      doubtful = Separator(campaign.template).doubtful_lines(filing.pieces)
+      result
+        == range_list(0, filing.pieces.size)
+          .filter(
+            at => is_to_read_at(campaign, filing, at) or filing.pieces[at].may_be_own(doubtful)
+          )
+          .map(at => templates.text_of_piece(campaign.template, filing.pieces[at]))
+    }
+  }
+
+  :filed(filing) = letter.content else return [@text(letter)]
+  campaign = @campaigns[filing.campaign]
+  struck = Set.of(campaign.struck_sentences(filing).map(sentence => sentence.at))
+
+  // This spares the prover a long search.
+  prove every at, piece in filing.pieces {
+    (struck.has(at) or piece is :added(_)) == is_to_read_at(campaign, filing, at)
+  }
+
+  doubtful = Separator(campaign.template).doubtful_lines(filing.pieces)
+  var sentences = List<Text>()
+  for at, piece in filing.pieces {
+    invariant sentences
+      == range_list(0, at)
+        .filter(
+          earlier => is_to_read_at(campaign, filing, earlier)
+            or filing.pieces[earlier].may_be_own(doubtful)
+        )
+        .map(earlier => templates.text_of_piece(campaign.template, filing.pieces[earlier]))
+
+    if struck.has(at) or piece.may_be_own(doubtful) {
+      sentences.push(piece.text(campaign.template))
+    }
+  }
+
+  sentences
 }
 
 // A line can be struck after a reader has printed their desk, so they name the ones that they saw.

@@ -1,9 +1,8 @@
 // Words what staff see.
 import printf
 import unicode
-import ./filings { Campaign, is_to_read_at }
-import ./office { Letter, Office, Stage, is_sound }
-import ./templates { Separator, text_of_piece }
+import ./filings { Campaign }
+import ./office { Office, Stage }
 
 // Puts a stranger's text on one line, with nothing in it that a terminal would obey.
 fn one_line(text: Str) -> Text { printf.replace_control_chars(unicode.words(text).join(" ")) }
@@ -101,8 +100,8 @@ pub fn desk(office: Office, reader: Str) -> Text {
       text.add("  Passed on by {one_line(passer)}\n")
     }
 
-    for addition in additions(office, office.letters[index]) {
-      text.add("  + {one_line(addition)}\n")
+    for sentence in office.sentences_to_read(office.letters[index]) {
+      text.add("  + {one_line(sentence)}\n")
     }
 
     options = office.struck_lines(office.letters[index]).map(line => "--struck {line + 1}")
@@ -110,47 +109,6 @@ pub fn desk(office: Office, reader: Str) -> Text {
   }
 
   text
-}
-
-fn additions(office: Office, letter: Letter) -> List<Text> {
-  proved require is_sound(office.campaigns, letter)
-
-  // A reader is given every sentence that could be the writer's own and every struck line, or all
-  // of a letter that's in no campaign.
-  claim match letter.content {
-    :whole(text) => result == [text]
-    :filed(filing) => {
-      campaign = office.campaigns[filing.campaign]
-      doubtful = Separator(campaign.template).doubtful_lines(filing.pieces)
-      result
-        == range_list(0, filing.pieces.size)
-          .filter(
-            at => is_to_read_at(campaign, filing, at) or filing.pieces[at].may_be_own(doubtful)
-          )
-          .map(at => text_of_piece(campaign.template, filing.pieces[at]))
-    }
-  }
-
-  :filed(filing) = letter.content else return [office.text(letter)]
-  campaign = office.campaigns[filing.campaign]
-  relisted = campaign.relisted_sentences(filing)
-  doubtful = Separator(campaign.template).doubtful_lines(filing.pieces)
-  var sentences = List<Text>()
-  for at, piece in filing.pieces {
-    invariant sentences
-      == range_list(0, at)
-        .filter(
-          earlier => is_to_read_at(campaign, filing, earlier)
-            or filing.pieces[earlier].may_be_own(doubtful)
-        )
-        .map(earlier => text_of_piece(campaign.template, filing.pieces[earlier]))
-
-    if campaign.is_added_or_struck(piece) or relisted.has(at) or piece.may_be_own(doubtful) {
-      sentences.push(piece.text(campaign.template))
-    }
-  }
-
-  sentences
 }
 
 fn heading(office: Office, index: Size) -> Text {
