@@ -1,0 +1,230 @@
+// How a strike reopens letters and its undo closes them again, and the terms for the claims about
+// that. strikes.stet finds the overlaps that are recorded here.
+part of office
+
+// A closing that has been set aside until the lines in `strikes` are no longer struck.
+pub data Reopened { reader: Text, verdict: Verdict, strikes: Set<Size> = Set() }
+
+// Sets the letter's closing aside, if it has one, until this line's strike is undone too.
+fn Letter.set_aside(edit self, line: Size) {
+  if @reading is :done(reader, verdict) { @reopened = Reopened { reader, verdict } }
+  if edit @reopened is some(reopened) { reopened.strikes.add(line) }
+}
+
+// Every letter with this line goes back in the queue, since its reader wasn't shown the line.
+fn Office.strike(edit self, index: Size, line: Size) {
+  claim every at, was in old @letters {
+    signs_off_no_more(old @campaigns, was, @campaigns, @letters[at])
+  }
+
+  // The closing of a letter with this line is set aside until this strike is undone too.
+  claim @letters.size == old @letters.size and every at, was in old @letters {
+    if succeeds and not (old @campaigns)[index].struck.has(line) and has_line(was, index, line) {
+      @letters[at].reading is :unread
+        and is_set_aside_for(line, was, @letters[at].reopened)
+        and @letters[at].pass == if has_arrived(was) { none } else { was.pass }
+    } else {
+      identical(@letters[at], was)
+    }
+  }
+
+  if line >= @campaign(index).template.size { fail Refusal.no_such_line }
+  if not @campaigns[index].struck.add(line) { return }
+  @unsearched.add(index)
+  for edit letter in @letters {
+    :filed(filing) = letter.content else continue
+    if filing.campaign == index and @campaigns[index].has_line_where(filing, each => each == line) {
+      letter.set_aside(line)
+      letter.hand_to(none)
+    }
+  }
+}
+
+// A letter's closing stands again when the last of the strikes that set it aside is undone.
+fn Office.unstrike(edit self, index: Size, line: Size, closes_letters: Bool) {
+  claim every at, was in old @letters {
+    signs_off_no_more(old @campaigns, was, @campaigns, @letters[at])
+  }
+
+  claim @letters.size == old @letters.size and every at, was in old @letters {
+    if succeeds and was.campaign() == index and was.reopened is some(closing) {
+      if closes_letters and is_last_undo(:unstruck(index, line), was) {
+        @letters[at].reading == :done(closing.reader, closing.verdict)
+          and @letters[at].reopened is none
+          and @letters[at].pass is none
+      } else {
+        @letters[at].reading == was.reading
+          and @letters[at].pass == was.pass
+          and @letters[at].reopened is some(now)
+          and (now.reader, now.verdict) == (closing.reader, closing.verdict)
+          and every other: Size {
+            now.strikes.has(other) == (closing.strikes.has(other) and other != line)
+          }
+      }
+    } else {
+      identical(@letters[at], was)
+    }
+  }
+
+  if line >= @campaign(index).template.size { fail Refusal.no_such_line }
+  @campaigns[index].struck.swap_remove(line)
+  for edit letter in @letters {
+    if letter.campaign() != index { continue }
+    edit reopened = letter.reopened else continue
+    if reopened.strikes.swap_remove(line) and reopened.strikes.is_empty() and closes_letters {
+      letter.reading = :done(reopened.reader, reopened.verdict)
+      letter.reopened = none
+      letter.pass = none
+    }
+  }
+}
+
+// If the line is struck already, the letter is to be read, unless whoever closed it was given that
+// sentence. It keeps its desk if it's on one.
+fn Office.add_overlap(edit self, index: Size, overlap: Overlap) {
+  claim every at, was in old @letters {
+    signs_off_no_more(old @campaigns, was, @campaigns, @letters[at])
+  }
+
+  edit letter = @letters.get(index) else fail Refusal.no_such_letter
+  :filed(filing) = edit letter.content else fail Refusal.no_such_campaign
+  campaign = @campaigns[filing.campaign]
+  if not is_in_range(overlap, filing, campaign.template) { fail Refusal.no_such_line }
+  is_struck = campaign.struck.has(overlap.line)
+  was_given = campaign.is_added_or_struck(filing.pieces[overlap.at])
+  was_plain = is_struck and not campaign.has_anything_to_read(filing)
+  filing.overlaps.push(overlap)
+  if not is_struck or (letter.is_read() and was_given) { return }
+  letter.set_aside(overlap.line)
+  if was_plain or letter.is_read() { letter.hand_to(none) }
+}
+
+// A reopened letter can be separated again, and its closing doesn't cover what that turns up.
+fn reopened_after(campaign: Campaign, letter: Letter, filing: Filing) -> Reopened? {
+  claim if result is some(now) {
+    letter.reopened is some(was)
+      and letter.content is :filed(earlier)
+      and (every line in was.strikes { now.strikes.has(line) })
+      and every piece in filing.pieces {
+        earlier.pieces.has(piece)
+          or not is_to_read(campaign, piece)
+          or (piece.line() is some(line) and now.strikes.has(line))
+      }
+  }
+
+  claim if result is some(now) and letter.content is :filed(earlier) {
+    every overlap in filing.overlaps {
+      (earlier.overlaps.has(overlap)
+          and earlier.pieces.get(overlap.at) == filing.pieces.get(overlap.at))
+        or not campaign.struck.has(overlap.line)
+        or now.strikes.has(overlap.line)
+    }
+  }
+
+  var reopened = copy try letter.reopened
+  :filed(earlier) = letter.content else return none
+
+  // No undo would account for a new addition.
+  gained = campaign.struck_lines_gained(earlier, filing) else return none
+  reopened.strikes.add_all(gained)
+  reopened
+}
+
+pub fn Office.struck_lines(self, letter: Letter) -> Set<Size> {
+  :filed(filing) = letter.content else return Set()
+  @campaigns[filing.campaign].struck_lines(filing)
+}
+
+// A line can be struck after a reader has printed their desk, so they name the ones that they saw.
+pub fn Office.require_seen(self, index: Size, seen: [Size]) {
+  // Apart from its additions, the letter has nothing to read that the reader didn't see.
+  claim succeeds
+    == (index < @letters.size
+      and (@letters[index].content is not :filed(filing)
+        or every line in @campaigns[filing.campaign].struck {
+          if has_line(@letters[index], filing.campaign, line) { seen.has(line) }
+        }))
+
+  :filed(filing) = @letter(index).content else return
+  campaign = @campaigns[filing.campaign]
+  if campaign.has_line_where(filing, line => campaign.struck.has(line) and not seen.has(line)) {
+    fail Refusal.unseen_line
+  }
+}
+
+spec fn has_line(letter: Letter, campaign: Size, line: Size) -> Bool {
+  letter.content is :filed(filing)
+    and filing.campaign == campaign
+    and ((any piece in filing.pieces { piece.line() == line })
+      or any overlap in filing.overlaps { overlap.line == line })
+}
+
+// `reopened` is the letter's last closing, if it has one, and waits on one more line.
+spec fn is_set_aside_for(line: Size, letter: Letter, reopened: Reopened?) -> Bool {
+  now = reopened else return not letter.is_read() and letter.reopened is none
+  was = letter.reopened
+    else return letter.reading == :done(now.reader, now.verdict)
+      and every other: Size { now.strikes.has(other) == (other == line) }
+
+  (now.reader, now.verdict) == (was.reader, was.verdict) and every other: Size {
+    now.strikes.has(other) == (other == line or was.strikes.has(other))
+  }
+}
+
+// The event undoes the only strike that's left of those that set the letter's closing aside.
+spec fn is_last_undo(event: Event, letter: Letter) -> Bool {
+  event is :unstruck(campaign, line)
+    and letter.campaign() == campaign
+    and letter.reopened is some(reopened)
+    and reopened.strikes.has(line)
+    and every other in reopened.strikes { other == line }
+}
+
+pub spec fn differs_only_in_overlaps(was: Letter, now: Letter) -> Bool {
+  :filed(earlier) = was.content else return now == was
+  :filed(later) = now.content else return false
+  Letter { ..now, content: was.content } == was
+    and Filing { ..later, overlaps: earlier.overlaps } == earlier
+}
+
+// The letter has this piece to read, and its last closing covers that, even if it's set aside.
+spec fn is_signed_off(campaigns: [Campaign], letter: Letter, piece: Piece) -> Bool {
+  :filed(filing) = letter.content else return false
+  campaign = campaigns.get(filing.campaign) else return false
+  if not (filing.pieces.has(piece) and is_to_read(campaign, piece)) { return false }
+  reopened = letter.reopened else return letter.reading is :done(_, _)
+  piece.line() is not some(line) or not reopened.strikes.has(line)
+}
+
+// The same, of a piece that has this overlap with a struck line.
+spec fn is_overlap_signed_off(
+  campaigns: [Campaign],
+  letter: Letter,
+  piece: Piece,
+  overlap: Overlap,
+) -> Bool {
+  :filed(filing) = letter.content else return false
+  campaign = campaigns.get(filing.campaign) else return false
+  filing.overlaps.has(overlap)
+    and filing.pieces.get(overlap.at) == piece
+    and campaign.struck.has(overlap.line)
+    and match letter.reopened {
+      some(reopened) => not reopened.strikes.has(overlap.line)
+      none => letter.reading is :done(_, _)
+    }
+}
+
+// Whoever closed a letter that was in no campaign saw all of it.
+spec fn signs_off_no_more(before: [Campaign], was: Letter, after: [Campaign], now: Letter) -> Bool {
+  if was.content is :whole(_) and was.is_read() { return true }
+  :filed(filing) = now.content else return true
+  (every piece in filing.pieces {
+    if is_signed_off(after, now, piece) { is_signed_off(before, was, piece) }
+  })
+    and every overlap in filing.overlaps {
+      if filing.pieces.get(overlap.at) is some(piece)
+          and is_overlap_signed_off(after, now, piece, overlap) {
+        is_overlap_signed_off(before, was, piece, overlap) or is_signed_off(before, was, piece)
+      }
+    }
+}
