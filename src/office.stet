@@ -1,6 +1,6 @@
 // All that the office knows, and the rules for changing it. Letters and campaigns are known here by
 // their indexes, which are one less than the numbers that staff see.
-part office_moves, office_strikes
+part office_moves, office_passes, office_strikes
 
 import json { Json }
 import ./alignment
@@ -20,9 +20,6 @@ pub type Verdict = form | personal
 
 pub type Reading = unread | assigned(reader: Text) | done(reader: Text, verdict: Verdict)
 
-// A reader's wish that a colleague read a letter. It lasts until the letter leaves that colleague.
-pub data Pass { reader: Text, colleague: Text }
-
 pub data Letter {
   envelope: Envelope,
   content: Content,
@@ -33,13 +30,6 @@ pub data Letter {
 
 pub fn Letter.reader(self) -> Text? {
   if @reading is :assigned(reader) { reader } else { none }
-}
-
-// Returns who passed the letter to the reader who has it now.
-pub fn Letter.passed_by(self) -> Text? {
-  claim result == if has_arrived(self) { @pass?.reader } else { none }
-
-  if @pass is some(pass) and @reader() == pass.colleague { pass.reader } else { none }
 }
 
 // Puts the letter on a desk, or in the queue.
@@ -282,33 +272,6 @@ pub spec fn is_on_desk(office: Office, index: Int, reader: [u8]) -> Bool {
   letter.reading is :assigned(holder)
     and holder == reader
     and awaits_reader(office.campaigns, letter)
-}
-
-// The letter is with the colleague whom it was passed to.
-pub spec fn has_arrived(letter: Letter) -> Bool {
-  letter.pass is some(pass) and letter.reading is :assigned(holder) and holder == pass.colleague
-}
-
-spec fn is_pass_over(was: Letter, now: Letter) -> Bool {
-  now.is_read() or (has_arrived(was) and now.reading != was.reading)
-}
-
-// The letter has that pass and place, and nothing else about any letter or campaign has changed.
-spec fn changes_only(
-  before: Office,
-  after: Office,
-  index: Int,
-  reading: Reading,
-  pass: Pass?,
-) -> Bool {
-  identical(after.campaigns, before.campaigns)
-    and after.letters.size == before.letters.size
-    and every other, was in before.letters {
-      identical(
-        after.letters[other],
-        if other == index { Letter { ..was, reading, pass } } else { was },
-      )
-    }
 }
 
 // A letter is never on two desks.
@@ -760,21 +723,6 @@ fn is_in_range(overlap: Overlap, filing: Filing, template: [Line]) -> Bool {
 fn Office.assign(edit self, index: Size, take reader: Text?) {
   if @letter(index).is_read() { fail Refusal.already_read }
   @letters[index].hand_to(reader)
-}
-
-// Only the worker knows the pool and how much a desk holds, so the letter waits for its next round.
-fn Office.pass_on(edit self, index: Size, take pass: Pass) {
-  letter = @letter(index)
-  if letter.is_read() { fail Refusal.already_read }
-  if letter.reader() != pass.reader or not @needs_reader(letter) { fail Refusal.not_on_desk }
-  if pass.colleague == pass.reader { fail Refusal.same_reader }
-  @letters[index].reading = :unread
-  @letters[index].pass = pass
-}
-
-fn Office.drop_pass(edit self, index: Size) {
-  edit letter = @letters.get(index) else fail Refusal.no_such_letter
-  letter.pass = none
 }
 
 fn Office.close(edit self, index: Size, take reader: Text, verdict: Verdict) {

@@ -124,137 +124,11 @@ fn Office.split_off(edit self, letters: [Size], campaign: Size = 0) {
   @apply(:split(campaign, Phrase("any"), Set.of(letters)))
 }
 
-test "someone on both sides is owed the new campaign's reply only if their answered letter stayed" {
-  var office = mill_office()
-  for sender in ["ann", "ann", "bo", "bo", "bo"] { office.post(sender, slogan) }
-  office.approve_all()
-  for index in [0, 2] { office.apply(:replied(index)) }
-  office.split_off([1, 2, 3])
-  office.approve_all(2)
-  expect office.due_replies() == [1]
-  expect office.stages().count(stage => stage is :form_replied) == 4
-}
-
-test "a letter that's split off keeps its desk and its closing, even one that's set aside" {
-  var office = closed_office()
-  office.apply(:struck(0, 1))
-  office.apply(:assigned(0, "lee"))
-  office.split_off([0])
-  office.apply(:unstruck(0, 1))
-  expect office.desk("lee") == [0]
-  office.apply(:unstruck(2, 1))
-  expect office.stages() == [:handled]
-}
-
 fn Office.merge_into(edit self, from: Size, to: Size) {
   for event in regrouping.merge(self, from, to).events { @apply(event) }
 }
 
-test "a strike that a merge brings to a letter reopens it, until that's undone" {
-  var office = closed_office()
-  office.apply(:discovered(Core { sentences: Map() }, [line("ACT NOW!")]))
-  office.apply(:struck(2, 0))
-  (from, to, struck) = each((0, 2, 0), (2, 0, 1))
-  office.merge_into(from, to)
-  expect office.stages() == [:needs_reader]
-  office.apply(:unstruck(to, struck))
-  expect office.stages() == [:handled]
-}
-
-test "a closing that's set aside waits for the same line under its new number" {
-  var office = closed_office()
-  office.apply(:discovered(Core { sentences: Map() }, [line("Act now.")]))
-  office.apply(:struck(0, 1))
-  office.apply(:assigned(0, "lee"))
-  office.merge_into(0, 2)
-  office.apply(:unstruck(2, 1))
-  expect office.desk("lee") == [0]
-  office.apply(:unstruck(2, 0))
-  expect office.stages() == [:handled]
-}
-
-test "the kept campaign owes no reply to someone whose answered letter the merged one once held" {
-  var office = mill_office()
-  office.post("ann", slogan)
-  office.post("ann", slogan, 1)
-  for campaign in 0..2 { office.approve_all(campaign) }
-  office.apply(:replied(0))
-  office.split_off([0])
-  expect office.due_replies() == [1]
-  office.merge_into(0, 1)
-  expect office.stages() == [:form_replied, :form_replied]
-}
-
-test "a merge that would lose a line or a strike is refused" {
-  var office = mill_office()
-  expect office.apply(:merged(0, 1, each(List<Size>(), [1], [0, 0]))) fails Refusal.no_such_line
-  office.apply(:struck(each(0, 1), 0))
-  expect office.apply(:merged(0, 1, [0])) fails Refusal.other_strikes
-}
-
 const kim_to_lou = Pass { reader: "kim", colleague: "lou" }
-
-// Kim had closed Ann's letter, got it again for a struck line, and has passed it to Lou.
-fn passed_office() -> Office {
-  var office = closed_office()
-  for event in [Event.struck(0, 1), :assigned(0, "kim"), :passed(0, kim_to_lou)] {
-    office.apply(event)
-  }
-
-  office
-}
-
-test "a passed letter leaves its desk, and is still to be read" {
-  var office = passed_office()
-  expect office.desk("kim") == [] and office.stages() == [:needs_reader]
-  expect office.apply(:closed(0, "kim", :personal)) fails :not_on_desk
-  expect office.apply(:passed(0, kim_to_lou)) fails :not_on_desk
-}
-
-test "a pass lasts until the letter has come to the colleague and left again" {
-  var office = passed_office()
-  for event in [Event.assigned(0, "max"), :struck(0, 0), :assigned(0, "kim")] {
-    office.apply(event)
-    expect office.letters[0].passed_by() is none
-  }
-
-  for _ in 0..2 { office.apply(:assigned(0, "lou")) }
-  expect office.letters[0].passed_by() == "kim"
-
-  office.apply(:unstruck(0, 0))
-  office.apply(
-    each(
-      Event.assigned(0, none),
-      :assigned(0, "max"),
-      :struck(0, 0),
-      :closed(0, "lou", :form),
-      :unstruck(0, 1),
-    )
-  )
-  expect office.letters[0].pass is none
-}
-
-test "an undo closes a passed letter as it was closed before" {
-  var office = passed_office()
-  office.apply(:unstruck(0, 1))
-  expect office.letters == closed_office().letters
-}
-
-test "a pass follows its letter through a split and a merge" {
-  var office = passed_office()
-  if each(true, false) { office.apply(:assigned(0, "lou")) }
-  office.split_off([0])
-  office.merge_into(2, 1)
-  expect office.letters[0].pass == kim_to_lou
-}
-
-test "a letter that has turned out to be a plain copy is on no desk, so it can't be passed" {
-  var office = mill_office()
-  office.post("ann", slogan, none)
-  office.apply(:assigned(0, "kim"))
-  office.refile(0)
-  expect office.apply(:passed(0, kim_to_lou)) fails :not_on_desk
-}
 
 const homes: List<Line> = [
   Line { parts: [:fixed("I live in "), :blank(:name), :fixed(".")] },
