@@ -1,6 +1,6 @@
 // All that the office knows, and the rules for changing it. Letters and campaigns are known here by
 // their indexes, which are one less than the numbers that staff see.
-part office_moves, office_passes, office_replies, office_strikes
+part office_desks, office_moves, office_passes, office_replies, office_strikes
 
 import json { Json }
 import ./alignment
@@ -15,11 +15,6 @@ pub type Number = Size where it >= 1
 
 pub type Content = whole(Text) | filed(Filing)
 
-// What a reader decides: that the form reply will do, or that staff have dealt with it themselves.
-pub type Verdict = form | personal
-
-pub type Reading = unread | assigned(reader: Text) | done(reader: Text, verdict: Verdict)
-
 pub data Letter {
   envelope: Envelope,
   content: Content,
@@ -27,18 +22,6 @@ pub data Letter {
   reopened: Reopened? = none,
   pass: Pass? = none,
 }
-
-pub fn Letter.reader(self) -> Text? {
-  if @reading is :assigned(reader) { reader } else { none }
-}
-
-// Puts the letter on a desk, or in the queue.
-fn Letter.hand_to(edit self, take reader: Text?) {
-  if @passed_by() is not none and reader != @reader() { @pass = none }
-  @reading = if reader is some(name) { :assigned(name) } else { :unread }
-}
-
-pub fn Letter.is_read(self) -> Bool { @reading is :done(_, _) }
 
 pub fn Letter.campaign(self) -> Size? {
   if @content is :filed(filing) { filing.campaign } else { none }
@@ -233,30 +216,6 @@ pub spec fn text_of(campaigns: [Campaign], letter: Letter) -> [u8] {
   }
 }
 
-// The letter has something to read, and no reader has closed it.
-pub spec fn awaits_reader(campaigns: [Campaign], letter: Letter) -> Bool {
-  if letter.reading is :done(_, _) { return false }
-  :filed(filing) = letter.content else return true
-  filing.campaign < campaigns.size and has_any_to_read(campaigns[filing.campaign], filing)
-}
-
-pub spec fn is_on_desk(office: Office, index: Int, reader: [u8]) -> Bool {
-  letter = office.letters.get(index) else return false
-  letter.reading is :assigned(holder)
-    and holder == reader
-    and awaits_reader(office.campaigns, letter)
-}
-
-// A letter is never on two desks.
-pub proof fn desks_are_apart(office: Office, reader: Str, other: Str, index: Size) {
-  claim if office.desk(reader).has(index) and office.desk(other).has(index) { reader == other }
-}
-
-// What `Office.desk` returns.
-pub spec fn desk_of(office: Office, reader: [u8]) -> List<Int> {
-  range_list(0, office.letters.size).filter(index => is_on_desk(office, index, reader))
-}
-
 pub fn Office.new() -> Office { Office {} }
 
 pub fn Office.letter(self, index: Size) -> read Letter {
@@ -290,81 +249,6 @@ pub fn Office.letters_where(self, is_wanted: fn(Letter) -> Bool) -> List<Size> {
   }
 
   indexes
-}
-
-// Whether the letter has an addition or a struck line. Outside a campaign, all of it is to be read.
-pub fn Office.has_anything_to_read(self, letter: Letter) -> Bool {
-  :filed(filing) = letter.content else return true
-  @campaigns[filing.campaign].has_anything_to_read(filing)
-}
-
-// Returns what the letter's reader has to read, in the letter's order.
-pub fn Office.sentences_to_read(self, letter: Letter) -> List<Text> {
-  proved require is_sound(@campaigns, letter)
-
-  // A reader is given every sentence that could be the writer's own and every struck line, or all
-  // of a letter that's in no campaign.
-  claim match letter.content {
-    :whole(text) => result == [text]
-    :filed(filing) => {
-      campaign = @campaigns[filing.campaign]
-      doubtful = Separator(campaign.template).doubtful_lines(filing.pieces)
-      result
-        == range_list(0, filing.pieces.size)
-          .filter(
-            at => is_to_read_at(campaign, filing, at) or filing.pieces[at].may_be_own(doubtful)
-          )
-          .map(at => templates.text_of_piece(campaign.template, filing.pieces[at]))
-    }
-  }
-
-  :filed(filing) = letter.content else return [@text(letter)]
-  campaign = @campaigns[filing.campaign]
-  struck = Set.of(campaign.struck_sentences(filing).map(sentence => sentence.at))
-
-  // This spares the prover a long search.
-  prove every at, piece in filing.pieces {
-    (struck.has(at) or piece is :added(_)) == is_to_read_at(campaign, filing, at)
-  }
-
-  doubtful = Separator(campaign.template).doubtful_lines(filing.pieces)
-  var sentences = List<Text>()
-  for at, piece in filing.pieces {
-    invariant sentences
-      == range_list(0, at)
-        .filter(
-          earlier => is_to_read_at(campaign, filing, earlier)
-            or filing.pieces[earlier].may_be_own(doubtful)
-        )
-        .map(earlier => templates.text_of_piece(campaign.template, filing.pieces[earlier]))
-
-    if struck.has(at) or piece.may_be_own(doubtful) {
-      sentences.push(piece.text(campaign.template))
-    }
-  }
-
-  sentences
-}
-
-pub fn Office.needs_reader(self, letter: Letter) -> Bool {
-  claim if is_sound(@campaigns, letter) { result == awaits_reader(@campaigns, letter) }
-
-  not letter.is_read() and @has_anything_to_read(letter)
-}
-
-// Returns the letters that are still to be read, oldest first.
-pub fn Office.unread(self) -> List<Size> {
-  claim result
-    == range_list(0, @letters.size).filter(index => awaits_reader(@campaigns, @letters[index]))
-
-  @letters_where(letter => @needs_reader(letter))
-}
-
-// Returns the letters that a reader sees. One that has turned out to be a plain copy is left out.
-pub fn Office.desk(self, reader: Str) -> List<Size> {
-  claim result == desk_of(self, reader)
-
-  @letters_where(letter => letter.reader() == reader and @needs_reader(letter))
 }
 
 pub fn Office.senders(self, campaign: Size) -> Set<Text> {
@@ -637,19 +521,4 @@ fn Office.file(edit self, index: Size, take filing: Filing) {
 
 fn is_in_range(overlap: Overlap, filing: Filing, template: [Line]) -> Bool {
   overlap.at < filing.pieces.size and overlap.line < template.size
-}
-
-fn Office.assign(edit self, index: Size, take reader: Text?) {
-  if @letter(index).is_read() { fail Refusal.already_read }
-  @letters[index].hand_to(reader)
-}
-
-fn Office.close(edit self, index: Size, take reader: Text, verdict: Verdict) {
-  letter = @letter(index)
-  if letter.is_read() { fail Refusal.already_read }
-  if letter.reader() != reader { fail Refusal.not_on_desk }
-  if verdict is :form and letter.campaign() is none { fail Refusal.no_form_reply }
-  @letters[index].reading = :done(reader, verdict)
-  @letters[index].reopened = none
-  @letters[index].pass = none
 }
