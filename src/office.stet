@@ -271,6 +271,7 @@ pub fn Office.senders(self, campaign: Size) -> Set<Text> {
   senders
 }
 
+// Makes a change, or refuses it. The claims on each subject are spelled out at the end of its part.
 pub fn Office.apply(edit self, take event: Event) {
   // A letter that's new to the office is always taken in, just as it was sent.
   claim if event is :received(envelope, text)
@@ -278,177 +279,41 @@ pub fn Office.apply(edit self, take event: Event) {
     succeeds and @letters == old @letters + [Letter { envelope, content: :whole(text) }]
   }
 
-  // A letter is closed only by the reader who holds it, or by the undo that brings a closing back.
-  claim every index, letter in @letters {
-    if letter.reading is :done(reader, verdict) {
-      index < old @letters.size
-        and ((old @letters)[index].reading == letter.reading
-          or (event == :closed(index, reader, verdict)
-            and (old @letters)[index].reading == :assigned(reader))
-          or is_last_undo(event, (old @letters)[index]))
-    }
-  }
+  // Desks
+  claim only_its_reader_closes(old self, event, self)
+  claim only_assignment_fills_desk(old self, event, self)
+  claim reader_can_close(old self, event, self, succeeds)
+  claim open_letter_can_be_assigned(old self, event, self, succeeds)
 
-  // That undo always brings it back, with its reader and its verdict.
-  claim every index, was in old @letters {
-    if succeeds and is_last_undo(event, was) and was.reopened is some(closing) {
-      @letters[index].reading == :done(closing.reader, closing.verdict)
-    }
-  }
+  // Passes
+  claim reader_can_pass(old self, event, self, succeeds)
+  claim lapse_drops_only_pass(old self, event, self, succeeds)
+  claim pass_lasts_until_over(old self, event, self, succeeds)
 
-  // A closing never comes to cover an addition or a struck line that it didn't cover when it was
-  // made. So no undo closes a letter past one. `is_carried_over` says that of a letter that moves.
-  claim every index, was in old @letters {
-    (event is :closed(closed, _, _) and closed == index)
-      or has_moved(was, @letters[index])
-      or signs_off_no_more(old @campaigns, was, @campaigns, @letters[index])
-  }
+  // Strikes
+  claim last_undo_closes(old self, event, self, succeeds)
+  claim no_closing_grows(old self, event, self)
+  claim records_overlap(old self, event, self, succeeds)
+  claim unstruck_overlap_is_inert(old self, event, self, succeeds)
+  claim any_line_can_be_struck(old self, event, self, succeeds)
+  claim strikes_last_until_undone(old self, event, self)
 
-  // A split moves just the letters that it names, a merge moves them all, and nothing else moves
-  // any.
-  claim every index, was in old @letters {
-    if was.campaign() is some(from) {
-      @letters[index].campaign() == match event {
-        :split(campaign, _, moving) if succeeds and campaign == from and moving.has(index) =>
-          old @campaigns.size
-        :merged(campaign, kept, _) if succeeds and campaign == from => kept
-        else => from
-      }
-    }
-  }
+  // Replies
+  claim approval_is_recorded(old self, event, self, succeeds)
+  claim only_staff_approve(old self, event, self)
+  claim owed_reply_is_recorded(old self, event, self, succeeds)
+  claim only_a_reply_answers(old self, event, self)
+  claim no_reply_is_repeated(old self, event, self, succeeds)
+  claim merge_keeps_replies(old self, event, self, succeeds)
 
+  // Splits and merges
+  claim moves_just_its_letters(old self, event, self, succeeds)
   claim if event is :split(from, _, _) and succeeds { is_split(old self, self, from) }
   claim if event is :merged(from, kept, targets) and succeeds {
     is_merge(old self, self, from, kept, targets)
   }
 
-  // A split or merge closes no letter, and hides nothing that a reader still had to read.
   claim if is_regrouping(event) { hides_nothing(old self, self) }
-
-  // An overlap is recorded as it was found.
-  claim if event is :overlapped(index, overlap) and succeeds {
-    overlaps_of(@letters[index]) == overlaps_of((old @letters)[index]) + [overlap]
-  }
-
-  // One with a line that isn't struck changes nothing else.
-  claim if event is :overlapped(index, overlap)
-      and (old @letters).get(index)?.content is some(:filed(filing))
-      and overlap.at < filing.pieces.size
-      and overlap.line < (old @campaigns)[filing.campaign].template.size
-      and not (old @campaigns)[filing.campaign].struck.has(overlap.line) {
-    succeeds
-      and identical(@campaigns, old @campaigns)
-      and @letters.size == old @letters.size
-      and every other, was in old @letters { differs_only_in_overlaps(was, @letters[other]) }
-  }
-
-  // Any line can be struck, and it stays struck until staff undo that.
-  claim if event is :struck(index, line)
-      and is_live(old @campaigns, index)
-      and line < (old @campaigns)[index].template.size {
-    succeeds and @campaigns[index].struck.has(line)
-  }
-
-  claim every index, was in old @campaigns {
-    every line in was.struck {
-      @campaigns[index].struck.has(line)
-        or event == :unstruck(index, line)
-        or event == :restored(index, line)
-    }
-  }
-
-  // A reply that staff approve is the one that stands, and nothing else changes it.
-  claim if event is :approved(index, approval) and is_live(old @campaigns, index) {
-    succeeds
-        == (approval.lines <= (old @campaigns)[index].template.size
-          and not approval.reply.is_blank())
-      and (fails or @campaigns[index].approval == approval)
-  }
-
-  claim every index, campaign in @campaigns {
-    if campaign.approval is some(approval) and event != :approved(index, approval) {
-      index < old @campaigns.size and (old @campaigns)[index].approval == approval
-    }
-  }
-
-  // A reply that's owed can always be recorded.
-  claim if event is :replied(index)
-      and index < old @letters.size
-      and is_owed_reply(old self, (old @letters)[index]) {
-    succeeds and @was_replied_to(index)
-  }
-
-  // A letter counts as answered only if its own reply was recorded.
-  claim every index in @answered { (old @answered).has(index) or event == :replied(index) }
-
-  // No letter is answered twice, and no campaign sends a sender a second form reply.
-  claim if event is :replied(index) and succeeds {
-    not (old @answered).has(index)
-      and @letters[index].campaign() is some(campaign)
-      and not (old @replies).has((campaign, @letters[index].envelope.sender))
-  }
-
-  // Nor does the kept campaign owe one to anyone whom the merged one didn't.
-  claim if event is :merged(from, kept, _) and succeeds {
-    every key, _ in old @replies {
-      if key.0 == from { @replies.has((kept, key.1)) }
-    }
-  }
-
-  // Nothing but an assignment puts a letter on a desk, so no other change overfills one.
-  claim every index, letter in @letters {
-    if letter.reading is :assigned(reader) and is_on_desk(self, index, reader) {
-      is_on_desk(old self, index, reader) or event == :assigned(index, reader)
-    }
-  }
-
-  // A reader can always close a letter that's on their desk.
-  claim if event is :closed(index, reader, verdict) and is_on_desk(old self, index, reader) {
-    succeeds == (verdict is :personal or (old @letters)[index].campaign() is not none)
-      and (fails or @letters[index].reading == :done(reader, verdict))
-  }
-
-  // A letter that's still open can be assigned, and that changes nothing else.
-  claim if event is :assigned(index, reader)
-      and index < old @letters.size
-      and not (old @letters)[index].is_read() {
-    succeeds
-      and identical(@campaigns, old @campaigns)
-      and @letters.size == old @letters.size
-      and every other, was in old @letters {
-        @letters[other].content == was.content
-          and if other == index {
-            @letters[other].reader() == reader and not @letters[other].is_read()
-          } else {
-            @letters[other] == was
-          }
-      }
-  }
-
-  // A reader can pass just the letters on their desk, to anyone else. The letter leaves that desk,
-  // and is still open, with the same to read. A pass that's refused changes nothing.
-  claim if event is :passed(index, pass) {
-    succeeds == (is_on_desk(old self, index, pass.reader) and pass.colleague != pass.reader)
-      and if succeeds {
-        changes_only(old self, self, index, :unread, pass)
-          and awaits_reader(@campaigns, @letters[index])
-      } else {
-        identical(self, old self)
-      }
-  }
-
-  claim if event is :lapsed(index) and index < old @letters.size {
-    succeeds and changes_only(old self, self, index, (old @letters)[index].reading, none)
-  }
-
-  // A pass lasts until it lapses, or the letter is passed again, is closed or leaves the colleague.
-  claim every index, was in old @letters {
-    @letters[index].pass == match event {
-      :passed(letter, pass) if succeeds and letter == index => some(pass)
-      :lapsed(letter) if letter == index => none
-      else => if is_pass_over(was, @letters[index]) { none } else { was.pass }
-    }
-  }
 
   match take event {
     :received(envelope, text) => @receive(envelope, text)

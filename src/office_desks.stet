@@ -132,3 +132,59 @@ pub spec fn desk_of(office: Office, reader: [u8]) -> List<Int> {
 pub proof fn desks_are_apart(office: Office, reader: Str, other: Str, index: Size) {
   claim if office.desk(reader).has(index) and office.desk(other).has(index) { reader == other }
 }
+
+// What `Office.apply` claims about desks, of the office before and after any event.
+
+// A letter is closed only by the reader who holds it, or by the undo that brings a closing back.
+spec fn only_its_reader_closes(before: Office, event: Event, after: Office) -> Bool {
+  every index, letter in after.letters {
+    if letter.reading is :done(reader, verdict) {
+      index < before.letters.size
+        and (before.letters[index].reading == letter.reading
+          or (event == :closed(index, reader, verdict)
+            and before.letters[index].reading == :assigned(reader))
+          or is_last_undo(event, before.letters[index]))
+    }
+  }
+}
+
+// Nothing but an assignment puts a letter on a desk, so no other change overfills one.
+spec fn only_assignment_fills_desk(before: Office, event: Event, after: Office) -> Bool {
+  every index, letter in after.letters {
+    if letter.reading is :assigned(reader) and is_on_desk(after, index, reader) {
+      is_on_desk(before, index, reader) or event == :assigned(index, reader)
+    }
+  }
+}
+
+// A reader can always close a letter that's on their desk.
+spec fn reader_can_close(before: Office, event: Event, after: Office, is_accepted: Bool) -> Bool {
+  if event is :closed(index, reader, verdict) and is_on_desk(before, index, reader) {
+    is_accepted == (verdict is :personal or before.letters[index].campaign() is not none)
+      and (not is_accepted or after.letters[index].reading == :done(reader, verdict))
+  }
+}
+
+// A letter that's still open can be assigned, and that changes nothing else.
+spec fn open_letter_can_be_assigned(
+  before: Office,
+  event: Event,
+  after: Office,
+  is_accepted: Bool,
+) -> Bool {
+  if event is :assigned(index, reader)
+      and index < before.letters.size
+      and not before.letters[index].is_read() {
+    is_accepted
+      and identical(after.campaigns, before.campaigns)
+      and after.letters.size == before.letters.size
+      and every other, was in before.letters {
+        after.letters[other].content == was.content
+          and if other == index {
+            after.letters[other].reader() == reader and not after.letters[other].is_read()
+          } else {
+            after.letters[other] == was
+          }
+      }
+  }
+}

@@ -290,3 +290,25 @@ spec fn shows_as_much(before: [Campaign], was: Letter, after: [Campaign], now: L
     }
   }
 }
+
+// What `Office.apply` claims about splits and merges, of the office before and after any event.
+
+// A split moves just the letters that it names, a merge moves them all, and nothing else moves
+// any.
+spec fn moves_just_its_letters(
+  before: Office,
+  event: Event,
+  after: Office,
+  is_accepted: Bool,
+) -> Bool {
+  every index, was in before.letters {
+    if was.campaign() is some(from) {
+      after.letters[index].campaign() == match event {
+        :split(campaign, _, moving) if is_accepted and campaign == from and moving.has(index) =>
+          before.campaigns.size
+        :merged(campaign, kept, _) if is_accepted and campaign == from => kept
+        else => from
+      }
+    }
+  }
+}

@@ -52,3 +52,47 @@ spec fn changes_only(
       )
     }
 }
+
+// What `Office.apply` claims about passes, of the office before and after any event.
+
+// A reader can pass just the letters on their desk, to anyone else. The letter leaves that desk,
+// and is still open, with the same to read. A pass that's refused changes nothing.
+spec fn reader_can_pass(before: Office, event: Event, after: Office, is_accepted: Bool) -> Bool {
+  if event is :passed(index, pass) {
+    is_accepted == (is_on_desk(before, index, pass.reader) and pass.colleague != pass.reader)
+      and if is_accepted {
+        changes_only(before, after, index, :unread, pass)
+          and awaits_reader(after.campaigns, after.letters[index])
+      } else {
+        identical(after, before)
+      }
+  }
+}
+
+// A pass can always lapse, and that changes nothing else.
+spec fn lapse_drops_only_pass(
+  before: Office,
+  event: Event,
+  after: Office,
+  is_accepted: Bool,
+) -> Bool {
+  if event is :lapsed(index) and index < before.letters.size {
+    is_accepted and changes_only(before, after, index, before.letters[index].reading, none)
+  }
+}
+
+// A pass lasts until it lapses, or the letter is passed again, is closed or leaves the colleague.
+spec fn pass_lasts_until_over(
+  before: Office,
+  event: Event,
+  after: Office,
+  is_accepted: Bool,
+) -> Bool {
+  every index, was in before.letters {
+    after.letters[index].pass == match event {
+      :passed(letter, pass) if is_accepted and letter == index => some(pass)
+      :lapsed(letter) if letter == index => none
+      else => if is_pass_over(was, after.letters[index]) { none } else { was.pass }
+    }
+  }
+}

@@ -104,3 +104,76 @@ pub spec fn is_owed_reply(office: Office, letter: Letter) -> Bool {
       if campaign.struck.has(overlap.line) { overlap.line < approval.lines }
     }
 }
+
+// What `Office.apply` claims about replies, of the office before and after any event.
+
+// A reply that staff approve is the one that stands, unless it's blank or covers too many lines.
+spec fn approval_is_recorded(
+  before: Office,
+  event: Event,
+  after: Office,
+  is_accepted: Bool,
+) -> Bool {
+  if event is :approved(index, approval) and is_live(before.campaigns, index) {
+    is_accepted
+        == (approval.lines <= before.campaigns[index].template.size
+          and not approval.reply.is_blank())
+      and (not is_accepted or after.campaigns[index].approval == approval)
+  }
+}
+
+// Nothing else changes it.
+spec fn only_staff_approve(before: Office, event: Event, after: Office) -> Bool {
+  every index, campaign in after.campaigns {
+    if campaign.approval is some(approval) and event != :approved(index, approval) {
+      index < before.campaigns.size and before.campaigns[index].approval == approval
+    }
+  }
+}
+
+// A reply that's owed can always be recorded.
+spec fn owed_reply_is_recorded(
+  before: Office,
+  event: Event,
+  after: Office,
+  is_accepted: Bool,
+) -> Bool {
+  if event is :replied(index)
+      and index < before.letters.size
+      and is_owed_reply(before, before.letters[index]) {
+    is_accepted and after.answered.has(index)
+  }
+}
+
+// A letter counts as answered only if its own reply was recorded.
+spec fn only_a_reply_answers(before: Office, event: Event, after: Office) -> Bool {
+  every index in after.answered { before.answered.has(index) or event == :replied(index) }
+}
+
+// No letter is answered twice, and no campaign sends a sender a second form reply.
+spec fn no_reply_is_repeated(
+  before: Office,
+  event: Event,
+  after: Office,
+  is_accepted: Bool,
+) -> Bool {
+  if event is :replied(index) and is_accepted {
+    not before.answered.has(index)
+      and after.letters[index].campaign() is some(campaign)
+      and not before.replies.has((campaign, after.letters[index].envelope.sender))
+  }
+}
+
+// After a merge, the kept campaign owes no reply to anyone whom the merged one didn't.
+spec fn merge_keeps_replies(
+  before: Office,
+  event: Event,
+  after: Office,
+  is_accepted: Bool,
+) -> Bool {
+  if event is :merged(from, kept, _) and is_accepted {
+    every key, _ in before.replies {
+      if key.0 == from { after.replies.has((kept, key.1)) }
+    }
+  }
+}

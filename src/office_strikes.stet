@@ -228,3 +228,75 @@ spec fn signs_off_no_more(before: [Campaign], was: Letter, after: [Campaign], no
       }
     }
 }
+
+// What `Office.apply` claims about strikes, of the office before and after any event.
+
+// The undo of the last strike that set a closing aside brings it back, with its reader and verdict.
+spec fn last_undo_closes(before: Office, event: Event, after: Office, is_accepted: Bool) -> Bool {
+  every index, was in before.letters {
+    if is_accepted and is_last_undo(event, was) and was.reopened is some(closing) {
+      after.letters[index].reading == :done(closing.reader, closing.verdict)
+    }
+  }
+}
+
+// A closing never comes to cover an addition or a struck line that it didn't cover when it was
+// made. So no undo closes a letter past one. `is_carried_over` says that of a letter that moves.
+spec fn no_closing_grows(before: Office, event: Event, after: Office) -> Bool {
+  every index, was in before.letters {
+    (event is :closed(closed, _, _) and closed == index)
+      or has_moved(was, after.letters[index])
+      or signs_off_no_more(before.campaigns, was, after.campaigns, after.letters[index])
+  }
+}
+
+// An overlap is recorded as it was found.
+spec fn records_overlap(before: Office, event: Event, after: Office, is_accepted: Bool) -> Bool {
+  if event is :overlapped(index, overlap) and is_accepted {
+    overlaps_of(after.letters[index]) == overlaps_of(before.letters[index]) + [overlap]
+  }
+}
+
+// An overlap with a line that isn't struck changes nothing else.
+spec fn unstruck_overlap_is_inert(
+  before: Office,
+  event: Event,
+  after: Office,
+  is_accepted: Bool,
+) -> Bool {
+  if event is :overlapped(index, overlap)
+      and before.letters.get(index)?.content is some(:filed(filing))
+      and overlap.at < filing.pieces.size
+      and overlap.line < before.campaigns[filing.campaign].template.size
+      and not before.campaigns[filing.campaign].struck.has(overlap.line) {
+    is_accepted
+      and identical(after.campaigns, before.campaigns)
+      and after.letters.size == before.letters.size
+      and every other, was in before.letters { differs_only_in_overlaps(was, after.letters[other]) }
+  }
+}
+
+// Any line of a live campaign can be struck.
+spec fn any_line_can_be_struck(
+  before: Office,
+  event: Event,
+  after: Office,
+  is_accepted: Bool,
+) -> Bool {
+  if event is :struck(index, line)
+      and is_live(before.campaigns, index)
+      and line < before.campaigns[index].template.size {
+    is_accepted and after.campaigns[index].struck.has(line)
+  }
+}
+
+// A line stays struck until staff undo that.
+spec fn strikes_last_until_undone(before: Office, event: Event, after: Office) -> Bool {
+  every index, was in before.campaigns {
+    every line in was.struck {
+      after.campaigns[index].struck.has(line)
+        or event == :unstruck(index, line)
+        or event == :restored(index, line)
+    }
+  }
+}
