@@ -13,26 +13,13 @@ pub fn Office.stage(self, letter: Letter) -> Stage {
   proved require is_sound(@campaigns, letter)
   claim never panics
 
-  // A letter with added sentences is never closed, or due a form reply, until it has been read.
-  claim if letter.reading is not :done(_, _) and result is not :needs_reader {
-    letter.content is :filed(filing) and every piece in filing.pieces { piece is not :added(_) }
-  }
-
-  // Nor is one with a struck line, and no other letter is sent to a reader.
+  // A letter with an addition or a struck line is never closed, or due a form reply, until it has
+  // been read. No other letter of a campaign is sent to a reader.
   claim (result is :needs_reader) == awaits_reader(@campaigns, letter)
   claim (result is :handled) == (letter.reading is :done(_, :personal))
 
-  // A reply is due only if staff approved it for every line that the letter uses.
-  claim if result is :reply_due {
-    letter.content is :filed(filing)
-      and @campaigns[filing.campaign].approval is some(approval)
-      and every piece in filing.pieces {
-        if piece.line() is some(line) { line < approval.lines }
-      }
-  }
-
-  // Every letter that's owed a reply is due one, and none counts as replied to before its sender
-  // is.
+  // Just the letters that are owed a reply are due one, and none counts as replied to before its
+  // sender is.
   claim (result is :reply_due) == is_owed_reply(self, letter)
   claim if result is :form_replied {
     letter.campaign() is some(campaign) and @replies.has((campaign, letter.envelope.sender))
