@@ -336,25 +336,6 @@ pub fn Office.apply(edit self, take event: Event) {
   }
 }
 
-// Returns the office after staff strike a line and undo that at once.
-pub fn after_slip(office: Office, campaign: Size, line: Size) -> Office {
-  claim succeeds
-    == (is_live(office.campaigns, campaign) and line < office.campaigns[campaign].template.size)
-
-  // Every closed letter is as it was.
-  claim if succeeds {
-    every index, was in office.letters {
-      if was.is_read() { result.letters[index] == was }
-    }
-  }
-
-  var after = copy office
-  after.apply(:struck(campaign, line))
-  after.apply(:searched(campaign))
-  after.apply(:unstruck(campaign, line))
-  after
-}
-
 fn Office.receive(edit self, take envelope: Envelope, take text: Text) {
   if not @fingerprints.add(envelope.fingerprint) { fail Refusal.duplicate }
   @letters.push(Letter { envelope, content: :whole(text) })

@@ -2,24 +2,37 @@
 //
 // What's found is saved as events, so reading the journal never has to compare sentences, and the
 // changes that an earlier build made without this search still read back as they happened.
-import ./office { Event, Office, Refusal, after_slip, differs_only_in_overlaps, is_live }
+part proofs/strikes
+
+import ./office { Event, Office, Refusal, differs_only_in_overlaps, is_live }
 import ./templates { Overlap, Separator }
 
 // Returns the events that strike a line. The search comes first, so that the strike does the same
 // to every letter with a sentence that fits.
 pub fn strike(office: Office, campaign: Size, line: Size) -> List<Event> {
-  claim if succeeds and not office.campaigns[campaign].struck.has(line) {
-    result[..result.size - 2] == search(office, campaign, Set.of([line]))
-  }
-
+  claim succeeds == has_such_line(office, campaign, line)
   claim if succeeds {
-    result.last_items(2) == [Event.struck(campaign, line), :searched(campaign)]
+    result
+      == search_before_strike(office, campaign, line)
+        + [Event.struck(campaign, line), :searched(campaign)]
   }
 
   if line >= office.campaign(campaign).template.size { fail Refusal.no_such_line }
-  is_new = not office.campaigns[campaign].struck.has(line)
-  found = if is_new { search(office, campaign, Set.of([line])) } else { [] }
-  found + [:struck(campaign, line), :searched(campaign)]
+  search_before_strike(office, campaign, line) + [:struck(campaign, line), :searched(campaign)]
+}
+
+spec fn has_such_line(office: Office, campaign: Size, line: Size) -> Bool {
+  is_live(office.campaigns, campaign) and line < office.campaigns[campaign].template.size
+}
+
+fn search_before_strike(office: Office, campaign: Size, line: Size) -> List<Event> {
+  // A line that isn't struck already is always searched for.
+  claim if not office.campaigns[campaign].struck.has(line) {
+    result == search(office, campaign, Set.of([line]))
+  }
+
+  if office.campaigns[campaign].struck.has(line) { return [] }
+  search(office, campaign, Set.of([line]))
 }
 
 // Makes the searches that a merge or an earlier build has left undone, and returns their events.
@@ -71,31 +84,4 @@ fn search(office: Office, campaign: Size, lines: Set<Size>) -> List<Event> {
   }
 
   events
-}
-
-// The same as `after_slip`, with the search that comes before the strike.
-pub fn after_search_and_slip(office: Office, campaign: Size, line: Size) -> Office {
-  claim succeeds
-    == (is_live(office.campaigns, campaign) and line < office.campaigns[campaign].template.size)
-
-  // Every closed letter is as it was, but for overlaps with that line, which no longer count.
-  claim if succeeds {
-    every index, was in office.letters {
-      if was.is_read() { differs_only_in_overlaps(was, result.letters[index]) }
-    }
-  }
-
-  events = strike(office, campaign, line)
-  var after = copy office
-  for event in events[..events.size - 2] {
-    invariant identical(after.campaigns, office.campaigns)
-      and after.letters.size == office.letters.size
-    invariant every index, was in office.letters {
-      differs_only_in_overlaps(was, after.letters[index])
-    }
-
-    after.apply(event)
-  }
-
-  after_slip(after, campaign, line)
 }
