@@ -66,14 +66,7 @@ fn Profile.words_from(self, core: Core) -> Int? {
 // Returns the index of the core that the letter has most of, among those that it belongs to.
 pub fn recognize(cores: [Core], letter: Str) -> Size? {
   if cores.is_empty() { return none }
-  if best_core(cores, Profile(letter)) is some(index) { return index }
-
-  // Earlier builds ended a sentence at every short line, so their cores can hold parts of one.
-  if not letter.has('\n') or not prose.may_have_link(letter) { return none }
-  best_core(cores, Profile(prose.with_short_lines_ended(letter)))
-}
-
-fn best_core(cores: [Core], profile: Profile) -> Size? {
+  profile = Profile(letter)
   var best: Size? = none, most = 0
   for index, core in cores {
     if profile.words_from(core) is some(shared) and shared > most { (best, most) = (index, shared) }

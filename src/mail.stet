@@ -13,7 +13,7 @@ pub data Envelope is Json {
   address: Text,       // where a reply goes
   sender: Text,        // the same for every spelling of that address
   fingerprint: Text,   // the same if this very letter is delivered again
-  from: Text? = none,  // as it was sent, name and all, which older journals don't have
+  from: Text? = none,  // as it was sent, name and all. It's optional for office_older.stet
 }
 
 pub data Invalid { reason: Text }

@@ -1,6 +1,6 @@
 // All that the office knows, and the rules for changing it. Letters and campaigns are known here by
 // their indexes, which are one less than the numbers that staff see.
-part office_desks, office_moves, office_passes, office_replies, office_strikes
+part office_desks, office_moves, office_older, office_passes, office_replies, office_strikes
 
 import json { Json }
 import ./alignment
@@ -38,7 +38,7 @@ pub type Event =
   | approved(campaign: Size, approval: Approval)
   | struck(campaign: Size, line: Size)
   | unstruck(campaign: Size, line: Size)
-  | restored(campaign: Size, line: Size)  // an undo in an older journal, which closes no letter
+  | restored(campaign: Size, line: Size)  // an undo in an older journal (office_older.stet)
   | replied(letter: Size)
   | split(campaign: Size, phrase: Phrase, letters: Set<Size>)
   | merged(campaign: Size, kept: Size, targets: List<Size>)  // with each line's index in `kept`
@@ -324,8 +324,8 @@ pub fn Office.apply(edit self, take event: Event) {
     :closed(letter, reader, verdict) => @close(letter, reader, verdict)
     :approved(campaign, approval) => @approve(campaign, approval)
     :struck(campaign, line) => @strike(campaign, line)
-    :unstruck(campaign, line) => @unstrike(campaign, line, closes_letters: true)
-    :restored(campaign, line) => @unstrike(campaign, line, closes_letters: false)
+    :unstruck(campaign, line) => @unstrike(campaign, line)
+    :restored(campaign, line) => @unstrike_without_closing(campaign, line)
     :replied(letter) => @record_reply(letter)
     :split(campaign, phrase, letters) => @split(campaign, phrase, letters)
     :merged(campaign, kept, targets) => @merge(campaign, kept, targets)

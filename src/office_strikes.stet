@@ -41,25 +41,19 @@ fn Office.strike(edit self, index: Size, line: Size) {
 }
 
 // A letter's closing stands again when the last of the strikes that set it aside is undone.
-fn Office.unstrike(edit self, index: Size, line: Size, closes_letters: Bool) {
+fn Office.unstrike(edit self, index: Size, line: Size) {
   claim every at, was in old @letters {
     signs_off_no_more(old @campaigns, was, @campaigns, @letters[at])
   }
 
   claim @letters.size == old @letters.size and every at, was in old @letters {
     if succeeds and was.campaign() == index and was.reopened is some(closing) {
-      if closes_letters and is_last_undo(:unstruck(index, line), was) {
+      if is_last_undo(:unstruck(index, line), was) {
         @letters[at].reading == :done(closing.reader, closing.verdict)
           and @letters[at].reopened is none
           and @letters[at].pass is none
       } else {
-        @letters[at].reading == was.reading
-          and @letters[at].pass == was.pass
-          and @letters[at].reopened is some(now)
-          and (now.reader, now.verdict) == (closing.reader, closing.verdict)
-          and every other: Size {
-            now.strikes.has(other) == (closing.strikes.has(other) and other != line)
-          }
+        stays_open_without(line, was, @letters[at])
       }
     } else {
       identical(@letters[at], was)
@@ -71,7 +65,7 @@ fn Office.unstrike(edit self, index: Size, line: Size, closes_letters: Bool) {
   for edit letter in @letters {
     if letter.campaign() != index { continue }
     edit reopened = letter.reopened else continue
-    if reopened.strikes.swap_remove(line) and reopened.strikes.is_empty() and closes_letters {
+    if reopened.strikes.swap_remove(line) and reopened.strikes.is_empty() {
       letter.reading = :done(reopened.reader, reopened.verdict)
       letter.reopened = none
       letter.pass = none
@@ -169,6 +163,18 @@ spec fn is_set_aside_for(line: Size, letter: Letter, reopened: Reopened?) -> Boo
   (now.reader, now.verdict) == (was.reader, was.verdict) and every other: Size {
     now.strikes.has(other) == (other == line or was.strikes.has(other))
   }
+}
+
+// The letter keeps its desk and its pass, and its closing waits on every line that it did but this.
+spec fn stays_open_without(line: Size, was: Letter, now: Letter) -> Bool {
+  earlier = was.reopened else return false
+  later = now.reopened else return false
+  now.reading == was.reading
+    and now.pass == was.pass
+    and (later.reader, later.verdict) == (earlier.reader, earlier.verdict)
+    and every other: Size {
+      later.strikes.has(other) == (earlier.strikes.has(other) and other != line)
+    }
 }
 
 // The event undoes the only strike that's left of those that set the letter's closing aside.

@@ -4,7 +4,7 @@ import ./blanks
 
 // Mail programs wrap lines at about `wrap_columns`. So a line of under `short_line` bytes was ended
 // by its writer, unless a long link comes next.
-const short_line = 45
+pub const short_line = 45
 const wrap_columns = 72
 
 const abbreviations: Set<Text> =
@@ -185,13 +185,6 @@ fn is_greeting_or_name(text: Str, start: Int, end: Int) -> Bool {
   line = Sentence(text[start..end])
   fewest_words = if text[..start].trim_end().ends_with(",") { 1 } else { 2 }
   line.words.size >= fewest_words and blanks.kind_for(line, 0, line.words.size) == :name
-}
-
-// Returns the text with a blank line after each short one, even one that was wrapped.
-pub fn with_short_lines_ended(text: Str) -> Text {
-  text.split('\n')
-    .map(line => if line.trim_end().size < short_line { "{line}\n" } else { copy line })
-    .join("\n")
 }
 
 // Whether the text ends as a sentence does. The dot after an initial or "Sen." doesn't count.

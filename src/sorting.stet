@@ -6,7 +6,7 @@ import ./filings { Campaign, Filing, counts_as }
 import ./folders { Folders }
 import ./learning { Quorum }
 import ./moves
-import ./office { Event, Letter, Office }
+import ./office { Event, Letter, Office, recognize_by_older_cores }
 import ./templates { Separator }
 
 // The other tasks get a turn after this many letters.
@@ -50,7 +50,8 @@ pub fn Sorter.filing(self, office: Office, text: Str, known_campaign: Size? = no
 }
 
 fn Sorter.campaign_for(self, office: Office, text: Str) -> Size? {
-  moves.follow(office.moves, try discovery.recognize(@cores, text), text)
+  first = try (discovery.recognize(@cores, text) else recognize_by_older_cores(@cores, text))
+  moves.follow(office.moves, first, text)
 }
 
 // How many of the office's letters and moves have been learned from.

@@ -1,7 +1,6 @@
 // Finds the sentences that fit a struck line, though they're filed under another.
 //
-// What's found is saved as events, so reading the journal never has to compare sentences, and the
-// changes that an earlier build made without this search still read back as they happened.
+// What's found is saved as events, so reading the journal never has to compare sentences.
 part proofs/strikes
 
 import ./office { Event, Office, Refusal, differs_only_in_overlaps, is_live }
@@ -35,7 +34,8 @@ fn search_before_strike(office: Office, campaign: Size, line: Size) -> List<Even
   search(office, campaign, Set.of([line]))
 }
 
-// Makes the searches that a merge or an earlier build has left undone, and returns their events.
+// Makes the searches that a merge or an earlier build (office_older.stet) has left undone, and
+// returns their events.
 pub fn catch_up(edit office: Office) -> List<Event> {
   var events = List<Event>()
   for campaign in office.unsearched {

@@ -114,6 +114,5 @@ pub fn desk(office: Office, reader: Str) -> Text {
 fn heading(office: Office, index: Size) -> Text {
   letter = office.letters[index]
   campaign = letter.campaign().map(at => "campaign {at + 1}") else "no campaign"
-  writer = letter.envelope.from else letter.envelope.address
-  "letter {index + 1} from {one_line(writer)}, {campaign}"
+  "letter {index + 1} from {one_line(letter.from())}, {campaign}"
 }
