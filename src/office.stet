@@ -347,6 +347,7 @@ fn Office.learn(edit self, index: Size, take lines: List<Line>) {
 }
 
 fn Office.file(edit self, index: Size, take filing: Filing) {
+  claim fills_no_desk(old self, self)
   claim every at, was in old @letters {
     signs_off_no_more(old @campaigns, was, @campaigns, @letters[at])
   }

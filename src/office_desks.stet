@@ -123,6 +123,15 @@ pub spec fn is_on_desk(office: Office, index: Int, reader: [u8]) -> Bool {
     and awaits_reader(office.campaigns, letter)
 }
 
+// Each letter that's on a desk was on it already.
+spec fn fills_no_desk(before: Office, after: Office) -> Bool {
+  every index, letter in after.letters {
+    if letter.reading is :assigned(reader) and is_on_desk(after, index, reader) {
+      is_on_desk(before, index, reader)
+    }
+  }
+}
+
 // What `Office.desk` returns.
 pub spec fn desk_of(office: Office, reader: [u8]) -> List<Int> {
   range_list(0, office.letters.size).filter(index => is_on_desk(office, index, reader))

@@ -3,6 +3,14 @@ part of office
 
 // Moves those of the campaign's letters that are in `moving` to a new campaign.
 fn Office.split(edit self, from: Size, take phrase: Phrase, moving: Set<Size>) {
+  claim if fails { identical(self, old self) }
+  claim every at, was in old @letters {
+    if succeeds and was.campaign() == from {
+      @letters[at].campaign() == if moving.has(at) { old @campaigns.size } else { from }
+    }
+  }
+
+  claim fills_no_desk(old self, self)
   claim if succeeds { is_split(old self, self, from) }
   claim every at, was in old @letters {
     has_moved(was, @letters[at]) or signs_off_no_more(old @campaigns, was, @campaigns, @letters[at])
@@ -26,6 +34,12 @@ fn Office.split(edit self, from: Size, take phrase: Phrase, moving: Set<Size>) {
 // The kept campaign has to have every line already, and the two have to agree on which are struck.
 // So a letter has just as much to read afterward.
 fn Office.merge(edit self, from: Size, to: Size, targets: [Size]) {
+  claim if fails { identical(self, old self) }
+  claim every key, _ in old @replies {
+    if succeeds and key.0 == from { @replies.has((to, key.1)) }
+  }
+
+  claim fills_no_desk(old self, self)
   claim if succeeds { is_merge(old self, self, from, to, targets) }
   claim every at, was in old @letters {
     has_moved(was, @letters[at]) or signs_off_no_more(old @campaigns, was, @campaigns, @letters[at])

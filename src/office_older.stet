@@ -17,6 +17,14 @@ pub fn Letter.from(self) -> Text { @envelope.from else @envelope.address }
 // Earlier builds saved an undo as `restored`, which closed no letter. Their later events may hand
 // out or close the letters that it left open, so it can't be read as `unstruck`.
 fn Office.unstrike_without_closing(edit self, index: Size, line: Size) {
+  claim succeeds == has_such_line(old self, index, line)
+  claim if succeeds {
+    sets_strike(old self, self, index, line, false)
+  } else {
+    identical(self, old self)
+  }
+
+  claim fills_no_desk(old self, self)
   claim every at, was in old @letters {
     signs_off_no_more(old @campaigns, was, @campaigns, @letters[at])
   }

@@ -13,6 +13,14 @@ fn Letter.set_aside(edit self, line: Size) {
 
 // Every letter with this line goes back in the queue, since its reader wasn't shown the line.
 fn Office.strike(edit self, index: Size, line: Size) {
+  claim succeeds == has_such_line(old self, index, line)
+  claim if succeeds {
+    sets_strike(old self, self, index, line, true)
+  } else {
+    identical(self, old self)
+  }
+
+  claim fills_no_desk(old self, self)
   claim every at, was in old @letters {
     signs_off_no_more(old @campaigns, was, @campaigns, @letters[at])
   }
@@ -42,6 +50,14 @@ fn Office.strike(edit self, index: Size, line: Size) {
 
 // A letter's closing stands again when the last of the strikes that set it aside is undone.
 fn Office.unstrike(edit self, index: Size, line: Size) {
+  claim succeeds == has_such_line(old self, index, line)
+  claim if succeeds {
+    sets_strike(old self, self, index, line, false)
+  } else {
+    identical(self, old self)
+  }
+
+  claim fills_no_desk(old self, self)
   claim every at, was in old @letters {
     signs_off_no_more(old @campaigns, was, @campaigns, @letters[at])
   }
@@ -76,6 +92,7 @@ fn Office.unstrike(edit self, index: Size, line: Size) {
 // If the line is struck already, the letter is to be read, unless whoever closed it was given that
 // sentence. It keeps its desk if it's on one.
 fn Office.add_overlap(edit self, index: Size, overlap: Overlap) {
+  claim fills_no_desk(old self, self)
   claim every at, was in old @letters {
     signs_off_no_more(old @campaigns, was, @campaigns, @letters[at])
   }
@@ -144,6 +161,30 @@ pub fn Office.require_seen(self, index: Size, seen: [Size]) {
   if campaign.has_line_where(filing, line => campaign.struck.has(line) and not seen.has(line)) {
     fail Refusal.unseen_line
   }
+}
+
+pub spec fn has_such_line(office: Office, campaign: Size, line: Size) -> Bool {
+  is_live(office.campaigns, campaign) and line < office.campaigns[campaign].template.size
+}
+
+// The line is now struck, or isn't. No campaign is otherwise changed, and no letter's differences.
+spec fn sets_strike(
+  before: Office,
+  after: Office,
+  campaign: Size,
+  line: Size,
+  is_struck: Bool,
+) -> Bool {
+  after.campaigns.size == before.campaigns.size
+    and (every index, was in before.campaigns {
+      identical(after.campaigns[index], Campaign { ..was, struck: after.campaigns[index].struck })
+        and every other: Size {
+          after.campaigns[index].struck.has(other)
+            == if index == campaign and other == line { is_struck } else { was.struck.has(other) }
+        }
+    })
+    and after.letters.size == before.letters.size
+    and every index, was in before.letters { identical(after.letters[index].content, was.content) }
 }
 
 spec fn has_line(letter: Letter, campaign: Size, line: Size) -> Bool {

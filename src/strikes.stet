@@ -3,7 +3,7 @@
 // What's found is saved as events, so reading the journal never has to compare sentences.
 part proofs/strikes
 
-import ./office { Event, Office, Refusal, differs_only_in_overlaps, is_live }
+import ./office { Event, Office, Refusal, differs_only_in_overlaps, has_such_line }
 import ./templates { Overlap, Separator }
 
 // Returns the events that strike a line. The search comes first, so that the strike does the same
@@ -18,10 +18,6 @@ pub fn strike(office: Office, campaign: Size, line: Size) -> List<Event> {
 
   if line >= office.campaign(campaign).template.size { fail Refusal.no_such_line }
   search_before_strike(office, campaign, line) + [:struck(campaign, line), :searched(campaign)]
-}
-
-spec fn has_such_line(office: Office, campaign: Size, line: Size) -> Bool {
-  is_live(office.campaigns, campaign) and line < office.campaigns[campaign].template.size
 }
 
 fn search_before_strike(office: Office, campaign: Size, line: Size) -> List<Event> {
