@@ -1,5 +1,6 @@
 // Finds campaigns among unsorted letters, and says which campaign a letter belongs to.
-import ./learning { Quorum }
+import ./indexes { indexes_below }
+import ./learning { Quorum, Sample }
 import ./prose { Sentence }
 import ./templates { Line, Separator }
 
@@ -87,7 +88,7 @@ pub fn discover(letters: [Unsorted], quorum: Quorum) -> List<Discovery> {
   popular = pile.popular(guesses, quorum)
 
   // The longest come first, so that a campaign isn't taken for a shorter one that it quotes.
-  for index in pile.indexes().sorted_by(at => -guesses[at].words()) {
+  for index in indexes_below(letters.size).sorted_by(at => -guesses[at].words()) {
     if ruled_out.has(index) or pile.taken.has(index) { continue }
     guess = guesses[index]
 
@@ -117,20 +118,20 @@ fn Pile.try_guess(edit self, guess: Core, quorum: Quorum) -> Discovery? {
   senders = members.group_by(member => @letters[member].sender).values()
   if senders.size < quorum { return none }
 
-  texts = senders.map(letters => letters.map(member => @letters[member].text))
-  template = learning.new_lines([], texts, quorum)
-  if not is_form_letter(template, texts, quorum) { return none }
+  sample = Sample(senders.size, at => senders[at].map(member => @letters[member].text))
+  template = learning.new_lines([], sample, quorum)
+  if not @is_form_letter(template, senders, quorum) { return none }
   @taken.extend(members)
   Discovery { core, template }
 }
 
 // Personal letters share courtesies and footers too. What sets a campaign apart is that some
 // senders add nothing, or that most add little, in any of their letters.
-fn is_form_letter(template: [Line], senders: [List<Text>], quorum: Quorum) -> Bool {
+fn Pile.is_form_letter(self, template: [Line], senders: [List<Size>], quorum: Quorum) -> Bool {
   separator = Separator(template)
   var plain = 0, mostly_shared = 0
   for letters in senders {
-    sizes = letters.map(letter => (added_size(separator, letter), letter.size))
+    sizes = letters.map(at => (added_size(separator, @letters[at].text), @letters[at].text.size))
     if sizes.any(((added, _)) => added == 0) { plain += 1 }
     if sizes.any(((added, whole)) => added * 4 <= whole) { mostly_shared += 1 }
   }
@@ -178,14 +179,12 @@ fn Pile.guesses(self, quorum: Quorum) -> List<Core> {
 // Returns the letters whose very guess a quorum of senders make.
 fn Pile.popular(self, guesses: [Core], quorum: Quorum) -> Set<Size> {
   var popular = Set<Size>()
-  for key, letters in @indexes().group_by(index => guesses[index].key()) {
+  for key, letters in indexes_below(@letters.size).group_by(index => guesses[index].key()) {
     if not key.is_empty() and @one_each(letters).size >= quorum { popular.extend(letters) }
   }
 
   popular
 }
-
-fn Pile.indexes(self) -> List<Size> { List.filled_by(@letters.size, at => at) }
 
 fn Pile.holders(self, key: Str) -> [Size] {
   @by_sentence.get(key) else panic("a core's sentences come from the pile")

@@ -1,7 +1,7 @@
 // Learns a template's lines, with their blanks, from the letters of one campaign.
 import diff
-import random
 import ./blanks { Blank }
+import ./indexes { indexes_below, spread }
 import ./prose { Sentence }
 import ./templates { Line, Part, Pattern, Place }
 
@@ -20,6 +20,27 @@ const max_blanks_in_line = 5
 
 // One sender of every ten has to write a line.
 const rarest_share = 10
+
+// The letters of the senders whom learning looks at, each sender's together.
+pub type Sample { senders: List<List<Text>> }
+
+// Picks among so many senders, and asks for the letters of just those. They come in runs of ten, so
+// that each of up to ten wordings that come in turn has its tenth.
+pub fn Sample.new(senders: Size, letters_of: fn(Size) -> List<Text>) -> Sample {
+  Sample { senders: spread(senders, max_senders, run: rarest_share).map(at => letters_of(at)) }
+}
+
+// Returns the lines that the template lacks.
+pub fn new_lines(template: [Line], sample: Sample, quorum: Quorum) -> List<Line> {
+  var learner = Learner(template, sample, quorum)
+  for seed in copy learner.seeds {
+    for index in 0..learner.examples[seed].sentences.size { learner.learn_from(seed, index) }
+  }
+
+  for (at, index) in learner.unseeded() { learner.learn_from(at, index) }
+
+  take learner.learned
+}
 
 // A letter, with the sentences that no line fits yet.
 type Example { sender: Size, sentences: List<Sentence>, leftovers: List<Leftover> = [] }
@@ -47,23 +68,23 @@ fn Example.gain(self, pattern: Pattern) -> Leftover? {
   })
 }
 
-// The letters of a sample of senders, and what they have taught so far.
-type Sample {
+// Goes through a sample, and keeps what it has learned so far.
+type Learner {
   examples: List<Example>,   // each sender's are together
   seeds: List<Size>,         // the examples that propose lines
   partners: List<Sentence>,  // their sentences, each once
   common: Set<Text>,         // the keys of the sentences that `many` senders have
   quorum: Quorum,
-  many: Int,  // a quorum, and a tenth of the senders
-  patterns: List<Pattern>,
+  many: Int,                // a quorum, and a tenth of the senders
+  patterns: List<Pattern>,  // the template's lines, and then those in `learned`
   learned: List<Line> = [],
   failed: Set<(Text, Place)> = Set(),  // what has been tried since the last line was learned
 }
 
-fn Sample.new(template: [Line], senders: [List<Text>], quorum: Quorum) -> Sample {
+fn Learner.new(template: [Line], sample: Sample, quorum: Quorum) -> Learner {
   var examples = List<Example>()
-  for sender in sample(senders.size) {
-    for letter in Set.of(senders[sender]) {
+  for sender, letters in sample.senders {
+    for letter in Set.of(letters) {
       sentences = prose.sentences(letter)
       if sentences.size <= max_example_sentences { examples.push(Example { sender, sentences }) }
     }
@@ -84,11 +105,11 @@ fn Sample.new(template: [Line], senders: [List<Text>], quorum: Quorum) -> Sample
   seeds = seeds_among(examples, groups)
   var texts = Set<Text>()
   partners = seeds.flat_map(seed => examples[seed].sentences.filter(each => texts.add(each.text)))
-  Sample { seeds, partners, examples, common: Set.of(counts.keys()), quorum, many, patterns }
+  Learner { seeds, partners, examples, common: Set.of(counts.keys()), quorum, many, patterns }
 }
 
 // A sender counts once, however many of their letters pass the test.
-fn Sample.count_senders(self, test: fn(Example) -> Bool) -> Int {
+fn Learner.count_senders(self, test: fn(Example) -> Bool) -> Int {
   var count = 0, last: Size? = none
   for example in @examples {
     if example.sender != last and test(example) { (count, last) = (count + 1, example.sender) }
@@ -97,20 +118,8 @@ fn Sample.count_senders(self, test: fn(Example) -> Bool) -> Int {
   count
 }
 
-// Returns the lines that the template lacks, given each sender's letters.
-pub fn new_lines(template: [Line], senders: [List<Text>], quorum: Quorum) -> List<Line> {
-  var letters = Sample(template, senders, quorum)
-  for seed in copy letters.seeds {
-    for index in 0..letters.examples[seed].sentences.size { letters.learn_from(seed, index) }
-  }
-
-  for (at, index) in letters.unseeded() { letters.learn_from(at, index) }
-
-  take letters.learned
-}
-
 // Learns the line that's behind one of an example's sentences, if there's a new one.
-fn Sample.learn_from(edit self, at: Size, index: Size) {
+fn Learner.learn_from(edit self, at: Size, index: Size) {
   place = @examples[at].leftovers.first_where(each => each.index == index)?.place else return
   if not @failed.add((@examples[at].sentences[index].text, place)) { return }
   line = @line_for(@examples[at].sentences[index], place) else return
@@ -125,7 +134,7 @@ fn Sample.learn_from(edit self, at: Size, index: Size) {
 
 // Returns where to find the common sentences that are left over, since no seed happened to have
 // them.
-fn Sample.unseeded(self) -> List<(Size, Size)> {
+fn Learner.unseeded(self) -> List<(Size, Size)> {
   var found = Map<Text, (Size, Size)>()
   for at, example in @examples {
     for leftover in example.leftovers {
@@ -138,10 +147,6 @@ fn Sample.unseeded(self) -> List<(Size, Size)> {
 
   found.values()
 }
-
-// Returns the indexes of the senders that learning looks at, out of so many. They come in runs of
-// ten, so that each of up to ten wordings that come in turn has its tenth.
-pub fn sample(count: Size) -> List<Size> { spread(count, max_senders, run: rarest_share) }
 
 // Returns the indexes of the examples that propose lines, given each sender's. Each of their
 // sentences is compared with all the others, so there are fewer of them if they're long.
@@ -176,25 +181,8 @@ fn one_each_in_turn(groups: [List<Size>], count: Size) -> List<Size> {
   picked
 }
 
-fn indexes_below(size: Size) -> List<Size> { List.filled_by(size, at => at) }
-
-// Returns at most `limit` indexes below `size`, as a run of neighbors from each stretch of them. It
-// starts with 0. Even steps could fall in with a pattern in the mail, so the others are uneven.
-fn spread(size: Size, limit: Size, run: Size) -> List<Size> {
-  if size <= limit { return indexes_below(size) }
-  stretches = limit / run
-  var indexes = List<Size>(), rng = random.new(0)
-  for stretch in 0..stretches {
-    (start, end) = (stretch * size / stretches, (stretch + 1) * size / stretches)
-    first = if stretch == 0 { 0 } else { start + rng.below(end - start - run + 1) }
-    for index in first..first + run { indexes.push(index) }
-  }
-
-  indexes
-}
-
 // Returns the line that's behind this sentence and others like it, if enough senders share one.
-fn Sample.line_for(self, sentence: Sentence, place: Place) -> Line? {
+fn Learner.line_for(self, sentence: Sentence, place: Place) -> Line? {
   var proposals = @propose(sentence, place)
   first_choice = try @choose(proposals)
 
@@ -215,7 +203,7 @@ fn Sample.line_for(self, sentence: Sentence, place: Place) -> Line? {
 }
 
 // Returns the lines that the sentence might have come from.
-fn Sample.propose(self, sentence: Sentence, place: Place) -> List<Line> {
+fn Learner.propose(self, sentence: Sentence, place: Place) -> List<Line> {
   var lines = List<Line>()
   if @common.has(sentence.key()) { lines.push(Line { parts: [:fixed(sentence.text)] }) }
   for partner in @partners {
@@ -238,7 +226,7 @@ fn phrase_count(line: Line) -> Int { line.parts.count(part => part == :blank(:ph
 
 // Every blank is a place where a writer's words go unread. So a looser line wins only if many more
 // senders need it, and one sender's edit never opens a blank.
-fn Sample.choose(self, proposals: [Line]) -> Line? {
+fn Learner.choose(self, proposals: [Line]) -> Line? {
   var best: Line? = none, best_gain = 0
   for line in proposals.sorted_by(each => (phrase_count(each), -Pattern(each).fixed_words)) {
     pattern = Pattern(line)

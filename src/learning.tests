@@ -1,7 +1,11 @@
 import ./samples { rivers_letter }
 
 fn learn(template: [Line], count: Size, letter: fn(Int) -> Text) -> List<Line> {
-  new_lines(template, List.filled_by(count, writer => List.filled(1, letter(writer))), 5)
+  new_lines(template, Sample(count, writer => List.filled(1, letter(writer))), 5)
+}
+
+fn learn_from(senders: [List<Text>]) -> List<Line> {
+  new_lines([], Sample(senders.size, at => senders[at]), 5)
 }
 
 fn shown(lines: [Line]) -> List<Text> { lines.map(line => line.filled([])) }
@@ -162,7 +166,7 @@ test "a sender who writes many edits opens no blank, even ahead of everyone else
   edits: List<Text> =
     ["farm", "barn", "school", "church", "bridge", "road"].map(word => "Save the old {word} today.")
   plain: List<Text> = ["Save the old mill today."]
-  expect shown(new_lines([], List.filled(1, edits) + List.filled(6, plain), 5)) == plain
+  expect shown(learn_from(List.filled(1, edits) + List.filled(6, plain))) == plain
 }
 
 test "a line with a blank is learned from any of its senders' letters" {
@@ -173,7 +177,7 @@ test "a line with a blank is learned from any of its senders' letters" {
     letters
   })
 
-  expect shown(new_lines([], senders, 5)).sorted()
+  expect shown(learn_from(senders)).sorted()
     == ["Act now.", "I live in [Name].", "Save the old mill."]
 }
 
@@ -190,6 +194,6 @@ test "one sender's flood of letters keeps no line from being learned" {
     number => "Save the old mill. Help me {"now ".repeat(number % 50)}with {number}.",
   )
   others = List.filled_by(5, writer => List.filled(1, "Save the old mill. I live in Town{writer}."))
-  expect shown(new_lines([], List.filled(1, flood) + others, 5))
+  expect shown(learn_from(List.filled(1, flood) + others))
     == ["Save the old mill.", "I live in [Name]."]
 }

@@ -4,7 +4,7 @@ import ./books
 import ./discovery { Core, Unsorted }
 import ./filings { Campaign, Filing, counts_as }
 import ./folders { Folders }
-import ./learning { Quorum }
+import ./learning { Quorum, Sample }
 import ./moves
 import ./office { Event, Letter, Office, recognize_by_older_cores }
 import ./templates { Separator }
@@ -99,11 +99,11 @@ fn find_campaigns(folders: Folders, quorum: Quorum) -> Bool {
 }
 
 fn grow_template(folders: Folders, campaign: Size, quorum: Quorum) -> Bool {
-  (template, senders, move_count) = books.ask(folders, office => {
-    (office.campaigns[campaign].template, examples(office, campaign), office.moves.size)
+  (template, sample, move_count) = books.ask(folders, office => {
+    (office.campaigns[campaign].template, sample_of(office, campaign), office.moves.size)
   })
 
-  lines = cores.compute(() => learning.new_lines(template, senders, quorum)) else fail NoAnswer {}
+  lines = cores.compute(() => learning.new_lines(template, sample, quorum)) else fail NoAnswer {}
   if lines.is_empty() { return false }
 
   // If staff have split or merged meanwhile, the next round learns from the right letters.
@@ -114,14 +114,12 @@ fn grow_template(folders: Folders, campaign: Size, quorum: Quorum) -> Bool {
   true
 }
 
-// Returns the campaign's letters from each of a sample of its senders.
-fn examples(office: Office, campaign: Size) -> List<List<Text>> {
+fn sample_of(office: Office, campaign: Size) -> Sample {
   senders = office
     .letters_where(letter => letter.campaign() == campaign)
     .group_by(index => office.letters[index].envelope.sender)
     .values()
-  learning.sample(senders.size)
-    .map(at => senders[at].map(index => office.text(office.letters[index])))
+  Sample(senders.size, at => senders[at].map(index => office.text(office.letters[index])))
 }
 
 // Separates again every letter that a new or longer template may account for.
