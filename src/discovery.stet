@@ -82,75 +82,74 @@ pub data Discovery { core: Core, template: List<Line> }
 
 // Returns the campaigns that at least a quorum of senders have joined.
 pub fn discover(letters: [Unsorted], quorum: Quorum) -> List<Discovery> {
-  var pile = Pile(letters), ruled_out = Set<Size>(), found = List<Discovery>()
-  var failures = Map<Text, Int>()
-  guesses = pile.guesses(quorum)
-  popular = pile.popular(guesses, quorum)
+  var search = Search(Pile(letters), quorum), found = List<Discovery>()
 
   // The longest come first, so that a campaign isn't taken for a shorter one that it quotes.
-  for index in indexes_below(letters.size).sorted_by(at => -guesses[at].words()) {
-    if ruled_out.has(index) or pile.taken.has(index) { continue }
-    guess = guesses[index]
-
-    // Where senders mix a few wordings of each sentence, every letter is a new guess.
-    if guess.is_stale(failures) and not popular.has(index) { continue }
-    match pile.try_guess(guess, quorum) {
+  for index in indexes_below(letters.size).sorted_by(at => -search.guesses[at].words()) {
+    if not search.is_worth_trying(index) { continue }
+    match search.try_guess(index) {
       some(campaign) => found.push(campaign)
-      none => {
-        for key, _ in guess.sentences { failures.increment(key) }
-
-        // Guesses that mostly agree gather much the same letters. Trying them all would compare
-        // each letter that has some footer with every other.
-        ruled_out.extend(pile.nearby(guess).filter(at => guess.mostly_agrees(guesses[at])))
-      }
+      none => search.note_failure(index)
     }
   }
 
   found
 }
 
-// Returns the campaign that the guess leads to, if any, and takes its letters off the pile.
-fn Pile.try_guess(edit self, guess: Core, quorum: Quorum) -> Discovery? {
-  core = @majority_core(@one_each(@members(guess)))
+// Each letter in the pile makes a guess at a core. This keeps what the guesses so far have shown,
+// since trying every one would compare each letter with every other.
+type Search {
+  pile: Pile,
+  quorum: Quorum,
+  guesses: List<Core>,               // each letter's
+  popular: Set<Size>,                // the letters whose very guess a quorum of senders make
+  taken: Set<Size> = Set(),          // those that belong to a campaign that has been found
+  ruled_out: Set<Size> = Set(),      // those whose guess mostly agrees with one that failed
+  failures: Map<Text, Int> = Map(),  // how many failed guesses each sentence has been in
+  tried: Set<List<Text>> = Set(),    // the keys of the cores that guesses have led to
+}
+
+fn Search.new(take pile: Pile, quorum: Quorum) -> Search {
+  guesses = pile.guesses(quorum)
+  popular = pile.popular(guesses, quorum)
+  Search { pile, quorum, guesses, popular }
+}
+
+fn Search.is_worth_trying(self, index: Size) -> Bool {
+  if @taken.has(index) or @ruled_out.has(index) { return false }
+
+  // Where senders mix a few wordings of each sentence, every letter is a new guess.
+  @popular.has(index) or not @guesses[index].is_stale(@failures)
+}
+
+// Returns the campaign that a letter's guess leads to, if it's new, and takes its letters.
+fn Search.try_guess(edit self, index: Size) -> Discovery? {
+  core = @pile.majority_core(@pile.one_each(@members(@guesses[index])))
   if not @tried.add(core.key()) { return none }
 
   members = @members(core)
-  senders = members.group_by(member => @letters[member].sender).values()
-  if senders.size < quorum { return none }
-
-  sample = Sample(senders.size, at => senders[at].map(member => @letters[member].text))
-  template = learning.new_lines([], sample, quorum)
-  if not @is_form_letter(template, senders, quorum) { return none }
+  template = try @pile.template_of(members, @quorum)
   @taken.extend(members)
   Discovery { core, template }
 }
 
-// Personal letters share courtesies and footers too. What sets a campaign apart is that some
-// senders add nothing, or that most add little, in any of their letters.
-fn Pile.is_form_letter(self, template: [Line], senders: [List<Size>], quorum: Quorum) -> Bool {
-  separator = Separator(template)
-  var plain = 0, mostly_shared = 0
-  for letters in senders {
-    sizes = letters.map(at => (added_size(separator, @letters[at].text), @letters[at].text.size))
-    if sizes.any(((added, _)) => added == 0) { plain += 1 }
-    if sizes.any(((added, whole)) => added * 4 <= whole) { mostly_shared += 1 }
-  }
+// Guesses that mostly agree gather much the same letters, as those with some footer do, so one
+// failure stands for them all.
+fn Search.note_failure(edit self, index: Size) {
+  guess = @guesses[index]
+  for key, _ in guess.sentences { @failures.increment(key) }
 
-  plain >= quorum or mostly_shared * 2 > senders.size
+  @ruled_out.extend(@pile.nearby(guess).filter(at => guess.mostly_agrees(@guesses[at])))
 }
 
-fn added_size(separator: Separator, letter: Str) -> Int {
-  separator.separate(letter).sum(piece => if piece is :added(text) { text.size } else { 0 })
+// Returns the letters that belong to the core, and to no campaign that has been found.
+fn Search.members(self, core: Core) -> List<Size> {
+  @pile.nearby(core)
+    .filter(index => not @taken.has(index) and @pile.profiles[index].words_from(core) is not none)
 }
 
 // The unsorted letters, known by their indexes.
-type Pile {
-  letters: [Unsorted],
-  profiles: List<Profile>,
-  by_sentence: Map<Text, List<Size>>,
-  taken: Set<Size> = Set(),        // those that belong to a campaign that has just been found
-  tried: Set<List<Text>> = Set(),  // the keys of the cores that have been tried
-}
+type Pile { letters: [Unsorted], profiles: List<Profile>, by_sentence: Map<Text, List<Size>> }
 
 fn Pile.new(letters: [Unsorted]) -> Pile {
   profiles = letters.map(letter => Profile(letter.text))
@@ -204,11 +203,6 @@ fn Pile.nearby(self, core: Core) -> List<Size> {
   nearby.keys().sorted()
 }
 
-fn Pile.members(self, core: Core) -> List<Size> {
-  @nearby(core)
-    .filter(index => not @taken.has(index) and @profiles[index].words_from(core) is not none)
-}
-
 // Keeps each sender's first letter, so that nobody makes a campaign by repeating themselves.
 fn Pile.one_each(self, members: [Size]) -> List<Size> {
   var senders = Set<Text>()
@@ -226,4 +220,32 @@ fn Pile.majority_core(self, members: [Size]) -> Core {
   }
 
   core
+}
+
+// Returns the template of these letters, if they make a campaign.
+fn Pile.template_of(self, members: [Size], quorum: Quorum) -> List<Line>? {
+  senders = members.group_by(member => @letters[member].sender).values()
+  if senders.size < quorum { return none }
+
+  sample = Sample(senders.size, at => senders[at].map(member => @letters[member].text))
+  template = learning.new_lines([], sample, quorum)
+  if @is_form_letter(template, senders, quorum) { template } else { none }
+}
+
+// Personal letters share courtesies and footers too. What sets a campaign apart is that some
+// senders add nothing, or that most add little, in any of their letters.
+fn Pile.is_form_letter(self, template: [Line], senders: [List<Size>], quorum: Quorum) -> Bool {
+  separator = Separator(template)
+  var plain = 0, mostly_shared = 0
+  for letters in senders {
+    sizes = letters.map(at => (added_size(separator, @letters[at].text), @letters[at].text.size))
+    if sizes.any(((added, _)) => added == 0) { plain += 1 }
+    if sizes.any(((added, whole)) => added * 4 <= whole) { mostly_shared += 1 }
+  }
+
+  plain >= quorum or mostly_shared * 2 > senders.size
+}
+
+fn added_size(separator: Separator, letter: Str) -> Int {
+  separator.separate(letter).sum(piece => if piece is :added(text) { text.size } else { 0 })
 }
