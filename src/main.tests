@@ -27,14 +27,21 @@ fn expect_refusal(command: Str, message: Str) {
     == CommandResult { exit_code: 1, stderr: "separator: {message}\n" }
 }
 
-fn letter_line(writer: Int, body: Str) -> Text {
-  json.object().put("from", "w{writer}@example.org").put("body", body).finish() + "\n"
+fn address(writer: Int) -> Text { "w{writer}@example.org" }
+
+// Returns a letter as a line of an inbox file. An `id` keeps it from being taken for a repeat.
+fn letter_line(from: Str, body: Str, id: Str = "") -> Text {
+  letter = json.object().put("from", from).put("body", body)
+  (if id.is_empty() { letter } else { letter.put("id", id) }).finish() + "\n"
 }
+
+// The worker takes files in the order of their names.
+fn deliver_file(name: Str, contents: [u8]) { write_file("office/inbox/{name}.jsonl", contents) }
 
 // Delivers a letter from each of the writers `from..to`.
 fn deliver(from: Int, to: Int, body: fn(Int) -> Text) {
-  lines = List.filled_by(to - from, step => letter_line(from + step, body(from + step)))
-  write_file("office/inbox/{from.zero_pad(3)}.jsonl", lines.join(""))
+  lines = List.filled_by(to - from, step => letter_line(address(from + step), body(from + step)))
+  deliver_file(from.zero_pad(3), lines.join(""))
 }
 
 // Returns what each file in one of the office's folders holds.
@@ -47,7 +54,7 @@ fn files_in(folder: Str, name_start: Str = "") -> List<Text> {
 test "a letter is taken in once, however often it's delivered" {
   in_office(() => {
     for _ in 0..2 {
-      write_file("office/inbox/a.jsonl", letter_line(0, " Hi.\r\n").repeat(2))
+      deliver_file("a", letter_line(address(0), " Hi.\r\n").repeat(2))
       work_once()
     }
 
@@ -58,7 +65,7 @@ test "a letter is taken in once, however often it's delivered" {
 
 test "lines that aren't letters are kept aside, and other files are left alone" {
   in_office(() => {
-    write_file("office/inbox/a.jsonl", "oops\n\n" + letter_line(0, "Hi."))
+    deliver_file("a", "oops\n\n" + letter_line(address(0), "Hi."))
     write_file("office/inbox/b.jsonl.part", "half")
     result = run_command("-o office work --reader ann --once")
     expect result.exit_code == 0 and result.stderr.contains(`"a.jsonl", line 1: must be JSON`)
@@ -149,10 +156,10 @@ test "a sender who writes again is counted once" {
   })
 }
 
+fn letter_headed_by(line: Str) -> Int? { (try line.strip_prefix("letter ")).cut(' ').0.to_int() }
+
 fn letters_on_desk(reader: Str) -> List<Int> {
-  staff("desk {reader}")
-    .lines()
-    .filter_map(line => (try line.strip_prefix("letter ")).cut(' ').0.to_int())
+  staff("desk {reader}").lines().filter_map(line => letter_headed_by(line))
 }
 
 test "plain copies leave a desk when their campaign emerges, and only additions stay" {
@@ -186,8 +193,9 @@ test "desks are refilled as readers finish, and emptied when a reader leaves" {
   })
 }
 
-fn approve(reply: Str = "Thanks.") {
-  expect run_command("-o office approve 1 --through 6", input: reply) == CommandResult {}
+fn approve(campaign: Int, through: Int, reply: Str = "Thanks.") {
+  expect run_command("-o office approve {campaign} --through {through}", input: reply)
+    == CommandResult {}
 }
 
 // Returns the letters whose replies are in the outbox.
@@ -202,7 +210,7 @@ test "copies wait for an approved reply, and a letter with additions waits for i
     work_once()
     expect replied() == [] and counts(1) == [5, 6, 1, 5, 0, 0, 0]
 
-    approve()
+    approve(1, through: 6)
     work_once()
     expect replied() == [2, 3, 4, 5] and counts(1) == [5, 6, 1, 0, 0, 5, 0]
     expect read_file("office/outbox/reply-2.json")
@@ -219,7 +227,7 @@ test "replies keep their pace while mail comes in, and across a restart" {
   in_office(() => {
     deliver(0, 9, writer => rivers_letter(writer))
     work_once()
-    approve()
+    approve(1, through: 6)
     running = start_command("-o office work --reader ann --pace 10s")
     wait(5s)
     for sent in 0..3 {
@@ -242,10 +250,10 @@ test "a reply that's replaced while the worker waits doesn't go out" {
   in_office(() => {
     deliver(0, 5, writer => rivers_letter(writer))
     work_once()
-    approve("Wrong.")
+    approve(1, through: 6, reply: "Wrong.")
     _ = start_command("-o office work --reader ann --pace 4s")
     wait(2s)
-    approve("Right.")
+    approve(1, through: 6, reply: "Right.")
     wait(30s)
     expect replied().size == 5 and files_in("outbox").all(reply => reply.contains("Right."))
   })
@@ -255,7 +263,7 @@ test "a struck line is read, even in letters that were closed" {
   in_office(() => {
     deliver(0, 5, with_plea)
     work_once()
-    approve()
+    approve(1, through: 6)
     _ = staff("close 1 --reader ann --as form")
     work_once()
     expect_refusal("strike 1 7", "the template has no line with that number")
@@ -316,7 +324,7 @@ test "whatever fails, each sender gets exactly one form reply" {
     deliver(0, 2, _ => "Save the old mill.")
     deliver(1, 2, _ => "SAVE THE OLD MILL!")
     work_once("--reader ann --quorum 2")
-    expect run_command("-o office approve 1 --through 1", input: "Thanks.").exit_code == 0
+    approve(1, through: 1)
 
     simulate(() => { _ = run_command("-o office work --once --reader ann") })
     var sent = collect_outbox()
@@ -353,7 +361,7 @@ test "readers work through every addition while mail comes in and replies go out
   in_office(() => {
     deliver(0, 5, with_plea)
     work_once()
-    approve()
+    approve(1, through: 6)
     simulate(only: [], () => {
       // Left to itself, the simulation can hold one file call for seconds, past the deadlines here.
       sim.set_max_delay(50ms)
@@ -390,7 +398,7 @@ test "a line that's struck while the worker waits stops the reply" {
   in_office(() => {
     deliver(0, 5, writer => rivers_letter(writer))
     work_once()
-    approve()
+    approve(1, through: 6)
     _ = start_command("-o office work --reader ann --pace 4s")
     wait(2s)
     _ = staff("strike 1 3")
@@ -403,7 +411,7 @@ test "a worker that's stopped while it waits sends nothing early" {
   in_office(() => {
     deliver(0, 5, writer => rivers_letter(writer))
     work_once()
-    approve()
+    approve(1, through: 6)
     running = start_command("-o office work --reader ann --pace 1m")
     wait(5s)
     running.signal(:term)
@@ -414,10 +422,9 @@ test "a worker that's stopped while it waits sends nothing early" {
 test "every spelling of a sender's address shares one form reply" {
   in_office(() => {
     deliver(0, 5, writer => rivers_letter(writer))
-    again = letter_line(1, rivers_letter(1)).replace("w1@example", "W1+again@Example")
-    write_file("office/inbox/again.jsonl", again)
+    deliver_file("again", letter_line("W1+again@Example.org", rivers_letter(1)))
     work_once()
-    approve()
+    approve(1, through: 6)
     work_once()
     expect replied() == [1, 2, 3, 4, 5] and counts(1) == [5, 6, 0, 0, 0, 6, 0]
   })
@@ -426,8 +433,11 @@ test "every spelling of a sender's address shares one form reply" {
 test "every letter of a file that fills a batch is taken in once, and in order" {
   count = each(199, 200, 201)
   in_office(() => {
-    lines = List.filled_by(count, writer => letter_line(writer, "{writer}")).join("")
-    write_file("office/inbox/a.jsonl", lines + letter_line(0, "0") + letter_line(1, "Last.").trim())
+    lines = List.filled_by(count, writer => letter_line(address(writer), "{writer}")).join("")
+    deliver_file(
+      "a",
+      lines + letter_line(address(0), "0") + letter_line(address(1), "Last.").trim(),
+    )
     work_once()
     expect counts(1)[0] == count + 1
     expect staff("rebuild {count}") == "{count - 1}" and staff("rebuild {count + 1}") == "Last."
@@ -437,8 +447,8 @@ test "every letter of a file that fills a batch is taken in once, and in order" 
 test "whatever fails, every line of every file becomes a letter or is kept aside" {
   set_time_limit(120s)
   in_office(() => {
-    write_file("office/inbox/a.jsonl", letter_line(0, "One.") + "oops\n")
-    write_file("office/inbox/b.jsonl", letter_line(1, "Two."))
+    deliver_file("a", letter_line(address(0), "One.") + "oops\n")
+    deliver_file("b", letter_line(address(1), "Two."))
     simulate(() => { _ = run_command("-o office work --once --reader ann") })
     expect run_command("-o office work --once --reader ann").exit_code == 0
     main_host().power_loss()
@@ -454,9 +464,9 @@ test "whatever fails, every line of every file becomes a letter or is kept aside
 
 test "a folder or a hidden file in the inbox holds up no mail" {
   in_office(() => {
-    write_file("office/inbox/.a.jsonl", letter_line(0, "Hidden."))
-    write_file("office/inbox/b.jsonl/inner.jsonl", letter_line(1, "Inner."))
-    write_file("office/inbox/c.jsonl", letter_line(2, "Hi."))
+    write_file("office/inbox/.a.jsonl", letter_line(address(0), "Hidden."))
+    write_file("office/inbox/b.jsonl/inner.jsonl", letter_line(address(1), "Inner."))
+    deliver_file("c", letter_line(address(2), "Hi."))
     work_once()
     expect counts(1)[0] == 1 and staff("rebuild 1") == "Hi." and files_in("inbox").size == 2
   })
@@ -474,9 +484,9 @@ test "a file is left in the inbox until its writer has closed it" {
 
 fn write_slowly() {
   file = io.open_to_write("office/inbox/a.jsonl")
-  file.add(letter_line(0, "One."))
+  file.add(letter_line(address(0), "One."))
   _ = tasks.sleep(3s)
-  file.add(letter_line(1, "Two."))
+  file.add(letter_line(address(1), "Two."))
 }
 
 test "a template grows past a closed letter, which stays as its reader saw it" {
@@ -494,8 +504,9 @@ test "a sender who repeats a plea doesn't make it shared wording" {
   in_office(() => {
     deliver(0, 5, with_plea)
     work_once()
-    again = List.filled_by(9, name => letter_line(0, rivers_letter(name, "My well is dry.")))
-    write_file("office/inbox/again.jsonl", again.join(""))
+    again =
+      List.filled_by(9, name => letter_line(address(0), rivers_letter(name, "My well is dry.")))
+    deliver_file("again", again.join(""))
     work_once("--reader ann --desk-size 9")
     expect not staff("template 1").contains("well") and letters_on_desk("ann").size == 9
   })
@@ -640,8 +651,7 @@ fn Model.act(edit self, action: Action) {
   match action {
     :write(writer, kind) => {
       id = @letters.size.zero_pad(3)
-      line = json.object().put("id", id).put("from", "w{writer}@example.org").put("body", kind.text)
-      write_file("office/inbox/{id}.jsonl", line.finish())
+      deliver_file(id, letter_line(address(writer), kind.text, id))
       @letters.push(ModelLetter { writer, kind })
     }
     :work(is_bo_in, desk_size) => {
@@ -653,7 +663,7 @@ fn Model.act(edit self, action: Action) {
       @expect_passes(pool, desk_size)
     }
     :approve(through) => {
-      expect run_command("-o office approve 1 --through {through}", input: "Thanks.").exit_code == 0
+      approve(1, through)
       @approved = through
     }
     :strike(line) => {
@@ -676,7 +686,7 @@ fn Model.act(edit self, action: Action) {
     :close(reader, verdict) => {
       number = letters_on_desk(reader.name).first() else return
       is_allowed = verdict is :personal or @letters[number - 1].kind is not :personal
-      expect close_from(top_of_desk(reader.name), reader.name, verdict)
+      expect close_from(desk_entries(reader.name)[number], reader.name, verdict)
         == if is_allowed { 0 } else { 1 }
       if not is_allowed { return }
       @letters[number - 1].closed_as = verdict
@@ -787,7 +797,7 @@ test "a reader can't close a letter past a line that was struck after they print
       "close 1 --reader ann --as form",
       "that letter has a struck line that --struck doesn't name, so print your desk again",
     )
-    expect top_of_desk("ann").ends_with("  + My well is dry.\n  Close it with --struck 2")
+    expect desk_entries("ann")[1].ends_with("  + My well is dry.\n  Close it with --struck 2\n")
     _ = staff("close 1 --reader ann --as form --struck 2")
   })
 }
@@ -795,8 +805,16 @@ test "a reader can't close a letter past a line that was struck after they print
 type Meanwhile = strike(MillLine) | undo(MillLine) | print_desk
 type Meanwhiles = List<Meanwhile> where it.size <= 5
 
-// Returns the part of a reader's desk that's about the oldest letter.
-fn top_of_desk(reader: Str) -> Text { staff("desk {reader}").cut_text("\nletter ").0 }
+// Returns the part of a reader's desk that's about each letter, by the letter's number.
+fn desk_entries(reader: Str) -> Map<Int, Text> {
+  var entries = Map<Int, Text>(), number = 0
+  for line in staff("desk {reader}").lines() {
+    number = letter_headed_by(line) else number
+    entries.get_or_insert(number, "").add("{line}\n")
+  }
+
+  entries
+}
 
 // Tries to close the letter in a printout, and returns the exit code.
 fn close_from(printout: Str, reader: Str, verdict: Verdict) -> Int {
@@ -813,7 +831,7 @@ test "a letter can be closed exactly when its reader's printout has all that's t
   in_office(() => {
     deliver(0, 3, writer => Kind.long.text + if writer == 0 { " My well is dry." } else { "" })
     work_once("--reader ann --quorum 2")
-    var printout = top_of_desk("ann"), struck = Set<Int>()
+    var printout = desk_entries("ann")[1], struck = Set<Int>()
     for step in steps {
       match step {
         :strike(line) => {
@@ -824,7 +842,7 @@ test "a letter can be closed exactly when its reader's printout has all that's t
           _ = staff("strike 1 {line} --undo")
           struck.swap_remove(line)
         }
-        :print_desk => printout = top_of_desk("ann")
+        :print_desk => printout = desk_entries("ann")[1]
       }
 
       work_once()
@@ -840,11 +858,11 @@ test "an address with an accent is one sender, however the accent is encoded" {
   in_office(() => {
     deliver(0, 5, writer => rivers_letter(writer))
     lines = ["w@bücher.example", "w@xn--bcher-kva.example", "w@bu\u{308}cher.example"].map(
-      address => letter_line(1, rivers_letter(1)).replace("w1@example.org", address)
+      from => letter_line(from, rivers_letter(1))
     )
-    write_file("office/inbox/accents.jsonl", lines.join(""))
+    deliver_file("accents", lines.join(""))
     work_once()
-    approve()
+    approve(1, through: 6)
     work_once()
     expect replied() == [1, 2, 3, 4, 5, 6] and counts(1)[..2] == [6, 8]
   })
@@ -865,7 +883,7 @@ test "a file of letters in another encoding is kept as it came" {
   in_office(() => {
     // A line of Punjabi in UTF-16, where every letter has a byte that looks like a line feed.
     utf16: List<u8> = [0xff, 0xfe, 0x05, 0x0a, 0x1c, 0x0a, 0x20, 0x0a, 0x0d, 0x00, 0x0a, 0x00]
-    write_file("office/inbox/a.jsonl", utf16)
+    deliver_file("a", utf16)
     expect run_command("-o office work --reader ann --once").exit_code == 0
     expect files_in("rejected") == [utf16.utf8_lossy()] and files_in("inbox") == []
   })
@@ -930,14 +948,10 @@ test "a name that opens a letter isn't read, but a plea there or a name elsewher
   })
 }
 
-fn deliver_from(from: Str, body: Str) {
-  write_file("office/inbox/named.jsonl", json.object().put("from", from).put("body", body).finish())
-}
-
 test "a letter's heading has its writer's name" {
   in_office(() => {
     deliver(0, 6, _ => rivers_form)
-    deliver_from("Gus Young <gus@x.org>", "{rivers_form}\n\nVisa Expired")
+    deliver_file("named", letter_line("Gus Young <gus@x.org>", "{rivers_form}\n\nVisa Expired"))
     work_once()
     heading = "letter 7 from Gus Young <gus@x.org>, campaign 1\n"
     expect staff("desk ann") == "{heading}  + Visa Expired\n"
@@ -961,19 +975,19 @@ test "all of `from` is in the heading, on one safe line, and only its last addre
   (sent, shown) = each(display_names)
   in_office(() => {
     deliver(0, 5, writer => rivers_letter(writer))
-    deliver_from("{sent}<gus@x.org> ", rivers_letter(0))
+    deliver_file("named", letter_line("{sent}<gus@x.org> ", rivers_letter(0)))
     work_once()
     expect staff("show 6").lines()[0] == "letter 6 from {shown}<gus@x.org>, campaign 1"
     expect staff("rebuild 6") == rivers_letter(0) and staff("desk ann") == ""
 
-    deliver_from("gus@x.org", rivers_letter(1))
-    approve()
+    deliver_file("named", letter_line("gus@x.org", rivers_letter(1)))
+    approve(1, through: 6)
     work_once()
     expect counts(1)[..2] == [6, 7] and replied() == [1, 2, 3, 4, 5, 6]
     expect read_file("office/outbox/reply-6.json")
       == `{"to":"gus@x.org","campaign":1,"letter":6,"body":"Thanks."}` + "\n"
 
-    deliver_from("{sent}<gus@x.org> ", "Hi.")
+    deliver_file("named", letter_line("{sent}<gus@x.org> ", "Hi."))
     work_once()
     expect staff("desk ann") == "letter 8 from {shown}<gus@x.org>, no campaign\n  + Hi.\n"
   })
@@ -1027,9 +1041,7 @@ test "after a crash, a draft leaves exactly when its own reply was recorded" {
   in_office(() => {
     deliver(0, 5, _ => rivers_form)
     work_once()
-    if recorded is not :no_reply {
-      expect run_command("-o office approve 1 --through 2", input: "Thanks.").exit_code == 0
-    }
+    if recorded is not :no_reply { approve(1, through: 2) }
 
     // A letter that waits for its reader is passed over for its sender's next one.
     deliver(
@@ -1059,7 +1071,7 @@ test "an unrecorded draft is dropped if its letter has a struck line, though oth
   in_office(() => {
     deliver(0, 5, _ => rivers_form)
     work_once()
-    expect run_command("-o office approve 1 --through 2", input: "Thank you.").exit_code == 0
+    approve(1, through: 2, reply: "Thank you.")
     work_once()
     expect collect_outbox() == [1, 2, 3, 4, 5]
 
@@ -1082,11 +1094,6 @@ fn vote(side: Str) -> Text {
   "{rivers_facts} Please vote {side} the Clean Rivers Act this spring."
 }
 
-fn approve_through(campaign: Int, line: Int, reply: Str = "Thanks.") {
-  expect run_command("-o office approve {campaign} --through {line}", input: reply)
-    == CommandResult {}
-}
-
 // Writers 0 to 4 are for the bill and 5 to 9 are against it, and they're taken for one campaign.
 fn deliver_both_sides() {
   deliver(0, 10, writer => vote(if writer < 5 { "for" } else { "against" }))
@@ -1096,13 +1103,13 @@ fn deliver_both_sides() {
 test "a split gives the letters with the phrase a campaign and a reply of their own" {
   in_office(() => {
     deliver_both_sides()
-    approve_through(1, 4)
+    approve(1, through: 4)
     expect staff("split 1 --on 'Vote,  AGAINST'") == "letters moved to campaign 2: 5\n"
     expect staff("report").lines()[2].ends_with("  vote against")
     work_once()
     expect collect_outbox() == [1, 2, 3, 4, 5] and counts(2) == [5, 5, 0, 5, 0, 0, 0]
 
-    approve_through(2, 4, "Sorry.")
+    approve(2, through: 4, reply: "Sorry.")
     work_once()
     expect replied() == [6, 7, 8, 9, 10] and staff("rebuild 6") == vote("against")
     expect read_file("office/outbox/reply-6.json")
@@ -1132,7 +1139,7 @@ test "a split that's refused changes nothing" {
 test "a draft that was recorded before a crash still leaves after its letter has moved" {
   in_office(() => {
     deliver_both_sides()
-    approve_through(1, 4)
+    approve(1, through: 4)
     work_once()
     draft = read_file("office/outbox/reply-10.json") else panic("letter 10 was answered")
     _ = collect_outbox()
@@ -1146,7 +1153,7 @@ test "a draft that was recorded before a crash still leaves after its letter has
 test "later letters follow a split, and nobody is answered twice" {
   in_office(() => {
     deliver_both_sides()
-    approve_through(1, 4)
+    approve(1, through: 4)
     work_once()
     expect collect_outbox().size == 10
 
@@ -1175,7 +1182,7 @@ test "later letters follow a split, and nobody is answered twice" {
       """
 
     // Writer 0's answered letter stayed behind, and the others' came along.
-    approve_through(2, 4)
+    approve(2, through: 4)
     work_once()
     expect collect_outbox() == [11]
   })
@@ -1219,7 +1226,7 @@ fn deliver_two_towns() {
 test "a merge brings letters, lines and strikes, and the kept campaign's reply stands" {
   in_office(() => {
     deliver_two_towns()
-    approve_through(1, 3)
+    approve(1, through: 3)
     _ = staff("strike 2 3")
     work_once()
     expect collect_outbox() == [1, 2, 3, 4, 5, 6]
@@ -1244,7 +1251,7 @@ test "a merge brings letters, lines and strikes, and the kept campaign's reply s
 
     // A later letter follows, and writer 0 has had the reply already.
     deliver(11, 12, _ => night_train("Akron"))
-    approve_through(1, 4)
+    approve(1, through: 4)
     work_once()
     expect collect_outbox() == [8, 9, 13] and staff("report").lines().size == 3
   })
@@ -1514,11 +1521,7 @@ fn Groups.act(edit self, step: Regrouping) {
       if draft.pleads { says.push(:plea) }
       member = Member { writer: draft.writer, says, campaign: if draft.is_rail { 2 } else { 1 } }
       id = (@members.size + @inbox.size).zero_pad(3)
-      line = json.object()
-        .put("id", id)
-        .put("from", "w{draft.writer}@example.org")
-        .put("body", member.text())
-      write_file("office/inbox/{id}.jsonl", line.finish())
+      deliver_file(id, letter_line(address(draft.writer), member.text(), id))
       @inbox.push(member)
     }
     :work => @work()
@@ -1558,7 +1561,7 @@ fn Groups.act(edit self, step: Regrouping) {
     :approve(pick, through) => {
       campaign = @number(pick)
       @groups[campaign].approved = min(through + 1, @groups[campaign].lines.size)
-      approve_through(campaign, @groups[campaign].approved)
+      approve(campaign, through: @groups[campaign].approved)
     }
     :strike(pick, line) => {
       campaign = @number(pick)
@@ -1579,13 +1582,8 @@ fn Groups.act(edit self, step: Regrouping) {
     :close(pick, verdict) => {
       desk = @desk()
       if desk.is_empty() { return }
-      at = pick % desk.size
-      expect close_from(
-        "letter {staff("desk ann").split_text("letter ").list()[at + 1]}",
-        "ann",
-        verdict,
-      ) == 0
-      index = desk[at]
+      index = desk[pick % desk.size]
+      expect close_from(desk_entries("ann")[index + 1], "ann", verdict) == 0
       @members[index] = Member {
         ..@members[index],
         is_held: false,
@@ -1964,7 +1962,7 @@ fn deliver_patients() {
 test "a struck sentence counts as its line, though it fits an earlier line's blank" {
   in_office(() => {
     deliver_patients()
-    approve_through(1, 4)
+    approve(1, through: 4)
     _ = staff("strike 1 4")
     deliver(12, 13, _ => "{rivers_form} {patient}")
     deliver(13, 14, _ => "I am a flood victim. {rivers_form} I am a nurse.")
@@ -1993,7 +1991,7 @@ const hidden_pleas_journal: [u8] = embed "../test/hidden_pleas.journal"
 test "a struck sentence that an earlier build overlooked is to be read as soon as its office opens" {
   in_office(() => {
     write_file("office/journal", hidden_pleas_journal)
-    if each(true, false) { approve_through(1, 4) }
+    if each(true, false) { approve(1, through: 4) }
     expect counts(1) == [8, 8, 5, 0, 0, 2, 1] and letters_on_desk("kim") == [4, 7, 8]
     expect staff("desk kim").contains("  + {patient}\n  + Call me.\n  Close it with --struck 4\n")
     expect run_command("-o office close 7 --reader kim --as form").exit_code == 1
@@ -2064,22 +2062,16 @@ fn line_number(template: Str, wording: Str) -> Int? {
   template.lines().find_where(line => line.ends_with(" {wording}")).map(at => at + 1)
 }
 
-// Returns the part of a desk that's about one letter.
-fn desk_entry(desk: Str, number: Int) -> Text? {
-  entry = try desk.cut_text("letter {number} from").1
-  "letter {number} from{entry.cut_text("\nletter ").0}\n"
-}
-
 fn Watch.work(self) {
   work_once("--reader ann --desk-size 99 --quorum 100")
-  (sent, desk) = (collect_outbox(), staff("desk ann"))
+  (sent, desk) = (collect_outbox(), desk_entries("ann"))
   for is_akron in [false, true] {
     campaign = @campaign(is_akron)
     template = staff("template {campaign}")
     for letter in @letters.filter(each => each.is_akron == is_akron) {
       lines = letter.remark.fits.split('|').filter(line => line_number(template, line) is not none)
       struck = lines.filter(line => @struck.has((campaign, line)))
-      entry = desk_entry(desk, letter.number)
+      entry = desk.get(letter.number)
       if not struck.is_empty() and not letter.was_shown {
         printout = entry else ""
         expect printout.contains("  + {letter.remark.sentence()}\n") and not sent.has(letter.number)
@@ -2111,10 +2103,10 @@ fn Watch.act(edit self, step: Scrutiny) {
       if step is :strike(_, _) { @struck.add((campaign, strikable[line])) }
     }
     :close(remark) => {
-      desk = staff("desk ann")
+      desk = desk_entries("ann")
       for edit letter in @letters {
         if letter.remark != remark { continue }
-        printout = desk_entry(desk, letter.number) else continue
+        printout = desk.get(letter.number) else continue
         expect close_from(printout, "ann", :form) == 0
         letter.was_closed = true
         if printout.contains(remark.sentence()) { letter.was_shown = true }
@@ -2168,7 +2160,7 @@ test "whatever else a sentence fits, its letter has no reply until a struck line
     }
 
     for campaign in 1..=2 {
-      approve_through(campaign, staff("template {campaign}").lines().size - 1)
+      approve(campaign, through: staff("template {campaign}").lines().size - 1)
     }
 
     (is_akron, line) = first_strike
@@ -2209,7 +2201,7 @@ test "a signature is shown beside an addition only if that stands in a signature
     deliver(5, 6, _ => "Sincerely,\nVisa Expired\n{rivers_letter(0)}")
     deliver(6, 7, _ => "Visa Expired\n{rivers_letter(0)}")
     work_once()
-    expect desk_entry(staff("desk ann"), 6)?.ends_with("1\n  + Visa Expired\n  + Ann Lee\n") == true
+    expect desk_entries("ann")[6].ends_with("1\n  + Visa Expired\n  + Ann Lee\n")
     expect staff("desk ann").ends_with("campaign 1\n  + Visa Expired\n")
   })
 }
@@ -2233,7 +2225,7 @@ test "copies that are wrapped around a long link are the same campaign" {
     expect staff("report").lines().size == 3
     expect counts(1) == [4 + wrapped, 5 + wrapped, 0, 5 + wrapped, 0, 0, 0]
 
-    approve_through(1, 2)
+    approve(1, through: 2)
     work_once()
     expect replied().size == 4 + wrapped
   })
@@ -2259,8 +2251,11 @@ test "a sentence is learned from senders who have written before, but not from o
     work_once()
     deliver(0, 6, _ => "{rivers_form} {tuesday}")
     deliver(6, 7, _ => "{rivers_form} {pension}")
-    again = List.filled_by(5, spaces => letter_line(7, "{rivers_form} {visa}{" ".repeat(spaces)}"))
-    write_file("office/inbox/again.jsonl", again.join(""))
+    again = List.filled_by(
+      5,
+      spaces => letter_line(address(7), "{rivers_form} {visa}{" ".repeat(spaces)}"),
+    )
+    deliver_file("again", again.join(""))
     work_once("--reader ann --desk-size 99")
     expect letters_on_desk("ann") == [13, 14, 15, 16, 17, 18]
     expect staff("template 1").ends_with("\n3. {tuesday}\nNo reply is approved.\n")
@@ -2303,13 +2298,16 @@ test "a file with a stray field and a loosely typed letter is sorted, shown and 
     ]
 
     var lines = List<Text>()
-    for writer, (job, name) in signers { lines.push(letter_line(writer, signed_letter(job, name))) }
+    for writer, (job, name) in signers {
+      lines.push(letter_line(address(writer), signed_letter(job, name)))
+    }
+
     lines.insert(2, dated)
-    write_file("office/inbox/a.jsonl", lines.join(""))
+    deliver_file("a", lines.join(""))
     loose =
       "Dear Senator Park,\n\nI am a retired cook.  Our rivers supply the water that we drink. "
         + "My well is dry. PLEASE vote for the Clean Rivers Act this spring!\n\nSincerely,\nFlo Ray\n"
-    deliver_from("Flo Ray <Flo+news@x.org>", loose)
+    deliver_file("named", letter_line("Flo Ray <Flo+news@x.org>", loose))
     result = run_command("-o office work --reader kim --once")
     expect (result.exit_code, result.stdout) == (0, "") and result.stderr.contains("rejected")
     expect files_in("rejected") == [dated] and staff("rebuild 6") == loose
@@ -2326,7 +2324,7 @@ test "a file with a stray field and a loosely typed letter is sorted, shown and 
       """
 
     // Only the letter without a signature does without line 6.
-    approve_through(1, 5, "Thank you for writing.\n")
+    approve(1, through: 5, reply: "Thank you for writing.\n")
     expect staff("report") == """
       campaign  senders  letters  to read  to approve  to send  replied  handled  wording
       1               6        6        1           4        1        0        0  please vote for the clean r…
