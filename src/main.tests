@@ -525,7 +525,7 @@ test "a letter stays in its campaign when it fits a later one better" {
   })
 }
 
-// A model of the whole office, written from the rules. Its campaign has two lines.
+// The campaign has these two lines.
 const mill_lines: List<Text> = ["Save the old mill by the river.", "Act now."]
 
 table Kind | text: Str                                         | lines: Int | own: Str {
@@ -567,14 +567,15 @@ fn ModelLetter.verdict(self) -> Verdict? {
   if @strikes.is_empty() { @closed_as } else { none }
 }
 
-type Model {
+// Says what's on each desk and which replies go out, through strikes, closings and passes.
+type DeskModel {
   letters: List<ModelLetter> = [],
   struck: Set<Int> = Set(),
   approved: Int = 0,
   answered: Set<Int> = Set(),
 }
 
-fn Model.to_read(self, letter: ModelLetter) -> List<Text> {
+fn DeskModel.to_read(self, letter: ModelLetter) -> List<Text> {
   var sentences = List<Text>()
   if letter.verdict() is not none { return sentences }
   for line in 1..=letter.kind.lines {
@@ -586,7 +587,7 @@ fn Model.to_read(self, letter: ModelLetter) -> List<Text> {
 }
 
 // Returns the numbers of the letters that get a form reply now.
-fn Model.reply(edit self) -> List<Int> {
+fn DeskModel.reply(edit self) -> List<Int> {
   var numbers = List<Int>()
   for index, letter in @letters {
     will_do = letter.verdict() != :personal and @to_read(letter).is_empty()
@@ -599,7 +600,7 @@ fn Model.reply(edit self) -> List<Int> {
 }
 
 // Every letter that's to be read is on one desk, with all that's to be read, unless they're full.
-fn Model.expect_desks(self, pool: [Reader], desk_size: Int) {
+fn DeskModel.expect_desks(self, pool: [Reader], desk_size: Int) {
   var held = List<Int>()
   for reader in Reader.all {
     numbers = letters_on_desk(reader.name)
@@ -617,7 +618,7 @@ fn Model.expect_desks(self, pool: [Reader], desk_size: Int) {
 }
 
 // A reader has the letters that were passed to them, as far as they fit, and just those say so.
-fn Model.expect_passes(edit self, pool: [Reader], desk_size: Int) {
+fn DeskModel.expect_passes(edit self, pool: [Reader], desk_size: Int) {
   for reader in Reader.all {
     var due = List<Int>()
     for index in 0..@letters.size {
@@ -647,7 +648,7 @@ fn Model.expect_passes(edit self, pool: [Reader], desk_size: Int) {
   }
 }
 
-fn Model.act(edit self, action: Action) {
+fn DeskModel.act(edit self, action: Action) {
   match action {
     :write(writer, kind) => {
       id = @letters.size.zero_pad(3)
@@ -709,7 +710,7 @@ test "whatever staff do, the desks, the replies and the counts agree with a mode
 ) {
   set_time_limit(120s)
   in_office(() => {
-    var model = Model {}
+    var model = DeskModel {}
     for writer in 0..2 { model.act(:write(writer, :long)) }
     work_once("--reader ann --quorum 2")
 
@@ -734,7 +735,7 @@ test "in an office that passes letters all the time, the desks agree with the mo
 ) {
   set_time_limit(120s)
   in_office(() => {
-    var model = Model {}
+    var model = DeskModel {}
     for writer in 0..2 { model.act(:write(writer, :long)) }
     work_once("--reader ann --quorum 2")
     for kind in [Kind.pleading, :personal, :pleading, :pleading] { model.act(:write(2, kind)) }
@@ -762,7 +763,7 @@ test "a closing stands exactly when every strike on its letter since then is und
 ) {
   set_time_limit(120s)
   in_office(() => {
-    var model = Model {}
+    var model = DeskModel {}
     for writer in 0..2 { model.act(:write(writer, :long)) }
     work_once("--reader ann --quorum 2")
     model.act(:write(2, :pleading))
@@ -1365,8 +1366,6 @@ test "a merged letter isn't revisited if the kept template would hide its struck
   })
 }
 
-// A model of splits and merges, written from the rules. It knows a line by its wording, and has one
-// reader, whose desk is never full.
 table Saying | text: Str                                 | phrase: Str {
   mill       | "Save the old mill by the river."         | "old mill"
   rail       | "Fund passenger rail in the next budget." | "FUND"
@@ -1417,7 +1416,9 @@ data Group {
   served: Set<Int> = Set(),  // the writers who are owed no reply
 }
 
-type Groups {
+// Says what the report, the desk and the replies are, through splits and merges. It knows a line by
+// its wording, and has one reader, whose desk is never full.
+type RegroupingModel {
   groups: Map<Int, Group>,
   last_number: Int = 2,
   members: List<Member> = [],
@@ -1425,16 +1426,16 @@ type Groups {
   moves: List<(Int, Saying?, Int)> = [],  // from where, on what if it's a split, and to where
 }
 
-fn Groups.number(self, pick: Pick) -> Int { @groups.keys().sorted()[pick % @groups.size] }
+fn RegroupingModel.number(self, pick: Pick) -> Int { @groups.keys().sorted()[pick % @groups.size] }
 
-fn Groups.to_read(self, member: Member) -> List<Saying> {
+fn RegroupingModel.to_read(self, member: Member) -> List<Saying> {
   if member.verdict() is not none { return [] }
   member.says.filter(
     saying => not member.lines.has(saying) or @groups[member.campaign].struck.has(saying)
   )
 }
 
-fn Groups.stage(self, member: Member) -> Stage {
+fn RegroupingModel.stage(self, member: Member) -> Stage {
   group = @groups[member.campaign]
   if @to_read(member) != [] { return :needs_reader }
   if member.verdict() == :personal { return :handled }
@@ -1446,13 +1447,13 @@ fn Groups.stage(self, member: Member) -> Stage {
   }
 }
 
-fn Groups.desk(self) -> List<Int> {
+fn RegroupingModel.desk(self) -> List<Int> {
   List
     .filled_by(@members.size, index => index)
     .filter(index => @members[index].is_held and @to_read(@members[index]) != [])
 }
 
-fn Groups.strike(edit self, campaign: Int, line: Saying) {
+fn RegroupingModel.strike(edit self, campaign: Int, line: Saying) {
   if not @groups[campaign].struck.add(line) { return }
   for edit member in @members {
     if member.campaign == campaign and member.lines.has(line) {
@@ -1463,7 +1464,7 @@ fn Groups.strike(edit self, campaign: Int, line: Saying) {
 }
 
 // Makes a split or a merge, and returns what the command prints.
-fn Groups.move(edit self, from: Int, saying: Saying?, to: Int) -> Text {
+fn RegroupingModel.move(edit self, from: Int, saying: Saying?, to: Int) -> Text {
   @moves.push((from, saying, to))
   var count = 0
   for edit member in @members {
@@ -1476,7 +1477,7 @@ fn Groups.move(edit self, from: Int, saying: Saying?, to: Int) -> Text {
   "letters moved to campaign {to}: {count}\n"
 }
 
-fn Groups.work(edit self) {
+fn RegroupingModel.work(edit self) {
   for member in replace(edit @inbox, []) {
     var campaign = member.campaign
     for (from, saying, to) in @moves {
@@ -1512,7 +1513,7 @@ fn Groups.work(edit self) {
   expect collect_outbox() == sent
 }
 
-fn Groups.act(edit self, step: Regrouping) {
+fn RegroupingModel.act(edit self, step: Regrouping) {
   match step {
     :write(draft) => {
       var says: List<Saying> = [if draft.is_rail { :rail } else { :mill }]
@@ -1594,7 +1595,7 @@ fn Groups.act(edit self, step: Regrouping) {
   }
 }
 
-fn Groups.expect_report_and_desk(self) {
+fn RegroupingModel.expect_report_and_desk(self) {
   rows = @groups.keys().sorted().map(campaign => {
     members = @members.filter(member => member.campaign == campaign)
     totals: List<Int> = [campaign, Set.of(members.map(member => member.writer)).size, members.size]
@@ -1617,8 +1618,8 @@ fn Groups.expect_report_and_desk(self) {
 
 // The mill's campaign has one more line, and the rail's has two. Some letters have had replies,
 // some are closed, and some are on the desk.
-fn busy_groups() -> Groups {
-  var model = Groups {
+fn busy_office() -> RegroupingModel {
+  var model = RegroupingModel {
     groups: Map.of_pairs([
       (1, Group { lines: [:mill, :act] }),
       (2, Group { lines: [:rail, :vote, :act] }),
@@ -1655,7 +1656,7 @@ test "through any splits and merges, the report, the desk and the replies agree 
 ) {
   set_time_limit(120s)
   in_office(() => {
-    var model = busy_groups()
+    var model = busy_office()
     for step in steps + [Regrouping.work] {
       model.act(step)
       model.expect_report_and_desk()
@@ -1676,7 +1677,7 @@ test "through any splits and merges, the report, the desk and the replies agree 
 test "splitting and merging back leaves the report and the desk as they were" {
   (campaign, saying) = (each(1, 2), each(Saying.act, :vote, :plea))
   in_office(() => {
-    var model = busy_groups()
+    var model = busy_office()
     for step in [Regrouping.strike(0, 1), :work, :strike(1, 1)] { model.act(step) }
     views: List<Text> = ["report", "desk ann", "template {campaign}"]
     before = views.map(view => staff(view))
@@ -2037,7 +2038,7 @@ type Scrutiny =
 
 type Scrutinies = List<Scrutiny> where it.size <= 12
 
-data Watched {
+data FollowedLetter {
   number: Int,
   is_akron: Bool,
   remark: Remark,
@@ -2046,15 +2047,16 @@ data Watched {
   was_closed: Bool = false,
 }
 
-// Follows some letters through strikes and a merge. It doesn't know what they're filed under.
-type Watch {
-  letters: List<Watched> = [],
+// Says which struck lines a reader has to be shown in some letters, through strikes and a merge. It
+// doesn't know what their sentences are filed under.
+type StruckSentenceModel {
+  letters: List<FollowedLetter> = [],
   count: Int,
   kept: Int? = none,
   struck: Set<(Int, Text)> = Set(),
 }
 
-fn Watch.campaign(self, is_akron: Bool) -> Int {
+fn StruckSentenceModel.campaign(self, is_akron: Bool) -> Int {
   @kept else if is_akron { 2 } else { 1 }
 }
 
@@ -2062,7 +2064,7 @@ fn line_number(template: Str, wording: Str) -> Int? {
   template.lines().find_where(line => line.ends_with(" {wording}")).map(at => at + 1)
 }
 
-fn Watch.work(self) {
+fn StruckSentenceModel.work(self) {
   work_once("--reader ann --desk-size 99 --quorum 100")
   (sent, desk) = (collect_outbox(), desk_entries("ann"))
   for is_akron in [false, true] {
@@ -2087,13 +2089,13 @@ fn Watch.work(self) {
   }
 }
 
-fn Watch.act(edit self, step: Scrutiny) {
+fn StruckSentenceModel.act(edit self, step: Scrutiny) {
   match step {
     :write(is_akron, remark, pleads) => {
       body = "{night_train(if is_akron { "Akron" } else { "Dayton" })}\n\n{remark.text}"
       deliver(@count, @count + 1, _ => body + if pleads { "\n\nHelp." } else { "" })
       @count += 1
-      @letters.push(Watched { number: @count, is_akron, remark, pleads })
+      @letters.push(FollowedLetter { number: @count, is_akron, remark, pleads })
     }
     :strike(is_akron, line) | :undo(is_akron, line) => {
       campaign = @campaign(is_akron)
@@ -2124,22 +2126,22 @@ fn Watch.act(edit self, step: Scrutiny) {
 }
 
 // Dayton's campaign has the lines with blanks and the patient's. Akron's has the other two.
-fn watched_office() -> Watch {
-  var watch = Watch { count: 0 }
+fn two_town_office() -> StruckSentenceModel {
+  var model = StruckSentenceModel { count: 0 }
   for letter in [
     "{night_train("Dayton")} I am a JOB.\n\nSincerely,\nNAME",
     "{night_train("Dayton")} I am a JOB. {patient}",
     "{night_train("Akron")} I am a hostage.\n\nSincerely,\nConcerned Citizen",
   ] {
-    deliver(watch.count, watch.count + 2, writer => {
+    deliver(model.count, model.count + 2, writer => {
       letter.replace("JOB", ["nurse", "farmer"][writer % 2]).replace("NAME", "Name{writer}")
     })
 
     work_once("--reader ann --quorum 2")
-    watch.count += 2
+    model.count += 2
   }
 
-  watch
+  model
 }
 
 test "whatever else a sentence fits, its letter has no reply until a struck line in it is read" (
@@ -2149,14 +2151,14 @@ test "whatever else a sentence fits, its letter has no reply until a struck line
 ) {
   set_time_limit(120s)
   in_office(() => {
-    var watch = watched_office()
+    var model = two_town_office()
     for remark in Remark.all {
-      for is_akron in [false, true] { watch.act(:write(is_akron, remark, closes_first)) }
+      for is_akron in [false, true] { model.act(:write(is_akron, remark, closes_first)) }
     }
 
-    watch.work()
+    model.work()
     if closes_first {
-      for remark in Remark.all { watch.act(:close(remark)) }
+      for remark in Remark.all { model.act(:close(remark)) }
     }
 
     for campaign in 1..=2 {
@@ -2164,10 +2166,10 @@ test "whatever else a sentence fits, its letter has no reply until a struck line
     }
 
     (is_akron, line) = first_strike
-    watch.act(:strike(is_akron, line))
-    for step in steps + [Scrutiny.work, :merge(is_akron), :work] { watch.act(step) }
-    for struck in 0..strikable.size { watch.act(:undo(false, struck)) }
-    watch.work()
+    model.act(:strike(is_akron, line))
+    for step in steps + [Scrutiny.work, :merge(is_akron), :work] { model.act(step) }
+    for struck in 0..strikable.size { model.act(:undo(false, struck)) }
+    model.work()
   })
 }
 
