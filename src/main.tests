@@ -1,4 +1,5 @@
-// These tests run the real main on a simulated machine.
+// What the tests in end_to_end/ share, and the tests of the command line as a whole. They all run
+// the real main on a simulated machine.
 import json
 import sim
 import tasks
@@ -7,71 +8,50 @@ import server/scenarios {
   read_file_bytes, run_command, start_command, wait, write_file,
 }
 import ./office { Stage }
-import ./samples { rivers_letter }
+import ./samples {
+  night_train, patient, pension, rivers_form, rivers_letter, visa, with_link, with_plea,
+}
 
 with scenarios
 
-fn in_office(scene: fn()) { scenarios.run(main, autostart: false, scene) }
+pub fn in_office(scene: fn()) { scenarios.run(main, autostart: false, scene) }
 
 // Runs a command that has to succeed, and returns what it prints.
-fn staff(command: Str) -> Text {
+pub fn staff(command: Str) -> Text {
   result = run_command("-o office {command}")
   expect (result.exit_code, result.stderr) == (0, "")
   result.stdout
 }
 
-fn work_once(options: Str = "--reader ann") { _ = staff("work --once {options}") }
+pub fn work_once(options: Str = "--reader ann") { _ = staff("work --once {options}") }
 
-fn expect_refusal(command: Str, message: Str) {
+pub fn expect_refusal(command: Str, message: Str) {
   expect run_command("-o office {command}")
     == CommandResult { exit_code: 1, stderr: "separator: {message}\n" }
 }
 
-fn address(writer: Int) -> Text { "w{writer}@example.org" }
+pub fn address(writer: Int) -> Text { "w{writer}@example.org" }
 
 // Returns a letter as a line of an inbox file. An `id` keeps it from being taken for a repeat.
-fn letter_line(from: Str, body: Str, id: Str = "") -> Text {
+pub fn letter_line(from: Str, body: Str, id: Str = "") -> Text {
   letter = json.object().put("from", from).put("body", body)
   (if id.is_empty() { letter } else { letter.put("id", id) }).finish() + "\n"
 }
 
 // The worker takes files in the order of their names.
-fn deliver_file(name: Str, contents: [u8]) { write_file("office/inbox/{name}.jsonl", contents) }
+pub fn deliver_file(name: Str, contents: [u8]) { write_file("office/inbox/{name}.jsonl", contents) }
 
 // Delivers a letter from each of the writers `from..to`.
-fn deliver(from: Int, to: Int, body: fn(Int) -> Text) {
+pub fn deliver(from: Int, to: Int, body: fn(Int) -> Text) {
   lines = List.filled_by(to - from, step => letter_line(address(from + step), body(from + step)))
   deliver_file(from.zero_pad(3), lines.join(""))
 }
 
 // Returns what each file in one of the office's folders holds.
-fn files_in(folder: Str, name_start: Str = "") -> List<Text> {
+pub fn files_in(folder: Str, name_start: Str = "") -> List<Text> {
   main_host().edit_disk((edit disk) => disk.files.filter_map((path, bytes) => {
     if path.contains("office/{folder}/{name_start}") { bytes.utf8_lossy() } else { none }
   }))
-}
-
-test "a letter is taken in once, however often it's delivered" {
-  in_office(() => {
-    for _ in 0..2 {
-      deliver_file("a", letter_line(address(0), " Hi.\r\n").repeat(2))
-      work_once()
-    }
-
-    expect staff("rebuild 1") == " Hi.\r\n" and files_in("inbox").is_empty()
-    expect_refusal("rebuild 2", "there's no letter with that number")
-  })
-}
-
-test "lines that aren't letters are kept aside, and other files are left alone" {
-  in_office(() => {
-    deliver_file("a", "oops\n\n" + letter_line(address(0), "Hi."))
-    write_file("office/inbox/b.jsonl.part", "half")
-    result = run_command("-o office work --reader ann --once")
-    expect result.exit_code == 0 and result.stderr.contains(`"a.jsonl", line 1: must be JSON`)
-    expect files_in("rejected") == ["oops\n"] and files_in("inbox") == ["half"]
-    expect staff("rebuild 1") == "Hi."
-  })
 }
 
 test "one worker runs at a time, and takes in mail until it's stopped" {
@@ -96,12 +76,8 @@ test "a wrong command line or folder is reported" {
   })
 }
 
-fn with_plea(writer: Int) -> Text {
-  rivers_letter(writer, if writer == 0 { "My well is dry." } else { "" })
-}
-
 // Returns the counts in one row of the report.
-fn counts(row: Int) -> List<Int> {
+pub fn counts(row: Int) -> List<Int> {
   staff("report").lines()[row].words().list()[1..].filter_map(word => word.to_int())
 }
 
@@ -147,18 +123,9 @@ test "a letter can't send commands to a terminal" {
   })
 }
 
-test "a sender who writes again is counted once" {
-  in_office(() => {
-    deliver(0, 5, with_plea)
-    deliver(3, 5, writer => rivers_letter(writer + 1))
-    work_once()
-    expect counts(1)[..2] == [5, 7]
-  })
-}
-
 fn letter_headed_by(line: Str) -> Int? { (try line.strip_prefix("letter ")).cut(' ').0.to_int() }
 
-fn letters_on_desk(reader: Str) -> List<Int> {
+pub fn letters_on_desk(reader: Str) -> List<Int> {
   staff("desk {reader}").lines().filter_map(line => letter_headed_by(line))
 }
 
@@ -193,13 +160,13 @@ test "desks are refilled as readers finish, and emptied when a reader leaves" {
   })
 }
 
-fn approve(campaign: Int, through: Int, reply: Str = "Thanks.") {
+pub fn approve(campaign: Int, through: Int, reply: Str = "Thanks.") {
   expect run_command("-o office approve {campaign} --through {through}", input: reply)
     == CommandResult {}
 }
 
 // Returns the letters whose replies are in the outbox.
-fn replied() -> List<Int> {
+pub fn replied() -> List<Int> {
   files_in("outbox", "reply-").map(reply => json.parse(reply).at("letter").int()).sorted()
 }
 
@@ -290,7 +257,7 @@ fn collect_outbox() -> List<Int> {
 }
 
 // Runs the worker after a crash. It says nothing, unless the crash tore the journal's last change.
-fn recover() {
+pub fn recover() {
   journal = read_file_bytes("office/journal") else []
   result = run_command("-o office work --once --reader ann")
   expect result.exit_code == 0
@@ -304,18 +271,6 @@ fn recover() {
   expect read_file_bytes("office/rejected/{kept}") is some(torn)
     and not torn.is_empty()
     and journal.ends_with(torn)
-}
-
-test "whatever fails, no letter is lost or taken in twice, and a campaign is found once" {
-  set_time_limit(120s)
-  in_office(() => {
-    deliver(0, 5, with_plea)
-    simulate(() => { _ = run_command("-o office work --once --reader ann") })
-    recover()
-    main_host().power_loss()
-    expect counts(1) == [5, 5, 1, 4, 0, 0, 0] and staff("report").lines().size == 3
-    expect staff("rebuild 1") == with_plea(0) and letters_on_desk("ann") == [1]
-  })
 }
 
 test "whatever fails, each sender gets exactly one form reply" {
@@ -419,76 +374,6 @@ test "a worker that's stopped while it waits sends nothing early" {
   })
 }
 
-test "every spelling of a sender's address shares one form reply" {
-  in_office(() => {
-    deliver(0, 5, writer => rivers_letter(writer))
-    deliver_file("again", letter_line("W1+again@Example.org", rivers_letter(1)))
-    work_once()
-    approve(1, through: 6)
-    work_once()
-    expect replied() == [1, 2, 3, 4, 5] and counts(1) == [5, 6, 0, 0, 0, 6, 0]
-  })
-}
-
-test "every letter of a file that fills a batch is taken in once, and in order" {
-  count = each(199, 200, 201)
-  in_office(() => {
-    lines = List.filled_by(count, writer => letter_line(address(writer), "{writer}")).join("")
-    deliver_file(
-      "a",
-      lines + letter_line(address(0), "0") + letter_line(address(1), "Last.").trim(),
-    )
-    work_once()
-    expect counts(1)[0] == count + 1
-    expect staff("rebuild {count}") == "{count - 1}" and staff("rebuild {count + 1}") == "Last."
-  })
-}
-
-test "whatever fails, every line of every file becomes a letter or is kept aside" {
-  set_time_limit(120s)
-  in_office(() => {
-    deliver_file("a", letter_line(address(0), "One.") + "oops\n")
-    deliver_file("b", letter_line(address(1), "Two."))
-    simulate(() => { _ = run_command("-o office work --once --reader ann") })
-    expect run_command("-o office work --once --reader ann").exit_code == 0
-    main_host().power_loss()
-    expect counts(1)[0] == 2
-      and [staff("rebuild 1"), staff("rebuild 2")].sorted() == ["One.", "Two."]
-    expect files_in("rejected").has("oops\n")
-
-    // The power cut can bring back a file whose move was cut short by a kill. It adds nothing.
-    expect run_command("-o office work --once --reader ann").exit_code == 0
-    expect counts(1)[0] == 2 and files_in("inbox") == []
-  })
-}
-
-test "a folder or a hidden file in the inbox holds up no mail" {
-  in_office(() => {
-    write_file("office/inbox/.a.jsonl", letter_line(address(0), "Hidden."))
-    write_file("office/inbox/b.jsonl/inner.jsonl", letter_line(address(1), "Inner."))
-    deliver_file("c", letter_line(address(2), "Hi."))
-    work_once()
-    expect counts(1)[0] == 1 and staff("rebuild 1") == "Hi." and files_in("inbox").size == 2
-  })
-}
-
-test "a file is left in the inbox until its writer has closed it" {
-  in_office(() => {
-    work_once()
-    _ = start_command("-o office work --reader ann")
-    main_host().run_function(() => write_slowly() catch e { panic("{e}") })
-    wait(2s)
-    expect staff("rebuild 1") == "One." and staff("rebuild 2") == "Two."
-  })
-}
-
-fn write_slowly() {
-  file = io.open_to_write("office/inbox/a.jsonl")
-  file.add(letter_line(address(0), "One."))
-  _ = tasks.sleep(3s)
-  file.add(letter_line(address(1), "Two."))
-}
-
 test "a template grows past a closed letter, which stays as its reader saw it" {
   in_office(() => {
     deliver(0, 5, writer => rivers_letter(writer, if writer == 0 { "Act now." } else { "" }))
@@ -535,7 +420,9 @@ table Kind | text: Str                                         | lines: Int | ow
   personal | "My case is stuck."                               | 0          | "My case is stuck."
 }
 
+// The models have few writers, so that the same one often writes again.
 type Writer = Int where 0 <= it <= 3
+
 type MillLine = Int where 1 <= it <= 2
 type Reader = ann | bo
 
@@ -855,20 +742,6 @@ test "a letter can be closed exactly when its reader's printout has all that's t
   })
 }
 
-test "an address with an accent is one sender, however the accent is encoded" {
-  in_office(() => {
-    deliver(0, 5, writer => rivers_letter(writer))
-    lines = ["w@bücher.example", "w@xn--bcher-kva.example", "w@bu\u{308}cher.example"].map(
-      from => letter_line(from, rivers_letter(1))
-    )
-    deliver_file("accents", lines.join(""))
-    work_once()
-    approve(1, through: 6)
-    work_once()
-    expect replied() == [1, 2, 3, 4, 5, 6] and counts(1)[..2] == [6, 8]
-  })
-}
-
 test "copies with a no-break space between their sentences are the same campaign" {
   in_office(() => {
     letter = "Save the old mill by the river. Our town has little else left."
@@ -879,19 +752,6 @@ test "copies with a no-break space between their sentences are the same campaign
     expect staff("report").lines().size == 3 and counts(1)[..3] == [5, 10, 0]
   })
 }
-
-test "a file of letters in another encoding is kept as it came" {
-  in_office(() => {
-    // A line of Punjabi in UTF-16, where every letter has a byte that looks like a line feed.
-    utf16: List<u8> = [0xff, 0xfe, 0x05, 0x0a, 0x1c, 0x0a, 0x20, 0x0a, 0x0d, 0x00, 0x0a, 0x00]
-    deliver_file("a", utf16)
-    expect run_command("-o office work --reader ann --once").exit_code == 0
-    expect files_in("rejected") == [utf16.utf8_lossy()] and files_in("inbox") == []
-  })
-}
-
-const rivers_form =
-  "Our rivers supply the water that we drink. Please vote for the Clean Rivers Act this spring."
 
 test "a letter is handled again when the strike that reopened it is undone" {
   in_office(() => {
@@ -946,51 +806,6 @@ test "a name that opens a letter isn't read, but a plea there or a name elsewher
 
       """
     expect staff("template 1").starts_with("1. [Name]\n")
-  })
-}
-
-test "a letter's heading has its writer's name" {
-  in_office(() => {
-    deliver(0, 6, _ => rivers_form)
-    deliver_file("named", letter_line("Gus Young <gus@x.org>", "{rivers_form}\n\nVisa Expired"))
-    work_once()
-    heading = "letter 7 from Gus Young <gus@x.org>, campaign 1\n"
-    expect staff("desk ann") == "{heading}  + Visa Expired\n"
-    expect staff("show 7").starts_with(heading)
-  })
-}
-
-// Each row has what may come before "<gus@x.org>" in `from`, and how a heading shows it.
-const display_names: List<(Text, Text)> = [
-  ("", ""),
-  (" \t Gus  Young\u{a0}", "Gus Young "),
-  (`"Young, Gus"`, `"Young, Gus"`),
-  ("Zoë 李 ", "Zoë 李 "),
-  ("Help me, my well is dry. ", "Help me, my well is dry. "),
-  ("Ann <ann@x.org>, Gus ", "Ann <ann@x.org>, Gus "),
-  ("Gus\r\nletter 9 from\u{2028}Ann ", "Gus letter 9 from Ann "),
-  ("Gus\u{1b}[2J\u{202e} ", "Gus\u{fffd}[2J\u{fffd} "),
-]
-
-test "all of `from` is in the heading, on one safe line, and only its last address is elsewhere" {
-  (sent, shown) = each(display_names)
-  in_office(() => {
-    deliver(0, 5, writer => rivers_letter(writer))
-    deliver_file("named", letter_line("{sent}<gus@x.org> ", rivers_letter(0)))
-    work_once()
-    expect staff("show 6").lines()[0] == "letter 6 from {shown}<gus@x.org>, campaign 1"
-    expect staff("rebuild 6") == rivers_letter(0) and staff("desk ann") == ""
-
-    deliver_file("named", letter_line("gus@x.org", rivers_letter(1)))
-    approve(1, through: 6)
-    work_once()
-    expect counts(1)[..2] == [6, 7] and replied() == [1, 2, 3, 4, 5, 6]
-    expect read_file("office/outbox/reply-6.json")
-      == `{"to":"gus@x.org","campaign":1,"letter":6,"body":"Thanks."}` + "\n"
-
-    deliver_file("named", letter_line("{sent}<gus@x.org> ", "Hi."))
-    work_once()
-    expect staff("desk ann") == "letter 8 from {shown}<gus@x.org>, no campaign\n  + Hi.\n"
   })
 }
 
@@ -1191,7 +1006,11 @@ test "later letters follow a split, and nobody is answered twice" {
 
 // Two of the 21 writers add a sentence, which is under a tenth of them.
 fn deliver_small_side() {
-  deliver(0, 21, writer => Kind.short.text + if writer < 2 { " Act now." } else { "" })
+  deliver(
+    0,
+    21,
+    writer => "Save the old mill by the river.{if writer < 2 { " Act now." } else { "" }}",
+  )
   work_once("--reader ann --quorum 2")
 }
 
@@ -1206,12 +1025,6 @@ test "a running worker learns from a new campaign's own letters, without new mai
     expect staff("template 2").contains("2. Act now.") and not staff("template 1").contains("Act")
     expect letters_on_desk("ann") == []
   })
-}
-
-const pension = "My pension has stopped."
-
-fn night_train(town: Str) -> Text {
-  "I ride the night train from {town} to work every single week. Please keep it running."
 }
 
 // Campaigns 1 and 2 have six letters each, and the last three of each have the pension line. Writer
@@ -1745,7 +1558,6 @@ test "a split or merge can come at any point in the worker's round" {
   })
 }
 
-const visa = "My wife's visa has been stuck since May."
 const passport = "My passport hasn't come, and I fly on Monday."
 const kim_and_lou = "--reader kim --reader lou"
 
@@ -1946,8 +1758,6 @@ test "readers who swap letters at once, while the worker runs, each get the othe
     })
   })
 }
-
-const patient = "I am a cancer patient."
 
 // Line 1 is "I am a [words].", and line 4 is the patient's sentence. Letters 1 to 6 have only jobs,
 // letter 7 has that sentence and no job, and letters 8 to 12 have both.
@@ -2208,14 +2018,6 @@ test "a signature is shown beside an addition only if that stands in a signature
   })
 }
 
-const report_link = "https://rivers.example.org/reports/2027/state-of-our-water.pdf"
-
-// `gap` is a line feed in a copy that's wrapped at 72 columns.
-fn with_link(gap: Str) -> Text {
-  "Please vote for the Clean Rivers Act this spring.\n\n"
-    + "The report at{gap}{report_link} shows{gap}that half of our rivers are unsafe."
-}
-
 test "copies that are wrapped around a long link are the same campaign" {
   in_office(() => {
     deliver(0, 5, _ => with_link(" "))
@@ -2281,58 +2083,6 @@ test "two subjects that strictly alternate are both learned" {
     deliver(0, count, writer => "Subject: {subjects[writer % 2]}\n\n{rivers_form}")
     work_once()
     expect counts(1) == [count, count, 0, count, 0, 0, 0]
-  })
-}
-
-fn signed_letter(job: Str, name: Str) -> Text {
-  "Dear Senator Park,\n\nI am a {job}. {rivers_form}\n\nSincerely,\n{name}"
-}
-
-test "a file with a stray field and a loosely typed letter is sorted, shown and approved" {
-  in_office(() => {
-    dated = `{"from": "gus@x.org", "body": "Hi.", "date": "2027-01-04"}` + "\n"
-    signers = [
-      ("nurse", "Ann Lee"),
-      ("farmer", "Bo Diaz"),
-      ("teacher", "Cy Wu"),
-      ("plumber", "Di Fox"),
-      ("student", ""),
-    ]
-
-    var lines = List<Text>()
-    for writer, (job, name) in signers {
-      lines.push(letter_line(address(writer), signed_letter(job, name)))
-    }
-
-    lines.insert(2, dated)
-    deliver_file("a", lines.join(""))
-    loose =
-      "Dear Senator Park,\n\nI am a retired cook.  Our rivers supply the water that we drink. "
-        + "My well is dry. PLEASE vote for the Clean Rivers Act this spring!\n\nSincerely,\nFlo Ray\n"
-    deliver_file("named", letter_line("Flo Ray <Flo+news@x.org>", loose))
-    result = run_command("-o office work --reader kim --once")
-    expect (result.exit_code, result.stdout) == (0, "") and result.stderr.contains("rejected")
-    expect files_in("rejected") == [dated] and staff("rebuild 6") == loose
-    expect staff("show 6") == """
-      letter 6 from Flo Ray <Flo+news@x.org>, campaign 1
-        line 1
-        line 2 [retired cook]
-        line 3
-        + My well is dry.
-        line 4 as: PLEASE vote for the Clean Rivers Act this spring!
-        line 5
-        line 6 [Flo Ray]
-
-      """
-
-    // Only the letter without a signature does without line 6.
-    approve(1, through: 5, reply: "Thank you for writing.\n")
-    expect staff("report") == """
-      campaign  senders  letters  to read  to approve  to send  replied  handled  wording
-      1               6        6        1           4        1        0        0  please vote for the clean r…
-      none            -        0        0           0        0        0        0
-
-      """
   })
 }
 
