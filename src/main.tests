@@ -81,49 +81,10 @@ pub fn counts(row: Int) -> List<Int> {
   staff("report").lines()[row].words().list()[1..].filter_map(word => word.to_int())
 }
 
-test "a letter can't send commands to a terminal" {
-  in_office(() => {
-    deliver(0, 1, _ => "Hi\u{1b}[2J")
-    work_once()
-    expect staff("show 1").ends_with("+ Hi\u{fffd}[2J\n")
-  })
-}
-
 fn letter_headed_by(line: Str) -> Int? { (try line.strip_prefix("letter ")).cut(' ').0.to_int() }
 
 pub fn letters_on_desk(reader: Str) -> List<Int> {
   staff("desk {reader}").lines().filter_map(line => letter_headed_by(line))
-}
-
-test "plain copies leave a desk when their campaign emerges, and only additions stay" {
-  in_office(() => {
-    deliver(0, 4, with_plea)
-    work_once()
-    expect letters_on_desk("ann") == [1, 2, 3, 4]
-
-    deliver(4, 5, with_plea)
-    work_once()
-    expect staff("desk ann") == "letter 1 from w0@example.org, campaign 1\n  + My well is dry.\n"
-  })
-}
-
-test "desks are refilled as readers finish, and emptied when a reader leaves" {
-  in_office(() => {
-    deliver(0, 6, writer => "Case {writer} is stuck.")
-    work_once("--reader ann --reader bo --desk-size 2")
-    expect letters_on_desk("ann") == [1, 3] and letters_on_desk("bo") == [2, 4]
-
-    expect_refusal("close 1 --reader bo --as personal", "that letter isn't on this reader's desk")
-    expect_refusal(
-      "close 1 --reader ann --as form",
-      "that letter is in no campaign, so there's no form reply for it",
-    )
-    _ = staff("close 1 --reader ann --as personal")
-    expect_refusal("close 1 --reader ann --as personal", "that letter has already been read")
-
-    work_once("--reader bo --desk-size 4")
-    expect letters_on_desk("ann") == [] and letters_on_desk("bo") == [2, 3, 4, 5]
-  })
 }
 
 pub fn approve(campaign: Int, through: Int, reply: Str = "Thanks.") {
@@ -134,62 +95,6 @@ pub fn approve(campaign: Int, through: Int, reply: Str = "Thanks.") {
 // Returns the letters whose replies are in the outbox.
 pub fn replied() -> List<Int> {
   files_in("outbox", "reply-").map(reply => json.parse(reply).at("letter").int()).sorted()
-}
-
-test "copies wait for an approved reply, and a letter with additions waits for its reader too" {
-  in_office(() => {
-    deliver(0, 5, with_plea)
-    deliver(4, 5, _ => rivers_letter(6))
-    work_once()
-    expect replied() == [] and counts(1) == [5, 6, 1, 5, 0, 0, 0]
-
-    approve(1, through: 6)
-    work_once()
-    expect replied() == [2, 3, 4, 5] and counts(1) == [5, 6, 1, 0, 0, 5, 0]
-    expect read_file("office/outbox/reply-2.json")
-      == `{"to":"w1@example.org","campaign":1,"letter":2,"body":"Thanks."}` + "\n"
-
-    verdict = each("form", "personal")
-    _ = staff("close 1 --reader ann --as {verdict}")
-    work_once()
-    expect replied().has(1) == (verdict == "form") and counts(1)[2] == 0
-  })
-}
-
-test "replies keep their pace while mail comes in, and across a restart" {
-  in_office(() => {
-    deliver(0, 9, writer => rivers_letter(writer))
-    work_once()
-    approve(1, through: 6)
-    running = start_command("-o office work --reader ann --pace 10s")
-    wait(5s)
-    for sent in 0..3 {
-      expect replied().size == sent and letters_on_desk("ann").size == sent
-      deliver(20 + sent, 21 + sent, writer => "Case {writer} is stuck.")
-      wait(10s)
-    }
-
-    running.signal(:kill)
-    _ = running.wait_for_exit(1s)
-    _ = start_command("-o office work --reader ann --pace 10s")
-    wait(9s)
-    expect replied().size == 3
-    wait(2s)
-    expect replied().size == 4
-  })
-}
-
-test "a reply that's replaced while the worker waits doesn't go out" {
-  in_office(() => {
-    deliver(0, 5, writer => rivers_letter(writer))
-    work_once()
-    approve(1, through: 6, reply: "Wrong.")
-    _ = start_command("-o office work --reader ann --pace 4s")
-    wait(2s)
-    approve(1, through: 6, reply: "Right.")
-    wait(30s)
-    expect replied().size == 5 and files_in("outbox").all(reply => reply.contains("Right."))
-  })
 }
 
 test "a struck line is read, even in letters that were closed" {
@@ -211,7 +116,7 @@ test "a struck line is read, even in letters that were closed" {
 }
 
 // Plays the mail system, which removes what it sends. Returns the letters that were answered.
-fn collect_outbox() -> List<Int> {
+pub fn collect_outbox() -> List<Int> {
   letters = replied()
   main_host().run_function(() => {
     for letter in letters {
@@ -239,25 +144,6 @@ pub fn recover() {
     and journal.ends_with(torn)
 }
 
-test "whatever fails, each sender gets exactly one form reply" {
-  set_time_limit(120s)
-  in_office(() => {
-    deliver(0, 2, _ => "Save the old mill.")
-    deliver(1, 2, _ => "SAVE THE OLD MILL!")
-    work_once("--reader ann --quorum 2")
-    approve(1, through: 1)
-
-    simulate(() => { _ = run_command("-o office work --once --reader ann") })
-    var sent = collect_outbox()
-    recover()
-    sent.append(collect_outbox())
-    main_host().power_loss()
-    work_once()
-    sent.append(collect_outbox())
-    expect sent == [1, 2]
-  })
-}
-
 table StaffCommand  | arguments: Str {
   close_as_form     | "close 1 --reader ann --as form"
   close_as_personal | "close 1 --reader ann --as personal"
@@ -277,44 +163,6 @@ test "two staff commands at once act as if one ran after the other" {
   })
 }
 
-test "readers work through every addition while mail comes in and replies go out" {
-  set_time_limit(120s)
-  in_office(() => {
-    deliver(0, 5, with_plea)
-    work_once()
-    approve(1, through: 6)
-    simulate(only: [], () => {
-      // Left to itself, the simulation can hold one file call for seconds, past the deadlines here.
-      sim.set_max_delay(50ms)
-      running = start_command("-o office work --reader ann --reader bo --desk-size 1")
-      deliver(5, 8, writer => "Case {writer} is stuck.")
-      finished = tasks.map(["ann", "bo"], reader => read_for_a_while(reader))
-      expect (finished[0] + finished[1]).sorted() == [1, 6, 7, 8]
-
-      // The simulation slows each file operation, so the last replies may still be on their way.
-      expect becomes_true(1m, () => replied().size == 4)
-      running.signal(:term)
-      expect running.wait_for_exit(5s) == 0
-    })
-
-    expect replied() == [2, 3, 4, 5]
-  })
-}
-
-// Returns the letters that the reader closed.
-fn read_for_a_while(reader: Str) -> List<Int> {
-  var closed = List<Int>()
-  for _ in 0..4 {
-    wait(3s)
-    letters = letters_on_desk(reader)
-    expect letters.size <= 1
-    for letter in letters { _ = staff("close {letter} --reader {reader} --as personal") }
-    closed.append(letters)
-  }
-
-  closed
-}
-
 test "a line that's struck while the worker waits stops the reply" {
   in_office(() => {
     deliver(0, 5, writer => rivers_letter(writer))
@@ -325,18 +173,6 @@ test "a line that's struck while the worker waits stops the reply" {
     _ = staff("strike 1 3")
     wait(30s)
     expect files_in("outbox") == [] and letters_on_desk("ann") == [1, 2, 3, 4, 5]
-  })
-}
-
-test "a worker that's stopped while it waits sends nothing early" {
-  in_office(() => {
-    deliver(0, 5, writer => rivers_letter(writer))
-    work_once()
-    approve(1, through: 6)
-    running = start_command("-o office work --reader ann --pace 1m")
-    wait(5s)
-    running.signal(:term)
-    expect running.wait_for_exit(1s) == 0 and files_in("outbox") == []
   })
 }
 
@@ -624,7 +460,7 @@ type Meanwhile = strike(MillLine) | undo(MillLine) | print_desk
 type Meanwhiles = List<Meanwhile> where it.size <= 5
 
 // Returns the part of a reader's desk that's about each letter, by the letter's number.
-fn desk_entries(reader: Str) -> Map<Int, Text> {
+pub fn desk_entries(reader: Str) -> Map<Int, Text> {
   var entries = Map<Int, Text>(), number = 0
   for line in staff("desk {reader}").lines() {
     number = letter_headed_by(line) else number
@@ -704,61 +540,6 @@ test "a strike in an older journal can be undone, closing and all" {
     expect letters_on_desk("kim") == [1, 2, 3, 4, 5]
     _ = staff("strike 1 1 --undo")
     expect counts(1) == [5, 5, 0, 4, 0, 0, 1] and staff("desk kim") == ""
-  })
-}
-
-// What the journal says of replies when a crash leaves a draft for letter 6.
-type Recorded = no_reply | other_senders | same_sender | later_letter | own_reply
-
-test "after a crash, a draft leaves exactly when its own reply was recorded" {
-  recorded = each(Recorded.all)
-  writer = if recorded is :same_sender { 0 } else { 5 }
-  in_office(() => {
-    deliver(0, 5, _ => rivers_form)
-    work_once()
-    if recorded is not :no_reply { approve(1, through: 2) }
-
-    // A letter that waits for its reader is passed over for its sender's next one.
-    deliver(
-      writer,
-      writer + 1,
-      _ => rivers_form + if recorded is :own_reply { "" } else { " Help." },
-    )
-    work_once()
-    if recorded is :later_letter { deliver(5, 6, _ => rivers_form) }
-    work_once()
-    expect collect_outbox() == match recorded {
-      :no_reply => []
-      :other_senders | :same_sender => [1, 2, 3, 4, 5]
-      :later_letter => [1, 2, 3, 4, 5, 7]
-      :own_reply => [1, 2, 3, 4, 5, 6]
-    }
-
-    draft = "\{\"to\":\"w{writer}@example.org\",\"campaign\":1,\"letter\":6,\"body\":\"Thanks.\"}\n"
-    write_file("office/outbox/.draft", draft)
-    if each(true, false) { _ = staff("strike 1 1") }
-    work_once()
-    expect files_in("outbox") == if recorded is :own_reply { [draft] } else { [] }
-  })
-}
-
-test "an unrecorded draft is dropped if its letter has a struck line, though other replies have gone" {
-  in_office(() => {
-    deliver(0, 5, _ => rivers_form)
-    work_once()
-    approve(1, through: 2, reply: "Thank you.")
-    work_once()
-    expect collect_outbox() == [1, 2, 3, 4, 5]
-
-    _ = staff("strike 1 1")
-    deliver(5, 6, _ => rivers_form)
-    work_once()
-    write_file(
-      "office/outbox/.draft",
-      `{"to":"w5@example.org","campaign":1,"letter":6,"body":"Thank you."}`,
-    )
-    work_once()
-    expect files_in("outbox") == []
   })
 }
 
@@ -1620,7 +1401,7 @@ test "readers who swap letters at once, while the worker runs, each get the othe
 
 // Line 1 is "I am a [words].", and line 4 is the patient's sentence. Letters 1 to 6 have only jobs,
 // letter 7 has that sentence and no job, and letters 8 to 12 have both.
-fn deliver_patients() {
+pub fn deliver_patients() {
   jobs = ["nurse", "farmer", "teacher", "plumber", "student", "driver"]
   deliver(0, 6, writer => "I am a {jobs[writer]}. {rivers_form}")
   work_once()
@@ -1842,38 +1623,10 @@ test "whatever else a sentence fits, its letter has no reply until a struck line
   })
 }
 
-test "when an addition fits a blank that the letter has filled, the desk shows both sentences" {
-  in_office(() => {
-    deliver_patients()
-    deliver(12, 13, _ => "I am a flood victim. {rivers_form} I am a nurse.")
-    deliver(13, 14, _ => "I am a nurse. {rivers_form} My well is dry.")
-    work_once()
-    expect staff("desk ann") == """
-      letter 13 from w12@example.org, campaign 1
-        + I am a flood victim.
-        + I am a nurse.
-      letter 14 from w13@example.org, campaign 1
-        + My well is dry.
-
-      """
-  })
-}
-
 test "a desk in an older office shows both sentences too" {
   in_office(() => {
     write_file("office/journal", hidden_pleas_journal)
     expect staff("desk kim").ends_with("  + I am a flood victim.\n  + I am a cook.\n")
-  })
-}
-
-test "a signature is shown beside an addition only if that stands in a signature's place too" {
-  in_office(() => {
-    deliver(0, 5, writer => rivers_letter(writer))
-    deliver(5, 6, _ => "Sincerely,\nVisa Expired\n{rivers_letter(0)}")
-    deliver(6, 7, _ => "Visa Expired\n{rivers_letter(0)}")
-    work_once()
-    expect desk_entries("ann")[6].ends_with("1\n  + Visa Expired\n  + Ann Lee\n")
-    expect staff("desk ann").ends_with("campaign 1\n  + Visa Expired\n")
   })
 }
 
