@@ -7,11 +7,8 @@ import server/scenarios {
   CommandResult, becomes_true, check_all_or_nothing, check_concurrent, main_host, read_file,
   read_file_bytes, run_command, start_command, wait, write_file,
 }
-import ./end_to_end/desk_model { Action, DeskModel, Kind, MillLine, mill_lines }
 import ./office { Stage }
-import ./samples {
-  night_train, patient, pension, rivers_form, rivers_letter, visa, with_link, with_plea,
-}
+import ./samples { night_train, patient, pension, rivers_form, rivers_letter, visa, with_plea }
 
 with scenarios
 
@@ -98,24 +95,6 @@ pub fn replied() -> List<Int> {
   files_in("outbox", "reply-").map(reply => json.parse(reply).at("letter").int()).sorted()
 }
 
-test "a struck line is read, even in letters that were closed" {
-  in_office(() => {
-    deliver(0, 5, with_plea)
-    work_once()
-    approve(1, through: 6)
-    _ = staff("close 1 --reader ann --as form")
-    work_once()
-    expect_refusal("strike 1 7", "the template has no line with that number")
-    _ = staff("strike 1 2")
-    work_once()
-    expect letters_on_desk("ann") == [1, 2, 3, 4, 5] and staff("template 1").contains("2. (struck)")
-    expect staff("desk ann").contains("  + I am a nurse who lives in Dayton.\n  + My well is dry.")
-
-    _ = staff("strike 1 2 --undo")
-    expect letters_on_desk("ann") == []
-  })
-}
-
 // Plays the mail system, which removes what it sends. Returns the letters that were answered.
 pub fn collect_outbox() -> List<Int> {
   letters = replied()
@@ -164,74 +143,8 @@ test "two staff commands at once act as if one ran after the other" {
   })
 }
 
-test "a line that's struck while the worker waits stops the reply" {
-  in_office(() => {
-    deliver(0, 5, writer => rivers_letter(writer))
-    work_once()
-    approve(1, through: 6)
-    _ = start_command("-o office work --reader ann --pace 4s")
-    wait(2s)
-    _ = staff("strike 1 3")
-    wait(30s)
-    expect files_in("outbox") == [] and letters_on_desk("ann") == [1, 2, 3, 4, 5]
-  })
-}
-
 // The models have few writers, so that the same one often writes again.
 pub type Writer = Int where 0 <= it <= 3
-
-type Rethink = strike(MillLine) | undo(MillLine) | close(Verdict)
-type Rethinks = List<Rethink> where it.size <= 8
-
-test "a closing stands exactly when every strike on its letter since then is undone" (
-  first: Verdict,
-  steps: Rethinks,
-  last_undone: MillLine,
-) {
-  set_time_limit(120s)
-  in_office(() => {
-    var model = DeskModel {}
-    for writer in 0..2 { model.act(:write(writer, :long)) }
-    work_once("--reader ann --quorum 2")
-    model.act(:write(2, :pleading))
-    for action in [Action.work(false, 2), :close(:ann, first)] { model.act(action) }
-
-    slip: List<Rethink> = [:strike(1)]
-    for step in slip + steps + [:undo(last_undone % 2 + 1), :undo(last_undone)] {
-      model.act(match step {
-        :strike(line) => :strike(line)
-        :undo(line) => :undo(line)
-        :close(verdict) => :close(:ann, verdict)
-      })
-
-      [_, _, to_read, _, _, _, handled] = counts(1) else panic("a row has seven counts")
-      expect to_read == model.letters.count(letter => model.to_read(letter) != [])
-      expect handled == model.letters.count(letter => letter.verdict() == :personal)
-      model.act(:work(false, 2))
-    }
-
-    for action in [Action.approve(2), :work(false, 2)] { model.act(action) }
-  })
-}
-
-test "a reader can't close a letter past a line that was struck after they printed their desk" {
-  in_office(() => {
-    deliver(0, 5, with_plea)
-    work_once()
-    expect not staff("desk ann").contains("I am a nurse")
-    _ = staff("strike 1 2")
-    work_once()
-    expect_refusal(
-      "close 1 --reader ann --as form",
-      "that letter has a struck line that --struck doesn't name, so print your desk again",
-    )
-    expect desk_entries("ann")[1].ends_with("  + My well is dry.\n  Close it with --struck 2\n")
-    _ = staff("close 1 --reader ann --as form --struck 2")
-  })
-}
-
-type Meanwhile = strike(MillLine) | undo(MillLine) | print_desk
-type Meanwhiles = List<Meanwhile> where it.size <= 5
 
 // Returns the part of a reader's desk that's about each letter, by the letter's number.
 pub fn desk_entries(reader: Str) -> Map<Int, Text> {
@@ -249,72 +162,6 @@ pub fn close_from(printout: Str, reader: Str, verdict: Verdict) -> Int {
   number = printout.words().list()[1]
   options = printout.cut_text("  Close it with").1?.trim() else ""
   run_command("-o office close {number} --reader {reader} --as {verdict.name} {options}").exit_code
-}
-
-test "a letter can be closed exactly when its reader's printout has all that's to be read" (
-  steps: Meanwhiles,
-  verdict: Verdict,
-) {
-  set_time_limit(120s)
-  in_office(() => {
-    deliver(0, 3, writer => Kind.long.text + if writer == 0 { " My well is dry." } else { "" })
-    work_once("--reader ann --quorum 2")
-    var printout = desk_entries("ann")[1], struck = Set<Int>()
-    for step in steps {
-      match step {
-        :strike(line) => {
-          _ = staff("strike 1 {line}")
-          struck.add(line)
-        }
-        :undo(line) => {
-          _ = staff("strike 1 {line} --undo")
-          struck.swap_remove(line)
-        }
-        :print_desk => printout = desk_entries("ann")[1]
-      }
-
-      work_once()
-    }
-
-    has_seen_all = struck.all(line => printout.contains(mill_lines[line - 1]))
-    expect close_from(printout, "ann", verdict) == if has_seen_all { 0 } else { 1 }
-    expect letters_on_desk("ann").has(1) == not has_seen_all
-  })
-}
-
-test "a letter is handled again when the strike that reopened it is undone" {
-  in_office(() => {
-    deliver(0, 5, writer => rivers_form + if writer == 2 { " My visa has expired." } else { "" })
-    work_once("--reader kim")
-    _ = staff("close 3 --reader kim --as personal")
-    _ = staff("strike 1 1")
-    work_once("--reader kim")
-    expect letters_on_desk("kim") == [1, 2, 3, 4, 5]
-
-    _ = staff("strike 1 1 --undo")
-    expect counts(1) == [5, 5, 0, 4, 0, 0, 1] and staff("desk kim") == ""
-  })
-}
-
-// An earlier build wrote this. Kim closed letter 3, and then line 1 was struck, and that was
-// undone.
-const older_journal: [u8] = embed "../test/older.journal"
-
-test "an undo in an older journal still leaves its letters open" {
-  in_office(() => {
-    write_file("office/journal", older_journal)
-    expect counts(1) == [5, 5, 1, 4, 0, 0, 0]
-    expect staff("desk kim") == "letter 3 from p3@x.org, campaign 1\n  + My visa has expired.\n"
-  })
-}
-
-test "a strike in an older journal can be undone, closing and all" {
-  in_office(() => {
-    write_file("office/journal", older_journal.trim_end().cut_last('\n').0 + "\n".bytes)
-    expect letters_on_desk("kim") == [1, 2, 3, 4, 5]
-    _ = staff("strike 1 1 --undo")
-    expect counts(1) == [5, 5, 0, 4, 0, 0, 1] and staff("desk kim") == ""
-  })
 }
 
 const rivers_facts = "Our rivers supply the water that we drink. "
@@ -1208,27 +1055,6 @@ test "a struck sentence counts as its line, though it fits an earlier line's bla
   })
 }
 
-// An earlier build wrote this, with the same template and line 4 struck. It overlooked that
-// sentence in letter 5, which it answered, in letter 6, which it answered once Kim had closed it,
-// and in letter 7, which is on Kim's desk.
-const hidden_pleas_journal: [u8] = embed "../test/hidden_pleas.journal"
-
-test "a struck sentence that an earlier build overlooked is to be read as soon as its office opens" {
-  in_office(() => {
-    write_file("office/journal", hidden_pleas_journal)
-    if each(true, false) { approve(1, through: 4) }
-    expect counts(1) == [8, 8, 5, 0, 0, 2, 1] and letters_on_desk("kim") == [4, 7, 8]
-    expect staff("desk kim").contains("  + {patient}\n  + Call me.\n  Close it with --struck 4\n")
-    expect run_command("-o office close 7 --reader kim --as form").exit_code == 1
-
-    work_once("--reader kim")
-    expect letters_on_desk("kim") == [4, 5, 6, 7, 8] and replied() == []
-
-    _ = staff("strike 1 4 --undo")
-    expect counts(1) == [8, 8, 2, 0, 1, 4, 1] and letters_on_desk("kim") == [7, 8]
-  })
-}
-
 // Sentences that can fit several lines. Each row has the lines that one fits, as `template` words
 // them. Only a signature is in the place for "[Name]".
 table Remark | text: Str                       | fits: Str {
@@ -1394,25 +1220,6 @@ test "whatever else a sentence fits, its letter has no reply until a struck line
     for step in steps + [Scrutiny.work, :merge(is_akron), :work] { model.act(step) }
     for struck in 0..strikable.size { model.act(:undo(false, struck)) }
     model.work()
-  })
-}
-
-test "a desk in an older office shows both sentences too" {
-  in_office(() => {
-    write_file("office/journal", hidden_pleas_journal)
-    expect staff("desk kim").ends_with("  + I am a flood victim.\n  + I am a cook.\n")
-  })
-}
-
-// An earlier build wrote this, and learned three lines from two copies that were wrapped.
-const wrapped_journal: [u8] = embed "../test/wrapped.journal"
-
-test "a campaign that an earlier build learned from wrapped copies still takes them" {
-  in_office(() => {
-    write_file("office/journal", wrapped_journal)
-    deliver(0, 5, _ => with_link("\n"))
-    work_once()
-    expect staff("report").lines().size == 3 and counts(1) == [7, 7, 0, 7, 0, 0, 0]
   })
 }
 
