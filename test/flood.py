@@ -4,18 +4,17 @@
 The flood is made here, so every count, addition and reply is known. An argument sets its size.
 """
 import json
-import os
 import random
-import subprocess
 import sys
 import textwrap
 import time
-from pathlib import Path
+
+from harness import Office
 
 SIZE = int(sys.argv[1]) if len(sys.argv) > 1 else 10_000
-COMMAND = [os.environ["PROGRAM"], "--office", "office"]
-WORK = ["work", "--reader", "ann", "--desk-size", str(SIZE), "--pace", "1ms"]
+OPTIONS = ["--desk-size", str(SIZE), "--pace", "1ms"]
 
+office = Office()
 rng = random.Random(1)
 WORDS = ["".join(rng.choices("abcdefghijklmnopqrstuvwxyz", k=rng.randint(5, 8))) for _ in range(3000)]
 COURTESIES = [f"Thank you for your {word}." for word in WORDS[:20]]
@@ -49,14 +48,8 @@ def make_letter(number):
     return {"id": str(number), "from": sender, "body": body}, campaign, added
 
 
-def run(*arguments, input=None):
-    return subprocess.run(
-        COMMAND + list(arguments), input=input, stdout=subprocess.PIPE, text=True, check=True
-    ).stdout
-
-
 def work_until_killed(seconds):
-    worker = subprocess.Popen(COMMAND + WORK)
+    worker = office.start_worker(*OPTIONS)
     time.sleep(seconds)
     worker.kill()
     assert worker.wait() == -9
@@ -64,42 +57,40 @@ def work_until_killed(seconds):
 
 def collect_outbox():
     recipients = []
-    for path in Path("office/outbox").glob("reply-*.json"):
+    for path in office.folder.glob("outbox/reply-*.json"):
         recipients.append(json.loads(path.read_text())["to"])
         path.unlink()
     return recipients
 
 
 flood = [make_letter(number) for number in range(SIZE)]
-os.makedirs("office/inbox")
 for start, end in [(0, 10), (10, 40), (40, 200), (200, SIZE)]:
-    lines = [json.dumps(letter) + "\n" for letter, _, _ in flood[start:end]]
-    Path(f"office/inbox/{start:03}.jsonl").write_text("".join(lines))
+    office.deliver_letters(f"{start:03}", [letter for letter, _, _ in flood[start:end]])
     work_until_killed(0.3)
-run(*WORK, "--once")
+office.work_once(*OPTIONS)
 
 # Each campaign is found once, with the right numbers of senders and letters.
 senders = [[letter["from"] for letter, at, _ in flood if at == campaign] for campaign in range(6)]
-rows = [[int(cell) for cell in row.split()[:3]] for row in run("report").splitlines()[1:-1]]
-assert sorted(row[1:] for row in rows) == sorted([len(set(each)), len(each)] for each in senders), rows
+rows = office.campaigns()
+assert sorted(row[1:3] for row in rows) == sorted([len(set(each)), len(each)] for each in senders), rows
 
 # The reader gets every personal letter and every added sentence, and nothing else.
 to_read = [letter["body"] if campaign is None else added for letter, campaign, added in flood]
-on_desk = [line[4:] for line in run("desk", "ann").splitlines() if line.startswith("  + ")]
+on_desk = [line[4:] for line in office.run("desk", "ann").splitlines() if line.startswith("  + ")]
 assert on_desk == [" ".join(text.split()) for text in to_read if text]
 
 for index in [0, 1, 2] + rng.sample(range(SIZE), 7):
-    assert run("rebuild", str(index + 1)) == flood[index][0]["body"]
+    assert office.run("rebuild", str(index + 1)) == flood[index][0]["body"]
 
 # Each sender of a plain copy in the smallest campaign gets one reply, and nobody else gets any.
 smallest = str(min(rows, key=lambda row: row[2])[0])
-last_line = len(run("template", smallest).splitlines()) - 1
-run("approve", smallest, "--through", str(last_line), input="Thank you.")
+last_line = len(office.run("template", smallest).splitlines()) - 1
+office.run("approve", smallest, "--through", str(last_line), input="Thank you.")
 sent = []
 for _ in range(5):
     work_until_killed(rng.uniform(0.2, 0.6))
     sent += collect_outbox()
-run(*WORK, "--once")
+office.work_once(*OPTIONS)
 approved = senders.index(min(senders, key=len))
 plain = {letter["from"] for letter, campaign, added in flood if campaign == approved and not added}
 assert sorted(sent + collect_outbox()) == sorted(plain)

@@ -4,11 +4,9 @@
 Each case needs a fifth of its CPU time or less, unless its work grows as the square of its size.
 """
 import itertools
-import json
-import os
 import random
-import resource
-import subprocess
+
+from harness import Office
 
 rng = random.Random(1)
 WORDS = ["".join(rng.choices("abcdefghijklmnopqrstuvwxyz", k=rng.randint(3, 8))) for _ in range(3000)]
@@ -26,18 +24,11 @@ def sentences(count, *lengths):
 
 def check(name, letters, campaigns, cpu_seconds=30):
     """Sorts the letters, each a list of sentences, and expects campaigns of these sizes."""
-    os.makedirs(f"{name}/inbox")
-    with open(f"{name}/inbox/mail.jsonl", "w") as inbox:
-        for number, letter in enumerate(letters):
-            print(json.dumps({"from": f"w{number}@example.org", "body": " ".join(letter)}), file=inbox)
-
-    def limit_cpu():
-        resource.setrlimit(resource.RLIMIT_CPU, (cpu_seconds, cpu_seconds))
-
-    command = [os.environ["PROGRAM"], "--office", name]
-    subprocess.run(command + ["work", "--once", "--reader", "ann"], check=True, preexec_fn=limit_cpu)
-    rows = subprocess.check_output(command + ["report"], text=True).splitlines()[1:-1]
-    assert [int(row.split()[2]) for row in rows] == campaigns, (name, rows)
+    office = Office(name, cpu_seconds=cpu_seconds)
+    office.deliver("w", [" ".join(letter) for letter in letters])
+    office.work_once()
+    rows = office.campaigns()
+    assert [row[2] for row in rows] == campaigns, (name, rows)
 
 
 COURTESIES = sentences(200, 4, 8)

@@ -3,17 +3,15 @@
 
 Then a reader passes one of them on.
 """
-import json
-import os
 import random
-import subprocess
 import textwrap
 import time
 
-SIZE = 100_000
-COMMAND = [os.environ["PROGRAM"], "--office", "office"]
-WORK = ["work", "--reader", "ann"]
+from harness import Office
 
+SIZE = 100_000
+
+office = Office()
 rng = random.Random(1)
 WORDS = ["".join(rng.choices("abcdefghijklmnopqrstuvwxyz", k=rng.randint(5, 8))) for _ in range(3000)]
 
@@ -22,24 +20,13 @@ def sentence():
     return " ".join(["We"] + rng.sample(WORDS, rng.randint(8, 16))) + "."
 
 
-def run(*arguments):
-    return subprocess.check_output(COMMAND + list(arguments), text=True)
-
-
-def regroup(*arguments):
+def run_quickly(*arguments):
     start = time.monotonic()
-    output = run(*arguments)
+    output = office.run(*arguments)
     seconds = time.monotonic() - start
     print(f"{' '.join(arguments)}: {seconds:.1f} s")
-    assert seconds < 15, "the ticket allows a few seconds, and this leaves room for a busy machine"
+    assert seconds < 15, "a command should take a few seconds, and this leaves room for a busy machine"
     return output
-
-
-def deliver(name, bodies):
-    with open(f"office/inbox/{name}.jsonl", "w") as inbox:
-        for number, body in enumerate(bodies):
-            print(json.dumps({"from": f"{name}{number}@example.org", "body": body}), file=inbox)
-    run(*WORK, "--once")
 
 
 shared = " ".join(sentence() for _ in range(10))
@@ -53,29 +40,29 @@ bodies = [
 ]
 
 # Campaign 1 has one of campaign 2's lines, spelled otherwise, so a merge renumbers them all.
-os.makedirs("office/inbox")
-deliver("small", [f"{sentence()} {sentence()} PLEASE VOTE FOR THE BILL!"] * 5)
-deliver("first", bodies[:20])
-deliver("rest", bodies[20:])
-before = run("report"), run("desk", "ann")
+small = [f"{sentence()} {sentence()} PLEASE VOTE FOR THE BILL!"] * 5
+for name, wave in [("small", small), ("first", bodies[:20]), ("rest", bodies[20:])]:
+    office.deliver(name, wave)
+    office.work_once()
+before = office.run("report"), office.run("desk", "ann")
 
-worker = subprocess.Popen(COMMAND + WORK)
+worker = office.start_worker()
 try:
-    assert regroup("split", "2", "--on", "vote against") == f"letters moved to campaign 3: {SIZE // 2}\n"
-    assert regroup("merge", "3", "--into", "2") == f"letters moved to campaign 2: {SIZE // 2}\n"
-    assert (run("report"), run("desk", "ann")) == before
-    assert regroup("merge", "2", "--into", "1") == f"letters moved to campaign 1: {SIZE}\n"
+    assert run_quickly("split", "2", "--on", "vote against") == f"letters moved to campaign 3: {SIZE // 2}\n"
+    assert run_quickly("merge", "3", "--into", "2") == f"letters moved to campaign 2: {SIZE // 2}\n"
+    assert (office.run("report"), office.run("desk", "ann")) == before
+    assert run_quickly("merge", "2", "--into", "1") == f"letters moved to campaign 1: {SIZE}\n"
 finally:
     worker.terminate()
 assert worker.wait() == 0
 
-run(*WORK, "--once")
-assert run("report").splitlines()[1].split()[:4] == ["1", str(SIZE + 5), str(SIZE + 5), str(SIZE // 100)]
+office.work_once()
+assert office.campaigns()[0][:4] == [1, SIZE + 5, SIZE + 5, SIZE // 100]
 for index in [0, 1, 2, 99, SIZE - 1]:
-    assert run("rebuild", str(index + 6)) == bodies[index]
+    assert office.run("rebuild", str(index + 6)) == bodies[index]
 
-heading, *to_read = run("desk", "ann").split("\nletter ")[0].splitlines()
-assert regroup("pass", heading.split()[1], "--reader", "ann", "--to", "bo") == ""
-run(*WORK, "--reader", "bo", "--once")
-assert run("desk", "bo").startswith("\n".join([heading, "  Passed on by ann", *to_read, "letter "]))
-assert heading not in run("desk", "ann")
+heading, *to_read = office.run("desk", "ann").split("\nletter ")[0].splitlines()
+assert run_quickly("pass", heading.split()[1], "--reader", "ann", "--to", "bo") == ""
+office.work_once("--reader", "bo")
+assert office.run("desk", "bo").startswith("\n".join([heading, "  Passed on by ann", *to_read, "letter "]))
+assert heading not in office.run("desk", "ann")

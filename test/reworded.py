@@ -3,13 +3,11 @@
 
 Each case needs a third of its CPU time or less. An argument sets the number of letters.
 """
-import json
-import os
 import random
-import resource
-import subprocess
 import sys
 import tempfile
+
+from harness import Office
 
 SIZE = int(sys.argv[1]) if len(sys.argv) > 1 else 10_000
 CPU_SECONDS = 15 * max(SIZE // 10_000, 1)
@@ -23,23 +21,15 @@ def sentence():
     return " ".join(["We"] + rng.sample(WORDS, rng.randint(7, 19))) + "."
 
 
-def limit_cpu():
-    resource.setrlimit(resource.RLIMIT_CPU, (CPU_SECONDS, CPU_SECONDS))
-
-
 def check(choices):
     """Sorts letters with a sentence from each of the choices. A small campaign has to be found too."""
     bodies = [FORM] * 20 + [" ".join(map(rng.choice, choices)) for _ in range(SIZE)]
     print([len(choice) for choice in choices], flush=True)
-    with tempfile.TemporaryDirectory(dir=".") as office:
-        os.makedirs(f"{office}/inbox")
-        with open(f"{office}/inbox/mail.jsonl", "w") as inbox:
-            for number, body in enumerate(bodies):
-                print(json.dumps({"from": f"w{number}@example.org", "body": body}), file=inbox)
-
-        command = [os.environ["PROGRAM"], "--office", office]
-        subprocess.run(command + ["work", "--once", "--reader", "ann"], check=True, preexec_fn=limit_cpu)
-        assert "+" not in subprocess.check_output(command + ["show", "1"], text=True)
+    with tempfile.TemporaryDirectory(dir=".") as folder:
+        office = Office(folder, cpu_seconds=CPU_SECONDS)
+        office.deliver("w", bodies)
+        office.work_once()
+        assert "+" not in office.run("show", "1")
 
 
 def unlike(wordings):
