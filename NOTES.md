@@ -15,42 +15,52 @@
 12. An office that an earlier build wrote still opens, with the same report and desks, except as rules 3 and 4 require.
 
 ## Other rules
-- Letters come as JSON Lines files in an inbox folder, and replies leave as files in an outbox folder, for the office's mail system to send. If the power fails just as that system takes a reply, the file can come back under the same name, which it should skip.
-- A sender is an email address, ignoring case, any `+tag`, and how its accents or its domain are encoded.
-- A letter's heading in `desk` and `show` gives `from` as it was sent, trimmed and made safe on one line. It's no part of the letter's text, and no addition. The sender, and a reply's `to`, are its last address. A letter that an earlier build received shows just that address.
+
+### Mail and senders
 - A letter with the same `from`, `subject`, `body` and `id` as an earlier one is the same letter, and is skipped. One with any other field is rejected.
+- A sender is an email address, ignoring case, any `+tag`, and how its accents or its domain are encoded. The sender, and a reply's `to`, are the last address in `from`.
+- A letter's heading in `desk` and `show` gives `from` as it was sent, trimmed and made safe on one line. It's no part of the letter's text, and no addition.
 - A subject is the letter's first paragraph, after "Subject: ", so a plea there is found too.
+
+### Campaigns and lines
 - Sentences are compared without their case, spacing and punctuation. Any other change makes a sentence an addition. Leaving one out doesn't.
-- An earlier build may have learned a sentence in two parts, where it was wrapped before a link. That campaign still takes such letters. Their whole sentence is an addition until it's learned as a new line, which needs its own approval or strike.
 - A campaign emerges when a quorum of senders share sentences of four words or more, and either a quorum have a letter that adds nothing, or most have one that's three quarters shared.
-- Each letter's repeated sentences are a guess at a campaign. Once half of a guess's wording has been in three that came to nothing, it's tried only if a quorum of senders make that very guess. So reworded mail can make several campaigns, or none.
-- A letter joins a campaign if it has over half of the wording that most of the first senders shared, and that makes 25 words or a quarter of the letter. It then follows the splits and merges that staff have made, in the order that they made them.
+- Each letter's repeated sentences are a guess at a campaign. Once half of a guess's wording has been in three that came to nothing, it's tried only if a quorum of senders make that very guess.
+- A letter joins a campaign if it has over half of the wording that most of the first senders shared, and that makes 25 words or a quarter of the letter. It then follows the splits and merges in the order that staff made them.
 - A line joins a template when a quorum of senders write it, in any of their letters, and they're a tenth of a sample of up to 400 senders. 50 of their letters propose lines, or fewer if they average over 500 words. Besides those, up to 100 sentences that enough of them have word for word are learned at a time. A letter of over 300 sentences teaches nothing. Lines are only ever added, at the end.
-- Whether words are a fill or a plea is a guess that leans toward reading. Readers don't skim fills.
-- A `[Name]` blank takes an email address, or up to six capitalized words or numbers. A `[words]` blank also takes up to three ordinary words. Neither takes over 60 bytes, an emoji, a script without capitals, or an English word of appeal or stance, such as "help", "my" or "not" (src/blanks.stet). That goes for an address too, so ann@me.com is read. ME and US pass as postal codes only at the start of a fill, after a comma, or beside a five-digit ZIP code.
-- If an addition would also fit a line with blanks that its letter uses, the desk shows that line's sentence too, in the letter's order, and treats it as an addition in turn. `show` still lists it as the line. A letter that an earlier build closed isn't reopened for this.
-- A line that's all blank, such as a signature, fits only the sentence straight after the line that it was learned after. A name that opens letters is learned on the same terms, and fits only a letter's first sentence, and never a subject. A name anywhere else, or after an addition, is an addition too. Greetings that differ and look like names, such as "Dear Sir," and "Hello,", can be learned as such a line.
-- A letter in no campaign goes to a reader whole. It leaves the desk if it turns out to be a plain copy.
-- Letters are handed out, and replies sent, oldest first, but a reply that falls due waits for all that were due already. The letters of a reader who's no longer in the pool go back in the queue.
-- A passed letter leaves its reader's desk at once, and the worker's next round puts it on the colleague's, ahead of the queue. Of those that wait for the same colleague, the oldest goes first. One that's on another desk meanwhile has no "Passed on by" line, and that reader can close it or pass it on.
-- A pass is over once the letter is closed or passed again, or leaves the colleague's desk, as it does when one of its lines is struck. A strike, split or merge before it gets there doesn't end the pass. The worker drops a pass for good if the colleague isn't in its pool, or the letter has nothing left to read.
-- `pass` refuses a closed letter as `close` does, with "already been read". It needs no `--struck`. Names are compared exactly.
-- A letter with additions gets the form reply only when its reader says that the form reply will do.
-- A letter that's closed as `personal` gets no form reply, though its sender's plain copy does. In the report it's "handled", and "replied" counts the closed letters whose sender has had the form reply.
-- While a line is struck, a sentence that fits it counts as that line, whatever else it fits: on a desk, for `--struck`, in `show`, and for the approval that its letter needs. It can count as several. A struck signature or opening name fits only in its place. An addition that a reader has closed stays an addition.
-- If a merge or an earlier build left such a sentence under another line, its letter is to be read as soon as any command opens the office. It's reopened as by that strike, unless its reader was given the sentence, and it keeps its desk if it's on one.
-- Striking a line reopens the closed letters that have it. Once every strike that touched a letter since it was last closed is undone, in any order, that closing stands again, with its verdict, and the letter leaves any desk.
-- A reopened letter is revisited like any open one. If that finds another struck line in it, that strike has to be undone too. If it finds a new addition, only a reader can close the letter.
-- An undo that an earlier build recorded (`restored` in the journal) closes no letter. Its strike still counts as undone, so a new strike and undo of one of the letter's lines closes it again.
-- A split moves the letters that have the phrase's whole words in a row, anywhere in the text that `rebuild` prints, even across sentences. Words are compared as in sentences. The new campaign takes the next number, and has the same lines and strikes, no approval, and the phrase as its wording.
-- A merge moves every letter. The kept campaign keeps its wording and approval, and gains the lines that it lacks, at the end and in order. A line that was struck in either is struck, and for a letter to which that's new it's a strike like any other.
-- In a merge, two lines are the same if they have the same words and kinds of blank, and are tied to the same place. So a signature after another line is another line. A line with blanks fits a letter once, so one that the merged template has twice is needed twice.
-- Otherwise a moved letter keeps its number, additions, desk, pass and closing, even one that's set aside. The worker then learns and revisits as it does when it starts, even if that takes a sentence off a desk.
-- A letter isn't revisited if that would hide one of its struck lines.
-- A merged campaign leaves the report, and its number is never reused. A command that names it is refused, and names the campaign that it's now part of, through any later merges.
-- A split or merge is refused for an unknown campaign, a merge into itself, or a phrase that has no words or is in none or all of the campaign's letters.
-- A campaign owes a sender no form reply once it, or one merged into it, has held a letter of theirs that a form reply answered. Their plain copies there count as "replied".
-- `template` marks a line `(unused)` if `show` lists it for none of the campaign's letters.
+- A `[Name]` blank takes an email address, or up to six capitalized words or numbers. A `[words]` blank also takes up to three ordinary words. Neither takes over 60 bytes, an emoji, a script without capitals, or one of the English words of appeal or stance in src/blanks.stet, such as "help", "my" or "not". That goes for an address too, so ann@me.com is read. ME and US pass as postal codes only at the start of a fill, after a comma, or beside a five-digit ZIP code.
+- A line with blanks fits a letter once. An addition that would fit it too brings that line's sentence to the desk, where it's treated as an addition in turn.
+- A line that's all blank, such as a signature, fits only the sentence straight after the line that it was learned after. A name that opens letters is learned on the same terms, and fits only a letter's first sentence, and never a subject. That holds for a struck one too. A name anywhere else, or after an addition, is an addition. Greetings that differ and look like names, such as "Dear Sir," and "Hello,", can be learned as such a line.
+
+### Desks and passes
+- Letters are handed out oldest first, after any that were passed. The letters of a reader who's no longer in the pool go back in the queue.
+- Of the passed letters that wait for the same colleague, the oldest goes first. One that's on another desk meanwhile has no "Passed on by" line, and that reader can close it or pass it on.
+- A strike, split or merge doesn't end a pass whose letter has yet to reach the colleague. A pass that the worker has dropped never comes back.
+- `pass` needs no `--struck`, and readers' names are compared exactly.
+
+### Replies
+- Replies are sent oldest first, but one that falls due waits for all that were due already.
 - Approving again replaces the reply for those who haven't had one.
+- A sender whose letter is closed as `personal` still gets the form reply for a plain copy. In the report that letter is "handled", and "replied" counts the plain copies and the letters closed as `form` whose sender counts as replied to.
+- If the power fails just as the mail system takes a reply, the file can come back under the same name, which that system should skip.
+
+### Strikes
+- While a line is struck, a sentence that fits it counts as that line, whatever else it fits: on a desk, for `--struck`, in `show`, and for the approval that its letter needs. It can count as several. An addition that a reader has closed doesn't count as one.
+- If a merge or an earlier build left such a sentence under another line, its letter is to be read as soon as any command opens the office. It's reopened as by that strike, unless its reader was given the sentence, and it keeps its desk if it's on one.
+- Once every strike that touched a letter since it was last closed is undone, in any order, that closing stands again, and the letter leaves any desk. If a revisit has found another struck line in it meanwhile, that strike has to be undone too. If one has found a new addition, only a reader can close the letter.
+- A letter isn't revisited if that would hide one of its struck lines.
+
+### Splits and merges
+- A split looks for the phrase's whole words anywhere in the text that `rebuild` prints, even across sentences. Words are compared as in sentences. The new campaign takes the next number, and has the phrase as its wording.
+- In a merge, the kept campaign gains the lines that it lacks, at the end and in order. Two lines are the same if they have the same words and kinds of blank, and are tied to the same place. So a signature after another line is another line, and a line with blanks that the merged template has twice is needed twice.
+- A merged campaign leaves the report, and its number is never reused. A command that names it is refused, and names the campaign that it's now part of, through any later merges.
+- A split or merge is refused for an unknown campaign, a merge into itself, or a phrase that has no words.
+
+### Older offices
+- A letter that an earlier build received shows just its address in a heading.
+- An earlier build may have learned a sentence in two parts, where it was wrapped before a link. That campaign still takes such letters. Their whole sentence is an addition until it's learned as a new line, which needs its own approval or strike.
+- An undo that an earlier build recorded (`restored` in the journal) closes no letter. Its strike still counts as undone, so a new strike and undo of one of the letter's lines closes it again.
+
+### Failures
 - A damaged journal is refused, and a running worker also refuses one that lacks a change that it has seen. Only its last change is moved to rejected/, and logged, if it is found damaged at a start, since a crash can tear that one. If it wasn't a crash, someone has to deliver its letters again, and a reply that it recorded goes out again. Damage that also wipes out where that change starts can't be told from a tear, and the changes that it runs together are moved too.
 - The worker exits with 0 when a signal stops it, even if `--once` has work left. It exits with 1 if the disk fails, and carries on from there when it's started again. If a change to the journal failed or was killed partway, the next writer first copies the journal, and needs room for that.
