@@ -1,8 +1,9 @@
 // A campaign, how a letter is filed under it, and which of that letter's sentences are to be read.
 //
 // A sentence counts as the line that it's filed under, which its piece names. While another line
-// that it fits is struck, it counts as that line too, and an overlap records that it fits. Only
-// `has_line_where` and `struck_sentences` put pieces and overlaps together, so ask those.
+// that it fits is struck, it counts as that line too, and an overlap records that it fits.
+// `has_line_where` and `struck_sentences` put the two together, and the rest of the program goes by
+// their answers.
 import ./discovery { Core }
 import ./moves { Phrase }
 import ./templates { Line, Overlap, Piece }
